@@ -1,0 +1,34 @@
+# Notes
+
+## Open questions
+SPEC.md is a brief, so these were decided here. Each changes the numbers that a founder sees.
+
+- **What is a ceiling measured against?** It's taken as a valuation cap, and not as dollars for a
+  share. By default it's spread over today's shares plus all the early investors' (a post-money
+  cap). An agreement can choose today's shares plus the pool's top-up instead (a pre-money cap).
+- **Who pays for the early investors' shares and the pool's top-up?** Today's holders do. Both count
+  in the pre-money shares that set the round's price, so the new investors aren't diluted by them.
+- **What is control?** More than half of the votes, unless the founder sets another threshold. Each
+  share has one vote, apart from the pool's and those marked as nonvoting. Board seats and vetoes
+  aren't modeled.
+- **Is promising exactly the whole company impossible?** Yes, since today's shares still exist, and
+  no number of new ones makes them 0%.
+- **What about terms that promise very nearly all of it?** The share counts, and the time to settle
+  them, grow without bound as the promises near 100%. A round that would leave today's shares with
+  less than 0.01% is reported as "wiped out", with no table. It isn't called impossible.
+
+## Rules that must always hold
+1. Holdings are whole shares, and they add up exactly to the total.
+2. Each early investor gets the better of the discount and the ceiling.
+3. Nobody gets a share that they didn't pay for, or is short of a whole share that they did.
+4. Terms that promise the whole company or more are reported as impossible, and no others are.
+5. The fast solver gives the same share counts as a plain version, to the share.
+6. The team is said to be in control only when its votes are above the threshold.
+7. Where a ceiling is said to start to matter, it does, and at one dollar less it doesn't.
+
+## Other rules
+- Investors' shares round down, and the pool rounds up, so that it reaches its target. Prices are
+  exact fractions, and are rounded only for printing.
+- Rounding can let several sets of share counts agree with one another. The answer is the smallest.
+- A pool that's already above its target is left as it is.
+- When the ceiling and the discount give the same price, the discount is named as the one used.
