@@ -1,0 +1,100 @@
+// The prices that follow from a round's share counts, and the shares that those prices buy.
+import ./terms { Agreement, BasisPoints, Ceiling, Dollars, ExistingShares, Shares }
+import ./terms { max_dollars, max_shares, whole }
+
+// The shares that a company has after a round, by where they came from.
+pub data Counts {
+  existing: ExistingShares,
+  converted: Shares,  // These go to the early investors,
+  top_up: Shares,     // these to the employee pool,
+  sold: Shares,       // and these to the new investors.
+} where existing + converted + top_up + sold <= max_shares
+
+pub fn Counts.total(self) -> Shares { @existing + @converted + @top_up + @sold }
+
+// An exact price: `shares` shares cost `cost`, which is in ten-thousandths of a dollar.
+pub data Price {
+  cost: Int where 1 <= it <= max_dollars * whole,
+  shares: Int where 1 <= it <= max_shares,
+}
+
+fn Price.is_below(self, other: Price) -> Bool {
+  i128(@cost) * other.shares < i128(other.cost) * @shares
+}
+
+spec fn affords(amount: Int, shares: Int, price: Price) -> Bool {
+  shares * price.cost <= amount * whole * price.shares
+}
+
+pub fn Price.shares_for(self, amount: Dollars) -> i128 {
+  // The money pays for every share, and wouldn't pay for another.
+  claim result >= 0 and affords(amount, result, self) and not affords(amount, result + 1, self)
+  claim never panics
+
+  i128(amount * whole) * @shares / @cost
+}
+
+proof fn cheaper_buys_more(cheap: Price, dear: Price, amount: Dollars) {
+  claim if not dear.is_below(cheap) { cheap.shares_for(amount) >= dear.shares_for(amount) }
+
+  if not dear.is_below(cheap) {
+    shares = dear.shares_for(amount)
+    prove shares * cheap.cost * dear.shares <= shares * dear.cost * cheap.shares
+    prove shares * dear.cost * cheap.shares <= amount * whole * dear.shares * cheap.shares
+    prove affords(amount, shares, cheap)
+  }
+}
+
+pub fn Counts.round_price(self, valuation: Dollars, discount: BasisPoints = 0) -> Price {
+  Price { cost: valuation * (whole - discount), shares: @existing + @converted + @top_up }
+}
+
+fn Counts.ceiling_price(self, ceiling: Ceiling) -> Price {
+  added = match ceiling.basis {
+    :post_money => @converted
+    :pre_money => @top_up
+  }
+
+  Price { cost: ceiling.valuation * whole, shares: @existing + added }
+}
+
+// The part of an agreement that set its price.
+pub table Clause | label: Str {
+  round_price    | "round price"
+  discount       | "discount"
+  ceiling        | "ceiling"
+}
+
+pub data Deal { clause: Clause, price: Price }
+
+pub fn best_deal(agreement: Agreement, valuation: Dollars, counts: Counts) -> Deal {
+  spec amount = agreement.amount
+  spec by_discount = counts.round_price(valuation, agreement.discount)
+
+  // The price is the one that the named clause gives.
+  claim if result.clause is :ceiling {
+    agreement.ceiling is some(ceiling) and result.price == counts.ceiling_price(ceiling)
+  } else {
+    result.price == by_discount
+  }
+
+  // Neither clause would have bought more shares.
+  claim result.price.shares_for(amount) >= by_discount.shares_for(amount)
+  claim if agreement.ceiling is some(ceiling) {
+    result.price.shares_for(amount) >= counts.ceiling_price(ceiling).shares_for(amount)
+  }
+
+  // Coming early never buys fewer shares than the same money would in the round.
+  claim result.price.shares_for(amount) >= counts.round_price(valuation).shares_for(amount)
+  claim never panics
+
+  discounted = counts.round_price(valuation, agreement.discount)
+  if agreement.ceiling is some(ceiling) {
+    capped = counts.ceiling_price(ceiling)
+    proof cheaper_buys_more(capped, discounted, amount)
+    proof cheaper_buys_more(discounted, capped, amount)
+    if capped.is_below(discounted) { return Deal { clause: :ceiling, price: capped } }
+  }
+
+  Deal { clause: if agreement.discount > 0 { :discount } else { :round_price }, price: discounted }
+}

@@ -1,0 +1,53 @@
+// What a founder enters: the company as it is today, and the rounds that it might raise.
+
+// 100%, in basis points.
+pub const whole = 10_000
+
+// The solver keeps whole numbers in F64s, which are exact up to 2^53. These limits keep dollars
+// times basis points below that, and share counts below 2^50.
+pub const max_dollars = 900_000_000_000
+pub const max_shares = 1_000_000_000_000_000
+
+// A round that multiplies the number of shares by more than this wipes out today's holders.
+pub const max_growth = 10_000
+pub const max_existing_shares = max_shares / max_growth
+
+pub type Dollars = Int where 1 <= it <= max_dollars
+pub type Shares = Int where 0 <= it <= max_shares
+pub type ExistingShares = Int where 1 <= it <= max_existing_shares
+pub type BasisPoints = Int where 0 <= it < whole
+
+pub type Role = team | investor | nonvoting
+pub data Holder { name: Text, role: Role, shares: ExistingShares }
+
+// Besides today's shares, a post-money ceiling is spread over the early investors' shares, and a
+// pre-money one over the pool's top-up.
+pub type Basis = post_money | pre_money
+pub data Ceiling { valuation: Dollars, basis: Basis = :post_money }
+
+// An early investor's money, which turns into shares in the round.
+pub data Agreement {
+  name: Text,
+  amount: Dollars,
+  discount: BasisPoints = 0,
+  ceiling: Ceiling? = none,
+}
+
+pub data Company {
+  holders: List<Holder>,
+  pool: Shares = 0,  // These are reserved for employees, and not yet granted.
+  agreements: List<Agreement> = [],
+  pool_target: BasisPoints = 0,  // The pool's part of all the shares after the round.
+  control_above: BasisPoints = whole / 2,
+} where 1 <= holders.sum(holder => holder.shares) + pool <= max_existing_shares
+
+// One scenario. The valuation is pre-money.
+pub data Offer { valuation: Dollars, raise: Dollars }
+
+pub fn Company.existing_shares(self) -> ExistingShares {
+  @holders.sum(holder => holder.shares) + @pool
+}
+
+pub fn Company.shares_of(self, role: Role) -> Int {
+  @holders.sum(holder => if holder.role == role { holder.shares } else { 0 })
+}
