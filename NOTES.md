@@ -27,8 +27,9 @@ SPEC.md is a brief, so these were decided here. Each changes the numbers that a 
 7. Where a ceiling is said to start to matter, it does, and at one dollar less it doesn't.
 
 ## Other rules
-- Investors' shares round down, and the pool rounds up, so that it reaches its target. Prices are
+- Every holding rounds down, so the pool may end a part of a share short of its target. Prices are
   exact fractions, and are rounded only for printing.
-- Rounding can let several sets of share counts agree with one another. The answer is the smallest.
+- Rounding can let several sets of share counts agree with one another. The answer is the largest,
+  which is the nearest to the answer in fractions of a share, and equals it when that one is whole.
 - A pool that's already above its target is left as it is.
 - When the ceiling and the discount give the same price, the discount is named as the one used.

@@ -1,0 +1,85 @@
+// Companies and offers that several modules' tests share.
+import random { Rng }
+import ./plain { Settled }
+import ./terms { Agreement, Ceiling, Company, Holder, Offer, Role, max_dollars }
+
+// Its round works out by hand, at $1 a share. Angel pays $0.80. Fund's ceiling gives it an eighth
+// of the eight million shares before the top-up, and the pool ends as a fifth of the total.
+pub const tidy = Company {
+  holders: [
+    Holder { name: "Ana", role: :team, shares: 5_000_000 },
+    Holder { name: "Uncle", role: :investor, shares: 600_000 },
+    Holder { name: "Options", role: :nonvoting, shares: 400_000 },
+  ],
+  pool: 500_000,
+  agreements: [
+    Agreement { name: "Angel", amount: 400_000, discount: 2000 },
+    Agreement {
+      name: "Fund",
+      amount: 500_000,
+      discount: 2000,
+      ceiling: Ceiling { valuation: 4_000_000 },
+    },
+  ],
+  pool_target: 2000,
+}
+
+pub const tidy_offer = Offer { valuation: 10_000_000, raise: 2_500_000 }
+
+test "the plain version solves the round that was worked by hand" {
+  expect plain.solve(tidy, tidy_offer) == :settled(Settled {
+    early: [500_000, 1_000_000],
+    top_up: 2_000_000,
+    sold: 2_500_000,
+    total: 12_500_000,
+    by_ceiling: [false, true],
+  })
+}
+
+// Tiny numbers make rounding matter, round ones make ties, and huge ones use all of an F64's bits.
+// Sums of money and shares are multiples of `unit`.
+pub table Scale | unit: Int | most_shares: Int | most_dollars: Int | percent_unit: Int {
+  tiny          | 1         | 5                | 60                | 500
+  round         | 250_000   | 5_000_000        | 20_000_000        | 500
+  realistic     | 1         | 5_000_000        | 50_000_000        | 1
+  huge          | 1         | 25_000_000_000   | max_dollars       | 1
+}
+
+fn up_to(edit rng: Rng, most: Int, unit: Int) -> Int { (1 + rng.below(most / unit)) * unit }
+
+fn any_percent(edit rng: Rng, scale: Scale) -> Int {
+  rng.below((if rng.chance(0.9) { 3000 } else { 10_000 }) / scale.percent_unit) * scale.percent_unit
+}
+
+fn any_agreement(edit rng: Rng, scale: Scale, name: Str) -> Agreement {
+  ceiling = Ceiling {
+    valuation: up_to(edit rng, scale.most_dollars, scale.unit),
+    basis: if rng.chance(0.7) { :post_money } else { :pre_money },
+  }
+
+  Agreement {
+    name,
+    amount: up_to(edit rng, scale.most_dollars / 12, scale.unit),
+    discount: any_percent(edit rng, scale),
+    ceiling: if rng.chance(0.8) { ceiling } else { none },
+  }
+}
+
+pub fn any_company(edit rng: Rng, scale: Scale) -> Company {
+  Company {
+    holders: Role.all.map(role => {
+      Holder { name: role.name, role, shares: up_to(edit rng, scale.most_shares, scale.unit) }
+    }),
+    pool: if rng.chance(0.5) { up_to(edit rng, scale.most_shares, scale.unit) } else { 0 },
+    agreements: List.filled_by(rng.below(7), at => any_agreement(edit rng, scale, "early {at}")),
+    pool_target: any_percent(edit rng, scale),
+    control_above: any_percent(edit rng, scale),
+  }
+}
+
+pub fn any_offer(edit rng: Rng, scale: Scale) -> Offer {
+  Offer {
+    valuation: up_to(edit rng, scale.most_dollars, scale.unit),
+    raise: up_to(edit rng, scale.most_dollars / (1 + rng.below(4)), scale.unit),
+  }
+}
