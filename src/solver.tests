@@ -1,0 +1,72 @@
+import random
+import ./plain
+import ./samples { Scale, any_company, any_offer, tidy, tidy_offer }
+import ./terms { Ceiling, Holder, max_dollars, max_existing_shares, max_shares }
+
+fn plain_outcome(company: Company, offer: Offer) -> Outcome {
+  match plain.solve(company, offer) {
+    :impossible => :impossible
+    :wiped_out => :wiped_out
+    :settled(answer) => {
+      converted = answer.early.sum()
+      existing = answer.total - converted - answer.top_up - answer.sold
+      :settled(Counts { existing, converted, top_up: answer.top_up, sold: answer.sold })
+    }
+  }
+}
+
+// Solves one round both ways, for a company with one holder.
+fn checked(shares: Int, agreements: List<Agreement>, valuation: Int, raise: Int) -> Outcome {
+  company = Company { holders: [Holder { name: "Ana", role: :team, shares }], agreements }
+  offer = Offer { valuation, raise }
+  outcome = solve(company, [offer])[0]
+  expect outcome == plain_outcome(company, offer)
+  outcome
+}
+
+test "the round that was worked by hand" {
+  counts = Counts { existing: 6_500_000, converted: 1_500_000, top_up: 2_000_000, sold: 2_500_000 }
+  expect solve(tidy, [tidy_offer]) == [:settled(counts)]
+  expect solve(tidy, []).is_empty()
+}
+
+test "every lane matches the plain version" (seed: u64, scale: Scale) {
+  var rng = random.new(seed)
+  company = any_company(edit rng, scale)
+  offers = List.filled_by(1 + rng.below(2 * width + 1), _ => any_offer(edit rng, scale))
+  expect solve(company, offers) == offers.map(offer => plain_outcome(company, offer))
+}
+
+// In floats, some of these add up to a little less than the whole.
+test "equal parts that make exactly the whole company are impossible" {
+  parts = each(1..=20)
+  agreement = Agreement {
+    name: "Angel",
+    amount: 1000,
+    ceiling: Ceiling { valuation: parts * 1000 },
+  }
+
+  expect checked(1_000_000, List.filled(parts, agreement), 7_777_777, 1000) == :impossible
+}
+
+test "120% is impossible even if rounding down would give the investors nothing" {
+  agreement = Agreement { name: "Angel", amount: 60, ceiling: Ceiling { valuation: 100 } }
+  expect checked(1, [agreement, agreement], 1000, 1) == :impossible
+}
+
+test "one dollar short of the whole company is a wipeout, and is quick to find" {
+  agreement = Agreement { name: "Angel", amount: max_dollars - 1 }
+  expect checked(each(1, max_existing_shares), [agreement], max_dollars, 1) == :wiped_out
+}
+
+test "the largest total settles, and a dollar more is a wipeout" {
+  expect checked(max_existing_shares, [], 1000, 9_999_000) is :settled(counts)
+    and counts.total() == max_shares
+  expect checked(max_existing_shares, [], 1000, 9_999_001) == :wiped_out
+  expect checked(max_existing_shares, [], 1, max_dollars) == :wiped_out
+}
+
+test "terms that leave a thousandth settle slowly, but exactly" {
+  agreement = Agreement { name: "Angel", amount: 333_000 }
+  expect checked(1009, [agreement, agreement, agreement], 1_000_003, 7) is :settled(_)
+}
