@@ -1,0 +1,85 @@
+// Who holds what after a round, and whether the team still controls the company.
+import ./pricing { Counts, Deal, best_deal }
+import ./terms { Company, Offer, Shares, whole }
+
+pub type Ownership {
+  pub readonly holders: List<Shares>,  // These are in the order of the company's holders,
+  pub readonly early: List<Shares>,    // and these two in the order of its agreements.
+  pub readonly deals: List<Deal>,
+  pub readonly pool: Shares,
+  pub readonly sold: Shares,
+  pub readonly total: Shares,
+}
+  claim @holders.sum() + @early.sum() + @pool + @sold == @total
+
+// Works out every holding from the prices that settled counts give. It does so in integers, and
+// panics unless the holdings come to those same counts, so it also checks the solver's floats.
+pub fn Ownership.new(company: Company, offer: Offer, counts: Counts) -> Ownership {
+  claim result.total == counts.total()
+
+  // A round takes no share away from anyone.
+  claim result.holders == company.holders.map(holder => holder.shares)
+  claim result.pool >= company.pool
+
+  // Every investor gets what their money buys, and an early one gets it at their best price.
+  claim result.sold == counts.round_price(offer.valuation).shares_for(offer.raise)
+  claim result.early.size == company.agreements.size and result.deals.size == result.early.size
+  claim every at, agreement in company.agreements {
+    result.deals[at] == best_deal(agreement, offer.valuation, counts)
+      and result.early[at] == result.deals[at].price.shares_for(agreement.amount)
+  }
+
+  holders: List<Shares> = company.holders.map(holder => holder.shares)
+  var deals = List<Deal>(), early = List<Shares>()
+  for agreement in company.agreements {
+    deal = best_deal(agreement, offer.valuation, counts)
+    deals.push(deal)
+    early.push(Int(deal.price.shares_for(agreement.amount)))
+  }
+
+  pool = max(company.pool, Int(i128(counts.total()) * company.pool_target / whole))
+  sold = Int(counts.round_price(offer.valuation).shares_for(offer.raise))
+  is_settled = holders.sum() + company.pool == counts.existing
+    and early.sum() == counts.converted
+    and pool == company.pool + counts.top_up
+    and sold == counts.sold
+  if not is_settled { panic("the share counts don't agree with their own prices") }
+
+  Ownership { holders, early, deals, pool, sold, total: counts.total() }
+}
+
+// The lines of an ownership table, which `holding_names` labels.
+pub fn Ownership.holdings(self) -> List<Shares> {
+  claim result.sum() == @total
+
+  @holders + @early + [@pool, @sold]
+}
+
+pub fn holding_names(company: Company) -> List<Text> {
+  company.holders.map(holder => holder.name)
+    + company.agreements.map(agreement => agreement.name)
+    + ["Employee pool", "New investors"]
+}
+
+pub data Votes { team: Int, others: Int }
+
+pub fn Votes.new(company: Company, counts: Counts) -> Votes {
+  Votes {
+    team: company.shares_of(:team),
+    others: company.shares_of(:investor) + counts.converted + counts.sold,
+  }
+}
+
+pub fn Votes.total(self) -> Int { @team + @others }
+
+pub fn keeps_control(company: Company, counts: Counts) -> Bool {
+  spec team = company.shares_of(:team)
+  spec investors = company.shares_of(:investor) + counts.converted + counts.sold
+  claim result == (team * 10_000 > company.control_above * (team + investors))
+
+  // If control means a majority or more, all the investors together can't even tie with the team.
+  claim if result and company.control_above >= 5000 { team > investors }
+
+  votes = Votes(company, counts)
+  i128(votes.team) * whole > i128(votes.total()) * company.control_above
+}
