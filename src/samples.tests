@@ -26,6 +26,18 @@ pub const tidy = Company {
 
 pub const tidy_offer = Offer { valuation: 10_000_000, raise: 2_500_000 }
 
+pub const tidy_text = """
+  team Ana: 5,000,000
+  investor Uncle: 600k
+  nonvoting Options: 400k
+  pool: 500k
+  agreement Angel: $400k discount 20%
+  agreement Fund: $500k discount 20% ceiling $4M
+  pool-target: 20%
+  valuation: $2M to $14M step $4M
+  raise: $2.5M to $5M step $2.5M
+  """
+
 test "the plain version solves the round that was worked by hand" {
   expect plain.solve(tidy, tidy_offer) == :settled(Settled {
     early: [500_000, 1_000_000],

@@ -1,7 +1,8 @@
 // What a founder enters: the company as it is today, and the rounds that it might raise.
 
-// 100%, in basis points.
+// 100% and 50%, in basis points.
 pub const whole = 10_000
+pub const half = whole / 2
 
 // The solver keeps whole numbers in F64s, which are exact up to 2^53. These limits keep dollars
 // times basis points below that, and share counts below 2^50.
@@ -38,7 +39,7 @@ pub data Company {
   pool: Shares = 0,  // These are reserved for employees, and not yet granted.
   agreements: List<Agreement> = [],
   pool_target: BasisPoints = 0,  // The pool's part of all the shares after the round.
-  control_above: BasisPoints = whole / 2,
+  control_above: BasisPoints = half,
 } where 1 <= holders.sum(holder => holder.shares) + pool <= max_existing_shares
 
 // One scenario. The valuation is pre-money.

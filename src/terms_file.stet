@@ -1,0 +1,145 @@
+// Reads a founder's file. Each line is a keyword, perhaps a name, a colon and some values.
+import ./amounts
+import ./grid { Grid, Range }
+import ./terms { Agreement, Basis, BasisPoints, Ceiling, Company, Dollars, Holder, Role }
+import ./terms { max_existing_shares }
+
+pub data Terms { company: Company, grid: Grid }
+
+pub data Mistake { message: Text, line: Int? = none }
+
+pub fn parse(text: Str) -> Terms {
+  var draft = Draft {}
+  for at, line in text.trim_prefix("\u{feff}").lines() {
+    content = without_comment(line).trim()
+    if content.is_empty() { continue }
+    draft.add(content) catch found { fail Mistake { ..found, line: at + 1 } }
+  }
+
+  draft.finish()
+}
+
+fn without_comment(line: Str) -> Str { line.cut('#').0 }
+
+type Draft {
+  names: Set<Text> = Set(),
+  holders: List<Holder> = [],
+  agreements: List<Agreement> = [],
+  pool: Int? = none,
+  pool_target: BasisPoints? = none,
+  control_above: BasisPoints? = none,
+  valuations: Range? = none,
+  raises: Range? = none,
+}
+
+fn Draft.add(edit self, line: Str) {
+  (label, some(rest)) = line.cut_last(':') else fail mistake("expected a colon, as in `pool: 500k`")
+  (keyword, name) = label.trim().replace("\t", " ").cut(' ')
+  value = rest.trim()
+  if Role.from_name(keyword) is some(role) {
+    @holders.push(Holder { name: @new_name(name), role, shares: shares(value, at_least: 1) })
+  } else if keyword == "agreement" {
+    @agreements.push(agreement(@new_name(name), value.words().list()))
+  } else {
+    @add_setting(label.trim(), value)
+  }
+}
+
+fn Draft.new_name(edit self, given: Str?) -> Text {
+  name = given?.trim() else fail mistake("expected a name before the colon")
+  if @names.has(name) { fail mistake("the name `{name}` is used twice") }
+  @names.add(name)
+  name
+}
+
+fn Draft.add_setting(edit self, keyword: Str, value: Str) {
+  match keyword {
+    "pool" => set_once(edit @pool, shares(value, at_least: 0), keyword)
+    "pool-target" => set_once(edit @pool_target, percent(value), keyword)
+    "control" => set_once(edit @control_above, percent(value), keyword)
+    "valuation" => set_once(edit @valuations, range(value.words().list()), keyword)
+    "raise" => set_once(edit @raises, range(value.words().list()), keyword)
+    else => fail mistake(
+      "`{keyword}` isn't team, investor, nonvoting, agreement, pool, pool-target, control, "
+        + "valuation or raise"
+    )
+  }
+}
+
+fn Draft.finish(take self) -> Terms {
+  if not @holders.any(holder => holder.role is :team) { fail mistake("there's no `team` line") }
+  valuations = @valuations else fail mistake("there's no `valuation` line")
+  raises = @raises else fail mistake("there's no `raise` line")
+  pool = @pool else 0
+  if @holders.sum(holder => i128(holder.shares)) + pool > max_existing_shares {
+    fail mistake("today's shares add up to more than {max_existing_shares.with_commas()}")
+  }
+
+  company = Company {
+    holders: @holders,
+    pool,
+    agreements: @agreements,
+    pool_target: @pool_target else 0,
+    control_above: @control_above else terms.half,
+  }
+
+  Terms { company, grid: Grid { valuations, raises } }
+}
+
+fn agreement(take name: Text, words: [Str]) -> Agreement {
+  amount = dollars(words.first() else fail mistake("expected the amount that was invested"))
+  var discount: BasisPoints? = none, ceiling: Ceiling? = none
+  for clause in words[1..].chunks(2) {
+    match clause {
+      ["discount", value] => set_once(edit discount, percent(value), "discount")
+      ["ceiling", value] => set_once(edit ceiling, ceiling_of(value, :post_money), "ceiling")
+      ["pre-money-ceiling", value] =>
+        set_once(edit ceiling, ceiling_of(value, :pre_money), "ceiling")
+      else =>
+        fail expected("`discount 20%`, `ceiling $5M` or `pre-money-ceiling $5M`", clause.join(" "))
+    }
+  }
+
+  Agreement { name, amount, discount: discount else 0, ceiling }
+}
+
+fn ceiling_of(text: Str, basis: Basis) -> Ceiling { Ceiling { valuation: dollars(text), basis } }
+
+fn range(words: [Str]) -> Range {
+  (low, high, step) = match words {
+    [only] => (dollars(only), dollars(only), 1)
+    [from, "to", to, "step", size] => (dollars(from), dollars(to), dollars(size))
+    else => fail expected("one amount, or a range such as `$4M to $9M step $500k`", words.join(" "))
+  }
+
+  if low > high { fail mistake("a range has to go from low to high") }
+  Range { low, high, step }
+}
+
+fn shares(text: Str, at_least: Int) -> Int {
+  if amounts.read_count(text) is some(count) and at_least <= count <= max_existing_shares {
+    return count
+  }
+
+  fail expected("whole shares from {at_least} to {max_existing_shares.with_commas()}", text)
+}
+
+fn dollars(text: Str) -> Dollars {
+  amounts.read_dollars(text) else fail expected(amounts.dollars_hint, text)
+}
+
+fn percent(text: Str) -> BasisPoints {
+  amounts.read_percent(text)
+    else fail expected("a percentage from 0% to 99.99%, to two places", text)
+}
+
+fn set_once<T>(edit setting: T?, take value: T, keyword: Str) {
+  if setting is not none { fail mistake("`{keyword}` is given twice") }
+  setting = value
+}
+
+fn mistake(take message: Text) -> Mistake { Mistake { message } }
+
+fn expected(wanted: Str, found: Str) -> Mistake {
+  mistake("expected {wanted}, but found `{found}`")
+}
