@@ -21,6 +21,14 @@ pub fn Range.values(self) -> List<Dollars> {
   values
 }
 
+// Picks at most `most` of the values, evenly spaced and with both ends, to fit on a screen.
+pub fn Range.sample(self, most: Int) -> List<Dollars> {
+  require most >= 2
+
+  stride = max((@count() - 1).ceil_div(most - 1), 1)
+  Range { ..self, step: @step * stride }.values()
+}
+
 pub data Grid { valuations: Range, raises: Range }
 
 pub fn Grid.count(self) -> i128 { i128(@valuations.count()) * @raises.count() }

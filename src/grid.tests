@@ -4,6 +4,15 @@ test "a range includes both of its ends" {
   expect Range { low: 2, high: 2, step: 3 }.values() == [2]
 }
 
+test "a sample has both ends, and all the values if they fit" {
+  range = Range { low: 3, high: each(3..30), step: 2 }
+  most = each(2, 3, 7)
+  sample = range.sample(most)
+  expect sample.size <= most and sample.first() == range.low and sample.last() == range.high
+  expect sample == range.values().filter(value => sample.has(value))
+  expect range.count() > most or sample == range.values()
+}
+
 test "blocks hold every offer once, in order" {
   grid = Grid {
     valuations: Range { low: 1, high: each(1..8), step: 2 },

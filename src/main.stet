@@ -4,12 +4,14 @@ import io
 import system
 import ./amounts
 import ./round_report
+import ./sweep_report
 import ./terms { Dollars, Offer }
 import ./terms_file { Terms }
 
 // Shows which funding rounds leave the team in control. FILE has the terms, and may be - for
 // standard input.
 type Command =
+  | sweep(file: cli.FileOrDash)                // solve every scenario, and print a report
   | round(file: cli.FileOrDash, RoundOptions)  // print one round's shares and prices
 
 data RoundOptions {
@@ -51,6 +53,7 @@ fn print(text: Str) {
 
 fn run(command: Command) {
   match command {
+    :sweep(file) => print(sweep_report.text(load(file)))
     :round(file, options) => {
       offer = Offer { valuation: options.valuation.dollars, raise: options.raise.dollars }
       print(round_report.text(load(file).company, offer))

@@ -53,3 +53,20 @@ test "each kind of mistake has its message and exit code" with scenarios {
     expect refused.exit_code == 2 and refused.stderr.contains("must be whole dollars")
   })
 }
+
+const expected_report: [u8] = embed "../test/expected/sweep.txt"
+
+test "a sweep's report" with scenarios {
+  with_tool(() => {
+    expect run_command("sweep tidy") == CommandResult { stdout: expected_report.utf8_lossy() }
+  })
+}
+
+test "a map that leaves scenarios out says so, and the summary still counts them" with scenarios {
+  with_tool(() => {
+    report =
+      run_command("sweep -", input: "team Ana: 1M\nvaluation: 1 to 159 step 1\nraise: 100").stdout
+    expect report.contains("#   59  the team keeps") and report.contains(".  100  the team loses")
+    expect report.contains("in 80 of the scenarios")
+  })
+}

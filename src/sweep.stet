@@ -1,0 +1,33 @@
+// Solves every scenario of a grid, and says how each one ends for the team.
+import ./grid { Grid }
+import ./ownership { keeps_control }
+import ./solver { Outcome }
+import ./terms { Company }
+
+// A block's offers and outcomes fit in the cache.
+pub const block_size = 1024
+
+pub table Verdict | symbol: Str | meaning: Str {
+  in_control      | "#"         | "the team keeps control"
+  control_lost    | "."         | "the team loses control"
+  wiped_out       | "0"         | "wiped out: today's shares would be less than 0.01%"
+  impossible      | "x"         | "impossible: the terms promise the whole company or more"
+}
+
+pub fn judge(company: Company, outcome: Outcome) -> Verdict {
+  match outcome {
+    :settled(counts) => if keeps_control(company, counts) { :in_control } else { :control_lost }
+    :wiped_out => :wiped_out
+    :impossible => :impossible
+  }
+}
+
+// Counts the scenarios that have each verdict, in the order of `Verdict.all`.
+pub fn tally(company: Company, grid: Grid) -> List<Int> {
+  var counts = List.filled(Verdict.all.size, 0)
+  grid.each_block(block_size, offers => {
+    for outcome in solver.solve(company, offers) { counts[Int(judge(company, outcome))] += 1 }
+  })
+
+  counts
+}

@@ -1,0 +1,116 @@
+// The report on a sweep. Its summary counts every scenario, and the rest shows as many as fit.
+import unicode { Align }
+import ./amounts { basis_points, dollars, per_share, percent }
+import ./grid { Grid }
+import ./ownership { Ownership, Votes, holding_names, keeps_control }
+import ./solver { Outcome }
+import ./sweep { Verdict }
+import ./terms { Company, Dollars, Offer }
+import ./terms_file { Terms }
+
+const map_columns = 80
+const map_rows = 48
+const table_columns = 6
+const ownership_tables = 3
+
+pub fn text(terms: Terms) -> Text {
+  Terms { company, grid } = terms
+  var sections: List<Text> = [summary(company, grid), control_map(company, grid)]
+  for raise in grid.raises.sample(ownership_tables) {
+    sections.push(ownership_table(company, grid.valuations.sample(table_columns), raise))
+  }
+
+  sections.join("\n")
+}
+
+fn summary(company: Company, grid: Grid) -> Text {
+  counts = sweep.tally(company, grid)
+  var rows = List<List<Text>>()
+  for verdict in Verdict.all {
+    count = counts[Int(verdict)]
+    if count > 0 {
+      rows.push([verdict.symbol, count.with_commas(), verdict.meaning])
+    }
+  }
+
+  section(
+    "Scenarios solved: {counts.sum().with_commas()}. "
+      + "Control takes more than {basis_points(company.control_above)} of the votes.",
+    unicode.format_table(rows, [:left, :right]),
+  )
+}
+
+fn control_map(company: Company, grid: Grid) -> Text {
+  valuations = grid.valuations.sample(map_columns)
+  raises = grid.raises.sample(map_rows)
+  var rows = List<List<Text>>()
+  for raise in reverse raises {
+    outcomes = solver.solve(company, offers_of(valuations, raise))
+    rows.push([
+      dollars(raise),
+      outcomes.map(outcome => sweep.judge(company, outcome).symbol).join(""),
+    ])
+  }
+
+  rows.push(["", axis(valuations)])
+  shown = valuations.size * raises.size
+  note = if shown < grid.count() { ", in {shown.with_commas()} of the scenarios" } else { "" }
+  section(
+    "Control by amount raised (up) and pre-money valuation (across){note}",
+    unicode.format_table(rows, [:right]),
+  )
+}
+
+// Labels every eighth column, if the label before it has left room.
+fn axis(valuations: [Dollars]) -> Text {
+  var line = ""
+  for column in 0..valuations.size by 8 {
+    if column == 0 or line.size < column {
+      line = "{line.pad_end(column)}^{dollars(valuations[column])}"
+    }
+  }
+
+  line
+}
+
+fn ownership_table(company: Company, valuations: [Dollars], raise: Dollars) -> Text {
+  offers = offers_of(valuations, raise)
+  var columns = List<List<Text>>()
+  columns.push(["Valuation"] + holding_names(company) + ["Share price", "Team's votes", "Control"])
+  for at, outcome in solver.solve(company, offers) {
+    columns.push([dollars(valuations[at])] + ownership_column(company, offers[at], outcome))
+  }
+
+  section("Ownership after raising {dollars(raise)}", side_by_side(columns))
+}
+
+fn ownership_column(company: Company, offer: Offer, outcome: Outcome) -> List<Text> {
+  match outcome {
+    :impossible => ["impossible"]
+    :wiped_out => ["wiped out"]
+    :settled(counts) => {
+      owned = Ownership(company, offer, counts)
+      votes = Votes(company, counts)
+      owned.holdings().map(shares => percent(shares, owned.total)) + [
+        per_share(counts.round_price(offer.valuation)),
+        percent(votes.team, votes.total()),
+        if keeps_control(company, counts) { "kept" } else { "lost" },
+      ]
+    }
+  }
+}
+
+fn offers_of(valuations: [Dollars], raise: Dollars) -> List<Offer> {
+  valuations.map(valuation => Offer { valuation, raise })
+}
+
+// The first column has the labels. A column that's shorter than it is filled out with dashes.
+fn side_by_side(columns: [List<Text>]) -> Text {
+  rows: List<List<Text>> =
+    List.filled_by(columns[0].size, row => columns.map(column => column.get(row) else "-"))
+  unicode.format_table(rows, [Align.left] + List.filled(columns.size - 1, Align.right))
+}
+
+fn section(title: Str, body: Str) -> Text {
+  "{title}\n\n" + body.lines().map(line => "  {line}\n").join("")
+}
