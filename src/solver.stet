@@ -3,6 +3,8 @@
 // More shares mean a lower price, and a lower price means more shares. So a lane that starts with
 // too many, and keeps working out what everyone is owed, comes down to the largest counts that
 // agree with their own prices, and then stops changing.
+part head_start
+
 import arrays
 import ./pricing { Counts }
 import ./promises
@@ -91,8 +93,8 @@ pub fn solve(company: Company, offers: [Offer]) -> List<Outcome> {
     is_impossible = find_impossible(company, common, batch, offer_rows)
 
     // Counts only fall, so an impossible lane that starts at 0 doesn't hold up the others.
-    start = arrays.map(is_impossible, is_idle => if is_idle { 0.0 } else { common.limit })
-    var counts = CountRows { converted: start, top_up: start, sold: start }
+    limits = arrays.map(is_impossible, is_idle => if is_idle { 0.0 } else { common.limit })
+    var counts = head_start(common, offer_rows, limits)
     settle(common, offer_rows, edit counts)
 
     for k in 0..batch.size {

@@ -70,3 +70,27 @@ test "terms that leave a thousandth settle slowly, but exactly" {
   agreement = Agreement { name: "Angel", amount: 333_000 }
   expect checked(1009, [agreement, agreement, agreement], 1_000_003, 7) is :settled(_)
 }
+
+test "a head start is never below the answer, and is close to it" (seed: u64, scale: Scale) {
+  var rng = random.new(seed)
+  company = any_company(edit rng, scale)
+  offers = List.filled_by(width, _ => any_offer(edit rng, scale))
+  common = Common(company)
+  limits = [common.limit; width]
+  start = head_start(common, OfferRows(offers), limits)
+  var answer = CountRows { converted: limits, top_up: limits, sold: limits }
+  settle(common, OfferRows(offers), edit answer)
+
+  for k, offer in offers {
+    promised = promises.promised(company, offer).to_float()
+    gaps = [
+      start.converted[k] - answer.converted[k],
+      start.top_up[k] - answer.top_up[k],
+      start.sold[k] - answer.sold[k],
+    ]
+    expect gaps.all(gap => gap >= 0.0)
+
+    // Each holding loses less than a share to rounding, which the feedback multiplies.
+    if promised < 0.9 { expect gaps.all(gap => gap < 1000.0) }
+  }
+}
