@@ -33,3 +33,6 @@ SPEC.md is a brief, so these were decided here. Each changes the numbers that a 
   which is the nearest to the answer in fractions of a share, and equals it when that one is whole.
 - A pool that's already above its target is left as it is.
 - When the ceiling and the discount give the same price, the discount is named as the one used.
+- Turning points are searched for from $1 to $900B, and not only in the file's range of valuations.
+- Rounding to whole shares can make a ceiling and a discount trade places more than once, over a
+  band of valuations that's a few shares' worth wide. The point that's shown is one of those changes.

@@ -7,6 +7,7 @@ import ./solver { Outcome }
 import ./sweep { Verdict }
 import ./terms { Company, Dollars, Offer }
 import ./terms_file { Terms }
+import ./turning_points { Point }
 
 const map_columns = 80
 const map_rows = 48
@@ -20,6 +21,7 @@ pub fn text(terms: Terms) -> Text {
     sections.push(ownership_table(company, grid.valuations.sample(table_columns), raise))
   }
 
+  sections.push(points_table(company, grid.raises.sample(table_columns)))
   sections.join("\n")
 }
 
@@ -100,6 +102,30 @@ fn ownership_column(company: Company, offer: Offer, outcome: Outcome) -> List<Te
   }
 }
 
+fn points_table(company: Company, raises: [Dollars]) -> Text {
+  var rows = List<List<Text>>()
+  rows.push(["Amount raised"] + raises.map(raise => dollars(raise)))
+  for agreement in company.agreements {
+    ceiling = agreement.ceiling else continue
+    label = "{agreement.name}, {dollars(ceiling.valuation)} ceiling"
+    rows.push([label] + turning_points.of_ceiling(company, agreement, raises).map(point_text))
+  }
+
+  rows.push(["Team keeps control"] + turning_points.of_control(company, raises).map(point_text))
+  section(
+    "The valuation from which each ceiling matters, and the team keeps control",
+    labeled(rows),
+  )
+}
+
+fn point_text(point: Point) -> Text {
+  match point {
+    :from(valuation) => "${valuation.with_commas()}"
+    :everywhere => "always"
+    :nowhere => "never"
+  }
+}
+
 fn offers_of(valuations: [Dollars], raise: Dollars) -> List<Offer> {
   valuations.map(valuation => Offer { valuation, raise })
 }
@@ -108,7 +134,12 @@ fn offers_of(valuations: [Dollars], raise: Dollars) -> List<Offer> {
 fn side_by_side(columns: [List<Text>]) -> Text {
   rows: List<List<Text>> =
     List.filled_by(columns[0].size, row => columns.map(column => column.get(row) else "-"))
-  unicode.format_table(rows, [Align.left] + List.filled(columns.size - 1, Align.right))
+  labeled(rows)
+}
+
+// A table with a label on the left of each row, and numbers after it.
+fn labeled(rows: [List<Text>]) -> Text {
+  unicode.format_table(rows, [Align.left] + List.filled(rows[0].size - 1, Align.right))
 }
 
 fn section(title: Str, body: Str) -> Text {

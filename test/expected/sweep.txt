@@ -37,3 +37,9 @@ Ownership after raising $5M
   Share price             -  $0.4458  $0.9278  $1.3897
   Team's votes            -   25.86%   39.89%   47.45%
   Control                 -     lost     lost     lost
+
+The valuation from which each ceiling matters, and the team keeps control
+
+  Amount raised            $2.5M          $5M
+  Fund, $4M ceiling   $6,502,404   $7,127,404
+  Team keeps control  $9,002,056  $15,864,189
