@@ -4,6 +4,7 @@ import io
 import system
 import ./amounts
 import ./round_report
+import ./sweep_csv
 import ./sweep_report
 import ./terms { Dollars, Offer }
 import ./terms_file { Terms }
@@ -12,6 +13,7 @@ import ./terms_file { Terms }
 // standard input.
 type Command =
   | sweep(file: cli.FileOrDash)                // solve every scenario, and print a report
+  | csv(file: cli.FileOrDash)                  // print every scenario's shares, for a spreadsheet
   | round(file: cli.FileOrDash, RoundOptions)  // print one round's shares and prices
 
 data RoundOptions {
@@ -54,6 +56,7 @@ fn print(text: Str) {
 fn run(command: Command) {
   match command {
     :sweep(file) => print(sweep_report.text(load(file)))
+    :csv(file) => sweep_csv.write(load(file), print)
     :round(file, options) => {
       offer = Offer { valuation: options.valuation.dollars, raise: options.raise.dollars }
       print(round_report.text(load(file).company, offer))

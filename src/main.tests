@@ -70,3 +70,24 @@ test "a map that leaves scenarios out says so, and the summary still counts them
     expect report.contains("in 80 of the scenarios")
   })
 }
+
+test "the CSV has a full row for each scenario" with scenarios {
+  with_tool(() => {
+    lines = run_command("csv tidy").stdout.lines()
+    expect lines.size == 9
+    expect lines[0]
+      == "valuation,raise,outcome,price,team votes,all votes,all shares,"
+        + "Ana,Uncle,Options,Angel,Fund,Employee pool,New investors,Angel priced by,Fund priced by"
+    expect lines[1] == "2000000,2500000,impossible,,,,,,,,,,,,,"
+    expect lines[3]
+      == "10000000,2500000,in_control,1.0000,5000000,9600000,12500000,"
+        + "5000000,600000,400000,500000,1000000,2500000,2500000,discount,ceiling"
+  })
+}
+
+test "a name can't become a spreadsheet's formula, or split a column" with scenarios {
+  with_tool(() => {
+    output = run_command("csv -", input: "team =A1, Inc: 5\nvaluation: 5\nraise: 1").stdout
+    expect output.contains(`,"'=A1, Inc",`)
+  })
+}
