@@ -36,3 +36,7 @@ SPEC.md is a brief, so these were decided here. Each changes the numbers that a 
 - Turning points are searched for from $1 to $900B, and not only in the file's range of valuations.
 - Rounding to whole shares can make a ceiling and a discount trade places more than once, over a
   band of valuations that's a few shares' worth wide. The point that's shown is one of those changes.
+- A range includes both of its ends, even if the last step is a short one.
+- Each percentage is rounded by itself, so a column may not add up to 100.00%. Control is decided on
+  the votes, and not on the rounded figure.
+- No two holders or agreements may have the same name, and a name can't contain `#`.
