@@ -36,13 +36,6 @@ pub fn Price.shares_for(self, amount: Dollars) -> i128 {
 
 proof fn cheaper_buys_more(cheap: Price, dear: Price, amount: Dollars) {
   claim if not dear.is_below(cheap) { cheap.shares_for(amount) >= dear.shares_for(amount) }
-
-  if not dear.is_below(cheap) {
-    shares = dear.shares_for(amount)
-    prove shares * cheap.cost * dear.shares <= shares * dear.cost * cheap.shares
-    prove shares * dear.cost * cheap.shares <= amount * whole * dear.shares * cheap.shares
-    prove affords(amount, shares, cheap)
-  }
 }
 
 pub fn Counts.round_price(self, valuation: Dollars, discount: BasisPoints = 0) -> Price {
