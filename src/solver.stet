@@ -5,7 +5,6 @@
 // agree with their own prices, and then stops changing.
 part head_start
 
-import arrays
 import ./pricing { Counts }
 import ./promises
 import ./rows { Row, floor_quotient, larger, smaller, width }
@@ -93,7 +92,11 @@ pub fn solve(company: Company, offers: [Offer]) -> List<Outcome> {
     is_impossible = find_impossible(company, common, batch, offer_rows)
 
     // Counts only fall, so an impossible lane that starts at 0 doesn't hold up the others.
-    limits = arrays.map(is_impossible, is_idle => if is_idle { 0.0 } else { common.limit })
+    var limits = [0.0; width]
+    for k in 0..width {
+      limits[k] = if is_impossible[k] { 0.0 } else { common.limit }
+    }
+
     var counts = head_start(common, offer_rows, limits)
     settle(common, offer_rows, edit counts)
 
