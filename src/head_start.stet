@@ -13,47 +13,51 @@ const most_guesses = 8
 data RateRows { existing: Row, converted: Row, top_up: Row }
 
 // No lane starts above its item of `limits`.
-simd fn head_start(common: Common, offers: OfferRows, limits: Row) -> CountRows {
+simd fn Solver.head_start(self, offers: OfferRows, limits: Row) -> CountRows {
   // A guess aims higher than the test demands, so that rounding doesn't make a right one fail.
-  demanded = 1.0 + common.rounding_error()
-  aimed = 1.0 + 2.0 * common.rounding_error()
+  demanded = 1.0 + @rounding_error()
+  aimed = 1.0 + 2.0 * @rounding_error()
 
   var sold_rate = [0.0; width], pool_rate = [0.0; width]  // These are for each pre-money share.
+  var pool_gain = [0.0; width]
   for k in 0..width {
     sold_rate[k] = offers.raise[k] * offers.reciprocal[k]
-    pool_rate[k] = common.pool_part * (1.0 + sold_rate[k])
+    pool_rate[k] = @pool_part * (1.0 + sold_rate[k])
+    pool_gain[k] = 1.0 / (1.0 - pool_rate[k] * aimed)
   }
 
   var start = CountRows { converted: limits, top_up: limits, sold: limits }
   var converted = [0.0; width], top_up = [0.0; width]
   for _ in 0..most_guesses {
-    rates = rates_at(common, offers, converted, top_up)
-    var unfinished = 0
+    rates = @rates_at(offers, converted, top_up)
+    var pool_owed = [0.0; width], unfinished = [0.0; width]
     for k in 0..width {
-      pre_money = common.existing + converted[k] + top_up[k]
-      owed = rates.existing[k] * common.existing
+      pre_money = @existing + converted[k] + top_up[k]
+      owed = rates.existing[k] * @existing
         + rates.converted[k] * converted[k]
         + rates.top_up[k] * top_up[k]
-      pool_owed = pool_rate[k] * pre_money * demanded
-      covers = (owed * demanded <= converted[k]) & (pool_owed <= common.pool + top_up[k])
-      unfinished |= Int((not covers) & (limits[k] > 0.0))
+      pool_owed[k] = pool_rate[k] * pre_money * demanded
+      covers = (owed * demanded <= converted[k]) & (pool_owed[k] <= @pool + top_up[k])
+      unfinished[k] = if covers { 0.0 } else { limits[k] }
 
       start.converted[k] = lowered(start.converted[k], converted[k], covers)
       start.top_up[k] = lowered(start.top_up[k], top_up[k], covers)
       start.sold[k] = lowered(start.sold[k], sold_rate[k] * pre_money * demanded, covers)
+    }
 
-      // The top-up is `base + slope * converted`, which leaves one equation in `converted`.
+    if lanes_where(k => unfinished[k] > 0.0) == 0 { break }
+
+    // The top-up is `base + slope * converted`, which leaves one equation in `converted`.
+    for k in 0..width {
       rate = pool_rate[k] * aimed
-      gain = if pool_owed > common.pool { 1.0 / (1.0 - rate) } else { 0.0 }
-      base = (rate * common.existing - common.pool) * gain
+      gain = if pool_owed[k] > @pool { pool_gain[k] } else { 0.0 }
+      base = (rate * @existing - @pool) * gain
       slope = rate * gain
-      fixed = aimed * (rates.existing[k] * common.existing + rates.top_up[k] * base)
+      fixed = aimed * (rates.existing[k] * @existing + rates.top_up[k] * base)
       feedback = aimed * (rates.converted[k] + rates.top_up[k] * slope)
       converted[k] = larger(fixed / (1.0 - feedback), 0.0)
       top_up[k] = larger(base + slope * converted[k], 0.0)
     }
-
-    if unfinished == 0 { break }
   }
 
   start
@@ -64,20 +68,23 @@ inline fn lowered(start: F64, guess: F64, is_safe: Bool) -> F64 {
 }
 
 // Adds up the rates of the clauses that are best at these counts.
-inline fn rates_at(common: Common, offers: OfferRows, converted: Row, top_up: Row) -> RateRows {
+inline fn Solver.rates_at(self, offers: OfferRows, converted: Row, top_up: Row) -> RateRows {
+  // A guess may be infinite. `larger` keeps its NaN out of the search that the lanes share.
+  var post_worth = [0.0; width], pre_worth = [0.0; width]
+  for k in 0..width {
+    price = offers.valuation[k] / (@existing + converted[k] + top_up[k])
+    post_worth[k] = larger(price * (@existing + converted[k]), 0.0)
+    pre_worth[k] = larger(price * (@existing + top_up[k]), 0.0)
+  }
+
+  post = @post_money.ladder.total_at(post_worth)
+  pre = @pre_money.ladder.total_at(pre_worth)
   var rates = RateRows { existing: [0.0; width], converted: [0.0; width], top_up: [0.0; width] }
-  for early in common.earlies {
-    added = if early.is_pre_money { top_up } else { converted }
-    on_top_up = if early.is_pre_money { early.ceiling_part } else { 0.0 }
-    on_converted = early.ceiling_part - on_top_up
-    for k in 0..width {
-      discount_rate = early.buying_power * offers.reciprocal[k]
-      by_discount = discount_rate * (common.existing + converted[k] + top_up[k])
-      is_capped = early.ceiling_part * (common.existing + added[k]) > by_discount
-      rates.existing[k] += if is_capped { early.ceiling_part } else { discount_rate }
-      rates.converted[k] += if is_capped { on_converted } else { discount_rate }
-      rates.top_up[k] += if is_capped { on_top_up } else { discount_rate }
-    }
+  for k in 0..width {
+    by_discount = (post.buying_power[k] + pre.buying_power[k]) * offers.reciprocal[k]
+    rates.converted[k] = by_discount + post.ceiling_part[k]
+    rates.top_up[k] = by_discount + pre.ceiling_part[k]
+    rates.existing[k] = rates.converted[k] + pre.ceiling_part[k]
   }
 
   rates

@@ -3,7 +3,7 @@ import sim
 import tasks
 import ./plain
 import ./samples { Scale, any_company, any_offer, tidy, tidy_offer }
-import ./solver
+import ./solver { Solver }
 
 const tidy_counts = Counts {
   existing: 6_500_000,
@@ -33,7 +33,7 @@ test "each holding and clause matches the plain version's" (seed: u64, scale: Sc
   var rng = random.new(seed)
   company = any_company(edit rng, scale)
   offer = any_offer(edit rng, scale)
-  :settled(counts) = solver.solve(company, [offer])[0] else return
+  :settled(counts) = Solver(company).solve([offer])[0] else return
   ownership = Ownership(company, offer, counts)
   expect plain.solve(company, offer) == :settled(plain.Settled {
     early: ownership.early.map(shares => Int(shares)),

@@ -4,11 +4,11 @@ import ./amounts { basis_points, dollars, per_share, percent }
 import ./ownership { Ownership, Votes, holding_names, keeps_control }
 import ./pricing { Counts }
 import ./promises
-import ./solver
+import ./solver { Solver }
 import ./terms { Company, Offer, max_growth }
 
 pub fn text(company: Company, offer: Offer) -> Text {
-  body = match solver.solve(company, [offer])[0] {
+  body = match Solver(company).solve([offer])[0] {
     :settled(counts) => "{ownership_table(company, offer, counts)}\n{verdict(company, counts)}"
     :impossible =>
       "Impossible: {promise(company, offer)}, which leaves nothing for today's holders."

@@ -1,7 +1,8 @@
 // Vectors of F64s, with one scenario in each lane, and exact whole-number division in them.
+import masks { Lane32 }
 
 // Several hardware vectors wide, so that one's arithmetic runs while another's is waiting.
-pub const width = 16
+pub const width = 32
 
 pub type Row = [F64; width]
 
@@ -27,3 +28,27 @@ pub inline fn larger(a: F64, b: F64) -> F64 {
 pub inline fn smaller(a: F64, b: F64) -> F64 {
   if a < b { a } else { b }
 }
+
+pub inline fn highest(row: Row) -> F64 { fold(row, larger) }
+
+pub inline fn lowest(row: Row) -> F64 { fold(row, smaller) }
+
+// Joins whole vectors first, which leaves only one vector's lanes to join singly.
+inline fn fold(row: Row, join: fn(F64, F64) -> F64) -> F64 {
+  var joined = [0.0; 8]
+  for k in 0..8 {
+    joined[k] = join(join(row[k], row[k + 8]), join(row[k + 16], row[k + 24]))
+  }
+
+  join(
+    join(join(joined[0], joined[1]), join(joined[2], joined[3])),
+    join(join(joined[4], joined[5]), join(joined[6], joined[7])),
+  )
+}
+
+// A set of lanes, with a bit for each.
+pub type Lanes = u32
+
+pub inline fn lanes_where(holds: fn(Lane32) -> Bool) -> Lanes { masks.bitmask_x32(holds) }
+
+pub inline fn has_lane(lanes: Lanes, lane: Lane32) -> Bool { (lanes >> lane) & 1 != 0 }

@@ -5,10 +5,11 @@
 // agree with their own prices, and then stops changing.
 part head_start
 
+import ./ladder { Ladder, Stake }
 import ./pricing { Counts }
 import ./promises
-import ./rows { Row, floor_quotient, larger, smaller, width }
-import ./terms { Agreement, Company, Offer, max_growth, whole }
+import ./rows { Lanes, Row, floor_quotient, has_lane, lanes_where, larger, smaller, width }
+import ./terms { Agreement, Basis, Company, Offer, max_growth, whole }
 
 pub type Outcome = settled(Counts) | impossible | wiped_out
 
@@ -17,56 +18,64 @@ data Early {
   amount: F64,
   scaled_amount: F64,  // The amount times `whole`.
   paid_points: F64,    // The basis points of the round's price that are left after the discount.
-  buying_power: F64,   // The dollars that would buy as much without the discount.
-  ceiling: F64,        // This and its part are 0 if there's no ceiling, and then it buys nothing.
-  ceiling_part: F64,   // The amount over the ceiling.
-  is_pre_money: Bool,
+  ceiling: F64,        // This is 0 if there's no ceiling, and then it buys nothing.
+  stake: Stake,
 }
 
 fn Early.new(agreement: Agreement) -> Early {
-  amount = F64(agreement.amount)
-  scaled_amount = F64(agreement.amount * whole)
-  paid_points = F64(whole - agreement.discount)
-  ceiling = if agreement.ceiling is some(given) { F64(given.valuation) } else { 0.0 }
   Early {
-    amount,
-    scaled_amount,
-    paid_points,
-    buying_power: scaled_amount / paid_points,
-    ceiling,
-    ceiling_part: if ceiling > 0.0 { amount / ceiling } else { 0.0 },
-    is_pre_money: agreement.ceiling?.basis == :pre_money,
+    amount: F64(agreement.amount),
+    scaled_amount: F64(agreement.amount * whole),
+    paid_points: F64(whole - agreement.discount),
+    ceiling: if agreement.ceiling is some(given) { F64(given.valuation) } else { 0.0 },
+    stake: Stake(agreement),
   }
 }
 
-// What all the lanes have in common.
-data Common {
+// The agreements whose ceilings have one basis. Those with no ceiling count as post-money.
+data Group { earlies: List<Early>, ladder: Ladder }
+
+fn Group.new(agreements: [Agreement], basis: Basis) -> Group {
+  var earlies = List<Early>()
+  for agreement in agreements {
+    if (agreement.ceiling?.basis else :post_money) == basis { earlies.push(Early(agreement)) }
+  }
+
+  Group { ladder: Ladder(earlies.map(early => early.stake)), earlies }
+}
+
+// What all of a company's scenarios have in @
+pub type Solver {
+  pub readonly company: Company,
   existing: F64,
   limit: F64,  // A larger total wipes out today's holders.
   pool: F64,
   pool_points: F64,
   pool_part: F64,
-  earlies: List<Early>,
+  post_money: Group,
+  pre_money: Group,
 }
 
-fn Common.new(company: Company) -> Common {
-  Common {
+pub fn Solver.new(take company: Company) -> Solver {
+  Solver {
     existing: F64(company.existing_shares()),
     limit: F64(company.existing_shares() * max_growth),
     pool: F64(company.pool),
     pool_points: F64(company.pool_target),
     pool_part: F64(company.pool_target) / F64(whole),
-    earlies: company.agreements.map(agreement => Early(agreement)),
+    post_money: Group(company.agreements, :post_money),
+    pre_money: Group(company.agreements, :pre_money),
+    company,
   }
 }
 
 // A generous bound on the relative error of a float sum with one term for each agreement.
-fn Common.rounding_error(self) -> F64 { F64(@earlies.size + 16) * F64.epsilon() }
+fn Solver.rounding_error(self) -> F64 { F64(@company.agreements.size + 16) * F64.epsilon() }
 
 data OfferRows { valuation: Row, raise: Row, reciprocal: Row }
 
 // Spare lanes repeat the last offer.
-inline fn OfferRows.new(offers: [Offer]) -> OfferRows {
+simd fn OfferRows.new(offers: [Offer]) -> OfferRows {
   require 1 <= offers.size <= width
 
   var valuation = [0.0; width], raise = [0.0; width], reciprocal = [0.0; width]
@@ -80,90 +89,91 @@ inline fn OfferRows.new(offers: [Offer]) -> OfferRows {
   OfferRows { valuation, raise, reciprocal }
 }
 
+fn OfferRows.offer(self, lane: Int) -> Offer {
+  Offer { valuation: to_whole(@valuation[lane]), raise: to_whole(@raise[lane]) }
+}
+
 data CountRows { converted: Row, top_up: Row, sold: Row }
 
-pub fn solve(company: Company, offers: [Offer]) -> List<Outcome> {
-  common = Common(company)
-  existing = company.existing_shares()
+pub fn Solver.solve(self, offers: [Offer]) -> List<Outcome> {
   var outcomes = List<Outcome>()
   outcomes.reserve(offers.size)
   for batch in offers.chunks(width) {
     offer_rows = OfferRows(batch)
-    is_impossible = find_impossible(company, common, batch, offer_rows)
-
-    // Counts only fall, so an impossible lane that starts at 0 doesn't hold up the others.
-    var limits = [0.0; width]
-    for k in 0..width {
-      limits[k] = if is_impossible[k] { 0.0 } else { common.limit }
-    }
-
-    var counts = head_start(common, offer_rows, limits)
-    settle(common, offer_rows, edit counts)
+    limits = @limits(offer_rows)
+    var counts = @head_start(offer_rows, limits)
+    @settle(offer_rows, edit counts)
 
     for k in 0..batch.size {
-      outcomes.push(if is_impossible[k] { :impossible } else { counts.outcome(k, existing) })
+      outcomes.push(if limits[k] == 0.0 { :impossible } else { @outcome(counts, k) })
     }
   }
 
   outcomes
 }
 
-// Floats decide nearly every lane, and exact fractions decide those that are too close to call.
-fn find_impossible(
-  company: Company,
-  common: Common,
-  batch: [Offer],
-  offers: OfferRows,
-) -> [Bool; width] {
-  (stakes, room) = weigh_promises(common, offers)
-  var is_impossible = [false; width]
-  for k, offer in batch {
-    is_close = (stakes[k] - room[k]).abs() <= stakes[k] * common.rounding_error()
-    is_impossible[k] = if is_close {
-      promises.is_impossible(company, offer)
-    } else {
-      stakes[k] > room[k]
-    }
+// The most that any of a lane's counts may be. It's 0 if the terms are impossible, and since counts
+// only fall, such a lane doesn't hold up the others.
+//
+// This weighs the early investors' stakes against the room that the pool and the new investors
+// leave for them, in the units of `promises.promised`. The room is exact unless it's negative.
+simd fn Solver.limits(self, offers: OfferRows) -> Row {
+  var pool = [0.0; width], room = [0.0; width]
+  var pool_worth = [0.0; width], room_worth = [0.0; width]
+  for k in 0..width {
+    pool[k] = (offers.valuation[k] + offers.raise[k]) * @pool_points
+    room[k] = offers.valuation[k] * F64(whole) - pool[k]
+    pool_worth[k] = pool[k] * (1.0 / F64(whole))
+    room_worth[k] = room[k] * (1.0 / F64(whole))
   }
 
-  is_impossible
+  post = @post_money.ladder.total_at(room_worth)
+  pre = @pre_money.ladder.total_at(pool_worth)
+  (limit, error) = (@limit, @rounding_error())
+  var stakes = [0.0; width], limits = [0.0; width]
+  for k in 0..width {
+    stakes[k] = (post.buying_power[k] + pre.buying_power[k]) * F64(whole)
+      + post.ceiling_part[k] * room[k]
+      + pre.ceiling_part[k] * pool[k]
+    limits[k] = if stakes[k] > room[k] { 0.0 } else { limit }
+  }
+
+  close = lanes_where(k => (stakes[k] - room[k]).abs() <= stakes[k] * error)
+  if close == 0 { limits } else { @exact_limits(offers, close, limits) }
 }
 
-// Returns what the early investors' stakes are worth, and what the pool and the new investors leave
-// for them, in the units of `promises.promised`. The room is exact unless it's negative.
-simd fn weigh_promises(common: Common, offers: OfferRows) -> (Row, Row) {
-  var pool = [0.0; width], room = [0.0; width], stakes = [0.0; width]
+// Exact fractions decide the lanes that are too close for floats to call.
+fn Solver.exact_limits(self, offers: OfferRows, close: Lanes, take limits: Row) -> Row {
   for k in 0..width {
-    pool[k] = (offers.valuation[k] + offers.raise[k]) * common.pool_points
-    room[k] = offers.valuation[k] * F64(whole) - pool[k]
-  }
-
-  for early in common.earlies {
-    basis = if early.is_pre_money { pool } else { room }
-    for k in 0..width {
-      stakes[k] += larger(early.buying_power * F64(whole), early.ceiling_part * basis[k])
+    if not has_lane(close, k) { continue }
+    limits[k] = if k > 0 and offers.offer(k) == offers.offer(k - 1) {
+      limits[k - 1]
+    } else if promises.is_impossible(@company, offers.offer(k)) {
+      0.0
+    } else {
+      @limit
     }
   }
 
-  (stakes, room)
+  limits
 }
 
 // Lowers each count to what's owed, until no lane changes.
-simd fn settle(common: Common, offers: OfferRows, edit counts: CountRows) {
+simd fn Solver.settle(self, offers: OfferRows, edit counts: CountRows) {
   var converted = counts.converted, top_up = counts.top_up, sold = counts.sold
   loop {
-    owed = owed_to_earlies(common, offers, converted, top_up)
+    owed = @owed_to_earlies(offers, converted, top_up)
     var changes = 0
     for k in 0..width {
       next_converted = smaller(converted[k], owed[k])
-      pre_money = common.existing + next_converted + top_up[k]
+      pre_money = @existing + next_converted + top_up[k]
       estimate = offers.raise[k] * (pre_money * offers.reciprocal[k])
       bought = floor_quotient(offers.raise[k], pre_money, offers.valuation[k], estimate)
       sold[k] = smaller(sold[k], bought)
 
       total = pre_money + sold[k]
-      target = floor_quotient(common.pool_points, total, F64(whole), common.pool_part * total)
-      next_top_up = smaller(top_up[k], larger(target - common.pool, 0.0))
+      target = floor_quotient(@pool_points, total, F64(whole), @pool_part * total)
+      next_top_up = smaller(top_up[k], larger(target - @pool, 0.0))
 
       changes |= Int(next_converted + next_top_up < converted[k] + top_up[k])
       converted[k] = next_converted
@@ -176,36 +186,43 @@ simd fn settle(common: Common, offers: OfferRows, edit counts: CountRows) {
   counts = CountRows { converted, top_up, sold }
 }
 
-inline fn owed_to_earlies(common: Common, offers: OfferRows, converted: Row, top_up: Row) -> Row {
-  var pre_money = [0.0; width], per_dollar = [0.0; width], owed = [0.0; width]
+inline fn Solver.owed_to_earlies(self, offers: OfferRows, converted: Row, top_up: Row) -> Row {
+  var pre_money = [0.0; width], post_basis = [0.0; width], pre_basis = [0.0; width]
   for k in 0..width {
-    pre_money[k] = common.existing + converted[k] + top_up[k]
-    per_dollar[k] = pre_money[k] * offers.reciprocal[k]
+    post_basis[k] = @existing + converted[k]
+    pre_basis[k] = @existing + top_up[k]
+    pre_money[k] = post_basis[k] + top_up[k]
   }
 
-  for early in common.earlies {
-    added = if early.is_pre_money { top_up } else { converted }
-    for k in 0..width {
-      cost = offers.valuation[k] * early.paid_points
-      estimate = early.buying_power * per_dollar[k]
-      by_discount = floor_quotient(early.scaled_amount, pre_money[k], cost, estimate)
-
-      basis = common.existing + added[k]
-      by_ceiling = floor_quotient(early.amount, basis, early.ceiling, early.ceiling_part * basis)
-      owed[k] += larger(by_discount, by_ceiling)
-    }
-  }
-
+  var owed = [0.0; width]
+  @post_money.add_owed(offers, pre_money, post_basis, edit owed)
+  @pre_money.add_owed(offers, pre_money, pre_basis, edit owed)
   owed
 }
 
-fn CountRows.outcome(self, lane: Int, existing: Int) -> Outcome {
-  converted = to_shares(@converted[lane])
-  top_up = to_shares(@top_up[lane])
-  sold = to_shares(@sold[lane])
-  if existing + converted + top_up + sold > existing * max_growth { return :wiped_out }
-
-  :settled(Counts { existing, converted, top_up, sold })
+inline fn Group.add_owed(self, offers: OfferRows, pre_money: Row, basis: Row, edit owed: Row) {
+  for early in @earlies {
+    for k in 0..width {
+      cost = offers.valuation[k] * early.paid_points
+      estimate = early.stake.buying_power * (pre_money[k] * offers.reciprocal[k])
+      by_discount = floor_quotient(early.scaled_amount, pre_money[k], cost, estimate)
+      by_ceiling =
+        floor_quotient(early.amount, basis[k], early.ceiling, early.stake.ceiling_part * basis[k])
+      owed[k] += larger(by_discount, by_ceiling)
+    }
+  }
 }
 
-fn to_shares(count: F64) -> Int { count.to_int() else panic("a count never exceeds its limit") }
+fn Solver.outcome(self, counts: CountRows, lane: Int) -> Outcome {
+  (converted, top_up, sold) = (counts.converted[lane], counts.top_up[lane], counts.sold[lane])
+  if @existing + converted + top_up + sold > @limit { return :wiped_out }
+
+  :settled(Counts {
+    existing: to_whole(@existing),
+    converted: to_whole(converted),
+    top_up: to_whole(top_up),
+    sold: to_whole(sold),
+  })
+}
+
+fn to_whole(number: F64) -> Int { number.to_int() else panic("a lane never exceeds its limit") }

@@ -19,22 +19,22 @@ fn plain_outcome(company: Company, offer: Offer) -> Outcome {
 fn checked(shares: Int, agreements: List<Agreement>, valuation: Int, raise: Int) -> Outcome {
   company = Company { holders: [Holder { name: "Ana", role: :team, shares }], agreements }
   offer = Offer { valuation, raise }
-  outcome = solve(company, [offer])[0]
+  outcome = Solver(company).solve([offer])[0]
   expect outcome == plain_outcome(company, offer)
   outcome
 }
 
 test "the round that was worked by hand" {
   counts = Counts { existing: 6_500_000, converted: 1_500_000, top_up: 2_000_000, sold: 2_500_000 }
-  expect solve(tidy, [tidy_offer]) == [:settled(counts)]
-  expect solve(tidy, []).is_empty()
+  expect Solver(tidy).solve([tidy_offer]) == [:settled(counts)]
+  expect Solver(tidy).solve([]).is_empty()
 }
 
 test "every lane matches the plain version" (seed: u64, scale: Scale) {
   var rng = random.new(seed)
   company = any_company(edit rng, scale)
   offers = List.filled_by(1 + rng.below(2 * width + 1), _ => any_offer(edit rng, scale))
-  expect solve(company, offers) == offers.map(offer => plain_outcome(company, offer))
+  expect Solver(company).solve(offers) == offers.map(offer => plain_outcome(company, offer))
 }
 
 // In floats, some of these add up to a little less than the whole.
@@ -75,11 +75,11 @@ test "a head start is never below the answer, and is close to it" (seed: u64, sc
   var rng = random.new(seed)
   company = any_company(edit rng, scale)
   offers = List.filled_by(width, _ => any_offer(edit rng, scale))
-  common = Common(company)
-  limits = [common.limit; width]
-  start = head_start(common, OfferRows(offers), limits)
+  solver = Solver(company)
+  limits = [solver.limit; width]
+  start = solver.head_start(OfferRows(offers), limits)
   var answer = CountRows { converted: limits, top_up: limits, sold: limits }
-  settle(common, OfferRows(offers), edit answer)
+  solver.settle(OfferRows(offers), edit answer)
 
   for k, offer in offers {
     promised = promises.promised(company, offer).to_float()

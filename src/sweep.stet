@@ -1,7 +1,7 @@
 // Solves every scenario of a grid, and says how each one ends for the team.
 import ./grid { Grid }
 import ./ownership { keeps_control }
-import ./solver { Outcome }
+import ./solver { Outcome, Solver }
 import ./terms { Company }
 
 // A block's offers and outcomes fit in the cache.
@@ -23,10 +23,10 @@ pub fn judge(company: Company, outcome: Outcome) -> Verdict {
 }
 
 // Counts the scenarios that have each verdict, in the order of `Verdict.all`.
-pub fn tally(company: Company, grid: Grid) -> List<Int> {
+pub fn tally(solver: Solver, grid: Grid) -> List<Int> {
   var counts = List.filled(Verdict.all.size, 0)
   grid.each_block(block_size, offers => {
-    for outcome in solver.solve(company, offers) { counts[Int(judge(company, outcome))] += 1 }
+    for outcome in solver.solve(offers) { counts[Int(judge(solver.company, outcome))] += 1 }
   })
 
   counts

@@ -24,5 +24,5 @@ test "a sweep of more than one block counts what the plain version does" {
   }
 
   expect grid.count() > block_size and expected.all(count => count > 0)
-  expect tally(tidy, grid) == expected
+  expect tally(Solver(tidy), grid) == expected
 }

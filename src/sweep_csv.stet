@@ -3,18 +3,19 @@ import csv
 import ./amounts { per_share }
 import ./ownership { Ownership, Votes, holding_names }
 import ./pricing { Counts }
-import ./solver
+import ./solver { Solver }
 import ./sweep
 import ./terms { Company, Offer }
 import ./terms_file { Terms }
 
 pub fn write<E>(terms: Terms, add: fn(Str) fails E) {
   Terms { company, grid } = terms
+  solver = Solver(company)
   columns = header(company)
   var writer = csv.Writer.for_people(',', line_ending: :lf)
   writer.write_row(columns)
   grid.each_block(sweep.block_size, offers => {
-    for at, outcome in solver.solve(company, offers) {
+    for at, outcome in solver.solve(offers) {
       offer = offers[at]
       var row: List<Text> = [
         "{offer.valuation}",

@@ -3,7 +3,7 @@ import unicode { Align }
 import ./amounts { basis_points, dollars, per_share, percent }
 import ./grid { Grid }
 import ./ownership { Ownership, Votes, holding_names, keeps_control }
-import ./solver { Outcome }
+import ./solver { Outcome, Solver }
 import ./sweep { Verdict }
 import ./terms { Company, Dollars, Offer }
 import ./terms_file { Terms }
@@ -16,17 +16,18 @@ const ownership_tables = 3
 
 pub fn text(terms: Terms) -> Text {
   Terms { company, grid } = terms
-  var sections: List<Text> = [summary(company, grid), control_map(company, grid)]
+  solver = Solver(company)
+  var sections: List<Text> = [summary(solver, grid), control_map(solver, grid)]
   for raise in grid.raises.sample(ownership_tables) {
-    sections.push(ownership_table(company, grid.valuations.sample(table_columns), raise))
+    sections.push(ownership_table(solver, grid.valuations.sample(table_columns), raise))
   }
 
-  sections.push(points_table(company, grid.raises.sample(table_columns)))
+  sections.push(points_table(solver, grid.raises.sample(table_columns)))
   sections.join("\n")
 }
 
-fn summary(company: Company, grid: Grid) -> Text {
-  counts = sweep.tally(company, grid)
+fn summary(solver: Solver, grid: Grid) -> Text {
+  counts = sweep.tally(solver, grid)
   var rows = List<List<Text>>()
   for verdict in Verdict.all {
     count = counts[Int(verdict)]
@@ -37,20 +38,20 @@ fn summary(company: Company, grid: Grid) -> Text {
 
   section(
     "Scenarios solved: {counts.sum().with_commas()}. "
-      + "Control takes more than {basis_points(company.control_above)} of the votes.",
+      + "Control takes more than {basis_points(solver.company.control_above)} of the votes.",
     unicode.format_table(rows, [:left, :right]),
   )
 }
 
-fn control_map(company: Company, grid: Grid) -> Text {
+fn control_map(solver: Solver, grid: Grid) -> Text {
   valuations = grid.valuations.sample(map_columns)
   raises = grid.raises.sample(map_rows)
   var rows = List<List<Text>>()
   for raise in reverse raises {
-    outcomes = solver.solve(company, offers_of(valuations, raise))
+    outcomes = solver.solve(offers_of(valuations, raise))
     rows.push([
       dollars(raise),
-      outcomes.map(outcome => sweep.judge(company, outcome).symbol).join(""),
+      outcomes.map(outcome => sweep.judge(solver.company, outcome).symbol).join(""),
     ])
   }
 
@@ -75,11 +76,12 @@ fn axis(valuations: [Dollars]) -> Text {
   line
 }
 
-fn ownership_table(company: Company, valuations: [Dollars], raise: Dollars) -> Text {
+fn ownership_table(solver: Solver, valuations: [Dollars], raise: Dollars) -> Text {
+  company = solver.company
   offers = offers_of(valuations, raise)
   var columns = List<List<Text>>()
   columns.push(["Valuation"] + holding_names(company) + ["Share price", "Team's votes", "Control"])
-  for at, outcome in solver.solve(company, offers) {
+  for at, outcome in solver.solve(offers) {
     columns.push([dollars(valuations[at])] + ownership_column(company, offers[at], outcome))
   }
 
@@ -102,16 +104,16 @@ fn ownership_column(company: Company, offer: Offer, outcome: Outcome) -> List<Te
   }
 }
 
-fn points_table(company: Company, raises: [Dollars]) -> Text {
+fn points_table(solver: Solver, raises: [Dollars]) -> Text {
   var rows = List<List<Text>>()
   rows.push(["Amount raised"] + raises.map(raise => dollars(raise)))
-  for agreement in company.agreements {
+  for agreement in solver.company.agreements {
     ceiling = agreement.ceiling else continue
     label = "{agreement.name}, {dollars(ceiling.valuation)} ceiling"
-    rows.push([label] + turning_points.of_ceiling(company, agreement, raises).map(point_text))
+    rows.push([label] + turning_points.of_ceiling(solver, agreement, raises).map(point_text))
   }
 
-  rows.push(["Team keeps control"] + turning_points.of_control(company, raises).map(point_text))
+  rows.push(["Team keeps control"] + turning_points.of_control(solver, raises).map(point_text))
   section(
     "The valuation from which each ceiling matters, and the team keeps control",
     labeled(rows),

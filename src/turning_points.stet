@@ -1,22 +1,22 @@
 // The valuations at which a ceiling starts to matter, and at which the team starts to keep control.
 import ./ownership { keeps_control }
 import ./pricing { Counts, best_deal }
-import ./solver
-import ./terms { Agreement, Company, Dollars, Offer, max_dollars }
+import ./solver { Solver }
+import ./terms { Agreement, Dollars, Offer, max_dollars }
 
 // `everywhere` means at every valuation at which the round settles.
 pub type Point = from(Dollars) | everywhere | nowhere
 
-pub fn of_ceiling(company: Company, agreement: Agreement, raises: [Dollars]) -> List<Point> {
+pub fn of_ceiling(solver: Solver, agreement: Agreement, raises: [Dollars]) -> List<Point> {
   bisect(
-    company,
+    solver,
     raises,
     (valuation, counts) => best_deal(agreement, valuation, counts).clause is :ceiling,
   )
 }
 
-pub fn of_control(company: Company, raises: [Dollars]) -> List<Point> {
-  bisect(company, raises, (_, counts) => keeps_control(company, counts))
+pub fn of_control(solver: Solver, raises: [Dollars]) -> List<Point> {
+  bisect(solver, raises, (_, counts) => keeps_control(solver.company, counts))
 }
 
 // The condition doesn't hold at `low`, and does at `high`. They start just outside the valuations.
@@ -29,7 +29,7 @@ fn Bracket.point(self) -> Point {
 }
 
 // Runs a search for each raise, side by side, so that their probes share the solver's lanes.
-fn bisect(company: Company, raises: [Dollars], holds: fn(Dollars, Counts) -> Bool) -> List<Point> {
+fn bisect(solver: Solver, raises: [Dollars], holds: fn(Dollars, Counts) -> Bool) -> List<Point> {
   var brackets = List.filled(raises.size, Bracket {})
   var open = List.filled_by(raises.size, at => at)
   while not open.is_empty() {
@@ -38,7 +38,7 @@ fn bisect(company: Company, raises: [Dollars], holds: fn(Dollars, Counts) -> Boo
       raise: raises[at],
     })
 
-    for lane, outcome in solver.solve(company, probes) {
+    for lane, outcome in solver.solve(probes) {
       valuation = probes[lane].valuation
       edit bracket = brackets[open[lane]]
       if outcome is :settled(counts) and holds(valuation, counts) {
