@@ -6,18 +6,30 @@ pub const width = 32
 
 pub type Row = [F64; width]
 
+// Returns `a / b`, made larger by as much as four roundings can lose. So an estimate of a quotient
+// that has at most four, counting this function's, is never too low. It's too high by less than
+// nine parts in 2^53, which is less than 1 for any quotient up to `max_shares`.
+pub inline fn raised_ratio(a: F64, b: F64) -> F64 { a * (1.0 + 2.0 * F64.epsilon()) / b }
+
+// A quotient falls short of the next whole number by at least one over its divisor. So up to this
+// dividend, such an estimate only has to be rounded down.
+pub const most_quick_dividend = 1_000_000_000_000_000
+
 // Returns exactly `a * b / divisor`, rounded down. All three are whole numbers below 2^53, and
-// `estimate` is the quotient with an error of less than a half. Four roundings stay within that for
-// any quotient up to `max_shares`.
+// `estimate` is made from a `raised_ratio`.
 //
-// Vectors can neither divide integers nor multiply them to 128 bits. But the nearest whole number
-// to the estimate is either right or one too many, and the remainder's sign says which. A fused
-// multiply-add recovers the bits that the product lost, so that sign is exact.
+// Vectors can neither divide integers nor multiply them to 128 bits. But the estimate's whole part
+// is either right or one too many, and the remainder's sign says which.
 pub inline fn floor_quotient(a: F64, b: F64, divisor: F64, estimate: F64) -> F64 {
-  nearest = estimate.round_half_even()
-  product = a * b
-  lost = a.mul_add(b, -product)
-  if nearest.mul_add(divisor, -product) > lost { nearest - 1.0 } else { nearest }
+  guess = estimate.floor()
+  if product_exceeds(guess, divisor, a, b) { guess - 1.0 } else { guess }
+}
+
+// Whether `a * b > c * d`, for whole numbers below 2^53. A fused multiply-add recovers the bits
+// that a product lost, so the answer is exact.
+pub inline fn product_exceeds(a: F64, b: F64, c: F64, d: F64) -> Bool {
+  product = c * d
+  a.mul_add(b, -product) > c.mul_add(d, -product)
 }
 
 // These are one instruction each, since unlike `max` and `min` they needn't care about NaN.

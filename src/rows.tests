@@ -1,10 +1,13 @@
 import random
 import ./terms { max_shares }
 
-// The estimate is rounded four times, as the solver's is.
+// This is rounded four times, as the solver's estimates are.
+fn estimate(a: Int, b: Int, divisor: Int) -> F64 {
+  (F64(a) / 3.0) * (F64(b) * raised_ratio(3.0, F64(divisor)))
+}
+
 fn divide(a: Int, b: Int, divisor: Int) -> Int? {
-  estimate = (F64(a) / 3.0) * (F64(b) * (3.0 / F64(divisor)))
-  floor_quotient(F64(a), F64(b), F64(divisor), estimate).to_int()
+  floor_quotient(F64(a), F64(b), F64(divisor), estimate(a, b, divisor)).to_int()
 }
 
 test divide {
@@ -26,6 +29,18 @@ test "it agrees with 128-bit division on each side of a whole quotient" (seed: u
       if b < 1 << 53 and quotient <= max_shares {
         expect divide(a, Int(b), divisor) == Int(quotient)
       }
+    }
+  }
+}
+
+test "a small dividend needs no correction, on either side of a whole quotient" (seed: u64) {
+  var rng = random.new(seed)
+  for _ in 0..100 {
+    divisor = 1 + rng.below(1 << rng.below(45))
+    a = 1 + rng.below(1 << rng.below(8))
+    below = rng.below((most_quick_dividend - a) / divisor) * divisor / a
+    for b in [max(below - 1, 0), below, below + 1] {
+      expect estimate(a, b, divisor).to_int() == a * b / divisor
     }
   }
 }

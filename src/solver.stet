@@ -5,32 +5,15 @@
 // agree with their own prices, and then stops changing.
 part head_start
 
-import ./ladder { Ladder, Stake }
+import ./conversion { Early, PriceRows, total_shares }
+import ./ladder { Ladder }
 import ./pricing { Counts }
 import ./promises
-import ./rows { Lanes, Row, floor_quotient, has_lane, lanes_where, larger, smaller, width }
+import ./rows { Lanes, Row, floor_quotient, has_lane, highest, lanes_where, larger }
+import ./rows { raised_ratio, smaller, width }
 import ./terms { Agreement, Basis, Company, Offer, max_growth, whole }
 
 pub type Outcome = settled(Counts) | impossible | wiped_out
-
-// An agreement, in the form that the lanes use.
-data Early {
-  amount: F64,
-  scaled_amount: F64,  // The amount times `whole`.
-  paid_points: F64,    // The basis points of the round's price that are left after the discount.
-  ceiling: F64,        // This is 0 if there's no ceiling, and then it buys nothing.
-  stake: Stake,
-}
-
-fn Early.new(agreement: Agreement) -> Early {
-  Early {
-    amount: F64(agreement.amount),
-    scaled_amount: F64(agreement.amount * whole),
-    paid_points: F64(whole - agreement.discount),
-    ceiling: if agreement.ceiling is some(given) { F64(given.valuation) } else { 0.0 },
-    stake: Stake(agreement),
-  }
-}
 
 // The agreements whose ceilings have one basis. Those with no ceiling count as post-money.
 data Group { earlies: List<Early>, ladder: Ladder }
@@ -62,7 +45,7 @@ pub fn Solver.new(take company: Company) -> Solver {
     limit: F64(company.existing_shares() * max_growth),
     pool: F64(company.pool),
     pool_points: F64(company.pool_target),
-    pool_part: F64(company.pool_target) / F64(whole),
+    pool_part: raised_ratio(F64(company.pool_target), F64(whole)),
     post_money: Group(company.agreements, :post_money),
     pre_money: Group(company.agreements, :pre_money),
     company,
@@ -85,7 +68,7 @@ simd fn OfferRows.new(offers: [Offer]) -> OfferRows {
     raise[k] = F64(offer.raise)
   }
 
-  for k in 0..width { reciprocal[k] = 1.0 / valuation[k] }
+  for k in 0..width { reciprocal[k] = raised_ratio(1.0, valuation[k]) }
   OfferRows { valuation, raise, reciprocal }
 }
 
@@ -161,11 +144,14 @@ fn Solver.exact_limits(self, offers: OfferRows, close: Lanes, take limits: Row) 
 // Lowers each count to what's owed, until no lane changes.
 simd fn Solver.settle(self, offers: OfferRows, edit counts: CountRows) {
   var converted = counts.converted, top_up = counts.top_up, sold = counts.sold
+  most_shares = highest(@prices(offers, counts, :post_money).pre_money)
   loop {
-    owed = @owed_to_earlies(offers, converted, top_up)
-    var changes = 0
+    current = CountRows { converted, top_up, sold }
+    post = total_shares(@post_money.earlies, @prices(offers, current, :post_money), most_shares)
+    pre = total_shares(@pre_money.earlies, @prices(offers, current, :pre_money), most_shares)
+    var fall = [0.0; width]
     for k in 0..width {
-      next_converted = smaller(converted[k], owed[k])
+      next_converted = smaller(converted[k], post[k] + pre[k])
       pre_money = @existing + next_converted + top_up[k]
       estimate = offers.raise[k] * (pre_money * offers.reciprocal[k])
       bought = floor_quotient(offers.raise[k], pre_money, offers.valuation[k], estimate)
@@ -175,42 +161,27 @@ simd fn Solver.settle(self, offers: OfferRows, edit counts: CountRows) {
       target = floor_quotient(@pool_points, total, F64(whole), @pool_part * total)
       next_top_up = smaller(top_up[k], larger(target - @pool, 0.0))
 
-      changes |= Int(next_converted + next_top_up < converted[k] + top_up[k])
+      fall[k] = converted[k] + top_up[k] - (next_converted + next_top_up)
       converted[k] = next_converted
       top_up[k] = next_top_up
     }
 
-    if changes == 0 { break }
+    if lanes_where(k => fall[k] > 0.0) == 0 { break }
   }
 
   counts = CountRows { converted, top_up, sold }
 }
 
-inline fn Solver.owed_to_earlies(self, offers: OfferRows, converted: Row, top_up: Row) -> Row {
-  var pre_money = [0.0; width], post_basis = [0.0; width], pre_basis = [0.0; width]
+inline fn Solver.prices(self, offers: OfferRows, counts: CountRows, basis: Basis) -> PriceRows {
+  var pre_money = [0.0; width], per_dollar = [0.0; width], spread_over = [0.0; width]
   for k in 0..width {
-    post_basis[k] = @existing + converted[k]
-    pre_basis[k] = @existing + top_up[k]
-    pre_money[k] = post_basis[k] + top_up[k]
+    pre_money[k] = @existing + counts.converted[k] + counts.top_up[k]
+    per_dollar[k] = pre_money[k] * offers.reciprocal[k]
+    spread_over[k] =
+      @existing + (if basis is :post_money { counts.converted[k] } else { counts.top_up[k] })
   }
 
-  var owed = [0.0; width]
-  @post_money.add_owed(offers, pre_money, post_basis, edit owed)
-  @pre_money.add_owed(offers, pre_money, pre_basis, edit owed)
-  owed
-}
-
-inline fn Group.add_owed(self, offers: OfferRows, pre_money: Row, basis: Row, edit owed: Row) {
-  for early in @earlies {
-    for k in 0..width {
-      cost = offers.valuation[k] * early.paid_points
-      estimate = early.stake.buying_power * (pre_money[k] * offers.reciprocal[k])
-      by_discount = floor_quotient(early.scaled_amount, pre_money[k], cost, estimate)
-      by_ceiling =
-        floor_quotient(early.amount, basis[k], early.ceiling, early.stake.ceiling_part * basis[k])
-      owed[k] += larger(by_discount, by_ceiling)
-    }
-  }
+  PriceRows { valuation: offers.valuation, pre_money, per_dollar, basis: spread_over }
 }
 
 fn Solver.outcome(self, counts: CountRows, lane: Int) -> Outcome {

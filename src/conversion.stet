@@ -1,0 +1,65 @@
+// The shares that the early investors' money buys, in every lane.
+import ./ladder { Stake }
+import ./rows { Row, floor_quotient, larger, most_quick_dividend, raised_ratio, width }
+import ./terms { Agreement, whole }
+
+// An agreement, in the form that the lanes use.
+pub type Early {
+  pub readonly stake: Stake,
+  amount: F64,
+  scaled_amount: F64,  // The amount times `whole`.
+  paid_points: F64,    // The basis points of the round's price that are left after the discount.
+  ceiling: F64,        // This and its part are 0 if there's no ceiling, and then it buys nothing.
+  raised_ceiling_part: F64,
+  most_quick_shares: F64,  // Up to this many pre-money shares, its quotients need no correction.
+}
+
+pub fn Early.new(agreement: Agreement) -> Early {
+  amount = F64(agreement.amount)
+  scaled_amount = agreement.amount * whole
+  paid_points = whole - agreement.discount
+  ceiling = if agreement.ceiling is some(given) { F64(given.valuation) } else { 0.0 }
+
+  // In lowest terms, neither clause multiplies the shares by more than this before it divides.
+  multiplier = max(scaled_amount / scaled_amount.gcd(paid_points), agreement.amount)
+  Early {
+    stake: Stake(agreement),
+    amount,
+    scaled_amount: F64(scaled_amount),
+    paid_points: F64(paid_points),
+    ceiling,
+    raised_ceiling_part: if ceiling > 0.0 { raised_ratio(amount, ceiling) } else { 0.0 },
+    most_quick_shares: F64(most_quick_dividend / multiplier),
+  }
+}
+
+// What sets an agreement's two prices. `basis` is the shares that its ceiling is spread over, and
+// `per_dollar` is `pre_money * raised_ratio(1.0, valuation)`.
+pub data PriceRows { valuation: Row, pre_money: Row, per_dollar: Row, basis: Row }
+
+// The shares that all of `earlies` get. No lane may have more than `most_shares` pre-money shares.
+pub inline fn total_shares(earlies: [Early], prices: PriceRows, most_shares: F64) -> Row {
+  var total = [0.0; width]
+  for early in earlies {
+    if most_shares <= early.most_quick_shares {
+      (power, part) = (early.stake.buying_power, early.raised_ceiling_part)
+      for k in 0..width {
+        total[k] += larger(power * prices.per_dollar[k], part * prices.basis[k]).floor()
+      }
+    } else {
+      for k in 0..width { total[k] += early.shares(prices, k) }
+    }
+  }
+
+  total
+}
+
+pub inline fn Early.shares(self, prices: PriceRows, lane: Int) -> F64 {
+  cost = prices.valuation[lane] * @paid_points
+  estimate = @stake.buying_power * prices.per_dollar[lane]
+  basis = prices.basis[lane]
+  larger(
+    floor_quotient(@scaled_amount, prices.pre_money[lane], cost, estimate),
+    floor_quotient(@amount, basis, @ceiling, @raised_ceiling_part * basis),
+  )
+}
