@@ -26,7 +26,7 @@ simd fn Solver.head_start(self, offers: OfferRows, limits: Row) -> CountRows {
     pool_gain[k] = 1.0 / (1.0 - pool_rate[k] * aimed)
   }
 
-  var start = CountRows { converted: limits, top_up: limits, sold: limits }
+  var start = CountRows.all(limits)
   var converted = [0.0; width], top_up = [0.0; width]
   for _ in 0..most_guesses {
     rates = @rates_at(offers, converted, top_up)

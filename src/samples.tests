@@ -89,6 +89,18 @@ pub fn any_company(edit rng: Rng, scale: Scale) -> Company {
   }
 }
 
+// Each of a company's agreements is split among several investors, with terms of their own.
+pub fn any_crowded_company(edit rng: Rng, scale: Scale) -> Company {
+  company = any_company(edit rng, scale)
+  parts = 1 + rng.below(12)
+  agreements = List.filled_by(company.agreements.size * parts, at => {
+    agreement = any_agreement(edit rng, scale, "early {at}")
+    Agreement { ..agreement, amount: agreement.amount.ceil_div(parts) }
+  })
+
+  Company { ..company, agreements }
+}
+
 pub fn any_offer(edit rng: Rng, scale: Scale) -> Offer {
   Offer {
     valuation: up_to(edit rng, scale.most_dollars, scale.unit),

@@ -3,7 +3,7 @@
 // More shares mean a lower price, and a lower price means more shares. So a lane that starts with
 // too many, and keeps working out what everyone is owed, comes down to the largest counts that
 // agree with their own prices, and then stops changing.
-part head_start
+part early_stop, head_start
 
 import ./conversion { Early, PriceRows, total_shares }
 import ./ladder { Ladder }
@@ -14,6 +14,9 @@ import ./rows { raised_ratio, smaller, width }
 import ./terms { Agreement, Basis, Company, Offer, max_growth, whole }
 
 pub type Outcome = settled(Counts) | impossible | wiped_out
+
+// Rounding takes less than a share from the pool, and less than another by way of the shares sold.
+pub const most_pool_loss = 2.0
 
 // The agreements whose ceilings have one basis. Those with no ceiling count as post-money.
 data Group { earlies: List<Early>, ladder: Ladder }
@@ -78,6 +81,18 @@ fn OfferRows.offer(self, lane: Int) -> Offer {
 
 data CountRows { converted: Row, top_up: Row, sold: Row }
 
+inline fn CountRows.all(row: Row) -> CountRows {
+  CountRows { converted: row, top_up: row, sold: row }
+}
+
+simd fn CountRows.lower_to(edit self, most: CountRows) {
+  for k in 0..width {
+    @converted[k] = smaller(@converted[k], most.converted[k])
+    @top_up[k] = smaller(@top_up[k], most.top_up[k])
+    @sold[k] = smaller(@sold[k], most.sold[k])
+  }
+}
+
 pub fn Solver.solve(self, offers: [Offer]) -> List<Outcome> {
   var outcomes = List<Outcome>()
   outcomes.reserve(offers.size)
@@ -87,9 +102,7 @@ pub fn Solver.solve(self, offers: [Offer]) -> List<Outcome> {
     var counts = @head_start(offer_rows, limits)
     @settle(offer_rows, edit counts)
 
-    for k in 0..batch.size {
-      outcomes.push(if limits[k] == 0.0 { :impossible } else { @outcome(counts, k) })
-    }
+    for k in 0..batch.size { outcomes.push(@outcome(limits, counts, k)) }
   }
 
   outcomes
@@ -184,7 +197,9 @@ inline fn Solver.prices(self, offers: OfferRows, counts: CountRows, basis: Basis
   PriceRows { valuation: offers.valuation, pre_money, per_dollar, basis: spread_over }
 }
 
-fn Solver.outcome(self, counts: CountRows, lane: Int) -> Outcome {
+inline fn Solver.outcome(self, limits: Row, counts: CountRows, lane: Int) -> Outcome {
+  if limits[lane] == 0.0 { return :impossible }
+
   (converted, top_up, sold) = (counts.converted[lane], counts.top_up[lane], counts.sold[lane])
   if @existing + converted + top_up + sold > @limit { return :wiped_out }
 

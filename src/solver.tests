@@ -1,6 +1,6 @@
 import random
 import ./plain
-import ./samples { Scale, any_company, any_offer, tidy, tidy_offer }
+import ./samples { Scale, any_company, any_crowded_company, any_offer, tidy, tidy_offer }
 import ./terms { Ceiling, Holder, max_dollars, max_existing_shares, max_shares }
 
 fn plain_outcome(company: Company, offer: Offer) -> Outcome {
@@ -93,4 +93,40 @@ test "a head start is never below the answer, and is close to it" (seed: u64, sc
     // Each holding loses less than a share to rounding, which the feedback multiplies.
     if promised < 0.9 { expect gaps.all(gap => gap < 1000.0) }
   }
+}
+
+test "many agreements match the plain version too" (seed: u64, scale: Scale) {
+  set_time_limit(120s)
+  var rng = random.new(seed)
+  company = any_crowded_company(edit rng, scale)
+  offers = List.filled_by(3, _ => any_offer(edit rng, scale))
+  expect Solver(company).solve(offers) == offers.map(offer => plain_outcome(company, offer))
+}
+
+test "a lower bound is never above the answer, and stopping early changes no class" (
+  seed: u64,
+  scale: Scale,
+) {
+  var rng = random.new(seed)
+  solver = Solver(any_crowded_company(edit rng, scale))
+  offers = List.filled_by(width, _ => any_offer(edit rng, scale))
+  offer_rows = OfferRows(offers)
+  var answer = solver.head_start(offer_rows, solver.limits(offer_rows))
+  least = solver.lower_bound(offer_rows, answer)
+  solver.settle(offer_rows, edit answer)
+  answer.lower_to(least)
+  expect answer == least
+
+  expect solver.classify(offers, outcome => outcome) == solver.solve(offers)
+  expect solver.classify(offers, outcome => outcome is :wiped_out)
+    == solver.solve(offers).map(outcome => outcome is :wiped_out)
+}
+
+test "the lower bound is close enough to be of use, even for a wipeout" {
+  solver = Solver(tidy)
+  offers = OfferRows([tidy_offer, Offer { ..tidy_offer, valuation: 2_031_251 }])
+  limits = solver.limits(offers)
+  least = solver.lower_bound(offers, solver.head_start(offers, limits))
+  expect solver.outcome(limits, least, 0) is :settled(counts) and counts.total() > 12_499_980
+  expect solver.outcome(limits, least, 1) == :wiped_out
 }

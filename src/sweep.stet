@@ -2,7 +2,7 @@
 import ./grid { Grid }
 import ./ownership { keeps_control }
 import ./solver { Outcome, Solver }
-import ./terms { Company }
+import ./terms { Company, Offer }
 
 // A block's offers and outcomes fit in the cache.
 pub const block_size = 1024
@@ -22,11 +22,16 @@ pub fn judge(company: Company, outcome: Outcome) -> Verdict {
   }
 }
 
+// More shares never make a verdict better, so a lane needn't always settle to the share.
+pub fn verdicts(solver: Solver, offers: [Offer]) -> List<Verdict> {
+  solver.classify(offers, outcome => judge(solver.company, outcome))
+}
+
 // Counts the scenarios that have each verdict, in the order of `Verdict.all`.
 pub fn tally(solver: Solver, grid: Grid) -> List<Int> {
   var counts = List.filled(Verdict.all.size, 0)
   grid.each_block(block_size, offers => {
-    for outcome in solver.solve(offers) { counts[Int(judge(solver.company, outcome))] += 1 }
+    for verdict in verdicts(solver, offers) { counts[Int(verdict)] += 1 }
   })
 
   counts

@@ -46,13 +46,19 @@ fn summary(solver: Solver, grid: Grid) -> Text {
 fn control_map(solver: Solver, grid: Grid) -> Text {
   valuations = grid.valuations.sample(map_columns)
   raises = grid.raises.sample(map_rows)
+
+  // The scenarios in a column use nearly the same clauses, which makes them quick to solve
+  // together.
+  verdicts = sweep.verdicts(solver, valuations.flat_map(valuation => raises.map(raise => Offer {
+    valuation,
+    raise,
+  })))
+
   var rows = List<List<Text>>()
-  for raise in reverse raises {
-    outcomes = solver.solve(offers_of(valuations, raise))
-    rows.push([
-      dollars(raise),
-      outcomes.map(outcome => sweep.judge(solver.company, outcome).symbol).join(""),
-    ])
+  for row, raise in reverse raises {
+    var symbols = ""
+    for column in 0..valuations.size { symbols.add(verdicts[column * raises.size + row].symbol) }
+    rows.push([dollars(raise), symbols])
   }
 
   rows.push(["", axis(valuations)])
