@@ -10,6 +10,8 @@ pub fn Range.count(self) -> Int {
   (@high - @low).ceil_div(@step) + 1
 }
 
+pub fn Range.value_at(self, index: Int) -> Dollars { min(@low + @step * index, @high) }
+
 fn Range.each<E>(self, visit: fn(Dollars) fails E) {
   for value in @low..@high by @step { visit(value) }
   visit(@high)

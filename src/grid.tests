@@ -4,6 +4,11 @@ test "a range includes both of its ends" {
   expect Range { low: 2, high: 2, step: 3 }.values() == [2]
 }
 
+test "a value can be found by its index" {
+  range = Range { low: 3, high: each(3..12), step: 4 }
+  expect range.values() == List.filled_by(range.count(), index => range.value_at(index))
+}
+
 test "a sample has both ends, and all the values if they fit" {
   range = Range { low: 3, high: each(3..30), step: 2 }
   most = each(2, 3, 7)

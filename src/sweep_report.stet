@@ -32,12 +32,12 @@ fn summary(solver: Solver, grid: Grid) -> Text {
   for verdict in Verdict.all {
     count = counts[Int(verdict)]
     if count > 0 {
-      rows.push([verdict.symbol, count.with_commas(), verdict.meaning])
+      rows.push([verdict.symbol, count.text().with_commas(), verdict.meaning])
     }
   }
 
   section(
-    "Scenarios solved: {counts.sum().with_commas()}. "
+    "Scenarios solved: {grid.count().text().with_commas()}. "
       + "Control takes more than {basis_points(solver.company.control_above)} of the votes.",
     unicode.format_table(rows, [:left, :right]),
   )
