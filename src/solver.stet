@@ -3,7 +3,7 @@
 // More shares mean a lower price, and a lower price means more shares. So a lane that starts with
 // too many, and keeps working out what everyone is owed, comes down to the largest counts that
 // agree with their own prices, and then stops changing.
-part early_stop, head_start
+part early_stop, head_start, price_lines
 
 import ./conversion { Early, PriceRows, total_shares }
 import ./ladder { Ladder }
@@ -38,6 +38,7 @@ pub type Solver {
   pool: F64,
   pool_points: F64,
   pool_part: F64,
+  other_part: F64,  // All but the pool's part.
   post_money: Group,
   pre_money: Group,
 }
@@ -49,6 +50,7 @@ pub fn Solver.new(take company: Company) -> Solver {
     pool: F64(company.pool),
     pool_points: F64(company.pool_target),
     pool_part: raised_ratio(F64(company.pool_target), F64(whole)),
+    other_part: F64(whole - company.pool_target) / F64(whole),
     post_money: Group(company.agreements, :post_money),
     pre_money: Group(company.agreements, :pre_money),
     company,
@@ -79,10 +81,20 @@ fn OfferRows.offer(self, lane: Int) -> Offer {
   Offer { valuation: to_whole(@valuation[lane]), raise: to_whole(@raise[lane]) }
 }
 
-data CountRows { converted: Row, top_up: Row, sold: Row }
+pub data CountRows { converted: Row, top_up: Row, sold: Row }
 
-inline fn CountRows.all(row: Row) -> CountRows {
+pub inline fn CountRows.all(row: Row) -> CountRows {
   CountRows { converted: row, top_up: row, sold: row }
+}
+
+pub fn CountRows.set(edit self, lane: Int, counts: Counts) {
+  @converted[lane] = F64(counts.converted)
+  @top_up[lane] = F64(counts.top_up)
+  @sold[lane] = F64(counts.sold)
+}
+
+pub fn CountRows.clear(edit self, lane: Int) {
+  (@converted[lane], @top_up[lane], @sold[lane]) = (0.0, 0.0, 0.0)
 }
 
 simd fn CountRows.lower_to(edit self, most: CountRows) {
@@ -95,17 +107,21 @@ simd fn CountRows.lower_to(edit self, most: CountRows) {
 
 pub fn Solver.solve(self, offers: [Offer]) -> List<Outcome> {
   var outcomes = List<Outcome>()
-  outcomes.reserve(offers.size)
   for batch in offers.chunks(width) {
-    offer_rows = OfferRows(batch)
-    limits = @limits(offer_rows)
-    var counts = @head_start(offer_rows, limits)
-    @settle(offer_rows, edit counts)
-
-    for k in 0..batch.size { outcomes.push(@outcome(limits, counts, k)) }
+    outcomes.append(@solve_from(batch, CountRows.all([@limit; width])))
   }
 
   outcomes
+}
+
+// Solves one batch, for a caller who knows counts that each lane's answer can't be above.
+pub fn Solver.solve_from(self, batch: [Offer], at_most: CountRows) -> List<Outcome> {
+  offers = OfferRows(batch)
+  limits = @limits(offers)
+  var counts = @head_start(offers, limits)
+  counts.lower_to(at_most)
+  @settle(offers, edit counts)
+  List.filled_by(batch.size, k => @outcome(limits, counts, k))
 }
 
 // The most that any of a lane's counts may be. It's 0 if the terms are impossible, and since counts

@@ -113,10 +113,11 @@ fn ownership_column(company: Company, offer: Offer, outcome: Outcome) -> List<Te
 fn points_table(solver: Solver, raises: [Dollars]) -> Text {
   var rows = List<List<Text>>()
   rows.push(["Amount raised"] + raises.map(raise => dollars(raise)))
-  for agreement in solver.company.agreements {
+  points = turning_points.of_ceilings(solver, raises)
+  for at, agreement in solver.company.agreements {
     ceiling = agreement.ceiling else continue
     label = "{agreement.name}, {dollars(ceiling.valuation)} ceiling"
-    rows.push([label] + turning_points.of_ceiling(solver, agreement, raises).map(point_text))
+    rows.push([label] + points[at].map(point_text))
   }
 
   rows.push(["Team keeps control"] + turning_points.of_control(solver, raises).map(point_text))

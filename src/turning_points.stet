@@ -1,51 +1,51 @@
 // The valuations at which a ceiling starts to matter, and at which the team starts to keep control.
-import ./ownership { keeps_control }
+part ceiling_search
+
+import ./ladder { Stake }
 import ./pricing { Counts, best_deal }
-import ./solver { Solver }
-import ./terms { Agreement, Dollars, Offer, max_dollars }
+import ./rows { larger, smaller, width }
+import ./solver { CountRows, Outcome, PriceLine, Solver, Turn, TurnRows, most_pool_loss }
+import ./sweep
+import ./terms { Agreement, Basis, Dollars, Offer, max_dollars }
 
 // `everywhere` means at every valuation at which the round settles.
 pub type Point = from(Dollars) | everywhere | nowhere
 
-pub fn of_ceiling(solver: Solver, agreement: Agreement, raises: [Dollars]) -> List<Point> {
-  bisect(
-    solver,
-    raises,
-    (valuation, counts) => best_deal(agreement, valuation, counts).clause is :ceiling,
-  )
+// Returns each agreement's point for each raise.
+pub fn of_ceilings(solver: Solver, raises: [Dollars]) -> List<List<Point>> {
+  agreements = solver.company.agreements
+  var points = List.filled(agreements.size, List.filled(raises.size, Point.nowhere))
+  thresholds = agreements.map(agreement => Stake(agreement).threshold())
+  order = List.filled_by(agreements.size, at => at).sorted_by(at => thresholds[at])
+
+  // Neighbors in this order turn at nearby valuations, which makes them quick to solve together.
+  for basis in Basis.all {
+    goals = order
+      .filter(at => agreements[at].ceiling?.basis == basis)
+      .flat_map(agreement => List.filled_by(raises.size, raise => Goal { agreement, raise }))
+    for batch in goals.chunks(width) {
+      for lane, point in search_side_by_side(solver, raises, batch) {
+        points[batch[lane].agreement][batch[lane].raise] = point
+      }
+    }
+  }
+
+  points
 }
 
+// Runs a bisection for each raise, side by side, so that their probes share the solver's lanes.
 pub fn of_control(solver: Solver, raises: [Dollars]) -> List<Point> {
-  bisect(solver, raises, (_, counts) => keeps_control(solver.company, counts))
-}
-
-// The condition doesn't hold at `low`, and does at `high`. They start just outside the valuations.
-data Bracket { low: Int = 0, high: Int = max_dollars + 1, low_settles: Bool = false }
-
-fn Bracket.is_open(self) -> Bool { @high - @low > 1 }
-
-fn Bracket.point(self) -> Point {
-  if @high > max_dollars { :nowhere } else if @low_settles { :from(@high) } else { :everywhere }
-}
-
-// Runs a search for each raise, side by side, so that their probes share the solver's lanes.
-fn bisect(solver: Solver, raises: [Dollars], holds: fn(Dollars, Counts) -> Bool) -> List<Point> {
   var brackets = List.filled(raises.size, Bracket {})
   var open = List.filled_by(raises.size, at => at)
   while not open.is_empty() {
-    probes = open.map(at => Offer {
-      valuation: (brackets[at].low + brackets[at].high) / 2,
-      raise: raises[at],
-    })
-
-    for lane, outcome in solver.solve(probes) {
-      valuation = probes[lane].valuation
+    probes = open.map(at => Offer { valuation: brackets[at].middle(), raise: raises[at] })
+    for lane, verdict in sweep.verdicts(solver, probes) {
       edit bracket = brackets[open[lane]]
-      if outcome is :settled(counts) and holds(valuation, counts) {
-        bracket.high = valuation
+      if verdict is :in_control {
+        bracket.high = probes[lane].valuation
       } else {
-        bracket.low = valuation
-        bracket.low_settles = outcome is :settled(_)
+        bracket.low = probes[lane].valuation
+        bracket.low_settles = verdict is :control_lost
       }
     }
 
@@ -53,4 +53,15 @@ fn bisect(solver: Solver, raises: [Dollars], holds: fn(Dollars, Counts) -> Bool)
   }
 
   brackets.map(bracket => bracket.point())
+}
+
+// The condition doesn't hold at `low`, and does at `high`. They start just outside the valuations.
+data Bracket { low: Int = 0, high: Int = max_dollars + 1, low_settles: Bool = false }
+
+fn Bracket.is_open(self) -> Bool { @high - @low > 1 }
+
+fn Bracket.middle(self) -> Int { (@low + @high) >> 1 }
+
+fn Bracket.point(self) -> Point {
+  if @high > max_dollars { :nowhere } else if @low_settles { :from(@high) } else { :everywhere }
 }

@@ -1,4 +1,5 @@
 import random
+import ./ownership { keeps_control }
 import ./plain { Settled }
 import ./samples { Scale, any_company, any_offer, tidy }
 import ./terms { Ceiling, Company, Holder }
@@ -16,7 +17,7 @@ const simple = Company {
 }
 
 test "with no pool, a $4M ceiling beats a 20% discount just above $5M" {
-  expect of_ceiling(Solver(simple), angel, [1_000_000, 3_000_000])
+  expect of_ceilings(Solver(simple), [1_000_000, 3_000_000])[0]
     == [:from(5_000_001), :from(5_000_001)]
 }
 
@@ -35,7 +36,7 @@ test "a condition may hold everywhere or nowhere" {
   expect of_control(Solver(Company { ..tidy, control_above: 9000 }), [1_000_000]) == [:nowhere]
 
   lofty = Agreement { ..angel, ceiling: Ceiling { valuation: max_dollars } }
-  expect of_ceiling(Solver(Company { ..simple, agreements: [lofty] }), lofty, [1_000_000])
+  expect of_ceilings(Solver(Company { ..simple, agreements: [lofty] }), [1_000_000])[0]
     == [:nowhere]
 }
 
@@ -55,13 +56,71 @@ test "the plain version turns at each point, and not a dollar sooner" (seed: u64
   var rng = random.new(seed)
   company = Company { ..any_company(edit rng, scale), control_above: 2500 }
   raise = any_offer(edit rng, scale).raise
-  for at, agreement in company.agreements {
-    point = of_ceiling(Solver(company), agreement, [raise])[0]
-    expect_turn(company, raise, point, answer => answer.by_ceiling[at])
+  for at, points in of_ceilings(Solver(company), [raise]) {
+    expect_turn(company, raise, points[0], answer => answer.by_ceiling[at])
   }
 
   (team, investor) = (company.holders[0].shares, company.holders[1].shares)
   expect_turn(company, raise, of_control(Solver(company), [raise])[0], answer => {
     3 * team > investor + answer.early.sum() + answer.sold
   })
+}
+
+// The plain search, which settles every probe.
+fn bisect(solver: Solver, raise: Dollars, holds: fn(Dollars, Counts) -> Bool) -> Point {
+  var low = 0, high = max_dollars + 1, low_settles = false
+  while high - low > 1 {
+    valuation = (low + high) / 2
+    outcome = solver.solve([Offer { valuation, raise }])[0]
+    if outcome is :settled(counts) and holds(valuation, counts) {
+      high = valuation
+    } else {
+      (low, low_settles) = (valuation, outcome is :settled(_))
+    }
+  }
+
+  if high > max_dollars { :nowhere } else if low_settles { :from(high) } else { :everywhere }
+}
+
+fn expect_plain_points(company: Company, raises: [Dollars]) {
+  solver = Solver(company)
+  points = of_ceilings(solver, raises)
+  for at, agreement in company.agreements {
+    expect points[at] == raises.map(raise => bisect(solver, raise, (valuation, counts) => {
+      best_deal(agreement, valuation, counts).clause is :ceiling
+    }))
+  }
+
+  expect of_control(solver, raises)
+    == raises.map(raise => bisect(solver, raise, (_, counts) => keeps_control(company, counts)))
+}
+
+test "skipping probes finds the points that the plain search does" (seed: u64, scale: Scale) {
+  set_time_limit(120s)
+  var rng = random.new(seed)
+  company = any_company(edit rng, scale)
+  raises = List.filled_by(2, _ => any_offer(edit rng, scale).raise)
+  expect_plain_points(company, raises)
+}
+
+test "so it does for more searches than there are lanes" {
+  agreements = List.filled_by(40, at => Agreement {
+    name: "Backer {at}",
+    amount: 40_000 + 1237 * at,
+    discount: 1000 + 37 * at,
+    ceiling: Ceiling {
+      valuation: 5_000_000 + 500_000 * (at * 7 % 40),
+      basis: if at % 2 == 0 { :post_money } else { :pre_money },
+    },
+  })
+
+  company = Company { ..tidy, agreements }
+  expect_plain_points(company, [1_000_000, 7_000_000])
+}
+
+test "and for a company of so few shares that rounding decides everything" {
+  holders: List<Holder> = [Holder { name: "Ana", role: :team, shares: each(1, 2, 3) }]
+  note = Agreement { ..angel, ceiling: Ceiling { valuation: 9_000_000, basis: :pre_money } }
+  company = Company { holders, pool: each(0, 4), agreements: [angel, note], pool_target: 3000 }
+  expect_plain_points(company, [1_000_000, 9_000_000])
 }
