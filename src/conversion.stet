@@ -1,11 +1,13 @@
 // The shares that the early investors' money buys, in every lane.
 import ./ladder { Stake }
-import ./rows { Row, floor_quotient, larger, most_quick_dividend, raised_ratio, width }
-import ./terms { Agreement, whole }
+import ./rows { Lanes, Row, floor_quotient, lanes_where, larger, most_quick_dividend }
+import ./rows { product_exceeds, raised_ratio, width }
+import ./terms { Agreement, Basis, whole }
 
 // An agreement, in the form that the lanes use.
 pub type Early {
   pub readonly stake: Stake,
+  pub readonly basis: Basis,  // An agreement with no ceiling counts as post-money.
   amount: F64,
   scaled_amount: F64,  // The amount times `whole`.
   paid_points: F64,    // The basis points of the round's price that are left after the discount.
@@ -24,6 +26,7 @@ pub fn Early.new(agreement: Agreement) -> Early {
   multiplier = max(scaled_amount / scaled_amount.gcd(paid_points), agreement.amount)
   Early {
     stake: Stake(agreement),
+    basis: agreement.ceiling?.basis else :post_money,
     amount,
     scaled_amount: F64(scaled_amount),
     paid_points: F64(paid_points),
@@ -54,7 +57,22 @@ pub inline fn total_shares(earlies: [Early], prices: PriceRows, most_shares: F64
   total
 }
 
-pub inline fn Early.shares(self, prices: PriceRows, lane: Int) -> F64 {
+// Returns the agreement's shares, and the lanes in which its ceiling gives the lower price.
+pub inline fn Early.purchase(self, prices: PriceRows) -> (Row, Lanes) {
+  var shares = [0.0; width]
+  for k in 0..width { shares[k] = @shares(prices, k) }
+  if @ceiling == 0.0 { return (shares, 0) }
+
+  (paid_points, ceiling_cost) = (@paid_points, @ceiling * F64(whole))
+  is_capped = lanes_where(k => {
+    cost = prices.valuation[k] * paid_points
+    product_exceeds(cost, prices.basis[k], ceiling_cost, prices.pre_money[k])
+  })
+
+  (shares, is_capped)
+}
+
+inline fn Early.shares(self, prices: PriceRows, lane: Int) -> F64 {
   cost = prices.valuation[lane] * @paid_points
   estimate = @stake.buying_power * prices.per_dollar[lane]
   basis = prices.basis[lane]

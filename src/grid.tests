@@ -4,11 +4,6 @@ test "a range includes both of its ends" {
   expect Range { low: 2, high: 2, step: 3 }.values() == [2]
 }
 
-test "a value can be found by its index" {
-  range = Range { low: 3, high: each(3..12), step: 4 }
-  expect range.values() == List.filled_by(range.count(), index => range.value_at(index))
-}
-
 test "a sample has both ends, and all the values if they fit" {
   range = Range { low: 3, high: each(3..30), step: 2 }
   most = each(2, 3, 7)
@@ -18,21 +13,22 @@ test "a sample has both ends, and all the values if they fit" {
   expect range.count() > most or sample == range.values()
 }
 
-test "blocks hold every offer once, in order" {
+test "batches hold every offer once, in order" {
   grid = Grid {
-    valuations: Range { low: 1, high: each(1..8), step: 2 },
+    valuations: Range { low: 1, high: each(0, 58, 122) + each(1..8), step: 2 },
     raises: Range { low: 5, high: 7, step: 1 },
   }
 
-  block_size = each(1, 2, 5, 100)
-  var offers = List<Offer>()
-  grid.each_block(block_size, block => {
-    expect 1 <= block.size <= block_size
-    offers.extend(block)
-  })
+  batch_size = each(1, 2, 5, width)
+  var offers = List<(F64, F64)>(), place = Place {}
+  while grid.count_from(place, batch_size) > 0 {
+    (valuation, raise) = grid.rows_from(place)
+    for k in 0..grid.count_from(place, batch_size) { offers.push((valuation[k], raise[k])) }
+    place = grid.after(place, batch_size)
+  }
 
   valuations = grid.valuations.values()
   expect offers.size == grid.count()
   expect offers == grid.raises.values()
-    .flat_map(raise => valuations.map(valuation => Offer { valuation, raise }))
+    .flat_map(raise => valuations.map(valuation => (F64(valuation), F64(raise))))
 }

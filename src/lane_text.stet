@@ -1,12 +1,12 @@
 // A line of text for each lane. The lines grow side by side, so their digits are made in vectors.
 import hint
-import ./rows { Row, lanes_where, raised_ratio, width }
+import ./rows { Lanes, Row, all_lanes, has_lane, lanes_where, raised_ratio, width }
 
 // Text is copied in blocks of this size, which may run past its end.
 const block_size = 32
 
 // Text that's padded to a whole number of blocks.
-pub type Padded { pub readonly size: Size, bytes: List<u8> }
+pub type Padded { size: Size, bytes: List<u8> }
 
 pub fn Padded.new(text: Str) -> Padded {
   var bytes = copy text.bytes
@@ -29,13 +29,26 @@ pub inline fn LaneText.clear(edit self) { @ends = @starts }
 
 pub inline fn LaneText.line(self, lane: Int) -> [u8] { @bytes[@starts[lane]..@ends[lane]] }
 
-pub inline fn LaneText.add_to(edit self, lane: Int, text: Padded) {
-  end = Int(@ends[lane])
-  for at in 0..text.bytes.size by block_size {
-    @bytes[end + at..end + at + block_size].copy_from(text.bytes[at..at + block_size])
-  }
+pub inline fn LaneText.sizes(self) -> [Int; width] {
+  var sizes = [0; width]
+  for k in 0..width { sizes[k] = @ends[k] - @starts[k] }
+  sizes
+}
 
-  @ends[lane] += text.size
+pub inline fn LaneText.add_to(edit self, lanes: Lanes, text: Padded) {
+  if lanes == all_lanes {
+    @add_to_all(text)
+  } else if lanes != 0 {
+    @add_to_some(lanes, text.bytes[..text.size])
+  }
+}
+
+fn LaneText.add_to_some(edit self, lanes: Lanes, text: [u8]) {
+  for lane, edit end in @ends[..] {
+    if not has_lane(lanes, lane) { continue }
+    @bytes[end..end + text.size].copy_from(text)
+    end += text.size
+  }
 }
 
 pub simd fn LaneText.add_to_all(edit self, text: Padded) {

@@ -53,7 +53,7 @@ test "any prices, and those that are halfway between two that can be shown" (see
 test "text of any length fills a line without touching the next" {
   words = "x".repeat(each(0, 1, 31, 32, 33, 64))
   var text = LaneText(2 * words.size)
-  text.add_to(3, Padded(words))
+  text.add_to(1 << 3, Padded(words))
   text.add_to_all(Padded(words))
   for k in 0..width {
     expect text.line(k).utf8_lossy() == words.repeat(1 + Int(k == 3))

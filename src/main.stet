@@ -47,7 +47,7 @@ fn load(file: cli.FileOrDash) -> Terms {
   }
 }
 
-fn print(text: Str) {
+fn print(text: [u8]) {
   io.with_stdout(add => add(text)) catch e {
     fail Failure.write_failed("the output is incomplete: {e.text()}")
   }

@@ -1,6 +1,6 @@
 // Who holds what after a round, and whether the team still controls the company.
 import ./pricing { Counts, Deal, best_deal }
-import ./terms { Company, Offer, Shares, whole }
+import ./terms { Company, Offer, Shares, max_shares, whole }
 
 pub type Ownership {
   pub readonly holders: List<Shares>,  // These are in the order of the company's holders,
@@ -82,4 +82,19 @@ pub fn keeps_control(company: Company, counts: Counts) -> Bool {
 
   votes = Votes(company, counts)
   i128(votes.team) * whole > i128(votes.total()) * company.control_above
+}
+
+// The most shares that a round can give to investors and leave the team in control. It's negative
+// if the team doesn't have control today.
+pub fn most_new_votes(company: Company) -> Int {
+  if company.control_above == 0 {
+    return if company.shares_of(:team) > 0 { max_shares } else { -1 }
+  }
+
+  team = company.shares_of(:team)
+  (team * whole - 1).floor_div(company.control_above) - team - company.shares_of(:investor)
+}
+
+claim every company: Company, counts: Counts {
+  keeps_control(company, counts) == (counts.converted + counts.sold <= most_new_votes(company))
 }

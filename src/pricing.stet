@@ -89,5 +89,9 @@ pub fn best_deal(agreement: Agreement, valuation: Dollars, counts: Counts) -> De
     if capped.is_below(discounted) { return Deal { clause: :ceiling, price: capped } }
   }
 
-  Deal { clause: if agreement.discount > 0 { :discount } else { :round_price }, price: discounted }
+  Deal { clause: uncapped_clause(agreement), price: discounted }
+}
+
+pub fn uncapped_clause(agreement: Agreement) -> Clause {
+  if agreement.discount > 0 { :discount } else { :round_price }
 }

@@ -61,6 +61,8 @@ inline fn fold(row: Row, join: fn(F64, F64) -> F64) -> F64 {
 // A set of lanes, with a bit for each.
 pub type Lanes = u32
 
+pub const all_lanes: Lanes = (1 << width) - 1
+
 pub inline fn lanes_where(holds: fn(Lane32) -> Bool) -> Lanes { masks.bitmask_x32(holds) }
 
 pub inline fn has_lane(lanes: Lanes, lane: Lane32) -> Bool { (lanes >> lane) & 1 != 0 }

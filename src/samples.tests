@@ -1,5 +1,6 @@
 // Companies and offers that several modules' tests share.
 import random { Rng }
+import ./grid { Grid, Range }
 import ./plain { Settled }
 import ./terms { Agreement, Ceiling, Company, Holder, Offer, Role, max_dollars }
 
@@ -105,5 +106,18 @@ pub fn any_offer(edit rng: Rng, scale: Scale) -> Offer {
   Offer {
     valuation: up_to(edit rng, scale.most_dollars, scale.unit),
     raise: up_to(edit rng, scale.most_dollars / (1 + rng.below(4)), scale.unit),
+  }
+}
+
+fn any_range(edit rng: Rng, one: Int, other: Int) -> Range {
+  step = 1 + (one - other).abs() / (1 + rng.below(20))
+  Range { low: min(one, other), high: max(one, other), step }
+}
+
+pub fn any_grid(edit rng: Rng, scale: Scale) -> Grid {
+  (one, other) = (any_offer(edit rng, scale), any_offer(edit rng, scale))
+  Grid {
+    valuations: any_range(edit rng, one.valuation, other.valuation),
+    raises: any_range(edit rng, one.raise, other.raise),
   }
 }

@@ -3,13 +3,13 @@
 // More shares mean a lower price, and a lower price means more shares. So a lane that starts with
 // too many, and keeps working out what everyone is owed, comes down to the largest counts that
 // agree with their own prices, and then stops changing.
-part early_stop, head_start, price_lines
+part early_stop, head_start, lane_holdings, price_lines
 
 import ./conversion { Early, PriceRows, total_shares }
 import ./ladder { Ladder }
 import ./pricing { Counts }
 import ./promises
-import ./rows { Lanes, Row, floor_quotient, has_lane, highest, lanes_where, larger }
+import ./rows { Lanes, Row, all_lanes, floor_quotient, has_lane, highest, lanes_where, larger }
 import ./rows { raised_ratio, smaller, width }
 import ./terms { Agreement, Basis, Company, Offer, max_growth, whole }
 
@@ -18,15 +18,11 @@ pub type Outcome = settled(Counts) | impossible | wiped_out
 // Rounding takes less than a share from the pool, and less than another by way of the shares sold.
 pub const most_pool_loss = 2.0
 
-// The agreements whose ceilings have one basis. Those with no ceiling count as post-money.
+// The agreements whose ceilings have one basis.
 data Group { earlies: List<Early>, ladder: Ladder }
 
-fn Group.new(agreements: [Agreement], basis: Basis) -> Group {
-  var earlies = List<Early>()
-  for agreement in agreements {
-    if (agreement.ceiling?.basis else :post_money) == basis { earlies.push(Early(agreement)) }
-  }
-
+fn Group.new(all: [Early], basis: Basis) -> Group {
+  earlies = all.filter(early => early.basis == basis)
   Group { ladder: Ladder(earlies.map(early => early.stake)), earlies }
 }
 
@@ -39,11 +35,13 @@ pub type Solver {
   pool_points: F64,
   pool_part: F64,
   other_part: F64,  // All but the pool's part.
+  earlies: List<Early>,
   post_money: Group,
   pre_money: Group,
 }
 
 pub fn Solver.new(take company: Company) -> Solver {
+  earlies = company.agreements.map(agreement => Early(agreement))
   Solver {
     existing: F64(company.existing_shares()),
     limit: F64(company.existing_shares() * max_growth),
@@ -51,8 +49,9 @@ pub fn Solver.new(take company: Company) -> Solver {
     pool_points: F64(company.pool_target),
     pool_part: raised_ratio(F64(company.pool_target), F64(whole)),
     other_part: F64(whole - company.pool_target) / F64(whole),
-    post_money: Group(company.agreements, :post_money),
-    pre_money: Group(company.agreements, :pre_money),
+    post_money: Group(earlies, :post_money),
+    pre_money: Group(earlies, :pre_money),
+    earlies,
     company,
   }
 }
@@ -60,21 +59,35 @@ pub fn Solver.new(take company: Company) -> Solver {
 // A generous bound on the relative error of a float sum with one term for each agreement.
 fn Solver.rounding_error(self) -> F64 { F64(@company.agreements.size + 16) * F64.epsilon() }
 
-data OfferRows { valuation: Row, raise: Row, reciprocal: Row }
+pub type OfferRows { pub readonly valuation: Row, pub readonly raise: Row, reciprocal: Row }
+
+pub inline fn OfferRows.of(valuation: Row, raise: Row) -> OfferRows {
+  var reciprocal = [0.0; width]
+  for k in 0..width { reciprocal[k] = raised_ratio(1.0, valuation[k]) }
+  OfferRows { valuation, raise, reciprocal }
+}
 
 // Spare lanes repeat the last offer.
 simd fn OfferRows.new(offers: [Offer]) -> OfferRows {
   require 1 <= offers.size <= width
 
-  var valuation = [0.0; width], raise = [0.0; width], reciprocal = [0.0; width]
+  var valuation = [0.0; width], raise = [0.0; width]
   for k in 0..width {
     offer = offers[min(k, offers.size - 1)]
     valuation[k] = F64(offer.valuation)
     raise[k] = F64(offer.raise)
   }
 
-  for k in 0..width { reciprocal[k] = raised_ratio(1.0, valuation[k]) }
-  OfferRows { valuation, raise, reciprocal }
+  OfferRows.of(valuation, raise)
+}
+
+inline fn OfferRows.shares_sold(self, pre_money: F64, lane: Int) -> F64 {
+  estimate = @raise[lane] * @reciprocal[lane] * pre_money
+  floor_quotient(@raise[lane], pre_money, @valuation[lane], estimate)
+}
+
+inline fn Solver.pool_target(self, total: F64) -> F64 {
+  floor_quotient(@pool_points, total, F64(whole), @pool_part * total)
 }
 
 fn OfferRows.offer(self, lane: Int) -> Offer {
@@ -182,12 +195,8 @@ simd fn Solver.settle(self, offers: OfferRows, edit counts: CountRows) {
     for k in 0..width {
       next_converted = smaller(converted[k], post[k] + pre[k])
       pre_money = @existing + next_converted + top_up[k]
-      estimate = offers.raise[k] * (pre_money * offers.reciprocal[k])
-      bought = floor_quotient(offers.raise[k], pre_money, offers.valuation[k], estimate)
-      sold[k] = smaller(sold[k], bought)
-
-      total = pre_money + sold[k]
-      target = floor_quotient(@pool_points, total, F64(whole), @pool_part * total)
+      sold[k] = smaller(sold[k], offers.shares_sold(pre_money, k))
+      target = @pool_target(pre_money + sold[k])
       next_top_up = smaller(top_up[k], larger(target - @pool, 0.0))
 
       fall[k] = converted[k] + top_up[k] - (next_converted + next_top_up)

@@ -1,4 +1,6 @@
 import random
+import sim
+import tasks
 import ./plain
 import ./samples { Scale, any_company, any_crowded_company, any_offer, tidy, tidy_offer }
 import ./terms { Ceiling, Holder, max_dollars, max_existing_shares, max_shares }
@@ -129,4 +131,25 @@ test "the lower bound is close enough to be of use, even for a wipeout" {
   least = solver.lower_bound(offers, solver.head_start(offers, limits))
   expect solver.outcome(limits, least, 0) is :settled(counts) and counts.total() > 12_499_980
   expect solver.outcome(limits, least, 1) == :wiped_out
+}
+
+fn count_holdings(solver: Solver, rounds: Rounds) -> Int {
+  var by_ceiling = [Lanes(0); 2], count = 0
+  solver.each_holding(rounds, edit by_ceiling, _ => { count += 1 })
+  count
+}
+
+test "a lane whose counts are one share out never becomes a row" {
+  solver = Solver(tidy)
+  var rounds = solver.solve_rows(OfferRows([tidy_offer]))
+  expect count_holdings(solver, rounds) == 4
+
+  match each(0..3) {
+    0 => rounds.counts.converted[17] += 1.0
+    1 => rounds.counts.top_up[17] += 1.0
+    else => rounds.counts.sold[17] += 1.0
+  }
+
+  sim.allow_panics(1)
+  expect tasks.isolated(() => count_holdings(solver, rounds)) fails _
 }

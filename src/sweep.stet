@@ -8,9 +8,6 @@ import ./rows { width }
 import ./solver { Outcome, Solver }
 import ./terms { Company, Offer }
 
-// A block's offers and outcomes fit in the cache.
-pub const block_size = 1024
-
 // These run from best to worst.
 pub table Verdict | symbol: Str | meaning: Str {
   in_control      | "#"         | "the team keeps control"

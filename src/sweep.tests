@@ -1,10 +1,10 @@
-import random { Rng }
+import random
 import ./grid { Range }
 import ./plain
-import ./samples { Scale, any_company, any_offer, tidy }
+import ./samples { Scale, any_company, any_grid, tidy }
 import ./terms { Holder, max_dollars }
 
-test "a sweep of more than one block counts what the plain version does" {
+test "a sweep of more than one batch counts what the plain version does" {
   grid = Grid {
     valuations: Range { low: 31_251, high: 16_000_000, step: 500_000 },
     raises: Range { low: 250_000, high: 8_000_000, step: 250_000 },
@@ -24,13 +24,8 @@ test "a sweep of more than one block counts what the plain version does" {
     }
   }
 
-  expect grid.count() > block_size and expected.all(count => count > 0)
+  expect grid.count() > width and expected.all(count => count > 0)
   expect tally(Solver(tidy), grid) == expected
-}
-
-fn any_range(edit rng: Rng, one: Int, other: Int) -> Range {
-  step = 1 + (one - other).abs() / (1 + rng.below(20))
-  Range { low: min(one, other), high: max(one, other), step }
 }
 
 fn expect_full_count(company: Company, grid: Grid) {
@@ -47,11 +42,7 @@ fn expect_full_count(company: Company, grid: Grid) {
 test "following the borders counts what settling every scenario does" (seed: u64, scale: Scale) {
   set_time_limit(120s)
   var rng = random.new(seed)
-  (one, other) = (any_offer(edit rng, scale), any_offer(edit rng, scale))
-  expect_full_count(any_company(edit rng, scale), Grid {
-    valuations: any_range(edit rng, one.valuation, other.valuation),
-    raises: any_range(edit rng, one.raise, other.raise),
-  })
+  expect_full_count(any_company(edit rng, scale), any_grid(edit rng, scale))
 }
 
 test "that holds dollar by dollar, where rounding decides control" {

@@ -1,47 +1,36 @@
 // Every scenario's ownership table, as one row of a CSV file.
 import csv
-import ./amounts { per_share }
-import ./ownership { Ownership, Votes, holding_names }
-import ./pricing { Counts }
-import ./solver { Solver }
-import ./sweep
-import ./terms { Company, Offer }
+import ./csv_rows { Layout, RowWriter, leading_columns }
+import ./grid { Place }
+import ./ownership { holding_names }
+import ./rows { width }
+import ./solver { OfferRows, Solver }
+import ./terms { Company }
 import ./terms_file { Terms }
 
-pub fn write<E>(terms: Terms, add: fn(Str) fails E) {
+pub fn write<E>(terms: Terms, add: fn([u8]) fails E) {
   Terms { company, grid } = terms
-  solver = Solver(company)
   columns = header(company)
-  var writer = csv.Writer.for_people(',', line_ending: :lf)
-  writer.write_row(columns)
-  grid.each_block(sweep.block_size, offers => {
-    for at, outcome in solver.solve(offers) {
-      offer = offers[at]
-      var row: List<Text> = [
-        "{offer.valuation}",
-        "{offer.raise}",
-        sweep.judge(company, outcome).name,
-      ]
-      if outcome is :settled(counts) { add_cells(edit row, company, offer, counts) }
-      row.grow_to(columns.size, "")
-      writer.write_row(row)
-    }
+  var heading = csv.Writer.for_people(',', line_ending: :lf)
+  heading.write_row(columns)
 
-    add(writer.take_text())
-  })
+  layout = Layout(Solver(company), columns.size)
+  var writer = RowWriter(layout), out = heading.take_text().into_bytes(), place = Place {}
+  while grid.count_from(place, width) > 0 {
+    (valuation, raise) = grid.rows_from(place)
+    writer.add_rows(layout, OfferRows.of(valuation, raise), grid.count_from(place, width), edit out)
+    place = grid.after(place, width)
+    if out.size >= 256 * 1024 {
+      add(out)
+      out.clear()
+    }
+  }
+
+  add(out)
 }
 
 fn header(company: Company) -> List<Text> {
-  ["valuation", "raise", "outcome", "price", "team votes", "all votes", "all shares"]
+  leading_columns
     + holding_names(company)
     + company.agreements.map(agreement => "{agreement.name} priced by")
-}
-
-fn add_cells(edit row: List<Text>, company: Company, offer: Offer, counts: Counts) {
-  owned = Ownership(company, offer, counts)
-  votes = Votes(company, counts)
-  row.push(per_share(counts.round_price(offer.valuation)).trim_prefix("$"))
-  for count in [votes.team, votes.total(), owned.total] { row.push("{count}") }
-  for shares in owned.holdings() { row.push("{shares}") }
-  for deal in owned.deals { row.push(deal.clause.label) }
 }

@@ -1,0 +1,80 @@
+// Each holding of a batch of rounds. This is to the CSV what `Ownership` is to a single table.
+part of solver
+
+pub data Rounds { offers: OfferRows, counts: CountRows, impossible: Lanes, settled: Lanes }
+
+// If any lane settles, those that don't become copies of it, so that all have sound numbers.
+pub simd fn Solver.solve_rows(self, offers: OfferRows) -> Rounds {
+  limits = @limits(offers)
+  var counts = @head_start(offers, limits)
+  @settle(offers, edit counts)
+
+  totals = @totals(counts)
+  var rounds = Rounds {
+    offers,
+    counts,
+    impossible: lanes_where(k => limits[k] == 0.0),
+    settled: lanes_where(k => totals[k] <= limits[k]),
+  }
+
+  if 0 < rounds.settled < all_lanes { rounds.fill_unsettled() }
+  rounds
+}
+
+fn Rounds.fill_unsettled(edit self) {
+  copy_into_others(edit @offers.valuation, @settled)
+  copy_into_others(edit @offers.raise, @settled)
+  copy_into_others(edit @offers.reciprocal, @settled)
+  copy_into_others(edit @counts.converted, @settled)
+  copy_into_others(edit @counts.top_up, @settled)
+  copy_into_others(edit @counts.sold, @settled)
+}
+
+fn copy_into_others(edit row: [F64], lanes: Lanes) {
+  value = row[lanes.trailing_zeros()]
+  for k, edit item in row {
+    if not has_lane(lanes, k) { item = value }
+  }
+}
+
+pub inline fn Solver.totals(self, counts: CountRows) -> Row {
+  var totals = [0.0; width]
+  for k in 0..width {
+    totals[k] = @existing + counts.converted[k] + counts.top_up[k] + counts.sold[k]
+  }
+
+  totals
+}
+
+// Visits the shares of each early investor, the pool and the new investors, and notes the lanes in
+// which each agreement uses its ceiling. Every quotient is corrected here, whatever its size, and
+// this panics unless the holdings come to the counts that the lanes settled on.
+pub inline fn Solver.each_holding(self, rounds: Rounds, edit by_ceiling: [Lanes], visit: fn(Row)) {
+  Rounds { offers, counts, .. } = rounds
+  prices = [@prices(offers, counts, :post_money), @prices(offers, counts, :pre_money)]
+  var converted = [0.0; width]
+  for at, early in @earlies {
+    (shares, is_capped) = early.purchase(prices[Int(early.basis)])
+    by_ceiling[at] = is_capped
+    for k in 0..width { converted[k] += shares[k] }
+    visit(shares)
+  }
+
+  totals = @totals(counts)
+  var pool = [0.0; width], sold = [0.0; width]
+  for k in 0..width {
+    pool[k] = larger(@pool_target(totals[k]), @pool)
+    sold[k] = offers.shares_sold(prices[0].pre_money[k], k)
+  }
+
+  wrong = lanes_where(k => {
+    (converted[k] != counts.converted[k])
+      | (pool[k] != @pool + counts.top_up[k])
+      | (sold[k] != counts.sold[k])
+  })
+
+  if wrong != 0 { panic("the share counts don't agree with their own prices") }
+
+  visit(pool)
+  visit(sold)
+}

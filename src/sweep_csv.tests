@@ -1,0 +1,75 @@
+import random
+import ./amounts { per_share }
+import ./grid { Grid, Range }
+import ./ownership { Ownership, Votes }
+import ./pricing { Counts }
+import ./samples { Scale, any_company, any_grid, tidy }
+import ./sweep
+import ./terms { Offer }
+
+// The plain version, which makes each row from an ownership table.
+fn plain_rows(company: Company, grid: Grid) -> List<Text> {
+  offers = grid.raises.values()
+    .flat_map(raise => grid.valuations.values().map(valuation => Offer { valuation, raise }))
+  columns = header(company).size
+  var lines = List<Text>()
+  for at, outcome in Solver(company).solve(offers) {
+    offer = offers[at]
+    var row: List<Text> = ["{offer.valuation}", "{offer.raise}", sweep.judge(company, outcome).name]
+    if outcome is :settled(counts) { add_cells(edit row, company, offer, counts) }
+    row.grow_to(columns, "")
+    lines.push(row.join(","))
+  }
+
+  lines
+}
+
+fn add_cells(edit row: List<Text>, company: Company, offer: Offer, counts: Counts) {
+  owned = Ownership(company, offer, counts)
+  votes = Votes(company, counts)
+  row.push(per_share(counts.round_price(offer.valuation)).trim_prefix("$"))
+  for count in [votes.team, votes.total(), owned.total] { row.push("{count}") }
+  for shares in owned.holdings() { row.push("{shares}") }
+  for deal in owned.deals { row.push(deal.clause.label) }
+}
+
+fn expect_plain_rows(company: Company, grid: Grid) {
+  var written = List<u8>()
+  write(Terms { company, grid }, bytes => written.extend(bytes))
+  text = written.utf8_lossy()
+  lines = text.split('\n').list()
+  expected = plain_rows(company, grid)
+  expect lines.size == expected.size + 2 and lines.last() == ""
+  for at, line in expected { expect lines[at + 1] == line }
+}
+
+test "every row matches the plain version's" (seed: u64, scale: Scale) {
+  set_time_limit(120s)
+  var rng = random.new(seed)
+  expect_plain_rows(any_company(edit rng, scale), any_grid(edit rng, scale))
+}
+
+test "so do those of a grid with every verdict" {
+  expect_plain_rows(tidy, Grid {
+    valuations: Range { low: 31_251, high: 20_000_000, step: 500_000 },
+    raises: Range { low: 500_000, high: 8_000_000, step: 500_000 },
+  })
+}
+
+test "and those around the dollar where a ceiling or control turns" {
+  point = each(6_502_404, 9_002_056)
+  expect_plain_rows(tidy, Grid {
+    valuations: Range { low: point - 40, high: point + 40, step: 1 },
+    raises: Range { low: 2_500_000, high: 2_500_000, step: 1 },
+  })
+}
+
+test "and those where a ceiling ties with its discount" {
+  expect_plain_rows(
+    Company { ..tidy, pool_target: 0 },
+    Grid {
+      valuations: Range { low: 4_999_999, high: 5_000_001, step: 1 },
+      raises: Range { low: 1, high: 2_500_000, step: 500_000 },
+    },
+  )
+}
