@@ -1,6 +1,6 @@
 import random
 import ./amounts { per_share }
-import ./grid { Grid, Range }
+import ./grid { Range }
 import ./ownership { Ownership, Votes }
 import ./pricing { Counts }
 import ./samples { Scale, any_company, any_grid, tidy }
@@ -33,9 +33,9 @@ fn add_cells(edit row: List<Text>, company: Company, offer: Offer, counts: Count
   for deal in owned.deals { row.push(deal.clause.label) }
 }
 
-fn expect_plain_rows(company: Company, grid: Grid) {
+fn expect_plain_rows(company: Company, grid: Grid, block_bytes: Size = usual_block_bytes) {
   var written = List<u8>()
-  write(Terms { company, grid }, bytes => written.extend(bytes))
+  write(Terms { company, grid }, bytes => written.extend(bytes), block_bytes)
   text = written.utf8_lossy()
   lines = text.split('\n').list()
   expected = plain_rows(company, grid)
@@ -49,11 +49,13 @@ test "every row matches the plain version's" (seed: u64, scale: Scale) {
   expect_plain_rows(any_company(edit rng, scale), any_grid(edit rng, scale))
 }
 
-test "so do those of a grid with every verdict" {
-  expect_plain_rows(tidy, Grid {
+test "so do those of a grid with every verdict, however it's cut into pages" {
+  grid = Grid {
     valuations: Range { low: 31_251, high: 20_000_000, step: 500_000 },
     raises: Range { low: 500_000, high: 8_000_000, step: 500_000 },
-  })
+  }
+
+  expect_plain_rows(tidy, grid, block_bytes: each(1, 10_000, usual_block_bytes))
 }
 
 test "and those around the dollar where a ceiling or control turns" {
