@@ -1,6 +1,6 @@
 // The shares that the early investors' money buys, in every lane.
 import ./ladder { Stake }
-import ./rows { Lanes, Row, floor_quotient, lanes_where, larger, most_quick_dividend }
+import ./rows { Lanes, Row, all_lanes, floor_quotient, lanes_where, larger, most_quick_dividend }
 import ./rows { product_exceeds, raised_ratio, width }
 import ./terms { Agreement, Basis, whole }
 
@@ -40,44 +40,61 @@ pub fn Early.new(agreement: Agreement) -> Early {
 // `per_dollar` is `pre_money * raised_ratio(1.0, valuation)`.
 pub data PriceRows { valuation: Row, pre_money: Row, per_dollar: Row, basis: Row }
 
-// The shares that all of `earlies` get. No lane may have more than `most_shares` pre-money shares.
-pub inline fn total_shares(earlies: [Early], prices: PriceRows, most_shares: F64) -> Row {
-  var total = [0.0; width]
+// Adds the shares that `earlies` get to the first `lanes` lanes of `total`. No lane may have more
+// than `most_shares` pre-money shares.
+pub inline fn add_shares(
+  earlies: [Early],
+  prices: PriceRows,
+  most_shares: F64,
+  edit total: Row,
+  lanes: Size = width,
+) {
   for early in earlies {
     if most_shares <= early.most_quick_shares {
       (power, part) = (early.stake.buying_power, early.raised_ceiling_part)
-      for k in 0..width {
+      for k in 0..lanes {
         total[k] += larger(power * prices.per_dollar[k], part * prices.basis[k]).floor()
       }
     } else {
-      for k in 0..width { total[k] += early.shares(prices, k) }
+      for k in 0..lanes {
+        total[k] += larger(early.by_discount(prices, k), early.by_ceiling(prices, k))
+      }
     }
   }
-
-  total
 }
 
-// Returns the agreement's shares, and the lanes in which its ceiling gives the lower price.
-pub inline fn Early.purchase(self, prices: PriceRows) -> (Row, Lanes) {
-  var shares = [0.0; width]
-  for k in 0..width { shares[k] = @shares(prices, k) }
-  if @ceiling == 0.0 { return (shares, 0) }
+// The lanes in which the agreement's ceiling gives a lower price than its discount.
+pub inline fn Early.capped_lanes(self, prices: PriceRows) -> Lanes {
+  if @ceiling == 0.0 { return 0 }
 
   (paid_points, ceiling_cost) = (@paid_points, @ceiling * F64(whole))
-  is_capped = lanes_where(k => {
+  lanes_where(k => {
     cost = prices.valuation[k] * paid_points
     product_exceeds(cost, prices.basis[k], ceiling_cost, prices.pre_money[k])
   })
-
-  (shares, is_capped)
 }
 
-inline fn Early.shares(self, prices: PriceRows, lane: Int) -> F64 {
+// Neighboring scenarios usually agree on the clause, and then the other needn't be worked out.
+pub inline fn Early.shares(self, prices: PriceRows, capped: Lanes) -> Row {
+  var shares = [0.0; width]
+  if capped != all_lanes {
+    for k in 0..width { shares[k] = @by_discount(prices, k) }
+  }
+
+  if capped != 0 {
+    for k in 0..width { shares[k] = larger(shares[k], @by_ceiling(prices, k)) }
+  }
+
+  shares
+}
+
+inline fn Early.by_discount(self, prices: PriceRows, lane: Int) -> F64 {
   cost = prices.valuation[lane] * @paid_points
   estimate = @stake.buying_power * prices.per_dollar[lane]
+  floor_quotient(@scaled_amount, prices.pre_money[lane], cost, estimate)
+}
+
+inline fn Early.by_ceiling(self, prices: PriceRows, lane: Int) -> F64 {
   basis = prices.basis[lane]
-  larger(
-    floor_quotient(@scaled_amount, prices.pre_money[lane], cost, estimate),
-    floor_quotient(@amount, basis, @ceiling, @raised_ceiling_part * basis),
-  )
+  floor_quotient(@amount, basis, @ceiling, @raised_ceiling_part * basis)
 }

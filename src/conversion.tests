@@ -25,7 +25,9 @@ test "an agreement buys what it does in integers, on each side of the quick limi
         basis: [F64(existing); width],
       }
 
-      expect total_shares([early], prices, F64(existing))[0] == F64(Int(expected))
+      var total = [0.0; width]
+      add_shares([early], prices, F64(existing), edit total)
+      expect total[0] == F64(Int(expected))
     }
   }
 }

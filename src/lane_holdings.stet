@@ -22,19 +22,12 @@ pub simd fn Solver.solve_rows(self, offers: OfferRows) -> Rounds {
 }
 
 fn Rounds.fill_unsettled(edit self) {
-  copy_into_others(edit @offers.valuation, @settled)
-  copy_into_others(edit @offers.raise, @settled)
-  copy_into_others(edit @offers.reciprocal, @settled)
-  copy_into_others(edit @counts.converted, @settled)
-  copy_into_others(edit @counts.top_up, @settled)
-  copy_into_others(edit @counts.sold, @settled)
-}
-
-fn copy_into_others(edit row: [F64], lanes: Lanes) {
-  value = row[lanes.trailing_zeros()]
-  for k, edit item in row {
-    if not has_lane(lanes, k) { item = value }
-  }
+  original = copy self
+  source = Int(@settled.trailing_zeros())
+  each_lane(~original.settled, (_, lane) => {
+    @offers.copy_lane(lane, original.offers, source)
+    @counts.copy_lane(lane, original.counts, source)
+  })
 }
 
 pub inline fn Solver.totals(self, counts: CountRows) -> Row {
@@ -54,8 +47,8 @@ pub inline fn Solver.each_holding(self, rounds: Rounds, edit by_ceiling: [Lanes]
   prices = [@prices(offers, counts, :post_money), @prices(offers, counts, :pre_money)]
   var converted = [0.0; width]
   for at, early in @earlies {
-    (shares, is_capped) = early.purchase(prices[Int(early.basis)])
-    by_ceiling[at] = is_capped
+    by_ceiling[at] = early.capped_lanes(prices[Int(early.basis)])
+    shares = early.shares(prices[Int(early.basis)], by_ceiling[at])
     for k in 0..width { converted[k] += shares[k] }
     visit(shares)
   }

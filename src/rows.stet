@@ -66,3 +66,13 @@ pub const all_lanes: Lanes = (1 << width) - 1
 pub inline fn lanes_where(holds: fn(Lane32) -> Bool) -> Lanes { masks.bitmask_x32(holds) }
 
 pub inline fn has_lane(lanes: Lanes, lane: Lane32) -> Bool { (lanes >> lane) & 1 != 0 }
+
+// Calls `visit` with each lane's position among `lanes`, and the lane.
+pub inline fn each_lane(lanes: Lanes, visit: fn(Int, Int)) {
+  var rest = lanes, position = 0
+  while rest != 0 {
+    visit(position, rest.trailing_zeros())
+    rest &= rest - 1
+    position += 1
+  }
+}

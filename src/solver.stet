@@ -5,12 +5,12 @@
 // agree with their own prices, and then stops changing.
 part early_stop, head_start, lane_holdings, price_lines
 
-import ./conversion { Early, PriceRows, total_shares }
+import ./conversion { Early, PriceRows, add_shares }
 import ./ladder { Ladder }
 import ./pricing { Counts }
 import ./promises
-import ./rows { Lanes, Row, all_lanes, floor_quotient, has_lane, highest, lanes_where, larger }
-import ./rows { raised_ratio, smaller, width }
+import ./rows { Lanes, Row, all_lanes, each_lane, floor_quotient, has_lane, highest, lanes_where }
+import ./rows { larger, raised_ratio, smaller, width }
 import ./terms { Agreement, Basis, Company, Offer, max_growth, whole }
 
 pub type Outcome = settled(Counts) | impossible | wiped_out
@@ -81,6 +81,12 @@ simd fn OfferRows.new(offers: [Offer]) -> OfferRows {
   OfferRows.of(valuation, raise)
 }
 
+inline fn OfferRows.copy_lane(edit self, to: Int, source: OfferRows, from: Int) {
+  @valuation[to] = source.valuation[from]
+  @raise[to] = source.raise[from]
+  @reciprocal[to] = source.reciprocal[from]
+}
+
 inline fn OfferRows.shares_sold(self, pre_money: F64, lane: Int) -> F64 {
   estimate = @raise[lane] * @reciprocal[lane] * pre_money
   floor_quotient(@raise[lane], pre_money, @valuation[lane], estimate)
@@ -108,6 +114,12 @@ pub fn CountRows.set(edit self, lane: Int, counts: Counts) {
 
 pub fn CountRows.clear(edit self, lane: Int) {
   (@converted[lane], @top_up[lane], @sold[lane]) = (0.0, 0.0, 0.0)
+}
+
+inline fn CountRows.copy_lane(edit self, to: Int, source: CountRows, from: Int) {
+  @converted[to] = source.converted[from]
+  @top_up[to] = source.top_up[from]
+  @sold[to] = source.sold[from]
 }
 
 simd fn CountRows.lower_to(edit self, most: CountRows) {
@@ -183,31 +195,79 @@ fn Solver.exact_limits(self, offers: OfferRows, close: Lanes, take limits: Row) 
   limits
 }
 
+// When no more lanes than this are still falling, they can finish in one hardware vector.
+const few_lanes = 8
+
+// Moving them there pays once the passes so far have priced this many agreements.
+const patience = 100
+
 // Lowers each count to what's owed, until no lane changes.
 simd fn Solver.settle(self, offers: OfferRows, edit counts: CountRows) {
-  var converted = counts.converted, top_up = counts.top_up, sold = counts.sold
   most_shares = highest(@prices(offers, counts, :post_money).pre_money)
+  var work = 0
   loop {
-    current = CountRows { converted, top_up, sold }
-    post = total_shares(@post_money.earlies, @prices(offers, current, :post_money), most_shares)
-    pre = total_shares(@pre_money.earlies, @prices(offers, current, :pre_money), most_shares)
-    var fall = [0.0; width]
-    for k in 0..width {
-      next_converted = smaller(converted[k], post[k] + pre[k])
-      pre_money = @existing + next_converted + top_up[k]
-      sold[k] = smaller(sold[k], offers.shares_sold(pre_money, k))
-      target = @pool_target(pre_money + sold[k])
-      next_top_up = smaller(top_up[k], larger(target - @pool, 0.0))
+    falling = @reprice(offers, edit counts, most_shares, width)
+    if falling == 0 { return }
 
-      fall[k] = converted[k] + top_up[k] - (next_converted + next_top_up)
-      converted[k] = next_converted
-      top_up[k] = next_top_up
+    work += @earlies.size + 1
+    if work > patience and falling.count_ones() <= few_lanes {
+      return @settle_few(offers, edit counts, most_shares, falling)
     }
+  }
+}
 
-    if lanes_where(k => fall[k] > 0.0) == 0 { break }
+simd fn Solver.settle_few(
+  self,
+  offers: OfferRows,
+  edit counts: CountRows,
+  most_shares: F64,
+  lanes: Lanes,
+) {
+  var few_offers = copy offers, few = copy counts
+  each_lane(lanes, (slot, lane) => {
+    few_offers.copy_lane(slot, offers, lane)
+    few.copy_lane(slot, counts, lane)
+  })
+
+  while @reprice(few_offers, edit few, most_shares, few_lanes) != 0 {}
+  each_lane(lanes, (slot, lane) => counts.copy_lane(lane, few, slot))
+}
+
+// Makes one pass over the first `lanes` lanes, and returns those that fell.
+inline fn Solver.reprice(
+  self,
+  offers: OfferRows,
+  edit counts: CountRows,
+  most_shares: F64,
+  lanes: Size,
+) -> Lanes {
+  var owed = [0.0; width]
+  add_shares(
+    @post_money.earlies,
+    @prices(offers, counts, :post_money),
+    most_shares,
+    edit owed,
+    lanes,
+  )
+  add_shares(@pre_money.earlies, @prices(offers, counts, :pre_money), most_shares, edit owed, lanes)
+
+  var before = [0.0; width], total = [0.0; width]
+  for k in 0..lanes {
+    before[k] = counts.converted[k] + counts.top_up[k]
+    counts.converted[k] = smaller(counts.converted[k], owed[k])
   }
 
-  counts = CountRows { converted, top_up, sold }
+  for k in 0..lanes {
+    pre_money = @existing + counts.converted[k] + counts.top_up[k]
+    counts.sold[k] = smaller(counts.sold[k], offers.shares_sold(pre_money, k))
+    total[k] = pre_money + counts.sold[k]
+  }
+
+  for k in 0..lanes {
+    counts.top_up[k] = smaller(counts.top_up[k], larger(@pool_target(total[k]) - @pool, 0.0))
+  }
+
+  lanes_where(k => counts.converted[k] + counts.top_up[k] < before[k])
 }
 
 inline fn Solver.prices(self, offers: OfferRows, counts: CountRows, basis: Basis) -> PriceRows {
