@@ -1,5 +1,6 @@
 // Numbers as founders write them: 4,500,000 shares, $2.5M and 12.5%.
 import ./pricing { Price }
+import ./rows { Row, lanes_where, width }
 import ./terms { BasisPoints, Dollars, whole }
 
 table Suffix | letter: Str | zeros: Size {
@@ -78,6 +79,33 @@ pub fn per_share(price: Price) -> Text {
   var places = 4
   while value * F64(10).powi(places) < 100.0 { places += 1 }
   "${value.to_fixed(places)}"
+}
+
+// A price is shown as its dollars, a point, some zeros and four more digits.
+pub data ShownPrices { dollars: Row, zeros: Row, fraction: Row }
+
+// Rounds each lane's price as `per_share` does.
+pub inline fn shown_prices(prices: Row) -> ShownPrices {
+  var scale = [10_000.0; width], zeros = [0.0; width]
+  while lanes_where(k => prices[k] * scale[k] < 100.0) != 0 {
+    for k in 0..width {
+      is_short = prices[k] * scale[k] < 100.0
+      zeros[k] += if is_short { 1.0 } else { 0.0 }
+      scale[k] *= if is_short { 10.0 } else { 1.0 }
+    }
+  }
+
+  // The product may have been rounded up to a half, which the fused multiply-add sees through.
+  var dollars = [0.0; width], fraction = [0.0; width]
+  for k in 0..width {
+    rest = prices[k] - prices[k].floor()
+    guess = (rest * scale[k] + 0.5).floor()
+    rounded = if rest.mul_add(scale[k], 0.5 - guess) < 0.0 { guess - 1.0 } else { guess }
+    dollars[k] = prices[k].floor() + (if rounded == scale[k] { 1.0 } else { 0.0 })
+    fraction[k] = if rounded == scale[k] { 0.0 } else { rounded }
+  }
+
+  ShownPrices { dollars, zeros, fraction }
 }
 
 fn hundredths(count: Int) -> Text { "{count / 100}.{(count % 100).zero_pad(2)}" }

@@ -1,9 +1,10 @@
 // Turns a batch of scenarios into rows of the CSV.
-import ./lane_text { LaneText, Padded }
+import ./amounts { shown_prices }
 import ./ownership { most_new_votes }
 import ./pricing { Clause, uncapped_clause }
-import ./rows { Lanes, has_lane, lanes_where, width }
+import ./rows { Lanes, Row, each_lane, has_lane, width }
 import ./solver { OfferRows, Rounds, Solver }
+import ./stencil { Stencil }
 import ./sweep { Verdict }
 
 pub const leading_columns: List<Text> = [
@@ -13,53 +14,56 @@ pub const leading_columns: List<Text> = [
 // A round that doesn't settle has only these.
 const unsettled_columns = 3
 
-// The longest is a price with 17 places, and its comma.
-const longest_cell = 20
-
 // What all of a company's rows have in common.
 pub type Layout {
   solver: Solver,
-  longest_line: Size,
   most_new_votes: F64,
   todays_votes: F64,
-  verdicts: List<Padded>,
-  team_votes: Padded,
-  holders: Padded,
+  team_cell: Text,
+  holder_cells: Text,
   empty_cells: Text,
 }
 
 pub fn Layout.new(take solver: Solver, columns: Size) -> Layout {
   company = solver.company
   Layout {
-    longest_line: (columns - company.agreements.size) * longest_cell,
     most_new_votes: F64(most_new_votes(company)),
     todays_votes: F64(company.shares_of(:team) + company.shares_of(:investor)),
-    verdicts: Verdict.all.map(verdict => Padded("{verdict.name},")),
-    team_votes: Padded("{company.shares_of(:team)},"),
-    holders: Padded(company.holders.map(holder => "{holder.shares},").join("")),
-    empty_cells: ",".repeat(columns - unsettled_columns - 1) + "\n",
+    team_cell: ",{company.shares_of(:team)}",
+    holder_cells: company.holders.map(holder => ",{holder.shares}").join(""),
+    empty_cells: ",".repeat(columns - unsettled_columns),
     solver,
   }
 }
 
+// The numbers that vary from row to row. The other holdings follow the first.
+type Figure =
+  | valuation
+  | raise
+  | verdict
+  | price_dollars
+  | price_zeros
+  | price_fraction
+  | votes
+  | total
+  | first_holding
+
 // Its buffers are kept from one batch to the next.
 pub type RowWriter {
-  lines: LaneText,
-  by_ceiling: List<Lanes>,     // For each agreement, the lanes in which it uses its ceiling.
-  clauses: Text = "",          // The end of the last settled row, which the next usually shares.
-  shown_ceilings: List<Bool>,  // Which of those clauses are ceilings.
+  figures: List<Row>,
+  by_ceiling: List<Lanes>,  // For each agreement, the lanes in which it uses its ceiling.
+  stencil: Stencil,
+  shown_ceilings: List<Bool>,  // Which of the stencil's clauses are ceilings.
 }
 
 pub fn RowWriter.new(layout: Layout) -> RowWriter {
   agreements = layout.solver.company.agreements.size
-  var writer = RowWriter {
-    lines: LaneText(layout.longest_line),
+  RowWriter {
+    figures: List.filled(Int(Figure.first_holding) + agreements + 2, [0.0; width]),
     by_ceiling: List.filled(agreements, Lanes(0)),
+    stencil: Stencil(),
     shown_ceilings: List.filled(agreements, false),
   }
-
-  writer.show_clauses(layout, 0)
-  writer
 }
 
 // Adds a row to `out` for each of the first `count` lanes.
@@ -73,47 +77,42 @@ pub simd fn RowWriter.add_rows(
   require count <= width
 
   rounds = layout.solver.solve_rows(offers)
-  @lines.clear()
-  @lines.add_numbers(offers.valuation, ',')
-  @lines.add_numbers(offers.raise, ',')
-  @add_verdicts(layout, rounds)
-  unsettled_sizes = @lines.sizes()
-  if rounds.settled != 0 { @add_shares(layout, rounds) }
+  @figures[Int(Figure.valuation)] = offers.valuation
+  @figures[Int(Figure.raise)] = offers.raise
+  @set_verdicts(layout, rounds)
+  if rounds.settled != 0 { @set_shares(layout, rounds) }
 
-  var changed = @other_clauses()
-  for k in 0..count {
-    if has_lane(rounds.settled, k) {
-      if has_lane(changed, k) {
-        @show_clauses(layout, k)
-        changed = @other_clauses()
-      }
-
-      line = @lines.line(k)
-      out.extend(line[..line.size - 1])  // Each clause brings its own comma.
-      out.extend(@clauses)
-    } else {
-      out.extend(@lines.line(k)[..unsettled_sizes[k]])
-      out.extend(layout.empty_cells)
+  var lane = 0
+  while lane < count {
+    var fitting = @fitting_lanes()
+    if not has_lane(fitting, lane) {
+      @cut_stencil(layout, lane, has_lane(rounds.settled, lane))
+      fitting = @fitting_lanes()
     }
+
+    run = min(Int((~(fitting >> lane)).trailing_zeros()), count - lane)
+    @stencil.print(@figures, lane, run, edit out)
+    lane += run
   }
 }
 
-inline fn RowWriter.add_verdicts(edit self, layout: Layout, rounds: Rounds) {
-  counts = rounds.counts
-  kept = lanes_where(k => counts.converted[k] + counts.sold[k] <= layout.most_new_votes)
-  for verdict in Verdict.all {
-    lanes = match verdict {
-      :in_control => rounds.settled & kept
-      :control_lost => rounds.settled & ~kept
-      :wiped_out => ~(rounds.settled | rounds.impossible)
-      :impossible => rounds.impossible
-    }
-
-    @lines.add_to(lanes, layout.verdicts[Int(verdict)])
+inline fn RowWriter.set_verdicts(edit self, layout: Layout, rounds: Rounds) {
+  var verdicts = [0.0; width]
+  for k in 0..width {
+    is_kept = rounds.counts.converted[k] + rounds.counts.sold[k] <= layout.most_new_votes
+    verdicts[k] = if is_kept { code(:in_control) } else { code(:control_lost) }
   }
+
+  edit stored = @figures[Int(Figure.verdict)]
+  stored = verdicts
+  each_lane(~rounds.settled, (_, lane) => {
+    stored[lane] = code(if has_lane(rounds.impossible, lane) { :impossible } else { :wiped_out })
+  })
 }
 
-simd fn RowWriter.add_shares(edit self, layout: Layout, rounds: Rounds) {
+inline fn code(verdict: Verdict) -> F64 { F64(Int(verdict)) }
+
+simd fn RowWriter.set_shares(edit self, layout: Layout, rounds: Rounds) {
   counts = rounds.counts
   totals = layout.solver.totals(counts)
   var prices = [0.0; width], votes = [0.0; width]
@@ -122,32 +121,68 @@ simd fn RowWriter.add_shares(edit self, layout: Layout, rounds: Rounds) {
     votes[k] = layout.todays_votes + counts.converted[k] + counts.sold[k]
   }
 
-  edit lines = @lines
-  lines.add_prices(prices, ',')
-  lines.add_to_all(layout.team_votes)
-  lines.add_numbers(votes, ',')
-  lines.add_numbers(totals, ',')
-  lines.add_to_all(layout.holders)
-  layout.solver.each_holding(rounds, edit @by_ceiling, shares => lines.add_numbers(shares, ','))
+  shown = shown_prices(prices)
+  @figures[Int(Figure.price_dollars)] = shown.dollars
+  @figures[Int(Figure.price_zeros)] = shown.zeros
+  @figures[Int(Figure.price_fraction)] = shown.fraction
+  @figures[Int(Figure.votes)] = votes
+  @figures[Int(Figure.total)] = totals
+  layout.solver.find_holdings(rounds, edit @figures[Int(Figure.first_holding)..], edit @by_ceiling)
 }
 
-// The lanes whose clauses aren't the ones that were shown last.
-fn RowWriter.other_clauses(self) -> Lanes {
-  var others: Lanes = 0
+inline fn RowWriter.fitting_lanes(self) -> Lanes {
+  var fitting = @stencil.fitting_lanes(@figures)
   for at, lanes in @by_ceiling {
-    others |= if @shown_ceilings[at] { ~lanes } else { lanes }
+    fitting &= if @shown_ceilings[at] { lanes } else { ~lanes }
   }
 
-  others
+  fitting
 }
 
-fn RowWriter.show_clauses(edit self, layout: Layout, lane: Int) {
-  @clauses.clear()
-  for at, agreement in layout.solver.company.agreements {
-    @shown_ceilings[at] = has_lane(@by_ceiling[at], lane)
-    clause: Clause = if @shown_ceilings[at] { :ceiling } else { uncapped_clause(agreement) }
-    @clauses.add(",{clause.label}")
-  }
+fn RowWriter.cut_stencil(edit self, layout: Layout, lane: Int, is_settled: Bool) {
+  for at, lanes in @by_ceiling { @shown_ceilings[at] = has_lane(lanes, lane) }
+  @stencil.clear()
+  @add_figure("", Int(Figure.valuation), lane)
+  @add_figure(",", Int(Figure.raise), lane)
+  @stencil.add_text(",")
+  @stencil.add_text(Verdict.all[@demand(:verdict, lane)].name)
+  if is_settled { @add_settled_cells(layout, lane) } else { @stencil.add_text(layout.empty_cells) }
+  @stencil.add_text("\n")
+}
 
-  @clauses.push('\n')
+fn RowWriter.add_settled_cells(edit self, layout: Layout, lane: Int) {
+  @add_figure(",", Int(Figure.price_dollars), lane)
+  @stencil.add_text(".")
+  for _ in 0..@demand(:price_zeros, lane) { @stencil.add_text("0") }
+  @add_figure("", Int(Figure.price_fraction), lane, least_digits: 4)
+
+  @stencil.add_text(layout.team_cell)
+  @add_figure(",", Int(Figure.votes), lane)
+  @add_figure(",", Int(Figure.total), lane)
+  @stencil.add_text(layout.holder_cells)
+  for figure in Int(Figure.first_holding)..@figures.size { @add_figure(",", figure, lane) }
+
+  for at, agreement in layout.solver.company.agreements {
+    clause: Clause = if @shown_ceilings[at] { :ceiling } else { uncapped_clause(agreement) }
+    @stencil.add_text(",")
+    @stencil.add_text(clause.label)
+  }
+}
+
+inline fn RowWriter.add_figure(
+  edit self,
+  before: Str,
+  figure: Size,
+  lane: Int,
+  least_digits: Size = 1,
+) {
+  @stencil.add_text(before)
+  @stencil.add_number(figure, @figures[figure][lane], least_digits)
+}
+
+// Returns a figure that decides the row's words, and so has to match in any lane that shares them.
+fn RowWriter.demand(edit self, figure: Figure, lane: Int) -> Int {
+  value = @figures[Int(figure)][lane]
+  @stencil.demand(Int(figure), value)
+  value.to_int() else panic("a figure is a whole number")
 }

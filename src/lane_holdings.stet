@@ -39,10 +39,17 @@ pub inline fn Solver.totals(self, counts: CountRows) -> Row {
   totals
 }
 
-// Visits the shares of each early investor, the pool and the new investors, and notes the lanes in
-// which each agreement uses its ceiling. Every quotient is corrected here, whatever its size, and
-// this panics unless the holdings come to the counts that the lanes settled on.
-pub inline fn Solver.each_holding(self, rounds: Rounds, edit by_ceiling: [Lanes], visit: fn(Row)) {
+// Finds the shares of each early investor, the pool and the new investors, and the lanes in which
+// each agreement uses its ceiling. Every quotient is corrected here, whatever its size, and this
+// panics unless the holdings come to the counts that the lanes settled on.
+pub simd fn Solver.find_holdings(
+  self,
+  rounds: Rounds,
+  edit holdings: [Row],
+  edit by_ceiling: [Lanes],
+) {
+  require by_ceiling.size == @company.agreements.size, holdings.size == by_ceiling.size + 2
+
   Rounds { offers, counts, .. } = rounds
   prices = [@prices(offers, counts, :post_money), @prices(offers, counts, :pre_money)]
   var converted = [0.0; width]
@@ -50,7 +57,7 @@ pub inline fn Solver.each_holding(self, rounds: Rounds, edit by_ceiling: [Lanes]
     by_ceiling[at] = early.capped_lanes(prices[Int(early.basis)])
     shares = early.shares(prices[Int(early.basis)], by_ceiling[at])
     for k in 0..width { converted[k] += shares[k] }
-    visit(shares)
+    holdings[at] = shares
   }
 
   totals = @totals(counts)
@@ -68,6 +75,6 @@ pub inline fn Solver.each_holding(self, rounds: Rounds, edit by_ceiling: [Lanes]
 
   if wrong != 0 { panic("the share counts don't agree with their own prices") }
 
-  visit(pool)
-  visit(sold)
+  holdings[by_ceiling.size] = pool
+  holdings[by_ceiling.size + 1] = sold
 }

@@ -133,16 +133,16 @@ test "the lower bound is close enough to be of use, even for a wipeout" {
   expect solver.outcome(limits, least, 1) == :wiped_out
 }
 
-fn count_holdings(solver: Solver, rounds: Rounds) -> Int {
-  var by_ceiling = [Lanes(0); 2], count = 0
-  solver.each_holding(rounds, edit by_ceiling, _ => { count += 1 })
-  count
+fn first_holdings(solver: Solver, rounds: Rounds) -> List<F64> {
+  var holdings = [[0.0; width]; 4], by_ceiling = [Lanes(0); 2]
+  solver.find_holdings(rounds, edit holdings, edit by_ceiling)
+  holdings.map(row => row[0])
 }
 
 test "a lane whose counts are one share out never becomes a row" {
   solver = Solver(tidy)
   var rounds = solver.solve_rows(OfferRows([tidy_offer]))
-  expect count_holdings(solver, rounds) == 4
+  expect first_holdings(solver, rounds) == [500_000.0, 1_000_000.0, 2_500_000.0, 2_500_000.0]
 
   match each(0..3) {
     0 => rounds.counts.converted[17] += 1.0
@@ -151,5 +151,5 @@ test "a lane whose counts are one share out never becomes a row" {
   }
 
   sim.allow_panics(1)
-  expect tasks.isolated(() => count_holdings(solver, rounds)) fails _
+  expect tasks.isolated(() => first_holdings(solver, rounds)) fails _
 }
