@@ -13,7 +13,7 @@ import ./terms_file { Terms }
 const blocks_per_page = 8
 
 // Larger blocks take fewer writes, but push one another out of the cache.
-const usual_block_bytes = 160 * 1024
+const usual_block_bytes = 256 * 1024
 
 pub fn write<E>(
   terms: Terms,
@@ -34,7 +34,7 @@ pub fn write<E>(
     if blocks == 0 { break }
 
     filling.truncate(blocks)
-    while filling.size < blocks { filling.push(Block { writer: RowWriter(layout) }) }
+    while filling.size < blocks { filling.push(Block(layout, block_bytes)) }
     _ = parallel.both_complete(
       () => {
         for block in printing { add(block.text) }
@@ -51,9 +51,15 @@ pub fn write<E>(
   for block in printing { add(block.text) }
 }
 
-const usual_cell_bytes = 8
+const usual_cell_bytes = 10
 
-type Block { writer: RowWriter, text: List<u8> = [] }
+type Block { writer: RowWriter, text: List<u8> }
+
+fn Block.new(layout: Layout, bytes: Size) -> Block {
+  var text = List<u8>()
+  text.reserve(bytes)
+  Block { writer: RowWriter(layout), text }
+}
 
 simd fn Block.fill(edit self, layout: Layout, grid: Grid, start: Place, most_rows: Size) {
   @text.clear()
