@@ -8,22 +8,29 @@ import ./sweep { Verdict }
 import ./terms { Company, Dollars, Offer }
 import ./terms_file { Terms }
 import ./turning_points { Point }
+import ./workload { share_out }
 
 const map_columns = 80
 const map_rows = 48
 const table_columns = 6
 const ownership_tables = 3
 
-pub fn text(terms: Terms) -> Text {
-  Terms { company, grid } = terms
-  solver = Solver(company)
-  var sections: List<Text> = [summary(solver, grid), control_map(solver, grid)]
-  for raise in grid.raises.sample(ownership_tables) {
-    sections.push(ownership_table(solver, grid.valuations.sample(table_columns), raise))
-  }
+type Section = summary | control_map | ownership(raise: Dollars) | points
 
-  sections.push(points_table(solver, grid.raises.sample(table_columns)))
-  sections.join("\n")
+pub fn text(take terms: Terms) -> Text {
+  Terms { company, grid } = take terms
+  solver = Solver(company)
+  sections: List<Section> = [:summary, :control_map]
+    + grid.raises.sample(ownership_tables).map(raise => Section.ownership(raise))
+    + [:points]
+  texts = share_out(solver.company, sections, kind => match kind {
+    :summary => summary(solver, grid)
+    :control_map => control_map(solver, grid)
+    :ownership(raise) => ownership_table(solver, grid.valuations.sample(table_columns), raise)
+    :points => points_table(solver, grid.raises.sample(table_columns))
+  })
+
+  texts.join("\n")
 }
 
 fn summary(solver: Solver, grid: Grid) -> Text {
@@ -152,5 +159,7 @@ fn labeled(rows: [List<Text>]) -> Text {
 }
 
 fn section(title: Str, body: Str) -> Text {
-  "{title}\n\n" + body.lines().map(line => "  {line}\n").join("")
+  var indented = "{title}\n\n"
+  for line in body.lines() { indented.add("  {line}\n") }
+  indented
 }

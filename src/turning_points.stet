@@ -6,7 +6,8 @@ import ./pricing { Counts, best_deal }
 import ./rows { larger, smaller, width }
 import ./solver { CountRows, Outcome, PriceLine, Solver, Turn, TurnRows, most_pool_loss }
 import ./sweep
-import ./terms { Agreement, Basis, Dollars, Offer, max_dollars }
+import ./terms { Agreement, Basis, BasisPoints, Ceiling, Dollars, Offer, max_dollars }
+import ./workload { share_out }
 
 // `everywhere` means at every valuation at which the round settles.
 pub type Point = from(Dollars) | everywhere | nowhere
@@ -14,23 +15,31 @@ pub type Point = from(Dollars) | everywhere | nowhere
 // Returns each agreement's point for each raise.
 pub fn of_ceilings(solver: Solver, raises: [Dollars]) -> List<List<Point>> {
   agreements = solver.company.agreements
-  var points = List.filled(agreements.size, List.filled(raises.size, Point.nowhere))
-  thresholds = agreements.map(agreement => Stake(agreement).threshold())
-  order = List.filled_by(agreements.size, at => at).sorted_by(at => thresholds[at])
 
-  // Neighbors in this order turn at nearby valuations, which makes them quick to solve together.
-  for basis in Basis.all {
-    goals = order
-      .filter(at => agreements[at].ceiling?.basis == basis)
-      .flat_map(agreement => List.filled_by(raises.size, raise => Goal { agreement, raise }))
-    for batch in goals.chunks(width) {
-      for lane, point in search_side_by_side(solver, raises, batch) {
-        points[batch[lane].agreement][batch[lane].raise] = point
-      }
-    }
+  // Its amount doesn't affect which clause an agreement uses, so one can stand for all like it.
+  var firsts = Map<(BasisPoints, Ceiling?), Int>(), stand_ins = List<Int>()
+  for at, agreement in agreements {
+    stand_ins.push(firsts.get_or_insert((agreement.discount, agreement.ceiling), at))
   }
 
-  points
+  // Neighbors in this order turn at nearby valuations, which makes them quick to solve together.
+  order = firsts.values().sorted_by(at => Stake(agreements[at]).threshold())
+  goals = Basis.all.map(basis => {
+    order
+      .filter(at => agreements[at].ceiling?.basis == basis)
+      .flat_map(agreement => List.filled_by(raises.size, raise => Goal { agreement, raise }))
+  })
+
+  var batches = List<[Goal]>()
+  for of_basis in goals { batches.append(of_basis.chunks(width).list()) }
+  found = share_out(solver.company, batches, batch => search_side_by_side(solver, raises, batch))
+
+  var points = List.filled(agreements.size, List.filled(raises.size, Point.nowhere))
+  for at, batch in batches {
+    for lane, goal in batch { points[goal.agreement][goal.raise] = found[at][lane] }
+  }
+
+  stand_ins.map(at => points[at])
 }
 
 // Runs a bisection for each raise, side by side, so that their probes share the solver's lanes.

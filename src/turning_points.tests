@@ -2,7 +2,7 @@ import random
 import ./ownership { keeps_control }
 import ./plain { Settled }
 import ./samples { Scale, any_company, any_offer, tidy }
-import ./terms { Ceiling, Company, Holder }
+import ./terms { Company, Holder }
 
 const angel = Agreement {
   name: "Angel",
@@ -116,6 +116,12 @@ test "so it does for more searches than there are lanes" {
 
   company = Company { ..tidy, agreements }
   expect_plain_points(company, [1_000_000, 7_000_000])
+}
+
+test "and for agreements that differ only in their amounts, or only in their basis" {
+  note = Agreement { ..angel, ceiling: Ceiling { valuation: 4_000_000, basis: :pre_money } }
+  agreements: List<Agreement> = [angel, note, Agreement { ..angel, amount: 7 }, note]
+  expect_plain_points(Company { ..tidy, agreements }, [1_000_000, 3_000_000])
 }
 
 test "and for a company of so few shares that rounding decides everything" {
