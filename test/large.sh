@@ -43,3 +43,33 @@ valuation: $4.5B to $900B step $4.5B
 raise: $9B to $900B step $9B
 END
 check 20000
+
+# These checksums came from the program before it was tuned, when it settled every scenario and
+# every probe on one thread. Only the built program has threads, so they're tested here.
+expect_checksum() {
+  for cores in 1 4; do
+    found=$(STET_CORES=$cores "$PROGRAM" "$1" terms | cksum)
+    [ "$found" = "$2" ] || { echo "$1 on $cores cores has the checksum $found, and not $2"; exit 1; }
+  done
+}
+
+# Splits about $3M among this many agreements, and steps the valuation and the raise by these sums.
+write_seed_terms() {
+  awk -v count="$1" 'BEGIN {
+    print "team Ana: 8,700,000\ninvestor Accelerator: 1,300,000\npool: 500,000\npool-target: 12%"
+    for (i = 0; i < count; i++) {
+      printf "agreement Backer %d: %d discount %d%% %s %dk\n", i, (2e6 + i % 5 * 5e5) / count,
+        10 + i % 16, i % 4 ? "ceiling" : "pre-money-ceiling", 5000 + i * 1777 % 20000
+    }
+  }' > terms
+  printf 'valuation: 4M to 60M step %s\nraise: 1M to 15M step %s\n' "$2" "$3" >> terms
+}
+
+write_seed_terms 12 1k 10k
+expect_checksum sweep '392693831 10950'
+write_seed_terms 12 10k 250k
+expect_checksum csv '2894865102 87609819'
+write_seed_terms 500 100k 100k
+expect_checksum sweep '4176465455 171963'
+write_seed_terms 500 500k 1M
+expect_checksum csv '1666683942 11439826'
