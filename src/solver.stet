@@ -3,7 +3,7 @@
 // More shares mean a lower price, and a lower price means more shares. So a lane that starts with
 // too many, and keeps working out what everyone is owed, comes down to the largest counts that
 // agree with their own prices, and then stops changing.
-part early_stop, head_start, lane_holdings, price_lines
+part early_stop, head_start, lane_holdings, price_lines, settling
 
 import ./conversion { Early, PriceRows, add_shares }
 import ./ladder { Ladder }
@@ -11,7 +11,7 @@ import ./pricing { Counts }
 import ./promises
 import ./rows { Lanes, Row, all_lanes, each_lane, floor_quotient, has_lane, highest, lanes_where }
 import ./rows { larger, raised_ratio, smaller, width }
-import ./terms { Agreement, Basis, Company, Offer, max_growth, whole }
+import ./terms { Basis, Company, Offer, max_growth, whole }
 
 pub type Outcome = settled(Counts) | impossible | wiped_out
 
@@ -26,7 +26,7 @@ fn Group.new(all: [Early], basis: Basis) -> Group {
   Group { ladder: Ladder(earlies.map(early => early.stake)), earlies }
 }
 
-// What all of a company's scenarios have in @
+// What all of a company's scenarios have in common.
 pub type Solver {
   pub readonly company: Company,
   existing: F64,
@@ -90,10 +90,6 @@ inline fn OfferRows.copy_lane(edit self, to: Int, source: OfferRows, from: Int) 
 inline fn OfferRows.shares_sold(self, pre_money: F64, lane: Int) -> F64 {
   estimate = @raise[lane] * @reciprocal[lane] * pre_money
   floor_quotient(@raise[lane], pre_money, @valuation[lane], estimate)
-}
-
-inline fn Solver.pool_target(self, total: F64) -> F64 {
-  floor_quotient(@pool_points, total, F64(whole), @pool_part * total)
 }
 
 fn OfferRows.offer(self, lane: Int) -> Offer {
@@ -193,93 +189,6 @@ fn Solver.exact_limits(self, offers: OfferRows, close: Lanes, take limits: Row) 
   }
 
   limits
-}
-
-// When no more lanes than this are still falling, they can finish in one hardware vector.
-const few_lanes = 8
-
-// Moving them there pays once the passes so far have priced this many agreements.
-const patience = 100
-
-// Lowers each count to what's owed, until no lane changes.
-simd fn Solver.settle(self, offers: OfferRows, edit counts: CountRows) {
-  most_shares = highest(@prices(offers, counts, :post_money).pre_money)
-  var work = 0
-  loop {
-    falling = @reprice(offers, edit counts, most_shares, width)
-    if falling == 0 { return }
-
-    work += @earlies.size + 1
-    if work > patience and falling.count_ones() <= few_lanes {
-      return @settle_few(offers, edit counts, most_shares, falling)
-    }
-  }
-}
-
-simd fn Solver.settle_few(
-  self,
-  offers: OfferRows,
-  edit counts: CountRows,
-  most_shares: F64,
-  lanes: Lanes,
-) {
-  var few_offers = copy offers, few = copy counts
-  each_lane(lanes, (slot, lane) => {
-    few_offers.copy_lane(slot, offers, lane)
-    few.copy_lane(slot, counts, lane)
-  })
-
-  while @reprice(few_offers, edit few, most_shares, few_lanes) != 0 {}
-  each_lane(lanes, (slot, lane) => counts.copy_lane(lane, few, slot))
-}
-
-// Makes one pass over the first `lanes` lanes, and returns those that fell.
-inline fn Solver.reprice(
-  self,
-  offers: OfferRows,
-  edit counts: CountRows,
-  most_shares: F64,
-  lanes: Size,
-) -> Lanes {
-  var owed = [0.0; width]
-  add_shares(
-    @post_money.earlies,
-    @prices(offers, counts, :post_money),
-    most_shares,
-    edit owed,
-    lanes,
-  )
-  add_shares(@pre_money.earlies, @prices(offers, counts, :pre_money), most_shares, edit owed, lanes)
-
-  var before = [0.0; width], total = [0.0; width]
-  for k in 0..lanes {
-    before[k] = counts.converted[k] + counts.top_up[k]
-    counts.converted[k] = smaller(counts.converted[k], owed[k])
-  }
-
-  for k in 0..lanes {
-    pre_money = @existing + counts.converted[k] + counts.top_up[k]
-    counts.sold[k] = smaller(counts.sold[k], offers.shares_sold(pre_money, k))
-    total[k] = pre_money + counts.sold[k]
-  }
-
-  for k in 0..lanes {
-    counts.top_up[k] = smaller(counts.top_up[k], larger(@pool_target(total[k]) - @pool, 0.0))
-  }
-
-  lanes_where(k => counts.converted[k] + counts.top_up[k] < before[k])
-}
-
-inline fn Solver.prices(self, offers: OfferRows, counts: CountRows, basis: Basis) -> PriceRows {
-  var pre_money = [0.0; width], per_dollar = [0.0; width], spread_over = [0.0; width]
-  for k in 0..width {
-    pre_money[k] = @existing + counts.converted[k] + counts.top_up[k]
-    per_dollar[k] = pre_money[k] * offers.reciprocal[k]
-    spread_over[k] =
-      @existing + (if basis is :post_money { counts.converted[k] } else { counts.top_up[k] })
-  }
-
-  PriceRows { valuation: offers.valuation, pre_money, per_dollar, basis: spread_over }
 }
 
 inline fn Solver.outcome(self, limits: Row, counts: CountRows, lane: Int) -> Outcome {

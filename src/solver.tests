@@ -3,7 +3,7 @@ import sim
 import tasks
 import ./plain
 import ./samples { Scale, any_company, any_crowded_company, any_offer, tidy, tidy_offer }
-import ./terms { Ceiling, Holder, max_dollars, max_existing_shares, max_shares }
+import ./terms { Agreement, Ceiling, Holder, max_dollars, max_existing_shares, max_shares }
 
 fn plain_outcome(company: Company, offer: Offer) -> Outcome {
   match plain.solve(company, offer) {

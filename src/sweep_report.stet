@@ -54,12 +54,9 @@ fn control_map(solver: Solver, grid: Grid) -> Text {
   valuations = grid.valuations.sample(map_columns)
   raises = grid.raises.sample(map_rows)
 
-  // The scenarios in a column use nearly the same clauses, which makes them quick to solve
-  // together.
-  verdicts = sweep.verdicts(solver, valuations.flat_map(valuation => raises.map(raise => Offer {
-    valuation,
-    raise,
-  })))
+  // A column's scenarios use nearly the same clauses, which makes them quick to solve together.
+  offers = valuations.flat_map(valuation => raises.map(raise => Offer { valuation, raise }))
+  verdicts = sweep.verdicts(solver, offers)
 
   var rows = List<List<Text>>()
   for row, raise in reverse raises {
