@@ -1,7 +1,8 @@
 # Notes
 
 ## Open questions
-SPEC.md is a brief, so these were decided here. Each changes the numbers that a founder sees.
+SPEC.md is a brief, so these were decided here. All but the last change the numbers that a founder
+sees.
 
 - **What is a ceiling measured against?** It's taken as a valuation cap, and not as dollars for a
   share. By default it's spread over today's shares plus all the early investors' (a post-money
@@ -16,6 +17,9 @@ SPEC.md is a brief, so these were decided here. Each changes the numbers that a 
 - **What about terms that promise very nearly all of it?** The share counts, and the time to settle
   them, grow without bound as the promises near 100%. A round that would leave today's shares with
   less than 0.01% is reported as "wiped out", with no table. It isn't called impossible.
+- **Does every scenario have to go through a lane?** It's taken to be enough that every share count
+  that's printed was settled in one. The summary's "Scenarios solved" includes those whose verdict
+  follows for certain from bounds or from their neighbors (rule 8).
 
 ## Rules that must always hold
 1. Holdings are whole shares, and they add up exactly to the total.
@@ -25,6 +29,8 @@ SPEC.md is a brief, so these were decided here. Each changes the numbers that a 
 5. The fast solver gives the same share counts as a plain version, to the share.
 6. The team is said to be in control only when its votes are above the threshold.
 7. Where a ceiling is said to start to matter, it does, and at one dollar less it doesn't.
+8. A higher valuation or a smaller raise never settles at more shares, or has a worse verdict. The
+   summary and the turning points rely on this, so a new kind of clause has to keep it.
 
 ## Other rules
 - Every holding rounds down, so the pool may end a part of a share short of its target. Prices are

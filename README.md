@@ -82,28 +82,51 @@ keep the arithmetic exact.
     ceiling price  = ceiling / (today's shares + early investors' shares)
                      or, if it's pre-money, ceiling / (today's shares + pool top-up)
 
-Sixteen scenarios run side by side, one in each SIMD lane (src/solver.stet). A lane starts just
-above its answer (src/head_start.stet), and reprices everyone's shares until they stop changing. It
-works in floats, but each division is corrected to the exact whole quotient (src/rows.stet).
+32 scenarios run side by side, one in each SIMD lane (src/solver.stet). A lane starts just above its
+answer (src/head_start.stet), and reprices everyone's shares until they stop changing
+(src/settling.stet). It works in floats, but each division gives the exact whole quotient
+(src/rows.stet).
 
-On one core of a recent Xeon, the example's report on 2,565 scenarios takes about 2 ms. With steps
-of $5k it has 12 million, and takes 0.4 s with AVX-512, or 0.5 s with AVX2.
+## Speed
+
+`csv` settles every scenario, on several cores. `sweep` only needs a verdict for most of them, and a
+higher valuation or a smaller raise never has a worse one. So its lanes solve the scenarios along
+the borders between verdicts (src/sweep.stet), and stop once the verdict is certain
+(src/early_stop.stet). Its counts and turning points are those that settling everything would give.
+
+These times are for TICKET.md's company, on four cores of an AMD EPYC with AVX-512.
+
+| Load | Before tuning | Now | Peak memory |
+|-|-|-|-|
+| `sweep`, 78 million scenarios | 3.1 s | 1.3 ms | 2 MB |
+| `sweep`, 500 agreements | 0.6 s | 3.6 ms | 4 MB |
+| `csv`, 3 million rows, into /dev/null | 3.0 s | 0.07 s | 6 MB |
+| The same 930 MB into a file or a pipe | 3.2 s | 0.15 to 0.25 s | 6 MB |
+
+With only AVX2, the second takes 4.3 ms and the third 0.10 s. `STET_CORES=1` keeps the program to
+one core, where they take 5.9 ms and 0.15 s.
 
 ## What's proved, and what isn't
 
-Proved, for any share counts:
+Proved for the ownership tables of `round` and `sweep`, for any share counts:
 - An early investor's price is the discount's or the ceiling's, and the other wouldn't have bought
   more shares. Nor would the round's own price.
 - An investor gets every whole share that their money pays for at their price, and no more.
 - Today's holders keep their shares, and the pool doesn't shrink.
 - The team is found to keep control exactly when its votes are above the threshold.
 
-Checked for every ownership table and CSV row:
-- The holdings are worked out again in integers, and have to match the solver's counts and add up
-  exactly to the total. If they didn't, the program would stop instead of printing them. The
-  summary, the map and the turning points use the solver's counts without that check.
+`csv` decides control by a limit on the investors' new shares. That limit is proved to give the same
+verdict, and comparing each row with it is only tested.
 
-Only tested:
+Checked for every ownership table and CSV row:
+- The holdings are worked out again, in integers for a table and in exact floats for a row. They
+  have to match the solver's counts, which add up exactly to the total. If they didn't, the program
+  would stop instead of printing them. The summary, the map and the turning points aren't checked.
+
+Only tested, on generated companies:
 - The solver, the price formulas above, which terms are impossible, and the turning points. All are
-  compared with a plain version in big integers (src/plain.tests), on generated companies.
-- Adding up today's shares by who votes them, reading the file, and printing.
+  compared with a plain version in big integers (src/plain.tests).
+- The shortcuts that `sweep` takes, which are compared with settling every scenario and every probe.
+- The CSV's holdings, clauses and digits, which are compared with rows made from ownership tables.
+
+Adding up today's shares by who votes them, reading the file, and printing are only tested too.
