@@ -64,6 +64,12 @@ pub fn holding_names(company: Company) -> List<Text> {
 pub data Votes { team: Int, others: Int }
 
 pub fn Votes.new(company: Company, counts: Counts) -> Votes {
+  // Every share has a vote, apart from the pool's and the nonvoting ones.
+  claim result.team == company.held_by(:team)
+  claim if counts.existing == company.today() {
+    result.total() == counts.total() - company.pool - counts.top_up - company.held_by(:nonvoting)
+  }
+
   Votes {
     team: company.shares_of(:team),
     others: company.shares_of(:investor) + counts.converted + counts.sold,
@@ -73,8 +79,8 @@ pub fn Votes.new(company: Company, counts: Counts) -> Votes {
 pub fn Votes.total(self) -> Int { @team + @others }
 
 pub fn keeps_control(company: Company, counts: Counts) -> Bool {
-  spec team = company.shares_of(:team)
-  spec investors = company.shares_of(:investor) + counts.converted + counts.sold
+  spec team = company.held_by(:team)
+  spec investors = company.held_by(:investor) + counts.converted + counts.sold
   claim result == (team * 10_000 > company.control_above * (team + investors))
 
   // If control means a majority or more, all the investors together can't even tie with the team.

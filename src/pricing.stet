@@ -39,10 +39,17 @@ proof fn cheaper_buys_more(cheap: Price, dear: Price, amount: Dollars) {
 }
 
 pub fn Counts.round_price(self, valuation: Dollars, discount: BasisPoints = 0) -> Price {
+  // At this price, all but the new investors' shares are worth the valuation, less the discount.
+  claim result.cost * (@total() - @sold) == valuation * (10_000 - discount) * result.shares
+
   Price { cost: valuation * (whole - discount), shares: @existing + @converted + @top_up }
 }
 
 fn Counts.ceiling_price(self, ceiling: Ceiling) -> Price {
+  // At this price, the ceiling buys all the pre-money shares, apart from those that it leaves out.
+  spec left_out = if ceiling.basis is :post_money { @top_up } else { @converted }
+  claim result.cost * (@total() - @sold - left_out) == ceiling.valuation * 10_000 * result.shares
+
   added = match ceiling.basis {
     :post_money => @converted
     :pre_money => @top_up
@@ -70,6 +77,10 @@ pub fn best_deal(agreement: Agreement, valuation: Dollars, counts: Counts) -> De
   } else {
     result.price == by_discount
   }
+
+  // A discount is only named if there is one, and the round's price only if there isn't.
+  claim if result.clause is :discount { agreement.discount > 0 }
+  claim if result.clause is :round_price { agreement.discount == 0 }
 
   // Neither clause would have bought more shares.
   claim result.price.shares_for(amount) >= by_discount.shares_for(amount)

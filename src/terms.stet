@@ -46,9 +46,39 @@ pub data Company {
 pub data Offer { valuation: Dollars, raise: Dollars }
 
 pub fn Company.existing_shares(self) -> ExistingShares {
+  claim result == @today()
+
   @holders.sum(holder => holder.shares) + @pool
 }
 
 pub fn Company.shares_of(self, role: Role) -> Int {
+  claim result == @held_by(role)
+
   @holders.sum(holder => if holder.role == role { holder.shares } else { 0 })
+}
+
+// Each of today's shares is in the pool or has one role, so none is left out or counted twice.
+pub spec fn Company.today(self) -> Int {
+  claim result == @held_by(:team) + @held_by(:investor) + @held_by(:nonvoting) + @pool by {
+    roles_add_up(@holders)
+  }
+
+  claim 1 <= result <= max_existing_shares
+
+  @holders.sum(holder => holder.shares) + @pool
+}
+
+pub spec fn Company.held_by(self, role: Role) -> Int {
+  claim result >= 0
+
+  held(@holders, role)
+}
+
+spec fn held(holders: [Holder], role: Role) -> Int {
+  holders.filter(holder => holder.role == role).sum(holder => holder.shares)
+}
+
+proof fn roles_add_up(holders: [Holder]) {
+  claim held(holders, :team) + held(holders, :investor) + held(holders, :nonvoting)
+    == holders.sum(holder => holder.shares)
 }
