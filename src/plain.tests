@@ -83,3 +83,13 @@ pub fn solve(company: Company, offer: Offer) -> Answer {
     (converted, top_up, sold) = (next[0], next[1], next[2])
   }
 }
+
+pub fn keeps_control(company: Company, answer: Settled) -> Bool {
+  var team = 0, votes = answer.early.sum() + answer.sold
+  for holder in company.holders {
+    if holder.role is :team { team += holder.shares }
+    if holder.role is not :nonvoting { votes += holder.shares }
+  }
+
+  votes > 0 and ratio(company.control_above, 10_000).is_below(ratio(team, votes))
+}

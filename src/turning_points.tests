@@ -41,29 +41,69 @@ test "a condition may hold everywhere or nowhere" {
 }
 
 fn expect_turn(company: Company, raise: Dollars, point: Point, holds: fn(Settled) -> Bool) {
-  if point is :from(valuation) {
-    expect plain.solve(company, Offer { valuation, raise }) is :settled(at) and holds(at)
-    expect plain.solve(company, Offer { valuation: valuation - 1, raise }) is :settled(below)
-      and not holds(below)
-  } else if point is :nowhere {
-    expect not (plain.solve(company, Offer { valuation: max_dollars, raise }) is :settled(top)
-      and holds(top))
+  match point {
+    :from(valuation) => {
+      expect plain.solve(company, Offer { valuation, raise }) is :settled(at) and holds(at)
+      expect plain.solve(company, Offer { valuation: valuation - 1, raise }) is :settled(below)
+        and not holds(below)
+    }
+    :everywhere => {
+      answers = spread_of_answers(company, raise)
+      expect not answers.is_empty() and answers.all(holds)
+    }
+    :nowhere => { expect not spread_of_answers(company, raise).any(holds) }
   }
+}
+
+// The plain version's answers, from the highest valuation down to nearly the lowest that settles.
+// Any nearer to a wipeout, it would take too long.
+fn spread_of_answers(company: Company, raise: Dollars) -> List<Settled> {
+  var answers = List<Settled>(), low = 0, high = max_dollars + 1, valuation = max_dollars
+  while high - low > 1 + low / 8 {
+    if plain.solve(company, Offer { valuation, raise }) is :settled(answer) {
+      answers.push(answer)
+      high = valuation
+    } else {
+      low = valuation
+    }
+
+    valuation = if low == 0 { high.ceil_div(64) } else { (low + high) / 2 }
+  }
+
+  answers
+}
+
+fn expect_turns(company: Company, raise: Dollars) {
+  for at, points in of_ceilings(Solver(company), [raise]) {
+    expect_turn(company, raise, points[0], answer => answer.by_ceiling[at])
+  }
+
+  expect_turn(company, raise, of_control(Solver(company), [raise])[0], answer => {
+    plain.keeps_control(company, answer)
+  })
 }
 
 test "the plain version turns at each point, and not a dollar sooner" (seed: u64, scale: Scale) {
   set_time_limit(120s)
   var rng = random.new(seed)
   company = Company { ..any_company(edit rng, scale), control_above: 2500 }
-  raise = any_offer(edit rng, scale).raise
-  for at, points in of_ceilings(Solver(company), [raise]) {
-    expect_turn(company, raise, points[0], answer => answer.by_ceiling[at])
+  expect_turns(company, any_offer(edit rng, scale).raise)
+}
+
+test "it agrees that a ceiling always matters, and that the team always keeps control" {
+  // No round below $2M can pay back the lender, and by then the ceiling is long past.
+  lender = Agreement { name: "Lender", amount: 2_000_000 }
+  ceiling = Ceiling { valuation: 100_000, basis: each(Basis.all) }
+  company = Company {
+    ..simple,
+    agreements: [lender, Agreement { name: "Friend", amount: 1000, ceiling }],
+    pool_target: 1000,
+    control_above: 0,
   }
 
-  (team, investor) = (company.holders[0].shares, company.holders[1].shares)
-  expect_turn(company, raise, of_control(Solver(company), [raise])[0], answer => {
-    3 * team > investor + answer.early.sum() + answer.sold
-  })
+  expect of_ceilings(Solver(company), [1_000_000]) == [[:nowhere], [:everywhere]]
+  expect of_control(Solver(company), [1_000_000]) == [:everywhere]
+  expect_turns(company, 1_000_000)
 }
 
 // The plain search, which settles every probe.
