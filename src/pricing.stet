@@ -1,4 +1,5 @@
 // The prices that follow from a round's share counts, and the shares that those prices buy.
+import ./model
 import ./terms { Agreement, BasisPoints, Ceiling, Dollars, ExistingShares, Shares }
 import ./terms { max_dollars, max_shares, whole }
 
@@ -32,6 +33,15 @@ pub fn Price.shares_for(self, amount: Dollars) -> i128 {
   claim never panics
 
   i128(amount * whole) * @shares / @cost
+}
+
+// The price is `cost` in a unit of which a dollar has `units`.
+pub proof fn buys_plainly(price: Price, amount: Dollars, cost: Int, units: Int) {
+  require units == 1 or units == 10_000, price.cost * units == cost * 10_000
+  claim price.shares_for(amount) == model.buys(amount * units, price.shares, cost)
+
+  model.buys_at_least(amount * units, price.shares, cost, price.shares_for(amount))
+  model.buys_at_least(amount * units, price.shares, cost, price.shares_for(amount) + 1)
 }
 
 proof fn cheaper_buys_more(cheap: Price, dear: Price, amount: Dollars) {
@@ -78,6 +88,11 @@ pub fn best_deal(agreement: Agreement, valuation: Dollars, counts: Counts) -> De
     result.price == by_discount
   }
 
+  // The clause and the shares are the plain version's.
+  spec plain = model.prices(valuation, counts.existing, counts.converted, counts.top_up)
+  claim (result.clause is :ceiling) == model.uses_ceiling(agreement, plain)
+  claim result.price.shares_for(amount) == model.early_shares(agreement, plain)
+
   // A discount is only named if there is one, and the round's price only if there isn't.
   claim if result.clause is :discount { agreement.discount > 0 }
   claim if result.clause is :round_price { agreement.discount == 0 }
@@ -93,8 +108,10 @@ pub fn best_deal(agreement: Agreement, valuation: Dollars, counts: Counts) -> De
   claim never panics
 
   discounted = counts.round_price(valuation, agreement.discount)
+  proof buys_plainly(discounted, amount, discounted.cost, 10_000)
   if agreement.ceiling is some(ceiling) {
     capped = counts.ceiling_price(ceiling)
+    proof buys_plainly(capped, amount, ceiling.valuation, 1)
     proof cheaper_buys_more(capped, discounted, amount)
     proof cheaper_buys_more(discounted, capped, amount)
     if capped.is_below(discounted) { return Deal { clause: :ceiling, price: capped } }

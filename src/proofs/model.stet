@@ -1,0 +1,67 @@
+// Why repricing keeps counts in order.
+part of model
+
+pub proof fn buys_at_least(amount: Int, shares: Int, cost: Int, least: Int) {
+  require amount >= 0, shares >= 0, cost > 0
+  claim (least <= buys(amount, shares, cost)) == (least * cost <= amount * shares)
+}
+
+proof fn buys_more(amount: Int, shares: Int, cost: Int, more: Int, more_shares: Int, less: Int) {
+  require 0 <= amount <= more, 0 <= shares <= more_shares, 0 < less <= cost
+  claim buys(amount, shares, cost) <= buys(more, more_shares, less)
+
+  bought = buys(amount, shares, cost)
+  product_grows(amount, shares, more, more_shares)
+  product_grows(bought, less, bought, cost)
+  buys_at_least(more, more_shares, less, bought)
+}
+
+proof fn early_shares_grow(agreement: Agreement, dear: Prices, cheap: Prices) {
+  require 0 < cheap.valuation <= dear.valuation, 0 <= dear.pre_money <= cheap.pre_money
+  require 0 <= dear.post_basis <= cheap.post_basis, 0 <= dear.pre_basis <= cheap.pre_basis
+  claim early_shares(agreement, dear) <= early_shares(agreement, cheap)
+
+  (amount, paid) = (agreement.amount, 10_000 - agreement.discount)
+  (high, low) = (dear.valuation * paid, cheap.valuation * paid)
+  buys_more(amount * 10_000, dear.pre_money, high, amount * 10_000, cheap.pre_money, low)
+  if agreement.ceiling is some(ceiling) {
+    (basis, cost) = (ceiling.basis, ceiling.valuation)
+    buys_more(amount, dear.basis(basis), cost, amount, cheap.basis(basis), cost)
+  }
+}
+
+// More shares or a worse offer mean lower prices, at which nobody is owed less.
+pub proof fn more_shares_owe_more(
+  company: Company,
+  better: Offer,
+  worse: Offer,
+  few: Issue,
+  many: Issue,
+) {
+  require is_no_worse(better, worse), few.is_within(many)
+  claim repriced(company, better, few).is_within(repriced(company, worse, many))
+
+  (today, target) = (company.today(), company.pool_target)
+  (high, low) = (better.valuation, worse.valuation)
+  (dear, cheap) = (few.prices(company, better), many.prices(company, worse))
+  prove every agreement in company.agreements {
+    early_shares(agreement, dear) <= early_shares(agreement, cheap)
+  } by {
+    early_shares_grow(agreement, dear, cheap)
+  }
+
+  prove converted_owed(company, better, few) <= converted_owed(company, worse, many)
+
+  buys_more(target, few.total(today), 10_000, target, many.total(today), 10_000)
+  buys_more(better.raise, few.pre_money(today), high, worse.raise, many.pre_money(today), low)
+}
+
+proof fn counting_down_stays_above(company: Company, offer: Offer, owed: Issue, issue: Issue) {
+  require is_owed(company, offer, owed), owed.is_within(issue)
+  decreases issue.total(0)
+  claim owed.is_within(count_down(company, offer, issue))
+
+  next = repriced(company, offer, issue)
+  more_shares_owe_more(company, offer, offer, owed, issue)
+  if next.total(0) < issue.total(0) { counting_down_stays_above(company, offer, owed, next) }
+}
