@@ -23,6 +23,10 @@ pub spec fn Prices.basis(self, basis: Basis) -> Int {
   if basis is :post_money { @post_basis } else { @pre_basis }
 }
 
+pub spec fn Prices.is_sound(self) -> Bool {
+  @valuation > 0 and @pre_money >= 0 and @post_basis >= 0 and @pre_basis >= 0
+}
+
 pub spec fn prices(valuation: Int, today: Int, converted: Int, top_up: Int) -> Prices {
   Prices {
     valuation,

@@ -16,9 +16,16 @@ proof fn buys_more(amount: Int, shares: Int, cost: Int, more: Int, more_shares: 
   buys_at_least(more, more_shares, less, bought)
 }
 
+pub spec fn is_no_cheaper(dear: Prices, cheap: Prices) -> Bool {
+  dear.is_sound()
+    and 0 < cheap.valuation <= dear.valuation
+    and dear.pre_money <= cheap.pre_money
+    and dear.post_basis <= cheap.post_basis
+    and dear.pre_basis <= cheap.pre_basis
+}
+
 proof fn early_shares_grow(agreement: Agreement, dear: Prices, cheap: Prices) {
-  require 0 < cheap.valuation <= dear.valuation, 0 <= dear.pre_money <= cheap.pre_money
-  require 0 <= dear.post_basis <= cheap.post_basis, 0 <= dear.pre_basis <= cheap.pre_basis
+  require is_no_cheaper(dear, cheap)
   claim early_shares(agreement, dear) <= early_shares(agreement, cheap)
 
   (amount, paid) = (agreement.amount, 10_000 - agreement.discount)
@@ -27,6 +34,15 @@ proof fn early_shares_grow(agreement: Agreement, dear: Prices, cheap: Prices) {
   if agreement.ceiling is some(ceiling) {
     (basis, cost) = (ceiling.basis, ceiling.valuation)
     buys_more(amount, dear.basis(basis), cost, amount, cheap.basis(basis), cost)
+  }
+}
+
+pub proof fn early_total_grows(agreements: [Agreement], dear: Prices, cheap: Prices) {
+  require is_no_cheaper(dear, cheap)
+  claim early_total(agreements, dear) <= early_total(agreements, cheap)
+
+  prove every each in agreements { early_shares(each, dear) <= early_shares(each, cheap) } by {
+    early_shares_grow(each, dear, cheap)
   }
 }
 
@@ -43,15 +59,7 @@ pub proof fn more_shares_owe_more(
 
   (today, target) = (company.today(), company.pool_target)
   (high, low) = (better.valuation, worse.valuation)
-  (dear, cheap) = (few.prices(company, better), many.prices(company, worse))
-  prove every agreement in company.agreements {
-    early_shares(agreement, dear) <= early_shares(agreement, cheap)
-  } by {
-    early_shares_grow(agreement, dear, cheap)
-  }
-
-  prove converted_owed(company, better, few) <= converted_owed(company, worse, many)
-
+  early_total_grows(company.agreements, few.prices(company, better), many.prices(company, worse))
   buys_more(target, few.total(today), 10_000, target, many.total(today), 10_000)
   buys_more(better.raise, few.pre_money(today), high, worse.raise, many.pre_money(today), low)
 }
