@@ -1,11 +1,11 @@
 // Turns a batch of scenarios into rows of the CSV.
 import ./amounts { shown_prices }
+import ./endings { Verdict }
 import ./ownership { most_new_votes }
 import ./pricing { Clause, uncapped_clause }
 import ./rows { Lanes, Row, each_lane, has_lane, width }
 import ./solver { OfferRows, Rounds, Solver }
 import ./stencil { Stencil }
-import ./sweep { Verdict }
 
 pub const leading_columns: List<Text> = [
   "valuation", "raise", "outcome", "price", "team votes", "all votes", "all shares",

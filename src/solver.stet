@@ -7,13 +7,12 @@ part early_stop, head_start, lane_holdings, price_lines, settling
 
 import ./conversion { Early, PriceRows, add_shares }
 import ./ladder { Ladder }
+import ./endings { Outcome }
 import ./pricing { Counts }
 import ./promises
 import ./rows { Lanes, Row, all_lanes, each_lane, floor_quotient, has_lane, highest, lanes_where }
 import ./rows { larger, raised_ratio, smaller, width }
 import ./terms { Basis, Company, Offer, max_growth, whole }
-
-pub type Outcome = settled(Counts) | impossible | wiped_out
 
 // Rounding takes less than a share from the pool, and less than another by way of the shares sold.
 pub const most_pool_loss = 2.0

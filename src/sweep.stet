@@ -3,26 +3,10 @@
 // At any given counts, a higher valuation or a smaller raise leaves nobody owed more shares. So it
 // never settles at more, even after rounding, and never has a worse verdict.
 import ./grid { Grid }
-import ./ownership { keeps_control }
+import ./endings { Verdict, judge }
 import ./rows { width }
-import ./solver { Outcome, Solver }
+import ./solver { Solver }
 import ./terms { Company, Offer }
-
-// These run from best to worst.
-pub table Verdict | symbol: Str | meaning: Str {
-  in_control      | "#"         | "the team keeps control"
-  control_lost    | "."         | "the team loses control"
-  wiped_out       | "0"         | "wiped out: today's shares would be less than 0.01%"
-  impossible      | "x"         | "impossible: the terms promise the whole company or more"
-}
-
-pub fn judge(company: Company, outcome: Outcome) -> Verdict {
-  match outcome {
-    :settled(counts) => if keeps_control(company, counts) { :in_control } else { :control_lost }
-    :wiped_out => :wiped_out
-    :impossible => :impossible
-  }
-}
 
 // More shares never make a verdict better, so a lane needn't always settle to the share.
 pub fn verdicts(solver: Solver, offers: [Offer]) -> List<Verdict> {
@@ -41,7 +25,7 @@ pub fn tally(solver: Solver, grid: Grid) -> List<i128> {
     var batch = patches.split_off(max(patches.size - width, 0))
     found = verdicts(solver, batch.map(patch => patch.probe(grid)))
     for lane, edit patch in batch {
-      patch.unknown.keep_half(upper: Int(found[lane]) > Int(patch.verdict))
+      patch.unknown.keep_half(upper: found[lane].is_worse_than(patch.verdict))
       if patch.unknown.size() > 0 {
         patches.push(patch)
       } else {

@@ -1,10 +1,10 @@
 import random
 import ./amounts { per_share }
 import ./grid { Range }
+import ./endings { judge }
 import ./ownership { Ownership, Votes }
 import ./pricing { Counts }
 import ./samples { Scale, any_company, any_grid, tidy }
-import ./sweep
 import ./terms { Offer }
 
 // The plain version, which makes each row from an ownership table.
@@ -15,7 +15,7 @@ fn plain_rows(company: Company, grid: Grid) -> List<Text> {
   var lines = List<Text>()
   for at, outcome in Solver(company).solve(offers) {
     offer = offers[at]
-    var row: List<Text> = ["{offer.valuation}", "{offer.raise}", sweep.judge(company, outcome).name]
+    var row: List<Text> = ["{offer.valuation}", "{offer.raise}", judge(company, outcome).name]
     if outcome is :settled(counts) { add_cells(edit row, company, offer, counts) }
     row.grow_to(columns, "")
     lines.push(row.join(","))

@@ -2,9 +2,10 @@
 import unicode { Align }
 import ./amounts { basis_points, dollars, per_share, percent }
 import ./grid { Grid }
+import ./endings { Outcome, Verdict }
 import ./ownership { Ownership, Votes, holding_names, keeps_control }
-import ./solver { Outcome, Solver }
-import ./sweep { Verdict }
+import ./solver { Solver }
+import ./sweep
 import ./terms { Company, Dollars, Offer }
 import ./terms_file { Terms }
 import ./turning_points { Point }

@@ -2,9 +2,10 @@
 part ceiling_search
 
 import ./ladder { Stake }
+import ./endings { Outcome }
 import ./pricing { Counts, best_deal }
 import ./rows { larger, smaller, width }
-import ./solver { CountRows, Outcome, PriceLine, Solver, Turn, TurnRows, most_pool_loss }
+import ./solver { CountRows, PriceLine, Solver, Turn, TurnRows, most_pool_loss }
 import ./sweep
 import ./terms { Agreement, Basis, BasisPoints, Ceiling, Dollars, Offer, max_dollars }
 import ./workload { share_out }
