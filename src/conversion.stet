@@ -1,7 +1,6 @@
 // The shares that the early investors' money buys, in every lane.
 import ./ladder { Stake }
-import ./rows { Lanes, Row, all_lanes, floor_quotient, lanes_where, larger, most_quick_dividend }
-import ./rows { product_exceeds, raised_ratio, width }
+import ./rows { Row, floor_quotient, larger, most_quick_dividend, raised_ratio, width }
 import ./terms { Agreement, Basis, whole }
 
 // An agreement, in the form that the lanes use.
@@ -61,31 +60,6 @@ pub inline fn add_shares(
       }
     }
   }
-}
-
-// The lanes in which the agreement's ceiling gives a lower price than its discount.
-pub inline fn Early.capped_lanes(self, prices: PriceRows) -> Lanes {
-  if @ceiling == 0.0 { return 0 }
-
-  (paid_points, ceiling_cost) = (@paid_points, @ceiling * F64(whole))
-  lanes_where(k => {
-    cost = prices.valuation[k] * paid_points
-    product_exceeds(cost, prices.basis[k], ceiling_cost, prices.pre_money[k])
-  })
-}
-
-// Neighboring scenarios usually agree on the clause, and then the other needn't be worked out.
-pub inline fn Early.shares(self, prices: PriceRows, capped: Lanes) -> Row {
-  var shares = [0.0; width]
-  if capped != all_lanes {
-    for k in 0..width { shares[k] = @by_discount(prices, k) }
-  }
-
-  if capped != 0 {
-    for k in 0..width { shares[k] = larger(shares[k], @by_ceiling(prices, k)) }
-  }
-
-  shares
 }
 
 inline fn Early.by_discount(self, prices: PriceRows, lane: Int) -> F64 {

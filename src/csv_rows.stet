@@ -1,11 +1,13 @@
 // Turns a batch of scenarios into rows of the CSV.
 import ./amounts { shown_prices }
 import ./endings { Verdict }
+import ./lane_holdings { Registrar, Rounds }
 import ./ownership { most_new_votes }
 import ./pricing { Clause, uncapped_clause }
-import ./rows { Lanes, Row, each_lane, has_lane, width }
-import ./solver { OfferRows, Rounds, Solver }
+import ./rows { Lanes, WholeRow, each_lane, has_lane, whole_parts, width }
+import ./solver { Batch, OfferRows, Solver }
 import ./stencil { Stencil }
+import ./terms { Shares }
 
 pub const leading_columns: List<Text> = [
   "valuation", "raise", "outcome", "price", "team votes", "all votes", "all shares",
@@ -17,8 +19,10 @@ const unsettled_columns = 3
 // What all of a company's rows have in common.
 pub type Layout {
   solver: Solver,
-  most_new_votes: F64,
-  todays_votes: F64,
+  registrar: Registrar,
+  most_new_votes: Int,
+  todays_votes: Shares,
+  todays_shares: Shares,
   team_cell: Text,
   holder_cells: Text,
   empty_cells: Text,
@@ -27,8 +31,10 @@ pub type Layout {
 pub fn Layout.new(take solver: Solver, columns: Size) -> Layout {
   company = solver.company
   Layout {
-    most_new_votes: F64(most_new_votes(company)),
-    todays_votes: F64(company.shares_of(:team) + company.shares_of(:investor)),
+    registrar: Registrar(company),
+    most_new_votes: most_new_votes(company),
+    todays_votes: company.shares_of(:team) + company.shares_of(:investor),
+    todays_shares: company.existing_shares(),
     team_cell: ",{company.shares_of(:team)}",
     holder_cells: company.holders.map(holder => ",{holder.shares}").join(""),
     empty_cells: ",".repeat(columns - unsettled_columns),
@@ -50,7 +56,7 @@ type Figure =
 
 // Its buffers are kept from one batch to the next.
 pub type RowWriter {
-  figures: List<Row>,
+  figures: List<WholeRow>,
   by_ceiling: List<Lanes>,  // For each agreement, the lanes in which it uses its ceiling.
   stencil: Stencil,
   shown_ceilings: List<Bool>,  // Which of the stencil's clauses are ceilings.
@@ -59,7 +65,7 @@ pub type RowWriter {
 pub fn RowWriter.new(layout: Layout) -> RowWriter {
   agreements = layout.solver.company.agreements.size
   RowWriter {
-    figures: List.filled(Int(Figure.first_holding) + agreements + 2, [0.0; width]),
+    figures: List.filled(Int(Figure.first_holding) + agreements + 2, [0; width]),
     by_ceiling: List.filled(agreements, Lanes(0)),
     stencil: Stencil(),
     shown_ceilings: List.filled(agreements, false),
@@ -76,17 +82,17 @@ pub simd fn RowWriter.add_rows(
 ) {
   require count <= width
 
-  rounds = layout.solver.solve_rows(offers)
-  @figures[Int(Figure.valuation)] = offers.valuation
-  @figures[Int(Figure.raise)] = offers.raise
-  @set_verdicts(layout, rounds)
-  if rounds.settled != 0 { @set_shares(layout, rounds) }
+  batch = layout.solver.solve_rows(offers)
+  @figures[Int(Figure.valuation)] = whole_parts(offers.valuation)
+  @figures[Int(Figure.raise)] = whole_parts(offers.raise)
+  @set_verdicts(layout, batch)
+  if batch.settled != 0 { @set_shares(layout, batch.rounds) }
 
   var lane = 0
   while lane < count {
     var fitting = @fitting_lanes()
     if not has_lane(fitting, lane) {
-      @cut_stencil(layout, lane, has_lane(rounds.settled, lane))
+      @cut_stencil(layout, lane, has_lane(batch.settled, lane))
       fitting = @fitting_lanes()
     }
 
@@ -96,38 +102,48 @@ pub simd fn RowWriter.add_rows(
   }
 }
 
-inline fn RowWriter.set_verdicts(edit self, layout: Layout, rounds: Rounds) {
-  var verdicts = [0.0; width]
+inline fn RowWriter.set_verdicts(edit self, layout: Layout, batch: Batch) {
+  var verdicts = [0; width]
   for k in 0..width {
-    is_kept = rounds.counts.converted[k] + rounds.counts.sold[k] <= layout.most_new_votes
+    is_kept = batch.rounds.converted[k] + batch.rounds.sold[k] <= layout.most_new_votes
     verdicts[k] = if is_kept { code(:in_control) } else { code(:control_lost) }
   }
 
   edit stored = @figures[Int(Figure.verdict)]
   stored = verdicts
-  each_lane(~rounds.settled, (_, lane) => {
-    stored[lane] = code(if has_lane(rounds.impossible, lane) { :impossible } else { :wiped_out })
+  each_lane(~batch.settled, (_, lane) => {
+    stored[lane] = code(if has_lane(batch.impossible, lane) { :impossible } else { :wiped_out })
   })
 }
 
-inline fn code(verdict: Verdict) -> F64 { F64(Int(verdict)) }
+inline fn code(verdict: Verdict) -> Int { Int(verdict) }
 
 simd fn RowWriter.set_shares(edit self, layout: Layout, rounds: Rounds) {
-  counts = rounds.counts
-  totals = layout.solver.totals(counts)
-  var prices = [0.0; width], votes = [0.0; width]
+  var prices = [0.0; width], votes = [0; width], totals = [0; width]
+  var pool = [0; width], sold = [0; width]
   for k in 0..width {
-    prices[k] = rounds.offers.valuation[k] / (totals[k] - counts.sold[k])
-    votes[k] = layout.todays_votes + counts.converted[k] + counts.sold[k]
+    pre_money = layout.todays_shares + rounds.converted[k] + rounds.top_up[k]
+    prices[k] = F64(rounds.valuation[k]) / F64(pre_money)
+    votes[k] = layout.todays_votes + rounds.converted[k] + rounds.sold[k]
+    totals[k] = pre_money + rounds.sold[k]
+    pool[k] = layout.solver.company.pool + rounds.top_up[k]
+    sold[k] = rounds.sold[k]
   }
 
   shown = shown_prices(prices)
-  @figures[Int(Figure.price_dollars)] = shown.dollars
-  @figures[Int(Figure.price_zeros)] = shown.zeros
-  @figures[Int(Figure.price_fraction)] = shown.fraction
+  @figures[Int(Figure.price_dollars)] = whole_parts(shown.dollars)
+  @figures[Int(Figure.price_zeros)] = whole_parts(shown.zeros)
+  @figures[Int(Figure.price_fraction)] = whole_parts(shown.fraction)
   @figures[Int(Figure.votes)] = votes
   @figures[Int(Figure.total)] = totals
-  layout.solver.find_holdings(rounds, edit @figures[Int(Figure.first_holding)..], edit @by_ceiling)
+
+  end = @figures.size - 2
+  layout.registrar.find_holdings(
+    rounds,
+    edit @figures[Int(Figure.first_holding)..end],
+    edit @by_ceiling,
+  )
+  (@figures[end], @figures[end + 1]) = (pool, sold)
 }
 
 inline fn RowWriter.fitting_lanes(self) -> Lanes {
@@ -184,5 +200,5 @@ inline fn RowWriter.add_figure(
 fn RowWriter.demand(edit self, figure: Figure, lane: Int) -> Int {
   value = @figures[Int(figure)][lane]
   @stencil.demand(Int(figure), value)
-  value.to_int() else panic("a figure is a whole number")
+  value
 }

@@ -5,6 +5,19 @@ import masks { Lane32 }
 pub const width = 32
 
 pub type Row = [F64; width]
+pub type WholeRow = [Int; width]
+
+// Rounds down a number from 0 to `max_shares`. Adding 2^52 puts that in the low bits, which is much
+// quicker than a conversion if there's no AVX-512.
+pub inline fn whole_part(number: F64) -> Int {
+  Int((number.floor() + F64(1 << 52)).bits() & ((1 << 52) - 1))
+}
+
+pub inline fn whole_parts(row: Row) -> WholeRow {
+  var parts = [0; width]
+  for k in 0..width { parts[k] = whole_part(row[k]) }
+  parts
+}
 
 // Returns `a / b`, made larger by as much as four roundings can lose. So an estimate of a quotient
 // that has at most four, counting this function's, is never too low. It's too high by less than
@@ -27,7 +40,7 @@ pub inline fn floor_quotient(a: F64, b: F64, divisor: F64, estimate: F64) -> F64
 
 // Whether `a * b > c * d`, for whole numbers below 2^53. A fused multiply-add recovers the bits
 // that a product lost, so the answer is exact.
-pub inline fn product_exceeds(a: F64, b: F64, c: F64, d: F64) -> Bool {
+inline fn product_exceeds(a: F64, b: F64, c: F64, d: F64) -> Bool {
   product = c * d
   a.mul_add(b, -product) > c.mul_add(d, -product)
 }

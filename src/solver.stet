@@ -3,16 +3,19 @@
 // More shares mean a lower price, and a lower price means more shares. So a lane that starts with
 // too many, and keeps working out what everyone is owed, comes down to the largest counts that
 // agree with their own prices, and then stops changing.
-part early_stop, head_start, lane_holdings, price_lines, settling
+part batches, early_stop, head_start, price_lines, settling
 
 import ./conversion { Early, PriceRows, add_shares }
-import ./ladder { Ladder }
 import ./endings { Outcome }
+import ./ladder { Ladder }
+import ./lane_holdings { Rounds }
 import ./pricing { Counts }
 import ./promises
 import ./rows { Lanes, Row, all_lanes, each_lane, floor_quotient, has_lane, highest, lanes_where }
-import ./rows { larger, raised_ratio, smaller, width }
-import ./terms { Basis, Company, Offer, max_growth, whole }
+import ./rows { larger, raised_ratio, smaller, whole_part, width }
+import ./terms {
+  Basis, Company, Dollars, Offer, Shares, max_dollars, max_growth, max_shares, whole,
+}
 
 // Rounding takes less than a share from the pool, and less than another by way of the shares sold.
 pub const most_pool_loss = 2.0

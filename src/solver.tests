@@ -1,6 +1,4 @@
 import random
-import sim
-import tasks
 import ./plain
 import ./samples { Scale, any_company, any_crowded_company, any_offer, tidy, tidy_offer }
 import ./terms { Agreement, Ceiling, Holder, max_dollars, max_existing_shares, max_shares }
@@ -131,25 +129,4 @@ test "the lower bound is close enough to be of use, even for a wipeout" {
   least = solver.lower_bound(offers, solver.head_start(offers, limits))
   expect solver.outcome(limits, least, 0) is :settled(counts) and counts.total() > 12_499_980
   expect solver.outcome(limits, least, 1) == :wiped_out
-}
-
-fn first_holdings(solver: Solver, rounds: Rounds) -> List<F64> {
-  var holdings = [[0.0; width]; 4], by_ceiling = [Lanes(0); 2]
-  solver.find_holdings(rounds, edit holdings, edit by_ceiling)
-  holdings.map(row => row[0])
-}
-
-test "a lane whose counts are one share out never becomes a row" {
-  solver = Solver(tidy)
-  var rounds = solver.solve_rows(OfferRows([tidy_offer]))
-  expect first_holdings(solver, rounds) == [500_000.0, 1_000_000.0, 2_500_000.0, 2_500_000.0]
-
-  match each(0..3) {
-    0 => rounds.counts.converted[17] += 1.0
-    1 => rounds.counts.top_up[17] += 1.0
-    else => rounds.counts.sold[17] += 1.0
-  }
-
-  sim.allow_panics(1)
-  expect tasks.isolated(() => first_holdings(solver, rounds)) fails _
 }

@@ -2,7 +2,7 @@
 // Like the plain version, this is only for claims to refer to.
 part proofs/splits
 
-import ./model { Issue, Prices, buys, early_shares, early_total, is_no_worse }
+import ./model { Issue, Prices, buys, early_shares, early_total, is_no_worse, times }
 import ./terms { Agreement, Company, Offer, max_dollars }
 
 // The new shares of a round, in fractions: each share is cut into `parts`, and these count parts.

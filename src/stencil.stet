@@ -1,9 +1,9 @@
 // Prints lines that differ only in their digits. One lane's line is written out in full, and those
 // of the lanes that fit it are copies, with digits that are made in vectors.
-import ./rows { Lanes, Row, lanes_where, raised_ratio, smaller, width }
+import ./rows { Lanes, WholeRow, lanes_where, raised_ratio, whole_part, width }
 
 // Where a column's number is in the line. Any other from `least` to `most` could take its place.
-data Slot { column: Size, at: Size, digits: Size, value: F64, least: F64, most: F64 }
+data Slot { column: Size, at: Size, digits: Size, value: Int, least: Int, most: Int }
 
 pub type Stencil { line: List<u8>, slots: List<Slot>, copies: List<u8> }
 
@@ -17,38 +17,37 @@ pub fn Stencil.clear(edit self) {
 
 pub fn Stencil.add_text(edit self, text: Str) { @line.extend(text) }
 
-const powers_of_ten: List<F64> = List.filled_by(17, zeros => F64(10).powi(zeros))
+const powers_of_ten: List<Int> = List.filled_by(17, zeros => Int(10).pow(zeros))
 
 // Adds a whole number from 0 to `max_shares`, padded with zeros to `least_digits`.
-pub fn Stencil.add_number(edit self, column: Size, value: F64, least_digits: Size = 1) {
+pub fn Stencil.add_number(edit self, column: Size, value: Int, least_digits: Size = 1) {
   at = @line.size
   for digits in 1..least_digits {
     if value < powers_of_ten[digits] { @line.push('0') }
   }
 
-  @line.extend_number(value.to_int() else panic("a column holds whole numbers"), 10)
+  @line.extend_number(value, 10)
   digits = @line.size - at
-  least = if digits == least_digits { 0.0 } else { powers_of_ten[digits - 1] }
-  @slots.push(Slot { column, at, digits, value, least, most: powers_of_ten[digits] - 1.0 })
+  least = if digits == least_digits { 0 } else { powers_of_ten[digits - 1] }
+  @slots.push(Slot { column, at, digits, value, least, most: powers_of_ten[digits] - 1 })
 }
 
 // Only lanes that have this value in the column will fit.
-pub fn Stencil.demand(edit self, column: Size, value: F64) {
+pub fn Stencil.demand(edit self, column: Size, value: Int) {
   @slots.push(Slot { column, at: @line.size, digits: 0, value, least: value, most: value })
 }
 
-pub inline fn Stencil.fitting_lanes(self, columns: [Row]) -> Lanes {
+pub inline fn Stencil.fitting_lanes(self, columns: [WholeRow]) -> Lanes {
   if @line.is_empty() { return 0 }
 
-  var slack = [0.0; width]
+  // This is negative if any of its differences is.
+  var slack = [0; width]
   for slot in @slots {
     (values, least, most) = (columns[slot.column], slot.least, slot.most)
-    for k in 0..width {
-      slack[k] = smaller(slack[k], smaller(values[k] - least, most - values[k]))
-    }
+    for k in 0..width { slack[k] |= (values[k] -% least) | (most -% values[k]) }
   }
 
-  lanes_where(k => slack[k] >= 0.0)
+  lanes_where(k => slack[k] >= 0)
 }
 
 // This many digits fill a u64.
@@ -59,7 +58,13 @@ const word_limit = 100_000_000
 const spare_bytes = word_digits
 
 // Adds a line to `out` for each of `count` lanes from `first`, which all have to fit.
-pub simd fn Stencil.print(edit self, columns: [Row], first: Size, count: Size, edit out: List<u8>) {
+pub simd fn Stencil.print(
+  edit self,
+  columns: [WholeRow],
+  first: Size,
+  count: Size,
+  edit out: List<u8>,
+) {
   require count >= 1, first + count <= width
 
   (start, stride) = (out.size, @line.size)
@@ -82,22 +87,22 @@ pub simd fn Stencil.print(edit self, columns: [Row], first: Size, count: Size, e
   out.truncate(start + size)
 }
 
-inline fn is_all(values: Row, first: Size, count: Size, value: F64) -> Bool {
+inline fn is_all(values: WholeRow, first: Size, count: Size, value: Int) -> Bool {
   values[first + count - 1] == value and (count == 1 or lanes_where(k => values[k] != value) == 0)
 }
 
 simd fn store_long_digits(
   edit bytes: [u8],
   stride: Size,
-  values: Row,
+  values: WholeRow,
   digits: Size,
   first: Size,
   count: Size,
 ) {
-  var upper = [0.0; width], lower = [0.0; width]
+  var upper = [0; width], lower = [0; width]
   for k in 0..width {
-    upper[k] = (values[k] * raised_ratio(1.0, F64(word_limit))).floor()
-    lower[k] = values[k] - upper[k] * F64(word_limit)
+    upper[k] = whole_part(F64(values[k]) * raised_ratio(1.0, F64(word_limit)))
+    lower[k] = values[k] -% (upper[k] *% word_limit)
   }
 
   store_digits(edit bytes, stride, upper, digits - word_digits, first, count)
@@ -108,7 +113,7 @@ simd fn store_long_digits(
 inline fn store_digits(
   edit bytes: [u8],
   stride: Size,
-  values: Row,
+  values: WholeRow,
   digits: Size,
   first: Size,
   count: Size,
@@ -117,9 +122,7 @@ inline fn store_digits(
 
   // Only a lane that doesn't fit can be clamped, and its word isn't stored.
   var numbers = [u32(0); width], left = [u32(0); width], right = [u32(0); width]
-  for k in 0..width {
-    numbers[k] = u32(values[k].to_int_clamped(0, word_limit - 1))
-  }
+  for k in 0..width { numbers[k] = min(u32.wrap(values[k]), word_limit - 1) }
 
   for k in 0..width {
     left[k] = four_digits(numbers[k] / 10_000)

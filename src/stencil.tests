@@ -6,7 +6,7 @@ fn stencil_for(number: Int, least_digits: Size = 1) -> Stencil {
   var stencil = Stencil()
   for text in ["from ", ","] {
     stencil.add_text(text)
-    stencil.add_number(0, F64(number), least_digits)
+    stencil.add_number(0, number, least_digits)
   }
 
   stencil.add_text(" on\n")
@@ -14,20 +14,20 @@ fn stencil_for(number: Int, least_digits: Size = 1) -> Stencil {
 }
 
 test "only numbers of the same length fit" {
-  var row = [0.0; width]
-  for k in 0..width { row[k] = F64(Int(10).pow(k / 2) - k % 2) }
+  var row = [0; width]
+  for k in 0..width { row[k] = Int(10).pow(k / 2) - k % 2 }
   (number, least_digits) = (Int(10).pow(each(0..16)) - each(0, 1), each(1, 4))
   fitting = stencil_for(number, least_digits).fitting_lanes([row])
   for k in 0..width {
     expect has_lane(fitting, k)
-      == (max(row[k].to_fixed(0).size, least_digits) == number.zero_pad(least_digits).size)
+      == (max(row[k].text().size, least_digits) == number.zero_pad(least_digits).size)
   }
 }
 
 test "only a demanded value fits" {
-  var stencil = stencil_for(5), row = [2.0; width]
-  stencil.demand(1, 3.0)
-  (row[1], row[2]) = (3.0, 4.0)
+  var stencil = stencil_for(5), row = [2; width]
+  stencil.demand(1, 3)
+  (row[1], row[2]) = (3, 4)
   expect stencil.fitting_lanes([row, row]) == 1 << 1
 }
 
@@ -37,8 +37,8 @@ test "any run of lanes gets its own digits" (seed: u64) {
   most = min(10 * least - 1, max_shares)
   numbers =
     List.filled_by(width, _ => [least, most, least + rng.below(most - least + 1)][rng.below(3)])
-  var row = [0.0; width]
-  for k in 0..width { row[k] = F64(numbers[k]) }
+  var row = [0; width]
+  for k in 0..width { row[k] = numbers[k] }
 
   first = rng.below(width)
   count = 1 + rng.below(width - first)

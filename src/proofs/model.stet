@@ -1,9 +1,46 @@
 // Why repricing keeps counts in order.
 part of model
 
+// Multiplies both sides of a comparison.
+pub proof fn times(less: Int, more: Int, factor: Int) {
+  require factor > 0
+  claim (less <= more) == (less * factor <= more * factor)
+}
+
 pub proof fn buys_at_least(amount: Int, shares: Int, cost: Int, least: Int) {
   require amount >= 0, shares >= 0, cost > 0
   claim (least <= buys(amount, shares, cost)) == (least * cost <= amount * shares)
+}
+
+pub proof fn the_cheaper_clause_buys_more(agreement: Agreement, at: Prices) {
+  require at.is_sound()
+  claim early_shares(agreement, at)
+    == if uses_ceiling(agreement, at) {
+      by_ceiling(agreement, at)
+    } else {
+      by_discount(agreement, at)
+    }
+
+  if agreement.ceiling is some(ceiling) {
+    discounted = (at.pre_money, at.valuation * (10_000 - agreement.discount))
+    capped = (at.basis(ceiling.basis), Int(ceiling.valuation))
+    times(discounted.1 * capped.0, capped.1 * 10_000 * discounted.0, agreement.amount)
+    a_better_rate_buys_more(agreement.amount * 10_000, discounted, agreement.amount, capped)
+    a_better_rate_buys_more(agreement.amount, capped, agreement.amount * 10_000, discounted)
+  }
+}
+
+// Each pair is some shares and their cost.
+proof fn a_better_rate_buys_more(amount: Int, this: (Int, Int), other: Int, that: (Int, Int)) {
+  require amount >= 0, this.0 >= 0, this.1 > 0, other >= 0, that.0 >= 0, that.1 > 0
+  claim if amount * this.0 * that.1 <= other * that.0 * this.1 {
+    buys(amount, this.0, this.1) <= buys(other, that.0, that.1)
+  }
+
+  bought = buys(amount, this.0, this.1)
+  times(bought * this.1, amount * this.0, that.1)
+  times(bought * that.1, other * that.0, this.1)
+  buys_at_least(other, that.0, that.1, bought)
 }
 
 proof fn buys_more(amount: Int, shares: Int, cost: Int, more: Int, more_shares: Int, less: Int) {

@@ -36,11 +36,6 @@ spec fn is_scaled(these: Prices, those: Prices, over: Int, under: Int) -> Bool {
     and these.pre_basis * under <= over * those.pre_basis
 }
 
-proof fn times(less: Int, more: Int, factor: Int) {
-  require factor > 0
-  claim (less <= more) == (less * factor <= more * factor)
-}
-
 proof fn buys_scaled(amount: Int, this: (Int, Int), that: (Int, Int), over: Int, under: Int) {
   require amount > 0, this.0 >= 0, this.1 > 0, that.0 >= 0, that.1 > 0, over > 0, under > 0
   require this.0 * that.1 * under <= over * that.0 * this.1
