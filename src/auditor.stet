@@ -1,27 +1,101 @@
 // Checks what the solver's floats find. It works in integers, and is proved to agree with the plain
 // version.
-part answer_bounds, proofs/answer_bounds
+part answer_bounds, recount, proofs/answer_bounds
 
+import ./endings { Outcome, Verdict, fewer_shares_end_no_worse, is_plain, plain_verdict }
 import ./exact_ladder { ExactLadder, Micros, micro_prices, micros_per_dollar }
-import ./model { Issue, Prices, answer, early_total, is_owed, times }
+import ./model { Issue, Prices, answer, early_total, is_owed, repriced, times }
+import ./ownership { is_vote_limit, most_new_votes }
 import ./promises
 import ./splits { Split, is_possible, keeps_promises }
-import ./terms { Company, ExistingShares, Offer, Shares, max_growth, whole }
+import ./terms { Agreement, Company, Dollars, ExistingShares, Offer, Shares }
+import ./terms { max_growth, max_shares, whole }
 
 pub type Auditor {
   pub readonly company: Company,
-  pub readonly today: ExistingShares,
-  pub readonly limit: Shares,
+  today: ExistingShares,
+  limit: Shares,          // A larger total wipes out today's holders.
+  keeping_total: Shares,  // The team keeps control up to about this total,
+  losing_total: Shares,   // and loses it from about this one.
+  most_new_votes: Int,
   ladder: ExactLadder,
 }
   claim @today == @company.today() and @limit == model.limit(@company)
-  claim @ladder.is_of(@company.agreements)
+  claim is_vote_limit(@company, @most_new_votes) and @ladder.is_of(@company.agreements)
 
 pub fn Auditor.new(company: Company) -> Auditor {
   claim result.company == company
 
-  today = company.existing_shares()
-  Auditor { company, today, limit: today * max_growth, ladder: ExactLadder(company.agreements) }
+  (today, new_votes) = (company.existing_shares(), most_new_votes(company))
+  limit = today * max_growth
+  Auditor {
+    company,
+    today,
+    limit,
+    keeping_total: Int(total_with_votes(company, new_votes).clamp(0, limit)),
+    losing_total: Int(total_with_votes(company, new_votes + 1).clamp(0, limit)),
+    most_new_votes: new_votes,
+    ladder: ExactLadder(company.agreements),
+  }
+}
+
+// The total after a round that gives investors this many shares.
+fn total_with_votes(company: Company, new_votes: Int) -> i128 {
+  before_top_up = i128(company.existing_shares() + new_votes)
+  max(before_top_up, (before_top_up - company.pool) * whole / (whole - company.pool_target))
+}
+
+pub fn Auditor.confirms(self, offer: Offer, outcome: Outcome) -> Bool {
+  claim result == is_plain(@company, offer, outcome)
+
+  if @is_impossible(offer) { return outcome is :impossible }
+  match outcome {
+    :impossible => false
+    :wiped_out => @ends_worse_than(offer, :control_lost)
+    :settled(counts) => {
+      issue = Issue { converted: counts.converted, top_up: counts.top_up, sold: counts.sold }
+      counts.existing == @today
+        and counts.total() <= @limit
+        and issue == @solve(offer, near: counts.total())
+    }
+  }
+}
+
+// This and `ends_no_worse_than` are opposites. Each is quickest when it's true.
+pub fn Auditor.ends_worse_than(self, offer: Offer, verdict: Verdict) -> Bool {
+  claim result == plain_verdict(@company, offer).is_worse_than(verdict)
+
+  if verdict is :in_control | :control_lost {
+    total = if verdict is :in_control { @losing_total } else { @limit + 1 }
+    if @below_answer(offer, total) is some(least) {
+      proof fewer_shares_end_no_worse(@company, least, answer(@company, offer))
+      if @verdict_on(least).is_worse_than(verdict) { return true }
+    }
+  }
+
+  not @ends_no_worse_than(offer, verdict)
+}
+
+pub fn Auditor.ends_no_worse_than(self, offer: Offer, verdict: Verdict) -> Bool {
+  claim result == not plain_verdict(@company, offer).is_worse_than(verdict)
+
+  if verdict is :impossible { return true }
+  if verdict is :wiped_out { return not @is_impossible(offer) }
+
+  total = if verdict is :in_control { @keeping_total } else { @limit }
+  if @above_answer(offer, total) is some(most) {
+    proof fewer_shares_end_no_worse(@company, answer(@company, offer), most)
+    if not @verdict_on(most).is_worse_than(verdict) { return true }
+  }
+
+  not @is_impossible(offer) and not @verdict_on(@solve(offer, near: total)).is_worse_than(verdict)
+}
+
+inline fn Auditor.verdict_on(self, issue: Issue) -> Verdict {
+  claim result == endings.verdict_on(@company, issue)
+
+  if @today + issue.converted + issue.top_up + issue.sold > @limit { return :wiped_out }
+  if issue.converted + issue.sold <= @most_new_votes { :in_control } else { :control_lost }
 }
 
 // Exact fractions decide only the terms that are too close for the ladder to call.

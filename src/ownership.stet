@@ -93,12 +93,21 @@ pub fn keeps_control(company: Company, counts: Counts) -> Bool {
 // The most shares that a round can give to investors and leave the team in control. It's negative
 // if the team doesn't have control today.
 pub fn most_new_votes(company: Company) -> Int {
+  claim is_vote_limit(company, result)
+
   if company.control_above == 0 {
     return if company.shares_of(:team) > 0 { max_shares } else { -1 }
   }
 
   team = company.shares_of(:team)
   (team * whole - 1).floor_div(company.control_above) - team - company.shares_of(:investor)
+}
+
+pub spec fn is_vote_limit(company: Company, most: Int) -> Bool {
+  (team, investors) = (company.held_by(:team), company.held_by(:investor))
+  every new: Shares {
+    (new <= most) == (team * 10_000 > company.control_above * (team + investors + new))
+  }
 }
 
 claim every company: Company, counts: Counts {

@@ -5,8 +5,9 @@
 // agree with their own prices, and then stops changing.
 part batches, early_stop, head_start, price_lines, settling
 
+import ./auditor { Auditor }
 import ./conversion { Early, PriceRows, add_shares }
-import ./endings { Outcome }
+import ./endings { Outcome, is_plain }
 import ./ladder { Ladder }
 import ./lane_holdings { Rounds }
 import ./pricing { Counts }
@@ -31,6 +32,7 @@ fn Group.new(all: [Early], basis: Basis) -> Group {
 // What all of a company's scenarios have in common.
 pub type Solver {
   pub readonly company: Company,
+  pub readonly auditor: Auditor,
   existing: F64,
   limit: F64,  // A larger total wipes out today's holders.
   pool: F64,
@@ -41,10 +43,14 @@ pub type Solver {
   post_money: Group,
   pre_money: Group,
 }
+  claim @auditor.company == @company
 
 pub fn Solver.new(take company: Company) -> Solver {
+  claim result.company == company
+
   earlies = company.agreements.map(agreement => Early(agreement))
   Solver {
+    auditor: Auditor(company),
     existing: F64(company.existing_shares()),
     limit: F64(company.existing_shares() * max_growth),
     pool: F64(company.pool),
@@ -129,15 +135,25 @@ simd fn CountRows.lower_to(edit self, most: CountRows) {
 }
 
 pub fn Solver.solve(self, offers: [Offer]) -> List<Outcome> {
+  // Each outcome is the plain version's, to the share, or else this panics.
+  claim result.size == offers.size
+  claim every at, offer in offers { is_plain(@company, offer, result[at]) }
+
   var outcomes = List<Outcome>()
   for batch in offers.chunks(width) {
     outcomes.append(@solve_from(batch, CountRows.all([@limit; width])))
   }
 
+  if outcomes.size != offers.size { panic("an offer has no outcome") }
+  for at, offer in offers {
+    if not @auditor.confirms(offer, outcomes[at]) { panic("a round's outcome failed its check") }
+  }
+
   outcomes
 }
 
-// Solves one batch, for a caller who knows counts that each lane's answer can't be above.
+// Solves one batch, for a caller who knows counts that each lane's answer can't be above. Nothing
+// checks these outcomes.
 pub fn Solver.solve_from(self, batch: [Offer], at_most: CountRows) -> List<Outcome> {
   offers = OfferRows(batch)
   limits = @limits(offers)

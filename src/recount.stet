@@ -1,0 +1,96 @@
+// Solves one round again, by counting down from a bound on its answer.
+part of auditor
+
+// This is quickest if `near` is close to the answer's total.
+fn Auditor.solve(self, offer: Offer, near: Shares) -> Issue {
+  spec right = answer(@company, offer)
+  claim result == right
+  claim terminates
+
+  var issue = @start_above(offer, near)
+  loop {
+    invariant right.is_within(issue)
+    decreases issue.total(0)
+
+    before = issue
+    proof model.more_shares_owe_more(@company, offer, offer, right, issue)
+    issue.converted = @lowered(issue.converted, @converted_owed(offer, issue))
+
+    proof model.more_shares_owe_more(@company, offer, offer, right, issue)
+    pre_money = @today + issue.converted + issue.top_up
+    issue.sold = @lowered(issue.sold, buys(offer.raise, pre_money, offer.valuation))
+
+    proof model.more_shares_owe_more(@company, offer, offer, right, issue)
+    pool = buys(@company.pool_target, pre_money + issue.sold, whole)
+    issue.top_up = @lowered(issue.top_up, max(pool - @company.pool, 0))
+
+    if issue == before {
+      proof model.answer_is_largest(@company, offer, issue)
+      return issue
+    }
+  }
+}
+
+fn Auditor.start_above(self, offer: Offer, near: Shares) -> Issue {
+  claim answer(@company, offer).is_within(result)
+
+  // A bound needs room for each early investor's rounding, and for the shares that follow from it.
+  var margin = 4 * (@company.agreements.size + 2)
+  while margin <= max_shares - near {
+    decreases max(2 * max_shares - margin, 0)
+    invariant margin > 0
+
+    if @above_answer(offer, near + margin) is some(most) { return most }
+    margin *= 2
+  }
+
+  Issue { converted: @limit, top_up: @limit, sold: @limit }
+}
+
+inline fn Auditor.lowered(self, count: Shares, owed: i128) -> Shares {
+  require owed >= 0
+
+  Int(min(owed, min(count, @limit)))
+}
+
+fn Auditor.converted_owed(self, offer: Offer, issue: Issue) -> i128 {
+  claim result == model.converted_owed(@company, offer, issue)
+
+  var owed = i128(0)
+  for at, agreement in @company.agreements {
+    invariant owed == early_total(@company.agreements[..at], issue.prices(@company, offer))
+
+    owed += early_shares(agreement, offer.valuation, @today, issue)
+  }
+
+  owed
+}
+
+inline fn early_shares(
+  agreement: Agreement,
+  valuation: Dollars,
+  today: ExistingShares,
+  issue: Issue,
+) -> i128 {
+  spec prices = model.prices(valuation, today, issue.converted, issue.top_up)
+  claim result == model.early_shares(agreement, prices)
+
+  proof model.the_cheaper_clause_buys_more(agreement, prices)
+  pre_money = today + issue.converted + issue.top_up
+  cost = valuation * (whole - agreement.discount)
+  if agreement.ceiling is some(ceiling) {
+    basis = today + if ceiling.basis is :post_money { issue.converted } else { issue.top_up }
+    if i128(ceiling.valuation * whole) * pre_money < i128(cost) * basis {
+      return buys(agreement.amount, basis, ceiling.valuation)
+    }
+  }
+
+  buys(agreement.amount * whole, pre_money, cost)
+}
+
+inline fn buys(amount: Size, shares: Size, cost: Size) -> i128 {
+  require cost > 0
+  claim result == model.buys(amount, shares, cost)
+
+  i128(amount) * shares / cost
+}
