@@ -1,17 +1,25 @@
 // The scenarios of a sweep: every valuation in one range with every amount in another.
 import ./rows { Row, width }
-import ./terms { Dollars }
+import ./terms { Dollars, Offer }
 
 // Both ends are included, so the last step may be a short one.
 pub data Range { low: Dollars, high: Dollars, step: Int where it >= 1 } where low <= high
 
 pub fn Range.count(self) -> Int {
-  claim result >= 1
+  // The last value is the first that reaches the high end.
+  claim result >= 1 and @nth(result - 1) == @high and (result == 1 or @nth(result - 2) < @high)
+  claim never panics
 
   (@high - @low).ceil_div(@step) + 1
 }
 
-pub fn Range.value_at(self, index: Int) -> Dollars { min(@low + @step * index, @high) }
+pub spec fn Range.nth(self, index: Int) -> Dollars { min(max(@low + @step * index, @low), @high) }
+
+pub fn Range.value_at(self, index: Int) -> Dollars {
+  claim if index >= 0 { result == @nth(index) }
+
+  min(@low + @step * index, @high)
+}
 
 pub fn Range.values(self) -> List<Dollars> { List.filled_by(@count(), index => @value_at(index)) }
 
@@ -26,6 +34,10 @@ pub fn Range.sample(self, most: Int) -> List<Dollars> {
 pub data Grid { valuations: Range, raises: Range }
 
 pub fn Grid.count(self) -> i128 { i128(@valuations.count()) * @raises.count() }
+
+pub inline fn Grid.offer(self, row: Int, column: Int) -> Offer {
+  Offer { valuation: @valuations.value_at(column), raise: @raises.value_at(row) }
+}
 
 // A scenario, by its index in each range. Scenarios are in order of raise, and then of valuation.
 pub data Place { raise: Int = 0, valuation: Int = 0 }

@@ -1,42 +1,90 @@
 // Says how each scenario of a grid ends for the team.
 //
-// At any given counts, a higher valuation or a smaller raise leaves nobody owed more shares. So it
-// never settles at more, even after rounding, and never has a worse verdict.
+// A higher valuation or a smaller raise never has a worse verdict. So floats find the borders
+// between verdicts, and the auditor only has to check the scenarios on each side of one.
+part proofs/sweep
+
+import ./auditor { Auditor }
+import ./endings { Verdict, judge, plain_verdict }
 import ./grid { Grid }
-import ./endings { Verdict, judge }
 import ./rows { width }
 import ./solver { Solver }
 import ./terms { Company, Offer }
 
-// More shares never make a verdict better, so a lane needn't always settle to the share.
-pub fn verdicts(solver: Solver, offers: [Offer]) -> List<Verdict> {
+// More shares never make a verdict better, so a lane needn't always settle to the share. Nothing
+// checks these verdicts, so a caller has to have the auditor confirm what it makes of them.
+pub fn quick_verdicts(solver: Solver, offers: [Offer]) -> List<Verdict> {
   solver.classify(offers, outcome => judge(solver.company, outcome))
+}
+
+// The plain count, which visits every scenario.
+pub spec fn plain_count(company: Company, grid: Grid, verdict: Verdict) -> Int {
+  range_list(0, grid.raises.count()).sum(row => count_in_row(company, grid, verdict, row))
+}
+
+pub spec fn count_in_row(company: Company, grid: Grid, verdict: Verdict, row: Int) -> Int {
+  range_list(0, grid.valuations.count())
+    .count(column => verdict_at(company, grid, row, column) == verdict)
+}
+
+pub spec fn verdict_at(company: Company, grid: Grid, row: Int, column: Int) -> Verdict {
+  opaque
+
+  plain_verdict(company, Offer {
+    valuation: grid.valuations.nth(column),
+    raise: grid.raises.nth(row),
+  })
 }
 
 // Counts the scenarios that have each verdict, in the order of `Verdict.all`.
 pub fn tally(solver: Solver, grid: Grid) -> List<i128> {
-  var worse_than = List.filled(Verdict.all.size, i128(0))
-  var patches = Verdict.all[..Verdict.all.size - 1].map(verdict => {
-    Patch(verdict, Span(0, grid.raises.count()), Span(0, grid.valuations.count()))
-  })
+  claim result.size == Verdict.all.size
+  claim every verdict: Verdict {
+    result[Int(verdict)] == plain_count(solver.company, grid, verdict)
+  }
 
-  // Taking the newest patches first keeps the list short.
-  while not patches.is_empty() {
-    var batch = patches.split_off(max(patches.size - width, 0))
-    found = verdicts(solver, batch.map(patch => patch.probe(grid)))
-    for lane, edit patch in batch {
-      patch.unknown.keep_half(upper: found[lane].is_worse_than(patch.verdict))
-      if patch.unknown.size() > 0 {
-        patches.push(patch)
-      } else {
-        worse_than[Int(patch.verdict)] += patch.split(edit patches)
-      }
-    }
+  worse_than = count_worse(solver, grid)
+  prove every verdict: Verdict { is_a_difference(solver.company, grid, verdict) } by {
+    counts_are_differences(solver.company, grid, verdict)
   }
 
   List.filled_by(worse_than.size, at => {
     (if at == 0 { grid.count() } else { worse_than[at - 1] }) - worse_than[at]
   })
+}
+
+// Counts the scenarios that are worse than each verdict.
+fn count_worse(solver: Solver, grid: Grid) -> List<i128> {
+  spec company = solver.company
+  claim result.size == Verdict.all.size and is_counted(company, grid, result, [])
+
+  var worse_than = List.filled(Verdict.all.size, i128(0))
+  var patches: List<Patch> = [
+    whole_grid(:in_control, grid),
+    whole_grid(:control_lost, grid),
+    whole_grid(:wiped_out, grid),
+  ]
+  proof nothing_is_counted(company, grid, worse_than, patches)
+
+  // Taking the newest patches first keeps the list short.
+  while not patches.is_empty() {
+    invariant is_counted(company, grid, worse_than, patches)
+
+    batch = patches.split_off(max(patches.size - width, 0))
+    found = quick_verdicts(solver, batch.map(patch => patch.probe(grid)))
+    for lane, patch in batch {
+      invariant worse_than.size == Verdict.all.size
+      invariant every verdict: Verdict {
+        accounted(company, grid, verdict, worse_than, patches)
+            + uncounted(company, grid, verdict, batch[lane..])
+          == all_worse(company, grid, verdict)
+      }
+
+      patch.narrow(solver.auditor, grid, found[lane], edit worse_than, edit patches)
+    }
+  }
+
+  worse_than
 }
 
 // The indexes from `start` up to, but not including, `end`.
@@ -49,8 +97,8 @@ fn Span.size(self) -> Int { @end - @start }
 fn Span.middle(self) -> Int { (@start + @end) / 2 }
 
 // Neither half includes the middle.
-fn Span.keep_half(edit self, upper: Bool) {
-  if upper { @start = @middle() + 1 } else { @end = @middle() }
+fn Span.half(self, upper: Bool) -> Span {
+  if upper { Span(@middle() + 1, @end) } else { Span(@start, @middle()) }
 }
 
 // A rectangle of the grid, in which the scenarios that are worse than `verdict` are still to be
@@ -61,23 +109,71 @@ fn Patch.new(verdict: Verdict, raises: Span, valuations: Span) -> Patch {
   Patch { verdict, raises, valuations, unknown: valuations }
 }
 
-fn Patch.probe(self, grid: Grid) -> Offer {
-  Offer {
-    valuation: grid.valuations.value_at(@unknown.middle()),
-    raise: grid.raises.value_at(@raises.middle()),
+fn whole_grid(verdict: Verdict, grid: Grid) -> Patch {
+  Patch(verdict, Span(0, grid.raises.count()), Span(0, grid.valuations.count()))
+}
+
+fn Patch.probe(self, grid: Grid) -> Offer { grid.offer(@raises.middle(), @unknown.middle()) }
+
+// Takes one step of the bisection, and splits the patch if that was its last.
+inline fn Patch.narrow(
+  self,
+  auditor: Auditor,
+  grid: Grid,
+  found: Verdict,
+  edit worse_than: [i128],
+  edit patches: List<Patch>,
+) {
+  require worse_than.size == Verdict.all.size
+  spec company = auditor.company
+  claim every verdict: Verdict {
+    accounted(company, grid, verdict, worse_than, patches)
+      == accounted(company, grid, verdict, old worse_than, old patches)
+        + @worse_than(company, grid, verdict)
+  }
+
+  unknown = @unknown.half(upper: found.is_worse_than(@verdict))
+  if unknown.size() > 0 {
+    patches.push(Patch { ..self, unknown })
+  } else {
+    worse_than[Int(@verdict)] += @split(auditor, grid, unknown.start, edit patches)
   }
 }
 
 // The crossing cuts a patch in four. One corner is all worse, and this returns its size. The
 // opposite one has nothing worse, and the border runs through the other two.
-fn Patch.split(self, edit patches: List<Patch>) -> i128 {
-  (row, column) = (@raises.middle(), @unknown.start)
-  for corner in [
-    Patch(@verdict, Span(@raises.start, row), Span(@valuations.start, column)),
-    Patch(@verdict, Span(row + 1, @raises.end), Span(column, @valuations.end)),
-  ] {
-    if corner.raises.size() > 0 and corner.valuations.size() > 0 { patches.push(corner) }
+fn Patch.split(self, auditor: Auditor, grid: Grid, column: Int, edit patches: List<Patch>) -> i128 {
+  spec company = auditor.company
+  claim every verdict: Verdict {
+    uncounted(company, grid, verdict, patches) + (if verdict == @verdict { result } else { 0 })
+      == uncounted(company, grid, verdict, old patches) + @worse_than(company, grid, verdict)
   }
 
+  row = @raises.middle()
+  if not @is_crossing(auditor, grid, row, column) { panic("a border failed its check") }
+
+  proof a_crossing_splits(company, grid, self, row, column)
+  add_patch(
+    edit patches,
+    Patch(@verdict, Span(@raises.start, row), Span(@valuations.start, column)),
+  )
+  add_patch(
+    edit patches,
+    Patch(@verdict, Span(row + 1, @raises.end), Span(column, @valuations.end)),
+  )
   i128(@raises.end - row) * (column - @valuations.start)
+}
+
+inline fn add_patch(edit patches: List<Patch>, patch: Patch) {
+  if patch.raises.size() > 0 and patch.valuations.size() > 0 { patches.push(patch) }
+}
+
+fn Patch.is_crossing(self, auditor: Auditor, grid: Grid, row: Int, column: Int) -> Bool {
+  claim result == crosses(auditor.company, grid, self, row, column)
+
+  0 <= @raises.start <= row < @raises.end
+    and 0 <= @valuations.start <= column <= @valuations.end
+    and (column == @valuations.start
+      or auditor.ends_worse_than(grid.offer(row, column - 1), @verdict))
+    and (column == @valuations.end or auditor.ends_no_worse_than(grid.offer(row, column), @verdict))
 }

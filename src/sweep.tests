@@ -62,3 +62,16 @@ test "the largest grids are counted without overflow" {
 
   expect tally(Solver(company), grid) == [grid.count() - 3, 3, 0, 0]
 }
+
+test "a border that's one scenario out fails its check" {
+  // Ana keeps control once the valuation is above the raise, which is from the sixth column.
+  company = Company { holders: [Holder { name: "Ana", role: :team, shares: 1000 }] }
+  grid = Grid {
+    valuations: Range { low: 96, high: 105, step: 1 },
+    raises: Range { low: 100, high: 100, step: 1 },
+  }
+
+  column = each(0..=10)
+  expect whole_grid(:in_control, grid).is_crossing(Auditor(company), grid, 0, column)
+    == (column == 5)
+}

@@ -49,7 +49,7 @@ pub fn of_control(solver: Solver, raises: [Dollars]) -> List<Point> {
   var open = List.filled_by(raises.size, at => at)
   while not open.is_empty() {
     probes = open.map(at => Offer { valuation: brackets[at].middle(), raise: raises[at] })
-    for lane, verdict in sweep.verdicts(solver, probes) {
+    for lane, verdict in sweep.quick_verdicts(solver, probes) {
       edit bracket = brackets[open[lane]]
       if verdict is :in_control {
         bracket.high = probes[lane].valuation
