@@ -61,6 +61,63 @@ pub fn Auditor.confirms(self, offer: Offer, outcome: Outcome) -> Bool {
   }
 }
 
+// This is quickest if the offers run from best to worst. Only the ends of a run that has one
+// verdict then need a check.
+pub fn Auditor.confirms_verdicts(self, offers: [Offer], verdicts: [Verdict]) -> Bool {
+  require verdicts.size == offers.size
+  claim result == every at, offer in offers { verdicts[at] == plain_verdict(@company, offer) }
+
+  var first = 0
+  while first < offers.size {
+    invariant 0 <= first <= offers.size
+    invariant every at in 0..first { verdicts[at] == plain_verdict(@company, offers[at]) }
+
+    last = end_of_run(offers, verdicts, first)
+    verdict = verdicts[first]
+    if verdict.next_better() is some(better) and not @ends_worse_than(offers[first], better) {
+      return false
+    }
+
+    if not @ends_no_worse_than(offers[last], verdict) { return false }
+
+    prove every at in first..last + 1 { plain_verdict(@company, offers[at]) == verdict } by {
+      endings.better_offer_ends_no_worse(@company, offers[first], offers[at])
+      endings.better_offer_ends_no_worse(@company, offers[at], offers[last])
+    }
+
+    first = last + 1
+  }
+
+  true
+}
+
+inline fn end_of_run(offers: [Offer], verdicts: [Verdict], first: Size) -> Size {
+  require first < offers.size, verdicts.size == offers.size
+  claim first <= result < offers.size and is_run(offers, verdicts, first, result)
+
+  var last = first
+  while last + 1 < offers.size
+      and verdicts[last + 1] == verdicts[first]
+      and offers[last + 1].valuation <= offers[last].valuation
+      and offers[last + 1].raise >= offers[last].raise {
+    invariant first <= last < offers.size and is_run(offers, verdicts, first, last)
+
+    last += 1
+  }
+
+  last
+}
+
+spec fn is_run(offers: [Offer], verdicts: [Verdict], first: Int, last: Int) -> Bool {
+  require 0 <= first <= last < offers.size, verdicts.size == offers.size
+
+  every at in first..last + 1 {
+    verdicts[at] == verdicts[first]
+      and model.is_no_worse(offers[first], offers[at])
+      and model.is_no_worse(offers[at], offers[last])
+  }
+}
+
 // This and `ends_no_worse_than` are opposites. Each is quickest when it's true.
 pub fn Auditor.ends_worse_than(self, offer: Offer, verdict: Verdict) -> Bool {
   claim result == plain_verdict(@company, offer).is_worse_than(verdict)

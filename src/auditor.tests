@@ -64,3 +64,25 @@ test "no terms or totals make a bound overflow" (
     expect not auditor.is_impossible(offer) and (least is none or total > auditor.limit)
   }
 }
+
+test "any one wrong verdict is refused, whichever way the offers run" {
+  var cases: List<(Dollars, Verdict)> = [
+    (30_000_000, :in_control),
+    (10_000_000, :in_control),
+    (9_002_056, :in_control),
+    (9_002_055, :control_lost),
+    (5_000_000, :control_lost),
+    (2_100_000, :control_lost),
+    (2_031_251, :wiped_out),
+    (2_031_250, :impossible),
+    (2_031_250, :impossible),
+    (1, :impossible),
+  ]
+  if each(false, true) { cases.reverse() }
+  offers = cases.map(((valuation, _)) => Offer { ..tidy_offer, valuation })
+  var verdicts = cases.map(((_, verdict)) => verdict)
+
+  at = each(0..cases.size)
+  verdicts[at] = each(Verdict.all)
+  expect Auditor(tidy).confirms_verdicts(offers, verdicts) == (verdicts[at] == cases[at].1)
+}

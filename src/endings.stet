@@ -17,6 +17,15 @@ pub table Verdict | symbol: Str | meaning: Str {
 
 pub inline fn Verdict.is_worse_than(self, other: Verdict) -> Bool { Int(self) > Int(other) }
 
+pub inline fn Verdict.next_better(self) -> Verdict? {
+  match self {
+    :in_control => none
+    :control_lost => :in_control
+    :wiped_out => :control_lost
+    :impossible => :wiped_out
+  }
+}
+
 pub fn judge(company: Company, outcome: Outcome) -> Verdict {
   claim every offer: Offer {
     if is_plain(company, offer, outcome) { result == plain_verdict(company, offer) }

@@ -17,6 +17,15 @@ pub fn quick_verdicts(solver: Solver, offers: [Offer]) -> List<Verdict> {
   solver.classify(offers, outcome => judge(solver.company, outcome))
 }
 
+// Each verdict is the plain version's, or else this panics.
+pub fn verdicts(solver: Solver, offers: [Offer]) -> List<Verdict> {
+  claim result == offers.map(offer => plain_verdict(solver.company, offer))
+
+  found = quick_verdicts(solver, offers)
+  if not solver.auditor.confirms_verdicts(offers, found) { panic("a verdict failed its check") }
+  found
+}
+
 // The plain count, which visits every scenario.
 pub spec fn plain_count(company: Company, grid: Grid, verdict: Verdict) -> Int {
   range_list(0, grid.raises.count()).sum(row => count_in_row(company, grid, verdict, row))

@@ -57,7 +57,7 @@ fn control_map(solver: Solver, grid: Grid) -> Text {
 
   // A column's scenarios use nearly the same clauses, which makes them quick to solve together.
   offers = valuations.flat_map(valuation => raises.map(raise => Offer { valuation, raise }))
-  verdicts = sweep.quick_verdicts(solver, offers)
+  verdicts = sweep.verdicts(solver, offers)
 
   var rows = List<List<Text>>()
   for row, raise in reverse raises {

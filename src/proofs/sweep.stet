@@ -200,18 +200,9 @@ proof fn nothing_is_counted(company: Company, grid: Grid, worse_than: [i128], pa
   corners_decide(company, grid, :impossible, (0, grid.raises.count()), (0, grid.valuations.count()))
 }
 
-spec fn next_better(verdict: Verdict) -> Verdict? {
-  match verdict {
-    :in_control => none
-    :control_lost => :in_control
-    :wiped_out => :control_lost
-    :impossible => :wiped_out
-  }
-}
-
 spec fn is_a_difference(company: Company, grid: Grid, verdict: Verdict) -> Bool {
   plain_count(company, grid, verdict) + all_worse(company, grid, verdict)
-    == if next_better(verdict) is some(better) {
+    == if verdict.next_better() is some(better) {
       all_worse(company, grid, better)
     } else {
       grid.raises.count() * grid.valuations.count()
@@ -225,7 +216,7 @@ proof fn counts_are_differences(company: Company, grid: Grid, verdict: Verdict) 
   prove every row in 0..grid.raises.count() {
     count_in_row(company, grid, verdict, row)
         + worse_in_row(company, grid, verdict, row, 0, columns)
-      == if next_better(verdict) is some(better) {
+      == if verdict.next_better() is some(better) {
         worse_in_row(company, grid, better, row, 0, columns)
       } else {
         columns
