@@ -1,20 +1,45 @@
 // The valuations at which a ceiling starts to matter, and at which the team starts to keep control.
-part ceiling_search
+part ceiling_search, point_checks
 
+import ./auditor { Auditor }
+import ./endings { Outcome, Verdict, is_plain, plain_verdict }
 import ./ladder { Stake }
-import ./endings { Outcome }
+import ./model
 import ./pricing { Counts, best_deal }
 import ./rows { larger, smaller, width }
 import ./solver { CountRows, PriceLine, Solver, Turn, TurnRows, most_pool_loss }
 import ./sweep
-import ./terms { Agreement, Basis, BasisPoints, Ceiling, Dollars, Offer, max_dollars }
+import ./terms { Agreement, Basis, BasisPoints, Ceiling, Company, Dollars, Offer, max_dollars }
 import ./workload { share_out }
 
 // `everywhere` means at every valuation at which the round settles.
 pub type Point = from(Dollars) | everywhere | nowhere
 
+// Checking a point recounts every agreement, so the work grows with the square of their number.
+const most_checked_agreements = 100
+
 // Returns each agreement's point for each raise.
 pub fn of_ceilings(solver: Solver, raises: [Dollars]) -> List<List<Point>> {
+  spec agreements = solver.company.agreements
+  claim if agreements.size <= 100 {
+    every at, agreement in agreements {
+      result.get(at) is some(points)
+        and are_ceiling_points(solver.company, agreement, raises, points)
+    }
+  }
+
+  points = search_ceilings(solver, raises)
+  if solver.company.agreements.size > most_checked_agreements { return points }
+  for at, agreement in solver.company.agreements {
+    if not confirms_ceiling_points(solver, agreement, raises, points[at]) {
+      panic("the point at which a ceiling matters failed its check")
+    }
+  }
+
+  points
+}
+
+fn search_ceilings(solver: Solver, raises: [Dollars]) -> List<List<Point>> {
   agreements = solver.company.agreements
 
   // Its amount doesn't affect which clause an agreement uses, so one can stand for all like it.
@@ -45,6 +70,9 @@ pub fn of_ceilings(solver: Solver, raises: [Dollars]) -> List<List<Point>> {
 
 // Runs a bisection for each raise, side by side, so that their probes share the solver's lanes.
 pub fn of_control(solver: Solver, raises: [Dollars]) -> List<Point> {
+  claim result.size == raises.size
+  claim every at, raise in raises { is_control_point(solver.company, raise, result[at]) }
+
   var brackets = List.filled(raises.size, Bracket {})
   var open = List.filled_by(raises.size, at => at)
   while not open.is_empty() {
@@ -62,7 +90,7 @@ pub fn of_control(solver: Solver, raises: [Dollars]) -> List<Point> {
     open.retain(at => brackets[at].is_open())
   }
 
-  brackets.map(bracket => bracket.point())
+  List.filled_by(raises.size, at => checked_control_point(solver.auditor, raises[at], brackets[at]))
 }
 
 // The condition doesn't hold at `low`, and does at `high`. They start just outside the valuations.

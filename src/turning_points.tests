@@ -1,4 +1,6 @@
 import random
+import sim
+import tasks
 import ./ownership { keeps_control }
 import ./plain { Settled }
 import ./samples { Scale, any_company, any_offer, tidy }
@@ -169,4 +171,26 @@ test "and for a company of so few shares that rounding decides everything" {
   note = Agreement { ..angel, ceiling: Ceiling { valuation: 9_000_000, basis: :pre_money } }
   company = Company { holders, pool: each(0, 4), agreements: [angel, note], pool_target: 3000 }
   expect_plain_points(company, [1_000_000, 9_000_000])
+}
+
+test "only the right point for a ceiling passes its check" {
+  point = each(Point.from(1), :from(5_000_000), :from(5_000_001), :from(5_000_002), :nowhere)
+  expect confirms_ceiling_points(Solver(simple), angel, [1_000_000], [point])
+    == (point == :from(5_000_001))
+}
+
+test "a wrong bracket for control never becomes a point" {
+  auditor = Auditor(Company { ..simple, agreements: [] })
+  right = Bracket { low: 70, high: 71, low_settles: true }
+  expect checked_control_point(auditor, 70, right) == :from(71)
+
+  wrong = each(
+    Bracket { ..right, low: 69, high: 70 },
+    Bracket { ..right, low: 71, high: 72 },
+    Bracket { ..right, high: 72 },
+    Bracket { ..right, low_settles: false },
+    Bracket { ..right, low: max_dollars, high: max_dollars + 1 },
+  )
+  sim.allow_panics(1)
+  expect tasks.isolated(() => checked_control_point(auditor, 70, wrong)) fails _
 }
