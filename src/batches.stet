@@ -4,6 +4,21 @@ part of solver
 pub data Batch { rounds: Rounds, impossible: Lanes, settled: Lanes }
 
 // If any lane settles, those that don't become copies of it, so that all have sound numbers.
+pub inline fn Batch.settled_rounds(self) -> Rounds {
+  claim every k in 0..width { not has_lane(@settled, k) or result.is_like(@rounds, k) }
+
+  var rounds = copy @rounds
+  if 0 < @settled < all_lanes {
+    for lane in 0..width {
+      invariant every k in 0..width { not has_lane(@settled, k) or rounds.is_like(@rounds, k) }
+
+      if not has_lane(@settled, lane) { rounds.copy_lane(lane, @settled.trailing_zeros()) }
+    }
+  }
+
+  rounds
+}
+
 pub simd fn Solver.solve_rows(self, offers: OfferRows) -> Batch {
   limits = @limits(offers)
   var counts = @head_start(offers, limits)
@@ -13,16 +28,12 @@ pub simd fn Solver.solve_rows(self, offers: OfferRows) -> Batch {
     @existing + counts.converted[k] + counts.top_up[k] + counts.sold[k] <= limits[k]
   })
 
-  var rounds = Rounds {
+  rounds = Rounds {
     valuation: dollars_in(offers.valuation),
     raise: dollars_in(offers.raise),
     converted: shares_in(counts.converted),
     top_up: shares_in(counts.top_up),
     sold: shares_in(counts.sold),
-  }
-
-  if 0 < settled < all_lanes {
-    each_lane(~settled, (_, lane) => rounds.copy_lane(lane, settled.trailing_zeros()))
   }
 
   Batch { rounds, impossible: lanes_where(k => limits[k] == 0.0), settled }

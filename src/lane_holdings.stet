@@ -6,7 +6,9 @@ import ./model { Prices, buys, early_shares, early_total, uses_ceiling }
 import ./pricing { Counts, best_deal }
 import ./rows { Lanes, Row, WholeRow, has_lane, lanes_where, larger, raised_ratio }
 import ./rows { whole_part, width }
-import ./terms { Agreement, Basis, Company, Dollars, ExistingShares, Shares, max_shares, whole }
+import ./terms {
+  Agreement, Basis, Company, Dollars, ExistingShares, Offer, Shares, max_shares, whole,
+}
 
 // The solver's answers, which aren't trusted yet.
 pub data Rounds {
@@ -23,6 +25,21 @@ pub fn Rounds.copy_lane(edit self, to: Int, from: Int) {
   @converted[to] = @converted[from]
   @top_up[to] = @top_up[from]
   @sold[to] = @sold[from]
+}
+
+pub inline fn Rounds.offer(self, lane: Int) -> Offer {
+  require 0 <= lane < width
+
+  Offer { valuation: @valuation[lane], raise: @raise[lane] }
+}
+
+pub spec fn Rounds.is_like(self, other: Rounds, lane: Int) -> Bool {
+  require 0 <= lane < width
+
+  @offer(lane) == other.offer(lane)
+    and @converted[lane] == other.converted[lane]
+    and @top_up[lane] == other.top_up[lane]
+    and @sold[lane] == other.sold[lane]
 }
 
 pub spec fn Rounds.prices(self, today: Int, lane: Int) -> Prices {

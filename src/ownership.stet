@@ -90,13 +90,16 @@ pub fn keeps_control(company: Company, counts: Counts) -> Bool {
   i128(votes.team) * whole > i128(votes.total()) * company.control_above
 }
 
+// The early investors' and the new investors'.
+const max_new_votes = 2 * max_shares
+
 // The most shares that a round can give to investors and leave the team in control. It's negative
 // if the team doesn't have control today.
 pub fn most_new_votes(company: Company) -> Int {
   claim is_vote_limit(company, result)
 
   if company.control_above == 0 {
-    return if company.shares_of(:team) > 0 { max_shares } else { -1 }
+    return if company.shares_of(:team) > 0 { max_new_votes } else { -1 }
   }
 
   team = company.shares_of(:team)
@@ -105,7 +108,7 @@ pub fn most_new_votes(company: Company) -> Int {
 
 pub spec fn is_vote_limit(company: Company, most: Int) -> Bool {
   (team, investors) = (company.held_by(:team), company.held_by(:investor))
-  every new: Shares {
+  every new in 0..=max_new_votes {
     (new <= most) == (team * 10_000 > company.control_above * (team + investors + new))
   }
 }

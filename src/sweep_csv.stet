@@ -5,7 +5,7 @@ import ./csv_rows { Layout, RowWriter, leading_columns }
 import ./grid { Grid, Place }
 import ./ownership { holding_names }
 import ./rows { width }
-import ./solver { OfferRows, Solver }
+import ./solver { OfferRows }
 import ./terms { Company }
 import ./terms_file { Terms }
 
@@ -26,7 +26,7 @@ pub fn write<E>(
   heading.write_row(columns)
   add(heading.take_text())
 
-  layout = Layout(Solver(company), columns.size)
+  layout = Layout(company, columns.size)
   block_rows = max(block_bytes / (usual_cell_bytes * columns.size * width), 1) * width
   var printing = List<Block>(), filling = List<Block>(), place = Place {}
   loop {

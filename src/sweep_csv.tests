@@ -5,6 +5,7 @@ import ./endings { judge }
 import ./ownership { Ownership, Votes }
 import ./pricing { Counts }
 import ./samples { Scale, any_company, any_grid, tidy }
+import ./solver { Solver }
 import ./terms { Offer }
 
 // The plain version, which makes each row from an ownership table.
