@@ -80,5 +80,5 @@ inline fn part_of(amount: Int, over: Int, under: Int) -> Int {
   claim 0 <= result <= amount and result * under <= amount * over < (result + 1) * under
   claim if over < under and amount > 0 { result < amount }
 
-  Int(i128(amount) * over / under)
+  Int(buys(amount, over, under))
 }

@@ -4,6 +4,7 @@
 // between verdicts, and the auditor only has to check the scenarios on each side of one.
 part proofs/sweep
 
+import parallel
 import ./auditor { Auditor }
 import ./endings { Verdict, judge, plain_verdict }
 import ./grid { Grid }
@@ -62,22 +63,42 @@ pub fn tally(solver: Solver, grid: Grid) -> List<i128> {
   })
 }
 
-// Counts the scenarios that are worse than each verdict.
+// A grid has a band for each this many raises, which is about enough to pay for starting a thread.
+const band_rows = 256
+const most_bands = 32
+
+// Counts the scenarios that are worse than each verdict. The cores share a large grid, in bands.
 fn count_worse(solver: Solver, grid: Grid) -> List<i128> {
+  claim is_counted(solver.company, grid, Span(0, grid.raises.count()), result, [])
+
+  rows = grid.raises.count()
+  count = min(rows / band_rows, most_bands)
+  if count < 2 { return count_band(solver, grid, Span(0, rows)) }
+
+  bands = List.filled_by(count, at => Span(rows * at / count, rows * (at + 1) / count))
+  var worse_than = List.filled(Verdict.all.size, i128(0))
+  for at, found in parallel.map(bands, band => count_band(solver, grid, band)) {
+    invariant is_counted(solver.company, grid, Span(0, rows * at / count), worse_than, [])
+
+    sums = List.filled_by(found.size, verdict => worse_than[verdict] + found[verdict])
+    proof bands_add_up(solver.company, grid, bands[at], worse_than, found, sums)
+    worse_than = sums
+  }
+
+  worse_than
+}
+
+fn count_band(solver: Solver, grid: Grid, band: Span) -> List<i128> {
   spec company = solver.company
-  claim result.size == Verdict.all.size and is_counted(company, grid, result, [])
+  claim is_counted(company, grid, band, result, [])
 
   var worse_than = List.filled(Verdict.all.size, i128(0))
-  var patches: List<Patch> = [
-    whole_grid(:in_control, grid),
-    whole_grid(:control_lost, grid),
-    whole_grid(:wiped_out, grid),
-  ]
-  proof nothing_is_counted(company, grid, worse_than, patches)
+  var patches = first_patches(grid, band)
+  proof nothing_is_counted(company, grid, band, worse_than)
 
   // Taking the newest patches first keeps the list short.
   while not patches.is_empty() {
-    invariant is_counted(company, grid, worse_than, patches)
+    invariant is_counted(company, grid, band, worse_than, patches)
 
     batch = patches.split_off(max(patches.size - width, 0))
     found = quick_verdicts(solver, batch.map(patch => patch.probe(grid)))
@@ -86,7 +107,7 @@ fn count_worse(solver: Solver, grid: Grid) -> List<i128> {
       invariant every verdict: Verdict {
         accounted(company, grid, verdict, worse_than, patches)
             + uncounted(company, grid, verdict, batch[lane..])
-          == all_worse(company, grid, verdict)
+          == worse_in_band(company, grid, band, verdict)
       }
 
       patch.narrow(solver.auditor, grid, found[lane], edit worse_than, edit patches)
@@ -118,8 +139,14 @@ fn Patch.new(verdict: Verdict, raises: Span, valuations: Span) -> Patch {
   Patch { verdict, raises, valuations, unknown: valuations }
 }
 
-fn whole_grid(verdict: Verdict, grid: Grid) -> Patch {
-  Patch(verdict, Span(0, grid.raises.count()), Span(0, grid.valuations.count()))
+// Nothing is worse than impossible, so that verdict needs no patch.
+fn first_patches(grid: Grid, band: Span) -> List<Patch> {
+  columns = Span(0, grid.valuations.count())
+  [
+    Patch(:in_control, band, columns),
+    Patch(:control_lost, band, columns),
+    Patch(:wiped_out, band, columns),
+  ]
 }
 
 fn Patch.probe(self, grid: Grid) -> Offer { grid.offer(@raises.middle(), @unknown.middle()) }

@@ -52,6 +52,13 @@ test "that holds dollar by dollar, where rounding decides control" {
   })
 }
 
+test "and for a grid that the cores share" {
+  expect_full_count(tidy, Grid {
+    valuations: Range { low: 2_000_000, high: 14_000_000, step: 4_000_000 },
+    raises: Range { low: 5000, high: 5000 * (3 * band_rows + 1), step: 5000 },
+  })
+}
+
 test "the largest grids are counted without overflow" {
   // Ana's one share is a majority until the raise reaches the valuation, and buys another.
   company = Company { holders: [Holder { name: "Ana", role: :team, shares: 1 }] }
@@ -72,6 +79,6 @@ test "a border that's one scenario out fails its check" {
   }
 
   column = each(0..=10)
-  expect whole_grid(:in_control, grid).is_crossing(Auditor(company), grid, 0, column)
-    == (column == 5)
+  patch = Patch(:in_control, Span(0, 1), Span(0, 10))
+  expect patch.is_crossing(Auditor(company), grid, 0, column) == (column == 5)
 }

@@ -30,10 +30,14 @@ pub fn of_ceilings(solver: Solver, raises: [Dollars]) -> List<List<Point>> {
 
   points = search_ceilings(solver, raises)
   if solver.company.agreements.size > most_checked_agreements { return points }
-  for at, agreement in solver.company.agreements {
-    if not confirms_ceiling_points(solver, agreement, raises, points[at]) {
-      panic("the point at which a ceiling matters failed its check")
-    }
+
+  indexes = List.filled_by(solver.company.agreements.size, at => at)
+  passed = share_out(solver.company, indexes, at => {
+    confirms_ceiling_points(solver, solver.company.agreements[at], raises, points[at])
+  })
+
+  if passed.has(false) {
+    panic("the point at which a ceiling matters failed its check")
   }
 
   points

@@ -38,8 +38,12 @@ spec fn Patch.worse_than(self, company: Company, grid: Grid, verdict: Verdict) -
   if @verdict == verdict { @worse(company, grid) } else { 0 }
 }
 
+spec fn worse_in_band(company: Company, grid: Grid, band: Span, verdict: Verdict) -> Int {
+  worse_in(company, grid, verdict, band.ends(), (0, grid.valuations.count()))
+}
+
 spec fn all_worse(company: Company, grid: Grid, verdict: Verdict) -> Int {
-  worse_in(company, grid, verdict, (0, grid.raises.count()), (0, grid.valuations.count()))
+  worse_in_band(company, grid, Span(0, grid.raises.count()), verdict)
 }
 
 spec fn uncounted(company: Company, grid: Grid, verdict: Verdict, patches: [Patch]) -> Int {
@@ -56,10 +60,17 @@ spec fn accounted(
   (counted.get(Int(verdict)) else 0) + uncounted(company, grid, verdict, patches)
 }
 
-// Each scenario that's worse than a verdict has been counted, or is in one of its patches.
-spec fn is_counted(company: Company, grid: Grid, worse_than: [i128], patches: [Patch]) -> Bool {
-  worse_than.size == Verdict.all.size and every verdict: Verdict {
-    accounted(company, grid, verdict, worse_than, patches) == all_worse(company, grid, verdict)
+// Each of the band's scenarios that's worse than a verdict has been counted, or is in a patch.
+spec fn is_counted(
+  company: Company,
+  grid: Grid,
+  band: Span,
+  counted: [i128],
+  patches: [Patch],
+) -> Bool {
+  counted.size == Verdict.all.size and every verdict: Verdict {
+    accounted(company, grid, verdict, counted, patches)
+      == worse_in_band(company, grid, band, verdict)
   }
 }
 
@@ -188,16 +199,33 @@ proof fn a_crossing_splits(company: Company, grid: Grid, patch: Patch, row: Int,
   corners_decide(company, grid, patch.verdict, (rows.0, row + 1), right)
 }
 
-proof fn nothing_is_counted(company: Company, grid: Grid, worse_than: [i128], patches: [Patch]) {
-  require worse_than == [0, 0, 0, 0]
-  require patches == [
-    whole_grid(:in_control, grid),
-    whole_grid(:control_lost, grid),
-    whole_grid(:wiped_out, grid),
-  ]
-  claim is_counted(company, grid, worse_than, patches)
+proof fn nothing_is_counted(company: Company, grid: Grid, band: Span, counted: [i128]) {
+  require counted == [0, 0, 0, 0]
+  claim is_counted(company, grid, band, counted, first_patches(grid, band))
 
-  corners_decide(company, grid, :impossible, (0, grid.raises.count()), (0, grid.valuations.count()))
+  if band.start <= band.end {
+    corners_decide(company, grid, :impossible, band.ends(), (0, grid.valuations.count()))
+  }
+}
+
+proof fn bands_add_up(
+  company: Company,
+  grid: Grid,
+  band: Span,
+  before: [i128],
+  inside: [i128],
+  sums: [i128],
+) {
+  require 0 <= band.start <= band.end, is_counted(company, grid, Span(0, band.start), before, [])
+  require is_counted(company, grid, band, inside, []), sums.size == inside.size
+  require every at, sum in sums { sum == before[at] + inside[at] }
+  claim is_counted(company, grid, Span(0, band.end), sums, [])
+
+  prove every verdict: Verdict {
+    sums[Int(verdict)] == worse_in_band(company, grid, Span(0, band.end), verdict)
+  } by {
+    rows_add_up(company, grid, verdict, (0, band.end), band.start, (0, grid.valuations.count()))
+  }
 }
 
 spec fn is_a_difference(company: Company, grid: Grid, verdict: Verdict) -> Bool {
@@ -212,14 +240,35 @@ spec fn is_a_difference(company: Company, grid: Grid, verdict: Verdict) -> Bool 
 proof fn counts_are_differences(company: Company, grid: Grid, verdict: Verdict) {
   claim is_a_difference(company, grid, verdict)
 
-  columns = grid.valuations.count()
-  prove every row in 0..grid.raises.count() {
-    count_in_row(company, grid, verdict, row)
-        + worse_in_row(company, grid, verdict, row, 0, columns)
-      == if verdict.next_better() is some(better) {
-        worse_in_row(company, grid, better, row, 0, columns)
-      } else {
-        columns
-      }
+  rows_are_differences(company, grid, verdict, grid.raises.count())
+}
+
+proof fn rows_are_differences(company: Company, grid: Grid, verdict: Verdict, rows: Int) {
+  require rows >= 0
+  decreases rows
+
+  spec columns = (0, grid.valuations.count())
+  spec at_least = range_list(0, rows).sum(row => count_in_row(company, grid, verdict, row))
+    + worse_in(company, grid, verdict, (0, rows), columns)
+  claim if verdict.next_better() is some(better) {
+    at_least == worse_in(company, grid, better, (0, rows), columns)
+  } else {
+    at_least == rows * columns.1
+  }
+
+  if rows > 0 {
+    rows_are_differences(company, grid, verdict, rows - 1)
+    a_row_is_a_difference(company, grid, verdict, rows - 1)
+  }
+}
+
+proof fn a_row_is_a_difference(company: Company, grid: Grid, verdict: Verdict, row: Int) {
+  spec columns = grid.valuations.count()
+  spec at_least = count_in_row(company, grid, verdict, row)
+    + worse_in_row(company, grid, verdict, row, 0, columns)
+  claim if verdict.next_better() is some(better) {
+    at_least == worse_in_row(company, grid, better, row, 0, columns)
+  } else {
+    at_least == columns
   }
 }
