@@ -4,29 +4,34 @@
 // investors are owed, the answer is below those counts, and if it's less, the answer is above them.
 part of auditor
 
-// Returns counts with this total, if it can show that the answer isn't above them.
+// A bound from above cuts each share into this many parts. It needs a few of those to spare, and
+// near a wipeout every spare share costs thousands of passes to count down, or far more.
+const parts = 1024
+
+// Returns counts with about this total, if it can show that the answer isn't above them.
 pub fn Auditor.above_answer(self, offer: Offer, total: Shares) -> Issue? {
   claim if result is some(most) {
     is_possible(@company, offer) and answer(@company, offer).is_within(most)
   }
 
-  top_up = max(part_of(total, @company.pool_target, whole) + 1 - @company.pool, 0)
-  sold = part_of(total, offer.raise, offer.valuation + offer.raise) + 1
-  pre_money = total - sold
-  converted = pre_money - @today - top_up
+  (today, all_parts) = (@today * parts, total * parts)
+  top_up = max(part_of(all_parts, @company.pool_target, whole) + 1 - @company.pool * parts, 0)
+  sold = part_of(all_parts, offer.raise, offer.valuation + offer.raise) + 1
+  pre_money = all_parts - sold
+  converted = pre_money - today - top_up
   count = @company.agreements.size
   if converted <= count { return none }
 
   value = offer.valuation * micros_per_dollar
-  post_worth = part_of(value, @today + converted, pre_money) + 1
-  pre_worth = part_of(value, @today + top_up, pre_money) + 1
+  post_worth = part_of(value, today + converted, pre_money) + 1
+  pre_worth = part_of(value, today + top_up, pre_money) + 1
   worth = try @most_worth(post_worth, pre_worth)
   if (i128(worth) + count) * pre_money >= i128(converted - count) * value { return none }
 
-  issue = Issue { converted, top_up, sold }
-  proof worth_covers_shares(@company, offer, issue, micro_prices(post_worth, pre_worth), worth)
-  proof a_split_bounds_the_answer(@company, offer, Split { converted, top_up, sold })
-  issue
+  spec split = Split { parts, converted, top_up, sold }
+  proof worth_covers_shares(@company, offer, split, micro_prices(post_worth, pre_worth), worth)
+  proof a_split_bounds_the_answer(@company, offer, split)
+  Issue { converted: converted / parts, top_up: top_up / parts, sold: sold / parts }
 }
 
 // Returns counts with about this total, if it can show that the answer isn't below them.

@@ -34,17 +34,25 @@ fn Auditor.solve(self, offer: Offer, near: Shares) -> Issue {
 fn Auditor.start_above(self, offer: Offer, near: Shares) -> Issue {
   claim answer(@company, offer).is_within(result)
 
-  // A bound needs room for each early investor's rounding, and for the shares that follow from it.
-  var margin = 4 * (@company.agreements.size + 2)
-  while margin <= max_shares - near {
-    decreases max(2 * max_shares - margin, 0)
-    invariant margin > 0
+  // A bound is above the answer by all that rounding takes, and the shares that follow from it.
+  close = @company.agreements.size + 4
+  var start = Issue { converted: @limit, top_up: @limit, sold: @limit }
+  var low: Shares = near, high: Shares = max_shares
 
-    if @above_answer(offer, near + margin) is some(most) { return most }
-    margin *= 2
+  // Steps double until there's a bound, and then halve, since a loose one is slow to count down.
+  while high - low > close {
+    invariant answer(@company, offer).is_within(start) and near <= low
+    decreases max(high - low, 0)
+
+    total = low + min(low - near + close, (high - low) / 2)
+    if @above_answer(offer, total) is some(most) {
+      (start, high) = (most, total)
+    } else {
+      low = total
+    }
   }
 
-  Issue { converted: @limit, top_up: @limit, sold: @limit }
+  start
 }
 
 inline fn Auditor.lowered(self, count: Shares, owed: i128) -> Shares {

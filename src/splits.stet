@@ -5,11 +5,12 @@ part proofs/splits
 import ./model { Issue, Prices, buys, early_shares, early_total, is_no_worse, times }
 import ./terms { Agreement, Company, Offer, max_dollars }
 
-// The new shares of a round, with no limit on their number.
-pub spec data Split { converted: Int, top_up: Int, sold: Int }
+// The new shares of a round, in fractions: each share is cut into `parts`, and these count parts.
+// Its numbers have no limit.
+pub spec data Split { parts: Int, converted: Int, top_up: Int, sold: Int }
 
 pub spec fn Split.prices(self, company: Company, offer: Offer) -> Prices {
-  model.prices(offer.valuation, company.today(), @converted, @top_up)
+  model.prices(offer.valuation, company.today() * @parts, @converted, @top_up)
 }
 
 // Everyone has more than they were promised, even if each early investor's parts are rounded up.
@@ -17,8 +18,9 @@ pub spec fn keeps_promises(company: Company, offer: Offer, split: Split) -> Bool
   opaque
 
   prices = split.prices(company, offer)
-  pool = company.pool + split.top_up
-  split.top_up >= 0
+  pool = company.pool * split.parts + split.top_up
+  split.parts >= 1
+    and split.top_up >= 0
     and split.converted > early_total(company.agreements, prices) + company.agreements.size
     and pool * 10_000 > company.pool_target * (prices.pre_money + split.sold)
     and split.sold * offer.valuation > offer.raise * prices.pre_money

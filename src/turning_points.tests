@@ -194,3 +194,17 @@ test "a wrong bracket for control never becomes a point" {
   sim.allow_panics(1)
   expect tasks.isolated(() => checked_control_point(auditor, 70, wrong)) fails _
 }
+
+// Counting down from a bound that was a few shares too high took a billion passes here.
+test "a company that's nearly all pool has its point checked quickly" {
+  company = Company {
+    holders: [Holder { name: "Ana", role: :team, shares: 14 }],
+    pool: 2_308_947,
+    agreements: [Agreement { name: "Lender", amount: 46_674_600 }],
+    pool_target: 2500,
+    control_above: 0,
+  }
+
+  raises: List<Dollars> = [505_479_348, 532_782_576, 560_085_804, 587_389_032, 601_040_650]
+  expect of_control(Solver(company), raises).all(point => point is :everywhere)
+}

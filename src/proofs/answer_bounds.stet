@@ -6,24 +6,25 @@ spec fn worth_of(prices: Prices) -> Int { prices.valuation * micros_per_dollar }
 proof fn worth_covers_shares(
   company: Company,
   offer: Offer,
-  issue: Issue,
+  split: Split,
   micro: Prices,
   worth: Int,
 ) {
-  spec prices = issue.prices(company, offer)
+  spec prices = split.prices(company, offer)
   spec count = company.agreements.size
 
   require micro == micro_prices(micro.post_basis, micro.pre_basis), micro.is_sound()
+  require prices.is_sound(), prices.pre_money > 0
   require prices.post_basis * worth_of(prices) <= prices.pre_money * micro.post_basis
   require prices.pre_basis * worth_of(prices) <= prices.pre_money * micro.pre_basis
   require early_total(company.agreements, micro) <= worth
-  require (worth + count) * prices.pre_money < (issue.converted - count) * worth_of(prices)
+  require (worth + count) * prices.pre_money < (split.converted - count) * worth_of(prices)
 
-  claim issue.converted > early_total(company.agreements, prices) + count
+  claim split.converted > early_total(company.agreements, prices) + count
 
   splits.early_total_scales(company.agreements, prices, micro, prices.pre_money, worth_of(prices))
   times(early_total(company.agreements, micro), worth, prices.pre_money)
-  times(issue.converted - count, early_total(company.agreements, prices), worth_of(prices))
+  times(split.converted - count, early_total(company.agreements, prices), worth_of(prices))
 }
 
 proof fn worth_owes_shares(
@@ -73,20 +74,24 @@ proof fn a_split_bounds_the_answer(company: Company, offer: Offer, split: Split)
   require keeps_promises(company, offer, split)
 
   claim is_possible(company, offer)
-  claim issue.converted <= split.converted and issue.top_up <= split.top_up
-  claim issue.sold <= split.sold
+  claim issue.converted * split.parts <= split.converted
+  claim issue.top_up * split.parts <= split.top_up and issue.sold * split.parts <= split.sold
 
   splits.is_positive(company, offer, split)
   converted = Stretch { over: issue.converted, under: split.converted }
-  pool = Stretch { over: company.pool + issue.top_up, under: company.pool + split.top_up }
+  pool = Stretch {
+    over: company.pool + issue.top_up,
+    under: company.pool * split.parts + split.top_up,
+  }
+
   sold = Stretch { over: issue.sold, under: split.sold }
   longest = longer(longer(converted, pool), sold)
   stretches_are_ordered(converted, longer(converted, pool), longest)
   stretches_are_ordered(pool, longer(converted, pool), longest)
-  if longest.over > longest.under {
+  if longest.over * split.parts > longest.under {
     a_stretched_split_has_room(company, offer, split, issue, longest.over, longest.under)
   } else {
-    unstretched = Stretch { over: 1, under: 1 }
+    unstretched = Stretch { over: 1, under: split.parts }
     stretches_are_ordered(converted, longest, unstretched)
     stretches_are_ordered(pool, longest, unstretched)
     stretches_are_ordered(sold, longest, unstretched)
@@ -125,16 +130,19 @@ proof fn a_stretched_split_has_room(
   over: Int,
   under: Int,
 ) {
-  require keeps_promises(company, offer, split), is_owed(company, offer, issue), over > under > 0
+  require keeps_promises(company, offer, split), is_owed(company, offer, issue)
+  require over * split.parts > under > 0
   require issue.converted * under <= over * split.converted, issue.sold * under <= over * split.sold
-  require (company.pool + issue.top_up) * under <= over * (company.pool + split.top_up)
+  require (company.pool + issue.top_up) * under
+    <= over * (company.pool * split.parts + split.top_up)
   claim issue.converted * under < over * split.converted and issue.sold * under < over * split.sold
-  claim (company.pool + issue.top_up) * under < over * (company.pool + split.top_up)
+  claim (company.pool + issue.top_up) * under < over * (company.pool * split.parts + split.top_up)
 
   splits.is_positive(company, offer, split)
+  times(over, 0, split.parts)
   (these, those) = (issue.prices(company, offer), split.prices(company, offer))
-  mul_nonnegative(company.today() - company.pool, over - under)
-  mul_nonnegative(company.pool, over - under)
+  mul_nonnegative(company.today() - company.pool, over * split.parts - under)
+  mul_nonnegative(company.pool, over * split.parts - under)
   prove these.pre_money * under <= over * those.pre_money
 
   prove issue.converted * under < over * split.converted by {
@@ -152,11 +160,12 @@ proof fn a_stretched_split_has_room(
     times(over * split.sold, issue.sold * under, offer.valuation)
   }
 
-  (target, pool) = (company.pool_target, company.pool + split.top_up)
+  (target, pool) = (company.pool_target, company.pool * split.parts + split.top_up)
   (total, split_total) = (these.pre_money + issue.sold, those.pre_money + split.sold)
   if issue.top_up == 0 {
-    times(company.pool, pool, under)
-    times(over, under, pool)
+    times(company.pool * split.parts, pool, under)
+    times(over * split.parts, under, pool)
+    times(over * pool, company.pool * under, split.parts)
   } else {
     times((company.pool + issue.top_up) * 10_000, target * total, under)
     mul_nonnegative(target, over * split_total - total * under)

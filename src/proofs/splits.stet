@@ -14,9 +14,11 @@ proof fn better_offer_promises_less(company: Company, better: Offer, worse: Offe
 
 pub proof fn is_positive(company: Company, offer: Offer, split: Split) {
   require keeps_promises(company, offer, split)
-  claim split.converted > 0 and split.top_up >= 0 and split.sold > 0
-  claim company.pool + split.top_up > 0
+  claim split.parts > 0 and split.converted > 0 and split.top_up >= 0 and split.sold > 0
+  claim company.today() * split.parts >= company.pool * split.parts >= 0
+  claim company.pool * split.parts + split.top_up > 0
 
+  product_grows(company.pool, split.parts, company.today(), split.parts)
   pre_money = split.prices(company, offer).pre_money
   mul_nonnegative(offer.raise, pre_money)
   prove split.sold > 0
@@ -110,11 +112,11 @@ pub proof fn no_room_is_impossible(company: Company, offer: Offer, scale: Int) {
 
 proof fn a_split_fills_the_pool(company: Company, offer: Offer, split: Split) {
   require keeps_promises(company, offer, split)
-  claim (company.pool + split.top_up) * 10_000 * offer.valuation
+  claim (company.pool * split.parts + split.top_up) * 10_000 * offer.valuation
     > pool_worth(company, offer) * split.prices(company, offer).pre_money
 
   (pre_money, target) = (split.prices(company, offer).pre_money, company.pool_target)
-  pool = company.pool + split.top_up
+  pool = company.pool * split.parts + split.top_up
   times(pool * 10_000, target * (pre_money + split.sold), offer.valuation)
   mul_nonnegative(target, split.sold * offer.valuation - offer.raise * pre_money)
 }
@@ -127,7 +129,7 @@ proof fn a_split_leaves_room(company: Company, offer: Offer, split: Split, scale
   is_positive(company, offer, split)
   a_split_fills_the_pool(company, offer, split)
   (bare, prices) = (bare_prices(company, offer, scale), split.prices(company, offer))
-  pool = company.pool + split.top_up
+  pool = company.pool * split.parts + split.top_up
   (left, others) = (room(company, offer) * scale, prices.pre_money - pool)
   room_is_scaled(bare, prices, room(company, offer), pool_worth(company, offer), pool, scale)
   early_total_scales(company.agreements, bare, prices, left, others)
@@ -192,6 +194,7 @@ pub proof fn room_is_possible(company: Company, offer: Offer, scale: Int) {
 
 spec fn grown_split(company: Company, offer: Offer, scale: Int) -> Split {
   Split {
+    parts: 1,
     converted: room(company, offer) * scale - company.today() - 1,
     top_up: pool_worth(company, offer) * scale + 1,
     sold: offer.raise * 10_000 * scale + 1,
