@@ -3,11 +3,20 @@ import cli
 import io
 import system
 import ./amounts
+import ./csv_rows { RowWriter }
 import ./round_report
+import ./solver { Solver }
+import ./sweep
 import ./sweep_csv
 import ./sweep_report
 import ./terms { Dollars, Offer }
 import ./terms_file { Terms }
+import ./turning_points
+
+// The solver's unchecked answers are only used by the functions that go on to check them.
+claim never uses Solver.classify except [sweep.verdicts, sweep.tally, turning_points.of_control]
+claim never uses Solver.solve_from except [Solver.solve, turning_points.of_ceilings]
+claim never uses Solver.solve_rows except [RowWriter.add_rows]
 
 // Shows which funding rounds leave the team in control. FILE has the terms, and may be - for
 // standard input.
