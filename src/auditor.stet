@@ -69,9 +69,6 @@ pub fn Auditor.confirms_verdicts(self, offers: [Offer], verdicts: [Verdict]) -> 
 
   var first = 0
   while first < offers.size {
-    invariant 0 <= first <= offers.size
-    invariant every at in 0..first { verdicts[at] == plain_verdict(@company, offers[at]) }
-
     last = end_of_run(offers, verdicts, first)
     verdict = verdicts[first]
     if verdict.next_better() is some(better) and not @ends_worse_than(offers[first], better) {
@@ -80,6 +77,7 @@ pub fn Auditor.confirms_verdicts(self, offers: [Offer], verdicts: [Verdict]) -> 
 
     if not @ends_no_worse_than(offers[last], verdict) { return false }
 
+    // Each verdict in the run lies between those of its ends.
     prove every at in first..last + 1 { plain_verdict(@company, offers[at]) == verdict } by {
       endings.better_offer_ends_no_worse(@company, offers[first], offers[at])
       endings.better_offer_ends_no_worse(@company, offers[at], offers[last])
@@ -100,8 +98,6 @@ inline fn end_of_run(offers: [Offer], verdicts: [Verdict], first: Size) -> Size 
       and verdicts[last + 1] == verdicts[first]
       and offers[last + 1].valuation <= offers[last].valuation
       and offers[last + 1].raise >= offers[last].raise {
-    invariant first <= last < offers.size and is_run(offers, verdicts, first, last)
-
     last += 1
   }
 
@@ -125,6 +121,7 @@ pub fn Auditor.ends_worse_than(self, offer: Offer, verdict: Verdict) -> Bool {
   if verdict is :in_control | :control_lost {
     total = if verdict is :in_control { @losing_total } else { @limit + 1 }
     if @below_answer(offer, total) is some(least) {
+      // The answer has at least these shares, so it ends no better.
       proof fewer_shares_end_no_worse(@company, least, answer(@company, offer))
       if @verdict_on(least).is_worse_than(verdict) { return true }
     }
@@ -141,6 +138,7 @@ pub fn Auditor.ends_no_worse_than(self, offer: Offer, verdict: Verdict) -> Bool 
 
   total = if verdict is :in_control { @keeping_total } else { @limit }
   if @above_answer(offer, total) is some(most) {
+    // The answer has at most these shares, so it ends no worse.
     proof fewer_shares_end_no_worse(@company, answer(@company, offer), most)
     if not @verdict_on(most).is_worse_than(verdict) { return true }
   }

@@ -10,8 +10,6 @@ pub inline fn Batch.settled_rounds(self) -> Rounds {
   var rounds = copy @rounds
   if 0 < @settled < all_lanes {
     for lane in 0..width {
-      invariant every k in 0..width { not has_lane(@settled, k) or rounds.is_like(@rounds, k) }
-
       if not has_lane(@settled, lane) { rounds.copy_lane(lane, @settled.trailing_zeros()) }
     }
   }

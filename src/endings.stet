@@ -84,5 +84,7 @@ pub proof fn better_offer_ends_no_worse(company: Company, better: Offer, worse: 
 
   splits.better_offer_stays_possible(company, better, worse)
   model.better_offer_issues_no_more(company, better, worse)
+
+  // So it's possible too, with no more shares.
   fewer_shares_end_no_worse(company, answer(company, better), answer(company, worse))
 }

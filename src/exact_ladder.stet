@@ -58,8 +58,6 @@ pub proof fn bounds_hold(
   claim bounds.least <= early_total(agreements, micro_prices(post_basis, pre_basis)) <= bounds.most
 
   stakes_bound_the_total(agreements, post_basis, pre_basis)
-  order_is_ignored(ladder.post_money.stakes, stakes_of(agreements, :post_money), post_basis)
-  order_is_ignored(ladder.pre_money.stakes, stakes_of(agreements, :pre_money), pre_basis)
 }
 
 // A ceiling's part of its basis has this many binary places.

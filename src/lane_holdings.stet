@@ -82,10 +82,6 @@ pub simd fn Registrar.find_holdings(
   prices = [PriceRows(rounds, @today, :post_money), PriceRows(rounds, @today, :pre_money)]
   var converted = [0; width]
   for at, rates in @rates {
-    invariant every done in 0..at {
-      is_holding(agreements[done], rounds, @today, early[done], by_ceiling[done])
-    }
-
     invariant every k in 0..width {
       converted[k] == early_total(agreements[..at], rounds.prices(@today, k))
     }
@@ -141,8 +137,6 @@ fn Registrar.confirms_others(self, rounds: Rounds) -> Bool {
   claim result == every k in 0..width { are_others_right(@company, rounds, k) }
 
   for k in 0..width {
-    invariant every done in 0..k { are_others_right(@company, rounds, done) }
-
     if not @confirms_lane(rounds, k) { return false }
   }
 
@@ -154,8 +148,6 @@ inline fn Registrar.confirms_lane(self, rounds: Rounds, k: Int) -> Bool {
   claim result == are_others_right(@company, rounds, k)
 
   pre_money = @today + rounds.converted[k] + rounds.top_up[k]
-  proof model.buys_at_least(rounds.raise[k], pre_money, rounds.valuation[k], rounds.sold[k])
-  proof model.buys_at_least(rounds.raise[k], pre_money, rounds.valuation[k], rounds.sold[k] + 1)
   change = i128(rounds.raise[k]) * pre_money - i128(rounds.sold[k]) * rounds.valuation[k]
   shortfall = i128(pre_money + rounds.sold[k]) * @company.pool_target
     - i128(@company.pool + rounds.top_up[k]) * whole

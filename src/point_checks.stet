@@ -103,15 +103,12 @@ fn confirms_ceiling_points(
 
     here = uses_ceiling(agreement, offers[2 * at], outcomes[2 * at])
     below = uses_ceiling(agreement, offers[2 * at + 1], outcomes[2 * at + 1])
-    prove here == ceiling_matters(company, agreement, offers[2 * at])
-    prove below == ceiling_matters(company, agreement, offers[2 * at + 1])
     is_right = match point {
       :from(_) => here == true and below == false
       :everywhere => here == true
       :nowhere => here != true
     }
 
-    prove is_right == is_ceiling_point(company, agreement, raises[at], point)
     if not is_right { return false }
   }
 

@@ -39,9 +39,6 @@ pub fn Price.shares_for(self, amount: Dollars) -> i128 {
 pub proof fn buys_plainly(price: Price, amount: Dollars, cost: Int, units: Int) {
   require units == 1 or units == 10_000, price.cost * units == cost * 10_000
   claim price.shares_for(amount) == model.buys(amount * units, price.shares, cost)
-
-  model.buys_at_least(amount * units, price.shares, cost, price.shares_for(amount))
-  model.buys_at_least(amount * units, price.shares, cost, price.shares_for(amount) + 1)
 }
 
 proof fn cheaper_buys_more(cheap: Price, dear: Price, amount: Dollars) {

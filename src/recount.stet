@@ -9,6 +9,7 @@ fn Auditor.solve(self, offer: Offer, near: Shares) -> Issue {
 
   var issue = @start_above(offer, near)
   loop {
+    // Repricing never takes the counts below the answer.
     invariant right.is_within(issue)
     decreases issue.total(0)
 
@@ -65,9 +66,7 @@ fn Auditor.converted_owed(self, offer: Offer, issue: Issue) -> i128 {
   claim result == model.converted_owed(@company, offer, issue)
 
   var owed = i128(0)
-  for at, agreement in @company.agreements {
-    invariant owed == early_total(@company.agreements[..at], issue.prices(@company, offer))
-
+  for agreement in @company.agreements {
     owed += early_shares(agreement, offer.valuation, @today, issue)
   }
 

@@ -98,12 +98,9 @@ fn count_band(solver: Solver, grid: Grid, band: Span) -> List<i128> {
 
   // Taking the newest patches first keeps the list short.
   while not patches.is_empty() {
-    invariant is_counted(company, grid, band, worse_than, patches)
-
     batch = patches.split_off(max(patches.size - width, 0))
     found = quick_verdicts(solver, batch.map(patch => patch.probe(grid)))
     for lane, patch in batch {
-      invariant worse_than.size == Verdict.all.size
       invariant every verdict: Verdict {
         accounted(company, grid, verdict, worse_than, patches)
             + uncounted(company, grid, verdict, batch[lane..])

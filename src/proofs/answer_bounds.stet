@@ -23,8 +23,6 @@ proof fn worth_covers_shares(
   claim split.converted > early_total(company.agreements, prices) + count
 
   splits.early_total_scales(company.agreements, prices, micro, prices.pre_money, worth_of(prices))
-  times(early_total(company.agreements, micro), worth, prices.pre_money)
-  times(split.converted - count, early_total(company.agreements, prices), worth_of(prices))
 }
 
 proof fn worth_owes_shares(
@@ -46,8 +44,6 @@ proof fn worth_owes_shares(
   claim issue.converted <= early_total(company.agreements, prices)
 
   splits.early_total_scales(company.agreements, micro, prices, worth_of(prices), prices.pre_money)
-  times(worth, early_total(company.agreements, micro), prices.pre_money)
-  times(issue.converted, early_total(company.agreements, prices), worth_of(prices))
 }
 
 proof fn the_rest_is_owed(company: Company, offer: Offer, issue: Issue, total: Int) {
@@ -59,11 +55,6 @@ proof fn the_rest_is_owed(company: Company, offer: Offer, issue: Issue, total: I
   require issue.sold * (offer.valuation + offer.raise) <= total * offer.raise
 
   claim is_owed(company, offer, issue)
-
-  today = company.today()
-  mul_nonnegative(company.pool_target, issue.total(today) - total)
-  mul_nonnegative(offer.raise, issue.total(today) - total)
-  model.buys_at_least(offer.raise, issue.pre_money(today), offer.valuation, issue.sold)
 }
 
 // Otherwise, stretch the split until it only just holds the answer. It would still give everyone
@@ -86,8 +77,6 @@ proof fn a_split_bounds_the_answer(company: Company, offer: Offer, split: Split)
 
   sold = Stretch { over: issue.sold, under: split.sold }
   longest = longer(longer(converted, pool), sold)
-  stretches_are_ordered(converted, longer(converted, pool), longest)
-  stretches_are_ordered(pool, longer(converted, pool), longest)
   if longest.over * split.parts > longest.under {
     a_stretched_split_has_room(company, offer, split, issue, longest.over, longest.under)
   } else {
@@ -116,10 +105,6 @@ proof fn stretches_are_ordered(short: Stretch, middle: Stretch, long: Stretch) {
   require short.under > 0, middle.under > 0, long.under > 0
   require short.is_within(middle), middle.is_within(long)
   claim short.is_within(long)
-
-  times(short.over * middle.under, middle.over * short.under, long.under)
-  times(middle.over * long.under, long.over * middle.under, short.under)
-  times(short.over * long.under, long.over * short.under, middle.under)
 }
 
 proof fn a_stretched_split_has_room(
@@ -141,32 +126,22 @@ proof fn a_stretched_split_has_room(
   splits.is_positive(company, offer, split)
   times(over, 0, split.parts)
   (these, those) = (issue.prices(company, offer), split.prices(company, offer))
-  mul_nonnegative(company.today() - company.pool, over * split.parts - under)
   mul_nonnegative(company.pool, over * split.parts - under)
   prove these.pre_money * under <= over * those.pre_money
 
   prove issue.converted * under < over * split.converted by {
-    times(these.pre_money * under, over * those.pre_money, offer.valuation)
     splits.early_total_scales(company.agreements, these, those, over, under)
-    times(issue.converted, early_total(company.agreements, these), under)
-    times(split.converted, early_total(company.agreements, those) + company.agreements.size, over)
   }
 
   prove issue.sold * under < over * split.sold by {
     model.buys_at_least(offer.raise, these.pre_money, offer.valuation, issue.sold)
-    times(issue.sold * offer.valuation, offer.raise * these.pre_money, under)
     times(these.pre_money * under, over * those.pre_money, offer.raise)
     times(split.sold * offer.valuation, offer.raise * those.pre_money, over)
-    times(over * split.sold, issue.sold * under, offer.valuation)
   }
 
   (target, pool) = (company.pool_target, company.pool * split.parts + split.top_up)
   (total, split_total) = (these.pre_money + issue.sold, those.pre_money + split.sold)
-  if issue.top_up == 0 {
-    times(company.pool * split.parts, pool, under)
-    times(over * split.parts, under, pool)
-    times(over * pool, company.pool * under, split.parts)
-  } else {
+  if issue.top_up > 0 {
     times((company.pool + issue.top_up) * 10_000, target * total, under)
     mul_nonnegative(target, over * split_total - total * under)
     times(pool * 10_000, target * split_total, over)

@@ -50,12 +50,6 @@ proof fn totals_split(stakes: [Stake], capped: Int, basis: Int) {
   }
 }
 
-proof fn order_is_ignored(these: [Stake], those: [Stake], basis: Int) {
-  require is_permutation(these, those)
-  claim least_total(these, basis) == least_total(those, basis)
-  claim most_total(these, basis) == most_total(those, basis)
-}
-
 proof fn stake_bounds_the_shares(agreement: Agreement, post_basis: Micros, pre_basis: Micros) {
   spec prices = micro_prices(post_basis, pre_basis)
   spec basis = prices.basis(basis_of(agreement))
@@ -66,7 +60,6 @@ proof fn stake_bounds_the_shares(agreement: Agreement, post_basis: Micros, pre_b
   stake = Stake(agreement)
   model.the_cheaper_clause_buys_more(agreement, prices)
   prove model.uses_ceiling(agreement, prices) == (stake.threshold < basis)
-  prove model.by_discount(agreement, prices) == stake.buying_power
   if agreement.ceiling is some(ceiling) {
     part_bounds_the_shares(agreement.amount, basis, ceiling.valuation, stake.ceiling_part)
   }
@@ -76,11 +69,7 @@ proof fn part_bounds_the_shares(amount: Int, basis: Int, cost: Int, part: Int) {
   require amount > 0, basis >= 0, cost > 0, part * cost <= amount * one < (part + 1) * cost
   claim part * basis - one <= model.buys(amount, basis, cost) * one <= (part + 1) * basis
 
-  bought = model.buys(amount, basis, cost)
   mul_nonnegative(amount * one - part * cost, basis)
-  mul_nonnegative((part + 1) * cost - amount * one, basis)
-  model.times(part * basis, (bought + 1) * one, cost)
-  model.times(bought * one, (part + 1) * basis, cost)
 }
 
 proof fn stakes_bound_the_total(agreements: [Agreement], post_basis: Micros, pre_basis: Micros) {

@@ -121,18 +121,7 @@ proof fn a_clear_win_is_right(
       1,
       shares,
     )
-    lowest_terms_buy_the_same(
-      rates.part,
-      (amount, ceiling.valuation),
-      prices.basis[lane],
-      1,
-      shares + 1,
-    )
     model.the_cheaper_clause_buys_more(agreement, plain)
-  } else {
-    prove rates.part.over == 0
-    mul_nonnegative(rates.power.over, plain.pre_money)
-    prove not is_capped by { cases shares == 0 }
   }
 }
 
@@ -146,11 +135,6 @@ proof fn lowest_terms_buy_the_same(
   require ratio.is_equal_to(full.0, full.1), full.0 > 0, full.1 > 0, shares >= 0, cost > 0
   claim (least <= buys(full.0, shares, cost * full.1))
     == (least * cost * ratio.under <= ratio.over * shares)
-
-  model.buys_at_least(full.0, shares, cost * full.1, least)
-  model.times(least * cost * full.1, full.0 * shares, ratio.under)
-  model.times(least * cost * ratio.under, ratio.over * shares, full.1)
-  prove ratio.over * full.1 * shares == full.0 * ratio.under * shares
 }
 
 spec fn products_fit(rates: Rates, prices: PriceRows, lane: Int, shares: Int) -> Bool {
@@ -173,11 +157,4 @@ proof fn bounds_keep_products_small(rates: Rates, prices: PriceRows, lane: Int, 
   require most_cost <= most_product, 0 <= shares <= most_product / most_cost
 
   claim products_fit(rates, prices, lane, shares)
-
-  Rates { power, part, .. } = rates
-  product_grows(prices.valuation[lane], power.under, prices.most_valuation, power.under)
-  product_grows(shares, prices.valuation[lane] * power.under, most_product / most_cost, most_cost)
-  product_grows(shares, part.under, most_product / most_cost, most_cost)
-  product_grows(power.over, prices.pre_money[lane], power.over, power.most_factor)
-  product_grows(part.over, prices.basis[lane], part.over, part.most_factor)
 }

@@ -24,7 +24,6 @@ pub proof fn the_cheaper_clause_buys_more(agreement: Agreement, at: Prices) {
   if agreement.ceiling is some(ceiling) {
     discounted = (at.pre_money, at.valuation * (10_000 - agreement.discount))
     capped = (at.basis(ceiling.basis), Int(ceiling.valuation))
-    times(discounted.1 * capped.0, capped.1 * 10_000 * discounted.0, agreement.amount)
     a_better_rate_buys_more(agreement.amount * 10_000, discounted, agreement.amount, capped)
     a_better_rate_buys_more(agreement.amount, capped, agreement.amount * 10_000, discounted)
   }
@@ -36,21 +35,11 @@ proof fn a_better_rate_buys_more(amount: Int, this: (Int, Int), other: Int, that
   claim if amount * this.0 * that.1 <= other * that.0 * this.1 {
     buys(amount, this.0, this.1) <= buys(other, that.0, that.1)
   }
-
-  bought = buys(amount, this.0, this.1)
-  times(bought * this.1, amount * this.0, that.1)
-  times(bought * that.1, other * that.0, this.1)
-  buys_at_least(other, that.0, that.1, bought)
 }
 
 proof fn buys_more(amount: Int, shares: Int, cost: Int, more: Int, more_shares: Int, less: Int) {
   require 0 <= amount <= more, 0 <= shares <= more_shares, 0 < less <= cost
   claim buys(amount, shares, cost) <= buys(more, more_shares, less)
-
-  bought = buys(amount, shares, cost)
-  product_grows(amount, shares, more, more_shares)
-  product_grows(bought, less, bought, cost)
-  buys_at_least(more, more_shares, less, bought)
 }
 
 pub spec fn is_no_cheaper(dear: Prices, cheap: Prices) -> Bool {
@@ -68,10 +57,6 @@ proof fn early_shares_grow(agreement: Agreement, dear: Prices, cheap: Prices) {
   (amount, paid) = (agreement.amount, 10_000 - agreement.discount)
   (high, low) = (dear.valuation * paid, cheap.valuation * paid)
   buys_more(amount * 10_000, dear.pre_money, high, amount * 10_000, cheap.pre_money, low)
-  if agreement.ceiling is some(ceiling) {
-    (basis, cost) = (ceiling.basis, ceiling.valuation)
-    buys_more(amount, dear.basis(basis), cost, amount, cheap.basis(basis), cost)
-  }
 }
 
 pub proof fn early_total_grows(agreements: [Agreement], dear: Prices, cheap: Prices) {
@@ -97,7 +82,6 @@ pub proof fn more_shares_owe_more(
   (today, target) = (company.today(), company.pool_target)
   (high, low) = (better.valuation, worse.valuation)
   early_total_grows(company.agreements, few.prices(company, better), many.prices(company, worse))
-  buys_more(target, few.total(today), 10_000, target, many.total(today), 10_000)
   buys_more(better.raise, few.pre_money(today), high, worse.raise, many.pre_money(today), low)
 }
 

@@ -34,11 +34,6 @@ proof fn buys_exactly(amount: Int, shares: Int, cost: Int, bought: Int) {
   require amount > 0, cost > 0, bought >= 0
   claim if amount * shares <= bought * cost { model.buys(amount, shares, cost) <= bought }
   claim if amount * shares == bought * cost { model.buys(amount, shares, cost) == bought }
-
-  if shares >= 0 {
-    model.buys_at_least(amount, shares, cost, bought)
-    model.buys_at_least(amount, shares, cost, bought + 1)
-  }
 }
 
 spec fn better_stake(agreement: Agreement, company: Company, offer: Offer) -> (Int, Int) {
@@ -85,13 +80,10 @@ proof fn stake_scales(
 
   (amount, paid) = (agreement.amount, 10_000 - agreement.discount)
   bare = bare_prices(company, offer, under * times)
-  prove over > 0
   mul_nonnegative(over * paid - amount * 100_000_000 * under, times)
   buys_exactly(amount * 10_000, bare.pre_money, paid, over * times)
   if agreement.ceiling is some(ceiling) {
     basis = bare_prices(company, offer, 1).basis(ceiling.basis)
-    prove bare.basis(ceiling.basis) == basis * under * times
-    mul_nonnegative(over * ceiling.valuation - amount * basis * under, times)
     buys_exactly(amount, basis * under * times, ceiling.valuation, over * times)
   }
 }
@@ -131,14 +123,10 @@ proof fn stakes_decide(company: Company, offer: Offer, over: Int, under: Int) {
   claim is_possible(company, offer) == (over < room(company, offer) * under)
 
   if over >= room(company, offer) * under {
-    worth_at(company.agreements, company, offer, (over, under), Multiple { times: 1 })
     splits.no_room_is_impossible(company, offer, under)
   } else {
     // At this scale, what's left of the room is more than rounding up can take.
     times = (max_dollars + 1) * company.agreements.size + 1
-    worth_at(company.agreements, company, offer, (over, under), Multiple { times })
-    mul_nonnegative(pool_worth(company, offer), under * times)
-    mul_nonnegative(room(company, offer) * under - over - 1, times)
     splits.a_holder_adds_little(company.agreements, bare_prices(company, offer, under * times))
     splits.room_is_possible(company, offer, under * times)
   }

@@ -5,11 +5,9 @@ proof fn better_offer_promises_less(company: Company, better: Offer, worse: Offe
   require is_no_worse(better, worse), keeps_promises(company, worse, split)
   claim keeps_promises(company, better, split)
 
-  is_positive(company, worse, split)
   (dear, cheap) = (split.prices(company, better), split.prices(company, worse))
   model.early_total_grows(company.agreements, dear, cheap)
   product_grows(split.sold, worse.valuation, split.sold, better.valuation)
-  product_grows(better.raise, dear.pre_money, worse.raise, dear.pre_money)
 }
 
 pub proof fn is_positive(company: Company, offer: Offer, split: Split) {
@@ -19,10 +17,6 @@ pub proof fn is_positive(company: Company, offer: Offer, split: Split) {
   claim company.pool * split.parts + split.top_up > 0
 
   product_grows(company.pool, split.parts, company.today(), split.parts)
-  pre_money = split.prices(company, offer).pre_money
-  mul_nonnegative(offer.raise, pre_money)
-  prove split.sold > 0
-  mul_nonnegative(company.pool_target, pre_money + split.sold)
 }
 
 // A dollar buys at most `over / under` times as many shares at `these` prices as at `those`.
@@ -43,9 +37,7 @@ proof fn buys_scaled(amount: Int, this: (Int, Int), that: (Int, Int), over: Int,
 
   (few, many) = (buys(amount, this.0, this.1), buys(amount, that.0, that.1) + 1)
   times(few * this.1, amount * this.0, that.1 * under)
-  times(this.0 * that.1 * under, over * that.0 * this.1, amount)
   times(amount * that.0, many * that.1, over * this.1)
-  times(few * under, over * many, this.1 * that.1)
 }
 
 proof fn early_shares_scale(
@@ -59,15 +51,11 @@ proof fn early_shares_scale(
   claim early_shares(agreement, these) * under <= over * (early_shares(agreement, those) + 1)
 
   (amount, paid) = (agreement.amount, 10_000 - agreement.discount)
-  times(these.pre_money * those.valuation * under, over * those.pre_money * these.valuation, paid)
   (this, that) =
     ((these.pre_money, these.valuation * paid), (those.pre_money, those.valuation * paid))
   buys_scaled(amount * 10_000, this, that, over, under)
-  times(model.by_discount(agreement, those), early_shares(agreement, those), over)
-  times(model.by_ceiling(agreement, those), early_shares(agreement, those), over)
   if agreement.ceiling is some(ceiling) {
     (basis, cost) = (ceiling.basis, ceiling.valuation)
-    times(these.basis(basis) * under, over * those.basis(basis), cost)
     buys_scaled(amount, (these.basis(basis), cost), (those.basis(basis), cost), over, under)
   }
 }
@@ -87,8 +75,6 @@ pub proof fn early_total_scales(
     rest = agreements[..agreements.size - 1]
     early_total_scales(rest, these, those, over, under)
     early_shares_scale(last, these, those, over, under)
-    prove early_total(agreements, these) == early_total(rest, these) + early_shares(last, these)
-    prove early_total(agreements, those) == early_total(rest, those) + early_shares(last, those)
   }
 }
 
@@ -118,7 +104,6 @@ proof fn a_split_fills_the_pool(company: Company, offer: Offer, split: Split) {
   (pre_money, target) = (split.prices(company, offer).pre_money, company.pool_target)
   pool = company.pool * split.parts + split.top_up
   times(pool * 10_000, target * (pre_money + split.sold), offer.valuation)
-  mul_nonnegative(target, split.sold * offer.valuation - offer.raise * pre_money)
 }
 
 proof fn a_split_leaves_room(company: Company, offer: Offer, split: Split, scale: Int) {
@@ -126,7 +111,6 @@ proof fn a_split_leaves_room(company: Company, offer: Offer, split: Split, scale
   claim early_total(company.agreements, bare_prices(company, offer, scale))
     < room(company, offer) * scale
 
-  is_positive(company, offer, split)
   a_split_fills_the_pool(company, offer, split)
   (bare, prices) = (bare_prices(company, offer, scale), split.prices(company, offer))
   pool = company.pool * split.parts + split.top_up
@@ -156,15 +140,6 @@ proof fn room_is_scaled(
   require 0 < pool <= prices.pre_basis, 0 < prices.pre_money - pool <= prices.post_basis
   require pool * 10_000 * prices.valuation > worth * prices.pre_money
   claim is_scaled(bare, prices, left * scale, prices.pre_money - pool)
-
-  others = prices.pre_money - pool
-  prove left * pool > worth * others
-  mul_nonnegative(worth, others)
-  times(left, 0, pool)
-  times(10_000 * prices.valuation * others, left * prices.pre_money, scale)
-  times(others, prices.post_basis, left * scale)
-  times(pool, prices.pre_basis, left)
-  times(worth * others, left * prices.pre_basis, scale)
 }
 
 // Terms are possible if the early investors leave room, even with their shares rounded up.
@@ -180,15 +155,10 @@ pub proof fn room_is_possible(company: Company, offer: Offer, scale: Int) {
   (spare, count) = (company.today() + 1, company.agreements.size)
   many = spare * left + count + 1
   split = grown_split(company, offer, many * scale)
-  times(1, left, spare)
-  times(1, left, many)
-  times(1, many, scale)
-  mul_nonnegative(pool_worth(company, offer), scale)
   prices = split.prices(company, offer)
   grown_prices_are_scaled(prices, bare, many, spare)
   early_total_scales(company.agreements, prices, bare, many + spare, 1)
   times(early_total(company.agreements, bare) + count, left - 1, many + spare)
-  prove split.converted > early_total(company.agreements, prices) + count
   grown_split_keeps_promises(company, offer, many * scale)
 }
 
@@ -208,9 +178,6 @@ proof fn grown_prices_are_scaled(grown: Prices, bare: Prices, many: Int, spare: 
   require grown.post_basis == many * bare.post_basis - 1
   require grown.pre_basis == many * (bare.pre_basis - 1) + spare
   claim is_scaled(grown, bare, many + spare, 1)
-
-  times(many, many + spare, bare.pre_money * grown.valuation)
-  times(0, many, bare.pre_money * grown.valuation)
 }
 
 proof fn grown_split_keeps_promises(company: Company, offer: Offer, scale: Int) {
@@ -222,9 +189,6 @@ proof fn grown_split_keeps_promises(company: Company, offer: Offer, scale: Int) 
       > early_total(company.agreements, split.prices(company, offer)) + company.agreements.size {
     keeps_promises(company, offer, split)
   }
-
-  mul_nonnegative(pool_worth(company, offer), scale)
-  prove split.prices(company, offer).pre_money == offer.valuation * 10_000 * scale
 }
 
 // One more share in a basis buys each investor at most a share for each of their dollars.
@@ -235,18 +199,5 @@ pub proof fn a_holder_adds_little(agreements: [Agreement], bare: Prices) {
 
   if agreements.last() is some(last) {
     a_holder_adds_little(agreements[..agreements.size - 1], bare)
-    prove early_shares(last, with_a_holder(bare)) <= early_shares(last, bare) + max_dollars by {
-      if last.ceiling is some(ceiling) {
-        one_more_share(last.amount, bare.pre_basis, ceiling.valuation)
-      }
-    }
   }
-}
-
-proof fn one_more_share(amount: Int, shares: Int, cost: Int) {
-  require amount > 0, shares >= 0, cost > 0
-  claim buys(amount, shares + 1, cost) <= buys(amount, shares, cost) + amount
-
-  times(1, cost, amount)
-  model.buys_at_least(amount, shares + 1, cost, buys(amount, shares, cost) + amount + 1)
 }

@@ -91,8 +91,6 @@ proof fn verdicts_are_ordered(company: Company, grid: Grid, better: (Int, Int), 
     .is_worse_than(verdict_at(company, grid, worse.0, worse.1))
 
   Grid { valuations, raises } = grid
-  mul_nonnegative(raises.step, worse.0 - better.0)
-  mul_nonnegative(valuations.step, better.1 - worse.1)
   endings.better_offer_ends_no_worse(
     company,
     Offer { valuation: valuations.nth(better.1), raise: raises.nth(better.0) },
@@ -146,20 +144,6 @@ proof fn corners_decide(
   }
 }
 
-proof fn rows_add_up(
-  company: Company,
-  grid: Grid,
-  verdict: Verdict,
-  rows: (Int, Int),
-  cut: Int,
-  columns: (Int, Int),
-) {
-  require rows.0 <= cut <= rows.1
-  claim worse_in(company, grid, verdict, rows, columns)
-    == worse_in(company, grid, verdict, (rows.0, cut), columns)
-      + worse_in(company, grid, verdict, (cut, rows.1), columns)
-}
-
 proof fn columns_add_up(
   company: Company,
   grid: Grid,
@@ -193,8 +177,6 @@ proof fn a_crossing_splits(company: Company, grid: Grid, patch: Patch, row: Int,
 
   (left, right) = ((columns.0, column), (column, columns.1))
   columns_add_up(company, grid, patch.verdict, rows, columns, column)
-  rows_add_up(company, grid, patch.verdict, rows, row, left)
-  rows_add_up(company, grid, patch.verdict, rows, row + 1, right)
   corners_decide(company, grid, patch.verdict, (row, rows.1), left)
   corners_decide(company, grid, patch.verdict, (rows.0, row + 1), right)
 }
@@ -220,12 +202,6 @@ proof fn bands_add_up(
   require is_counted(company, grid, band, inside, []), sums.size == inside.size
   require every at, sum in sums { sum == before[at] + inside[at] }
   claim is_counted(company, grid, Span(0, band.end), sums, [])
-
-  prove every verdict: Verdict {
-    sums[Int(verdict)] == worse_in_band(company, grid, Span(0, band.end), verdict)
-  } by {
-    rows_add_up(company, grid, verdict, (0, band.end), band.start, (0, grid.valuations.count()))
-  }
 }
 
 spec fn is_a_difference(company: Company, grid: Grid, verdict: Verdict) -> Bool {
