@@ -59,14 +59,23 @@ pub spec fn is_ceiling_point(
   raise: Dollars,
   point: Point,
 ) -> Bool {
-  highest = Offer { valuation: max_dollars, raise }
   match point {
     :from(valuation) => valuation > 1
       and ceiling_matters(company, agreement, Offer { valuation, raise }) == true
       and ceiling_matters(company, agreement, Offer { valuation: valuation - 1, raise }) == false
-    :everywhere => ceiling_matters(company, agreement, highest) == true
-    :nowhere => ceiling_matters(company, agreement, highest) != true
+    :everywhere => any valuation: Dollars {
+      is_lowest(company, Offer { valuation, raise })
+        and ceiling_matters(company, agreement, Offer { valuation, raise }) == true
+    }
+    :nowhere => ceiling_matters(company, agreement, Offer { valuation: max_dollars, raise }) != true
   }
+}
+
+// A dollar lower, the round wouldn't settle.
+pub spec fn is_lowest(company: Company, offer: Offer) -> Bool {
+  offer.valuation == 1
+    or plain_verdict(company, Offer { ..offer, valuation: offer.valuation - 1 })
+      .is_worse_than(:control_lost)
 }
 
 pub spec fn are_ceiling_points(
@@ -79,15 +88,46 @@ pub spec fn are_ceiling_points(
     and every at, raise in raises { is_ceiling_point(company, agreement, raise, points[at]) }
 }
 
+data Round { offer: Offer, outcome: Outcome }
+
+spec fn is_lowest_round(company: Company, raise: Dollars, round: Round?) -> Bool {
+  Round { offer, outcome } = round else return true
+  offer.raise == raise and is_lowest(company, offer) and is_plain(company, offer, outcome)
+}
+
+// The round at the lowest valuation that settles. It's nearly a wipeout, and so is slow to solve.
+fn lowest_round(solver: Solver, raise: Dollars) -> Round? {
+  claim is_lowest_round(solver.company, raise, result)
+
+  var low: Dollars = 1, high = max_dollars
+  while low < high {
+    invariant is_lowest(solver.company, Offer { valuation: low, raise })
+
+    probe = Offer { valuation: (low + high) / 2, raise }
+    if solver.auditor.ends_worse_than(probe, :control_lost) {
+      low = probe.valuation + 1
+    } else {
+      high = probe.valuation
+    }
+  }
+
+  offer = Offer { valuation: low, raise }
+  Round { offer, outcome: solver.solve([offer])[0] }
+}
+
+// A point that's everywhere only passes if `lowest` has its raise's round.
 fn confirms_ceiling_points(
   solver: Solver,
   agreement: Agreement,
   raises: [Dollars],
+  lowest: [Round?],
   points: [Point],
 ) -> Bool {
-  require points.size == raises.size
+  require points.size == raises.size, lowest.size == raises.size
   spec company = solver.company
-  claim result == are_ceiling_points(company, agreement, raises, points)
+  claim if result and every at, raise in raises { is_lowest_round(company, raise, lowest[at]) } {
+    are_ceiling_points(company, agreement, raises, points)
+  }
 
   // Each point has two lanes, the second of which is a dollar lower.
   offers = List.filled_by(2 * raises.size, lane => {
@@ -98,14 +138,16 @@ fn confirms_ceiling_points(
   outcomes = solver.solve(offers)
   for at, point in points {
     invariant every done in 0..at {
-      is_ceiling_point(company, agreement, raises[done], points[done])
+      not is_lowest_round(company, raises[done], lowest[done])
+        or is_ceiling_point(company, agreement, raises[done], points[done])
     }
 
     here = uses_ceiling(agreement, offers[2 * at], outcomes[2 * at])
     below = uses_ceiling(agreement, offers[2 * at + 1], outcomes[2 * at + 1])
     is_right = match point {
       :from(_) => here == true and below == false
-      :everywhere => here == true
+      :everywhere =>
+        lowest[at] is some(round) and uses_ceiling(agreement, round.offer, round.outcome) == true
       :nowhere => here != true
     }
 

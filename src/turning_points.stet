@@ -31,9 +31,13 @@ pub fn of_ceilings(solver: Solver, raises: [Dollars]) -> List<List<Point>> {
   points = search_ceilings(solver, raises)
   if solver.company.agreements.size > most_checked_agreements { return points }
 
+  lowest = List.filled_by(raises.size, at => {
+    if points.any(row => row[at] is :everywhere) { lowest_round(solver, raises[at]) } else { none }
+  })
+
   indexes = List.filled_by(solver.company.agreements.size, at => at)
   passed = share_out(solver.company, indexes, at => {
-    confirms_ceiling_points(solver, solver.company.agreements[at], raises, points[at])
+    confirms_ceiling_points(solver, solver.company.agreements[at], raises, lowest, points[at])
   })
 
   if passed.has(false) {

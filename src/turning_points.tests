@@ -174,8 +174,11 @@ test "and for a company of so few shares that rounding decides everything" {
 }
 
 test "only the right point for a ceiling passes its check" {
-  point = each(Point.from(1), :from(5_000_000), :from(5_000_001), :from(5_000_002), :nowhere)
-  expect confirms_ceiling_points(Solver(simple), angel, [1_000_000], [point])
+  solver = Solver(simple)
+  lowest = lowest_round(solver, 1_000_000)
+  point =
+    each(Point.from(1), :from(5_000_000), :from(5_000_001), :from(5_000_002), :nowhere, :everywhere)
+  expect confirms_ceiling_points(solver, angel, [1_000_000], [lowest], [point])
     == (point == :from(5_000_001))
 }
 
