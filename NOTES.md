@@ -17,6 +17,9 @@ sees.
 - **What about terms that promise very nearly all of it?** The share counts, and the time to settle
   them, grow without bound as the promises near 100%. A round that would leave today's shares with
   less than 0.01% is reported as "wiped out", with no table. It isn't called impossible.
+- **Should a wipeout be measured without today's pool?** It's measured with it. That bounds the time
+  unless the pool is nearly all of today's shares. From about 99.99%, a `sweep` can run for a very
+  long time. Leaving the pool out would mend that, but would call more rounds wiped out.
 - **Does every scenario have to go through a lane?** It's taken to be enough that every share count
   that's printed was settled in one. The summary's "Scenarios solved" includes those whose verdict
   follows for certain from bounds or from their neighbors (rule 8).
@@ -30,7 +33,7 @@ sees.
 6. The team is said to be in control only when its votes are above the threshold.
 7. Where a ceiling is said to start to matter, it does, and at one dollar less it doesn't.
 8. A higher valuation or a smaller raise never settles at more shares, or has a worse verdict. The
-   summary and the turning points rely on this, so a new kind of clause has to keep it.
+   summary, the turning points and the checks rely on this, so a new kind of clause has to keep it.
 
 ## Other rules
 - Every holding rounds down, so the pool may end a part of a share short of its target. Prices are
@@ -42,6 +45,7 @@ sees.
 - Turning points are searched for from $1 to $900B, and not only in the file's range of valuations.
 - Rounding to whole shares can make a ceiling and a discount trade places more than once, over a
   band of valuations that's a few shares' worth wide. The point that's shown is one of those changes.
+  If that band includes the lowest valuation that settles, or $900B, "always" or "never" may be shown.
 - A range includes both of its ends, even if the last step is a short one.
 - Each percentage is rounded by itself, so a column may not add up to 100.00%. Control is decided on
   the votes, and not on the rounded figure.

@@ -94,9 +94,10 @@ higher valuation or a smaller raise never has a worse one. So its lanes solve th
 the borders between verdicts (src/sweep.stet), and stop once the verdict is certain
 (src/early_stop.stet). Its counts and turning points are those that settling everything would give.
 
-These times are for TICKET.md's company, on four cores of an AMD EPYC with AVX-512.
+These times are for a seed-stage company with twelve agreements, on four cores of an AMD EPYC with
+AVX-512. They're from before the checks below were added.
 
-| Load | Before tuning | Now | Peak memory |
+| Load | Before tuning | Tuned | Peak memory |
 |-|-|-|-|
 | `sweep`, 78 million scenarios | 3.1 s | 1.3 ms | 2 MB |
 | `sweep`, 500 agreements | 0.6 s | 3.6 ms | 4 MB |
@@ -106,27 +107,51 @@ These times are for TICKET.md's company, on four cores of an AMD EPYC with AVX-5
 With only AVX2, the second takes 4.3 ms and the third 0.10 s. `STET_CORES=1` keeps the program to
 one core, where they take 5.9 ms and 0.15 s.
 
+On a four-core Xeon, the checks add up to 10% to each of those loads, or 15% with only AVX2. On one
+core they add 0.6 ms to the first and 10% to `csv`, or 0.8 ms and 30% with only AVX2. A `csv` of
+billions of dollars and shares, whose products pass 64 bits, takes 25% longer than it did.
+
 ## What's proved, and what isn't
 
-Proved for the ownership tables of `round` and `sweep`, for any share counts:
+The solver's floats aren't proved. They propose answers, and integer code checks those on every run
+(src/auditor.stet and src/lane_holdings.stet). What's proved is that an answer which passes is
+right. If one didn't pass, the program would stop instead of printing it, and that this never
+happens is only tested.
+
+"The plain version" below is src/model.stet, which counts down from too many shares in exact
+arithmetic. Terms are *possible* if some number of new shares, or parts of shares, would give
+everyone more than they were promised (src/splits.stet).
+
+**Proved outright**
+- The three prices follow the formulas above.
 - An early investor's price is the discount's or the ceiling's, and the other wouldn't have bought
   more shares. Nor would the round's own price.
-- An investor gets every whole share that their money pays for at their price, and no more.
-- Today's holders keep their shares, and the pool doesn't shrink.
-- The team is found to keep control exactly when its votes are above the threshold.
+- At a given price, money buys every whole share that it pays for, and no more.
+- Every share has a vote but the pool's and the nonvoting ones. The team is found to keep control
+  exactly when its votes are above the threshold.
+- The exact sum of the promises is the whole company or more just when the terms aren't possible.
+- In the plain version, a higher valuation or a smaller raise never settles at more shares, or has a
+  worse verdict. Its answer is the largest that agrees with its own prices.
 
-`csv` decides control by a limit on the investors' new shares. That limit is proved to give the same
-verdict, and comparing each row with it is only tested.
+**Checked on every run, by checks that are proved**
 
-Checked for every ownership table and CSV row:
-- The holdings are worked out again, in integers for a table and in exact floats for a row. They
-  have to match the solver's counts, which add up exactly to the total. If they didn't, the program
-  would stop instead of printing them. The summary, the map and the turning points aren't checked.
+| Output | What passing shows |
+|-|-|
+| The tables of `round` and `sweep` | The outcome is the plain version's, to the share. The holdings add up to the total, and each investor's is what their money buys. Today's holders keep their shares, and the pool doesn't shrink. |
+| The summary | Each count is what the plain version would give by visiting every scenario. |
+| The map | Each verdict is the plain version's. |
+| The point for control | The team keeps control at that valuation and all higher ones, and at no lower one. "Always" and "never" hold at every valuation that settles. |
+| A ceiling's point, for up to 100 agreements | The ceiling is used at that valuation, and not at a dollar less. "Always" is only checked at the lowest valuation that settles, and "never" at $900B. |
+| A CSV row with holdings | Its terms are possible. Its holdings add up to its total. At the prices that they give, each early investor has the whole shares and the clause of the better deal, and the new investors and the pool have what they're owed. Its votes are those of its holdings, and it says `in_control` exactly when the team's are above the threshold. |
+| Any other CSV row | The plain version finds it impossible, or wiped out, as the row says. |
 
-Only tested, on generated companies:
-- The solver, the price formulas above, which terms are impossible, and the turning points. All are
-  compared with a plain version in big integers (src/plain.tests).
-- The shortcuts that `sweep` takes, which are compared with settling every scenario and every probe.
-- The CSV's holdings, clauses and digits, which are compared with rows made from ownership tables.
+**Only tested**
 
-Adding up today's shares by who votes them, reading the file, and printing are only tested too.
+Most of these tests use generated companies. They rest on a second plain version, in big integers
+(src/plain.tests), which shares no code with the first or with the program.
+- That a CSV row has the *largest* counts that agree with their own prices, as the plain version
+  does. Checking that would mean solving every row twice.
+- The ceilings' points of a company with more than 100 agreements.
+- That the CSV has each scenario once and in order, and which scenarios the map and tables show.
+- Reading the file, and turning the checked numbers into text: digits, labels, rounded prices and
+  percentages, and the cells that are the same in every CSV row.
