@@ -44,8 +44,9 @@ sees.
 - When the ceiling and the discount give the same price, the discount is named as the one used.
 - Turning points are searched for from $1 to $900B, and not only in the file's range of valuations.
 - Rounding to whole shares can make a ceiling and a discount trade places more than once, over a
-  band of valuations that's a few shares' worth wide. The point that's shown is one of those changes.
-  If that band includes the lowest valuation that settles, or $900B, "always" or "never" may be shown.
+  band of valuations that's a few shares' worth wide. The point that's shown is one of those
+  changes. If the band includes the lowest valuation that settles, or $900B, "always" or "never" may
+  be shown instead.
 - A range includes both of its ends, even if the last step is a short one.
 - Each percentage is rounded by itself, so a column may not add up to 100.00%. Control is decided on
   the votes, and not on the rounded figure.

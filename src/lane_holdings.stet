@@ -6,9 +6,7 @@ import ./model { Prices, buys, early_shares, early_total, uses_ceiling }
 import ./pricing { Counts, best_deal }
 import ./rows { Lanes, Row, WholeRow, has_lane, lanes_where, larger, raised_ratio }
 import ./rows { whole_part, width }
-import ./terms {
-  Agreement, Basis, Company, Dollars, ExistingShares, Offer, Shares, max_shares, whole,
-}
+import ./terms { Agreement, Basis, Company, Dollars, ExistingShares, Offer, Shares, whole }
 
 // The solver's answers, which aren't trusted yet.
 pub data Rounds {

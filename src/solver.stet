@@ -14,9 +14,8 @@ import ./pricing { Counts }
 import ./promises
 import ./rows { Lanes, Row, all_lanes, each_lane, floor_quotient, has_lane, highest, lanes_where }
 import ./rows { larger, raised_ratio, smaller, whole_part, width }
-import ./terms {
-  Basis, Company, Dollars, Offer, Shares, max_dollars, max_growth, max_shares, whole,
-}
+import ./terms { Basis, Company, Dollars, Offer, Shares }
+import ./terms { max_dollars, max_growth, max_shares, whole }
 
 // Rounding takes less than a share from the pool, and less than another by way of the shares sold.
 pub const most_pool_loss = 2.0

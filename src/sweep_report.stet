@@ -1,8 +1,8 @@
 // The report on a sweep. Its summary counts every scenario, and the rest shows as many as fit.
 import unicode { Align }
 import ./amounts { basis_points, dollars, per_share, percent }
-import ./grid { Grid }
 import ./endings { Outcome, Verdict }
+import ./grid { Grid }
 import ./ownership { Ownership, Votes, holding_names, keeps_control }
 import ./solver { Solver }
 import ./sweep

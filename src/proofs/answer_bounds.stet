@@ -141,7 +141,12 @@ proof fn a_stretched_split_has_room(
 
   (target, pool) = (company.pool_target, company.pool * split.parts + split.top_up)
   (total, split_total) = (these.pre_money + issue.sold, those.pre_money + split.sold)
-  if issue.top_up > 0 {
+  if issue.top_up == 0 {
+    // Today's pool doesn't stretch with the split, so it falls short of the split's.
+    times(company.pool * split.parts, pool, under)
+    times(over * split.parts, under, pool)
+    times(over * pool, company.pool * under, split.parts)
+  } else {
     times((company.pool + issue.top_up) * 10_000, target * total, under)
     mul_nonnegative(target, over * split_total - total * under)
     times(pool * 10_000, target * split_total, over)
