@@ -1,4 +1,5 @@
-import ./samples { tidy, tidy_text }
+import random
+import ./samples { Scale, any_company, any_grid, tidy, tidy_text }
 
 const least = "team Ana: 100\nvaluation: $5M\nraise: $1M\n"
 
@@ -69,4 +70,72 @@ test "a file needs a team and both ranges, and not too many shares" {
   expect complaint(least + "pool: 99,999,999,900") == "accepted"
   expect complaint(least + "pool: 99,999,999,901")
     == "0: today's shares add up to more than 100,000,000,000"
+}
+
+fn written_range(range: Range) -> Text { "{range.low} to {range.high} step {range.step}" }
+
+fn written(given: Terms) -> Text {
+  Terms { company, grid } = given
+  var text = ""
+  for holder in company.holders {
+    text.add("{holder.role.name} {holder.name}: {holder.shares}\n")
+  }
+
+  for early in company.agreements {
+    text.add("agreement {early.name}: {amounts.dollars(early.amount)}")
+    if early.discount > 0 { text.add(" discount {amounts.basis_points(early.discount)}") }
+    if early.ceiling is some(ceiling) {
+      keyword = if ceiling.basis is :post_money { "ceiling" } else { "pre-money-ceiling" }
+      text.add(" {keyword} {amounts.dollars(ceiling.valuation)}")
+    }
+
+    text.add("\n")
+  }
+
+  text.add("pool: {company.pool}\npool-target: {amounts.basis_points(company.pool_target)}\n")
+  text.add("control: {amounts.basis_points(company.control_above)}\n")
+  text + "valuation: {written_range(grid.valuations)}\nraise: {written_range(grid.raises)}\n"
+}
+
+// Every way to add, drop or move one colon, or to lose one line break.
+fn slips(text: Str) -> List<Text> {
+  var slipped = List<Text>()
+  for at, byte in text.bytes {
+    if byte is not ' ' | '\n' { continue }
+    (before, after) = (text[..at], text[at + 1..])
+    slipped.push("{before}:{text[at..]}")
+    if byte == '\n' { slipped.push("{before} {after}") }
+  }
+
+  for line in text.lines() {
+    words = line.replace(":", "").words().map(word => "{word}")
+    for count in 0..=words.size {
+      colon = if count > 0 { ":" } else { "" }
+      slipped.push(
+        text.replace(line, "{words[..count].join(" ")}{colon} {words[count..].join(" ")}")
+      )
+    }
+  }
+
+  slipped
+}
+
+fn without_names(given: Terms) -> Terms {
+  holders = given.company.holders.map(holder => Holder { ..holder, name: "" })
+  agreements = given.company.agreements.map(early => Agreement { ..early, name: "" })
+  Terms { ..given, company: Company { ..given.company, holders, agreements } }
+}
+
+test "a file means what was written, and a slip of punctuation never changes its numbers" (
+  seed: u64,
+  scale: Scale,
+) {
+  var rng = random.new(seed)
+  meant = Terms { company: any_company(edit rng, scale), grid: any_grid(edit rng, scale) }
+  expect parse(written(meant)) == meant
+
+  for text in slips(written(meant)) {
+    found = parse(text) catch _ { continue }
+    expect without_names(found) == without_names(meant)
+  }
 }
