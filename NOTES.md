@@ -50,4 +50,5 @@ sees.
 - A range includes both of its ends, even if the last step is a short one.
 - Each percentage is rounded by itself, so a column may not add up to 100.00%. Control is decided on
   the votes, and not on the rounded figure.
-- No two holders or agreements may have the same name, and a name can't contain `#`.
+- No two holders or agreements may have the same name, and a name can't contain `#` or `:`. An
+  agreement's name can't end in the word `ceiling` or `pre-money-ceiling`.

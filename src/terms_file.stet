@@ -33,7 +33,7 @@ type Draft {
 }
 
 fn Draft.add(edit self, line: Str) {
-  (label, some(rest)) = line.cut_last(':') else fail mistake("expected a colon, as in `pool: 500k`")
+  (label, some(rest)) = line.cut(':') else fail mistake("expected a colon, as in `pool: 500k`")
   (keyword, name) = label.trim().replace("\t", " ").cut(' ')
   value = rest.trim()
   if Role.from_name(keyword) is some(role) {
@@ -87,6 +87,11 @@ fn Draft.finish(take self) -> Terms {
 }
 
 fn agreement(take name: Text, words: [Str]) -> Agreement {
+  // Otherwise the ceiling in `agreement Angel $500k ceiling: $6M` would be taken for the amount.
+  if name.words().last() is some("ceiling" | "pre-money-ceiling") {
+    fail mistake("expected the colon before the amount, as in `agreement Bo: $500k ceiling $6M`")
+  }
+
   amount = dollars(words.first() else fail mistake("expected the amount that was invested"))
   var discount: BasisPoints? = none, ceiling: Ceiling? = none
   for clause in words[1..].chunks(2) {
