@@ -13,6 +13,7 @@ test read_dollars {
   "$0"                    => none
   "$5.50"                 => none
   "1,5M"                  => none
+  "$500.000"              => none
   ",500"                  => none
   "1.2.3M"                => none
   "1.éM"                  => none
