@@ -53,6 +53,15 @@ test "what's printed reads back the same" (amount: Dollars, zeros: u8, points: B
   expect read_percent(basis_points(points)) == points
 }
 
+test "however a number's digits are grouped, it's read as itself or refused" (seed: u64) {
+  var rng = random.new(seed)
+  count = (1 + rng.below(999)) * Int(10).pow(each(0..9))
+  (separator, point) = each(("", "."), (",", "."), (".", ","), (" ", ","), ("'", "."))
+  decimals = each("", "{point}0", "{point}00")
+  read = read_count(count.with_commas().replace(",", separator) + decimals)
+  expect read == count or read is none and separator is not "" | ","
+}
+
 test "a tiny price isn't shown as free" {
   expect per_share(Price { cost: 8000, shares: 1 }) == "$0.8000"
   expect per_share(Price { cost: 1, shares: 8 }) == "$0.0000125"
