@@ -52,3 +52,4 @@ sees.
   the votes, and not on the rounded figure.
 - No two holders or agreements may have the same name, and a name can't contain `#` or `:`. An
   agreement's name can't end in the word `ceiling` or `pre-money-ceiling`.
+- A comma always separates thousands, so `1,250M` is 1.25 billion. `1,5M` and `500.000` are refused.

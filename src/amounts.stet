@@ -41,6 +41,8 @@ pub fn read_count(text: Str) -> Int? {
     }
   }
 
+  // 500.000 is more likely to have a point between its thousands than to mean 500.
+  if text.cut('.') is (units, some("000")) and units.size <= 3 { return none }
   read_scaled(text, 0)
 }
 
