@@ -21,3 +21,10 @@ sweep() {
 # This checksum came from the program when each ceiling's search solved all of its own rounds.
 sweep 10M ceiling 1000 30000
 [ "$(cksum < report)" = '3413313107 667468' ] || { echo "the report has changed"; exit 1; }
+
+# Of each kind of ceiling, none, some or all always matter, with few shares today and with many.
+sweep 10M ceiling 8000 30000
+sweep 10B ceiling 2000 2000
+sweep 10M pre-money-ceiling 8000 30000
+sweep 100k pre-money-ceiling 1000 10000
+sweep 10M pre-money-ceiling 500 1000
