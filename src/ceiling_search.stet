@@ -6,13 +6,11 @@
 // within a few shares' worth of it. Guesses only choose which rounds to solve.
 part of turning_points
 
-// These are indexes into the company's agreements and the raises.
+// These are indexes into the agreements and the raises.
 data Goal { agreement: Int, raise: Int }
 
-// The goals' ceilings all have the same basis.
-fn search_side_by_side(solver: Solver, raises: [Dollars], goals: [Goal]) -> List<Point> {
-  var searches =
-    goals.map(goal => Search(solver.company.agreements[goal.agreement], raises[goal.raise]))
+// The ceilings all have the same basis.
+fn search_side_by_side(solver: Solver, take searches: List<Search>) -> List<Point> {
   make_first_guesses(solver, edit searches)
 
   var probes = searches.map(search => Offer { valuation: max_dollars, raise: search.raise })
@@ -84,10 +82,16 @@ data Search {
   price_slope: F64 = 0.0,
 }
 
-fn Search.new(agreement: Agreement, raise: Dollars) -> Search {
+fn Search.new(solver: Solver, agreement: Agreement, raise: Dollars, lowest: Round?) -> Search {
   ceiling = agreement.ceiling else panic("only an agreement with a ceiling has a search")
   turn = Turn { basis: ceiling.basis, threshold: Stake(agreement).threshold(), raise: F64(raise) }
-  Search { agreement, raise, turn }
+  var search = Search { agreement, raise, turn }
+  if lowest is some(Round { offer, outcome }) {
+    (search.unsettled_up_to, search.fails_up_to) = (offer.valuation - 1, offer.valuation - 1)
+    search.learn(solver, offer.valuation, outcome)
+  }
+
+  search
 }
 
 // Only the valuations between these two are still in question.

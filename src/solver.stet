@@ -158,6 +158,7 @@ pub fn Solver.solve_from(self, batch: [Offer], at_most: CountRows) -> List<Outco
   limits = @limits(offers)
   var counts = @head_start(offers, limits)
   counts.lower_to(at_most)
+  for spare in batch.size..width { counts.clear(spare) }  // The rest may then fit in one vector.
   @settle(offers, edit counts)
   List.filled_by(batch.size, k => @outcome(limits, counts, k))
 }

@@ -9,7 +9,8 @@ import ./pricing { Counts, best_deal }
 import ./rows { larger, smaller, width }
 import ./solver { CountRows, PriceLine, Solver, Turn, TurnRows, most_pool_loss }
 import ./sweep
-import ./terms { Agreement, Basis, BasisPoints, Ceiling, Company, Dollars, Offer, max_dollars }
+import ./terms { Agreement, Basis, BasisPoints, Ceiling, Company, Dollars, Offer }
+import ./terms { max_dollars, whole }
 import ./workload { share_out }
 
 // `everywhere` means at every valuation at which the round settles.
@@ -28,12 +29,9 @@ pub fn of_ceilings(solver: Solver, raises: [Dollars]) -> List<List<Point>> {
     }
   }
 
-  points = search_ceilings(solver, raises)
+  lowest = lowest_rounds(solver, raises)
+  points = search_ceilings(solver, solver.company.agreements, raises, lowest)
   if solver.company.agreements.size > most_checked_agreements { return points }
-
-  lowest = List.filled_by(raises.size, at => {
-    if points.any(row => row[at] is :everywhere) { lowest_round(solver, raises[at]) } else { none }
-  })
 
   indexes = List.filled_by(solver.company.agreements.size, at => at)
   passed = share_out(solver.company, indexes, at => {
@@ -47,9 +45,38 @@ pub fn of_ceilings(solver: Solver, raises: [Dollars]) -> List<List<Point>> {
   points
 }
 
-fn search_ceilings(solver: Solver, raises: [Dollars]) -> List<List<Point>> {
-  agreements = solver.company.agreements
+// Returns each raise's lowest round, if some ceiling always matters. The search for every such
+// ceiling ends at that round, which is slow to solve, so they all share it.
+fn lowest_rounds(solver: Solver, raises: [Dollars]) -> List<Round?> {
+  claim result.size == raises.size
+  claim every at, raise in raises { is_lowest_round(solver.company, raise, result[at]) }
 
+  // If any ceiling is used in a round, so is the one of its basis that has the lowest threshold.
+  earliest = Basis.all.filter_map(basis => {
+    solver.company.agreements
+      .filter(agreement => agreement.ceiling?.basis == basis)
+      .min_by(threshold_rank)
+  })
+
+  points = search_ceilings(solver, earliest, raises, List.filled(raises.size, none))
+  share_out(solver.company, List.filled_by(raises.size, at => at), at => {
+    if points.any(row => row[at] is :everywhere) { lowest_round(solver, raises[at]) } else { none }
+  })
+}
+
+// Orders ceilings as `Stake.threshold` does, but exactly. Scaling by the square of the largest
+// divisor keeps unequal fractions apart.
+fn threshold_rank(agreement: Agreement) -> i128 {
+  ceiling = agreement.ceiling else panic("only an agreement with a ceiling has a threshold")
+  i128(ceiling.valuation) * whole * whole / (whole - agreement.discount)
+}
+
+fn search_ceilings(
+  solver: Solver,
+  agreements: [Agreement],
+  raises: [Dollars],
+  lowest: [Round?],
+) -> List<List<Point>> {
   // Its amount doesn't affect which clause an agreement uses, so one can stand for all like it.
   var firsts = Map<(BasisPoints, Ceiling?), Int>(), stand_ins = List<Int>()
   for at, agreement in agreements {
@@ -66,7 +93,11 @@ fn search_ceilings(solver: Solver, raises: [Dollars]) -> List<List<Point>> {
 
   var batches = List<[Goal]>()
   for of_basis in goals { batches.append(of_basis.chunks(width).list()) }
-  found = share_out(solver.company, batches, batch => search_side_by_side(solver, raises, batch))
+  found = share_out(solver.company, batches, batch => {
+    search_side_by_side(solver, batch.map(goal => {
+      Search(solver, agreements[goal.agreement], raises[goal.raise], lowest[goal.raise])
+    }))
+  })
 
   var points = List.filled(agreements.size, List.filled(raises.size, Point.nowhere))
   for at, batch in batches {

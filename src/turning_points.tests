@@ -173,6 +173,19 @@ test "and for a company of so few shares that rounding decides everything" {
   expect_plain_points(company, [1_000_000, 9_000_000])
 }
 
+test "and for ceilings that turn just below, at and just above the lowest valuation that settles" {
+  set_time_limit(120s)
+  lender = Agreement { name: "Lender", amount: 2_000_000 }
+  friends = List.filled_by(5, at => {
+    Agreement { name: "Friend", amount: 1, ceiling: Ceiling { valuation: 2_000_208 - at } }
+  })
+
+  company = Company { ..simple, agreements: [lender] + friends }
+  expect of_ceilings(Solver(company), [1]).flat_map(points => points)
+    == [:nowhere, :from(2_000_209), :from(2_000_208), :from(2_000_207), :everywhere, :everywhere]
+  expect_plain_points(company, [1, 1_000_000])
+}
+
 test "only the right point for a ceiling passes its check" {
   solver = Solver(simple)
   lowest = lowest_round(solver, 1_000_000)
