@@ -1,8 +1,8 @@
 # Notes
 
 ## Open questions
-SPEC.md is a brief, so these were decided here. All but the last change the numbers that a founder
-sees.
+SPEC.md is a brief, so these were decided here. All but the last two change the numbers that a
+founder sees.
 
 - **What is a ceiling measured against?** It's taken as a valuation cap, and not as dollars for a
   share. By default it's spread over today's shares plus all the early investors' (a post-money
@@ -18,8 +18,15 @@ sees.
   them, grow without bound as the promises near 100%. A round that would leave today's shares with
   less than 0.01% is reported as "wiped out", with no table. It isn't called impossible.
 - **Should a wipeout be measured without today's pool?** It's measured with it. That bounds the time
-  unless the pool is nearly all of today's shares. From about 99.99%, a `sweep` can run for a very
-  long time. Leaving the pool out would mend that, but would call more rounds wiped out.
+  unless the pool is nearly all of today's shares. From about 99.9%, a `sweep` can take seconds,
+  and beyond that minutes or more. Leaving the pool out would mend that, but would call more rounds
+  wiped out. The other way is to refuse such a pool.
+- **Should a ceiling's point ignore rounding?** It follows the whole shares, so it may be one of
+  several changes (see below). With 1,000 shares, one ceiling was used from $5,057,331, but not from
+  $5,057,774 to $5,057,793. In fractions of a share there'd be one point, which could differ from
+  the clause that a table names.
+- **May a holder have the name of one of the report's own lines?** It may, so `nonvoting Employee
+  pool` gives two lines, and two CSV columns, of that name. Only `pool` counts toward the target.
 - **Does every scenario have to go through a lane?** It's taken to be enough that every share count
   that's printed was settled in one. The summary's "Scenarios solved" includes those whose verdict
   follows for certain from bounds or from their neighbors (rule 8).

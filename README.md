@@ -111,16 +111,21 @@ On a four-core Xeon, the checks add up to 10% to each of those loads, or 15% wit
 core they add 0.6 ms to the first and 10% to `csv`, or 0.8 ms and 30% with only AVX2. A `csv` of
 billions of dollars and shares, whose products pass 64 bits, takes 25% longer than it did.
 
+A `sweep` is much slower if some ceiling always matters, since it then has to settle rounds that are
+nearly wipeouts. That takes about 1 s with 500 agreements, and 3 to 7 s with 2,000. If the pool is
+nearly all of today's shares, it can take minutes (NOTES.md).
+
 ## What's proved, and what isn't
 
 The solver's floats aren't proved. They propose answers, and integer code checks those on every run
 (src/auditor.stet and src/lane_holdings.stet). What's proved is that an answer which passes is
 right. If one didn't pass, the program would stop instead of printing it, and that this never
-happens is only tested.
+happens is only tested. Nothing is proved about how long a run takes.
 
 "The plain version" below is src/model.stet, which counts down from too many shares in exact
 arithmetic. Terms are *possible* if some number of new shares, or parts of shares, would give
-everyone more than they were promised (src/splits.stet).
+everyone more than they were promised (src/splits.stet). A round *settles* if it's possible and
+isn't a wipeout, which would leave today's shares with less than 0.01%.
 
 **Proved outright**
 - The three prices follow the formulas above.
@@ -141,7 +146,7 @@ everyone more than they were promised (src/splits.stet).
 | The summary | Each count is what the plain version would give by visiting every scenario. |
 | The map | Each verdict is the plain version's. |
 | The point for control | The team keeps control at that valuation and all higher ones, and at no lower one. "Always" and "never" hold at every valuation that settles. |
-| A ceiling's point, for up to 100 agreements | The ceiling is used at that valuation, and not at a dollar less. "Always" is only checked at the lowest valuation that settles, and "never" at $900B. |
+| A ceiling's point, for up to 100 agreements | The ceiling is used at that valuation, and not at a dollar less. Other valuations aren't checked, and rounding can reverse it at some that are close by. "Always" is only checked at the lowest valuation that settles, and "never" at $900B. |
 | A CSV row with holdings | Its terms are possible. Its holdings add up to its total. At the prices that they give, each early investor has the whole shares and the clause of the better deal, and the new investors and the pool have what they're owed. Its votes are those of its holdings, and it says `in_control` exactly when the team's are above the threshold. |
 | Any other CSV row | The plain version finds it impossible, or wiped out, as the row says. |
 
@@ -150,8 +155,10 @@ everyone more than they were promised (src/splits.stet).
 Most of these tests use generated companies. They rest on a second plain version, in big integers
 (src/plain.tests), which shares no code with the first or with the program.
 - That a CSV row has the *largest* counts that agree with their own prices, as the plain version
-  does. Checking that would mean solving every row twice.
+  does. Smaller counts could turn a narrow loss of control into `in_control`. Checking that would
+  mean solving every row twice.
 - The ceilings' points of a company with more than 100 agreements.
+- How much of the company `round` says that impossible terms promise, beyond that it's all of it.
 - That the CSV has each scenario once and in order, and which scenarios the map and tables show.
 - Reading the file, and turning the checked numbers into text: digits, labels, rounded prices and
   percentages, and the cells that are the same in every CSV row.
