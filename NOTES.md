@@ -1,35 +1,12 @@
 # Notes
 
 ## Open questions
-SPEC.md is a brief, so these were decided here. All but the last two change the numbers that a
-founder sees.
-
-- **What is a ceiling measured against?** It's taken as a valuation cap, and not as dollars for a
-  share. By default it's spread over today's shares plus all the early investors' (a post-money
-  cap). An agreement can choose today's shares plus the pool's top-up instead (a pre-money cap).
-- **Who pays for the early investors' shares and the pool's top-up?** Today's holders do. Both count
-  in the pre-money shares that set the round's price, so the new investors aren't diluted by them.
-- **What is control?** More than half of the votes, unless the founder sets another threshold. Each
-  share has one vote, apart from the pool's and those marked as nonvoting. Board seats and vetoes
-  aren't modeled.
-- **Is promising exactly the whole company impossible?** Yes, since today's shares still exist, and
-  no number of new ones makes them 0%.
-- **What about terms that promise very nearly all of it?** The share counts, and the time to settle
-  them, grow without bound as the promises near 100%. A round that would leave today's shares with
-  less than 0.01% is reported as "wiped out", with no table. It isn't called impossible.
 - **Should a wipeout be measured without today's pool?** It's measured with it. That bounds the time
   unless the pool is nearly all of today's shares. From about 99.9%, a `sweep` can take seconds,
   and beyond that minutes or more. Leaving the pool out would mend that, but would call more rounds
   wiped out. The other way is to refuse such a pool.
-- **Should a ceiling's point ignore rounding?** It follows the whole shares, so it may be one of
-  several changes (see below). With 1,000 shares, one ceiling was used from $5,057,331, but not from
-  $5,057,774 to $5,057,793. In fractions of a share there'd be one point, which could differ from
-  the clause that a table names.
 - **May a holder have the name of one of the report's own lines?** It may, so `nonvoting Employee
   pool` gives two lines, and two CSV columns, of that name. Only `pool` counts toward the target.
-- **Does every scenario have to go through a lane?** It's taken to be enough that every share count
-  that's printed was settled in one. The summary's "Scenarios solved" includes those whose verdict
-  follows for certain from bounds or from their neighbors (rule 8).
 
 ## Rules that must always hold
 1. Holdings are whole shares, and they add up exactly to the total.
@@ -43,6 +20,21 @@ founder sees.
    summary, the turning points and the checks rely on this, so a new kind of clause has to keep it.
 
 ## Other rules
+- A ceiling is a valuation cap, and not dollars for a share. By default it's spread over today's
+  shares plus all the early investors' (a post-money cap). An agreement can choose today's shares
+  plus the pool's top-up instead (a pre-money cap).
+- Today's holders pay for the early investors' shares and the pool's top-up. Both count in the
+  pre-money shares that set the round's price, so the new investors aren't diluted by them.
+- Control is more than half of the votes, unless the founder sets another threshold. Each share has
+  one vote, apart from the pool's and those marked as nonvoting. Board seats and vetoes aren't
+  modeled.
+- Promising exactly the whole company is impossible, since today's shares still exist, and no number
+  of new ones makes them 0%.
+- A round that would leave today's shares, counting today's pool, with less than 0.01% is reported
+  as "wiped out", with no table. It isn't called impossible.
+- `sweep` needn't settle a scenario whose verdict is already certain, from bounds or from its
+  neighbors (rule 8). The summary's "Scenarios solved" includes those. Every share count that's
+  printed was settled in a lane.
 - Every holding rounds down, so the pool may end a part of a share short of its target. Prices are
   exact fractions, and are rounded only for printing.
 - Rounding can let several sets of share counts agree with one another. The answer is the largest,
@@ -50,10 +42,11 @@ founder sees.
 - A pool that's already above its target is left as it is.
 - When the ceiling and the discount give the same price, the discount is named as the one used.
 - Turning points are searched for from $1 to $900B, and not only in the file's range of valuations.
-- Rounding to whole shares can make a ceiling and a discount trade places more than once, over a
-  band of valuations that's a few shares' worth wide. The point that's shown is one of those
-  changes. If the band includes the lowest valuation that settles, or $900B, "always" or "never" may
-  be shown instead.
+- A ceiling's point follows the whole shares, so that it agrees with the tables. Rounding can make a
+  ceiling and a discount trade places more than once, over a band of valuations that's a few shares'
+  worth wide, and the point that's shown is one of those changes. With 1,000 shares, one ceiling was
+  used from $5,057,331, but not from $5,057,774 to $5,057,793. If the band includes the lowest
+  valuation that settles, or $900B, "always" or "never" may be shown instead.
 - A range includes both of its ends, even if the last step is a short one.
 - Each percentage is rounded by itself, so a column may not add up to 100.00%. Control is decided on
   the votes, and not on the rounded figure.
