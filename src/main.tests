@@ -54,6 +54,74 @@ test "each kind of mistake has its message and exit code" with scenarios {
   })
 }
 
+const ranges = "valuation: $2M to $30M step $500k\nraise: $1M to $12M step $250k\n"
+
+// Every command has to refuse these lines in the same way.
+fn expect_refused(lines: Str, message: Str) {
+  scenarios.write_file("terms.txt", lines + ranges)
+  for command in [
+    "round terms.txt --valuation 20M --raise 1M",
+    "csv terms.txt",
+    "sweep terms.txt",
+  ] {
+    expect run_command(command) == CommandResult { exit_code: 1, stderr: "dilution: {message}\n" }
+  }
+}
+
+const others =
+  "team Ana: 600,000\ninvestor Accelerator: 300,000\nnonvoting Granted options: 100,000\n"
+
+test "a pool of more than 90% of today's shares is refused" with scenarios {
+  lines = each(
+    "team Ana: 1000\npool: 100000000\nagreement Angel: $500 discount 20% ceiling $6M\n"
+      + "pool-target: 99.99%\n",
+    others + "pool: 9,000,001\npool-target: 12%\n",
+  )
+  with_tool(() => expect_refused(lines, "terms.txt: the pool is more than 90% of today's shares"))
+}
+
+test "a pool of exactly 90% is accepted" with scenarios {
+  expected = """
+    Raising $1M at $20M pre-money
+
+    Holder               Shares     Owns  Price
+    Ana                 600,000    5.71%
+    Accelerator         300,000    2.86%
+    Granted options     100,000    0.95%
+    Employee pool     9,000,000   85.71%
+    New investors       500,000    4.76%  $2.0000
+    Total            10,500,000  100.00%
+
+    The team loses control, with 42.86% of the votes. It needs more than 50%.
+
+    """
+  input = others + "pool: 9,000,000\npool-target: 12%\n" + ranges
+  with_tool(() => {
+    expect run_command("round - --valuation 20M --raise 1M", input: input)
+      == CommandResult { stdout: expected }
+  })
+}
+
+test "a pool's target may be more than 90%" with scenarios {
+  expected = """
+    Raising $1M at $99M pre-money
+
+    Holder             Shares     Owns  Price
+    Ana             1,000,000    4.00%
+    Employee pool  23,750,000   95.00%
+    New investors     250,000    1.00%  $4.0000
+    Total          25,000,000  100.00%
+
+    The team keeps control, with 80.00% of the votes. It needs more than 50%.
+
+    """
+  input = "team Ana: 1,000,000\npool-target: 95%\n" + ranges
+  with_tool(() => {
+    expect run_command("round - --valuation 99M --raise 1M", input: input)
+      == CommandResult { stdout: expected }
+  })
+}
+
 const expected_report: [u8] = embed "../test/expected/sweep.txt"
 
 test "a sweep's report" with scenarios {
