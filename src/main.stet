@@ -18,6 +18,11 @@ claim never uses Solver.classify except [sweep.verdicts, sweep.tally, turning_po
 claim never uses Solver.solve_from except [Solver.solve, turning_points.of_ceilings]
 claim never uses Solver.solve_rows except [RowWriter.add_rows]
 
+// No command answers for a company whose pool is more than 90% of today's shares.
+claim before sweep_report.text(terms) { terms.company.has_plausible_pool() }
+claim before sweep_csv.write(terms, _, _) { terms.company.has_plausible_pool() }
+claim before round_report.text(company, _) { company.has_plausible_pool() }
+
 // Shows which funding rounds leave the team in control. FILE has the terms, and may be - for
 // standard input.
 type Command =

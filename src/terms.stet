@@ -68,6 +68,8 @@ pub spec fn Company.today(self) -> Int {
   @holders.sum(holder => holder.shares) + @pool
 }
 
+pub spec fn Company.has_plausible_pool(self) -> Bool { @pool * 100 <= @today() * 90 }
+
 pub spec fn Company.held_by(self, role: Role) -> Int {
   claim result >= 0
 

@@ -9,6 +9,8 @@ pub data Terms { company: Company, grid: Grid }
 pub data Mistake { message: Text, line: Int? = none }
 
 pub fn parse(text: Str) -> Terms {
+  claim if succeeds { result.company.has_plausible_pool() }
+
   var draft = Draft {}
   for at, line in text.trim_prefix("\u{feff}").lines() {
     content = without_comment(line).trim()

@@ -72,6 +72,23 @@ test "a file needs a team and both ranges, and not too many shares" {
     == "0: today's shares add up to more than 100,000,000,000"
 }
 
+test "a pool may be nine times all the other shares and no more, wherever its line is" (seed: u64) {
+  var rng = random.new(seed)
+  var lines: List<Text> = ["valuation: $5M", "raise: $1M"], others = 0
+  for at in 0..=rng.below(6) {
+    role = if at == 0 { Role.team } else { Role.all[rng.below(3)] }
+    count = 1 + rng.below(Int(10).pow(rng.below(10)))
+    lines.push("{role.name} Holder {at}: {count}")
+    others += count
+  }
+
+  excess = each(-1, 0, 1, others)
+  lines.push("pool: {9 * others + excess}")
+  rng.shuffle(edit lines)
+  expect complaint(lines.join("\n"))
+    == if excess > 0 { "0: the pool is more than 90% of today's shares" } else { "accepted" }
+}
+
 fn written_range(range: Range) -> Text { "{range.low} to {range.high} step {range.step}" }
 
 fn written(given: Terms) -> Text {
