@@ -1,10 +1,6 @@
 # Notes
 
 ## Open questions
-- **Should a wipeout be measured without today's pool?** It's measured with it. That bounds the time
-  unless the pool is nearly all of today's shares. From about 99.9%, a `sweep` can take seconds,
-  and beyond that minutes or more. Leaving the pool out would mend that, but would call more rounds
-  wiped out. The other way is to refuse such a pool.
 - **May a holder have the name of one of the report's own lines?** It may, so `nonvoting Employee
   pool` gives two lines, and two CSV columns, of that name. Only `pool` counts toward the target.
 
@@ -18,6 +14,8 @@
 7. Where a ceiling is said to start to matter, it does, and at one dollar less it doesn't.
 8. A higher valuation or a smaller raise never settles at more shares, or has a worse verdict. The
    summary, the turning points and the checks rely on this, so a new kind of clause has to keep it.
+9. No command gives an answer for a file whose pool is more than 90% of today's shares. With the
+   wipeout, this bounds the time that a round takes to settle.
 
 ## Other rules
 - A ceiling is a valuation cap, and not dollars for a share. By default it's spread over today's

@@ -75,6 +75,9 @@ pool-target: 12%
 Money is in whole dollars, up to $900B, and today's shares may add up to 100 billion. Those limits
 keep the arithmetic exact.
 
+Today's shares are the `team`, `investor` and `nonvoting` lines and the `pool` together. A `pool`
+that's more than 90% of them is a mistake in the terms. `pool-target` may be up to 99.99%.
+
 ## The arithmetic
 
     round price    = valuation / (today's shares + early investors' shares + pool top-up)
@@ -112,8 +115,8 @@ core they add 0.6 ms to the first and 10% to `csv`, or 0.8 ms and 30% with only 
 billions of dollars and shares, whose products pass 64 bits, takes 25% longer than it did.
 
 A `sweep` is much slower if some ceiling always matters, since it then has to settle rounds that are
-nearly wipeouts. That takes about 1 s with 500 agreements, and 3 to 7 s with 2,000. If the pool is
-nearly all of today's shares, it can take minutes (NOTES.md).
+nearly wipeouts. That takes about 1 s with 500 agreements, and 3 to 7 s with 2,000. With a pool of
+90% and a target of 99.9% or more, it can take 2 or 3 s with only a few.
 
 ## What's proved, and what isn't
 
@@ -128,6 +131,8 @@ everyone more than they were promised (src/splits.stet). A round *settles* if it
 isn't a wipeout, which would leave today's shares with less than 0.01%.
 
 **Proved outright**
+- No command answers if the pool that was read is more than 90% of today's shares. That a smaller
+  pool is accepted is only tested.
 - The three prices follow the formulas above.
 - An early investor's price is the discount's or the ceiling's, and the other wouldn't have bought
   more shares. Nor would the round's own price.

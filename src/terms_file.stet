@@ -8,6 +8,9 @@ pub data Terms { company: Company, grid: Grid }
 
 pub data Mistake { message: Text, line: Int? = none }
 
+// No real company is nearly all ungranted pool, and a sweep of one could take minutes.
+const max_pool_percent = 90
+
 pub fn parse(text: Str) -> Terms {
   claim if succeeds { result.company.has_plausible_pool() }
 
@@ -73,8 +76,13 @@ fn Draft.finish(take self) -> Terms {
   valuations = @valuations else fail mistake("there's no `valuation` line")
   raises = @raises else fail mistake("there's no `raise` line")
   pool = @pool else 0
-  if @holders.sum(holder => i128(holder.shares)) + pool > max_existing_shares {
+  today = @holders.sum(holder => i128(holder.shares)) + pool
+  if today > max_existing_shares {
     fail mistake("today's shares add up to more than {max_existing_shares.with_commas()}")
+  }
+
+  if pool * 100 > today * max_pool_percent {
+    fail mistake("the pool is more than {max_pool_percent}% of today's shares")
   }
 
   company = Company {

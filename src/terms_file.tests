@@ -67,7 +67,9 @@ test "a file needs a team and both ranges, and not too many shares" {
   expect complaint(least.replace("team", "investor")) == "0: there's no `team` line"
   expect complaint(least.replace("valuation", "#")) == "0: there's no `valuation` line"
   expect complaint(least.replace("raise", "#")) == "0: there's no `raise` line"
-  expect complaint(least + "pool: 99,999,999,900") == "accepted"
+  expect complaint(least + "investor Fund: 9,999,999,900\npool: 90B") == "accepted"
+  expect complaint(least + "pool: 99,999,999,900")
+    == "0: the pool is more than 90% of today's shares"
   expect complaint(least + "pool: 99,999,999,901")
     == "0: today's shares add up to more than 100,000,000,000"
 }
@@ -149,7 +151,11 @@ test "a file means what was written, and a slip of punctuation never changes its
 ) {
   var rng = random.new(seed)
   meant = Terms { company: any_company(edit rng, scale), grid: any_grid(edit rng, scale) }
-  expect parse(written(meant)) == meant
+  if meant.company.pool > 9 * meant.company.holders.sum(holder => holder.shares) {
+    expect complaint(written(meant)) == "0: the pool is more than 90% of today's shares"
+  } else {
+    expect parse(written(meant)) == meant
+  }
 
   for text in slips(written(meant)) {
     found = parse(text) catch _ { continue }
