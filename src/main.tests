@@ -122,6 +122,56 @@ test "a pool's target may be more than 90%" with scenarios {
   })
 }
 
+test "the names of the report's own lines are refused" with scenarios {
+  (lines, message) = each(
+    (
+      "team Ana: 8,000,000\nnonvoting Employee pool: 500,000\npool-target: 12%\n",
+      "2: the name `Employee pool` is kept for a line of the report. "
+        + "Ungranted shares go on the `pool` line, as in `pool: 500k`",
+    ),
+    (
+      "team Ana: 4,500,000\nteam Ben: 3,500,000\ninvestor TOTAL: 8,000,000\n",
+      "3: the name `TOTAL` is kept for a line of the report",
+    ),
+    (
+      "team Ana: 8,000,000\nagreement new investors: $3M\n",
+      "2: the name `new investors` is kept for a line of the report",
+    ),
+  )
+  with_tool(() => expect_refused(lines, "terms.txt:{message}"))
+}
+
+test "other names are accepted, and only the `pool` line counts toward the target" with scenarios {
+  lines = """
+    team Price: 8,000,000
+    investor Total Ventures: 1,000,000
+    nonvoting Old employee pool: 500,000
+    pool: 500,000
+    agreement Angel: $500k discount 20% ceiling $5M
+    pool-target: 10%
+
+    """
+  expected = """
+    Raising $3M at $12M pre-money
+
+    Holder                 Shares     Owns  Price
+    Price               8,000,000   52.77%
+    Total Ventures      1,000,000    6.60%
+    Old employee pool     500,000    3.30%
+    Angel               1,111,111    7.33%  $0.4500 (ceiling)
+    Employee pool       1,515,873   10.00%
+    New investors       3,031,746   20.00%  $0.9895
+    Total              15,158,730  100.00%
+
+    The team keeps control, with 60.87% of the votes. It needs more than 50%.
+
+    """
+  with_tool(() => {
+    expect run_command("round - --valuation 12M --raise 3M", input: lines + ranges)
+      == CommandResult { stdout: expected }
+  })
+}
+
 const expected_report: [u8] = embed "../test/expected/sweep.txt"
 
 test "a sweep's report" with scenarios {
