@@ -1,6 +1,6 @@
 // Who holds what after a round, and whether the team still controls the company.
 import ./pricing { Counts, Deal, best_deal }
-import ./terms { Company, Offer, Shares, max_shares, whole }
+import ./terms { Company, Offer, OwnLine, Shares, max_shares, whole }
 
 pub type Ownership {
   pub readonly holders: List<Shares>,  // These are in the order of the company's holders,
@@ -58,7 +58,7 @@ pub fn Ownership.holdings(self) -> List<Shares> {
 pub fn holding_names(company: Company) -> List<Text> {
   company.holders.map(holder => holder.name)
     + company.agreements.map(agreement => agreement.name)
-    + ["Employee pool", "New investors"]
+    + [OwnLine.pool.label, OwnLine.new_investors.label]
 }
 
 pub data Votes { team: Int, others: Int }

@@ -5,7 +5,7 @@ import ./ownership { Ownership, Votes, holding_names, keeps_control }
 import ./pricing { Counts }
 import ./promises
 import ./solver { Solver }
-import ./terms { Company, Offer, max_growth }
+import ./terms { Company, Offer, OwnLine, max_growth }
 
 pub fn text(company: Company, offer: Offer) -> Text {
   body = match Solver(company).solve([offer])[0] {
@@ -31,7 +31,7 @@ fn ownership_table(company: Company, offer: Offer, counts: Counts) -> Text {
     rows.push([names[at], shares.with_commas(), percent(shares, owned.total), prices[at]])
   }
 
-  rows.push(["Total", owned.total.with_commas(), "100.00%"])
+  rows.push([OwnLine.total.label, owned.total.with_commas(), "100.00%"])
   unicode.format_table(rows, [:left, :right, :right])
 }
 

@@ -18,8 +18,21 @@ pub type Shares = Int where 0 <= it <= max_shares
 pub type ExistingShares = Int where 1 <= it <= max_existing_shares
 pub type BasisPoints = Int where 0 <= it < whole
 
+// The lines that an ownership table has besides the holders' and the agreements'.
+pub table OwnLine | label: Str {
+  pool            | "Employee pool"
+  new_investors   | "New investors"
+  total           | "Total"
+}
+
+pub fn OwnLine.named(name: Str) -> OwnLine? {
+  OwnLine.all.first_where(line => name.equals_no_case_ascii(line.label))
+}
+
+pub type Name = Text where OwnLine.named(it) is none
+
 pub type Role = team | investor | nonvoting
-pub data Holder { name: Text, role: Role, shares: ExistingShares }
+pub data Holder { name: Name, role: Role, shares: ExistingShares }
 
 // Besides today's shares, a post-money ceiling is spread over the early investors' shares, and a
 // pre-money one over the pool's top-up.
@@ -28,7 +41,7 @@ pub data Ceiling { valuation: Dollars, basis: Basis = :post_money }
 
 // An early investor's money, which turns into shares in the round.
 pub data Agreement {
-  name: Text,
+  name: Name,
   amount: Dollars,
   discount: BasisPoints = 0,
   ceiling: Ceiling? = none,

@@ -1,5 +1,7 @@
 import random
+import ./round_report
 import ./samples { Scale, any_company, any_grid, tidy, tidy_text }
+import ./terms { Offer }
 
 const least = "team Ana: 100\nvaluation: $5M\nraise: $1M\n"
 
@@ -89,6 +91,36 @@ test "a pool may be nine times all the other shares and no more, wherever its li
   rng.shuffle(edit lines)
   expect complaint(lines.join("\n"))
     == if excess > 0 { "0: the pool is more than 90% of today's shares" } else { "accepted" }
+}
+
+// These are read from a real table, so that a line that's added to it is tried too.
+fn own_labels() -> List<Text> {
+  report = round_report.text(parse(least).company, Offer { valuation: 5_000_000, raise: 1_000_000 })
+  labels = report.split_text("\n\n").list()[1].lines()[1..].map(row => "{row.cut_text("  ").0}")
+  labels.filter(label => label != "Ana")
+}
+
+test "no name is that of a table's own line, in any capitals, but one may contain it" (seed: u64) {
+  var rng = random.new(seed)
+  keyword = each("team", "investor", "nonvoting", "agreement")
+  labels = own_labels()
+  expect labels.size >= 3
+
+  for label in labels {
+    letters = label.char_list().map(letter => "{letter}")
+    name = letters
+      .map(letter => if rng.chance(0.5) { letter.upper_ascii() } else { letter.lower_ascii() })
+      .join("")
+    for spaced in [name, " {name} ", name.replace(" ", "\t")] {
+      found = complaint(least + "{keyword} {spaced}: 5")
+      expect found.starts_with("4: the name `{name}` is kept for a line of the report")
+      expect found.contains("the `pool` line") == (label == "Employee pool")
+    }
+
+    for other in ["Old {name}", "{name} 2", "{name}s", "{name[1..]}"] {
+      expect complaint(least + "{keyword} {other}: 5") == "accepted"
+    }
+  }
 }
 
 fn written_range(range: Range) -> Text { "{range.low} to {range.high} step {range.step}" }
