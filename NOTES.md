@@ -1,8 +1,7 @@
 # Notes
 
 ## Open questions
-- **May a holder have the name of one of the report's own lines?** It may, so `nonvoting Employee
-  pool` gives two lines, and two CSV columns, of that name. Only `pool` counts toward the target.
+None.
 
 ## Rules that must always hold
 1. Holdings are whole shares, and they add up exactly to the total.
@@ -16,6 +15,7 @@
    summary, the turning points and the checks rely on this, so a new kind of clause has to keep it.
 9. No command gives an answer for a file whose pool is more than 90% of today's shares. With the
    wipeout, this bounds the time that a round takes to settle.
+10. The pool, the new investors and the total never share their name with a holder or an agreement.
 
 ## Other rules
 - A ceiling is a valuation cap, and not dollars for a share. By default it's spread over today's
@@ -50,4 +50,6 @@
   the votes, and not on the rounded figure.
 - No two holders or agreements may have the same name, and a name can't contain `#` or `:`. An
   agreement's name can't end in the word `ceiling` or `pre-money-ceiling`.
+- The three refused names are matched letter for letter, apart from capitals, and a tab counts as a
+  space. One with a doubled or no-break space, or an invisible character, is another name.
 - A comma always separates thousands, so `1,250M` is 1.25 billion. `1,5M` and `500.000` are refused.

@@ -78,6 +78,11 @@ keep the arithmetic exact.
 Today's shares are the `team`, `investor` and `nonvoting` lines and the `pool` together. A `pool`
 that's more than 90% of them is a mistake in the terms. `pool-target` may be up to 99.99%.
 
+A holder or an agreement can't be named `Employee pool`, `New investors` or `Total`, in any mix of
+capitals and small letters, since those are the report's own lines. A longer name, such as
+`Total Ventures`, is fine. Ungranted shares go on the `pool` line. Only that line counts toward
+`pool-target`, whatever a holder is called.
+
 ## The arithmetic
 
     round price    = valuation / (today's shares + early investors' shares + pool top-up)
@@ -131,8 +136,10 @@ everyone more than they were promised (src/splits.stet). A round *settles* if it
 isn't a wipeout, which would leave today's shares with less than 0.01%.
 
 **Proved outright**
-- No command answers if the pool that was read is more than 90% of today's shares. That a smaller
+- No command answers if the pool that was read is more than 90% of today's shares. That any other
   pool is accepted is only tested.
+- No holder or agreement has one of the three refused names. That other names are accepted is only
+  tested.
 - The three prices follow the formulas above.
 - An early investor's price is the discount's or the ceiling's, and the other wouldn't have bought
   more shares. Nor would the round's own price.

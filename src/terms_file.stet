@@ -2,7 +2,7 @@
 import ./amounts
 import ./grid { Grid, Range }
 import ./terms { Agreement, Basis, BasisPoints, Ceiling, Company, Dollars, Holder, Role }
-import ./terms { max_existing_shares }
+import ./terms { Name, OwnLine, max_existing_shares }
 
 pub data Terms { company: Company, grid: Grid }
 
@@ -50,8 +50,9 @@ fn Draft.add(edit self, line: Str) {
   }
 }
 
-fn Draft.new_name(edit self, given: Str?) -> Text {
+fn Draft.new_name(edit self, given: Str?) -> Name {
   name = given?.trim() else fail mistake("expected a name before the colon")
+  if OwnLine.named(name) is some(line) { fail reserved(name, line) }
   if @names.has(name) { fail mistake("the name `{name}` is used twice") }
   @names.add(name)
   name
@@ -96,7 +97,7 @@ fn Draft.finish(take self) -> Terms {
   Terms { company, grid: Grid { valuations, raises } }
 }
 
-fn agreement(take name: Text, words: [Str]) -> Agreement {
+fn agreement(take name: Name, words: [Str]) -> Agreement {
   // Otherwise the ceiling in `agreement Angel $500k ceiling: $6M` would be taken for the amount.
   if name.words().last() is some("ceiling" | "pre-money-ceiling") {
     fail mistake("expected the colon before the amount, as in `agreement Bo: $500k ceiling $6M`")
@@ -157,4 +158,14 @@ fn mistake(take message: Text) -> Mistake { Mistake { message } }
 
 fn expected(wanted: Str, found: Str) -> Mistake {
   mistake("expected {wanted}, but found `{found}`")
+}
+
+fn reserved(name: Str, line: OwnLine) -> Mistake {
+  hint = if line is :pool {
+    ". Ungranted shares go on the `pool` line, as in `pool: 500k`"
+  } else {
+    ""
+  }
+
+  mistake("the name `{name}` is kept for a line of the report{hint}")
 }
