@@ -26,6 +26,11 @@ pub table OwnLine | label: Str {
 }
 
 pub fn OwnLine.named(name: Str) -> OwnLine? {
+  claim (result is not none)
+    == (name.equals_no_case_ascii("Employee pool")
+      or name.equals_no_case_ascii("New investors")
+      or name.equals_no_case_ascii("Total"))
+
   OwnLine.all.first_where(line => name.equals_no_case_ascii(line.label))
 }
 
