@@ -120,8 +120,11 @@ core they add 0.6 ms to the first and 10% to `csv`, or 0.8 ms and 30% with only 
 billions of dollars and shares, whose products pass 64 bits, takes 25% longer than it did.
 
 A `sweep` is much slower if some ceiling always matters, since it then has to settle rounds that are
-nearly wipeouts. That takes about 1 s with 500 agreements, and 3 to 7 s with 2,000. With a pool of
-90% and a target of 99.9% or more, it can take 2 or 3 s with only a few.
+nearly wipeouts. That takes about 1 s with 500 agreements, and 3 to 7 s with 2,000.
+
+A `pool-target` of 99.9% or more is slow too, and more so with a large pool. With a pool of 90%, a
+`sweep` can then take 2.5 s with a few agreements, 15 s with 50, and over a minute with 500. With no
+pool, the last two take 3 s and 30 s.
 
 ## What's proved, and what isn't
 
