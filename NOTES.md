@@ -4,6 +4,7 @@
 None.
 
 ## Rules that must always hold
+These apply to every round of a scenario.
 1. Holdings are whole shares, and they add up exactly to the total.
 2. Each early investor gets the better of the discount and the ceiling.
 3. Nobody gets a share that they didn't pay for, or is short of a whole share that they did.
@@ -14,8 +15,13 @@ None.
 8. A higher valuation or a smaller raise never settles at more shares, or has a worse verdict. The
    summary, the turning points and the checks rely on this, so a new kind of clause has to keep it.
 9. No command gives an answer for a file whose pool is more than 90% of today's shares. With the
-   wipeout, this bounds the time that a round takes to settle.
-10. The pool, the new investors and the total never share their name with a holder or an agreement.
+   wipeout, this bounds the time that a round takes to settle. A round may leave a larger pool.
+10. The pool, the new investors and the total never share their name with a holder, an agreement or
+    a later round.
+11. Each later round starts from exactly the holdings that the one before left. It changes none but
+    the pool's, never shrinks that, and never wins back control.
+12. All three commands agree on every scenario, and say that control is kept throughout only if it's
+    kept after every round.
 
 ## Other rules
 - A ceiling is a valuation cap, and not dollars for a share. By default it's spread over today's
@@ -29,10 +35,17 @@ None.
 - Promising exactly the whole company is impossible, since today's shares still exist, and no number
   of new ones makes them 0%.
 - A round that would leave today's shares, counting today's pool, with less than 0.01% is reported
-  as "wiped out", with no table. It isn't called impossible.
+  as "wiped out", with no table. It isn't called impossible. Today's shares are the file's, in a
+  later round too, so several mild rounds can add up to a wipeout.
+- A later round that's impossible makes every scenario impossible. The ceilings' points, and the
+  points for control before that round, are still shown.
+- In a `Keeps it through` row, "always" means at every valuation at which the rounds up to that one
+  all settle. So it can stand below a row that has a valuation, if the later round wipes out every
+  scenario that loses control.
+- Once control is lost, `round` says "The team loses control" under each later table too.
 - `sweep` needn't settle a scenario whose verdict is already certain, from bounds or from its
   neighbors (rule 8). The summary's "Scenarios solved" includes those. Every share count that's
-  printed was settled in a lane.
+  printed was settled to the share.
 - Every holding rounds down, so the pool may end a part of a share short of its target. Prices are
   exact fractions, and are rounded only for printing.
 - Rounding can let several sets of share counts agree with one another. The answer is the largest,
@@ -48,8 +61,8 @@ None.
 - A range includes both of its ends, even if the last step is a short one.
 - Each percentage is rounded by itself, so a column may not add up to 100.00%. Control is decided on
   the votes, and not on the rounded figure.
-- No two holders or agreements may have the same name, and a name can't contain `#` or `:`. An
-  agreement's name can't end in the word `ceiling` or `pre-money-ceiling`.
+- No two holders, agreements or later rounds may have the same name, and a name can't contain `#` or
+  `:`. An agreement's name can't end in the word `ceiling` or `pre-money-ceiling`.
 - The three refused names are matched letter for letter, apart from capitals, and a tab counts as a
   space. One with a doubled or no-break space, or an invisible character, is another name.
 - A comma always separates thousands, so `1,250M` is 1.25 billion. `1,5M` and `500.000` are refused.
