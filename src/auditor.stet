@@ -6,6 +6,7 @@ import ./endings { Outcome, Verdict, fewer_shares_end_no_worse, is_plain, plain_
 import ./exact_ladder { ExactLadder, Micros, micro_prices, micros_per_dollar }
 import ./model { Issue, Prices, answer, early_total, is_owed, repriced, times }
 import ./ownership { is_vote_limit, most_new_votes }
+import ./pricing { buys }
 import ./promises
 import ./splits { Split, is_possible, keeps_promises }
 import ./terms { Agreement, Company, Dollars, ExistingShares, Offer, Shares }
@@ -52,12 +53,9 @@ pub fn Auditor.confirms(self, offer: Offer, outcome: Outcome) -> Bool {
   match outcome {
     :impossible => false
     :wiped_out => @ends_worse_than(offer, :control_lost)
-    :settled(counts) => {
-      issue = Issue { converted: counts.converted, top_up: counts.top_up, sold: counts.sold }
-      counts.existing == @today
-        and counts.total() <= @limit
-        and issue == @solve(offer, near: counts.total())
-    }
+    :settled(counts) => counts.existing == @today
+      and counts.total() <= @limit
+      and counts.issue() == @solve(offer, near: counts.total())
   }
 }
 

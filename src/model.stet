@@ -121,7 +121,7 @@ pub spec fn answer(company: Company, offer: Offer) -> Issue {
   count_down(company, offer, too_many(company))
 }
 
-spec fn too_many(company: Company) -> Issue {
+pub spec fn too_many(company: Company) -> Issue {
   Issue { converted: limit(company), top_up: limit(company), sold: limit(company) }
 }
 

@@ -1,7 +1,7 @@
 // The plain version: one scenario at a time, in big integers, counting down from too many shares.
 // It calls none of the program's functions.
 import big { Integer }
-import ./terms { Company, Offer }
+import ./terms { Company, LaterRound, Offer }
 
 pub data Settled { early: List<Int>, top_up: Int, sold: Int, total: Int, by_ceiling: List<Bool> }
 pub type Answer = settled(Settled) | impossible | wiped_out
@@ -85,11 +85,58 @@ pub fn solve(company: Company, offer: Offer) -> Answer {
 }
 
 pub fn keeps_control(company: Company, answer: Settled) -> Bool {
-  var team = 0, votes = answer.early.sum() + answer.sold
+  has_control(company, answer.early.sum() + answer.sold)
+}
+
+fn has_control(company: Company, new_votes: Int) -> Bool {
+  var team = 0, votes = new_votes
   for holder in company.holders {
     if holder.role is :team { team += holder.shares }
     if holder.role is not :nonvoting { votes += holder.shares }
   }
 
   votes > 0 and ratio(company.control_above, 10_000).is_below(ratio(team, votes))
+}
+
+// The company after one round of a scenario. The first round is number 0.
+pub data Stage { pool: Int, sold: Int, total: Int, has_control: Bool }
+pub type Story = settled(List<Stage>) | impossible(round: Int) | wiped_out(round: Int)
+
+pub fn follow(company: Company, offer: Offer) -> Story {
+  first = solve(company, offer)
+  if first is :impossible { return :impossible(0) }
+  for at, round in company.later {
+    part = ratio(round.offer.raise, round.offer.valuation + round.offer.raise)
+    if not part.plus(ratio(round.pool_target, 10_000)).is_below(ratio(1)) {
+      return :impossible(at + 1)
+    }
+  }
+
+  :settled(answer) = first else return :wiped_out(0)
+  limit = (company.holders.sum(holder => holder.shares) + company.pool) * 10_000
+  var pool = company.pool + answer.top_up, sold = answer.sold, total = answer.total
+  var new_votes = answer.early.sum(), stages = List<Stage>()
+  loop {
+    new_votes += sold
+    stages.push(Stage { pool, sold, total, has_control: has_control(company, new_votes) })
+    round = company.later.get(stages.size - 1) else return :settled(stages)
+
+    held = total - pool
+    (pool, sold) = solve_later(round, held, pool, limit)
+    total = held + pool + sold
+    if total > limit { return :wiped_out(stages.size) }
+  }
+}
+
+// Returns the pool and the shares that are sold. `held` is every share outside the pool.
+fn solve_later(round: LaterRound, held: Int, old_pool: Int, limit: Int) -> (Int, Int) {
+  var top_up = limit, sold = limit
+  loop {
+    pre_money = held + old_pool + top_up
+    shortfall = max(i128(pre_money + sold) * round.pool_target / 10_000 - old_pool, 0)
+    bought = buy(round.offer.raise, ratio(round.offer.valuation, pre_money))
+    next = (Int(min(shortfall, limit)), Int(min(bought, limit)))
+    if next == (top_up, sold) { return (old_pool + top_up, sold) }
+    (top_up, sold) = next
+  }
 }

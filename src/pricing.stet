@@ -1,5 +1,5 @@
 // The prices that follow from a round's share counts, and the shares that those prices buy.
-import ./model
+import ./model { Issue }
 import ./terms { Agreement, BasisPoints, Ceiling, Dollars, ExistingShares, Shares }
 import ./terms { max_dollars, max_shares, whole }
 
@@ -12,6 +12,10 @@ pub data Counts {
 } where existing + converted + top_up + sold <= max_shares
 
 pub fn Counts.total(self) -> Shares { @existing + @converted + @top_up + @sold }
+
+pub inline fn Counts.issue(self) -> Issue {
+  Issue { converted: @converted, top_up: @top_up, sold: @sold }
+}
 
 // An exact price: `shares` shares cost `cost`, which is in ten-thousandths of a dollar.
 pub data Price {
@@ -33,6 +37,17 @@ pub fn Price.shares_for(self, amount: Dollars) -> i128 {
   claim never panics
 
   i128(amount * whole) * @shares / @cost
+}
+
+// The whole shares that `amount` buys, if `shares` of them cost `cost`.
+pub inline fn buys(amount: Int, shares: Int, cost: Int) -> i128 {
+  require amount >= 0, shares >= 0, cost > 0
+  claim result == model.buys(amount, shares, cost)
+
+  // A quotient that fits in 64 bits takes one instruction.
+  product = i128(amount) * shares
+  high = u64(product >> 64)
+  if high < u64(cost) { high.div_wide(u64.wrap(product), u64(cost)).0 } else { product / cost }
 }
 
 // The price is `cost` in a unit of which a dollar has `units`.

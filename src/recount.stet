@@ -94,13 +94,3 @@ inline fn early_shares(
 
   buys(agreement.amount * whole, pre_money, cost)
 }
-
-inline fn buys(amount: Int, shares: Int, cost: Int) -> i128 {
-  require amount >= 0, shares >= 0, cost > 0
-  claim result == model.buys(amount, shares, cost)
-
-  // A quotient that fits in 64 bits takes one instruction.
-  product = i128(amount) * shares
-  high = u64(product >> 64)
-  if high < u64(cost) { high.div_wide(u64.wrap(product), u64(cost)).0 } else { product / cost }
-}

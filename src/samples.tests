@@ -2,7 +2,7 @@
 import random { Rng }
 import ./grid { Grid, Range }
 import ./plain { Settled }
-import ./terms { Agreement, Ceiling, Company, Holder, Offer, Role, max_dollars }
+import ./terms { Agreement, Ceiling, Company, Holder, LaterRound, Offer, Role, max_dollars }
 
 // Its round works out by hand, at $1 a share. Angel pays $0.80. Fund's ceiling gives it an eighth
 // of the eight million shares before the top-up, and the pool ends as a fifth of the total.
@@ -26,6 +26,14 @@ pub const tidy = Company {
 }
 
 pub const tidy_offer = Offer { valuation: 10_000_000, raise: 2_500_000 }
+
+// After the tidy round, this one is at $2 a share. The 10 million shares outside the pool end as
+// half of the total, with 30% for the pool and 20% for its investors.
+pub const series_b = LaterRound {
+  name: "Series B",
+  offer: Offer { valuation: 32_000_000, raise: 8_000_000 },
+  pool_target: 3000,
+}
 
 pub const tidy_text = """
   team Ana: 5,000,000
@@ -107,6 +115,26 @@ pub fn any_offer(edit rng: Rng, scale: Scale) -> Offer {
     valuation: up_to(edit rng, scale.most_dollars, scale.unit),
     raise: up_to(edit rng, scale.most_dollars / (1 + rng.below(4)), scale.unit),
   }
+}
+
+// Most later rounds are mild, so that control can outlast a few. Some multiply the shares.
+fn any_later_round(edit rng: Rng, scale: Scale, name: Str) -> LaterRound {
+  Offer { valuation, raise } = any_offer(edit rng, scale)
+  if rng.chance(0.1) {
+    return LaterRound { name, offer: Offer { valuation: valuation.ceil_div(5000), raise } }
+  }
+
+  LaterRound {
+    name,
+    offer: Offer { valuation, raise: raise.ceil_div(4) },
+    pool_target: if rng.chance(0.7) { any_percent(edit rng, scale) } else { 0 },
+  }
+}
+
+pub fn any_company_with_later_rounds(edit rng: Rng, scale: Scale) -> Company {
+  company = any_company(edit rng, scale)
+  later = List.filled_by(1 + rng.below(5), at => any_later_round(edit rng, scale, "series {at}"))
+  Company { ..company, later }
 }
 
 fn any_range(edit rng: Rng, one: Int, other: Int) -> Range {

@@ -52,15 +52,19 @@ pub data Agreement {
   ceiling: Ceiling? = none,
 }
 
+// A round after the first. Its name labels its investors.
+pub data LaterRound { name: Name, offer: Offer, pool_target: BasisPoints = 0 }
+
 pub data Company {
   holders: List<Holder>,
   pool: Shares = 0,  // These are reserved for employees, and not yet granted.
   agreements: List<Agreement> = [],
-  pool_target: BasisPoints = 0,  // The pool's part of all the shares after the round.
+  pool_target: BasisPoints = 0,  // The pool's part of all the shares after the first round.
   control_above: BasisPoints = half,
+  later: List<LaterRound> = [],
 } where 1 <= holders.sum(holder => holder.shares) + pool <= max_existing_shares
 
-// One scenario. The valuation is pre-money.
+// The valuation is pre-money. Each scenario has its own offer for the first round.
 pub data Offer { valuation: Dollars, raise: Dollars }
 
 pub fn Company.existing_shares(self) -> ExistingShares {

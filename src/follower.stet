@@ -1,0 +1,112 @@
+// Follows a scenario through its later rounds.
+//
+// They have no agreements, so they settle in a pass or two. That's done in integers, which need no
+// check afterward. later_model.stet says what a later round's counts stand for.
+import ./endings { Outcome }
+import ./later_model { after, all_leave_room, leaves_room }
+import ./model { Issue }
+import ./pricing { Counts, buys }
+import ./terms { Company, ExistingShares, LaterRound, Offer, Shares, max_growth, whole }
+
+// How a scenario's rounds go. They're numbered from 0, which is the first.
+pub type Course = settled(List<Counts>) | impossible(round: Size) | wiped_out(round: Size)
+
+// Whether this is the course that the plain version takes, from that outcome of the first round.
+pub spec fn is_course(company: Company, first: Outcome, course: Course) -> Bool {
+  if first is :impossible { return course == :impossible(0) }
+  if course is :impossible(round) {
+    return 1 <= round <= company.later.size
+      and all_leave_room(company.later[..round - 1])
+      and not leaves_room(company.later[round - 1])
+  }
+
+  if not all_leave_room(company.later) { return false }
+  :settled(start) = first else return course == :wiped_out(0)
+  match course {
+    :settled(rounds) =>
+      rounds.size == company.later.size + 1 and are_settled(company, start.issue(), rounds)
+    :wiped_out(round) => round <= company.later.size
+      and wipes_out(company, start.issue(), round)
+      and every earlier in 0..round { not wipes_out(company, start.issue(), earlier) }
+    :impossible(_) => false
+  }
+}
+
+spec fn wipes_out(company: Company, first: Issue, round: Int) -> Bool {
+  after(company, first, round).total(company.today()) > model.limit(company)
+}
+
+spec fn are_settled(company: Company, first: Issue, rounds: [Counts]) -> Bool {
+  every round, counts in rounds {
+    counts.existing == company.today()
+      and counts.issue() == after(company, first, round)
+      and not wipes_out(company, first, round)
+  }
+}
+
+pub type Follower {
+  pub readonly company: read Company,
+  today: ExistingShares,
+  limit: Shares,  // A larger total wipes out today's holders.
+}
+  claim @today == @company.today() and @limit == model.limit(@company)
+
+pub fn Follower.new(company: Company) -> Follower {
+  claim result.company == company
+
+  today = company.existing_shares()
+  Follower { company, today, limit: today * max_growth }
+}
+
+pub fn Follower.follow(self, first: Outcome) -> Course {
+  claim is_course(@company, first, result)
+
+  if first is :impossible { return :impossible(0) }
+  if @company.later.find_where(round => room(round) <= 0) is some(at) { return :impossible(at + 1) }
+  :settled(start) = first else return :wiped_out(0)
+
+  var rounds = List<Counts>(), issue = start.issue()
+  rounds.reserve(@company.later.size + 1)
+  loop {
+    (round, Issue { converted, top_up, sold }) = (rounds.size, issue)
+    if @today + converted + top_up + sold > @limit { return :wiped_out(round) }
+
+    rounds.push(Counts { existing: @today, converted, top_up, sold })
+    next = @company.later.get(round) else return :settled(rounds)
+    issue = @settle(next, issue)
+  }
+}
+
+// What a round's pool is worth, in ten-thousandths of a dollar,
+inline fn pool_worth(round: LaterRound) -> Int {
+  (round.offer.valuation + round.offer.raise) * round.pool_target
+}
+
+// and what that leaves of the valuation for everyone who came before.
+inline fn room(round: LaterRound) -> Int {
+  claim (result > 0) == leaves_room(round)
+
+  round.offer.valuation * whole - pool_worth(round)
+}
+
+// Counts down from the pool that the round would have in fractions of a share.
+fn Follower.settle(self, round: LaterRound, before: Issue) -> Issue {
+  require room(round) > 0
+  claim result == later_model.answer(@company, round, before)
+
+  (Offer { valuation, raise }, target) = (round.offer, round.pool_target)
+  converted = min(before.converted + before.sold, @limit)
+  held = @today - @company.pool + converted
+  var top_up = @top_up_to(buys(pool_worth(round), held, room(round)), before.top_up)
+  loop {
+    sold = Int(min(buys(raise, @today + converted + top_up, valuation), @limit))
+    owed = @top_up_to(buys(target, held + sold, whole - target), before.top_up)
+    if owed >= top_up { return Issue { converted, top_up, sold } }
+    top_up = owed
+  }
+}
+
+// As in the plain version, a count stops at the limit, by when the round is a wipeout.
+inline fn Follower.top_up_to(self, pool: i128, at_least: Shares) -> Shares {
+  Int(min(max(pool - @company.pool, at_least), @limit))
+}
