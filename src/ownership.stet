@@ -8,14 +8,15 @@ pub type Ownership {
   pub readonly deals: List<Deal>,
   pub readonly pool: Shares,
   pub readonly sold: Shares,
+  pub readonly later: List<Shares>,  // These are the investors' of each later round so far.
   pub readonly total: Shares,
 }
-  claim @holders.sum() + @early.sum() + @pool + @sold == @total
+  claim @holders.sum() + @early.sum() + @pool + @sold + @later.sum() == @total
 
 // Works out every holding from the prices that settled counts give. It does so in integers, and
 // panics unless the holdings come to those same counts, so it also checks the solver's floats.
 pub fn Ownership.new(company: Company, offer: Offer, counts: Counts) -> Ownership {
-  claim result.total == counts.total()
+  claim result.total == counts.total() and result.later.is_empty()
 
   // A round takes no share away from anyone.
   claim result.holders == company.holders.map(holder => holder.shares)
@@ -45,20 +46,38 @@ pub fn Ownership.new(company: Company, offer: Offer, counts: Counts) -> Ownershi
     and sold == counts.sold
   if not is_settled { panic("the share counts don't agree with their own prices") }
 
-  Ownership { holders, early, deals, pool, sold, total: counts.total() }
+  Ownership { holders, early, deals, pool, sold, later: [], total: counts.total() }
+}
+
+// Adds a later round. It panics unless the round started from exactly these holdings.
+pub fn Ownership.add_round(edit self, company: Company, counts: Counts) {
+  claim @total == counts.total() and @pool == company.pool + counts.top_up
+
+  // It changes no holding but the pool's, and never shrinks that.
+  claim @holders == old @holders and @early == old @early and @deals == old @deals
+  claim @sold == old @sold and @later == old @later + [counts.sold] and @pool >= old @pool
+
+  pool = company.pool + counts.top_up
+  if pool < @pool or counts.total() - counts.sold - pool != @total - @pool {
+    panic("a later round didn't start from the holdings before it")
+  }
+
+  @later.push(counts.sold)
+  (@pool, @total) = (pool, counts.total())
 }
 
 // The lines of an ownership table, which `holding_names` labels.
 pub fn Ownership.holdings(self) -> List<Shares> {
   claim result.sum() == @total
 
-  @holders + @early + [@pool, @sold]
+  @holders + @early + [@pool, @sold] + @later
 }
 
 pub fn holding_names(company: Company) -> List<Text> {
   company.holders.map(holder => holder.name)
     + company.agreements.map(agreement => agreement.name)
     + [OwnLine.pool.label, OwnLine.new_investors.label]
+    + company.later.map(round => round.name)
 }
 
 pub data Votes { team: Int, others: Int }

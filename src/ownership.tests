@@ -29,6 +29,25 @@ test "counts that are one share out never become a table" {
   expect tasks.isolated(() => Ownership(tidy, tidy_offer, counts).total) fails _
 }
 
+test "nor does a later round that starts from other holdings, or shrinks the pool" {
+  right = Counts { existing: 6_500_000, converted: 4_000_000, top_up: 5_500_000, sold: 4_000_000 }
+  expect after_later_round(right)[5..] == [6_000_000, 2_500_000, 4_000_000]
+
+  wrong = each(
+    Counts { ..right, converted: 3_999_999 },
+    Counts { ..right, converted: 4_000_001 },
+    Counts { ..right, top_up: 1_999_999 },
+  )
+  sim.allow_panics(1)
+  expect tasks.isolated(() => after_later_round(wrong)) fails _
+}
+
+fn after_later_round(counts: Counts) -> List<Shares> {
+  var owned = Ownership(tidy, tidy_offer, tidy_counts)
+  owned.add_round(tidy, counts)
+  owned.holdings()
+}
+
 test "each holding and clause matches the plain version's" (seed: u64, scale: Scale) {
   var rng = random.new(seed)
   company = any_company(edit rng, scale)

@@ -5,9 +5,10 @@
 part proofs/promises
 
 import big { Integer }
+import ./later_model { leaves_room }
 import ./model { Prices, early_shares, early_total }
 import ./splits { bare_prices, is_possible, pool_worth, room }
-import ./terms { Agreement, Company, Offer, max_dollars, whole }
+import ./terms { Agreement, Company, LaterRound, Offer, max_dollars, whole }
 
 pub type Fraction { numerator: Integer, denominator: Integer }
 
@@ -54,6 +55,14 @@ pub fn promised(company: Company, offer: Offer) -> Fraction {
   post_money = offer.valuation + offer.raise
   total = early.add(Fraction(offer.raise * whole + post_money * company.pool_target))
   Fraction { ..total, denominator: total.denominator.mul_int(post_money * whole) }
+}
+
+// A later round has no early investors.
+pub fn promised_later(round: LaterRound) -> Fraction {
+  claim result.under() > 0 and (result.over() < result.under()) == leaves_room(round)
+
+  post_money = round.offer.valuation + round.offer.raise
+  Fraction(round.offer.raise * whole + post_money * round.pool_target, post_money * whole)
 }
 
 fn stake(agreement: Agreement, company: Company, offer: Offer) -> Fraction {
