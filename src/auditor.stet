@@ -2,7 +2,8 @@
 // version.
 part answer_bounds, recount, proofs/answer_bounds
 
-import ./endings { Outcome, Verdict, fewer_shares_end_no_worse, is_plain, plain_verdict }
+import ./borders { Border, is_past }
+import ./endings { Outcome, Verdict, is_plain, plain_verdict }
 import ./exact_ladder { ExactLadder, Micros, micro_prices, micros_per_dollar }
 import ./model { Issue, Prices, answer, early_total, is_owed, repriced, times }
 import ./ownership { is_vote_limit, most_new_votes }
@@ -15,35 +16,28 @@ import ./terms { max_growth, max_shares, whole }
 pub type Auditor {
   pub readonly company: Company,
   today: ExistingShares,
-  limit: Shares,          // A larger total wipes out today's holders.
-  keeping_total: Shares,  // The team keeps control up to about this total,
-  losing_total: Shares,   // and loses it from about this one.
-  most_new_votes: Int,
+  limit: Shares,  // A larger total wipes out today's holders.
+  control: Border,
+  first_wipeout: Border,
   ladder: ExactLadder,
 }
   claim @today == @company.today() and @limit == model.limit(@company)
-  claim is_vote_limit(@company, @most_new_votes) and @ladder.is_of(@company.agreements)
+  claim @first_wipeout.most_votes == @limit and @ladder.is_of(@company.agreements)
+  claim is_vote_limit(@company, @control.most_votes)
 
 pub fn Auditor.new(company: Company) -> Auditor {
   claim result.company == company
 
-  (today, new_votes) = (company.existing_shares(), most_new_votes(company))
+  today = company.existing_shares()
   limit = today * max_growth
   Auditor {
     company,
     today,
     limit,
-    keeping_total: Int(total_with_votes(company, new_votes).clamp(0, limit)),
-    losing_total: Int(total_with_votes(company, new_votes + 1).clamp(0, limit)),
-    most_new_votes: new_votes,
+    control: Border(company, most_new_votes(company)),
+    first_wipeout: Border(company, limit),
     ladder: ExactLadder(company.agreements),
   }
-}
-
-// The total after a round that gives investors this many shares.
-fn total_with_votes(company: Company, new_votes: Int) -> i128 {
-  before_top_up = i128(company.existing_shares() + new_votes)
-  max(before_top_up, (before_top_up - company.pool) * whole / (whole - company.pool_target))
 }
 
 pub fn Auditor.confirms(self, offer: Offer, outcome: Outcome) -> Bool {
@@ -116,39 +110,49 @@ spec fn is_run(offers: [Offer], verdicts: [Verdict], first: Int, last: Int) -> B
 pub fn Auditor.ends_worse_than(self, offer: Offer, verdict: Verdict) -> Bool {
   claim result == plain_verdict(@company, offer).is_worse_than(verdict)
 
-  if verdict is :in_control | :control_lost {
-    total = if verdict is :in_control { @losing_total } else { @limit + 1 }
-    if @below_answer(offer, total) is some(least) {
-      // The answer has at least these shares, so it ends no better.
-      proof fewer_shares_end_no_worse(@company, least, answer(@company, offer))
-      if @verdict_on(least).is_worse_than(verdict) { return true }
-    }
+  match verdict {
+    :in_control => @is_outside(offer, @control)
+    :control_lost => @is_outside(offer, @first_wipeout)
+    :wiped_out => @is_impossible(offer)
+    :impossible => false
   }
-
-  not @ends_no_worse_than(offer, verdict)
 }
 
 pub fn Auditor.ends_no_worse_than(self, offer: Offer, verdict: Verdict) -> Bool {
   claim result == not plain_verdict(@company, offer).is_worse_than(verdict)
 
-  if verdict is :impossible { return true }
-  if verdict is :wiped_out { return not @is_impossible(offer) }
-
-  total = if verdict is :in_control { @keeping_total } else { @limit }
-  if @above_answer(offer, total) is some(most) {
-    // The answer has at most these shares, so it ends no worse.
-    proof fewer_shares_end_no_worse(@company, answer(@company, offer), most)
-    if not @verdict_on(most).is_worse_than(verdict) { return true }
+  match verdict {
+    :in_control => @is_inside(offer, @control)
+    :control_lost => @is_inside(offer, @first_wipeout)
+    :wiped_out | :impossible => not @ends_worse_than(offer, verdict)
   }
-
-  not @is_impossible(offer) and not @verdict_on(@solve(offer, near: total)).is_worse_than(verdict)
 }
 
-inline fn Auditor.verdict_on(self, issue: Issue) -> Verdict {
-  claim result == endings.verdict_on(@company, issue)
+// These two are opposites in the same way.
+fn Auditor.is_outside(self, offer: Offer, border: Border) -> Bool {
+  claim result == is_past(@company, offer, border.most_votes)
 
-  if @today + issue.converted + issue.top_up + issue.sold > @limit { return :wiped_out }
-  if issue.converted + issue.sold <= @most_new_votes { :in_control } else { :control_lost }
+  if @below_answer(offer, border.outside_total) is some(least) and @is_too_many(least, border) {
+    return true
+  }
+
+  not @is_inside(offer, border)
+}
+
+fn Auditor.is_inside(self, offer: Offer, border: Border) -> Bool {
+  claim result == not is_past(@company, offer, border.most_votes)
+
+  total = border.inside_total
+  if @above_answer(offer, total) is some(most) and not @is_too_many(most, border) { return true }
+
+  not @is_impossible(offer) and not @is_too_many(@solve(offer, near: total), border)
+}
+
+inline fn Auditor.is_too_many(self, issue: Issue, border: Border) -> Bool {
+  claim result == borders.is_too_many(@company, issue, border.most_votes)
+
+  votes = issue.converted + issue.sold
+  @today + votes + issue.top_up > @limit or votes > border.most_votes
 }
 
 // Exact fractions decide only the terms that are too close for the ladder to call.
