@@ -2,42 +2,66 @@
 // version.
 part answer_bounds, recount, proofs/answer_bounds
 
-import ./borders { Border, is_past }
-import ./endings { Outcome, Verdict, is_plain, plain_verdict }
+import ./borders { Border, is_border, is_past }
+import ./endings { Outcome, Verdict, first_verdict, is_plain, plain_verdict }
 import ./exact_ladder { ExactLadder, Micros, micro_prices, micros_per_dollar }
+import ./follower { Follower, find_impossible }
+import ./later_model { all_leave_room }
 import ./model { Issue, Prices, answer, early_total, is_owed, repriced, times }
-import ./ownership { is_vote_limit, most_new_votes }
 import ./pricing { buys }
 import ./promises
 import ./splits { Split, is_possible, keeps_promises }
 import ./terms { Agreement, Company, Dollars, ExistingShares, Offer, Shares }
-import ./terms { max_growth, max_shares, whole }
+import ./terms { max_shares, whole }
 
 pub type Auditor {
   pub readonly company: Company,
   today: ExistingShares,
-  limit: Shares,  // A larger total wipes out today's holders.
-  control: Border,
+  limit: Shares,         // A larger total wipes out today's holders.
+  borders: [Border; 3],  // One lies below each verdict that settles, in their order.
   first_wipeout: Border,
+  is_impossible_later: Bool,
   ladder: ExactLadder,
 }
   claim @today == @company.today() and @limit == model.limit(@company)
   claim @first_wipeout.most_votes == @limit and @ladder.is_of(@company.agreements)
-  claim is_vote_limit(@company, @control.most_votes)
+  claim every at, border in @borders { is_border(@company, Verdict.all[at], border.most_votes) }
+  claim @is_impossible_later == not all_leave_room(@company.later)
 
 pub fn Auditor.new(company: Company) -> Auditor {
   claim result.company == company
 
-  today = company.existing_shares()
-  limit = today * max_growth
+  follower = Follower(company)
   Auditor {
     company,
-    today,
-    limit,
-    control: Border(company, most_new_votes(company)),
-    first_wipeout: Border(company, limit),
+    today: follower.today,
+    limit: follower.limit,
+    borders: [
+      Border.below(follower, :in_control),
+      Border.below(follower, :lost_later),
+      Border.below(follower, :control_lost),
+    ],
+    first_wipeout: Border(company, follower.limit),
+    is_impossible_later: find_impossible(company.later) is not none,
     ladder: ExactLadder(company.agreements),
   }
+}
+
+// The verdict on a scenario whose first round has this outcome. More shares never make it better.
+pub fn Auditor.judge(self, outcome: Outcome) -> Verdict {
+  claim every offer: Offer {
+    if is_plain(@company, offer, outcome) { result == plain_verdict(@company, offer) }
+  }
+
+  if outcome is :impossible or @is_impossible_later { return :impossible }
+  :settled(counts) = outcome else return :wiped_out
+
+  votes = counts.converted + counts.sold
+  for at, border in @borders {
+    if votes <= border.most_votes { return Verdict.all[at] }
+  }
+
+  :wiped_out
 }
 
 pub fn Auditor.confirms(self, offer: Offer, outcome: Outcome) -> Bool {
@@ -46,7 +70,7 @@ pub fn Auditor.confirms(self, offer: Offer, outcome: Outcome) -> Bool {
   if @is_impossible(offer) { return outcome is :impossible }
   match outcome {
     :impossible => false
-    :wiped_out => @ends_worse_than(offer, :control_lost)
+    :wiped_out => @is_unsettled(offer)
     :settled(counts) => counts.existing == @today
       and counts.total() <= @limit
       and counts.issue() == @solve(offer, near: counts.total())
@@ -111,9 +135,8 @@ pub fn Auditor.ends_worse_than(self, offer: Offer, verdict: Verdict) -> Bool {
   claim result == plain_verdict(@company, offer).is_worse_than(verdict)
 
   match verdict {
-    :in_control => @is_outside(offer, @control)
-    :control_lost => @is_outside(offer, @first_wipeout)
-    :wiped_out => @is_impossible(offer)
+    :in_control | :lost_later | :control_lost => @is_outside(offer, @borders[Int(verdict)])
+    :wiped_out => @is_impossible_later or @is_impossible(offer)
     :impossible => false
   }
 }
@@ -122,13 +145,19 @@ pub fn Auditor.ends_no_worse_than(self, offer: Offer, verdict: Verdict) -> Bool 
   claim result == not plain_verdict(@company, offer).is_worse_than(verdict)
 
   match verdict {
-    :in_control => @is_inside(offer, @control)
-    :control_lost => @is_inside(offer, @first_wipeout)
+    :in_control | :lost_later | :control_lost => @is_inside(offer, @borders[Int(verdict)])
     :wiped_out | :impossible => not @ends_worse_than(offer, verdict)
   }
 }
 
-// These two are opposites in the same way.
+// Whether the first round is impossible or a wipeout, whatever follows it.
+pub fn Auditor.is_unsettled(self, offer: Offer) -> Bool {
+  claim result == first_verdict(@company, offer).is_worse_than(:control_lost)
+
+  @is_outside(offer, @first_wipeout)
+}
+
+// This and `is_inside` are opposites too.
 fn Auditor.is_outside(self, offer: Offer, border: Border) -> Bool {
   claim result == is_past(@company, offer, border.most_votes)
 
@@ -155,7 +184,8 @@ inline fn Auditor.is_too_many(self, issue: Issue, border: Border) -> Bool {
   @today + votes + issue.top_up > @limit or votes > border.most_votes
 }
 
-// Exact fractions decide only the terms that are too close for the ladder to call.
+// This is about the first round alone. Exact fractions decide only the terms that are too close for
+// the ladder to call.
 pub fn Auditor.is_impossible(self, offer: Offer) -> Bool {
   claim result == not is_possible(@company, offer)
 

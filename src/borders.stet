@@ -1,8 +1,15 @@
 // Draws the line between two verdicts as a number of shares, so that a bound can be compared with
 // it.
+//
+// The shares that the first round gives to investors decide its pool, and so every later round too.
+// More of them never end better. So the later rounds are only solved to find each border, and a
+// scenario's verdict then takes no longer with them than without.
+import ./endings { Verdict, plain_verdict, verdict_after }
+import ./follower { Follower }
 import ./model { Issue, answer }
+import ./pricing { buys }
 import ./splits { is_possible }
-import ./terms { Company, Offer, Shares, max_growth, whole }
+import ./terms { Company, Offer, Shares, max_growth, max_shares, whole }
 
 pub data Border {
   most_votes: Int,       // The first round's investors may get this many shares.
@@ -25,6 +32,40 @@ pub fn Border.new(company: Company, most_votes: Int) -> Border {
 fn total_with_votes(company: Company, new_votes: Int) -> i128 {
   before_top_up = i128(company.existing_shares() + new_votes)
   max(before_top_up, (before_top_up - company.pool) * whole / (whole - company.pool_target))
+}
+
+// The border between the scenarios that end with this verdict or better, and those that end worse.
+pub fn Border.below(follower: Follower, verdict: Verdict) -> Border {
+  require not verdict.is_worse_than(:control_lost)
+  claim is_border(follower.company, verdict, result.most_votes)
+
+  var low = -1, high: Int = follower.limit
+  while high - low > 1 {
+    middle = (low + high) / 2
+    if follower.verdict_after(first_round(follower, middle)).is_worse_than(verdict) {
+      high = middle
+    } else {
+      low = middle
+    }
+  }
+
+  Border(follower.company, low)
+}
+
+// The counts of a first round that gives investors this many shares.
+fn first_round(follower: Follower, new_votes: Shares) -> Issue {
+  company = follower.company
+  held = follower.today - company.pool + new_votes
+  pool = buys(company.pool_target, held, whole - company.pool_target)
+
+  // With this large a top-up it's a wipeout, as it is with any larger one.
+  Issue { converted: 0, top_up: Int((pool - company.pool).clamp(0, max_shares)), sold: new_votes }
+}
+
+pub spec fn is_border(company: Company, verdict: Verdict, most_votes: Int) -> Bool {
+  every offer: Offer {
+    plain_verdict(company, offer).is_worse_than(verdict) == is_past(company, offer, most_votes)
+  }
 }
 
 // A first round that's impossible, or a wipeout, is past every border.

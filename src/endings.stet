@@ -1,15 +1,17 @@
-// How a round ends, and what that means for the team.
+// How a scenario ends, and what that means for the team.
+import ./later_model { after, all_leave_room }
 import ./model { Issue, answer, is_no_worse }
-import ./ownership { keeps_control }
 import ./pricing { Counts }
 import ./splits { is_possible }
 import ./terms { Company, Offer }
 
+// How the first round ends.
 pub type Outcome = settled(Counts) | impossible | wiped_out
 
 // These run from best to worst.
 pub table Verdict | symbol: Str | meaning: Str {
   in_control      | "#"         | "the team keeps control"
+  lost_later      | "+"         | "the team loses control in a later round"
   control_lost    | "."         | "the team loses control"
   wiped_out       | "0"         | "wiped out: today's shares would be less than 0.01%"
   impossible      | "x"         | "impossible: the terms promise the whole company or more"
@@ -20,45 +22,65 @@ pub inline fn Verdict.is_worse_than(self, other: Verdict) -> Bool { Int(self) > 
 pub inline fn Verdict.next_better(self) -> Verdict? {
   match self {
     :in_control => none
-    :control_lost => :in_control
+    :lost_later => :in_control
+    :control_lost => :lost_later
     :wiped_out => :control_lost
     :impossible => :wiped_out
-  }
-}
-
-pub fn judge(company: Company, outcome: Outcome) -> Verdict {
-  claim every offer: Offer {
-    if is_plain(company, offer, outcome) { result == plain_verdict(company, offer) }
-  }
-
-  match outcome {
-    :settled(counts) => if keeps_control(company, counts) { :in_control } else { :control_lost }
-    :wiped_out => :wiped_out
-    :impossible => :impossible
   }
 }
 
 // Whether this is the plain version's outcome, to the share.
 pub spec fn is_plain(company: Company, offer: Offer, outcome: Outcome) -> Bool {
   match outcome {
-    :impossible => plain_verdict(company, offer) is :impossible
-    :wiped_out => plain_verdict(company, offer) is :wiped_out
+    :impossible => first_verdict(company, offer) is :impossible
+    :wiped_out => first_verdict(company, offer) is :wiped_out
     :settled(counts) => {
       issue = Issue { converted: counts.converted, top_up: counts.top_up, sold: counts.sold }
-      plain_verdict(company, offer) is :in_control | :control_lost
+      first_verdict(company, offer) is :in_control | :control_lost
         and counts.existing == company.today()
         and issue == answer(company, offer)
     }
   }
 }
 
+// The verdict on the first round alone,
+pub spec fn first_verdict(company: Company, offer: Offer) -> Verdict {
+  opaque
+
+  if not is_possible(company, offer) { return :impossible }
+  verdict_on(company, answer(company, offer))
+}
+
+// and on the whole scenario.
 pub spec fn plain_verdict(company: Company, offer: Offer) -> Verdict {
   opaque
 
-  if is_possible(company, offer) {
-    verdict_on(company, answer(company, offer))
+  claim if company.later.is_empty() { result == first_verdict(company, offer) }
+
+  if not is_possible(company, offer) { return :impossible }
+  verdict_after(company, answer(company, offer))
+}
+
+pub spec fn verdict_from(company: Company, first: Outcome) -> Verdict {
+  claim every offer: Offer {
+    if is_plain(company, offer, first) { result == plain_verdict(company, offer) }
+  }
+
+  match first {
+    :settled(counts) => verdict_after(company, counts.issue())
+    :wiped_out => if all_leave_room(company.later) { :wiped_out } else { :impossible }
+    :impossible => :impossible
+  }
+}
+
+pub spec fn verdict_after(company: Company, first: Issue) -> Verdict {
+  if not all_leave_room(company.later) { return :impossible }
+
+  last = verdict_on(company, after(company, first, company.later.size))
+  if last is :control_lost and verdict_on(company, first) is :in_control {
+    :lost_later
   } else {
-    :impossible
+    last
   }
 }
 

@@ -2,9 +2,10 @@
 //
 // They have no agreements, so they settle in a pass or two. That's done in integers, which need no
 // check afterward. later_model.stet says what a later round's counts stand for.
-import ./endings { Outcome }
+import ./endings { Outcome, Verdict, verdict_from }
 import ./later_model { after, all_leave_room, leaves_room }
 import ./model { Issue }
+import ./ownership { is_vote_limit, most_new_votes }
 import ./pricing { Counts, buys }
 import ./terms { Company, ExistingShares, LaterRound, Offer, Shares, max_growth, whole }
 
@@ -46,35 +47,84 @@ spec fn are_settled(company: Company, first: Issue, rounds: [Counts]) -> Bool {
 
 pub type Follower {
   pub readonly company: read Company,
-  today: ExistingShares,
-  limit: Shares,  // A larger total wipes out today's holders.
+  pub readonly today: ExistingShares,
+  pub readonly limit: Shares,  // A larger total wipes out today's holders.
+  most_new_votes: Int,
 }
   claim @today == @company.today() and @limit == model.limit(@company)
+  claim is_vote_limit(@company, @most_new_votes)
 
 pub fn Follower.new(company: Company) -> Follower {
   claim result.company == company
 
   today = company.existing_shares()
-  Follower { company, today, limit: today * max_growth }
+  Follower { company, today, limit: today * max_growth, most_new_votes: most_new_votes(company) }
 }
 
 pub fn Follower.follow(self, first: Outcome) -> Course {
   claim is_course(@company, first, result)
 
   if first is :impossible { return :impossible(0) }
-  if @company.later.find_where(round => room(round) <= 0) is some(at) { return :impossible(at + 1) }
+  if find_impossible(@company.later) is some(at) { return :impossible(at + 1) }
   :settled(start) = first else return :wiped_out(0)
 
   var rounds = List<Counts>(), issue = start.issue()
   rounds.reserve(@company.later.size + 1)
   loop {
     (round, Issue { converted, top_up, sold }) = (rounds.size, issue)
-    if @today + converted + top_up + sold > @limit { return :wiped_out(round) }
+    if @is_wipeout(issue) { return :wiped_out(round) }
 
     rounds.push(Counts { existing: @today, converted, top_up, sold })
     next = @company.later.get(round) else return :settled(rounds)
     issue = @settle(next, issue)
   }
+}
+
+pub fn Follower.judge(self, course: Course) -> Verdict {
+  claim every first: Outcome {
+    if is_course(@company, first, course) { result == verdict_from(@company, first) }
+  }
+
+  match course {
+    :settled(rounds) => @control(rounds[0].issue(), rounds[rounds.size - 1].issue())
+    :wiped_out(_) => :wiped_out
+    :impossible(_) => :impossible
+  }
+}
+
+// The verdict on a scenario whose first round settles at these counts.
+pub fn Follower.verdict_after(self, first: Issue) -> Verdict {
+  claim result == endings.verdict_after(@company, first)
+
+  if find_impossible(@company.later) is not none { return :impossible }
+
+  var last = first
+  for at, round in @company.later {
+    invariant last == after(@company, first, at)
+
+    last = @settle(round, last)
+  }
+
+  if @is_wipeout(last) { :wiped_out } else { @control(first, last) }
+}
+
+inline fn Follower.is_wipeout(self, issue: Issue) -> Bool {
+  @today + issue.converted + issue.top_up + issue.sold > @limit
+}
+
+// No round wins back control, so the first and the last say who has it in between.
+inline fn Follower.control(self, first: Issue, last: Issue) -> Verdict {
+  if last.converted + last.sold <= @most_new_votes { return :in_control }
+  if first.converted + first.sold <= @most_new_votes { :lost_later } else { :control_lost }
+}
+
+pub fn find_impossible(rounds: [LaterRound]) -> Size? {
+  claim (result is none) == all_leave_room(rounds)
+  claim if result is some(at) {
+    at < rounds.size and all_leave_room(rounds[..at]) and not leaves_room(rounds[at])
+  }
+
+  rounds.find_where(round => room(round) <= 0)
 }
 
 // What a round's pool is worth, in ten-thousandths of a dollar,

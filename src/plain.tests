@@ -128,6 +128,16 @@ pub fn follow(company: Company, offer: Offer) -> Story {
   }
 }
 
+// Returns the verdict's name. It looks at every round, and not only the last.
+pub fn verdict(story: Story) -> Str {
+  match story {
+    :impossible(_) => "impossible"
+    :wiped_out(_) => "wiped_out"
+    :settled(stages) if stages.all(stage => stage.has_control) => "in_control"
+    :settled(stages) => if stages[0].has_control { "lost_later" } else { "control_lost" }
+  }
+}
+
 // Returns the pool and the shares that are sold. `held` is every share outside the pool.
 fn solve_later(round: LaterRound, held: Int, old_pool: Int, limit: Int) -> (Int, Int) {
   var top_up = limit, sold = limit

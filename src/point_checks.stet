@@ -14,7 +14,7 @@ pub spec fn fits(point: Point, valuation: Dollars, verdict: Verdict) -> Bool {
     :everywhere => if valuation == max_dollars {
       verdict is :in_control
     } else {
-      verdict is not :control_lost
+      verdict is not :lost_later | :control_lost
     }
     :nowhere => verdict is not :in_control
   }
@@ -48,7 +48,7 @@ fn checked_control_point(auditor: Auditor, raise: Dollars, bracket: Bracket) -> 
 
 // Whether the plain version prices the agreement by its ceiling, if the round settles.
 pub spec fn ceiling_matters(company: Company, agreement: Agreement, offer: Offer) -> Bool? {
-  if plain_verdict(company, offer) is :wiped_out | :impossible { return none }
+  if first_verdict(company, offer) is :wiped_out | :impossible { return none }
   model.uses_ceiling(agreement, model.answer(company, offer).prices(company, offer))
 }
 
@@ -74,7 +74,7 @@ pub spec fn is_ceiling_point(
 // A dollar lower, the round wouldn't settle.
 pub spec fn is_lowest(company: Company, offer: Offer) -> Bool {
   offer.valuation == 1
-    or plain_verdict(company, Offer { ..offer, valuation: offer.valuation - 1 })
+    or first_verdict(company, Offer { ..offer, valuation: offer.valuation - 1 })
       .is_worse_than(:control_lost)
 }
 
@@ -104,7 +104,7 @@ fn lowest_round(solver: Solver, raise: Dollars) -> Round? {
     invariant is_lowest(solver.company, Offer { valuation: low, raise })
 
     probe = Offer { valuation: (low + high) / 2, raise }
-    if solver.auditor.ends_worse_than(probe, :control_lost) {
+    if solver.auditor.is_unsettled(probe) {
       low = probe.valuation + 1
     } else {
       high = probe.valuation

@@ -131,10 +131,12 @@ fn any_later_round(edit rng: Rng, scale: Scale, name: Str) -> LaterRound {
   }
 }
 
+// Its threshold is a part of the team's votes today, so that control is often lost along the way.
 pub fn any_company_with_later_rounds(edit rng: Rng, scale: Scale) -> Company {
   company = any_company(edit rng, scale)
   later = List.filled_by(1 + rng.below(5), at => any_later_round(edit rng, scale, "series {at}"))
-  Company { ..company, later }
+  (team, investors) = (company.shares_of(:team), company.shares_of(:investor))
+  Company { ..company, later, control_above: rng.below(6000) * team / (team + investors) }
 }
 
 fn any_range(edit rng: Rng, one: Int, other: Int) -> Range {

@@ -6,7 +6,7 @@ part proofs/sweep
 
 import parallel
 import ./auditor { Auditor }
-import ./endings { Verdict, judge, plain_verdict }
+import ./endings { Verdict, plain_verdict }
 import ./grid { Grid }
 import ./rows { width }
 import ./solver { Solver }
@@ -15,7 +15,7 @@ import ./terms { Company, Offer }
 // More shares never make a verdict better, so a lane needn't always settle to the share. Nothing
 // checks these verdicts, so a caller has to have the auditor confirm what it makes of them.
 pub fn quick_verdicts(solver: Solver, offers: [Offer]) -> List<Verdict> {
-  solver.classify(offers, outcome => judge(solver.company, outcome))
+  solver.classify(offers, outcome => solver.auditor.judge(outcome))
 }
 
 // Each verdict is the plain version's, or else this panics.
@@ -53,7 +53,11 @@ pub fn tally(solver: Solver, grid: Grid) -> List<i128> {
     result[Int(verdict)] == plain_count(solver.company, grid, verdict)
   }
 
-  worse_than = count_worse(solver, grid)
+  var worse_than = count_worse(solver, grid)
+  if not has_own_border(solver.company, :lost_later) {
+    worse_than[Int(Verdict.lost_later)] = worse_than[Int(Verdict.in_control)]
+  }
+
   prove every verdict: Verdict { is_a_difference(solver.company, grid, verdict) } by {
     counts_are_differences(solver.company, grid, verdict)
   }
@@ -63,11 +67,17 @@ pub fn tally(solver: Solver, grid: Grid) -> List<i128> {
   })
 }
 
+// With no later rounds nothing is lost later, and the same border needn't be followed twice.
+fn has_own_border(company: Company, verdict: Verdict) -> Bool {
+  verdict is not :lost_later or not company.later.is_empty()
+}
+
 // A grid has a band for each this many raises, which is about enough to pay for starting a thread.
 const band_rows = 256
 const most_bands = 32
 
-// Counts the scenarios that are worse than each verdict. The cores share a large grid, in bands.
+// Counts the scenarios that are worse than each verdict that has its own border. The cores share a
+// large grid, in bands.
 fn count_worse(solver: Solver, grid: Grid) -> List<i128> {
   claim is_counted(solver.company, grid, Span(0, grid.raises.count()), result, [])
 
@@ -93,7 +103,7 @@ fn count_band(solver: Solver, grid: Grid, band: Span) -> List<i128> {
   claim is_counted(company, grid, band, result, [])
 
   var worse_than = List.filled(Verdict.all.size, i128(0))
-  var patches = first_patches(grid, band)
+  var patches = first_patches(solver.company, grid, band)
   proof nothing_is_counted(company, grid, band, worse_than)
 
   // Taking the newest patches first keeps the list short.
@@ -104,7 +114,7 @@ fn count_band(solver: Solver, grid: Grid, band: Span) -> List<i128> {
       invariant every verdict: Verdict {
         accounted(company, grid, verdict, worse_than, patches)
             + uncounted(company, grid, verdict, batch[lane..])
-          == worse_in_band(company, grid, band, verdict)
+          == to_count(company, grid, band, verdict)
       }
 
       patch.narrow(solver.auditor, grid, found[lane], edit worse_than, edit patches)
@@ -137,13 +147,15 @@ fn Patch.new(verdict: Verdict, raises: Span, valuations: Span) -> Patch {
 }
 
 // Nothing is worse than impossible, so that verdict needs no patch.
-fn first_patches(grid: Grid, band: Span) -> List<Patch> {
+fn first_patches(company: Company, grid: Grid, band: Span) -> List<Patch> {
   columns = Span(0, grid.valuations.count())
-  [
+  var patches: List<Patch> = [
     Patch(:in_control, band, columns),
     Patch(:control_lost, band, columns),
     Patch(:wiped_out, band, columns),
   ]
+  if has_own_border(company, :lost_later) { patches.push(Patch(:lost_later, band, columns)) }
+  patches
 }
 
 fn Patch.probe(self, grid: Grid) -> Offer { grid.offer(@raises.middle(), @unknown.middle()) }

@@ -1,8 +1,11 @@
 import random
+import ./follower { Follower }
 import ./grid { Range }
 import ./plain
-import ./samples { Scale, any_company, any_grid, tidy }
-import ./terms { Holder, max_dollars }
+import ./samples {
+  Scale, any_company, any_company_with_later_rounds, any_grid, any_offer, series_b, tidy,
+}
+import ./terms { Holder, LaterRound, max_dollars }
 
 test "a sweep of more than one batch counts what the plain version does" {
   grid = Grid {
@@ -10,7 +13,7 @@ test "a sweep of more than one batch counts what the plain version does" {
     raises: Range { low: 250_000, high: 8_000_000, step: 250_000 },
   }
 
-  var expected = [i128(0); 4]
+  var expected = [i128(0); 5]
   for raise in grid.raises.values() {
     for valuation in grid.valuations.values() {
       verdict: Verdict = match plain.solve(tidy, Offer { valuation, raise }) {
@@ -24,16 +27,19 @@ test "a sweep of more than one batch counts what the plain version does" {
     }
   }
 
-  expect grid.count() > width and expected.all(count => count > 0)
+  expect grid.count() > width
+  expect Verdict.all.all(verdict => (expected[Int(verdict)] > 0) == (verdict is not :lost_later))
   expect tally(Solver(tidy), grid) == expected
 }
 
 fn expect_full_count(company: Company, grid: Grid) {
-  solver = Solver(company)
-  var expected = [i128(0); 4]
+  (solver, follower) = (Solver(company), Follower(company))
+  var expected = [i128(0); 5]
   for raise in grid.raises.values() {
     offers = grid.valuations.values().map(valuation => Offer { valuation, raise })
-    for outcome in solver.solve(offers) { expected[Int(judge(company, outcome))] += 1 }
+    for outcome in solver.solve(offers) {
+      expected[Int(follower.judge(follower.follow(outcome)))] += 1
+    }
   }
 
   expect tally(solver, grid) == expected
@@ -59,6 +65,35 @@ test "and for a grid that the cores share" {
   })
 }
 
+test "and with later rounds" (seed: u64, scale: Scale) {
+  set_time_limit(120s)
+  var rng = random.new(seed)
+  expect_full_count(any_company_with_later_rounds(edit rng, scale), any_grid(edit rng, scale))
+}
+
+test "and dollar by dollar, where rounding decides a later wipeout" {
+  // The 20 million shares after Series B grow to exactly 10,000 times today's.
+  rescue = LaterRound { name: "Rescue", offer: Offer { valuation: 1, raise: 3249 } }
+  company = Company { ..tidy, later: [series_b, rescue] }
+  grid = Grid {
+    valuations: Range { low: 9_999_970, high: 10_000_030, step: 1 },
+    raises: Range { low: 2_499_990, high: 2_500_010, step: 1 },
+  }
+
+  expect_full_count(company, grid)
+  expect tally(Solver(company), grid).map(count => count > 0) == [false, true, false, true, false]
+}
+
+test "each verdict through the later rounds is the plain version's" (seed: u64, scale: Scale) {
+  set_time_limit(120s)
+  var rng = random.new(seed)
+  company = any_company_with_later_rounds(edit rng, scale)
+  offers = List.filled_by(8, _ => any_offer(edit rng, scale))
+  for at, verdict in verdicts(Solver(company), offers) {
+    expect verdict.name == plain.verdict(plain.follow(company, offers[at]))
+  }
+}
+
 test "the largest grids are counted without overflow" {
   // Ana's one share is a majority until the raise reaches the valuation, and buys another.
   company = Company { holders: [Holder { name: "Ana", role: :team, shares: 1 }] }
@@ -67,7 +102,7 @@ test "the largest grids are counted without overflow" {
     raises: Range { low: 1, high: max_dollars / 2 + 1, step: 1 },
   }
 
-  expect tally(Solver(company), grid) == [grid.count() - 3, 3, 0, 0]
+  expect tally(Solver(company), grid) == [grid.count() - 3, 0, 3, 0, 0]
 }
 
 test "a border that's one scenario out fails its check" {

@@ -1,7 +1,7 @@
 import random
 import ./amounts { per_share }
 import ./grid { Range }
-import ./endings { judge }
+import ./follower { Follower }
 import ./ownership { Ownership, Votes }
 import ./pricing { Counts }
 import ./samples { Scale, any_company, any_grid, tidy }
@@ -12,11 +12,12 @@ import ./terms { Offer }
 fn plain_rows(company: Company, grid: Grid) -> List<Text> {
   offers = grid.raises.values()
     .flat_map(raise => grid.valuations.values().map(valuation => Offer { valuation, raise }))
-  columns = header(company).size
+  (columns, follower) = (header(company).size, Follower(company))
   var lines = List<Text>()
   for at, outcome in Solver(company).solve(offers) {
     offer = offers[at]
-    var row: List<Text> = ["{offer.valuation}", "{offer.raise}", judge(company, outcome).name]
+    course = follower.follow(outcome)
+    var row: List<Text> = ["{offer.valuation}", "{offer.raise}", follower.judge(course).name]
     if outcome is :settled(counts) { add_cells(edit row, company, offer, counts) }
     row.grow_to(columns, "")
     lines.push(row.join(","))

@@ -2,7 +2,7 @@
 part ceiling_search, point_checks
 
 import ./auditor { Auditor }
-import ./endings { Outcome, Verdict, is_plain, plain_verdict }
+import ./endings { Outcome, Verdict, first_verdict, is_plain, plain_verdict }
 import ./ladder { Stake }
 import ./model
 import ./pricing { Counts, best_deal }
@@ -13,13 +13,13 @@ import ./terms { Agreement, Basis, BasisPoints, Ceiling, Company, Dollars, Offer
 import ./terms { max_dollars, whole }
 import ./workload { share_out }
 
-// `everywhere` means at every valuation at which the round settles.
+// `everywhere` means at every valuation at which the rounds in question settle.
 pub type Point = from(Dollars) | everywhere | nowhere
 
 // Checking a point recounts every agreement, so the work grows with the square of their number.
 const most_checked_agreements = 100
 
-// Returns each agreement's point for each raise.
+// Returns each agreement's point for each raise. Later rounds don't affect these.
 pub fn of_ceilings(solver: Solver, raises: [Dollars]) -> List<List<Point>> {
   spec agreements = solver.company.agreements
   claim if agreements.size <= 100 {
@@ -107,7 +107,8 @@ fn search_ceilings(
   stand_ins.map(at => points[at])
 }
 
-// Runs a bisection for each raise, side by side, so that their probes share the solver's lanes.
+// Finds where control starts to last through all of the company's rounds. It runs a bisection for
+// each raise, side by side, so that their probes share the solver's lanes.
 pub fn of_control(solver: Solver, raises: [Dollars]) -> List<Point> {
   claim result.size == raises.size
   claim every at, raise in raises { is_control_point(solver.company, raise, result[at]) }
@@ -122,7 +123,7 @@ pub fn of_control(solver: Solver, raises: [Dollars]) -> List<Point> {
         bracket.high = probes[lane].valuation
       } else {
         bracket.low = probes[lane].valuation
-        bracket.low_settles = verdict is :control_lost
+        bracket.low_settles = verdict is :lost_later | :control_lost
       }
     }
 

@@ -42,6 +42,10 @@ spec fn worse_in_band(company: Company, grid: Grid, band: Span, verdict: Verdict
   worse_in(company, grid, verdict, band.ends(), (0, grid.valuations.count()))
 }
 
+spec fn to_count(company: Company, grid: Grid, band: Span, verdict: Verdict) -> Int {
+  if has_own_border(company, verdict) { worse_in_band(company, grid, band, verdict) } else { 0 }
+}
+
 spec fn all_worse(company: Company, grid: Grid, verdict: Verdict) -> Int {
   worse_in_band(company, grid, Span(0, grid.raises.count()), verdict)
 }
@@ -69,8 +73,7 @@ spec fn is_counted(
   patches: [Patch],
 ) -> Bool {
   counted.size == Verdict.all.size and every verdict: Verdict {
-    accounted(company, grid, verdict, counted, patches)
-      == worse_in_band(company, grid, band, verdict)
+    accounted(company, grid, verdict, counted, patches) == to_count(company, grid, band, verdict)
   }
 }
 
@@ -182,8 +185,8 @@ proof fn a_crossing_splits(company: Company, grid: Grid, patch: Patch, row: Int,
 }
 
 proof fn nothing_is_counted(company: Company, grid: Grid, band: Span, counted: [i128]) {
-  require counted == [0, 0, 0, 0]
-  claim is_counted(company, grid, band, counted, first_patches(grid, band))
+  require counted == [0, 0, 0, 0, 0]
+  claim is_counted(company, grid, band, counted, first_patches(company, grid, band))
 
   if band.start <= band.end {
     corners_decide(company, grid, :impossible, band.ends(), (0, grid.valuations.count()))
