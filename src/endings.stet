@@ -9,12 +9,12 @@ import ./terms { Company, Offer }
 pub type Outcome = settled(Counts) | impossible | wiped_out
 
 // These run from best to worst.
-pub table Verdict | symbol: Str | meaning: Str {
-  in_control      | "#"         | "the team keeps control"
-  lost_later      | "+"         | "the team loses control in a later round"
-  control_lost    | "."         | "the team loses control"
-  wiped_out       | "0"         | "wiped out: today's shares would be less than 0.01%"
-  impossible      | "x"         | "impossible: the terms promise the whole company or more"
+pub table Verdict | symbol: Str | cell: Str    | meaning: Str {
+  in_control      | "#"         | "kept"       | "the team keeps control"
+  lost_later      | "+"         | "lost later" | "the team loses control in a later round"
+  control_lost    | "."         | "lost"       | "the team loses control"
+  wiped_out       | "0"         | "wiped out"  | "wiped out: today's shares would be less than 0.01%"
+  impossible      | "x"         | "impossible" | "impossible: the terms promise the whole company or more"
 }
 
 pub inline fn Verdict.is_worse_than(self, other: Verdict) -> Bool { Int(self) > Int(other) }

@@ -1,12 +1,13 @@
 // The report on a sweep. Its summary counts every scenario, and the rest shows as many as fit.
 import unicode { Align }
 import ./amounts { basis_points, dollars, per_share, percent }
-import ./endings { Outcome, Verdict }
+import ./endings { Verdict }
+import ./follower { Course, Follower }
 import ./grid { Grid }
-import ./ownership { Ownership, Votes, holding_names, keeps_control }
+import ./ownership { Ownership, Votes, holding_names }
 import ./solver { Solver }
 import ./sweep
-import ./terms { Company, Dollars, Offer }
+import ./terms { Dollars, Offer }
 import ./terms_file { Terms }
 import ./turning_points { Point }
 import ./workload { share_out }
@@ -89,30 +90,32 @@ fn axis(valuations: [Dollars]) -> Text {
 
 fn ownership_table(solver: Solver, valuations: [Dollars], raise: Dollars) -> Text {
   company = solver.company
+  follower = Follower(company)
   offers = offers_of(valuations, raise)
   var columns = List<List<Text>>()
   columns.push(["Valuation"] + holding_names(company) + ["Share price", "Team's votes", "Control"])
   for at, outcome in solver.solve(offers) {
-    columns.push([dollars(valuations[at])] + ownership_column(company, offers[at], outcome))
+    cells = ownership_column(follower, offers[at], follower.follow(outcome))
+    columns.push([dollars(valuations[at])] + cells)
   }
 
-  section("Ownership after raising {dollars(raise)}", side_by_side(columns))
+  through = if company.later.last() is some(last) { ", through {last.name}" } else { "" }
+  section("Ownership after raising {dollars(raise)}{through}", side_by_side(columns))
 }
 
-fn ownership_column(company: Company, offer: Offer, outcome: Outcome) -> List<Text> {
-  match outcome {
-    :impossible => ["impossible"]
-    :wiped_out => ["wiped out"]
-    :settled(counts) => {
-      owned = Ownership(company, offer, counts)
-      votes = Votes(company, counts)
-      owned.holdings().map(shares => percent(shares, owned.total)) + [
-        per_share(counts.round_price(offer.valuation)),
-        percent(votes.team, votes.total()),
-        if keeps_control(company, counts) { "kept" } else { "lost" },
-      ]
-    }
-  }
+fn ownership_column(follower: Follower, offer: Offer, course: Course) -> List<Text> {
+  verdict = follower.judge(course)
+  :settled(rounds) = course else return [verdict.cell]
+
+  company = follower.company
+  var owned = Ownership(company, offer, rounds[0])
+  for counts in rounds[1..] { owned.add_round(company, counts) }
+  votes = Votes(company, rounds[rounds.size - 1])
+  owned.holdings().map(shares => percent(shares, owned.total)) + [
+    per_share(rounds[0].round_price(offer.valuation)),
+    percent(votes.team, votes.total()),
+    verdict.cell,
+  ]
 }
 
 fn points_table(solver: Solver, raises: [Dollars]) -> Text {
@@ -125,11 +128,26 @@ fn points_table(solver: Solver, raises: [Dollars]) -> Text {
     rows.push([label] + points[at].map(point_text))
   }
 
-  rows.push(["Team keeps control"] + turning_points.of_control(solver, raises).map(point_text))
+  rows.push(["Team keeps control"] + control_cells(solver, raises, rounds: 0))
+  for at, round in solver.company.later {
+    rows.push(["Keeps it through {round.name}"] + control_cells(solver, raises, rounds: at + 1))
+  }
+
   section(
     "The valuation from which each ceiling matters, and the team keeps control",
     labeled(rows),
   )
+}
+
+// The points from which control lasts through this many later rounds, whatever follows them.
+fn control_cells(solver: Solver, raises: [Dollars], rounds: Size) -> List<Text> {
+  points = if rounds == solver.company.later.size {
+    turning_points.of_control(solver, raises)
+  } else {
+    turning_points.of_control(Solver(solver.company.through(rounds)), raises)
+  }
+
+  points.map(point_text)
 }
 
 fn point_text(point: Point) -> Text {

@@ -67,6 +67,13 @@ pub data Company {
 // The valuation is pre-money. Each scenario has its own offer for the first round.
 pub data Offer { valuation: Dollars, raise: Dollars }
 
+// The same company with only this many of its later rounds.
+pub fn Company.through(self, rounds: Size) -> Company {
+  require rounds <= @later.size
+
+  Company { ..self, later: copy @later[..rounds] }
+}
+
 pub fn Company.existing_shares(self) -> ExistingShares {
   claim result == @today()
 

@@ -3,7 +3,7 @@ import sim
 import tasks
 import ./ownership { keeps_control }
 import ./plain { Settled }
-import ./samples { Scale, any_company, any_offer, tidy }
+import ./samples { Scale, any_company, any_company_with_later_rounds, any_offer, tidy }
 import ./terms { Company, Holder }
 
 const angel = Agreement {
@@ -106,6 +106,39 @@ test "it agrees that a ceiling always matters, and that the team always keeps co
   expect of_ceilings(Solver(company), [1_000_000]) == [[:nowhere], [:everywhere]]
   expect of_control(Solver(company), [1_000_000]) == [:everywhere]
   expect_turns(company, 1_000_000)
+}
+
+test "control lasts through the later rounds from its point, and no sooner" (
+  seed: u64,
+  scale: Scale,
+) {
+  set_time_limit(120s)
+  var rng = random.new(seed)
+  company = any_company_with_later_rounds(edit rng, scale)
+  Offer { valuation, raise } = any_offer(edit rng, scale)
+  match of_control(Solver(company), [raise])[0] {
+    :from(first) => {
+      expect ending(company, first, raise) == "in_control"
+      expect ending(company, first - 1, raise) is "lost_later" | "control_lost"
+    }
+    :everywhere => {
+      expect ending(company, max_dollars, raise) == "in_control"
+      expect ending(company, valuation, raise) is not "lost_later" | "control_lost"
+    }
+    :nowhere => { expect ending(company, max_dollars, raise) != "in_control" }
+  }
+}
+
+fn ending(company: Company, valuation: Dollars, raise: Dollars) -> Text {
+  plain.verdict(plain.follow(company, Offer { valuation, raise }))
+}
+
+test "later rounds don't move a ceiling's point" (seed: u64, scale: Scale) {
+  set_time_limit(120s)
+  var rng = random.new(seed)
+  company = any_company_with_later_rounds(edit rng, scale)
+  raises = [any_offer(edit rng, scale).raise]
+  expect of_ceilings(Solver(company), raises) == of_ceilings(Solver(company.through(0)), raises)
 }
 
 // The plain search, which settles every probe.
