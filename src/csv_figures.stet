@@ -1,4 +1,5 @@
-// The numbers in a batch of the CSV's rows, and the rules that they're proved to keep.
+// The first round's numbers in a batch of the CSV's rows, and the rules that they're proved to
+// keep.
 part proofs/csv_figures
 
 import ./amounts { shown_prices }
@@ -96,15 +97,16 @@ pub type Tabulator {
   claim @todays_votes == @solver.company.held_by(:team) + @solver.company.held_by(:investor)
   claim is_vote_limit(@solver.company, @most_new_votes)
 
-pub fn Tabulator.new(company: Company) -> Tabulator {
+pub fn Tabulator.new(take company: Company) -> Tabulator {
+  require company.later.is_empty()
   claim result.solver.company == company
 
   Tabulator {
-    solver: Solver(company),
     registrar: Registrar(company),
     most_new_votes: most_new_votes(company),
     todays_votes: company.shares_of(:team) + company.shares_of(:investor),
     todays_shares: company.existing_shares(),
+    solver: Solver(company),
   }
 }
 

@@ -1,6 +1,8 @@
 // Turns a batch of scenarios into rows of the CSV.
 import ./csv_figures { Figure, Tabulator, first_early, is_right_row }
 import ./endings { Verdict }
+import ./follower { Follower }
+import ./later_figures { LastFigure, RoundFigure, is_followed }
 import ./pricing { Clause, uncapped_clause }
 import ./rows { Lanes, WholeRow, has_lane, width }
 import ./solver { OfferRows }
@@ -15,15 +17,31 @@ pub const leading_columns: List<Text> = [
 const unsettled_columns = 3
 
 // What all of a company's rows have in common.
-pub type Layout { tabulator: Tabulator, team_cell: Text, holder_cells: Text, empty_cells: Text }
+pub type Layout {
+  tabulator: Tabulator,
+  follower: Follower,
+  team_cell: Text,
+  holder_cells: Text,
+  empty_cells: Text,
+}
+  claim @tabulator.solver.company == @follower.company.through(0)
 
 pub fn Layout.new(company: Company, columns: Size) -> Layout {
   Layout {
-    tabulator: Tabulator(company),
+    tabulator: Tabulator(company.through(0)),
+    follower: Follower(company),
     team_cell: ",{company.shares_of(:team)}",
     holder_cells: company.holders.map(holder => ",{holder.shares}").join(""),
     empty_cells: ",".repeat(columns - unsettled_columns),
   }
+}
+
+// The later rounds' figures start here, after all of the first round's.
+inline fn Layout.first_later(self) -> Size { first_early + @follower.company.agreements.size }
+
+// Chooses the figure that's from the scenario's last round.
+fn Layout.latest(self, first: Figure, last: LastFigure) -> Size {
+  if @follower.company.later.is_empty() { Int(first) } else { @first_later() + Int(last) }
 }
 
 // Its buffers are kept from one batch to the next.
@@ -37,7 +55,10 @@ pub type RowWriter {
 pub fn RowWriter.new(layout: Layout) -> RowWriter {
   agreements = layout.tabulator.solver.company.agreements.size
   RowWriter {
-    figures: List.filled(first_early + agreements, [0; width]),
+    figures: List.filled(
+      layout.first_later() + later_figures.count(layout.follower.company),
+      [0; width],
+    ),
     by_ceiling: List.filled(agreements, Lanes(0)),
     stencil: Stencil(),
     shown_ceilings: List.filled(agreements, false),
@@ -55,7 +76,12 @@ pub simd fn RowWriter.add_rows(
   require count <= width
 
   batch = layout.tabulator.solver.solve_rows(offers)
-  layout.tabulator.fill(batch, edit @figures, edit @by_ceiling)
+  later = layout.first_later()
+  layout.tabulator.fill(batch, edit @figures[..later], edit @by_ceiling)
+  if not layout.follower.company.later.is_empty() {
+    later_figures.fill(layout.follower, @figures[..later], edit @figures[later..])
+  }
+
   @print_rows(layout, count, edit out)
 }
 
@@ -63,8 +89,15 @@ inline fn RowWriter.print_rows(edit self, layout: Layout, count: Size, edit out:
   require count <= width
 
   // Only figures that keep the rules are printed.
+  spec company = layout.follower.company
+  spec later = layout.first_later()
+  proved require later <= @figures.size
   proved require every lane in 0..count {
-    is_right_row(layout.tabulator.solver.company, @figures, @by_ceiling, lane)
+    is_right_row(layout.tabulator.solver.company, @figures[..later], @by_ceiling, lane)
+  }
+
+  proved require every lane in 0..count {
+    company.later.is_empty() or is_followed(company, @figures[..later], @figures[later..], lane)
   }
 
   var lane = 0
@@ -96,32 +129,44 @@ fn RowWriter.cut_stencil(edit self, layout: Layout, lane: Int) {
   @add_figure("", Int(Figure.valuation), lane)
   @add_figure(",", Int(Figure.raise), lane)
   @stencil.add_text(",")
-  verdict = Verdict.all[@demand(:verdict, lane)]
+  verdict = Verdict.all[@demand(layout.latest(:verdict, :verdict), lane)]
   @stencil.add_text(verdict.name)
-  is_settled = verdict is :in_control | :control_lost
+  is_settled = verdict is :in_control | :lost_later | :control_lost
   if is_settled { @add_settled_cells(layout, lane) } else { @stencil.add_text(layout.empty_cells) }
   @stencil.add_text("\n")
 }
 
 fn RowWriter.add_settled_cells(edit self, layout: Layout, lane: Int) {
-  @add_figure(",", Int(Figure.price_dollars), lane)
-  @stencil.add_text(".")
-  for _ in 0..@demand(:price_zeros, lane) { @stencil.add_text("0") }
-  @add_figure("", Int(Figure.price_fraction), lane, least_digits: 4)
-
+  (later, rounds) = (layout.first_later(), layout.follower.company.later.size)
+  @add_price(Int(Figure.price_dollars), lane)
   @stencil.add_text(layout.team_cell)
-  @add_figure(",", Int(Figure.votes), lane)
-  @add_figure(",", Int(Figure.total), lane)
+  @add_figure(",", layout.latest(:votes, :votes), lane)
+  @add_figure(",", layout.latest(:total, :total), lane)
   @stencil.add_text(layout.holder_cells)
-  for figure in first_early..@figures.size { @add_figure(",", figure, lane) }
-  @add_figure(",", Int(Figure.pool), lane)
+  for figure in first_early..later { @add_figure(",", figure, lane) }
+  @add_figure(",", layout.latest(:pool, :pool), lane)
   @add_figure(",", Int(Figure.sold), lane)
+  for round in 0..rounds {
+    @add_figure(",", later + RoundFigure.sold.index(round), lane)
+  }
 
   for at, agreement in layout.tabulator.solver.company.agreements {
     clause: Clause = if @shown_ceilings[at] { :ceiling } else { uncapped_clause(agreement) }
     @stencil.add_text(",")
     @stencil.add_text(clause.label)
   }
+
+  for round in 0..rounds {
+    @add_price(later + RoundFigure.price_dollars.index(round), lane)
+  }
+}
+
+// The figures for a price's zeros and its fraction follow the one for its dollars.
+fn RowWriter.add_price(edit self, dollars: Size, lane: Int) {
+  @add_figure(",", dollars, lane)
+  @stencil.add_text(".")
+  for _ in 0..@demand(dollars + 1, lane) { @stencil.add_text("0") }
+  @add_figure("", dollars + 2, lane, least_digits: 4)
 }
 
 inline fn RowWriter.add_figure(
@@ -136,8 +181,8 @@ inline fn RowWriter.add_figure(
 }
 
 // Returns a figure that decides the row's words, and so has to match in any lane that shares them.
-fn RowWriter.demand(edit self, figure: Figure, lane: Int) -> Int {
-  value = @figures[Int(figure)][lane]
-  @stencil.demand(Int(figure), value)
+fn RowWriter.demand(edit self, figure: Size, lane: Int) -> Int {
+  value = @figures[figure][lane]
+  @stencil.demand(figure, value)
   value
 }

@@ -74,4 +74,5 @@ fn header(company: Company) -> List<Text> {
   leading_columns
     + holding_names(company)
     + company.agreements.map(agreement => "{agreement.name} priced by")
+    + company.later.map(round => "{round.name} price")
 }

@@ -4,7 +4,7 @@ import ./grid { Range }
 import ./follower { Follower }
 import ./ownership { Ownership, Votes }
 import ./pricing { Counts }
-import ./samples { Scale, any_company, any_grid, tidy }
+import ./samples { Scale, any_company, any_company_with_later_rounds, any_grid, tidy }
 import ./solver { Solver }
 import ./terms { Offer }
 
@@ -18,7 +18,7 @@ fn plain_rows(company: Company, grid: Grid) -> List<Text> {
     offer = offers[at]
     course = follower.follow(outcome)
     var row: List<Text> = ["{offer.valuation}", "{offer.raise}", follower.judge(course).name]
-    if outcome is :settled(counts) { add_cells(edit row, company, offer, counts) }
+    if course is :settled(rounds) { add_cells(edit row, company, offer, rounds) }
     row.grow_to(columns, "")
     lines.push(row.join(","))
   }
@@ -26,13 +26,19 @@ fn plain_rows(company: Company, grid: Grid) -> List<Text> {
   lines
 }
 
-fn add_cells(edit row: List<Text>, company: Company, offer: Offer, counts: Counts) {
-  owned = Ownership(company, offer, counts)
-  votes = Votes(company, counts)
-  row.push(per_share(counts.round_price(offer.valuation)).trim_prefix("$"))
+fn add_cells(edit row: List<Text>, company: Company, offer: Offer, rounds: [Counts]) {
+  var owned = Ownership(company, offer, rounds[0])
+  for counts in rounds[1..] { owned.add_round(company, counts) }
+  votes = Votes(company, rounds[company.later.size])
+  row.push(price_cell(rounds[0], offer))
   for count in [votes.team, votes.total(), owned.total] { row.push("{count}") }
   for shares in owned.holdings() { row.push("{shares}") }
   for deal in owned.deals { row.push(deal.clause.label) }
+  for at, round in company.later { row.push(price_cell(rounds[at + 1], round.offer)) }
+}
+
+fn price_cell(counts: Counts, offer: Offer) -> Text {
+  per_share(counts.round_price(offer.valuation)).trim_prefix("$")
 }
 
 fn expect_plain_rows(company: Company, grid: Grid, block_bytes: Size = usual_block_bytes) {
@@ -49,6 +55,12 @@ test "every row matches the plain version's" (seed: u64, scale: Scale) {
   set_time_limit(120s)
   var rng = random.new(seed)
   expect_plain_rows(any_company(edit rng, scale), any_grid(edit rng, scale))
+}
+
+test "that holds with later rounds too" (seed: u64, scale: Scale) {
+  set_time_limit(120s)
+  var rng = random.new(seed)
+  expect_plain_rows(any_company_with_later_rounds(edit rng, scale), any_grid(edit rng, scale))
 }
 
 test "so do those of a grid with every verdict, however it's cut into pages" {
