@@ -209,3 +209,97 @@ test "a name can't become a spreadsheet's formula, or split a column" with scena
     expect output.contains(`,"'=A1, Inc",`)
   })
 }
+
+const seed_lines = """
+  team Ana: 4,500,000
+  team Ben: 3,500,000
+  investor Accelerator: 600,000
+  nonvoting Granted options: 900,000
+  pool: 500,000
+  agreement Friends: $150k discount 20%
+  agreement Angel: $500k discount 20% ceiling $6M
+  pool-target: 10%
+
+  """
+
+const series_b_line = "later Series B: $10M at $80M pool-target 12%\n"
+const series_c_line = "later Series C: $30M at $170M\n"
+
+const later_round: [u8] = embed "../test/expected/later_round.txt"
+const later_sweep: [u8] = embed "../test/expected/later_sweep.txt"
+const later_csv: [u8] = embed "../test/expected/later.csv"
+
+test "later rounds happen in the file's order, wherever their lines are" with scenarios {
+  input = series_b_line + seed_lines + ranges + series_c_line
+  with_tool(() => {
+    expect run_command("round - --valuation 15M --raise 3M", input: input)
+      == CommandResult { stdout: later_round.utf8_lossy() }
+  })
+}
+
+test "a sweep and a CSV with later rounds" with scenarios {
+  input = seed_lines
+    + "valuation: $1M to $31M step $6M\nraise: $1M to $5M step $4M\n"
+    + series_b_line
+    + series_c_line
+  with_tool(() => {
+    expect run_command("sweep -", input: input)
+      == CommandResult { stdout: later_sweep.utf8_lossy() }
+    expect run_command("csv -", input: input) == CommandResult { stdout: later_csv.utf8_lossy() }
+  })
+}
+
+test "a later round may start from a pool of 95%, and leave exactly 0.01%" with scenarios {
+  input = """
+    team Ana: 1,000,000
+    pool-target: 95%
+    valuation: $98M to $100M step $1M
+    raise: $1M
+    later Rescue: $399M at $1M
+    """
+  expected = """
+    valuation,raise,outcome,price,team votes,all votes,all shares,Ana,Employee pool,New investors,Rescue,Rescue price
+    98000000,1000000,wiped_out,,,,,,,,,
+    99000000,1000000,lost_later,4.0000,1000000,9976250000,10000000000,1000000,23750000,250000,9975000000,0.0400
+    100000000,1000000,lost_later,4.0500,1000000,9951612653,9975304000,1000000,23691347,246913,9950365740,0.0401
+
+    """
+  with_tool(() => {
+    expect run_command("csv -", input: input) == CommandResult { stdout: expected }
+  })
+}
+
+test "an impossible round is reported alone, even after a wipeout" with scenarios {
+  (target, expected) = each(
+    (
+      "25%",
+      "Series C: raising $30M at $10M pre-money\n\nImpossible: these terms promise 100.00% of the "
+        + "company, which leaves nothing for today's holders.\n",
+    ),
+    (
+      "20%",
+      "Rescue: raising $20B at $1M pre-money\n\n"
+        + "Wiped out: today's shares would be less than 0.01% of the company.\n",
+    ),
+  )
+  input = "team Ana: 1,000,000\n{ranges}later Rescue: $20B at $1M\n"
+    + "later Series C: $30M at $10M pool-target {target}\n"
+  with_tool(() => {
+    expect run_command("round - --valuation 8M --raise 2M", input: input)
+      == CommandResult { stdout: expected }
+  })
+}
+
+test "a sixth later round is refused, and so is a holder with a round's name" with scenarios {
+  six = ["B", "C", "D", "E", "F", "G"].map(name => "later Series {name}: $10M at $80M\n").join("")
+  with_tool(() => {
+    expect_refused(
+      "team Ana: 1,000,000\n{ranges}{six}",
+      "terms.txt:9: there can't be more than 5 `later` lines",
+    )
+    expect_refused(
+      "team Ana: 1,000,000\n{series_b_line}investor Series B: 200,000\n",
+      "terms.txt:3: the name `Series B` is used twice",
+    )
+  })
+}

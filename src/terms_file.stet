@@ -2,7 +2,7 @@
 import ./amounts
 import ./grid { Grid, Range }
 import ./terms { Agreement, Basis, BasisPoints, Ceiling, Company, Dollars, Holder, Role }
-import ./terms { Name, OwnLine, max_existing_shares }
+import ./terms { LaterRound, Name, Offer, OwnLine, max_existing_shares }
 
 pub data Terms { company: Company, grid: Grid }
 
@@ -10,6 +10,8 @@ pub data Mistake { message: Text, line: Int? = none }
 
 // No real company is nearly all ungranted pool, and a sweep of one could take minutes.
 const max_pool_percent = 90
+
+const max_later_rounds = 5
 
 pub fn parse(text: Str) -> Terms {
   claim if succeeds { result.company.has_plausible_pool() }
@@ -30,6 +32,7 @@ type Draft {
   names: Set<Text> = Set(),
   holders: List<Holder> = [],
   agreements: List<Agreement> = [],
+  later: List<LaterRound> = [],
   pool: Int? = none,
   pool_target: BasisPoints? = none,
   control_above: BasisPoints? = none,
@@ -45,6 +48,12 @@ fn Draft.add(edit self, line: Str) {
     @holders.push(Holder { name: @new_name(name), role, shares: shares(value, at_least: 1) })
   } else if keyword == "agreement" {
     @agreements.push(agreement(@new_name(name), value.words().list()))
+  } else if keyword == "later" {
+    if @later.size == max_later_rounds {
+      fail mistake("there can't be more than {max_later_rounds} `later` lines")
+    }
+
+    @later.push(later_round(@new_name(name), value.words().list()))
   } else {
     @add_setting(label.trim(), value)
   }
@@ -67,7 +76,7 @@ fn Draft.add_setting(edit self, keyword: Str, value: Str) {
     "raise" => set_once(edit @raises, range(value.words().list()), keyword)
     else => fail mistake(
       "`{keyword}` isn't team, investor, nonvoting, agreement, pool, pool-target, control, "
-        + "valuation or raise"
+        + "valuation, raise or later"
     )
   }
 }
@@ -92,6 +101,7 @@ fn Draft.finish(take self) -> Terms {
     agreements: @agreements,
     pool_target: @pool_target else 0,
     control_above: @control_above else terms.half,
+    later: @later,
   }
 
   Terms { company, grid: Grid { valuations, raises } }
@@ -120,6 +130,16 @@ fn agreement(take name: Name, words: [Str]) -> Agreement {
 }
 
 fn ceiling_of(text: Str, basis: Basis) -> Ceiling { Ceiling { valuation: dollars(text), basis } }
+
+fn later_round(take name: Name, words: [Str]) -> LaterRound {
+  (raise, valuation, pool_target) = match words {
+    [amount, "at", worth] => (dollars(amount), dollars(worth), 0)
+    [amount, "at", worth, "pool-target", part] => (dollars(amount), dollars(worth), percent(part))
+    else => fail expected("`$10M at $80M` or `$10M at $80M pool-target 12%`", words.join(" "))
+  }
+
+  LaterRound { name, offer: Offer { valuation, raise }, pool_target }
+}
 
 fn range(words: [Str]) -> Range {
   (low, high, step) = match words {

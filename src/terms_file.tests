@@ -1,7 +1,6 @@
 import random
 import ./round_report
-import ./samples { Scale, any_company, any_grid, tidy, tidy_text }
-import ./terms { Offer }
+import ./samples { Scale, any_company, any_company_with_later_rounds, any_grid, tidy, tidy_text }
 
 const least = "team Ana: 100\nvaluation: $5M\nraise: $1M\n"
 
@@ -51,6 +50,17 @@ test "a mistake is reported with its line" {
     ("agreement Bo: $5 discount", "expected `discount 20%`"),
     ("agreement Bo: $5 discount 100%", "expected a percentage"),
     ("agreement Bo: $5 ceiling $9 pre-money-ceiling $9", "`ceiling` is given twice"),
+    ("later: $1M at $9M", "expected a name"),
+    ("later Ana: $1M at $9M", "the name `Ana` is used twice"),
+    ("later total: $1M at $9M", "the name `total` is kept for a line of the report"),
+    ("later B:", "expected `$10M at $80M`"),
+    ("later B: $1M $9M", "expected `$10M at $80M`"),
+    ("later B: $1M at $9M pool-target", "expected `$10M at $80M`"),
+    ("later B: $1M at $9M discount 5%", "expected `$10M at $80M`"),
+    ("later B: $1M at $9M pool-target 5% pool-target 5%", "expected `$10M at $80M`"),
+    ("later B: $0 at $9M", "expected whole dollars"),
+    ("later B: $1M at $901B", "expected whole dollars"),
+    ("later B: $1M at $9M pool-target 100%", "expected a percentage"),
   )
   expect complaint(least + line).starts_with("4: {message}")
 }
@@ -143,6 +153,15 @@ fn written(given: Terms) -> Text {
     text.add("\n")
   }
 
+  for round in company.later {
+    text.add("later {round.name}: {amounts.dollars(round.offer.raise)} at {round.offer.valuation}")
+    if round.pool_target > 0 {
+      text.add(" pool-target {amounts.basis_points(round.pool_target)}")
+    }
+
+    text.add("\n")
+  }
+
   text.add("pool: {company.pool}\npool-target: {amounts.basis_points(company.pool_target)}\n")
   text.add("control: {amounts.basis_points(company.control_above)}\n")
   text + "valuation: {written_range(grid.valuations)}\nraise: {written_range(grid.raises)}\n"
@@ -174,7 +193,8 @@ fn slips(text: Str) -> List<Text> {
 fn without_names(given: Terms) -> Terms {
   holders = given.company.holders.map(holder => Holder { ..holder, name: "" })
   agreements = given.company.agreements.map(early => Agreement { ..early, name: "" })
-  Terms { ..given, company: Company { ..given.company, holders, agreements } }
+  later = given.company.later.map(round => LaterRound { ..round, name: "" })
+  Terms { ..given, company: Company { ..given.company, holders, agreements, later } }
 }
 
 test "a file means what was written, and a slip of punctuation never changes its numbers" (
@@ -182,7 +202,17 @@ test "a file means what was written, and a slip of punctuation never changes its
   scale: Scale,
 ) {
   var rng = random.new(seed)
-  meant = Terms { company: any_company(edit rng, scale), grid: any_grid(edit rng, scale) }
+  expect_read_back(any_company(edit rng, scale), any_grid(edit rng, scale))
+}
+
+test "that holds with up to five later rounds too" (seed: u64, scale: Scale) {
+  set_time_limit(120s)
+  var rng = random.new(seed)
+  expect_read_back(any_company_with_later_rounds(edit rng, scale), any_grid(edit rng, scale))
+}
+
+fn expect_read_back(company: Company, grid: Grid) {
+  meant = Terms { company, grid }
   if meant.company.pool > 9 * meant.company.holders.sum(holder => holder.shares) {
     expect complaint(written(meant)) == "0: the pool is more than 90% of today's shares"
   } else {

@@ -6,17 +6,17 @@ set -eu
 check() {
   "$PROGRAM" csv terms > rows
   awk -F, -v expected="$1" '
-    NR == 1 { for (i = 1; i <= NF; i++) if ($i == "New investors") last = i; next }
+    NR == 1 { for (i = 1; i <= NF; i++) if ($i ~ /^(New investors|Series .)$/) last = i; next }
     { sum = 0; for (i = 8; i <= last; i++) sum += $i; count[$3]++ }
     sum != $7 + 0 { print "this row does not add up: " $0 > "/dev/stderr"; exit 1 }
     END {
       if (NR - 1 != expected) { print "there are " NR - 1 " rows" > "/dev/stderr"; exit 1 }
-      split("in_control control_lost wiped_out impossible", outcomes, " ")
-      for (i = 1; i <= 4; i++) if (count[outcomes[i]]) print count[outcomes[i]]
+      split("in_control lost_later control_lost wiped_out impossible", outcomes, " ")
+      for (i = 1; i <= 5; i++) if (count[outcomes[i]]) print count[outcomes[i]]
     }' rows > counted
 
   "$PROGRAM" sweep terms > report
-  awk '/^  [#.0x]  / { gsub(",", "", $2); print $2 }' report | diff counted -
+  awk '/^  [#+.0x]  / { gsub(",", "", $2); print $2 }' report | diff counted -
 }
 
 cat > terms <<'END'
@@ -31,6 +31,16 @@ raise: $50k to $20M step $50k
 END
 check 200000
 
+cat > later <<'END'
+later Series B: $10M at $80M pool-target 12%
+later Series C: $17,777,777 at $170M
+later Series D: $33M at $400,000,001 pool-target 13.37%
+later Series E: $50M at $1B pool-target 5%
+later Series F: $9B at $900B pool-target 15%
+END
+cat later >> terms
+check 200000
+
 # These are the largest numbers that a file may have.
 cat > terms <<'END'
 team Ana: 99,999,999,999
@@ -42,6 +52,8 @@ pool-target: 9.99%
 valuation: $4.5B to $900B step $4.5B
 raise: $9B to $900B step $9B
 END
+check 20000
+cat later >> terms
 check 20000
 
 # These checksums came from the program before it was tuned, when it settled every scenario and
@@ -73,3 +85,9 @@ write_seed_terms 500 100k 100k
 expect_checksum sweep '4176465455 171963'
 write_seed_terms 500 500k 1M
 expect_checksum csv '1666683942 11439826'
+
+# Five later rounds still leave a sweep of 78 million scenarios at a few milliseconds.
+write_seed_terms 12 1k 10k
+cat later >> terms
+(ulimit -t 2 && "$PROGRAM" sweep terms > report) || { echo "later rounds slowed a sweep"; exit 1; }
+grep -q '^  Keeps it through Series F  *\$' report
