@@ -4,6 +4,8 @@
 // The shares that the first round gives to investors decide its pool, and so every later round too.
 // More of them never end better. So the later rounds are only solved to find each border, and a
 // scenario's verdict then takes no longer with them than without.
+part proofs/borders
+
 import ./endings { Verdict, plain_verdict, verdict_after }
 import ./follower { Follower }
 import ./model { Issue, answer }
@@ -37,10 +39,13 @@ fn total_with_votes(company: Company, new_votes: Int) -> i128 {
 // The border between the scenarios that end with this verdict or better, and those that end worse.
 pub fn Border.below(follower: Follower, verdict: Verdict) -> Border {
   require not verdict.is_worse_than(:control_lost)
-  claim is_border(follower.company, verdict, result.most_votes)
+  spec company = follower.company
+  claim is_border(company, verdict, result.most_votes)
 
   var low = -1, high: Int = follower.limit
   while high - low > 1 {
+    invariant is_bracket(company, verdict, low, high)
+
     middle = (low + high) / 2
     if follower.verdict_after(first_round(follower, middle)).is_worse_than(verdict) {
       high = middle
@@ -49,11 +54,14 @@ pub fn Border.below(follower: Follower, verdict: Verdict) -> Border {
     }
   }
 
+  proof a_closed_bracket_is_a_border(company, verdict, low)
   Border(follower.company, low)
 }
 
 // The counts of a first round that gives investors this many shares.
 fn first_round(follower: Follower, new_votes: Shares) -> Issue {
+  claim result == round_with(follower.company, new_votes)
+
   company = follower.company
   held = follower.today - company.pool + new_votes
   pool = buys(company.pool_target, held, whole - company.pool_target)

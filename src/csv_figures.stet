@@ -135,6 +135,8 @@ pub simd fn Tabulator.fill(self, batch: Batch, edit figures: [WholeRow], edit by
     if has_lane(batch.settled, lane) {
       prove is_possible(company, offer) and rounds.is_like(batch.rounds, lane)
       prove has_totals(company, rounds, figures, lane)
+      new_votes = rounds.converted[lane] + rounds.sold[lane]
+      new_votes_decide(company, @most_new_votes, new_votes, verdicts[lane])
       prove is_right_verdict(company, figures[Int(Figure.votes)][lane], verdicts[lane])
       prove every at, agreement in company.agreements {
         is_holding(agreement, rounds, company.today(), figures[first_early + at], by_ceiling[at])

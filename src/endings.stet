@@ -1,5 +1,5 @@
 // How a scenario ends, and what that means for the team.
-import ./later_model { after, all_leave_room }
+import ./later_model { after, all_leave_room, is_no_more }
 import ./model { Issue, answer, is_no_worse }
 import ./pricing { Counts }
 import ./splits { is_possible }
@@ -64,6 +64,8 @@ pub spec fn plain_verdict(company: Company, offer: Offer) -> Verdict {
 pub spec fn verdict_from(company: Company, first: Outcome) -> Verdict {
   claim every offer: Offer {
     if is_plain(company, offer, first) { result == plain_verdict(company, offer) }
+  } by {
+    no_round_ends_better(company, answer(company, offer), 0, company.later.size)
   }
 
   match first {
@@ -93,10 +95,58 @@ pub spec fn verdict_on(company: Company, issue: Issue) -> Verdict {
 }
 
 pub proof fn fewer_shares_end_no_worse(company: Company, few: Issue, many: Issue) {
-  require few.is_within(many)
+  require is_no_more(few, many)
   claim not verdict_on(company, few).is_worse_than(verdict_on(company, many))
 
   mul_nonnegative(company.control_above, many.converted + many.sold - few.converted - few.sold)
+}
+
+pub proof fn a_smaller_first_round_ends_no_worse(company: Company, few: Issue, many: Issue) {
+  require is_no_more(few, many)
+  claim not verdict_after(company, few).is_worse_than(verdict_after(company, many))
+
+  last = company.later.size
+  later_model.fewer_shares_stay_fewer(company, few, many, last)
+  fewer_shares_end_no_worse(company, few, many)
+  fewer_shares_end_no_worse(company, after(company, few, last), after(company, many, last))
+}
+
+pub spec fn verdict_at(company: Company, first: Issue, round: Int) -> Verdict {
+  verdict_on(company, after(company, first, round))
+}
+
+// No later round wins back control, or undoes a wipeout.
+pub proof fn no_round_ends_better(company: Company, first: Issue, earlier: Int, round: Int) {
+  require 0 <= earlier <= round <= company.later.size
+  decreases round
+  claim not verdict_at(company, first, earlier).is_worse_than(verdict_at(company, first, round))
+
+  if earlier < round {
+    no_round_ends_better(company, first, earlier, round - 1)
+    (before, issue) = (after(company, first, round - 1), after(company, first, round))
+    if issue.total(company.today()) <= model.limit(company) {
+      later_model.a_settled_round_is_fair(company, company.later[round - 1], before)
+      fewer_shares_end_no_worse(company, before, issue)
+    }
+  }
+}
+
+// Control is kept throughout just when it's kept after every round, and any round can wipe out.
+pub proof fn every_round_counts(company: Company, first: Issue) {
+  spec rounds = company.later.size + 1
+
+  require all_leave_room(company.later)
+
+  claim (verdict_after(company, first) is :in_control)
+    == every round in 0..rounds { verdict_at(company, first, round) is :in_control }
+  claim (verdict_after(company, first) is not :wiped_out)
+    == every round in 0..rounds { verdict_at(company, first, round) is not :wiped_out }
+
+  prove every round in 0..rounds {
+    not verdict_at(company, first, round).is_worse_than(verdict_at(company, first, rounds - 1))
+  } by {
+    no_round_ends_better(company, first, round, rounds - 1)
+  }
 }
 
 // A higher valuation or a smaller raise never has a worse verdict.
@@ -108,5 +158,5 @@ pub proof fn better_offer_ends_no_worse(company: Company, better: Offer, worse: 
   model.better_offer_issues_no_more(company, better, worse)
 
   // So it's possible too, with no more shares.
-  fewer_shares_end_no_worse(company, answer(company, better), answer(company, worse))
+  a_smaller_first_round_ends_no_worse(company, answer(company, better), answer(company, worse))
 }

@@ -1,7 +1,9 @@
 // Follows a scenario through its later rounds.
 //
-// They have no agreements, so they settle in a pass or two. That's done in integers, which need no
-// check afterward. later_model.stet says what a later round's counts stand for.
+// They have no agreements, so they usually settle in a pass or two. That's done in integers, which
+// need no check afterward. later_model.stet says what a later round's counts stand for.
+part proofs/follower
+
 import ./endings { Outcome, Verdict, verdict_from }
 import ./later_model { after, all_leave_room, leaves_room }
 import ./model { Issue }
@@ -71,6 +73,9 @@ pub fn Follower.follow(self, first: Outcome) -> Course {
   var rounds = List<Counts>(), issue = start.issue()
   rounds.reserve(@company.later.size + 1)
   loop {
+    invariant rounds.size <= @company.later.size and are_settled(@company, start.issue(), rounds)
+    invariant issue == after(@company, start.issue(), rounds.size)
+
     (round, Issue { converted, top_up, sold }) = (rounds.size, issue)
     if @is_wipeout(issue) { return :wiped_out(round) }
 
@@ -83,6 +88,8 @@ pub fn Follower.follow(self, first: Outcome) -> Course {
 pub fn Follower.judge(self, course: Course) -> Verdict {
   claim every first: Outcome {
     if is_course(@company, first, course) { result == verdict_from(@company, first) }
+  } by {
+    a_wipeout_lasts(@company, first, course)
   }
 
   match course {
@@ -105,6 +112,7 @@ pub fn Follower.verdict_after(self, first: Issue) -> Verdict {
     last = @settle(round, last)
   }
 
+  proof endings.no_round_ends_better(@company, first, 0, @company.later.size)
   if @is_wipeout(last) { :wiped_out } else { @control(first, last) }
 }
 
@@ -114,8 +122,17 @@ inline fn Follower.is_wipeout(self, issue: Issue) -> Bool {
 
 // No round wins back control, so the first and the last say who has it in between.
 inline fn Follower.control(self, first: Issue, last: Issue) -> Verdict {
-  if last.converted + last.sold <= @most_new_votes { return :in_control }
-  if first.converted + first.sold <= @most_new_votes { :lost_later } else { :control_lost }
+  if @has_control(last) { return :in_control }
+  if @has_control(first) { :lost_later } else { :control_lost }
+}
+
+inline fn Follower.has_control(self, issue: Issue) -> Bool {
+  claim if not @is_wipeout(issue) {
+    endings.verdict_on(@company, issue)
+      == if result { Verdict.in_control } else { Verdict.control_lost }
+  }
+
+  issue.converted + issue.sold <= @most_new_votes
 }
 
 pub fn find_impossible(rounds: [LaterRound]) -> Size? {
@@ -142,16 +159,23 @@ inline fn room(round: LaterRound) -> Int {
 // Counts down from the pool that the round would have in fractions of a share.
 fn Follower.settle(self, round: LaterRound, before: Issue) -> Issue {
   require room(round) > 0
-  claim result == later_model.answer(@company, round, before)
+  spec right = later_model.answer(@company, round, before)
+  claim result == right
 
   (Offer { valuation, raise }, target) = (round.offer, round.pool_target)
   converted = min(before.converted + before.sold, @limit)
   held = @today - @company.pool + converted
+  proof fractions_bound_the_pool(@company, round, before)
   var top_up = @top_up_to(buys(pool_worth(round), held, room(round)), before.top_up)
   loop {
+    // Repricing never takes the pool below the answer's.
+    invariant right.top_up <= top_up
+
     sold = Int(min(buys(raise, @today + converted + top_up, valuation), @limit))
     owed = @top_up_to(buys(target, held + sold, whole - target), before.top_up)
-    if owed >= top_up { return Issue { converted, top_up, sold } }
+    issue = Issue { converted, top_up, sold }
+    proof a_pass_stays_above(@company, round, before, issue, owed)
+    if owed >= top_up { return issue }
     top_up = owed
   }
 }

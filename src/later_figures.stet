@@ -1,8 +1,10 @@
 // The numbers that later rounds add to a batch of the CSV's rows.
+part proofs/later_figures
+
 import ./amounts { shown_prices }
 import ./csv_figures { Figure, first_early }
 import ./endings { Outcome, Verdict, verdict_from }
-import ./follower { Course, Follower }
+import ./follower { Course, Follower, is_course }
 import ./later_model { after }
 import ./pricing { Counts }
 import ./rows { WholeRow, whole_parts, width }
@@ -76,8 +78,31 @@ pub fn fill(follower: Follower, first: [WholeRow], edit figures: [WholeRow]) {
   company = follower.company
   outcomes = List.filled_by(width, lane => first_outcome(follower, first, lane))
   courses = outcomes.map(outcome => follower.follow(outcome))
-  for at, round in company.later { set_round(courses, at, round.offer.valuation, edit figures) }
+  set_last(follower, courses, edit figures)
+  for at, round in company.later {
+    invariant has_last(company, outcomes, courses, figures)
+    invariant every done in 0..at {
+      has_sold(courses, done, figures[RoundFigure.sold.index(done)])
+    }
 
+    set_round(courses, at, round.offer.valuation, edit figures)
+  }
+
+  prove every lane in 0..width { is_followed(company, first, figures, lane) } by {
+    a_course_is_followed(company, outcomes, courses, figures, lane)
+    prove shows(company, first, lane, outcomes[lane])
+  }
+}
+
+fn set_last(follower: Follower, courses: [Course], edit figures: [WholeRow]) {
+  require courses.size == width, figures.size >= LastFigure.all.size
+  claim every k in 0..width {
+    figures[Int(LastFigure.verdict)][k] == Int(follower.judge(courses[k]))
+  }
+
+  claim has_totals(follower.company, courses, figures)
+
+  company = follower.company
   (last, todays_votes) =
     (company.later.size, company.shares_of(:team) + company.shares_of(:investor))
   figures[Int(LastFigure.verdict)] = row_of(lane => Int(follower.judge(courses[lane])))
@@ -104,6 +129,11 @@ fn first_outcome(follower: Follower, first: [WholeRow], lane: Int) -> Outcome {
 }
 
 simd fn set_round(courses: [Course], at: Size, valuation: Dollars, edit figures: [WholeRow]) {
+  require courses.size == width
+  spec start = RoundFigure.sold.index(at)
+  claim has_sold(courses, at, figures[start])
+  claim every index in 0..start { figures[index] == (old figures)[index] }
+
   pre_money = row_after(courses, at + 1, counts => counts.total() - counts.sold)
   var prices = [0.0; width]
   for k in 0..width { prices[k] = F64(valuation) / F64(pre_money[k]) }
@@ -121,6 +151,8 @@ inline fn row_after(courses: [Course], round: Size, figure: pure fn(Counts) -> I
 }
 
 inline fn row_of(figure: pure fn(Int) -> Int) -> WholeRow {
+  claim every lane in 0..width { result[lane] == figure(lane) }
+
   var row = [0; width]
   for lane in 0..width { row[lane] = figure(lane) }
   row

@@ -3,6 +3,8 @@
 // A later round's `Issue` counts from today's shares, as the first round's does. To it, every
 // investor who came before is an early one, so `converted` has all of their shares. `top_up` is all
 // that the pool has gained so far, and only `sold` is the round's own.
+part proofs/later_model
+
 import ./model { Issue, buys, limit, sold_owed, too_many }
 import ./terms { Company, LaterRound }
 
@@ -32,14 +34,48 @@ pub spec fn repriced(company: Company, round: LaterRound, before: Issue, issue: 
 pub spec fn answer(company: Company, round: LaterRound, before: Issue) -> Issue {
   opaque
 
+  claim repriced(company, round, before, result) == result
+
   count_down(company, round, before, too_many(company))
 }
 
 spec fn count_down(company: Company, round: LaterRound, before: Issue, issue: Issue) -> Issue {
   decreases issue.total(0)
+  claim if repriced(company, round, before, issue).is_within(issue) {
+    repriced(company, round, before, result) == result
+  } by {
+    more_shares_owe_more(company, round, before, repriced(company, round, before, issue), issue)
+  }
 
   next = repriced(company, round, before, issue)
   if next.total(0) < issue.total(0) { count_down(company, round, before, next) } else { issue }
+}
+
+// Several sets of counts may agree with their own price. The answer is the largest.
+pub proof fn answer_is_largest(company: Company, round: LaterRound, before: Issue, issue: Issue) {
+  require issue.is_within(repriced(company, round, before, issue))
+  claim issue.is_within(answer(company, round, before))
+
+  counting_down_stays_above(company, round, before, issue, too_many(company))
+}
+
+pub proof fn a_settled_round_is_fair(company: Company, round: LaterRound, before: Issue) {
+  spec issue = answer(company, round, before)
+  spec total = issue.total(company.today())
+  spec pool = company.pool + issue.top_up
+  spec paid = round.offer.raise * (total - issue.sold)
+
+  require total <= limit(company)
+
+  // The investors before it keep exactly their shares, and the pool doesn't shrink.
+  claim issue.converted == before.converted + before.sold and issue.top_up >= before.top_up
+
+  // Its investors get every whole share that they pay for, and no more.
+  claim issue.sold * round.offer.valuation <= paid < (issue.sold + 1) * round.offer.valuation
+
+  // The pool isn't a whole share short of its target, and isn't topped up beyond it.
+  claim (pool + 1) * 10_000 > round.pool_target * total
+  claim issue.top_up == before.top_up or pool * 10_000 <= round.pool_target * total
 }
 
 // The counts after this many of the later rounds, if the first round left `first`.
@@ -48,4 +84,26 @@ pub spec fn after(company: Company, first: Issue, rounds: Int) -> Issue {
 
   round = company.later.get(rounds - 1) else return first
   answer(company, round, after(company, first, rounds - 1))
+}
+
+// It makes no difference to a later round how the investors before it divide their shares.
+pub spec fn is_no_more(few: Issue, many: Issue) -> Bool {
+  few.converted + few.sold <= many.converted + many.sold and few.top_up <= many.top_up
+}
+
+// A first round that issues no more shares leaves no more after any later one.
+pub proof fn fewer_shares_stay_fewer(company: Company, few: Issue, many: Issue, rounds: Int) {
+  require is_no_more(few, many)
+  decreases max(rounds, 0)
+  claim is_no_more(after(company, few, rounds), after(company, many, rounds))
+
+  if company.later.get(rounds - 1) is some(round) {
+    fewer_shares_stay_fewer(company, few, many, rounds - 1)
+    answers_keep_order(
+      company,
+      round,
+      after(company, few, rounds - 1),
+      after(company, many, rounds - 1),
+    )
+  }
 }

@@ -55,6 +55,7 @@ pub fn tally(solver: Solver, grid: Grid) -> List<i128> {
 
   var worse_than = count_worse(solver, grid)
   if not has_own_border(solver.company, :lost_later) {
+    proof nothing_is_lost_later(solver.company, grid)
     worse_than[Int(Verdict.lost_later)] = worse_than[Int(Verdict.in_control)]
   }
 

@@ -12,6 +12,16 @@ spec fn has_totals(company: Company, rounds: Rounds, figures: [WholeRow], lane: 
     and figures[Int(Figure.sold)][lane] == sold
 }
 
+proof fn new_votes_decide(company: Company, most: Int, new_votes: Int, verdict: Int) {
+  spec votes = company.held_by(:team) + company.held_by(:investor) + new_votes
+
+  require is_vote_limit(company, most), 0 <= new_votes <= 2 * terms.max_shares
+  require verdict
+    == if new_votes <= most { Int(Verdict.in_control) } else { Int(Verdict.control_lost) }
+
+  claim is_right_verdict(company, votes, verdict)
+}
+
 proof fn a_settled_row_is_right(
   company: Company,
   rounds: Rounds,

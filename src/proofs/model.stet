@@ -37,9 +37,26 @@ proof fn a_better_rate_buys_more(amount: Int, this: (Int, Int), other: Int, that
   }
 }
 
-proof fn buys_more(amount: Int, shares: Int, cost: Int, more: Int, more_shares: Int, less: Int) {
+pub proof fn buys_more(
+  amount: Int,
+  shares: Int,
+  cost: Int,
+  more: Int,
+  more_shares: Int,
+  less: Int,
+) {
   require 0 <= amount <= more, 0 <= shares <= more_shares, 0 < less <= cost
   claim buys(amount, shares, cost) <= buys(more, more_shares, less)
+}
+
+// A pool is within its part of the total just when it's within that part's ratio to the rest.
+pub proof fn a_pool_fits(target: Int, others: Int, pool: Int) {
+  require 0 <= target < 10_000, others >= 0, pool >= 0
+  claim (pool <= buys(target, others + pool, 10_000))
+    == (pool <= buys(target, others, 10_000 - target))
+
+  buys_at_least(target, others + pool, 10_000, pool)
+  buys_at_least(target, others, 10_000 - target, pool)
 }
 
 pub spec fn is_no_cheaper(dear: Prices, cheap: Prices) -> Bool {

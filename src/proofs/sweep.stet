@@ -251,3 +251,16 @@ proof fn a_row_is_a_difference(company: Company, grid: Grid, verdict: Verdict, r
     at_least == columns
   }
 }
+
+proof fn nothing_is_lost_later(company: Company, grid: Grid) {
+  require company.later.is_empty()
+  claim all_worse(company, grid, :lost_later) == all_worse(company, grid, :in_control)
+
+  columns = grid.valuations.count()
+  prove every row in 0..grid.raises.count() {
+    worse_in_row(company, grid, :lost_later, row, 0, columns)
+      == worse_in_row(company, grid, :in_control, row, 0, columns)
+  } by {
+    prove every column in 0..columns { verdict_at(company, grid, row, column) is not :lost_later }
+  }
+}

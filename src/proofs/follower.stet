@@ -1,0 +1,92 @@
+// Why counting the pool down finds a later round's answer.
+part of follower
+
+spec fn carried(company: Company, before: Issue) -> Int {
+  min(before.converted + before.sold, model.limit(company))
+}
+
+spec fn held_before(company: Company, before: Issue) -> Int {
+  company.today() - company.pool + carried(company, before)
+}
+
+spec fn top_up_for(company: Company, before: Issue, pool: Int) -> Int {
+  min(max(pool - company.pool, before.top_up), model.limit(company))
+}
+
+proof fn fractions_bound_the_pool(company: Company, round: LaterRound, before: Issue) {
+  spec right = later_model.answer(company, round, before)
+  spec held = held_before(company, before)
+
+  require room(round) > 0
+
+  claim right.top_up
+    <= top_up_for(company, before, model.buys(pool_worth(round), held, room(round)))
+
+  prove right == later_model.repriced(company, round, before, right)
+  if right.top_up > before.top_up {
+    an_owed_pool_is_bounded(round, held, company.pool + right.top_up, right.sold)
+  }
+}
+
+proof fn an_owed_pool_is_bounded(round: LaterRound, held: Int, pool: Int, sold: Int) {
+  require room(round) > 0, held >= 0, pool >= 0, sold >= 0
+  require sold <= model.buys(round.offer.raise, held + pool, round.offer.valuation)
+  require pool <= model.buys(round.pool_target, held + pool + sold, 10_000)
+  claim pool <= model.buys(pool_worth(round), held, room(round))
+
+  (Offer { valuation, raise }, target) = (round.offer, round.pool_target)
+  model.buys_at_least(raise, held + pool, valuation, sold)
+  model.times(pool * 10_000, target * (held + pool + sold), valuation)
+  mul_monotonic(sold * valuation, raise * (held + pool), target)
+  model.buys_at_least(pool_worth(round), held, room(round), pool)
+}
+
+proof fn a_pass_stays_above(
+  company: Company,
+  round: LaterRound,
+  before: Issue,
+  issue: Issue,
+  owed: Int,
+) {
+  spec right = later_model.answer(company, round, before)
+  spec held = held_before(company, before)
+  spec target = round.pool_target
+
+  require issue.converted == carried(company, before), right.top_up <= issue.top_up
+  require issue.sold == min(model.sold_owed(company, round.offer, issue), model.limit(company))
+  require owed
+    == top_up_for(company, before, model.buys(target, held + issue.sold, 10_000 - target))
+
+  claim right.top_up <= owed
+  claim if owed >= issue.top_up { issue == right }
+
+  (Offer { valuation, raise }, today) = (round.offer, company.today())
+  prove right == later_model.repriced(company, round, before, right)
+  model.buys_more(
+    raise,
+    right.pre_money(today),
+    valuation,
+    raise,
+    issue.pre_money(today),
+    valuation,
+  )
+  model.a_pool_fits(target, held + right.sold, company.pool + right.top_up)
+  rest = 10_000 - target
+  model.buys_more(target, held + right.sold, rest, target, held + issue.sold, rest)
+  if owed >= issue.top_up {
+    model.a_pool_fits(target, held + issue.sold, company.pool + issue.top_up)
+    later_model.answer_is_largest(company, round, before, issue)
+  }
+}
+
+pub proof fn a_wipeout_lasts(company: Company, first: Outcome, course: Course) {
+  claim if is_course(company, first, course) and course is :wiped_out(_) {
+    verdict_from(company, first) is :wiped_out
+  }
+
+  if is_course(company, first, course)
+      and first is :settled(start)
+      and course is :wiped_out(round) {
+    endings.no_round_ends_better(company, start.issue(), round, company.later.size)
+  }
+}
