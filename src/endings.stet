@@ -107,6 +107,8 @@ pub proof fn a_smaller_first_round_ends_no_worse(company: Company, few: Issue, m
 
   last = company.later.size
   later_model.fewer_shares_stay_fewer(company, few, many, last)
+
+  // So neither the first round nor the last ends worse, and those two decide the verdict.
   fewer_shares_end_no_worse(company, few, many)
   fewer_shares_end_no_worse(company, after(company, few, last), after(company, many, last))
 }
@@ -126,7 +128,6 @@ pub proof fn no_round_ends_better(company: Company, first: Issue, earlier: Int, 
     (before, issue) = (after(company, first, round - 1), after(company, first, round))
     if issue.total(company.today()) <= model.limit(company) {
       later_model.a_settled_round_is_fair(company, company.later[round - 1], before)
-      fewer_shares_end_no_worse(company, before, issue)
     }
   }
 }

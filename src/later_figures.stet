@@ -79,18 +79,10 @@ pub fn fill(follower: Follower, first: [WholeRow], edit figures: [WholeRow]) {
   outcomes = List.filled_by(width, lane => first_outcome(follower, first, lane))
   courses = outcomes.map(outcome => follower.follow(outcome))
   set_last(follower, courses, edit figures)
-  for at, round in company.later {
-    invariant has_last(company, outcomes, courses, figures)
-    invariant every done in 0..at {
-      has_sold(courses, done, figures[RoundFigure.sold.index(done)])
-    }
-
-    set_round(courses, at, round.offer.valuation, edit figures)
-  }
+  for at, round in company.later { set_round(courses, at, round.offer.valuation, edit figures) }
 
   prove every lane in 0..width { is_followed(company, first, figures, lane) } by {
     a_course_is_followed(company, outcomes, courses, figures, lane)
-    prove shows(company, first, lane, outcomes[lane])
   }
 }
 

@@ -31,7 +31,6 @@ proof fn votes_decide_the_pool(company: Company, offer: Offer) {
   claim issue.top_up == max(pool_for(company, votes) - company.pool, 0)
 
   (held, pool) = (company.today() - company.pool + votes, company.pool + issue.top_up)
-  prove issue == model.repriced(company, offer, issue)
   model.a_pool_fits(company.pool_target, held, pool)
   if pool < pool_for(company, votes) {
     larger = Issue { ..issue, top_up: issue.top_up + 1 }

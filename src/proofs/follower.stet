@@ -22,7 +22,6 @@ proof fn fractions_bound_the_pool(company: Company, round: LaterRound, before: I
   claim right.top_up
     <= top_up_for(company, before, model.buys(pool_worth(round), held, room(round)))
 
-  prove right == later_model.repriced(company, round, before, right)
   if right.top_up > before.top_up {
     an_owed_pool_is_bounded(round, held, company.pool + right.top_up, right.sold)
   }
@@ -35,7 +34,6 @@ proof fn an_owed_pool_is_bounded(round: LaterRound, held: Int, pool: Int, sold: 
   claim pool <= model.buys(pool_worth(round), held, room(round))
 
   (Offer { valuation, raise }, target) = (round.offer, round.pool_target)
-  model.buys_at_least(raise, held + pool, valuation, sold)
   model.times(pool * 10_000, target * (held + pool + sold), valuation)
   mul_monotonic(sold * valuation, raise * (held + pool), target)
   model.buys_at_least(pool_worth(round), held, room(round), pool)
@@ -61,7 +59,6 @@ proof fn a_pass_stays_above(
   claim if owed >= issue.top_up { issue == right }
 
   (Offer { valuation, raise }, today) = (round.offer, company.today())
-  prove right == later_model.repriced(company, round, before, right)
   model.buys_more(
     raise,
     right.pre_money(today),
@@ -71,8 +68,6 @@ proof fn a_pass_stays_above(
     valuation,
   )
   model.a_pool_fits(target, held + right.sold, company.pool + right.top_up)
-  rest = 10_000 - target
-  model.buys_more(target, held + right.sold, rest, target, held + issue.sold, rest)
   if owed >= issue.top_up {
     model.a_pool_fits(target, held + issue.sold, company.pool + issue.top_up)
     later_model.answer_is_largest(company, round, before, issue)

@@ -54,9 +54,6 @@ pub proof fn a_pool_fits(target: Int, others: Int, pool: Int) {
   require 0 <= target < 10_000, others >= 0, pool >= 0
   claim (pool <= buys(target, others + pool, 10_000))
     == (pool <= buys(target, others, 10_000 - target))
-
-  buys_at_least(target, others + pool, 10_000, pool)
-  buys_at_least(target, others, 10_000 - target, pool)
 }
 
 pub spec fn is_no_cheaper(dear: Prices, cheap: Prices) -> Bool {
