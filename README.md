@@ -15,7 +15,7 @@ you give. NOTES.md lists the conventions that it assumes. Check them against you
   it prints ownership tables, and the valuation, to the dollar, from which each ceiling beats the
   discount and from which the team keeps control.
 - `csv` prints every scenario's holdings, for a spreadsheet.
-- `round` prints one round, which needn't be in the ranges:
+- `round` prints one scenario, which needn't be in the ranges:
 
 ```
 Raising $3M at $15M pre-money
@@ -69,8 +69,9 @@ pool-target: 12%
 | `pool` | Shares that are reserved for employees, and not yet granted. |
 | `agreement NAME` | An amount, with an optional `discount`, and an optional `ceiling` or `pre-money-ceiling`. |
 | `valuation`, `raise` | The pre-money valuation and the new money, as one amount or a range. Both are required. |
-| `pool-target` | The pool is topped up to this part of all the shares after the round. |
+| `pool-target` | The pool is topped up to this part of all the shares after the first round. |
 | `control` | The team needs more than this part of the votes. It's `50%` if it's left out. |
+| `later NAME` | A round after the first, as below. There may be up to five. |
 
 Money is in whole dollars, up to $900B, and today's shares may add up to 100 billion. Those limits
 keep the arithmetic exact.
@@ -78,10 +79,45 @@ keep the arithmetic exact.
 Today's shares are the `team`, `investor` and `nonvoting` lines and the `pool` together. A `pool`
 that's more than 90% of them is a mistake in the terms. `pool-target` may be up to 99.99%.
 
-A holder or an agreement can't be named `Employee pool`, `New investors` or `Total`, in any mix of
-capitals and small letters, since those are the report's own lines. A longer name, such as
-`Total Ventures`, is fine. Ungranted shares go on the `pool` line. Only that line counts toward
-`pool-target`, whatever a holder is called.
+A holder, an agreement or a later round can't be named `Employee pool`, `New investors` or `Total`,
+in any mix of capitals and small letters, since those are the report's own lines. A longer name,
+such as `Total Ventures`, is fine. Ungranted shares go on the `pool` line. Only that line counts
+toward `pool-target`, whatever a holder is called.
+
+## Later rounds
+
+    later Series B: $10M at $80M pool-target 12%
+
+That's the amount raised, the pre-money valuation and, optionally, the round's own pool target.
+Without one, its pool isn't topped up. Later rounds follow the first in the file's order. Each is
+solved like the first, with no agreements, from the holdings that the round before left.
+
+With that line added to examples/seed.txt, `sweep` shows that only 304 of the 746 scenarios that
+kept control still do, and what first valuation it would take:
+
+```
+  #    304  the team keeps control
+  +    442  the team loses control in a later round
+  .  1,592  the team loses control
+  x    227  impossible: the terms promise the whole company or more
+  ...
+  Amount raised                      $1M       $3.25M        $5.5M  ...
+  Team keeps control          $9,550,789  $13,957,824  $19,639,717
+  Keeps it through Series B  $12,733,355  $22,175,812  $36,146,947
+```
+
+A scenario is impossible if any of its rounds is. A later round is when its investors' part and its
+pool target come to 100% or more. Otherwise a scenario is wiped out if any round leaves the file's
+own shares with less than 0.01%.
+
+- In `sweep`, `#` means that control is kept throughout, and the tables show holdings and votes
+  after the last round. `Share price`, the ceilings' points and `Team keeps control` are about the
+  first round alone. A `Keeps it through` row ignores the rounds after its own.
+- In `csv`, the outcome, votes, total and holdings are those after the last round, and the outcome
+  may be `lost_later`. `price` and "priced by" are the first round's. Each later round has a column
+  for its shares, and one for its price.
+- `round` prints a table for each round. If the scenario is impossible or wiped out, it prints only
+  the first round that makes it so.
 
 ## The arithmetic
 
@@ -93,7 +129,7 @@ capitals and small letters, since those are the report's own lines. A longer nam
 32 scenarios run side by side, one in each SIMD lane (src/solver.stet). A lane starts just above its
 answer (src/head_start.stet), and reprices everyone's shares until they stop changing
 (src/settling.stet). It works in floats, but each division gives the exact whole quotient
-(src/rows.stet).
+(src/rows.stet). Later rounds are simpler, and are solved in integers (src/follower.stet).
 
 ## Speed
 
@@ -126,6 +162,12 @@ A `pool-target` of 99.9% or more is slow too, and more so with a large pool. Wit
 `sweep` can then take 2.5 s with a few agreements, 15 s with 50, and over a minute with 500. With no
 pool, the last two take 3 s and 30 s.
 
+Later rounds add little to a `sweep`. The shares that the first round gives to investors decide all
+that follows, so each border is found once, as a number of those shares (src/borders.stet). With
+five later rounds, the 78 million scenarios take 2 ms on four cores. `csv` has to solve them for
+every row, and 3 million rows take 0.35 s, against 0.15 s without. A later round that promises
+nearly everything is slower to settle, and with one of 99.97% those two take 4 ms and 5 s.
+
 ## What's proved, and what isn't
 
 The solver's floats aren't proved. They propose answers, and integer code checks those on every run
@@ -133,16 +175,17 @@ The solver's floats aren't proved. They propose answers, and integer code checks
 right. If one didn't pass, the program would stop instead of printing it, and that this never
 happens is only tested. Nothing is proved about how long a run takes.
 
-"The plain version" below is src/model.stet, which counts down from too many shares in exact
-arithmetic. Terms are *possible* if some number of new shares, or parts of shares, would give
-everyone more than they were promised (src/splits.stet). A round *settles* if it's possible and
-isn't a wipeout, which would leave today's shares with less than 0.01%.
+"The plain version" below is src/model.stet and src/later_model.stet, which count down from too many
+shares in exact arithmetic. A first round's terms are *possible* if some number of new shares, or
+parts of shares, would give everyone more than they were promised (src/splits.stet). A round
+*settles* if it's possible and isn't a wipeout, which would leave today's shares with less than
+0.01%.
 
 **Proved outright**
 - No command answers if the pool that was read is more than 90% of today's shares. That any other
   pool is accepted is only tested.
-- No holder or agreement has one of the three refused names. That other names are accepted is only
-  tested.
+- No holder, agreement or later round has one of the three refused names. That other names are
+  accepted is only tested.
 - The three prices follow the formulas above.
 - An early investor's price is the discount's or the ceiling's, and the other wouldn't have bought
   more shares. Nor would the round's own price.
@@ -151,29 +194,43 @@ isn't a wipeout, which would leave today's shares with less than 0.01%.
   exactly when its votes are above the threshold.
 - The exact sum of the promises is the whole company or more just when the terms aren't possible.
 - In the plain version, a higher valuation or a smaller raise never settles at more shares, or has a
-  worse verdict. Its answer is the largest that agrees with its own prices.
+  worse verdict, however many rounds follow. Each round's answer is the largest that agrees with its
+  own prices.
+- Given the first round's outcome, each later round's counts are the plain version's, to the share.
+  So are the scenario's verdict, and which round is the first to be impossible or to wipe out.
+- A later round that settles leaves the investors before it with the same number of shares, and
+  doesn't shrink the pool. Its own investors get every whole share that they pay for, and no more.
+  Its pool isn't a whole share short of its target, or topped up beyond it.
+- No later round wins back control or undoes a wipeout. The verdict is that control is kept
+  throughout exactly when it's kept after every round.
 
 **Checked on every run, by checks that are proved**
 
 | Output | What passing shows |
 |-|-|
-| The tables of `round` and `sweep` | The outcome is the plain version's, to the share. The holdings add up to the total, and each investor's is what their money buys. Today's holders keep their shares, and the pool doesn't shrink. |
+| The tables of `round` and `sweep` | The outcome is the plain version's, to the share. The holdings add up to the total, and each investor's is what their money buys. Today's holders keep their shares, and the pool doesn't shrink. Each later round adds its investors' line, and changes no other holding but the pool's. |
 | The summary | Each count is what the plain version would give by visiting every scenario. |
 | The map | Each verdict is the plain version's. |
-| The point for control | The team keeps control at that valuation and all higher ones, and at no lower one. "Always" and "never" hold at every valuation that settles. |
+| Each point for control | Through the rounds that it covers, the team keeps control at that valuation and all higher ones, and at no lower one. "Always" and "never" hold at every valuation at which those rounds settle. |
 | A ceiling's point, for up to 100 agreements | The ceiling is used at that valuation, and not at a dollar less. Other valuations aren't checked, and rounding can reverse it at some that are close by. "Always" is only checked at the lowest valuation that settles, and "never" at $900B. |
 | A CSV row with holdings | Its terms are possible. Its holdings add up to its total. At the prices that they give, each early investor has the whole shares and the clause of the better deal, and the new investors and the pool have what they're owed. Its votes are those of its holdings, and it says `in_control` exactly when the team's are above the threshold. |
 | Any other CSV row | The plain version finds it impossible, or wiped out, as the row says. |
+
+With later rounds, those two checks are made on the row's first round. Its outcome, votes, total,
+pool and later investors' shares are then proved to be what the plain version makes of that round.
 
 **Only tested**
 
 Most of these tests use generated companies. They rest on a second plain version, in big integers
 (src/plain.tests), which shares no code with the first or with the program.
-- That a CSV row has the *largest* counts that agree with their own prices, as the plain version
-  does. Smaller counts could turn a narrow loss of control into `in_control`. Checking that would
-  mean solving every row twice.
+- That a CSV row's first round has the *largest* counts that agree with their own prices, as the
+  plain version does, and so that `csv` always agrees with the other two commands. Smaller counts
+  could turn a narrow loss of control into `in_control`. Checking that would mean solving every row
+  twice.
 - The ceilings' points of a company with more than 100 agreements.
 - How much of the company `round` says that impossible terms promise, beyond that it's all of it.
+- That each table, price and point is shown for the right round, and each later round's price itself.
+- That a file with no `later` line gets the same text as it did before there were any.
 - That the CSV has each scenario once and in order, and which scenarios the map and tables show.
 - Reading the file, and turning the checked numbers into text: digits, labels, rounded prices and
   percentages, and the cells that are the same in every CSV row.
