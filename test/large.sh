@@ -89,5 +89,6 @@ expect_checksum csv '1666683942 11439826'
 # Five later rounds still leave a sweep of 78 million scenarios at a few milliseconds.
 write_seed_terms 12 1k 10k
 cat later >> terms
+echo 'control: 35%' >> terms  # At 50%, control would never outlast them all.
 (ulimit -t 2 && "$PROGRAM" sweep terms > report) || { echo "later rounds slowed a sweep"; exit 1; }
 grep -q '^  Keeps it through Series F  *\$' report
