@@ -166,7 +166,9 @@ Later rounds add little to a `sweep`. The shares that the first round gives to i
 that follows, so each border is found once, as a number of those shares (src/borders.stet). With
 five later rounds, the 78 million scenarios take 2 ms on four cores. `csv` has to solve them for
 every row, and 3 million rows take 0.35 s, against 0.15 s without. A later round that promises
-nearly everything is slower to settle, and with one of 99.97% those two take 4 ms and 5 s.
+nearly everything is slower to settle, and with one of 99.97% those two take 4 ms and 5 s. Each
+row for control that says "always" has to settle near-wipeouts too, which takes about 1 s with 2,000
+agreements.
 
 ## What's proved, and what isn't
 
