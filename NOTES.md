@@ -1,7 +1,10 @@
 # Notes
 
 ## Open questions
-None.
+- Should a lower threshold give back control that an earlier round lost? Say that the team has 48%
+  of the votes after the first round, which needs more than 50%, and 46% after a Series B with
+  `control 45%`. Measured against its own threshold alone, Series B would win control back, which
+  rule 11 forbids. For now the rule stands, and control stays lost.
 
 ## Rules that must always hold
 These apply to every round of a scenario.
@@ -10,7 +13,8 @@ These apply to every round of a scenario.
 3. Nobody gets a share that they didn't pay for, or is short of a whole share that they did.
 4. Terms that promise the whole company or more are reported as impossible, and no others are.
 5. The fast solver gives the same share counts as a plain version, to the share.
-6. The team is said to be in control only when its votes are above the threshold.
+6. The team is said to be in control only when its votes are above that round's threshold. That's
+   the one that the round sets, or else the one that the round before had. The first has the file's.
 7. Where a ceiling is said to start to matter, it does, and at one dollar less it doesn't.
 8. A higher valuation or a smaller raise never settles at more shares, or has a worse verdict. The
    summary, the turning points and the checks rely on this, so a new kind of clause has to keep it.
@@ -19,9 +23,10 @@ These apply to every round of a scenario.
 10. The pool, the new investors and the total never share their name with a holder, an agreement or
     a later round.
 11. Each later round starts from exactly the holdings that the one before left. It changes none but
-    the pool's, never shrinks that, and never wins back control.
+    the pool's, never shrinks that, and never wins back control, even with a lower threshold.
 12. All three commands agree on every scenario, and say that control is kept throughout only if it's
     kept after every round.
+13. A threshold changes no share count, price or number of votes.
 
 ## Other rules
 - A ceiling is a valuation cap, and not dollars for a share. By default it's spread over today's
@@ -42,7 +47,8 @@ These apply to every round of a scenario.
 - In a `Keeps it through` row, "always" means at every valuation at which the rounds up to that one
   all settle. So it can stand below a row that has a valuation, if the later round wipes out every
   scenario that loses control.
-- Once control is lost, `round` says "The team loses control" under each later table too.
+- Once control is lost, `round` says "The team loses control" under each later table too. If the
+  team's votes are above that round's threshold, a second line says that control was lost earlier.
 - `sweep` needn't settle a scenario whose verdict is already certain, from bounds or from its
   neighbors (rule 8). The summary's "Scenarios solved" includes those. Every share count that's
   printed was settled to the share.
