@@ -95,7 +95,7 @@ pub type Tabulator {
 }
   claim @registrar.company == @solver.company and @todays_shares == @solver.company.today()
   claim @todays_votes == @solver.company.held_by(:team) + @solver.company.held_by(:investor)
-  claim is_vote_limit(@solver.company, @most_new_votes)
+  claim is_vote_limit(@solver.company, @solver.company.control_above, @most_new_votes)
 
 pub fn Tabulator.new(take company: Company) -> Tabulator {
   require company.later.is_empty()
@@ -103,7 +103,7 @@ pub fn Tabulator.new(take company: Company) -> Tabulator {
 
   Tabulator {
     registrar: Registrar(company),
-    most_new_votes: most_new_votes(company),
+    most_new_votes: most_new_votes(company, company.control_above),
     todays_votes: company.shares_of(:team) + company.shares_of(:investor),
     todays_shares: company.existing_shares(),
     solver: Solver(company),

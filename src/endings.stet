@@ -1,9 +1,9 @@
 // How a scenario ends, and what that means for the team.
-import ./later_model { after, all_leave_room, is_no_more }
+import ./later_model { after, all_leave_room, is_no_more, threshold }
 import ./model { Issue, answer, is_no_worse }
 import ./pricing { Counts }
 import ./splits { is_possible }
-import ./terms { Company, Offer }
+import ./terms { BasisPoints, Company, Offer }
 
 // How the first round ends.
 pub type Outcome = settled(Counts) | impossible | wiped_out
@@ -78,7 +78,7 @@ pub spec fn verdict_from(company: Company, first: Outcome) -> Verdict {
 pub spec fn verdict_after(company: Company, first: Issue) -> Verdict {
   if not all_leave_room(company.later) { return :impossible }
 
-  last = verdict_on(company, after(company, first, company.later.size))
+  last = verdict_at(company, first, company.later.size)
   if last is :control_lost and verdict_on(company, first) is :in_control {
     :lost_later
   } else {
@@ -86,12 +86,32 @@ pub spec fn verdict_after(company: Company, first: Issue) -> Verdict {
   }
 }
 
-pub spec fn verdict_on(company: Company, issue: Issue) -> Verdict {
-  if issue.total(company.today()) > model.limit(company) { return :wiped_out }
+// The verdict on a first round that has these counts,
+pub spec fn verdict_on(company: Company, first: Issue) -> Verdict {
+  if first.total(company.today()) > model.limit(company) { return :wiped_out }
+  if is_above(company, first, company.control_above) { :in_control } else { :control_lost }
+}
 
+// and on any round from there. Control that's lost stays lost, even if the threshold then falls.
+pub spec fn verdict_at(company: Company, first: Issue, round: Int) -> Verdict {
+  if after(company, first, round).total(company.today()) > model.limit(company) {
+    return :wiped_out
+  }
+
+  if lasts_through(company, first, round) { :in_control } else { :control_lost }
+}
+
+pub spec fn lasts_through(company: Company, first: Issue, last: Int) -> Bool {
+  every round in 0..last + 1 {
+    is_above(company, after(company, first, round), threshold(company, round))
+  }
+}
+
+// Whether the team has more than this part of the votes.
+pub spec fn is_above(company: Company, issue: Issue, part: BasisPoints) -> Bool {
   team = company.held_by(:team)
   votes = team + company.held_by(:investor) + issue.converted + issue.sold
-  if team * 10_000 > company.control_above * votes { :in_control } else { :control_lost }
+  team * 10_000 > part * votes
 }
 
 pub proof fn fewer_shares_end_no_worse(company: Company, few: Issue, many: Issue) {
@@ -111,10 +131,6 @@ pub proof fn a_smaller_first_round_ends_no_worse(company: Company, few: Issue, m
   // So neither the first round nor the last ends worse, and those two decide the verdict.
   fewer_shares_end_no_worse(company, few, many)
   fewer_shares_end_no_worse(company, after(company, few, last), after(company, many, last))
-}
-
-pub spec fn verdict_at(company: Company, first: Issue, round: Int) -> Verdict {
-  verdict_on(company, after(company, first, round))
 }
 
 // No later round wins back control, or undoes a wipeout.

@@ -51,16 +51,26 @@ pub type Follower {
   pub readonly company: read Company,
   pub readonly today: ExistingShares,
   pub readonly limit: Shares,  // A larger total wipes out today's holders.
-  most_new_votes: Int,
+  most_new_votes: List<Int>,   // Each round has its own.
 }
   claim @today == @company.today() and @limit == model.limit(@company)
-  claim is_vote_limit(@company, @most_new_votes)
+  claim @most_new_votes.size == @company.later.size + 1
+  claim every round, most in @most_new_votes {
+    is_vote_limit(@company, later_model.threshold(@company, round), most)
+  }
 
 pub fn Follower.new(company: Company) -> Follower {
   claim result.company == company
 
   today = company.existing_shares()
-  Follower { company, today, limit: today * max_growth, most_new_votes: most_new_votes(company) }
+  Follower {
+    company,
+    today,
+    limit: today * max_growth,
+    most_new_votes: List.filled_by(company.later.size + 1, round => {
+      most_new_votes(company, company.threshold(round))
+    }),
+  }
 }
 
 pub fn Follower.follow(self, first: Outcome) -> Course {
@@ -93,10 +103,21 @@ pub fn Follower.judge(self, course: Course) -> Verdict {
   }
 
   match course {
-    :settled(rounds) => @control(rounds[0].issue(), rounds[rounds.size - 1].issue())
+    :settled(rounds) => control_verdict(@find_loss(rounds))
     :wiped_out(_) => :wiped_out
     :impossible(_) => :impossible
   }
+}
+
+// The round in which control is lost. No later one wins it back, whatever its threshold.
+pub inline fn Follower.find_loss(self, rounds: [Counts]) -> Size? {
+  require rounds.size == @company.later.size + 1
+
+  for round, counts in rounds {
+    if not @has_enough_votes(round, counts.issue()) { return round }
+  }
+
+  none
 }
 
 // The verdict on a scenario whose first round settles at these counts.
@@ -106,33 +127,32 @@ pub fn Follower.verdict_after(self, first: Issue) -> Verdict {
   if find_impossible(@company.later) is not none { return :impossible }
 
   var last = first
+  var loss: Size? = if @has_enough_votes(0, first) { none } else { 0 }
   for at, round in @company.later {
     invariant last == after(@company, first, at)
 
     last = @settle(round, last)
+    if loss is none and not @has_enough_votes(at + 1, last) { loss = at + 1 }
   }
 
   proof endings.no_round_ends_better(@company, first, 0, @company.later.size)
-  if @is_wipeout(last) { :wiped_out } else { @control(first, last) }
+  if @is_wipeout(last) { :wiped_out } else { control_verdict(loss) }
 }
 
 inline fn Follower.is_wipeout(self, issue: Issue) -> Bool {
   @today + issue.converted + issue.top_up + issue.sold > @limit
 }
 
-// No round wins back control, so the first and the last say who has it in between.
-inline fn Follower.control(self, first: Issue, last: Issue) -> Verdict {
-  if @has_control(last) { return :in_control }
-  if @has_control(first) { :lost_later } else { :control_lost }
+inline fn Follower.has_enough_votes(self, round: Size, issue: Issue) -> Bool {
+  require round <= @company.later.size
+  claim result == endings.is_above(@company, issue, later_model.threshold(@company, round))
+
+  issue.converted + issue.sold <= @most_new_votes[round]
 }
 
-inline fn Follower.has_control(self, issue: Issue) -> Bool {
-  claim if not @is_wipeout(issue) {
-    endings.verdict_on(@company, issue)
-      == if result { Verdict.in_control } else { Verdict.control_lost }
-  }
-
-  issue.converted + issue.sold <= @most_new_votes
+inline fn control_verdict(loss: Size?) -> Verdict {
+  round = loss else return :in_control
+  if round == 0 { :control_lost } else { :lost_later }
 }
 
 pub fn find_impossible(rounds: [LaterRound]) -> Size? {

@@ -1,24 +1,30 @@
 import random
-import ./ownership { keeps_control }
 import ./plain { Stage, Story }
 import ./samples { Scale, any_company_with_later_rounds, any_offer, series_b, tidy, tidy_offer }
 import ./solver { Solver }
-import ./terms { Holder, max_dollars, max_existing_shares, max_shares }
+import ./terms { BasisPoints, Holder, max_dollars, max_existing_shares, max_shares }
 
 // Follows a scenario both ways.
 fn checked(company: Company, offer: Offer) -> Story {
-  story: Story = match Follower(company).follow(Solver(company).solve([offer])[0]) {
+  (follower, first) = (Follower(company), Solver(company).solve([offer])[0])
+  course = follower.follow(first)
+  story: Story = match course {
     :impossible(round) => :impossible(round)
     :wiped_out(round) => :wiped_out(round)
-    :settled(rounds) => :settled(rounds.map(counts => Stage {
-      pool: company.pool + counts.top_up,
-      sold: counts.sold,
-      total: counts.total(),
-      has_control: keeps_control(company, counts),
+    :settled(rounds) => :settled(List.filled_by(rounds.size, at => Stage {
+      pool: company.pool + rounds[at].top_up,
+      sold: rounds[at].sold,
+      total: rounds[at].total(),
+      has_control: at < (follower.find_loss(rounds) else rounds.size),
     }))
   }
 
   expect story == plain.follow(company, offer)
+  expect follower.judge(course).name == plain.verdict(story)
+  if first is :settled(counts) {
+    expect follower.verdict_after(counts.issue()).name == plain.verdict(story)
+  }
+
   story
 }
 
@@ -81,4 +87,34 @@ test "the most extreme rounds are wipeouts, and don't overflow" {
 test "a round that leaves a thousandth settles at the largest counts" {
   round = later_round(876_543, 124_457, pool_target: 1233)
   expect checked_alone(each(1, 7, 1009), [round]) is :settled(_)
+}
+
+// Takes each round's own threshold. Ana has 80% of the votes, and then 40%, 20% and 10%.
+fn control_after_each_round(first: BasisPoints, later: [BasisPoints?]) -> List<Bool> {
+  company = Company {
+    holders: [Holder { name: "Ana", role: :team, shares: 1000 }],
+    control_above: first,
+    later: later.map(control_above => LaterRound { ..later_round(100, 100), control_above }),
+  }
+
+  :settled(stages) = checked(company, Offer { valuation: 400, raise: 100 }) else return []
+  stages.map(stage => stage.has_control)
+}
+
+test "a threshold lasts from its own round until another round sets one" {
+  expect control_after_each_round(5000, [1500, none, none]) == [true, true, true, false]
+  expect control_after_each_round(5000, [1500, none, 0]) == [true, true, true, true]
+  expect control_after_each_round(0, [none, none, 5000]) == [true, true, true, false]
+  expect control_after_each_round(0, [3000, none, none]) == [true, true, false, false]
+}
+
+test "a tie with a later round's threshold isn't control" {
+  expect control_after_each_round(5000, [3999]) == [true, true]
+  expect control_after_each_round(5000, [4000]) == [true, false]
+}
+
+test "a lower threshold doesn't win back control" {
+  expect control_after_each_round(8000, [0, none, none]) == [false, false, false, false]
+  expect control_after_each_round(5000, [none, 0, none]) == [true, false, false, false]
+  expect control_after_each_round(0, [none, 9999, 0]) == [true, true, false, false]
 }

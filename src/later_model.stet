@@ -6,7 +6,7 @@
 part proofs/later_model
 
 import ./model { Issue, buys, limit, sold_owed, too_many }
-import ./terms { Company, LaterRound }
+import ./terms { BasisPoints, Company, LaterRound }
 
 // Its investors' part and its pool target come to less than 100%.
 pub spec fn leaves_room(round: LaterRound) -> Bool {
@@ -84,6 +84,14 @@ pub spec fn after(company: Company, first: Issue, rounds: Int) -> Issue {
 
   round = company.later.get(rounds - 1) else return first
   answer(company, round, after(company, first, rounds - 1))
+}
+
+// A round's threshold for control is its own, or else the one that the round before had.
+pub spec fn threshold(company: Company, rounds: Int) -> BasisPoints {
+  decreases max(rounds, 0)
+
+  round = company.later.get(rounds - 1) else return company.control_above
+  round.control_above else threshold(company, rounds - 1)
 }
 
 // It makes no difference to a later round how the investors before it divide their shares.

@@ -1,6 +1,6 @@
 // Who holds what after a round, and whether the team still controls the company.
 import ./pricing { Counts, Deal, best_deal }
-import ./terms { Company, Offer, OwnLine, Shares, max_shares, whole }
+import ./terms { BasisPoints, Company, Offer, OwnLine, Shares, max_shares, whole }
 
 pub type Ownership {
   pub readonly holders: List<Shares>,  // These are in the order of the company's holders,
@@ -97,41 +97,43 @@ pub fn Votes.new(company: Company, counts: Counts) -> Votes {
 
 pub fn Votes.total(self) -> Int { @team + @others }
 
-pub fn keeps_control(company: Company, counts: Counts) -> Bool {
+// Whether a team that hasn't yet lost control keeps it, in a round that has this threshold.
+pub fn keeps_control(company: Company, counts: Counts, threshold: BasisPoints) -> Bool {
   spec team = company.held_by(:team)
   spec investors = company.held_by(:investor) + counts.converted + counts.sold
-  claim result == (team * 10_000 > company.control_above * (team + investors))
+  claim result == (team * 10_000 > threshold * (team + investors))
 
   // If control means a majority or more, all the investors together can't even tie with the team.
-  claim if result and company.control_above >= 5000 { team > investors }
+  claim if result and threshold >= 5000 { team > investors }
 
   votes = Votes(company, counts)
-  i128(votes.team) * whole > i128(votes.total()) * company.control_above
+  i128(votes.team) * whole > i128(votes.total()) * threshold
 }
 
 // The early investors' and the new investors'.
 const max_new_votes = 2 * max_shares
 
-// The most shares that a round can give to investors and leave the team in control. It's negative
-// if the team doesn't have control today.
-pub fn most_new_votes(company: Company) -> Int {
-  claim is_vote_limit(company, result)
+// The most new shares that investors can have, and leave the team's votes above the threshold. It's
+// negative if they aren't above it today.
+pub fn most_new_votes(company: Company, threshold: BasisPoints) -> Int {
+  claim is_vote_limit(company, threshold, result)
 
-  if company.control_above == 0 {
+  if threshold == 0 {
     return if company.shares_of(:team) > 0 { max_new_votes } else { -1 }
   }
 
   team = company.shares_of(:team)
-  (team * whole - 1).floor_div(company.control_above) - team - company.shares_of(:investor)
+  (team * whole - 1).floor_div(threshold) - team - company.shares_of(:investor)
 }
 
-pub spec fn is_vote_limit(company: Company, most: Int) -> Bool {
+pub spec fn is_vote_limit(company: Company, threshold: BasisPoints, most: Int) -> Bool {
   (team, investors) = (company.held_by(:team), company.held_by(:investor))
   every new in 0..=max_new_votes {
-    (new <= most) == (team * 10_000 > company.control_above * (team + investors + new))
+    (new <= most) == (team * 10_000 > threshold * (team + investors + new))
   }
 }
 
-claim every company: Company, counts: Counts {
-  keeps_control(company, counts) == (counts.converted + counts.sold <= most_new_votes(company))
+claim every company: Company, counts: Counts, threshold: BasisPoints {
+  keeps_control(company, counts, threshold)
+    == (counts.converted + counts.sold <= most_new_votes(company, threshold))
 }

@@ -85,17 +85,17 @@ pub fn solve(company: Company, offer: Offer) -> Answer {
 }
 
 pub fn keeps_control(company: Company, answer: Settled) -> Bool {
-  has_control(company, answer.early.sum() + answer.sold)
+  is_above(company, answer.early.sum() + answer.sold, company.control_above)
 }
 
-fn has_control(company: Company, new_votes: Int) -> Bool {
+fn is_above(company: Company, new_votes: Int, threshold: Int) -> Bool {
   var team = 0, votes = new_votes
   for holder in company.holders {
     if holder.role is :team { team += holder.shares }
     if holder.role is not :nonvoting { votes += holder.shares }
   }
 
-  votes > 0 and ratio(company.control_above, 10_000).is_below(ratio(team, votes))
+  votes > 0 and ratio(threshold, 10_000).is_below(ratio(team, votes))
 }
 
 // The company after one round of a scenario. The first round is number 0.
@@ -116,11 +116,14 @@ pub fn follow(company: Company, offer: Offer) -> Story {
   limit = (company.holders.sum(holder => holder.shares) + company.pool) * 10_000
   var pool = company.pool + answer.top_up, sold = answer.sold, total = answer.total
   var new_votes = answer.early.sum(), stages = List<Stage>()
+  var threshold = company.control_above, has_control = true
   loop {
     new_votes += sold
-    stages.push(Stage { pool, sold, total, has_control: has_control(company, new_votes) })
+    if not is_above(company, new_votes, threshold) { has_control = false }
+    stages.push(Stage { pool, sold, total, has_control })
     round = company.later.get(stages.size - 1) else return :settled(stages)
 
+    if round.control_above is some(own) { threshold = own }
     held = total - pool
     (pool, sold) = solve_later(round, held, pool, limit)
     total = held + pool + sold

@@ -66,7 +66,7 @@ fn ownership_table(owned: Ownership, names: [Text], prices: [Text]) -> Text {
 
 fn verdict(company: Company, counts: Counts) -> Text {
   votes = Votes(company, counts)
-  "The team {if keeps_control(company, counts) { "keeps" } else { "loses" }} control, with "
+  "The team {if keeps_control(company, counts, company.control_above) { "keeps" } else { "loses" }} control, with "
     + "{percent(votes.team, votes.total())} of the votes. "
     + "It needs more than {basis_points(company.control_above)}."
 }

@@ -131,12 +131,23 @@ fn any_later_round(edit rng: Rng, scale: Scale, name: Str) -> LaterRound {
   }
 }
 
-// Its threshold is a part of the team's votes today, so that control is often lost along the way.
+// Its thresholds are parts of the team's votes today, so that control is often lost along the way.
+// In about half of these companies, later rounds may set their own.
 pub fn any_company_with_later_rounds(edit rng: Rng, scale: Scale) -> Company {
   company = any_company(edit rng, scale)
-  later = List.filled_by(1 + rng.below(5), at => any_later_round(edit rng, scale, "series {at}"))
+  var later =
+    List.filled_by(1 + rng.below(5), at => any_later_round(edit rng, scale, "series {at}"))
   (team, investors) = (company.shares_of(:team), company.shares_of(:investor))
-  Company { ..company, later, control_above: rng.below(6000) * team / (team + investors) }
+  control_above = rng.below(6000) * team / (team + investors)
+  if rng.chance(0.5) {
+    for edit round in later {
+      if rng.chance(0.6) {
+        round.control_above = rng.below(6000) * team / (team + investors)
+      }
+    }
+  }
+
+  Company { ..company, later, control_above }
 }
 
 fn any_range(edit rng: Rng, one: Int, other: Int) -> Range {

@@ -53,14 +53,19 @@ pub data Agreement {
 }
 
 // A round after the first. Its name labels its investors.
-pub data LaterRound { name: Name, offer: Offer, pool_target: BasisPoints = 0 }
+pub data LaterRound {
+  name: Name,
+  offer: Offer,
+  pool_target: BasisPoints = 0,
+  control_above: BasisPoints? = none,  // This lasts until another round sets its own.
+}
 
 pub data Company {
   holders: List<Holder>,
   pool: Shares = 0,  // These are reserved for employees, and not yet granted.
   agreements: List<Agreement> = [],
-  pool_target: BasisPoints = 0,  // The pool's part of all the shares after the first round.
-  control_above: BasisPoints = half,
+  pool_target: BasisPoints = 0,       // The pool's part of all the shares after the first round.
+  control_above: BasisPoints = half,  // A later round may replace this.
   later: List<LaterRound> = [],
 } where 1 <= holders.sum(holder => holder.shares) + pool <= max_existing_shares
 
@@ -72,6 +77,15 @@ pub fn Company.through(self, rounds: Size) -> Company {
   require rounds <= @later.size
 
   Company { ..self, later: copy @later[..rounds] }
+}
+
+// The team needs more than this part of the votes after that round. The first is number 0.
+pub fn Company.threshold(self, round: Size) -> BasisPoints {
+  require round <= @later.size
+
+  var threshold = @control_above
+  for later in @later[..round] { threshold = later.control_above else threshold }
+  threshold
 }
 
 pub fn Company.existing_shares(self) -> ExistingShares {

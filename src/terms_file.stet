@@ -132,13 +132,19 @@ fn agreement(take name: Name, words: [Str]) -> Agreement {
 fn ceiling_of(text: Str, basis: Basis) -> Ceiling { Ceiling { valuation: dollars(text), basis } }
 
 fn later_round(take name: Name, words: [Str]) -> LaterRound {
-  (raise, valuation, pool_target) = match words {
-    [amount, "at", worth] => (dollars(amount), dollars(worth), 0)
-    [amount, "at", worth, "pool-target", part] => (dollars(amount), dollars(worth), percent(part))
-    else => fail expected("`$10M at $80M` or `$10M at $80M pool-target 12%`", words.join(" "))
+  forms = "`$10M at $80M` or `$10M at $80M pool-target 12% control 45%`"
+  [amount, "at", worth, ..] = words else fail expected(forms, words.join(" "))
+  offer = Offer { raise: dollars(amount), valuation: dollars(worth) }
+  var pool_target: BasisPoints? = none, control_above: BasisPoints? = none
+  for clause in words[3..].chunks(2) {
+    match clause {
+      ["pool-target", value] if pool_target is none => pool_target = percent(value)
+      ["control", value] => set_once(edit control_above, percent(value), "control")
+      else => fail expected(forms, words.join(" "))
+    }
   }
 
-  LaterRound { name, offer: Offer { valuation, raise }, pool_target }
+  LaterRound { name, offer, pool_target: pool_target else 0, control_above }
 }
 
 fn range(words: [Str]) -> Range {

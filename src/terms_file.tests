@@ -34,6 +34,18 @@ test "clauses come in any order, and control can be set" {
   expect company.control_above == 6666
 }
 
+test "a later round's `control` may stand before or after its `pool-target`, or alone" {
+  (clauses, pool_target, control_above) = each(
+    ("pool-target 12% control 45%", 1200, 4500),
+    ("control 99.99% pool-target 12%", 1200, 9999),
+    ("control 0%", 0, 0),
+  )
+  company = parse(least + "later B: $1M at $9M {clauses}\nlater C: $1M at $9M").company
+  expect company.later.map(round => (round.pool_target, round.control_above))
+    == [(pool_target, some(control_above)), (0, none)]
+  expect company.control_above == 5000
+}
+
 test "a mistake is reported with its line" {
   (line, message) = each(
     ("pool 5", "expected a colon"),
@@ -61,6 +73,14 @@ test "a mistake is reported with its line" {
     ("later B: $0 at $9M", "expected whole dollars"),
     ("later B: $1M at $901B", "expected whole dollars"),
     ("later B: $1M at $9M pool-target 100%", "expected a percentage"),
+    ("later B: $1M at $9M control", "expected `$10M at $80M`"),
+    ("later B: $1M at $9M control: 45%", "expected `$10M at $80M`"),
+    ("later B: control 45% $1M at $9M", "expected `$10M at $80M`"),
+    ("later B: $1M at $9M control 45", "expected a percentage"),
+    ("later B: $1M at $9M control 100%", "expected a percentage"),
+    ("later B: $1M at $9M control 45.001%", "expected a percentage"),
+    ("later B: $1M at $9M control 0% control 0%", "`control` is given twice"),
+    ("later B: $1M at $9M control 45% pool-target 12% control 40%", "`control` is given twice"),
   )
   expect complaint(least + line).starts_with("4: {message}")
 }
@@ -159,6 +179,7 @@ fn written(given: Terms) -> Text {
       text.add(" pool-target {amounts.basis_points(round.pool_target)}")
     }
 
+    if round.control_above is some(part) { text.add(" control {amounts.basis_points(part)}") }
     text.add("\n")
   }
 

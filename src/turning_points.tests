@@ -166,8 +166,9 @@ fn expect_plain_points(company: Company, raises: [Dollars]) {
     }))
   }
 
-  expect of_control(solver, raises)
-    == raises.map(raise => bisect(solver, raise, (_, counts) => keeps_control(company, counts)))
+  expect of_control(solver, raises) == raises.map(raise => bisect(solver, raise, (_, counts) => {
+    keeps_control(company, counts, company.control_above)
+  }))
 }
 
 test "skipping probes finds the points that the plain search does" (seed: u64, scale: Scale) {

@@ -15,7 +15,8 @@ spec fn has_totals(company: Company, rounds: Rounds, figures: [WholeRow], lane: 
 proof fn new_votes_decide(company: Company, most: Int, new_votes: Int, verdict: Int) {
   spec votes = company.held_by(:team) + company.held_by(:investor) + new_votes
 
-  require is_vote_limit(company, most), 0 <= new_votes <= 2 * terms.max_shares
+  require is_vote_limit(company, company.control_above, most),
+    0 <= new_votes <= 2 * terms.max_shares
   require verdict
     == if new_votes <= most { Int(Verdict.in_control) } else { Int(Verdict.control_lost) }
 
