@@ -303,3 +303,47 @@ test "a sixth later round is refused, and so is a holder with a round's name" wi
     )
   })
 }
+
+const lower_threshold: [u8] = embed "../test/expected/threshold_lower.txt"
+const higher_threshold: [u8] = embed "../test/expected/threshold_higher.txt"
+const tied_threshold: [u8] = embed "../test/expected/threshold_tie.txt"
+
+test "each round's sentence gives that round's threshold" with scenarios {
+  (lines, offer, expected) = each(
+    (
+      seed_lines + "later Series B: $10M at $80M pool-target 12% control 45%\n",
+      "--valuation 12M --raise 5M",
+      lower_threshold,
+    ),
+    (
+      seed_lines
+        + "later Series B: $10M at $80M control 66.67% pool-target 12%\n"
+        + "later Series C: $10M at $190M\n",
+      "--valuation 20M --raise 2M",
+      higher_threshold,
+    ),
+    (
+      "team Ana: 6,000,000\nlater Extension: $1M at $9M\n"
+        + "later Series B: $12M at $12M control 37.5%\ncontrol: 60%\n",
+      "--valuation 5M --raise 1M",
+      tied_threshold,
+    ),
+  )
+  with_tool(() => {
+    expect run_command("round - {offer}", input: lines + ranges)
+      == CommandResult { stdout: expected.utf8_lossy() }
+  })
+}
+
+test "a later threshold that's malformed or given twice is refused" with scenarios {
+  with_tool(() => {
+    expect_refused(
+      "team Ana: 8,000,000\nlater Series B: $10M at $80M control 100%\n",
+      "terms.txt:2: expected a percentage from 0% to 99.99%, to two places, but found `100%`",
+    )
+    expect_refused(
+      "team Ana: 8,000,000\n\n\nlater Series B: $10M at $80M control 45% pool-target 12% control 40%\n",
+      "terms.txt:4: `control` is given twice",
+    )
+  })
+}

@@ -9,8 +9,9 @@ import ./solver { Solver }
 import ./terms { Company, Offer, OwnLine, max_growth }
 
 pub fn text(company: Company, offer: Offer) -> Text {
-  match Follower(company).follow(Solver(company).solve([offer])[0]) {
-    :settled(rounds) => settled_sections(company, offer, rounds).join("\n")
+  follower = Follower(company)
+  match follower.follow(Solver(company).solve([offer])[0]) {
+    :settled(rounds) => settled_sections(follower, offer, rounds).join("\n")
     :impossible(round) => section(
       heading(company, offer, round),
       "Impossible: {promise(company, offer, round)}, which leaves nothing for today's holders.",
@@ -33,8 +34,9 @@ fn offer_text(offer: Offer) -> Text {
   "{dollars(offer.raise)} at {dollars(offer.valuation)} pre-money"
 }
 
-fn settled_sections(company: Company, offer: Offer, rounds: [Counts]) -> List<Text> {
-  names = holding_names(company)
+fn settled_sections(follower: Follower, offer: Offer, rounds: [Counts]) -> List<Text> {
+  company = follower.company
+  (names, loss) = (holding_names(company), follower.find_loss(rounds))
   var owned = Ownership(company, offer, rounds[0])
   var prices = List.filled(company.holders.size, Text())
     + owned.deals.map(deal => "{per_share(deal.price)} ({deal.clause.label})")
@@ -47,7 +49,8 @@ fn settled_sections(company: Company, offer: Offer, rounds: [Counts]) -> List<Te
       prices.push(per_share(counts.round_price(later.offer.valuation)))
     }
 
-    body = "{ownership_table(owned, names, prices)}\n{verdict(company, counts)}"
+    is_lost = loss is some(lost_in) and lost_in <= round
+    body = "{ownership_table(owned, names, prices)}\n{verdict(company, round, counts, is_lost)}"
     sections.push(section(heading(company, offer, round), body))
   }
 
@@ -64,11 +67,16 @@ fn ownership_table(owned: Ownership, names: [Text], prices: [Text]) -> Text {
   unicode.format_table(rows, [:left, :right, :right])
 }
 
-fn verdict(company: Company, counts: Counts) -> Text {
-  votes = Votes(company, counts)
-  "The team {if keeps_control(company, counts, company.control_above) { "keeps" } else { "loses" }} control, with "
+fn verdict(company: Company, round: Size, counts: Counts, is_lost: Bool) -> Text {
+  (votes, threshold) = (Votes(company, counts), company.threshold(round))
+  var lines = "The team {if is_lost { "loses" } else { "keeps" }} control, with "
     + "{percent(votes.team, votes.total())} of the votes. "
-    + "It needs more than {basis_points(company.control_above)}."
+    + "It needs more than {basis_points(threshold)}."
+  if is_lost and keeps_control(company, counts, threshold) {
+    lines.add("\nControl was lost in an earlier round, and a lower threshold doesn't win it back.")
+  }
+
+  lines
 }
 
 fn promise(company: Company, first: Offer, round: Size) -> Text {
