@@ -7,7 +7,7 @@ import ./grid { Grid }
 import ./ownership { Ownership, Votes, holding_names }
 import ./solver { Solver }
 import ./sweep
-import ./terms { Dollars, Offer }
+import ./terms { Company, Dollars, Offer }
 import ./terms_file { Terms }
 import ./turning_points { Point }
 import ./workload { share_out }
@@ -46,10 +46,19 @@ fn summary(solver: Solver, grid: Grid) -> Text {
   }
 
   section(
-    "Scenarios solved: {grid.count().text().with_commas()}. "
-      + "Control takes more than {basis_points(solver.company.control_above)} of the votes.",
+    "Scenarios solved: {grid.count().text().with_commas()}. {thresholds(solver.company)}",
     unicode.format_table(rows, [:left, :right]),
   )
+}
+
+fn thresholds(company: Company) -> Text {
+  var sentence = "Control takes more than {basis_points(company.control_above)} of the votes"
+  for round in company.later {
+    threshold = round.control_above else continue
+    sentence.add(", then {basis_points(threshold)} from {round.name}")
+  }
+
+  sentence + "."
 }
 
 fn control_map(solver: Solver, grid: Grid) -> Text {
