@@ -114,23 +114,32 @@ pub spec fn is_above(company: Company, issue: Issue, part: BasisPoints) -> Bool 
   team * 10_000 > part * votes
 }
 
-pub proof fn fewer_shares_end_no_worse(company: Company, few: Issue, many: Issue) {
+pub proof fn fewer_shares_end_no_worse(company: Company, few: Issue, many: Issue, last: Int) {
   require is_no_more(few, many)
-  claim not verdict_on(company, few).is_worse_than(verdict_on(company, many))
+  claim not verdict_at(company, few, last).is_worse_than(verdict_at(company, many, last))
 
-  mul_nonnegative(company.control_above, many.converted + many.sold - few.converted - few.sold)
+  later_model.fewer_shares_stay_fewer(company, few, many, last)
+  if lasts_through(company, many, last) {
+    prove every round in 0..last + 1 {
+      is_above(company, after(company, few, round), threshold(company, round))
+    } by {
+      (less, more) = (after(company, few, round), after(company, many, round))
+      later_model.fewer_shares_stay_fewer(company, few, many, round)
+      mul_nonnegative(
+        threshold(company, round),
+        more.converted + more.sold - less.converted - less.sold,
+      )
+    }
+  }
 }
 
 pub proof fn a_smaller_first_round_ends_no_worse(company: Company, few: Issue, many: Issue) {
   require is_no_more(few, many)
   claim not verdict_after(company, few).is_worse_than(verdict_after(company, many))
 
-  last = company.later.size
-  later_model.fewer_shares_stay_fewer(company, few, many, last)
-
-  // So neither the first round nor the last ends worse, and those two decide the verdict.
-  fewer_shares_end_no_worse(company, few, many)
-  fewer_shares_end_no_worse(company, after(company, few, last), after(company, many, last))
+  // The team stands no worse after the first round or the last, and those two decide the verdict.
+  fewer_shares_end_no_worse(company, few, many, 0)
+  fewer_shares_end_no_worse(company, few, many, company.later.size)
 }
 
 // No later round wins back control, or undoes a wipeout.
@@ -158,6 +167,13 @@ pub proof fn every_round_counts(company: Company, first: Issue) {
     == every round in 0..rounds { verdict_at(company, first, round) is :in_control }
   claim (verdict_after(company, first) is not :wiped_out)
     == every round in 0..rounds { verdict_at(company, first, round) is not :wiped_out }
+
+  // It's never kept throughout if some round leaves the team short of that round's threshold.
+  claim if verdict_after(company, first) is :in_control {
+    every round in 0..rounds {
+      is_above(company, after(company, first, round), threshold(company, round))
+    }
+  }
 
   prove every round in 0..rounds {
     not verdict_at(company, first, round).is_worse_than(verdict_at(company, first, rounds - 1))

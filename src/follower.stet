@@ -4,8 +4,8 @@
 // need no check afterward. later_model.stet says what a later round's counts stand for.
 part proofs/follower
 
-import ./endings { Outcome, Verdict, verdict_from }
-import ./later_model { after, all_leave_room, leaves_room }
+import ./endings { Outcome, Verdict, is_above, lasts_through, verdict_from }
+import ./later_model { after, all_leave_room, leaves_room, threshold }
 import ./model { Issue }
 import ./ownership { is_vote_limit, most_new_votes }
 import ./pricing { Counts, buys }
@@ -47,6 +47,14 @@ spec fn are_settled(company: Company, first: Issue, rounds: [Counts]) -> Bool {
   }
 }
 
+// Up to round `last`, the plain version has control until round `loss`, and not from then on.
+pub spec fn is_loss(company: Company, first: Issue, last: Int, loss: Size?) -> Bool {
+  round = loss else return lasts_through(company, first, last)
+  round <= last
+    and lasts_through(company, first, round - 1)
+    and not is_above(company, after(company, first, round), threshold(company, round))
+}
+
 pub type Follower {
   pub readonly company: read Company,
   pub readonly today: ExistingShares,
@@ -56,7 +64,7 @@ pub type Follower {
   claim @today == @company.today() and @limit == model.limit(@company)
   claim @most_new_votes.size == @company.later.size + 1
   claim every round, most in @most_new_votes {
-    is_vote_limit(@company, later_model.threshold(@company, round), most)
+    is_vote_limit(@company, threshold(@company, round), most)
   }
 
 pub fn Follower.new(company: Company) -> Follower {
@@ -100,6 +108,11 @@ pub fn Follower.judge(self, course: Course) -> Verdict {
     if is_course(@company, first, course) { result == verdict_from(@company, first) }
   } by {
     a_wipeout_lasts(@company, first, course)
+    if is_course(@company, first, course)
+        and first is :settled(start)
+        and course is :settled(rounds) {
+      a_loss_decides(@company, start.issue(), rounds, @find_loss(rounds))
+    }
   }
 
   match course {
@@ -112,8 +125,15 @@ pub fn Follower.judge(self, course: Course) -> Verdict {
 // The round in which control is lost. No later one wins it back, whatever its threshold.
 pub inline fn Follower.find_loss(self, rounds: [Counts]) -> Size? {
   require rounds.size == @company.later.size + 1
+  claim every first: Issue {
+    if are_settled(@company, first, rounds) { is_loss(@company, first, rounds.size - 1, result) }
+  }
 
   for round, counts in rounds {
+    invariant every earlier in 0..round {
+      is_above(@company, rounds[earlier].issue(), threshold(@company, earlier))
+    }
+
     if not @has_enough_votes(round, counts.issue()) { return round }
   }
 
@@ -129,7 +149,7 @@ pub fn Follower.verdict_after(self, first: Issue) -> Verdict {
   var last = first
   var loss: Size? = if @has_enough_votes(0, first) { none } else { 0 }
   for at, round in @company.later {
-    invariant last == after(@company, first, at)
+    invariant last == after(@company, first, at) and is_loss(@company, first, at, loss)
 
     last = @settle(round, last)
     if loss is none and not @has_enough_votes(at + 1, last) { loss = at + 1 }
@@ -145,7 +165,7 @@ inline fn Follower.is_wipeout(self, issue: Issue) -> Bool {
 
 inline fn Follower.has_enough_votes(self, round: Size, issue: Issue) -> Bool {
   require round <= @company.later.size
-  claim result == endings.is_above(@company, issue, later_model.threshold(@company, round))
+  claim result == is_above(@company, issue, threshold(@company, round))
 
   issue.converted + issue.sold <= @most_new_votes[round]
 }

@@ -1,4 +1,5 @@
 // What a founder enters: the company as it is today, and the rounds that it might raise.
+import ./later_model
 
 // 100% and 50%, in basis points.
 pub const whole = 10_000
@@ -82,9 +83,15 @@ pub fn Company.through(self, rounds: Size) -> Company {
 // The team needs more than this part of the votes after that round. The first is number 0.
 pub fn Company.threshold(self, round: Size) -> BasisPoints {
   require round <= @later.size
+  claim result == later_model.threshold(self, round)
 
   var threshold = @control_above
-  for later in @later[..round] { threshold = later.control_above else threshold }
+  for at, later in @later[..round] {
+    invariant threshold == later_model.threshold(self, at)
+
+    threshold = later.control_above else threshold
+  }
+
   threshold
 }
 

@@ -85,3 +85,11 @@ pub proof fn a_wipeout_lasts(company: Company, first: Outcome, course: Course) {
     endings.no_round_ends_better(company, start.issue(), round, company.later.size)
   }
 }
+
+proof fn a_loss_decides(company: Company, first: Issue, rounds: [Counts], loss: Size?) {
+  require all_leave_room(company.later), rounds.size == company.later.size + 1
+  require are_settled(company, first, rounds), is_loss(company, first, company.later.size, loss)
+  claim endings.verdict_after(company, first) == control_verdict(loss)
+
+  prove rounds[0].issue() == first and rounds[company.later.size].existing == company.today()
+}
