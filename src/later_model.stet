@@ -6,7 +6,7 @@
 part proofs/later_model
 
 import ./model { Issue, buys, limit, sold_owed, too_many }
-import ./terms { BasisPoints, Company, LaterRound }
+import ./terms { BasisPoints, Company, LaterRound, Offer }
 
 // Its investors' part and its pool target come to less than 100%.
 pub spec fn leaves_room(round: LaterRound) -> Bool {
@@ -113,5 +113,38 @@ pub proof fn fewer_shares_stay_fewer(company: Company, few: Issue, many: Issue, 
       after(company, few, rounds - 1),
       after(company, many, rounds - 1),
     )
+  }
+}
+
+// The two have the same terms, apart from any of their thresholds for control.
+pub spec fn differ_only_in_control(one: Company, other: Company) -> Bool {
+  one.holders == other.holders
+    and one.pool == other.pool
+    and one.agreements == other.agreements
+    and one.pool_target == other.pool_target
+    and one.later.size == other.later.size
+    and every at, round in one.later {
+      round.offer == other.later[at].offer and round.pool_target == other.later[at].pool_target
+    }
+}
+
+// A threshold changes no round's counts, and those decide its prices and its votes.
+pub proof fn thresholds_change_no_shares(one: Company, other: Company, offer: Offer, rounds: Int) {
+  require differ_only_in_control(one, other)
+  decreases max(rounds, 0)
+  claim after(one, model.answer(one, offer), rounds)
+    == after(other, model.answer(other, offer), rounds)
+
+  if 1 <= rounds <= one.later.size {
+    thresholds_change_no_shares(one, other, offer, rounds - 1)
+
+    // Each one's answer agrees with the other's prices, so neither is larger.
+    before = after(one, model.answer(one, offer), rounds - 1)
+    (ours, theirs) = (one.later[rounds - 1], other.later[rounds - 1])
+    answer_is_largest(one, ours, before, answer(other, theirs, before))
+    answer_is_largest(other, theirs, before, answer(one, ours, before))
+  } else {
+    model.answer_is_largest(one, offer, model.answer(other, offer))
+    model.answer_is_largest(other, offer, model.answer(one, offer))
   }
 }
