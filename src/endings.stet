@@ -123,12 +123,7 @@ pub proof fn fewer_shares_end_no_worse(company: Company, few: Issue, many: Issue
     prove every round in 0..last + 1 {
       is_above(company, after(company, few, round), threshold(company, round))
     } by {
-      (less, more) = (after(company, few, round), after(company, many, round))
       later_model.fewer_shares_stay_fewer(company, few, many, round)
-      mul_nonnegative(
-        threshold(company, round),
-        more.converted + more.sold - less.converted - less.sold,
-      )
     }
   }
 }
@@ -150,6 +145,8 @@ pub proof fn no_round_ends_better(company: Company, first: Issue, earlier: Int, 
 
   if earlier < round {
     no_round_ends_better(company, first, earlier, round - 1)
+
+    // A round that settles takes no shares away, so it can't follow a wipeout.
     (before, issue) = (after(company, first, round - 1), after(company, first, round))
     if issue.total(company.today()) <= model.limit(company) {
       later_model.a_settled_round_is_fair(company, company.later[round - 1], before)

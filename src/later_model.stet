@@ -135,16 +135,5 @@ pub proof fn thresholds_change_no_shares(one: Company, other: Company, offer: Of
   claim after(one, model.answer(one, offer), rounds)
     == after(other, model.answer(other, offer), rounds)
 
-  if 1 <= rounds <= one.later.size {
-    thresholds_change_no_shares(one, other, offer, rounds - 1)
-
-    // Each one's answer agrees with the other's prices, so neither is larger.
-    before = after(one, model.answer(one, offer), rounds - 1)
-    (ours, theirs) = (one.later[rounds - 1], other.later[rounds - 1])
-    answer_is_largest(one, ours, before, answer(other, theirs, before))
-    answer_is_largest(other, theirs, before, answer(one, ours, before))
-  } else {
-    model.answer_is_largest(one, offer, model.answer(other, offer))
-    model.answer_is_largest(other, offer, model.answer(one, offer))
-  }
+  if 1 <= rounds <= one.later.size { thresholds_change_no_shares(one, other, offer, rounds - 1) }
 }

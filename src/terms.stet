@@ -86,12 +86,7 @@ pub fn Company.threshold(self, round: Size) -> BasisPoints {
   claim result == later_model.threshold(self, round)
 
   var threshold = @control_above
-  for at, later in @later[..round] {
-    invariant threshold == later_model.threshold(self, at)
-
-    threshold = later.control_above else threshold
-  }
-
+  for later in @later[..round] { threshold = later.control_above else threshold }
   threshold
 }
 
