@@ -41,6 +41,16 @@ END
 cat later >> terms
 check 200000
 
+# The thresholds fall, rise and fall again, so control can be lost in a round that's in the middle.
+add_thresholds() {
+  sed -e '/Series B/s/$/ control 30%/' -e '/Series D/s/$/ control 42%/' \
+    -e '/Series E/s/$/ control 10%/' terms > changed
+  mv changed terms
+}
+
+add_thresholds
+check 200000
+
 # These are the largest numbers that a file may have.
 cat > terms <<'END'
 team Ana: 99,999,999,999
@@ -54,6 +64,8 @@ raise: $9B to $900B step $9B
 END
 check 20000
 cat later >> terms
+check 20000
+add_thresholds
 check 20000
 
 # These checksums came from the program before it was tuned, when it settled every scenario and
@@ -91,4 +103,7 @@ write_seed_terms 12 1k 10k
 cat later >> terms
 echo 'control: 35%' >> terms  # At 50%, control would never outlast them all.
 (ulimit -t 2 && "$PROGRAM" sweep terms > report) || { echo "later rounds slowed a sweep"; exit 1; }
+grep -q '^  Keeps it through Series F  *\$' report
+add_thresholds
+(ulimit -t 2 && "$PROGRAM" sweep terms > report) || { echo "thresholds slowed a sweep"; exit 1; }
 grep -q '^  Keeps it through Series F  *\$' report
