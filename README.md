@@ -70,7 +70,7 @@ pool-target: 12%
 | `agreement NAME` | An amount, with an optional `discount`, and an optional `ceiling` or `pre-money-ceiling`. |
 | `valuation`, `raise` | The pre-money valuation and the new money, as one amount or a range. Both are required. |
 | `pool-target` | The pool is topped up to this part of all the shares after the first round. |
-| `control` | The team needs more than this part of the votes. It's `50%` if it's left out. |
+| `control` | The team needs more than this part of the votes. It's `50%` if it's left out. A later round may set its own. |
 | `later NAME` | A round after the first, as below. There may be up to five. |
 
 Money is in whole dollars, up to $900B, and today's shares may add up to 100 billion. Those limits
@@ -105,6 +105,15 @@ kept control still do, and what first valuation it would take:
   Team keeps control          $9,550,789  $13,957,824  $19,639,717
   Keeps it through Series B  $12,733,355  $22,175,812  $36,146,947
 ```
+
+A later round may also set its own threshold for control, before or after any `pool-target`:
+
+    later Series B: $10M at $80M pool-target 12% control 45%
+
+From that round on, the team needs more than 45% of the votes, until another later round sets its
+own. The rounds before it keep the threshold that they had. A lower threshold doesn't give back
+control that an earlier round lost. `round` gives each round's threshold under its table, and
+`sweep` lists them in its first line.
 
 A scenario is impossible if any of its rounds is. A later round is when its investors' part and its
 pool target come to 100% or more. Otherwise a scenario is wiped out if any round leaves the file's
@@ -193,7 +202,10 @@ parts of shares, would give everyone more than they were promised (src/splits.st
   more shares. Nor would the round's own price.
 - At a given price, money buys every whole share that it pays for, and no more.
 - Every share has a vote but the pool's and the nonvoting ones. The team is found to keep control
-  exactly when its votes are above the threshold.
+  exactly when its votes are above that round's threshold, and no earlier round lost control. A
+  round's threshold is its own, or else the one that the round before had.
+- In the plain version, a threshold changes no round's share counts. That the printed prices and
+  votes don't change either is only tested.
 - The exact sum of the promises is the whole company or more just when the terms aren't possible.
 - In the plain version, a higher valuation or a smaller raise never settles at more shares, or has a
   worse verdict, however many rounds follow. Each round's answer is the largest that agrees with its
@@ -203,8 +215,8 @@ parts of shares, would give everyone more than they were promised (src/splits.st
 - A later round that settles leaves the investors before it with the same number of shares, and
   doesn't shrink the pool. Its own investors get every whole share that they pay for, and no more.
   Its pool isn't a whole share short of its target, or topped up beyond it.
-- No later round wins back control or undoes a wipeout. The verdict is that control is kept
-  throughout exactly when it's kept after every round.
+- No later round wins back control, even with a lower threshold, or undoes a wipeout. The verdict is
+  that control is kept throughout exactly when it's kept after every round.
 
 **Checked on every run, by checks that are proved**
 
@@ -231,7 +243,8 @@ Most of these tests use generated companies. They rest on a second plain version
   twice.
 - The ceilings' points of a company with more than 100 agreements.
 - How much of the company `round` says that impossible terms promise, beyond that it's all of it.
-- That each table, price and point is shown for the right round, and each later round's price itself.
+- That each table, price, point, threshold and sentence about control is shown for the right round,
+  and each later round's price itself.
 - That a file with no `later` line gets the same text as it did before there were any.
 - That the CSV has each scenario once and in order, and which scenarios the map and tables show.
 - Reading the file, and turning the checked numbers into text: digits, labels, rounded prices and
