@@ -182,15 +182,16 @@ agreements.
 ## What's proved, and what isn't
 
 The solver's floats aren't proved. They propose answers, and integer code checks those on every run
-(src/auditor.stet and src/lane_holdings.stet). What's proved is that an answer which passes is
-right. If one didn't pass, the program would stop instead of printing it, and that this never
+(src/auditor.stet and src/lane_holdings.stet). The table below says what's proved of an answer that
+passes. If one didn't pass, the program would stop instead of printing it, and that this never
 happens is only tested. Nothing is proved about how long a run takes.
 
 "The plain version" below is src/model.stet and src/later_model.stet, which count down from too many
 shares in exact arithmetic. A first round's terms are *possible* if some number of new shares, or
 parts of shares, would give everyone more than they were promised (src/splits.stet). A round
 *settles* if it's possible and isn't a wipeout, which would leave today's shares with less than
-0.01%.
+0.01%. A scenario's *verdict* is, from best to worst: control kept, lost in a later round, lost in
+the first, wiped out or impossible.
 
 **Proved outright**
 - No command answers if the pool that was read is more than 90% of today's shares. That any other
@@ -201,12 +202,12 @@ parts of shares, would give everyone more than they were promised (src/splits.st
 - An early investor's price is the discount's or the ceiling's, and the other wouldn't have bought
   more shares. Nor would the round's own price.
 - At a given price, money buys every whole share that it pays for, and no more.
-- Every share has a vote but the pool's and the nonvoting ones. The team is found to keep control
-  exactly when its votes are above that round's threshold, and no earlier round lost control. A
-  round's threshold is its own, or else the one that the round before had.
+- Every share has a vote but the pool's and the nonvoting ones. In a scenario that settles, the team
+  keeps control after a round exactly when its votes are above that round's threshold, and no earlier
+  round lost control. A round's threshold is its own, or else the one that the round before had.
 - In the plain version, a threshold changes no round's share counts. That the printed prices and
   votes don't change either is only tested.
-- The exact sum of the promises is the whole company or more just when the terms aren't possible.
+- Terms are found to promise the whole company or more exactly when they aren't possible.
 - In the plain version, a higher valuation or a smaller raise never settles at more shares, or has a
   worse verdict, however many rounds follow. Each round's answer is the largest that agrees with its
   own prices.
@@ -227,20 +228,24 @@ parts of shares, would give everyone more than they were promised (src/splits.st
 | The map | Each verdict is the plain version's. |
 | Each point for control | Through the rounds that it covers, the team keeps control at that valuation and all higher ones, and at no lower one. "Always" and "never" hold at every valuation at which those rounds settle. |
 | A ceiling's point, for up to 100 agreements | The ceiling is used at that valuation, and not at a dollar less. Other valuations aren't checked, and rounding can reverse it at some that are close by. "Always" is only checked at the lowest valuation that settles, and "never" at $900B. |
-| A CSV row with holdings | Its terms are possible. Its holdings add up to its total. At the prices that they give, each early investor has the whole shares and the clause of the better deal, and the new investors and the pool have what they're owed. Its votes are those of its holdings, and it says `in_control` exactly when the team's are above the threshold. |
-| Any other CSV row | The plain version finds it impossible, or wiped out, as the row says. |
+| A CSV row's first round, if it has holdings | Its terms are possible. Its holdings add up to its total. At the prices that they give, each early investor has the whole shares and the clause of the better deal, and the new investors and the pool have what they're owed. `all votes` is what its holdings give, and it's `in_control` exactly when the team's votes are above the threshold. |
+| A CSV row's first round, if it's impossible or wiped out | The plain version finds the same. |
 
-With later rounds, those two checks are made on the row's first round. Its outcome, votes, total,
-pool and later investors' shares are then proved to be what the plain version makes of that round.
+With later rounds, a CSV row's outcome, `all votes`, total, pool and later investors' shares are
+proved to be what the plain version gives, starting from the row's first round.
 
 **Only tested**
 
-Most of these tests use generated companies. They rest on a second plain version, in big integers
-(src/plain.tests), which shares no code with the first or with the program.
-- That a CSV row's first round has the *largest* counts that agree with their own prices, as the
-  plain version does, and so that `csv` always agrees with the other two commands. Smaller counts
-  could turn a narrow loss of control into `in_control`. Checking that would mean solving every row
-  twice.
+Most of these tests use generated companies. They compare the CSV with the checked tables, and the
+solver with a second plain version (src/plain.tests), which shares no code with the first or with
+the program.
+- That `csv` always agrees with the other two commands. Several sets of share counts can agree with
+  their own prices. The right one is the largest, but the check on a row's first round would pass a
+  smaller one, which could turn a narrow loss of control into `in_control`. It would also pass a
+  wipeout that's shown as an ordinary round, with holdings.
+- That `csv`, and the points for control before the last round, are checked against the terms that
+  were read. They use a copy with later rounds left out, and nothing proves that the rest of that
+  copy is the same.
 - The ceilings' points of a company with more than 100 agreements.
 - How much of the company `round` says that impossible terms promise, beyond that it's all of it.
 - That each table, price, point, threshold and sentence about control is shown for the right round,
@@ -248,4 +253,4 @@ Most of these tests use generated companies. They rest on a second plain version
 - That a file with no `later` line gets the same text as it did before there were any.
 - That the CSV has each scenario once and in order, and which scenarios the map and tables show.
 - Reading the file, and turning the checked numbers into text: digits, labels, rounded prices and
-  percentages, and the cells that are the same in every CSV row.
+  percentages, and the CSV's cells for `team votes` and today's holders.
