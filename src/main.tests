@@ -402,3 +402,43 @@ test "no command lets a lower threshold win back control" with scenarios {
     }
   })
 }
+
+const one_round = "team Ana: 8M\nvaluation: 10M\nraise: 2M\n"
+
+test "a comment stops at any line ending" with scenarios {
+  input = one_round
+    + "# note\ragreement Angel: 2000k\n# note\u{b}agreement Bo: 1000k\n"
+    + "# note\u{c}agreement Cy: 800k\n# note\u{85}agreement Di: 600k\n"
+    + "# note\u{2028}agreement Ed: 400k\n# note\u{2029}agreement Flo: 200k\n"
+  expected = """
+    Raising $2M at $10M pre-money
+
+    Holder             Shares     Owns  Price
+    Ana             8,000,000   41.67%
+    Angel           3,200,000   16.67%  $0.6250 (round price)
+    Bo              1,600,000    8.33%  $0.6250 (round price)
+    Cy              1,280,000    6.67%  $0.6250 (round price)
+    Di                960,000    5.00%  $0.6250 (round price)
+    Ed                640,000    3.33%  $0.6250 (round price)
+    Flo               320,000    1.67%  $0.6250 (round price)
+    Employee pool           0    0.00%
+    New investors   3,200,000   16.67%  $0.6250
+    Total          19,200,000  100.00%
+
+    The team loses control, with 41.67% of the votes. It needs more than 50%.
+
+    """
+  with_tool(() => {
+    expect run_command("round - --valuation 10M --raise 2M", input: input)
+      == CommandResult { stdout: expected }
+  })
+}
+
+test "every line ending counts in a mistake's line number, and CR LF counts once" with scenarios {
+  with_tool(() => {
+    expect_refused(
+      "team Ana: 8M\r\nvaluation: 10M\rraise: 2M\u{2028}\r\n# note\rpool: lots\n",
+      "terms.txt:6: expected whole shares from 0 to 100,000,000,000, but found `lots`",
+    )
+  })
+}
