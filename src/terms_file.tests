@@ -245,3 +245,46 @@ fn expect_read_back(company: Company, grid: Grid) {
     expect without_names(found) == without_names(meant)
   }
 }
+
+const line_endings: List<Text> = [
+  "\n",
+  "\r\n",
+  "\r",
+  "\u{b}",
+  "\u{c}",
+  "\u{85}",
+  "\u{2028}",
+  "\u{2029}",
+]
+
+fn with_any_endings(edit rng: random.Rng, lines: [Text]) -> Text {
+  var text = ""
+  for line in lines {
+    text.add(line)
+
+    // An LF straight after a CR wouldn't end a line of its own.
+    choices = if text.ends_with("\r") { line_endings[1..] } else { line_endings[..] }
+    text.add(choices[rng.below(choices.size)])
+  }
+
+  text
+}
+
+test "no mix of line endings changes the terms, or a mistake's line" (seed: u64) {
+  var rng = random.new(seed)
+  var lines = List<Text>()
+  for line in tidy_text.lines() {
+    // In UTF-8, `…` and `Å` share bytes with line endings.
+    for _ in 0..rng.below(4) {
+      lines.push(if rng.chance(0.5) { "" } else { "# … Å pool: 1" })
+    }
+
+    lines.push(if rng.chance(0.5) { "{line}" } else { "{line} # note" })
+  }
+
+  expect parse(with_any_endings(edit rng, lines)) == parse(tidy_text)
+
+  at = rng.below(lines.size + 1)
+  lines.insert(at, "oops")
+  expect complaint(with_any_endings(edit rng, lines)).starts_with("{at + 1}: expected a colon")
+}
