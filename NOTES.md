@@ -27,6 +27,7 @@ These apply to every round of a scenario.
 12. All three commands agree on every scenario, and say that control is kept throughout only if it's
     kept after every round.
 13. A threshold changes no share count, price or number of votes.
+14. Which of the line endings a file uses changes no answer, and no mistake's line number.
 
 ## Other rules
 - A ceiling is a valuation cap, and not dollars for a share. By default it's spread over today's

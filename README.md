@@ -73,6 +73,9 @@ pool-target: 12%
 | `control` | The team needs more than this part of the votes. It's `50%` if it's left out. A later round may set its own. |
 | `later NAME` | A round after the first, as below. There may be up to five. |
 
+A comment runs from `#` to the end of its line. A line ends with LF, CR LF, a lone CR, a vertical
+tab, a form feed, U+0085, U+2028 or U+2029, wherever that stands.
+
 Money is in whole dollars, up to $900B, and today's shares may add up to 100 billion. Those limits
 keep the arithmetic exact.
 

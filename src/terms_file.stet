@@ -17,13 +17,21 @@ pub fn parse(text: Str) -> Terms {
   claim if succeeds { result.company.has_plausible_pool() }
 
   var draft = Draft {}
-  for at, line in text.trim_prefix("\u{feff}").lines() {
+  for at, line in with_plain_endings(text.trim_prefix("\u{feff}")).lines() {
     content = without_comment(line).trim()
     if content.is_empty() { continue }
     draft.add(content) catch found { fail Mistake { ..found, line: at + 1 } }
   }
 
   draft.finish()
+}
+
+// Pasted text may end its lines in any of these ways. CR LF is first, so that it counts only once.
+const other_endings: List<Text> = ["\r\n", "\r", "\u{b}", "\u{c}", "\u{85}", "\u{2028}", "\u{2029}"]
+
+fn with_plain_endings(take text: Text) -> Text {
+  for ending in other_endings { text = text.replace(ending, "\n") }
+  text
 }
 
 fn without_comment(line: Str) -> Str { line.cut('#').0 }
