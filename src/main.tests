@@ -442,3 +442,17 @@ test "every line ending counts in a mistake's line number, and CR LF counts once
     )
   })
 }
+
+test "terms before the colon are refused" with scenarios {
+  line = each(
+    "agreement Angel $500k cap: $6M",
+    "agreement Angel discount 20%: 500k",
+    "later B control 45%: 10M at 80M",
+  )
+  with_tool(() => {
+    expect_refused(
+      "team Ana: 8M\n{line}\n",
+      "terms.txt:2: terms go after the colon, so this name can't contain `$` or `%`",
+    )
+  })
+}
