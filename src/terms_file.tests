@@ -246,6 +246,35 @@ fn expect_read_back(company: Company, grid: Grid) {
   }
 }
 
+// Every way to put one run of a line's terms before its colon, if the run has a `$` or a `%`.
+fn misplacements(line: Str) -> List<Text> {
+  (label, some(terms)) = line.cut(':') else panic("a written line has a colon")
+  words = terms.words().list()
+  var misplaced = List<Text>()
+  for start in 0..words.size {
+    for end in start + 1..=words.size {
+      run = words[start..end].join(" ")
+      if not (run.has('$') or run.has('%')) { continue }
+      misplaced.push("{label} {run}: {words[..start].join(" ")} {words[end..].join(" ")}")
+      misplaced.push("{label} ({run}) note:{terms}")
+    }
+  }
+
+  misplaced
+}
+
+test "no sum or percentage of a deal is ever taken for part of its name" (seed: u64, scale: Scale) {
+  var rng = random.new(seed)
+  given = Terms { company: any_company_with_later_rounds(edit rng, scale), grid: parse(least).grid }
+  for line in written(given).lines() {
+    if line.words().first() is not some("agreement" | "later") { continue }
+    expect complaint(least + line) == "accepted"
+    for misplaced in misplacements(line) {
+      expect complaint(least + misplaced).starts_with("4: terms go after the colon")
+    }
+  }
+}
+
 const line_endings: List<Text> = [
   "\n",
   "\r\n",
