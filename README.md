@@ -87,6 +87,10 @@ in any mix of capitals and small letters, since those are the report's own lines
 such as `Total Ventures`, is fine. Ungranted shares go on the `pool` line. Only that line counts
 toward `pool-target`, whatever a holder is called.
 
+Terms go after the colon, so a `$` or a `%` in the name of an agreement or a later round is a
+mistake. A holder's name may have either. Other words before the colon are taken as the name, so
+`agreement Angel 500k cap: 6M` is an investment of $6M by `Angel 500k cap`.
+
 ## Later rounds
 
     later Series B: $10M at $80M pool-target 12%

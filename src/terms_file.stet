@@ -55,13 +55,13 @@ fn Draft.add(edit self, line: Str) {
   if Role.from_name(keyword) is some(role) {
     @holders.push(Holder { name: @new_name(name), role, shares: shares(value, at_least: 1) })
   } else if keyword == "agreement" {
-    @agreements.push(agreement(@new_name(name), value.words().list()))
+    @agreements.push(agreement(@new_deal_name(name), value.words().list()))
   } else if keyword == "later" {
     if @later.size == max_later_rounds {
       fail mistake("there can't be more than {max_later_rounds} `later` lines")
     }
 
-    @later.push(later_round(@new_name(name), value.words().list()))
+    @later.push(later_round(@new_deal_name(name), value.words().list()))
   } else {
     @add_setting(label.trim(), value)
   }
@@ -72,6 +72,16 @@ fn Draft.new_name(edit self, given: Str?) -> Name {
   if OwnLine.named(name) is some(line) { fail reserved(name, line) }
   if @names.has(name) { fail mistake("the name `{name}` is used twice") }
   @names.add(name)
+  name
+}
+
+// In the name of an agreement or a later round, a sum or a percentage is likely a misplaced term.
+fn Draft.new_deal_name(edit self, given: Str?) -> Name {
+  name = @new_name(given)
+  if name.has('$') or name.has('%') {
+    fail mistake("terms go after the colon, so this name can't contain `$` or `%`")
+  }
+
   name
 }
 
@@ -116,7 +126,7 @@ fn Draft.finish(take self) -> Terms {
 }
 
 fn agreement(take name: Name, words: [Str]) -> Agreement {
-  // Otherwise the ceiling in `agreement Angel $500k ceiling: $6M` would be taken for the amount.
+  // Otherwise the ceiling in `agreement Angel 500k ceiling: $6M` would be taken for the amount.
   if name.words().last() is some("ceiling" | "pre-money-ceiling") {
     fail mistake("expected the colon before the amount, as in `agreement Bo: $500k ceiling $6M`")
   }

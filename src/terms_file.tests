@@ -88,11 +88,16 @@ test "a mistake is reported with its line" {
 test "terms that come before a stray colon aren't taken for a name" {
   (line, message) = each(
     ("agreement Bo: $500k discount 20% ceiling: $6M", "expected `discount 20%`"),
-    ("agreement Bo $500k ceiling: $6M", "expected the colon before the amount"),
+    ("agreement Bo $500k ceiling: $6M", "terms go after the colon"),
+    ("agreement Bo 500k ceiling: $6M", "expected the colon before the amount"),
     ("agreement Bo pre-money-ceiling: $6M", "expected the colon before the amount"),
     ("team Bo: 3M investor Fund: 9M", "expected whole shares"),
   )
   expect complaint(least + line).starts_with("4: {message}")
+}
+
+test "a holder's name may have a `$` or a `%`" {
+  expect complaint(least + "{each(Role.all).name} US$ Fund (5%): 5") == "accepted"
 }
 
 test "a file needs a team and both ranges, and not too many shares" {
