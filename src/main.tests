@@ -456,3 +456,59 @@ test "terms before the colon are refused" with scenarios {
     )
   })
 }
+
+test "a number that could be read 1,000 times off is refused" with scenarios {
+  (line, number) =
+    each(("later B: 0,500M at 80M", "0,500M"), ("agreement A: $1500.000", "$1500.000"))
+  with_tool(() => {
+    expect_refused(
+      "team Ana: 8M\n{line}\n",
+      "terms.txt:2: expected whole dollars from $1 to $900B, such as $2.5M, but found `{number}`",
+    )
+    expect run_command("round tidy --valuation 10M --raise {number}").exit_code == 2
+    expect run_command("round tidy --valuation {number} --raise 2M").exit_code == 2
+  })
+}
+
+test "names and numbers that are only like those mistakes are accepted" with scenarios {
+  lines = """
+    investor US$ Fund (5%): 0.500M
+    agreement Harbor Cap: $1500.00
+    agreement Angel 2: 1.000M ceiling $6,000,000
+    pool-target: 10.000%
+    later B: 10M at 1,250M
+    """
+  expected = """
+    Raising $2M at $18M pre-money
+
+    Holder             Shares     Owns  Price
+    Ana             8,000,000   62.74%
+    US$ Fund (5%)     500,000    3.92%
+    Harbor Cap            956    0.01%  $1.5685 (round price)
+    Angel 2         1,700,191   13.33%  $0.5882 (ceiling)
+    Employee pool   1,275,143   10.00%
+    New investors   1,275,143   10.00%  $1.5685
+    Total          12,751,433  100.00%
+
+    The team keeps control, with 69.71% of the votes. It needs more than 50%.
+
+    B: raising $10M at $1.25B pre-money
+
+    Holder             Shares     Owns  Price
+    Ana             8,000,000   62.24%
+    US$ Fund (5%)     500,000    3.89%
+    Harbor Cap            956    0.01%  $1.5685 (round price)
+    Angel 2         1,700,191   13.23%  $0.5882 (ceiling)
+    Employee pool   1,275,143    9.92%
+    New investors   1,275,143    9.92%  $1.5685
+    B                 102,011    0.79%  $98.0282
+    Total          12,853,444  100.00%
+
+    The team keeps control, with 69.09% of the votes. It needs more than 50%.
+
+    """
+  with_tool(() => {
+    expect run_command("round - --valuation $18M --raise 2M", input: one_round + lines)
+      == CommandResult { stdout: expected }
+  })
+}
