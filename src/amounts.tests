@@ -63,6 +63,30 @@ test "however a number's digits are grouped, it's read as itself or refused" (se
   expect read == count or read is none and separator is not "" | ","
 }
 
+test "a number with a point before its last three digits is refused, however long it is" (
+  seed: u64,
+) {
+  var rng = random.new(seed)
+  thousands = 1 + rng.below(Int(10).pow(each(1..=8)))
+  units = each(0, rng.below(1000))
+  text = "{thousands.with_commas().replace(",", each("", ",", "."))}.{units.zero_pad(3)}"
+  expect read_count(text) is none and read_dollars("${text}") is none
+}
+
+test "a fraction below 1 is read with a point, and refused with a comma" (seed: u64) {
+  var rng = random.new(seed)
+  places = each(1..=3)
+  digits = 1 + rng.below(Int(10).pow(places) - 1)
+  fraction = "{each("0", "00", "000")}.{digits.zero_pad(places)}"
+  for suffix in Suffix.all {
+    amount = "${fraction}{suffix.letter}"
+    expect read_dollars(amount) == digits * Int(10).pow(suffix.zeros - places)
+    expect read_dollars(amount.replace(".", ",")) is none
+  }
+
+  expect read_percent("{fraction.replace(".", ",")}%") is none
+}
+
 test "a tiny price isn't shown as free" {
   expect per_share(Price { cost: 8000, shares: 1 }) == "$0.8000"
   expect per_share(Price { cost: 1, shares: 8 }) == "$0.0000125"
