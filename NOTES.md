@@ -72,4 +72,3 @@ These apply to every round of a scenario.
   `:`. An agreement's name can't end in the word `ceiling` or `pre-money-ceiling`.
 - The three refused names are matched letter for letter, apart from capitals, and a tab counts as a
   space. One with a doubled or no-break space, or an invisible character, is another name.
-- A comma always separates thousands, so `1,250M` is 1.25 billion. `1,5M` and `500.000` are refused.

@@ -79,6 +79,11 @@ tab, a form feed, U+0085, U+2028 or U+2029, wherever that stands.
 Money is in whole dollars, up to $900B, and today's shares may add up to 100 billion. Those limits
 keep the arithmetic exact.
 
+A comma always separates thousands, and a point always starts the decimals. Numbers that suggest
+otherwise are refused, in the file and in options: one whose commas aren't between thousands
+(`1,5M`), one that starts with 0 and has a comma (`0,500M`), and an amount or a share count that
+ends in `.000` (`$1500.000`). That can't catch them all: `1,250M` is still 1.25 billion.
+
 Today's shares are the `team`, `investor` and `nonvoting` lines and the `pool` together. A `pool`
 that's more than 90% of them is a mistake in the terms. `pool-target` may be up to 99.99%.
 

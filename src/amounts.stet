@@ -12,7 +12,10 @@ table Suffix | letter: Str | zeros: Size {
 pub const dollars_hint = "whole dollars from $1 to $900B, such as $2.5M"
 
 // Commas have to separate thousands, so that a decimal comma, as in 1,5M, isn't taken for 15M.
+// Nobody writes thousands after a leading 0, so the comma in 0,500M is a decimal one too.
 fn without_commas(text: Str) -> Text? {
+  if text.starts_with("0") and text.has(',') { return none }
+
   groups = text.split(',').list()
   if groups.size > 1
       and not (1 <= groups[0].size <= 3 and groups[1..].all(group => group.size == 3)) {
@@ -42,7 +45,7 @@ pub fn read_count(text: Str) -> Int? {
   }
 
   // 500.000 is more likely to have a point between its thousands than to mean 500.
-  if text.cut('.') is (units, some("000")) and units.size <= 3 { return none }
+  if text.ends_with(".000") { return none }
   read_scaled(text, 0)
 }
 

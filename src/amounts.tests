@@ -7,7 +7,7 @@ test read_dollars {
   "$1,234,567"            => 1_234_567
   "1.234567m"             => 1_234_567
   "$5.00"                 => 5
-  "$5,000.000"            => 5000
+  "$5,000.000"            => none
   "$900B"                 => 900_000_000_000
   "$900,000,000,001"      => none
   "99999999999999999999B" => none
