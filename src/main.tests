@@ -512,3 +512,16 @@ test "names and numbers that are only like those mistakes are accepted" with sce
       == CommandResult { stdout: expected }
   })
 }
+
+test "a bad option's example has no `$`" with scenarios {
+  (options, name) = each(
+    ("--valuation 10M --raise 0,500M", "--raise"),
+    ("--valuation lots --raise 2M", "--valuation"),
+  )
+  with_tool(() => {
+    expect run_command("round - {options}", input: one_round) == CommandResult {
+      exit_code: 2,
+      stderr: "dilution: {name} must be whole dollars from $1 to $900B, such as 2.5M (see --help)\n",
+    }
+  })
+}
