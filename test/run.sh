@@ -36,3 +36,17 @@ expect_text err 'no such file or folder'
 
 expect_exit 0 "$PROGRAM" --help
 expect_text out usage
+
+# Whatever example the help or a refusal gives for an option, a shell has to pass it on unchanged.
+"$PROGRAM" round --help > advice
+expect_exit 2 "$PROGRAM" round terms --valuation lots --raise 2M
+cat err >> advice
+expect_exit 2 "$PROGRAM" round terms --valuation 8M --raise lots
+cat err >> advice
+sed -n 's/.*such as \([^ ]*\).*/\1/p' advice > examples
+[ "$(wc -l < examples)" -eq 4 ] || { echo "expected four examples in: $(cat advice)"; exit 1; }
+while read -r example; do
+  typed=$(sh -c "echo $example")
+  [ "$typed" = "$example" ] || { echo "a shell turns the example $example into $typed"; exit 1; }
+  expect_exit 0 "$PROGRAM" round terms --valuation "$typed" --raise "$typed"
+done < examples
