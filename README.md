@@ -36,6 +36,9 @@ Total            18,236,751  100.00%
 The team keeps control, with 52.81% of the votes. It needs more than 50%.
 ```
 
+Leave the `$` off the command line. A shell takes `$1` for a variable, so `--valuation $18M` reaches
+the program as `8M`, and gets the answer for $8M. In single quotes, `'$18M'` works.
+
 The exit code is 1 for a mistake in the terms, 2 for a bad command line or an unreadable file, and
 3 if output was lost. An impossible round is an answer, so it exits with 0.
 

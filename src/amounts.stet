@@ -9,7 +9,7 @@ table Suffix | letter: Str | zeros: Size {
   thousand   | "k"         | 3
 }
 
-pub const dollars_hint = "whole dollars from $1 to $900B, such as $2.5M"
+pub const dollars_hint = "whole dollars from $1 to $900B"
 
 // Commas have to separate thousands, so that a decimal comma, as in 1,5M, isn't taken for 15M.
 // Nobody writes thousands after a leading 0, so the comma in 0,500M is a decimal one too.

@@ -44,7 +44,8 @@ RoundOptions is cli.Cli {
 type Amount { dollars: Dollars }
 
 Amount is Shown, FromText {
-  misfit = "must be {amounts.dollars_hint}"
+  // The example has no `$`, since a shell would turn $18M into 8M.
+  misfit = "must be {amounts.dollars_hint}, such as 2.5M"
 
   fn text(self) -> Text { amounts.dollars(@dollars) }
   fn read(text: Str) -> Amount? { Amount { dollars: try amounts.read_dollars(text) } }

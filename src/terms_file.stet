@@ -185,7 +185,7 @@ fn shares(text: Str, at_least: Int) -> Int {
 }
 
 fn dollars(text: Str) -> Dollars {
-  amounts.read_dollars(text) else fail expected(amounts.dollars_hint, text)
+  amounts.read_dollars(text) else fail expected("{amounts.dollars_hint}, such as $2.5M", text)
 }
 
 fn percent(text: Str) -> BasisPoints {
