@@ -9,10 +9,10 @@ import ./follower { Follower, find_impossible }
 import ./later_model { all_leave_room }
 import ./model { Issue, Prices, answer, early_total, is_owed, repriced, times }
 import ./pricing { buys }
-import ./promises
+import ./promises { Stakes }
 import ./splits { Split, is_possible, keeps_promises }
 import ./terms { Agreement, Company, Dollars, ExistingShares, Offer, Shares }
-import ./terms { max_shares, whole }
+import ./terms { max_dollars, max_shares, whole }
 
 pub type Auditor {
   pub readonly company: Company,
@@ -22,17 +22,20 @@ pub type Auditor {
   first_wipeout: Border,
   is_impossible_later: Bool,
   ladder: ExactLadder,
+  stakes: Stakes,
+  hopeless: Offer?,  // This offer is impossible, and so is any that's no better.
 }
   claim @today == @company.today() and @limit == model.limit(@company)
   claim @first_wipeout.most_votes == @limit and @ladder.is_of(@company.agreements)
   claim every at, border in @borders { is_border(@company, Verdict.all[at], border.most_votes) }
   claim @is_impossible_later == not all_leave_room(@company.later)
+  claim if @hopeless is some(offer) { not is_possible(@company, offer) }
 
 pub fn Auditor.new(company: Company) -> Auditor {
   claim result.company == company
 
   follower = Follower(company)
-  Auditor {
+  var auditor = Auditor {
     company,
     today: follower.today,
     limit: follower.limit,
@@ -44,7 +47,30 @@ pub fn Auditor.new(company: Company) -> Auditor {
     first_wipeout: Border(company, follower.limit),
     is_impossible_later: find_impossible(company.later) is not none,
     ladder: ExactLadder(company.agreements),
+    stakes: Stakes(company.agreements),
+    hopeless: none,
   }
+
+  auditor.hopeless = auditor.find_hopeless()
+  auditor
+}
+
+// Finds the highest valuation at which even $1 can't be raised. Round figures can promise exactly
+// 100% there whatever is raised, or at every valuation, and this decides all of those at once.
+fn Auditor.find_hopeless(self) -> Offer? {
+  claim if result is some(offer) { not is_possible(@company, offer) }
+
+  var found: Offer? = none, low = 1, high = max_dollars
+  while low <= high {
+    probe = Offer { valuation: (low + high) / 2, raise: 1 }
+    if @is_impossible(probe) {
+      (found, low) = (probe, probe.valuation + 1)
+    } else {
+      high = probe.valuation - 1
+    }
+  }
+
+  found
 }
 
 // The verdict on a scenario whose first round has this outcome. More shares never make it better.
@@ -189,6 +215,13 @@ inline fn Auditor.is_too_many(self, issue: Issue, border: Border) -> Bool {
 pub fn Auditor.is_impossible(self, offer: Offer) -> Bool {
   claim result == not is_possible(@company, offer)
 
+  if @hopeless is some(known)
+      and offer.valuation <= known.valuation
+      and offer.raise >= known.raise {
+    proof splits.better_offer_stays_possible(@company, known, offer)
+    return true
+  }
+
   scale = micros_per_dollar / whole
   proof splits.no_room_is_impossible(@company, offer, scale)
   pool = (offer.valuation + offer.raise) * @company.pool_target * scale
@@ -200,5 +233,5 @@ pub fn Auditor.is_impossible(self, offer: Offer) -> Bool {
     return false
   }
 
-  promises.is_impossible(@company, offer)
+  @stakes.is_impossible(@company, offer)
 }

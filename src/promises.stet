@@ -2,59 +2,44 @@
 //
 // Iterating can't tell whether terms are impossible. At exactly 100% the share counts creep up
 // forever, and in a company of very few shares, rounding down can settle them at more than 100%.
-part proofs/promises
-
-import big { Integer }
+//
+// Round figures can put thousands of scenarios at exactly 100%, so the agreements have running
+// totals here too, as in ladder.stet.
+import ./fractions { Fraction, Ratio, RunningTotals }
 import ./later_model { leaves_room }
-import ./model { Prices, early_shares, early_total }
-import ./splits { bare_prices, is_possible, pool_worth, room }
-import ./terms { Agreement, Company, LaterRound, Offer, max_dollars, whole }
+import ./splits { is_possible }
+import ./terms { Agreement, Basis, Company, LaterRound, Offer, whole }
 
-pub type Fraction { numerator: Integer, denominator: Integer }
+// Stakes are valued at the round's price, in ten-thousandths of a dollar.
+pub type Stakes { post_money: Side, pre_money: Side }
 
-pub spec fn Fraction.over(self) -> Int { @numerator.value() }
-
-pub spec fn Fraction.under(self) -> Int { @denominator.value() }
-
-fn Fraction.new(numerator: i128, denominator: Int = 1) -> Fraction {
-  Fraction { numerator: Integer.from_i128(numerator), denominator: Integer.from_int(denominator) }
-}
-
-fn Fraction.add(self, other: Fraction) -> Fraction {
-  Fraction {
-    numerator: @numerator.mul(other.denominator).add(other.numerator.mul(@denominator)),
-    denominator: @denominator.mul(other.denominator),
-  }
-}
-
-fn Fraction.is_below(self, other: Fraction) -> Bool {
-  @numerator.mul(other.denominator).compare(other.numerator.mul(@denominator)) < 0
-}
-
-pub fn Fraction.to_float(self) -> F64 {
-  @numerator.divide_to_float(@denominator) else panic("a promise is a finite part of the company")
+pub fn Stakes.new(agreements: [Agreement]) -> Stakes {
+  Stakes { post_money: Side(agreements, :post_money), pre_money: Side(agreements, :pre_money) }
 }
 
 // The part of the company that goes to the new investors, the pool and the early investors, however
 // many shares are issued. Today's holders have to fit in what's left.
-pub fn promised(company: Company, offer: Offer) -> Fraction {
+pub fn Stakes.promised(self, company: Company, offer: Offer) -> Fraction {
   // It's the whole company or more exactly when no split of the company keeps every promise.
   claim result.under() > 0 and (result.over() < result.under()) == is_possible(company, offer)
 
-  // Each stake is first valued at the round's price, in ten-thousandths of a dollar.
-  var early = Fraction(0)
-  for at, agreement in company.agreements {
-    invariant is_worth(company.agreements[..at], company, offer, early.over(), early.under())
-
-    next = stake(agreement, company, offer)
-    proof stakes_add(company, offer, at, (early.over(), early.under()), (next.over(), next.under()))
-    early = early.add(next)
-  }
-
-  proof stakes_decide(company, offer, early.over(), early.under())
+  // Each basis is the least that the shares which its ceilings are spread over can be worth.
   post_money = offer.valuation + offer.raise
-  total = early.add(Fraction(offer.raise * whole + post_money * company.pool_target))
-  Fraction { ..total, denominator: total.denominator.mul_int(post_money * whole) }
+  pool = post_money * company.pool_target
+  early = @post_money.worth(offer.valuation * whole - pool).add(@pre_money.worth(pool))
+  early.add(Fraction(offer.raise * whole + pool)).divided_by(post_money * whole)
+}
+
+pub fn Stakes.is_impossible(self, company: Company, offer: Offer) -> Bool {
+  claim result == not is_possible(company, offer)
+
+  not @promised(company, offer).is_below(Fraction(1))
+}
+
+pub fn promised(company: Company, offer: Offer) -> Fraction {
+  claim result.under() > 0 and (result.over() < result.under()) == is_possible(company, offer)
+
+  Stakes(company.agreements).promised(company, offer)
 }
 
 // A later round has no early investors.
@@ -65,28 +50,47 @@ pub fn promised_later(round: LaterRound) -> Fraction {
   Fraction(round.offer.raise * whole + post_money * round.pool_target, post_money * whole)
 }
 
-fn stake(agreement: Agreement, company: Company, offer: Offer) -> Fraction {
-  claim is_worth([agreement], company, offer, result.over(), result.under()) by {
-    stake_is_the_better(agreement, company, offer, result.over(), result.under())
+// An agreement is worth its buying power, times `whole * whole`, until its basis passes the
+// threshold. Then it's worth its part of the basis.
+data Stake { threshold: Int, buying_power: Ratio, ceiling_part: Ratio }
+
+fn Stake.new(agreement: Agreement) -> Stake {
+  paid = whole - agreement.discount
+  buying_power = Ratio { over: agreement.amount, under: paid }
+  ceiling = agreement.ceiling else return Stake {
+    threshold: Int.max_value(),
+    buying_power,
+    ceiling_part: Ratio { over: 0, under: 1 },
   }
 
-  pool = (offer.valuation + offer.raise) * company.pool_target
-  amount = i128(agreement.amount)
-  by_discount = Fraction(amount * whole * whole, whole - agreement.discount)
-  ceiling = agreement.ceiling else return by_discount
-
-  // This is the least that the shares which the ceiling is spread over can be worth.
-  basis = match ceiling.basis {
-    :post_money => offer.valuation * whole - pool
-    :pre_money => pool
+  Stake {
+    threshold: Int(min(i128(ceiling.valuation) * (whole * whole) / paid, Int.max_value())),
+    buying_power,
+    ceiling_part: Ratio { over: agreement.amount, under: ceiling.valuation },
   }
-
-  by_ceiling = Fraction(amount * basis, ceiling.valuation)
-  if by_discount.is_below(by_ceiling) { by_ceiling } else { by_discount }
 }
 
-pub fn is_impossible(company: Company, offer: Offer) -> Bool {
-  claim result == not is_possible(company, offer)
+// The stakes of one basis in order. Their parts are added from the first, and their powers from the
+// last, so that a clause that isn't used never enters a total.
+type Side { stakes: List<Stake>, parts: RunningTotals, powers: RunningTotals }
 
-  not promised(company, offer).is_below(Fraction(1))
+fn Side.new(agreements: [Agreement], basis: Basis) -> Side {
+  var stakes = agreements
+    .filter(agreement => (agreement.ceiling?.basis else :post_money) == basis)
+    .map(agreement => Stake(agreement))
+
+  // Keeping like discounts together keeps the totals' denominators small.
+  stakes.sort_by_int(stake => stake.buying_power.under)
+  stakes.sort_by_int(stake => stake.threshold)
+  Side {
+    parts: RunningTotals(stakes.map(stake => stake.ceiling_part)),
+    powers: RunningTotals(stakes.reversed().map(stake => stake.buying_power)),
+    stakes,
+  }
+}
+
+fn Side.worth(self, basis: Int) -> Fraction {
+  capped = @stakes.partition_point(stake => stake.threshold < basis)
+  by_discount = @powers.of_first(@stakes.size - capped).times(whole * whole)
+  by_discount.add(@parts.of_first(capped).times(basis))
 }

@@ -1,3 +1,5 @@
+import random
+import ./solver { Solver }
 import ./terms { BasisPoints, Ceiling, Holder }
 
 fn company_with(agreements: List<Agreement>, pool_target: BasisPoints = 0) -> Company {
@@ -6,6 +8,10 @@ fn company_with(agreements: List<Agreement>, pool_target: BasisPoints = 0) -> Co
 
 fn capped(amount: Int, ceiling: Ceiling) -> Agreement {
   Agreement { name: "Angel", amount, ceiling }
+}
+
+fn is_impossible(company: Company, offer: Offer) -> Bool {
+  Stakes(company.agreements).is_impossible(company, offer)
 }
 
 test "the new money, the pool and each agreement all count" {
@@ -37,4 +43,39 @@ test "money above a pre-money ceiling is possible, until it feeds on the pool" {
   offer = Offer { valuation: 80_000_000, raise: 20_000_000 }
   expect not is_impossible(company_with([agreement], 999), offer)
   expect is_impossible(company_with([agreement], 1000), offer)
+}
+
+// Returns an agreement, and the whole dollars that it's worth if each basis is worth this much.
+fn any_round_agreement(edit rng: random.Rng, post_basis: Int, pre_basis: Int) -> (Agreement, Int) {
+  (size, paid) = (1 + rng.below(100), 100 - rng.below(50))
+  agreement = Agreement { name: "Backer", amount: size * paid, discount: (100 - paid) * 100 }
+  if rng.chance(0.3) { return (agreement, size * 100) }
+
+  (basis, spread_over) = if rng.chance(0.5) {
+    (Basis.post_money, post_basis)
+  } else {
+    (Basis.pre_money, pre_basis)
+  }
+
+  parts = [500, 1000, 2500, 10_000][rng.below(4)]
+  ceiling = Ceiling { valuation: agreement.amount * parts, basis }
+  (Agreement { ..agreement, ceiling }, max(size * 100, spread_over / parts))
+}
+
+test "a crowd that's promised exactly the whole company is impossible, and $1 less isn't" (
+  seed: u64,
+) {
+  var rng = random.new(seed)
+  (valuation, raise) = ((10 + rng.below(20)) * 1_000_000, (1 + rng.below(10)) * 1_000_000)
+  percent = each(0, 1 + rng.below(25))
+  pool = (valuation + raise) * percent / 100
+  crowd = List.filled_by(rng.below(100), _ => any_round_agreement(edit rng, valuation - pool, pool))
+  rest = valuation - pool - crowd.sum(backer => backer.1)
+
+  short = each(0, 1)
+  agreements = crowd.map(backer => backer.0) + [Agreement { name: "Lead", amount: rest - short }]
+  (company, offer) = (company_with(agreements, percent * 100), Offer { valuation, raise })
+  expect promised(company, offer).to_float()
+    == F64(valuation + raise - short) / F64(valuation + raise)
+  expect Solver(company).solve([offer]) == [if short == 0 { :impossible } else { :wiped_out }]
 }

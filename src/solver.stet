@@ -11,7 +11,6 @@ import ./endings { Outcome, is_plain }
 import ./ladder { Ladder }
 import ./lane_holdings { Rounds }
 import ./pricing { Counts }
-import ./promises
 import ./rows { Lanes, Row, all_lanes, each_lane, floor_quotient, has_lane, highest, lanes_where }
 import ./rows { larger, raised_ratio, smaller, whole_part, width }
 import ./terms { Basis, Company, Dollars, Offer, Shares }
@@ -193,13 +192,13 @@ simd fn Solver.limits(self, offers: OfferRows) -> Row {
   if close == 0 { limits } else { @exact_limits(offers, close, limits) }
 }
 
-// Exact fractions decide the lanes that are too close for floats to call.
+// The auditor decides the lanes that are too close for floats to call.
 fn Solver.exact_limits(self, offers: OfferRows, close: Lanes, take limits: Row) -> Row {
   for k in 0..width {
     if not has_lane(close, k) { continue }
     limits[k] = if k > 0 and offers.offer(k) == offers.offer(k - 1) {
       limits[k - 1]
-    } else if promises.is_impossible(@company, offers.offer(k)) {
+    } else if @auditor.is_impossible(offers.offer(k)) {
       0.0
     } else {
       @limit

@@ -2,6 +2,7 @@ import random
 import ./plain
 import ./samples { Scale, any_company, any_crowded_company, any_offer, tidy, tidy_offer }
 import ./terms { Agreement, Ceiling, Holder, max_dollars, max_existing_shares, max_shares }
+import ./promises
 
 fn plain_outcome(company: Company, offer: Offer) -> Outcome {
   match plain.solve(company, offer) {

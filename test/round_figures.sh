@@ -1,12 +1,13 @@
 #!/bin/sh
 # Tests that the built program, $PROGRAM, doesn't stall on terms that promise exactly 100%.
 set -eu
+valuations='2M to 30M'
 
 # Takes the pool's target, the two steps, a number of agreements and their terms. Those are an awk
 # expression, in which i counts the agreements.
 write_terms() {
   printf 'team Ana: 8M\npool-target: %s\n' "$1" > terms
-  printf 'valuation: 2M to 30M step %s\nraise: 1M to 12M step %s\n' "$2" "$3" >> terms
+  printf 'valuation: %s step %s\nraise: 1M to 12M step %s\n' "$valuations" "$2" "$3" >> terms
   awk "BEGIN { for (i = 0; i < $4; i++) print \"agreement B \" i \": \" $5 }" >> terms
 }
 
@@ -53,3 +54,7 @@ expect_no_stall sweep 20% 1k 1k 3001 '(i ? i " ceiling " 6000 * i : "10M")'
 expect_no_stall sweep 20% 1k 1k 4000 '"1000 discount 20% ceiling " 50000000 + i'
 expect_no_stall sweep 20% 1k 1k 9000 \
   '(i % 3 == 0 ? "200 ceiling 3M" : i % 3 == 1 ? "450 discount 25%" : "300 pre-money-ceiling 900k")'
+
+# With no pool, one valuation can promise everything, whatever is raised.
+valuations='10M to 10M'
+expect_no_stall csv 0% 1 1 2 '(i ? "5M" : "2500k ceiling 5M")'
