@@ -29,6 +29,7 @@ pub type Auditor {
   claim @first_wipeout.most_votes == @limit and @ladder.is_of(@company.agreements)
   claim every at, border in @borders { is_border(@company, Verdict.all[at], border.most_votes) }
   claim @is_impossible_later == not all_leave_room(@company.later)
+  claim @stakes.are_of(@company.agreements)
   claim if @hopeless is some(offer) { not is_possible(@company, offer) }
 
 pub fn Auditor.new(company: Company) -> Auditor {

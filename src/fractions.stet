@@ -1,4 +1,6 @@
 // Exact fractions, and the sums of many of them.
+part proofs/fractions
+
 import big { Integer }
 
 pub type Fraction { numerator: Integer, denominator: Integer }
@@ -39,6 +41,10 @@ pub data Ratio { over: Int where it >= 0, under: Int where it >= 1 }
 
 // Returns the sum in lowest terms, or none if working it out would overflow.
 fn Ratio.checked_add(self, other: Ratio) -> Ratio? {
+  claim if result is some(sum) {
+    sum.over * (@under * other.under) == (@over * other.under + other.over * @under) * sum.under
+  }
+
   common = @under.gcd(other.under)
   (mine, theirs) = (@under / common, other.under / common)
   over = try Int.of(i128(@over) * theirs + i128(other.over) * mine)
@@ -53,27 +59,53 @@ data Subtotal { start: Size, sum: Ratio }
 // A subtotal for each of a list's terms. One starts afresh only where it would overflow, which
 // round figures seldom do. Exact totals from the first term would take memory that grows with the
 // square of the number of uneven terms.
-pub type RunningTotals { subtotals: List<Subtotal> }
+pub type RunningTotals { pub readonly terms: ProofOnly<List<Ratio>>, subtotals: List<Subtotal> }
+  claim @subtotals.size == @terms.size and are_subtotals(@subtotals, @terms)
 
 pub fn RunningTotals.new(terms: [Ratio]) -> RunningTotals {
+  claim result.terms == terms
+
   var subtotals = List<Subtotal>()
   for at, term in terms {
+    invariant subtotals.size == at and are_subtotals(subtotals, terms)
+
+    proof one_term(term)
     if subtotals.last() is some(last) and last.sum.checked_add(term) is some(sum) {
+      proof sums_join(
+        terms[last.start..at],
+        [term],
+        (last.sum.over, last.sum.under),
+        (term.over, term.under),
+        (sum.over, sum.under),
+      )
       subtotals.push(Subtotal { start: last.start, sum })
     } else {
       subtotals.push(Subtotal { start: at, sum: term })
     }
   }
 
-  RunningTotals { subtotals }
+  RunningTotals { terms: proof_only(terms), subtotals }
 }
 
 pub fn RunningTotals.of_first(self, count: Size) -> Fraction {
+  require count <= @subtotals.size
+  claim is_sum(@terms[..count], result.over(), result.under())
+
   var total = Fraction(0), end = count
+  proof no_terms()
   while end > 0 {
+    invariant end <= count and is_sum(@terms[end..count], total.over(), total.under())
+
     Subtotal { start, sum } = @subtotals[end - 1]
-    total = total.add(Fraction(sum.over, sum.under))
-    end = start
+    next = total.add(Fraction(sum.over, sum.under))
+    proof sums_join(
+      @terms[start..end],
+      @terms[end..count],
+      (sum.over, sum.under),
+      (total.over(), total.under()),
+      (next.over(), next.under()),
+    )
+    (total, end) = (next, start)
   }
 
   total

@@ -5,32 +5,47 @@
 //
 // Round figures can put thousands of scenarios at exactly 100%, so the agreements have running
 // totals here too, as in ladder.stet.
-import ./fractions { Fraction, Ratio, RunningTotals }
+part proofs/promises
+
+import ./fractions { Fraction, Ratio, RunningTotals, Scale, is_sum, sum_at, total_at }
 import ./later_model { leaves_room }
-import ./splits { is_possible }
-import ./terms { Agreement, Basis, Company, LaterRound, Offer, whole }
+import ./model { early_shares, early_total }
+import ./splits { bare_prices, is_possible, pool_worth, room }
+import ./terms { Agreement, Basis, Company, LaterRound, Offer, max_dollars, whole }
 
 // Stakes are valued at the round's price, in ten-thousandths of a dollar.
 pub type Stakes { post_money: Side, pre_money: Side }
 
 pub fn Stakes.new(agreements: [Agreement]) -> Stakes {
+  claim result.are_of(agreements)
+
   Stakes { post_money: Side(agreements, :post_money), pre_money: Side(agreements, :pre_money) }
 }
 
 // The part of the company that goes to the new investors, the pool and the early investors, however
 // many shares are issued. Today's holders have to fit in what's left.
 pub fn Stakes.promised(self, company: Company, offer: Offer) -> Fraction {
+  proved require @are_of(company.agreements)
+
   // It's the whole company or more exactly when no split of the company keeps every promise.
   claim result.under() > 0 and (result.over() < result.under()) == is_possible(company, offer)
 
   // Each basis is the least that the shares which its ceilings are spread over can be worth.
   post_money = offer.valuation + offer.raise
   pool = post_money * company.pool_target
-  early = @post_money.worth(offer.valuation * whole - pool).add(@pre_money.worth(pool))
-  early.add(Fraction(offer.raise * whole + pool)).divided_by(post_money * whole)
+  (post, pre) = (@post_money.worth(offer.valuation * whole - pool), @pre_money.worth(pool))
+  proof stakes_decide(self, company, offer, (post.over(), post.under()), (pre.over(), pre.under()))
+  early = post.add(pre)
+  prove is_possible(company, offer) == (early.over() < room(company, offer) * early.under())
+  total = early.add(Fraction(offer.raise * whole + pool))
+  prove total.under() == early.under()
+  prove total.over() == early.over() + (offer.raise * whole + pool) * early.under()
+  proof room_is_the_rest(company, offer, early.over(), early.under())
+  total.divided_by(post_money * whole)
 }
 
 pub fn Stakes.is_impossible(self, company: Company, offer: Offer) -> Bool {
+  proved require @are_of(company.agreements)
   claim result == not is_possible(company, offer)
 
   not @promised(company, offer).is_below(Fraction(1))
@@ -55,6 +70,8 @@ pub fn promised_later(round: LaterRound) -> Fraction {
 data Stake { threshold: Int, buying_power: Ratio, ceiling_part: Ratio }
 
 fn Stake.new(agreement: Agreement) -> Stake {
+  claim never panics
+
   paid = whole - agreement.discount
   buying_power = Ratio { over: agreement.amount, under: paid }
   ceiling = agreement.ceiling else return Stake {
@@ -70,14 +87,20 @@ fn Stake.new(agreement: Agreement) -> Stake {
   }
 }
 
+// An agreement with no ceiling counts as post-money.
+fn basis_of(agreement: Agreement) -> Basis { agreement.ceiling?.basis else :post_money }
+
 // The stakes of one basis in order. Their parts are added from the first, and their powers from the
 // last, so that a clause that isn't used never enters a total.
 type Side { stakes: List<Stake>, parts: RunningTotals, powers: RunningTotals }
+  claim is_in_order(@stakes)
+  claim @parts.terms == parts_of(@stakes) and @powers.terms == powers_of(@stakes)
 
 fn Side.new(agreements: [Agreement], basis: Basis) -> Side {
-  var stakes = agreements
-    .filter(agreement => (agreement.ceiling?.basis else :post_money) == basis)
-    .map(agreement => Stake(agreement))
+  claim is_permutation(result.stakes, stakes_of(agreements, basis))
+
+  var stakes =
+    agreements.filter(agreement => basis_of(agreement) == basis).map(agreement => Stake(agreement))
 
   // Keeping like discounts together keeps the totals' denominators small.
   stakes.sort_by_int(stake => stake.buying_power.under)
@@ -90,7 +113,16 @@ fn Side.new(agreements: [Agreement], basis: Basis) -> Side {
 }
 
 fn Side.worth(self, basis: Int) -> Fraction {
+  claim is_worth(@stakes, basis, result.over(), result.under())
+
   capped = @stakes.partition_point(stake => stake.threshold < basis)
-  by_discount = @powers.of_first(@stakes.size - capped).times(whole * whole)
-  by_discount.add(@parts.of_first(capped).times(basis))
+  (power, part) = (@powers.of_first(@stakes.size - capped), @parts.of_first(capped))
+  proof totals_give_the_worth(
+    @stakes,
+    capped,
+    basis,
+    (power.over(), power.under()),
+    (part.over(), part.under()),
+  )
+  power.times(whole * whole).add(part.times(basis))
 }
