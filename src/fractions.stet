@@ -69,7 +69,6 @@ pub fn RunningTotals.new(terms: [Ratio]) -> RunningTotals {
   for at, term in terms {
     invariant subtotals.size == at and are_subtotals(subtotals, terms)
 
-    proof one_term(term)
     if subtotals.last() is some(last) and last.sum.checked_add(term) is some(sum) {
       proof sums_join(
         terms[last.start..at],
@@ -92,8 +91,8 @@ pub fn RunningTotals.of_first(self, count: Size) -> Fraction {
   claim is_sum(@terms[..count], result.over(), result.under())
 
   var total = Fraction(0), end = count
-  proof no_terms()
   while end > 0 {
+    // The subtotals are added from the last, and each ends where the one after it starts.
     invariant end <= count and is_sum(@terms[end..count], total.over(), total.under())
 
     Subtotal { start, sum } = @subtotals[end - 1]

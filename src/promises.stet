@@ -40,7 +40,6 @@ pub fn Stakes.promised(self, company: Company, offer: Offer) -> Fraction {
   total = early.add(Fraction(offer.raise * whole + pool))
   prove total.under() == early.under()
   prove total.over() == early.over() + (offer.raise * whole + pool) * early.under()
-  proof room_is_the_rest(company, offer, early.over(), early.under())
   total.divided_by(post_money * whole)
 }
 

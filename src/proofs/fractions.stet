@@ -36,10 +36,6 @@ pub proof fn sum_at(terms: [Ratio], over: Int, under: Int, scale: Scale) {
   claim total_at(terms, scale) * under == over * scale.size
 }
 
-proof fn one_term(term: Ratio) { claim is_sum([term], term.over, term.under) }
-
-proof fn no_terms() { claim is_sum([], 0, 1) }
-
 proof fn sums_join(
   first: [Ratio],
   rest: [Ratio],
@@ -55,29 +51,5 @@ proof fn sums_join(
     if all_fit(first + rest, scale) {
       total_at(first + rest, scale) * both.1 == both.0 * scale.size
     }
-  } by {
-    sum_at(first, one.0, one.1, scale)
-    sum_at(rest, other.0, other.1, scale)
-    scaled_fractions_add(
-      total_at(first, scale),
-      total_at(rest, scale),
-      scale.size,
-      one,
-      other,
-      both,
-    )
   }
-}
-
-pub proof fn scaled_fractions_add(
-  a: Int,
-  b: Int,
-  scale: Int,
-  one: (Int, Int),
-  other: (Int, Int),
-  both: (Int, Int),
-) {
-  require one.1 > 0, other.1 > 0, a * one.1 == one.0 * scale, b * other.1 == other.0 * scale
-  require both.0 * (one.1 * other.1) == (one.0 * other.1 + other.0 * one.1) * both.1
-  claim (a + b) * both.1 == both.0 * scale
 }

@@ -60,8 +60,6 @@ proof fn worth_splits(stakes: [Stake], capped: Int, basis: Int, scale: Scale) {
     == total_at(parts_of(stakes)[..capped], scale) * basis
       + total_at(powers_of(stakes)[..stakes.size - capped], scale) * 100_000_000
 
-  prove stakes == stakes[..capped] + stakes[capped..]
-  prove parts_of(stakes)[..capped] == parts_of(stakes[..capped])
   prove powers_of(stakes)[..stakes.size - capped] == powers_of(stakes[capped..])
 
   one_clause_adds_up(stakes[..capped], basis, scale)
@@ -80,7 +78,6 @@ proof fn one_clause_adds_up(stakes: [Stake], basis: Int, scale: Scale) {
   if stakes.last() is some(last) {
     rest = stakes[..stakes.size - 1]
     one_clause_adds_up(rest, basis, scale)
-    prove parts_of(stakes) == parts_of(rest) + [last.ceiling_part]
     prove powers_of(stakes) == [last.buying_power] + powers_of(rest)
   }
 }
@@ -146,11 +143,8 @@ proof fn clauses_compare(amount: Int, basis: Int, paid: Int, ceiling: Int, scale
     model.buys(amount, basis * scale, ceiling),
   ) == bought
 
-  prove by_discount * paid == amount * scale * 100_000_000
   prove by_ceiling * ceiling == amount * scale * basis
-  model.times(basis * paid, ceiling * 100_000_000, amount * scale)
   model.times(by_ceiling, by_discount, paid * ceiling)
-  buys_exactly(amount * 10_000, 10_000 * scale, paid, by_discount)
   buys_exactly(amount, basis * scale, ceiling, max(by_ceiling, by_discount))
 }
 
@@ -200,11 +194,6 @@ spec fn common_scale(agreements: [Agreement], factor: Int) -> Int {
 proof fn factors_divide(number: Int, a: Int, b: Int, c: Int) {
   require number > 0, a > 0, b > 0, c > 0, number % (a * b * c) == 0
   claim number % a == 0 and number % b == 0 and number % c == 0
-
-  rest = number / (a * b * c)
-  division_is_unique(number, a, rest * b * c, 0)
-  division_is_unique(number, b, rest * a * c, 0)
-  division_is_unique(number, c, rest * a * b, 0)
 }
 
 proof fn worth_is_scaled(
@@ -219,10 +208,7 @@ proof fn worth_is_scaled(
   require is_worth(stakes, basis, worth.0, worth.1)
   claim worth_at(stakes_of(agreements, side), basis, scale) * worth.1 == worth.0 * scale.size
 
-  prove stakes_fit(stakes_of(agreements, side), scale)
   prove stakes_fit(stakes, scale)
-
-  permutation_sum(stakes, stakes_of(agreements, side), stake => stake.worth_at(basis, scale))
 }
 
 proof fn stakes_decide(
@@ -261,7 +247,6 @@ proof fn stakes_decide(
     pre,
     scale,
   )
-  prove early_total(company.agreements, bare) * under == over * scale.size
   gap_is_wide(
     early_total(company.agreements, bare),
     room(company, offer),
@@ -285,10 +270,4 @@ proof fn gap_is_wide(total: Int, left: Int, over: Int, under: Int, spare: Int, s
     scale % (under * spare) == 0,
     total * under == over * scale
   claim if over >= left * under { total >= left * scale } else { total + spare <= left * scale }
-}
-
-proof fn room_is_the_rest(company: Company, offer: Offer, over: Int, under: Int) {
-  spec others = offer.raise * 10_000 + pool_worth(company, offer)
-  claim (over < room(company, offer) * under)
-    == (over + others * under < under * ((offer.valuation + offer.raise) * 10_000))
 }
