@@ -1,10 +1,7 @@
 # Notes
 
 ## Open questions
-- Should a lower threshold give back control that an earlier round lost? Say that the team has 48%
-  of the votes after the first round, which needs more than 50%, and 46% after a Series B with
-  `control 45%`. Measured against its own threshold alone, Series B would win control back, which
-  rule 11 forbids. For now the rule stands, and control stays lost.
+None.
 
 ## Rules that must always hold
 These apply to every round of a scenario.

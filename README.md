@@ -179,6 +179,10 @@ On a four-core Xeon, the checks add up to 10% to each of those loads, or 15% wit
 core they add 0.6 ms to the first and 10% to `csv`, or 0.8 ms and 30% with only AVX2. A `csv` of
 billions of dollars and shares, whose products pass 64 bits, takes 25% longer than it did.
 
+Round figures that promise exactly 100% take about as long as they do a dollar away. Exact fractions
+decide those scenarios, from running totals of the agreements (src/promises.stet). A `sweep` of
+308 million scenarios with 20,000 agreements of $200 takes about 2 s either way.
+
 A `sweep` is much slower if some ceiling always matters, since it then has to settle rounds that are
 nearly wipeouts. That takes about 1 s with 500 agreements, and 3 to 7 s with 2,000.
 
@@ -267,5 +271,7 @@ the program.
   and each later round's price itself.
 - That a file with no `later` line gets the same text as it did before there were any.
 - That the CSV has each scenario once and in order, and which scenarios the map and tables show.
-- Reading the file, and turning the checked numbers into text: digits, labels, rounded prices and
-  percentages, and the CSV's cells for `team votes` and today's holders.
+- Reading the file and the options, including line endings, signs in names and ambiguous numbers.
+- Turning the checked numbers into text: digits, labels, rounded prices and percentages, and the
+  CSV's cells for `team votes` and today's holders.
+- That round figures take about as long as they do a dollar away.
