@@ -76,6 +76,9 @@ pool-target: 12%
 | `control` | The team needs more than this part of the votes. It's `50%` if it's left out. A later round may set its own. |
 | `later NAME` | A round after the first, as below. There may be up to five. |
 
+A ceiling is a cap on the valuation, and not on the price of a share. Each share has one vote, apart
+from the pool's and the nonvoting ones. Board seats and vetoes aren't modeled.
+
 A comment runs from `#` to the end of its line. A line ends with LF, CR LF, a lone CR, a vertical
 tab, a form feed, U+0085, U+2028 or U+2029, wherever that stands.
 
@@ -149,6 +152,11 @@ own shares with less than 0.01%.
     discount price = round price × (1 − discount)
     ceiling price  = ceiling / (today's shares + early investors' shares)
                      or, if it's pre-money, ceiling / (today's shares + pool top-up)
+
+So today's holders pay for the early investors' shares and the pool's top-up, and the new investors
+aren't diluted by either. Rounding down can let several sets of whole shares agree with their own
+prices. The answer is the largest, which is the nearest to the answer in fractions of a share, and
+equals it when that one is whole.
 
 32 scenarios run side by side, one in each SIMD lane (src/solver.stet). A lane starts just above its
 answer (src/head_start.stet), and reprices everyone's shares until they stop changing
