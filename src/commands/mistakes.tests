@@ -151,6 +151,15 @@ test "terms before the colon are refused" with scenarios {
   })
 }
 
+test "a ceiling after a misplaced colon isn't taken for the amount" with scenarios {
+  with_tool(() => {
+    expect_refused(
+      one_round + "agreement Angel 500k ceiling: $6M\n",
+      "terms.txt:4: expected the colon before the amount, as in `agreement Bo: $500k ceiling $6M`",
+    )
+  })
+}
+
 test "a number that could be read 1,000 times off is refused" with scenarios {
   (line, number) =
     each(("later B: 0,500M at 80M", "0,500M"), ("agreement A: $1500.000", "$1500.000"))
@@ -285,6 +294,17 @@ test "a later threshold that's malformed or given twice is refused" with scenari
     expect_refused(
       "team Ana: 8,000,000\n\n\nlater Series B: $10M at $80M control 45% pool-target 12% control 40%\n",
       "terms.txt:4: `control` is given twice",
+    )
+  })
+}
+
+test "a later round's second `pool-target` is refused with the forms of the line" with scenarios {
+  terms = "$10M at $80M pool-target 12% pool-target {each("10%", "lots")}"
+  with_tool(() => {
+    expect_refused(
+      one_round + "later Series B: {terms}\n",
+      "terms.txt:4: expected `$10M at $80M` or `$10M at $80M pool-target 12% control 45%`, "
+        + "but found `{terms}`",
     )
   })
 }

@@ -32,6 +32,36 @@ test "one round's table" with scenarios {
   })
 }
 
+test "a post-money and a pre-money ceiling of the same size give different prices" with scenarios {
+  input = """
+    team Ana: 8M
+    pool: 500k
+    agreement Angel: $500k discount 20% ceiling $6M
+    agreement Bridge: $400k pre-money-ceiling $6M
+    pool-target: 12%
+    valuation: $15M
+    raise: $3M
+    """
+  expected = """
+    Raising $3M at $15M pre-money
+
+    Holder             Shares     Owns  Price
+    Ana             8,000,000   60.26%
+    Angel             830,867    6.26%  $0.6018 (ceiling)
+    Bridge            639,543    4.82%  $0.6254 (ceiling)
+    Employee pool   1,593,153   12.00%
+    New investors   2,212,712   16.67%  $1.3558
+    Total          13,276,275  100.00%
+
+    The team keeps control, with 68.47% of the votes. It needs more than 50%.
+
+    """
+  with_tool(() => {
+    expect run_command("round - --valuation 15M --raise 3M", input: input)
+      == CommandResult { stdout: expected }
+  })
+}
+
 test "rounds that go badly" with scenarios {
   with_tool(() => {
     expect run_command("round tidy --valuation 10M --raise 5M").stdout
@@ -97,5 +127,45 @@ test "each round's sentence gives that round's threshold" with scenarios {
   with_tool(() => {
     expect run_command("round - {offer}", input: lines + ranges)
       == CommandResult { stdout: expected.utf8_lossy() }
+  })
+}
+
+test "a later table explains that its lower threshold doesn't win back control" with scenarios {
+  input = """
+    team Ana: 4.8M
+    investor Bo: 4.2M
+    valuation: $9M
+    raise: $1M
+    later Series B: $1M at $24M control 45%
+    """
+  expected = """
+    Raising $1M at $9M pre-money
+
+    Holder             Shares     Owns  Price
+    Ana             4,800,000   48.00%
+    Bo              4,200,000   42.00%
+    Employee pool           0    0.00%
+    New investors   1,000,000   10.00%  $1.0000
+    Total          10,000,000  100.00%
+
+    The team loses control, with 48.00% of the votes. It needs more than 50%.
+
+    Series B: raising $1M at $24M pre-money
+
+    Holder             Shares     Owns  Price
+    Ana             4,800,000   46.08%
+    Bo              4,200,000   40.32%
+    Employee pool           0    0.00%
+    New investors   1,000,000    9.60%  $1.0000
+    Series B          416,666    4.00%  $2.4000
+    Total          10,416,666  100.00%
+
+    The team loses control, with 46.08% of the votes. It needs more than 45%.
+    Control was lost in an earlier round, and a lower threshold doesn't win it back.
+
+    """
+  with_tool(() => {
+    expect run_command("round - --valuation 9M --raise 1M", input: input)
+      == CommandResult { stdout: expected }
   })
 }
