@@ -225,8 +225,8 @@ pub fn Auditor.is_impossible(self, offer: Offer) -> Bool {
 
   scale = micros_per_dollar / whole
   proof splits.no_room_is_impossible(@company, offer, scale)
-  pool = (offer.valuation + offer.raise) * @company.pool_target * scale
-  room = offer.valuation * micros_per_dollar - pool
+  pool = offer.pool_worth(@company.pool_target) * scale
+  room = offer.room(@company.pool_target) * scale
   if room <= 0 or @least_worth(room, pool) is some(least) and least >= room { return true }
 
   if @most_worth(room, pool + 1) is some(most) and most < room - @company.agreements.size {

@@ -6,7 +6,7 @@ import ./terms { Agreement, Basis, whole }
 // An agreement, in the form that the lanes use.
 pub type Early {
   pub readonly stake: Stake,
-  pub readonly basis: Basis,  // An agreement with no ceiling counts as post-money.
+  pub readonly basis: Basis,
   amount: F64,
   scaled_amount: F64,  // The amount times `whole`.
   paid_points: F64,    // The basis points of the round's price that are left after the discount.
@@ -25,7 +25,7 @@ pub fn Early.new(agreement: Agreement) -> Early {
   multiplier = max(scaled_amount / scaled_amount.gcd(paid_points), agreement.amount)
   Early {
     stake: Stake(agreement),
-    basis: agreement.ceiling?.basis else :post_money,
+    basis: agreement.basis(),
     amount,
     scaled_amount: F64(scaled_amount),
     paid_points: F64(paid_points),

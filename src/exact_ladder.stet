@@ -81,9 +81,6 @@ fn Stake.new(agreement: Agreement) -> Stake {
   }
 }
 
-// An agreement with no ceiling counts as post-money.
-fn basis_of(agreement: Agreement) -> Basis { agreement.ceiling?.basis else :post_money }
-
 // The stakes of one basis in order, and the totals of those before each.
 type Side { stakes: List<Stake>, powers: List<i128>, parts: List<i128> }
   claim is_in_order(@stakes)
@@ -99,7 +96,7 @@ fn Side.new(agreements: [Agreement], basis: Basis) -> Side {
   for at, agreement in agreements {
     invariant stakes == stakes_of(agreements[..at], basis)
 
-    if basis_of(agreement) == basis { stakes.push(Stake(agreement)) }
+    if agreement.basis() == basis { stakes.push(Stake(agreement)) }
   }
 
   stakes.sort_by_int(stake => stake.threshold)

@@ -184,16 +184,10 @@ pub fn find_impossible(rounds: [LaterRound]) -> Size? {
   rounds.find_where(round => room(round) <= 0)
 }
 
-// What a round's pool is worth, in ten-thousandths of a dollar,
-inline fn pool_worth(round: LaterRound) -> Int {
-  (round.offer.valuation + round.offer.raise) * round.pool_target
-}
-
-// and what that leaves of the valuation for everyone who came before.
 inline fn room(round: LaterRound) -> Int {
   claim (result > 0) == leaves_room(round)
 
-  round.offer.valuation * whole - pool_worth(round)
+  round.offer.room(round.pool_target)
 }
 
 // Counts down from the pool that the round would have in fractions of a share.
@@ -206,7 +200,7 @@ fn Follower.settle(self, round: LaterRound, before: Issue) -> Issue {
   converted = min(before.converted + before.sold, @limit)
   held = @today - @company.pool + converted
   proof fractions_bound_the_pool(@company, round, before)
-  var top_up = @top_up_to(buys(pool_worth(round), held, room(round)), before.top_up)
+  var top_up = @top_up_to(buys(round.offer.pool_worth(target), held, room(round)), before.top_up)
   loop {
     // Repricing never takes the pool below the answer's.
     invariant right.top_up <= top_up

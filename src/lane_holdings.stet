@@ -199,8 +199,9 @@ fn Rates.new(agreement: Agreement) -> Rates {
   claim result.are_those_of(agreement)
 
   power = Ratio(agreement.amount * whole, whole - agreement.discount)
-  ceiling = agreement.ceiling else return Rates { power, part: Ratio(0, 1), basis: :post_money }
-  Rates { power, part: Ratio(agreement.amount, ceiling.valuation), basis: ceiling.basis }
+  basis = agreement.basis()
+  ceiling = agreement.ceiling else return Rates { power, part: Ratio(0, 1), basis }
+  Rates { power, part: Ratio(agreement.amount, ceiling.valuation), basis }
 }
 
 // Vectors multiply to 64 bits, so a product has to stay within this.

@@ -11,7 +11,7 @@ import ./fractions { Fraction, Ratio, RunningTotals, Scale, is_sum, sum_at, tota
 import ./later_model { leaves_room }
 import ./model { early_shares, early_total }
 import ./splits { bare_prices, is_possible, pool_worth, room }
-import ./terms { Agreement, Basis, Company, LaterRound, Offer, max_dollars, whole }
+import ./terms { Agreement, Basis, BasisPoints, Company, LaterRound, Offer, max_dollars, whole }
 
 // Stakes are valued at the round's price, in ten-thousandths of a dollar.
 pub type Stakes { post_money: Side, pre_money: Side }
@@ -31,16 +31,12 @@ pub fn Stakes.promised(self, company: Company, offer: Offer) -> Fraction {
   claim result.under() > 0 and (result.over() < result.under()) == is_possible(company, offer)
 
   // Each basis is the least that the shares which its ceilings are spread over can be worth.
-  post_money = offer.valuation + offer.raise
-  pool = post_money * company.pool_target
-  (post, pre) = (@post_money.worth(offer.valuation * whole - pool), @pre_money.worth(pool))
+  post = @post_money.worth(offer.room(company.pool_target))
+  pre = @pre_money.worth(offer.pool_worth(company.pool_target))
   proof stakes_decide(self, company, offer, (post.over(), post.under()), (pre.over(), pre.under()))
   early = post.add(pre)
   prove is_possible(company, offer) == (early.over() < room(company, offer) * early.under())
-  total = early.add(Fraction(offer.raise * whole + pool))
-  prove total.under() == early.under()
-  prove total.over() == early.over() + (offer.raise * whole + pool) * early.under()
-  total.divided_by(post_money * whole)
+  part_promised(offer, company.pool_target, early)
 }
 
 pub fn Stakes.is_impossible(self, company: Company, offer: Offer) -> Bool {
@@ -60,8 +56,19 @@ pub fn promised(company: Company, offer: Offer) -> Fraction {
 pub fn promised_later(round: LaterRound) -> Fraction {
   claim result.under() > 0 and (result.over() < result.under()) == leaves_room(round)
 
-  post_money = round.offer.valuation + round.offer.raise
-  Fraction(round.offer.raise * whole + post_money * round.pool_target, post_money * whole)
+  part_promised(round.offer, round.pool_target, Fraction(0))
+}
+
+// Adds the new money and the pool to what the early investors' shares are worth.
+fn part_promised(offer: Offer, pool_target: BasisPoints, early: Fraction) -> Fraction {
+  claim if early.under() > 0 {
+    result.under() > 0
+      and (result.over() < result.under())
+        == (early.over() < offer.room(pool_target) * early.under())
+  }
+
+  others = Fraction(offer.raise * whole + offer.pool_worth(pool_target))
+  early.add(others).divided_by((offer.valuation + offer.raise) * whole)
 }
 
 // An agreement is worth its buying power, times `whole * whole`, until its basis passes the
@@ -86,9 +93,6 @@ fn Stake.new(agreement: Agreement) -> Stake {
   }
 }
 
-// An agreement with no ceiling counts as post-money.
-fn basis_of(agreement: Agreement) -> Basis { agreement.ceiling?.basis else :post_money }
-
 // The stakes of one basis in order. Their parts are added from the first, and their powers from the
 // last, so that a clause that isn't used never enters a total.
 type Side { stakes: List<Stake>, parts: RunningTotals, powers: RunningTotals }
@@ -99,7 +103,7 @@ fn Side.new(agreements: [Agreement], basis: Basis) -> Side {
   claim is_permutation(result.stakes, stakes_of(agreements, basis))
 
   var stakes =
-    agreements.filter(agreement => basis_of(agreement) == basis).map(agreement => Stake(agreement))
+    agreements.filter(agreement => agreement.basis() == basis).map(agreement => Stake(agreement))
 
   // Keeping like discounts together keeps the totals' denominators small.
   stakes.sort_by_int(stake => stake.buying_power.under)

@@ -166,7 +166,7 @@ pub fn Solver.solve_from(self, batch: [Offer], at_most: CountRows) -> List<Outco
 // only fall, such a lane doesn't hold up the others.
 //
 // This weighs the early investors' stakes against the room that the pool and the new investors
-// leave for them, in the units of `promises.promised`. The room is exact unless it's negative.
+// leave for them, in the units of `Offer.room`. The room is exact unless it's negative.
 simd fn Solver.limits(self, offers: OfferRows) -> Row {
   var pool = [0.0; width], room = [0.0; width]
   var pool_worth = [0.0; width], room_worth = [0.0; width]

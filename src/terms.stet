@@ -53,6 +53,9 @@ pub data Agreement {
   ceiling: Ceiling? = none,
 }
 
+// An agreement with no ceiling buys the same shares on either basis. It counts as post-money.
+pub inline fn Agreement.basis(self) -> Basis { @ceiling?.basis else :post_money }
+
 // A round after the first. Its name labels its investors.
 pub data LaterRound {
   name: Name,
@@ -72,6 +75,14 @@ pub data Company {
 
 // The valuation is pre-money. Each scenario has its own offer for the first round.
 pub data Offer { valuation: Dollars, raise: Dollars }
+
+// What a pool of this part of the company is worth after the round, in ten-thousandths of a dollar,
+pub inline fn Offer.pool_worth(self, target: BasisPoints) -> Int { (@valuation + @raise) * target }
+
+// and what that leaves of the valuation for the other shares that came before the new money.
+pub inline fn Offer.room(self, target: BasisPoints) -> Int {
+  @valuation * whole - @pool_worth(target)
+}
 
 // The same company with only this many of its later rounds.
 pub fn Company.through(self, rounds: Size) -> Company {

@@ -2,7 +2,7 @@
 part of exact_ladder
 
 spec fn stakes_of(agreements: [Agreement], basis: Basis) -> [Stake] {
-  agreements.filter(agreement => basis_of(agreement) == basis).map(agreement => Stake(agreement))
+  agreements.filter(agreement => agreement.basis() == basis).map(agreement => Stake(agreement))
 }
 
 spec fn is_in_order(stakes: [Stake]) -> Bool {
@@ -52,7 +52,7 @@ proof fn totals_split(stakes: [Stake], capped: Int, basis: Int) {
 
 proof fn stake_bounds_the_shares(agreement: Agreement, post_basis: Micros, pre_basis: Micros) {
   spec prices = micro_prices(post_basis, pre_basis)
-  spec basis = prices.basis(basis_of(agreement))
+  spec basis = prices.basis(agreement.basis())
   claim Stake(agreement).least(basis)
     <= early_shares(agreement, prices) * one
     <= Stake(agreement).most(basis)

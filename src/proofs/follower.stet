@@ -19,8 +19,11 @@ proof fn fractions_bound_the_pool(company: Company, round: LaterRound, before: I
 
   require room(round) > 0
 
-  claim right.top_up
-    <= top_up_for(company, before, model.buys(pool_worth(round), held, room(round)))
+  claim right.top_up <= top_up_for(
+    company,
+    before,
+    model.buys(round.offer.pool_worth(round.pool_target), held, room(round)),
+  )
 
   if right.top_up > before.top_up {
     an_owed_pool_is_bounded(round, held, company.pool + right.top_up, right.sold)
@@ -31,12 +34,12 @@ proof fn an_owed_pool_is_bounded(round: LaterRound, held: Int, pool: Int, sold: 
   require room(round) > 0, held >= 0, pool >= 0, sold >= 0
   require sold <= model.buys(round.offer.raise, held + pool, round.offer.valuation)
   require pool <= model.buys(round.pool_target, held + pool + sold, 10_000)
-  claim pool <= model.buys(pool_worth(round), held, room(round))
+  claim pool <= model.buys(round.offer.pool_worth(round.pool_target), held, room(round))
 
   (Offer { valuation, raise }, target) = (round.offer, round.pool_target)
   model.times(pool * 10_000, target * (held + pool + sold), valuation)
   mul_monotonic(sold * valuation, raise * (held + pool), target)
-  model.buys_at_least(pool_worth(round), held, room(round), pool)
+  model.buys_at_least(round.offer.pool_worth(round.pool_target), held, room(round), pool)
 }
 
 proof fn a_pass_stays_above(

@@ -2,7 +2,7 @@
 part of promises
 
 spec fn stakes_of(agreements: [Agreement], basis: Basis) -> [Stake] {
-  agreements.filter(agreement => basis_of(agreement) == basis).map(agreement => Stake(agreement))
+  agreements.filter(agreement => agreement.basis() == basis).map(agreement => Stake(agreement))
 }
 
 pub spec fn Stakes.are_of(self, agreements: [Agreement]) -> Bool {
@@ -118,7 +118,7 @@ proof fn buys_exactly(amount: Int, shares: Int, cost: Int, bought: Int) {
 proof fn stake_is_the_shares(agreement: Agreement, company: Company, offer: Offer, scale: Scale) {
   require scale.size > 0, Stake(agreement).fits(scale)
 
-  spec basis = bare_prices(company, offer, 1).basis(basis_of(agreement))
+  spec basis = bare_prices(company, offer, 1).basis(agreement.basis())
   claim early_shares(agreement, bare_prices(company, offer, scale.size))
     == Stake(agreement).worth_at(basis, scale)
 
