@@ -84,7 +84,12 @@ data Search {
 
 fn Search.new(solver: Solver, agreement: Agreement, raise: Dollars, lowest: Round?) -> Search {
   ceiling = agreement.ceiling else panic("only an agreement with a ceiling has a search")
-  turn = Turn { basis: ceiling.basis, threshold: Stake(agreement).threshold(), raise: F64(raise) }
+  turn = Turn {
+    basis: ceiling.basis,
+    threshold: FloatStake(agreement).threshold(),
+    raise: F64(raise),
+  }
+
   var search = Search { agreement, raise, turn }
   if lowest is some(Round { offer, outcome }) {
     (search.unsettled_up_to, search.fails_up_to) = (offer.valuation - 1, offer.valuation - 1)

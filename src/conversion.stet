@@ -1,11 +1,11 @@
 // The shares that the early investors' money buys, in every lane.
-import ./ladder { Stake }
+import ./ladder { FloatStake }
 import ./rows { Row, floor_quotient, larger, most_quick_dividend, raised_ratio, width }
 import ./terms { Agreement, Basis, whole }
 
 // An agreement, in the form that the lanes use.
 pub type Early {
-  pub readonly stake: Stake,
+  pub readonly stake: FloatStake,
   pub readonly basis: Basis,
   amount: F64,
   scaled_amount: F64,  // The amount times `whole`.
@@ -24,7 +24,7 @@ pub fn Early.new(agreement: Agreement) -> Early {
   // In lowest terms, neither clause multiplies the shares by more than this before it divides.
   multiplier = max(scaled_amount / scaled_amount.gcd(paid_points), agreement.amount)
   Early {
-    stake: Stake(agreement),
+    stake: FloatStake(agreement),
     basis: agreement.basis(),
     amount,
     scaled_amount: F64(scaled_amount),

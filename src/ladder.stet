@@ -6,13 +6,13 @@
 import ./rows { Row, highest, lowest, width }
 import ./terms { Agreement, whole }
 
-pub data Stake {
+pub data FloatStake {
   buying_power: F64,  // The dollars that would buy as much without the discount.
   ceiling_part: F64,  // The amount over the ceiling, or 0 if there's no ceiling.
 }
 
-pub fn Stake.new(agreement: Agreement) -> Stake {
-  Stake {
+pub fn FloatStake.new(agreement: Agreement) -> FloatStake {
+  FloatStake {
     buying_power: F64(agreement.amount * whole) / F64(whole - agreement.discount),
     ceiling_part: agreement.ceiling.map(given => F64(agreement.amount) / F64(given.valuation))
       else 0.0,
@@ -20,17 +20,17 @@ pub fn Stake.new(agreement: Agreement) -> Stake {
 }
 
 // The worth above which the ceiling is the better clause. It's infinite if there's no ceiling.
-pub fn Stake.threshold(self) -> F64 { @buying_power / @ceiling_part }
+pub fn FloatStake.threshold(self) -> F64 { @buying_power / @ceiling_part }
 
 // Above `threshold`, the agreements up to this one use their ceilings, and the rest don't.
-data Rung { threshold: F64, total: Stake }
+data Rung { threshold: F64, total: FloatStake }
 
 pub type Ladder { rungs: List<Rung> }
 
 // The stakes' ceilings all have to be spread over the same shares.
-pub fn Ladder.new(take stakes: List<Stake>) -> Ladder {
+pub fn Ladder.new(take stakes: List<FloatStake>) -> Ladder {
   stakes.sort_by(stake => stake.threshold())
-  nothing = Stake { buying_power: 0.0, ceiling_part: 0.0 }
+  nothing = FloatStake { buying_power: 0.0, ceiling_part: 0.0 }
   var rungs = List.filled(stakes.size + 1, Rung { threshold: -F64.infinity(), total: nothing })
   for at, stake in stakes {
     rungs[at + 1].threshold = stake.threshold()
@@ -46,13 +46,13 @@ pub fn Ladder.new(take stakes: List<Stake>) -> Ladder {
   Ladder { rungs }
 }
 
-pub data StakeRows { buying_power: Row, ceiling_part: Row }
+pub data FloatStakeRows { buying_power: Row, ceiling_part: Row }
 
 // Up to this many rungs, it's quicker to try them all than to find those that the lanes span.
 const few_rungs = 16
 
 // The agreements' shares are together worth `buying_power + ceiling_part * worth`.
-pub inline fn Ladder.total_at(self, worth: Row) -> StakeRows {
+pub inline fn Ladder.total_at(self, worth: Row) -> FloatStakeRows {
   var first = 0, end = @rungs.size
   if @rungs.size > few_rungs {
     (least, most) = (lowest(worth), highest(worth))
@@ -70,5 +70,5 @@ pub inline fn Ladder.total_at(self, worth: Row) -> StakeRows {
     }
   }
 
-  StakeRows { buying_power, ceiling_part }
+  FloatStakeRows { buying_power, ceiling_part }
 }

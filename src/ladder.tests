@@ -4,7 +4,7 @@ import random
 test "a ladder adds up the better clause of each stake" (seed: u64) {
   var rng = random.new(seed)
   stakes = List.filled_by(rng.below(4 * few_rungs), _ => {
-    Stake { buying_power: F64(1 + rng.below(20)), ceiling_part: F64(rng.below(9)) / 16.0 }
+    FloatStake { buying_power: F64(1 + rng.below(20)), ceiling_part: F64(rng.below(9)) / 16.0 }
   })
 
   (least, spread) = (rng.below(200) - 20, 1 + rng.below(200))

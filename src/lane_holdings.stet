@@ -77,7 +77,7 @@ pub simd fn Registrar.find_holdings(
       and are_others_right(@company, rounds, k)
   }
 
-  prices = [PriceRows(rounds, @today, :post_money), PriceRows(rounds, @today, :pre_money)]
+  prices = [WholePriceRows(rounds, @today, :post_money), WholePriceRows(rounds, @today, :pre_money)]
   var converted = [0; width]
   for at, rates in @rates {
     invariant every k in 0..width {
@@ -193,29 +193,29 @@ fn slow_holding(
 
 // An agreement's two clauses, as fractions in their lowest terms. The discount buys `power` times
 // the pre-money shares over the valuation, and the ceiling buys `part` of its basis.
-data Rates { power: Ratio, part: Ratio, basis: Basis }
+data Rates { power: Rate, part: Rate, basis: Basis }
 
 fn Rates.new(agreement: Agreement) -> Rates {
   claim result.are_those_of(agreement)
 
-  power = Ratio(agreement.amount * whole, whole - agreement.discount)
+  power = Rate(agreement.amount * whole, whole - agreement.discount)
   basis = agreement.basis()
-  ceiling = agreement.ceiling else return Rates { power, part: Ratio(0, 1), basis }
-  Rates { power, part: Ratio(agreement.amount, ceiling.valuation), basis }
+  ceiling = agreement.ceiling else return Rates { power, part: Rate(0, 1), basis }
+  Rates { power, part: Rate(agreement.amount, ceiling.valuation), basis }
 }
 
 // Vectors multiply to 64 bits, so a product has to stay within this.
 const most_product = Int.max_value()
 
 // `over` can be multiplied by up to `most_factor`.
-data Ratio { over: Size, under: Size, most_factor: Int, estimate: F64 }
+data Rate { over: Size, under: Size, most_factor: Int, estimate: F64 }
 
-fn Ratio.new(over: Size, under: Size) -> Ratio {
+fn Rate.new(over: Size, under: Size) -> Rate {
   require under > 0
   claim result.is_equal_to(over, under)
 
   common = over.gcd(under)
-  Ratio {
+  Rate {
     over: over / common,
     under: under / common,
     most_factor: most_product / max(over / common, 1),
@@ -223,8 +223,8 @@ fn Ratio.new(over: Size, under: Size) -> Ratio {
   }
 }
 
-// What sets the prices of the agreements that have one basis.
-data PriceRows {
+// What sets the prices of the agreements that have one basis. The solver has its own, in floats.
+data WholePriceRows {
   valuation: WholeRow,
   pre_money: WholeRow,
   basis: WholeRow,
@@ -234,7 +234,11 @@ data PriceRows {
   rough_basis: Row,
 }
 
-inline fn PriceRows.new(rounds: Rounds, today: ExistingShares, basis: Basis) -> PriceRows {
+inline fn WholePriceRows.new(
+  rounds: Rounds,
+  today: ExistingShares,
+  basis: Basis,
+) -> WholePriceRows {
   claim result.is_bounded() and result.are_those_of(rounds, today, basis)
 
   var valuation = [0; width], pre_money = [0; width], spread_over = [0; width]
@@ -257,7 +261,7 @@ inline fn PriceRows.new(rounds: Rounds, today: ExistingShares, basis: Basis) -> 
     rough_basis[k] = F64(spread_over[k])
   }
 
-  PriceRows {
+  WholePriceRows {
     valuation,
     pre_money,
     basis: spread_over,
@@ -271,7 +275,7 @@ inline fn PriceRows.new(rounds: Rounds, today: ExistingShares, basis: Basis) -> 
 // Guesses each lane's shares in floats, and works out in integers what each clause leaves unspent.
 // Returns the lanes that use the ceiling. It gives up if a guess is wrong, if both clauses buy the
 // same shares, or if a product could overflow.
-inline fn Rates.quick_holding(self, prices: PriceRows, edit shares: WholeRow) -> Lanes? {
+inline fn Rates.quick_holding(self, prices: WholePriceRows, edit shares: WholeRow) -> Lanes? {
   proved require prices.is_bounded(), @power.is_bounded(), @part.is_bounded()
   claim if result is some(lanes) {
     every k in 0..width { is_clear_win(self, prices, k, shares[k], has_lane(lanes, k)) }
@@ -303,7 +307,7 @@ const no_winner = 0
 const discount_wins = 1
 const ceiling_wins = 2
 
-inline fn Rates.winner(self, prices: PriceRows, k: Int, shares: Int) -> Int {
+inline fn Rates.winner(self, prices: WholePriceRows, k: Int, shares: Int) -> Int {
   require 0 <= k < width
   claim if products_fit(self, prices, k, shares) and result != no_winner {
     is_clear_win(self, prices, k, shares, result == ceiling_wins)

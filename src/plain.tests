@@ -6,25 +6,28 @@ import ./terms { Company, LaterRound, Offer }
 pub data Settled { early: List<Int>, top_up: Int, sold: Int, total: Int, by_ceiling: List<Bool> }
 pub type Answer = settled(Settled) | impossible | wiped_out
 
-data Ratio { over: Integer, under: Integer }
+data BigRatio { over: Integer, under: Integer }
 
-fn ratio(over: Int, under: Int = 1) -> Ratio {
-  Ratio { over: Integer.from_int(over), under: Integer.from_int(under) }
+fn ratio(over: Int, under: Int = 1) -> BigRatio {
+  BigRatio { over: Integer.from_int(over), under: Integer.from_int(under) }
 }
 
-fn Ratio.times(self, other: Ratio) -> Ratio {
-  Ratio { over: @over.mul(other.over), under: @under.mul(other.under) }
+fn BigRatio.times(self, other: BigRatio) -> BigRatio {
+  BigRatio { over: @over.mul(other.over), under: @under.mul(other.under) }
 }
 
-fn Ratio.plus(self, other: Ratio) -> Ratio {
-  Ratio { over: @over.mul(other.under).add(other.over.mul(@under)), under: @under.mul(other.under) }
+fn BigRatio.plus(self, other: BigRatio) -> BigRatio {
+  BigRatio {
+    over: @over.mul(other.under).add(other.over.mul(@under)),
+    under: @under.mul(other.under),
+  }
 }
 
-fn Ratio.is_below(self, other: Ratio) -> Bool {
+fn BigRatio.is_below(self, other: BigRatio) -> Bool {
   @over.mul(other.under).compare(other.over.mul(@under)) < 0
 }
 
-fn buy(amount: Int, price: Ratio) -> i128 {
+fn buy(amount: Int, price: BigRatio) -> i128 {
   shares = price.under.mul_int(amount).div_rounded(price.over, :floor) else panic("a price of 0")
   shares.to_i128() else panic("too many shares")
 }

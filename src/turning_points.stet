@@ -3,7 +3,7 @@ part ceiling_search, point_checks
 
 import ./auditor { Auditor }
 import ./endings { Outcome, Verdict, first_verdict, is_plain, plain_verdict }
-import ./ladder { Stake }
+import ./ladder { FloatStake }
 import ./model
 import ./pricing { Counts, best_deal }
 import ./rows { larger, smaller, width }
@@ -64,7 +64,7 @@ fn lowest_rounds(solver: Solver, raises: [Dollars]) -> List<Round?> {
   })
 }
 
-// Orders ceilings as `Stake.threshold` does, but exactly. Scaling by the square of the largest
+// Orders ceilings as `FloatStake.threshold` does, but exactly. Scaling by the square of the largest
 // divisor keeps unequal fractions apart.
 fn threshold_rank(agreement: Agreement) -> i128 {
   ceiling = agreement.ceiling else panic("only an agreement with a ceiling has a threshold")
@@ -84,7 +84,7 @@ fn search_ceilings(
   }
 
   // Neighbors in this order turn at nearby valuations, which makes them quick to solve together.
-  order = firsts.values().sorted_by(at => Stake(agreements[at]).threshold())
+  order = firsts.values().sorted_by(at => FloatStake(agreements[at]).threshold())
   goals = Basis.all.map(basis => {
     order
       .filter(at => agreements[at].ceiling?.basis == basis)

@@ -1,9 +1,9 @@
 // Why what a clause leaves unspent tells whether a guess is right.
 part of lane_holdings
 
-spec fn Ratio.is_bounded(self) -> Bool { @under > 0 and @over * @most_factor <= most_product }
+spec fn Rate.is_bounded(self) -> Bool { @under > 0 and @over * @most_factor <= most_product }
 
-spec fn Ratio.is_equal_to(self, over: Int, under: Int) -> Bool {
+spec fn Rate.is_equal_to(self, over: Int, under: Int) -> Bool {
   @is_bounded() and @over * under == over * @under
 }
 
@@ -16,13 +16,13 @@ spec fn Rates.are_those_of(self, agreement: Agreement) -> Bool {
     }
 }
 
-spec fn PriceRows.is_bounded(self) -> Bool {
+spec fn WholePriceRows.is_bounded(self) -> Bool {
   every k in 0..width {
     0 < @valuation[k] <= @most_valuation and 0 < @basis[k] <= @pre_money[k] <= @most_shares
   }
 }
 
-spec fn PriceRows.are_those_of(self, rounds: Rounds, today: Int, basis: Basis) -> Bool {
+spec fn WholePriceRows.are_those_of(self, rounds: Rounds, today: Int, basis: Basis) -> Bool {
   every k in 0..width {
     @valuation[k] == rounds.valuation[k]
       and @pre_money[k] == rounds.prices(today, k).pre_money
@@ -33,7 +33,7 @@ spec fn PriceRows.are_those_of(self, rounds: Rounds, today: Int, basis: Basis) -
 // One clause pays for these shares and no more, and the other doesn't pay for them all.
 spec fn is_clear_win(
   rates: Rates,
-  prices: PriceRows,
+  prices: WholePriceRows,
   lane: Int,
   shares: Int,
   is_capped: Bool,
@@ -56,7 +56,7 @@ proof fn quick_is_right(
   rates: Rates,
   rounds: Rounds,
   today: ExistingShares,
-  prices: PriceRows,
+  prices: WholePriceRows,
   shares: WholeRow,
   lanes: Lanes,
 ) {
@@ -87,7 +87,7 @@ proof fn a_clear_win_is_right(
   agreement: Agreement,
   rates: Rates,
   plain: Prices,
-  prices: PriceRows,
+  prices: WholePriceRows,
   lane: Int,
   shares: Int,
   is_capped: Bool,
@@ -126,18 +126,18 @@ proof fn a_clear_win_is_right(
 }
 
 proof fn lowest_terms_buy_the_same(
-  ratio: Ratio,
+  rate: Rate,
   full: (Int, Int),
   shares: Int,
   cost: Int,
   least: Int,
 ) {
-  require ratio.is_equal_to(full.0, full.1), full.0 > 0, full.1 > 0, shares >= 0, cost > 0
+  require rate.is_equal_to(full.0, full.1), full.0 > 0, full.1 > 0, shares >= 0, cost > 0
   claim (least <= buys(full.0, shares, cost * full.1))
-    == (least * cost * ratio.under <= ratio.over * shares)
+    == (least * cost * rate.under <= rate.over * shares)
 }
 
-spec fn products_fit(rates: Rates, prices: PriceRows, lane: Int, shares: Int) -> Bool {
+spec fn products_fit(rates: Rates, prices: WholePriceRows, lane: Int, shares: Int) -> Bool {
   require 0 <= lane < width
 
   cost = prices.valuation[lane] * rates.power.under
@@ -149,7 +149,7 @@ spec fn products_fit(rates: Rates, prices: PriceRows, lane: Int, shares: Int) ->
     and 0 <= rates.part.over * prices.basis[lane] <= most_product
 }
 
-proof fn bounds_keep_products_small(rates: Rates, prices: PriceRows, lane: Int, shares: Int) {
+proof fn bounds_keep_products_small(rates: Rates, prices: WholePriceRows, lane: Int, shares: Int) {
   spec most_cost = max(prices.most_valuation * rates.power.under, rates.part.under)
 
   require 0 <= lane < width, prices.is_bounded(), rates.power.is_bounded(), rates.part.is_bounded()
