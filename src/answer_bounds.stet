@@ -64,8 +64,8 @@ inline fn Auditor.least_worth(self, post_basis: Micros, pre_basis: Micros) -> In
     least <= early_total(@company.agreements, micro_prices(post_basis, pre_basis))
   }
 
-  bounds = try @ladder.worth(post_basis, pre_basis)
-  proof exact_ladder.bounds_hold(@ladder, @company.agreements, bounds, post_basis, pre_basis)
+  bounds = try @stakes.bounds(post_basis, pre_basis)
+  proof stakes.bounds_hold(@stakes, @company.agreements, bounds, post_basis, pre_basis)
   bounds.least
 }
 
@@ -74,8 +74,8 @@ inline fn Auditor.most_worth(self, post_basis: Micros, pre_basis: Micros) -> Int
     early_total(@company.agreements, micro_prices(post_basis, pre_basis)) <= most
   }
 
-  bounds = try @ladder.worth(post_basis, pre_basis)
-  proof exact_ladder.bounds_hold(@ladder, @company.agreements, bounds, post_basis, pre_basis)
+  bounds = try @stakes.bounds(post_basis, pre_basis)
+  proof stakes.bounds_hold(@stakes, @company.agreements, bounds, post_basis, pre_basis)
   bounds.most
 }
 

@@ -4,13 +4,12 @@ part answer_bounds, recount, proofs/answer_bounds
 
 import ./borders { Border, is_border, is_past }
 import ./endings { Outcome, Verdict, first_verdict, is_plain, plain_verdict }
-import ./exact_ladder { ExactLadder, Micros, micro_prices, micros_per_dollar }
 import ./follower { Follower, find_impossible }
 import ./later_model { all_leave_room }
 import ./model { Issue, Prices, answer, early_total, is_owed, repriced, times }
 import ./pricing { buys }
-import ./promises { Stakes }
 import ./splits { Split, is_possible, keeps_promises }
+import ./stakes { Micros, Stakes, micro_prices, micros_per_dollar, micros_per_point }
 import ./terms { Agreement, Company, Dollars, ExistingShares, Offer, Shares }
 import ./terms { max_dollars, max_shares, whole }
 
@@ -21,12 +20,11 @@ pub type Auditor {
   borders: [Border; 3],  // One lies below each verdict that settles, in their order.
   first_wipeout: Border,
   is_impossible_later: Bool,
-  ladder: ExactLadder,
   stakes: Stakes,
   hopeless: Offer?,  // This offer is impossible, and so is any that's no better.
 }
   claim @today == @company.today() and @limit == model.limit(@company)
-  claim @first_wipeout.most_votes == @limit and @ladder.is_of(@company.agreements)
+  claim @first_wipeout.most_votes == @limit
   claim every at, border in @borders { is_border(@company, Verdict.all[at], border.most_votes) }
   claim @is_impossible_later == not all_leave_room(@company.later)
   claim @stakes.are_of(@company.agreements)
@@ -47,7 +45,6 @@ pub fn Auditor.new(company: Company) -> Auditor {
     ],
     first_wipeout: Border(company, follower.limit),
     is_impossible_later: find_impossible(company.later) is not none,
-    ladder: ExactLadder(company.agreements),
     stakes: Stakes(company.agreements),
     hopeless: none,
   }
@@ -212,7 +209,7 @@ inline fn Auditor.is_too_many(self, issue: Issue, border: Border) -> Bool {
 }
 
 // This is about the first round alone. Exact fractions decide only the terms that are too close for
-// the ladder to call.
+// the bounds to call.
 pub fn Auditor.is_impossible(self, offer: Offer) -> Bool {
   claim result == not is_possible(@company, offer)
 
@@ -223,7 +220,7 @@ pub fn Auditor.is_impossible(self, offer: Offer) -> Bool {
     return true
   }
 
-  scale = micros_per_dollar / whole
+  scale = micros_per_point
   proof splits.no_room_is_impossible(@company, offer, scale)
   pool = offer.pool_worth(@company.pool_target) * scale
   room = offer.room(@company.pool_target) * scale

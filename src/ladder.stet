@@ -1,8 +1,5 @@
-// Adds up the better clause of many agreements, without visiting each of them.
-//
-// Valued at the round's price, an agreement's shares are worth its buying power, or its ceiling's
-// part of the shares that the ceiling is spread over, if that's more. So each ceiling takes over
-// when those shares pass a certain worth, and in that order the agreements have running totals.
+// Adds up the better clause of many agreements in floats, for the solver's guesses. stakes.stet
+// explains the idea, and has the integers that check those guesses.
 import ./rows { Row, highest, lowest, width }
 import ./terms { Agreement, whole }
 

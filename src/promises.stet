@@ -3,24 +3,9 @@
 // Iterating can't tell whether terms are impossible. At exactly 100% the share counts creep up
 // forever, and in a company of very few shares, rounding down can settle them at more than 100%.
 //
-// Round figures can put thousands of scenarios at exactly 100%, so the agreements have running
-// totals here too, as in ladder.stet.
-part proofs/promises
-
-import ./fractions { Fraction, Ratio, RunningTotals, Scale, is_sum, sum_at, total_at }
-import ./later_model { leaves_room }
-import ./model { early_shares, early_total }
-import ./splits { bare_prices, is_possible, pool_worth, room }
-import ./terms { Agreement, Basis, BasisPoints, Company, LaterRound, Offer, max_dollars, whole }
-
-// Stakes are valued at the round's price, in ten-thousandths of a dollar.
-pub type Stakes { post_money: Side, pre_money: Side }
-
-pub fn Stakes.new(agreements: [Agreement]) -> Stakes {
-  claim result.are_of(agreements)
-
-  Stakes { post_money: Side(agreements, :post_money), pre_money: Side(agreements, :pre_money) }
-}
+// Round figures can put thousands of scenarios at exactly 100%, so even these sums use running
+// totals. Stakes are valued at the round's price, in ten-thousandths of a dollar.
+part of stakes
 
 // The part of the company that goes to the new investors, the pool and the early investors, however
 // many shares are issued. Today's holders have to fit in what's left.
@@ -71,55 +56,24 @@ fn part_promised(offer: Offer, pool_target: BasisPoints, early: Fraction) -> Fra
   early.add(others).divided_by((offer.valuation + offer.raise) * whole)
 }
 
-// An agreement is worth its buying power, times `whole * whole`, until its basis passes the
-// threshold. Then it's worth its part of the basis.
-data Stake { threshold: Int, buying_power: Ratio, ceiling_part: Ratio }
+// The parts are added from the first stake, and the powers from the last, so that a clause that
+// isn't used never enters a total.
+data ExactTotals { parts: RunningTotals, powers: RunningTotals }
 
-fn Stake.new(agreement: Agreement) -> Stake {
-  claim never panics
+fn ExactTotals.new(stakes: [Stake]) -> ExactTotals {
+  claim result.are_of(stakes)
 
-  paid = whole - agreement.discount
-  buying_power = Ratio { over: agreement.amount, under: paid }
-  ceiling = agreement.ceiling else return Stake {
-    threshold: Int.max_value(),
-    buying_power,
-    ceiling_part: Ratio { over: 0, under: 1 },
-  }
-
-  Stake {
-    threshold: Int(min(i128(ceiling.valuation) * (whole * whole) / paid, Int.max_value())),
-    buying_power,
-    ceiling_part: Ratio { over: agreement.amount, under: ceiling.valuation },
-  }
-}
-
-// The stakes of one basis in order. Their parts are added from the first, and their powers from the
-// last, so that a clause that isn't used never enters a total.
-type Side { stakes: List<Stake>, parts: RunningTotals, powers: RunningTotals }
-  claim is_in_order(@stakes)
-  claim @parts.terms == parts_of(@stakes) and @powers.terms == powers_of(@stakes)
-
-fn Side.new(agreements: [Agreement], basis: Basis) -> Side {
-  claim is_permutation(result.stakes, stakes_of(agreements, basis))
-
-  var stakes =
-    agreements.filter(agreement => agreement.basis() == basis).map(agreement => Stake(agreement))
-
-  // Keeping like discounts together keeps the totals' denominators small.
-  stakes.sort_by_int(stake => stake.buying_power.under)
-  stakes.sort_by_int(stake => stake.threshold)
-  Side {
+  ExactTotals {
     parts: RunningTotals(stakes.map(stake => stake.ceiling_part)),
     powers: RunningTotals(stakes.reversed().map(stake => stake.buying_power)),
-    stakes,
   }
 }
 
 fn Side.worth(self, basis: Int) -> Fraction {
   claim is_worth(@stakes, basis, result.over(), result.under())
 
-  capped = @stakes.partition_point(stake => stake.threshold < basis)
-  (power, part) = (@powers.of_first(@stakes.size - capped), @parts.of_first(capped))
+  capped = @count_capped(basis * micros_per_point)
+  (power, part) = (@exact.powers.of_first(@stakes.size - capped), @exact.parts.of_first(capped))
   proof totals_give_the_worth(
     @stakes,
     capped,

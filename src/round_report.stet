@@ -4,8 +4,8 @@ import ./amounts { basis_points, dollars, per_share, percent }
 import ./follower { Follower }
 import ./ownership { Ownership, Votes, holding_names, keeps_control }
 import ./pricing { Counts }
-import ./promises
 import ./solver { Solver }
+import ./stakes
 import ./terms { Company, Offer, OwnLine, max_growth }
 
 pub fn text(company: Company, offer: Offer) -> Text {
@@ -81,9 +81,9 @@ fn verdict(company: Company, round: Size, counts: Counts, is_lost: Bool) -> Text
 
 fn promise(company: Company, first: Offer, round: Size) -> Text {
   part = if company.later.get(round - 1) is some(later) {
-    promises.promised_later(later)
+    stakes.promised_later(later)
   } else {
-    promises.promised(company, first)
+    stakes.promised(company, first)
   }
 
   "these terms promise {(part.to_float() * 100.0).to_fixed(2)}% of the company"

@@ -1,8 +1,8 @@
 import random
 import ./plain
 import ./samples { Scale, any_company, any_crowded_company, any_offer, tidy, tidy_offer }
+import ./stakes
 import ./terms { Agreement, Ceiling, Holder, max_dollars, max_existing_shares, max_shares }
-import ./promises
 
 fn plain_outcome(company: Company, offer: Offer) -> Outcome {
   match plain.solve(company, offer) {
@@ -83,7 +83,7 @@ test "a head start is never below the answer, and is close to it" (seed: u64, sc
   solver.settle(OfferRows(offers), edit answer)
 
   for k, offer in offers {
-    promised = promises.promised(company, offer).to_float()
+    promised = stakes.promised(company, offer).to_float()
     gaps = [
       start.converted[k] - answer.converted[k],
       start.top_up[k] - answer.top_up[k],

@@ -1,26 +1,13 @@
 // Why the exact sum of the stakes tells whether terms are possible.
-part of promises
-
-spec fn stakes_of(agreements: [Agreement], basis: Basis) -> [Stake] {
-  agreements.filter(agreement => agreement.basis() == basis).map(agreement => Stake(agreement))
-}
-
-pub spec fn Stakes.are_of(self, agreements: [Agreement]) -> Bool {
-  opaque
-
-  is_permutation(@post_money.stakes, stakes_of(agreements, :post_money))
-    and is_permutation(@pre_money.stakes, stakes_of(agreements, :pre_money))
-}
-
-spec fn is_in_order(stakes: [Stake]) -> Bool {
-  every later in 0..stakes.size {
-    every at in 0..later { stakes[at].threshold <= stakes[later].threshold }
-  }
-}
+part of stakes
 
 spec fn parts_of(stakes: [Stake]) -> [Ratio] { stakes.map(stake => stake.ceiling_part) }
 
 spec fn powers_of(stakes: [Stake]) -> [Ratio] { stakes.reversed().map(stake => stake.buying_power) }
+
+spec fn ExactTotals.are_of(self, stakes: [Stake]) -> Bool {
+  @parts.terms == parts_of(stakes) and @powers.terms == powers_of(stakes)
+}
 
 spec fn Stake.fits(self, scale: Scale) -> Bool {
   @buying_power.fits(scale) and @ceiling_part.fits(scale)
@@ -31,7 +18,7 @@ spec fn stakes_fit(stakes: [Stake], scale: Scale) -> Bool {
 }
 
 spec fn Stake.worth_at(self, basis: Int, scale: Scale) -> Int {
-  if @threshold < basis {
+  if @threshold < basis * 100 {
     @ceiling_part.at(scale) * basis
   } else {
     @buying_power.at(scale) * 100_000_000
@@ -55,7 +42,7 @@ spec fn is_worth(stakes: [Stake], basis: Int, over: Int, under: Int) -> Bool {
 
 proof fn worth_splits(stakes: [Stake], capped: Int, basis: Int, scale: Scale) {
   require 0 <= capped <= stakes.size
-  require every at, stake in stakes { (stake.threshold < basis) == (at < capped) }
+  require every at, stake in stakes { (stake.threshold < basis * 100) == (at < capped) }
   claim worth_at(stakes, basis, scale)
     == total_at(parts_of(stakes)[..capped], scale) * basis
       + total_at(powers_of(stakes)[..stakes.size - capped], scale) * 100_000_000
@@ -67,11 +54,11 @@ proof fn worth_splits(stakes: [Stake], capped: Int, basis: Int, scale: Scale) {
 }
 
 proof fn one_clause_adds_up(stakes: [Stake], basis: Int, scale: Scale) {
-  claim if every stake in stakes { stake.threshold < basis } {
+  claim if every stake in stakes { stake.threshold < basis * 100 } {
     worth_at(stakes, basis, scale) == total_at(parts_of(stakes), scale) * basis
   }
 
-  claim if every stake in stakes { stake.threshold >= basis } {
+  claim if every stake in stakes { stake.threshold >= basis * 100 } {
     worth_at(stakes, basis, scale) == total_at(powers_of(stakes), scale) * 100_000_000
   }
 
@@ -90,7 +77,7 @@ proof fn totals_give_the_worth(
   part: (Int, Int),
 ) {
   require 0 <= capped <= stakes.size
-  require every at, stake in stakes { (stake.threshold < basis) == (at < capped) }
+  require every at, stake in stakes { (stake.threshold < basis * 100) == (at < capped) }
   require is_sum(powers_of(stakes)[..stakes.size - capped], power.0, power.1)
   require is_sum(parts_of(stakes)[..capped], part.0, part.1)
 
@@ -125,7 +112,7 @@ proof fn stake_is_the_shares(agreement: Agreement, company: Company, offer: Offe
   (stake, paid) = (Stake(agreement), 10_000 - agreement.discount)
   bought = stake.worth_at(basis, scale)
   if agreement.ceiling is some(ceiling) {
-    prove (stake.threshold < basis) == (ceiling.valuation * 100_000_000 < basis * paid)
+    prove (stake.threshold < basis * 100) == (ceiling.valuation * 100_000_000 < basis * paid)
     clauses_compare(agreement.amount, basis, paid, ceiling.valuation, scale.size)
   } else {
     buys_exactly(agreement.amount * 10_000, 10_000 * scale.size, paid, bought)

@@ -1,6 +1,7 @@
 import random
+import ./samples { tidy }
 import ./solver { Solver }
-import ./terms { BasisPoints, Ceiling, Holder }
+import ./terms { Ceiling, Holder }
 
 fn company_with(agreements: List<Agreement>, pool_target: BasisPoints = 0) -> Company {
   Company { holders: [Holder { name: "Ana", role: :team, shares: 1000 }], agreements, pool_target }
@@ -12,6 +13,23 @@ fn capped(amount: Int, ceiling: Ceiling) -> Agreement {
 
 fn is_impossible(company: Company, offer: Offer) -> Bool {
   Stakes(company.agreements).is_impossible(company, offer)
+}
+
+// The proof says that the bounds hold, and not that they're close.
+test "the bounds are within a few millionths of a dollar, on each side of a ceiling's threshold" {
+  // Angel's shares are worth $500k. Fund's are worth $625k, or an eighth of the basis.
+  (basis, worth) = each((1_000_000, 1_125_000), (5_000_000, 1_125_000), (8_000_000, 1_500_000))
+  expect Stakes(tidy.agreements).bounds(basis * micros_per_dollar, 0) is some(bounds)
+    and bounds.least <= worth * micros_per_dollar <= bounds.most < bounds.least + 3
+}
+
+test "a vast worth has no bounds, and doesn't overflow" {
+  agreement = each(
+    Agreement { name: "Greedy", amount: max_dollars, ceiling: Ceiling { valuation: 1 } },
+    Agreement { name: "Greedy", amount: max_dollars, ceiling: Ceiling { valuation: 100_000_000 } },
+    Agreement { name: "Greedy", amount: max_dollars, discount: 9999 },
+  )
+  expect Stakes([agreement]).bounds(max_micros, max_micros) is none
 }
 
 test "the new money, the pool and each agreement all count" {

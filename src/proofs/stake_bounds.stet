@@ -1,33 +1,31 @@
 // Why running totals bound the sum of each agreement's better clause.
-part of exact_ladder
+part of stakes
 
-spec fn stakes_of(agreements: [Agreement], basis: Basis) -> [Stake] {
-  agreements.filter(agreement => agreement.basis() == basis).map(agreement => Stake(agreement))
+spec fn total_power(stakes: [Stake]) -> Int { stakes.sum(stake => stake.rounded_power()) }
+
+spec fn total_part(stakes: [Stake]) -> Int { stakes.sum(stake => stake.rounded_part()) }
+
+spec fn RoundedTotals.are_of(self, stakes: [Stake]) -> Bool {
+  @powers.size == stakes.size + 1
+    and @parts.size == stakes.size + 1
+    and every at in 0..=stakes.size {
+      @powers[at] == total_power(stakes[..at]) and @parts[at] == total_part(stakes[..at])
+    }
 }
-
-spec fn is_in_order(stakes: [Stake]) -> Bool {
-  every later in 0..stakes.size {
-    every at in 0..later { stakes[at].threshold <= stakes[later].threshold }
-  }
-}
-
-spec fn total_power(stakes: [Stake]) -> Int { stakes.sum(stake => stake.buying_power) }
-
-spec fn total_part(stakes: [Stake]) -> Int { stakes.sum(stake => stake.ceiling_part) }
 
 spec fn Stake.least(self, basis: Int) -> Int {
-  if @threshold < basis { @ceiling_part * basis - one } else { @buying_power * one }
+  if @threshold < basis { @rounded_part() * basis - one } else { @rounded_power() * one }
 }
 
 spec fn Stake.most(self, basis: Int) -> Int {
-  if @threshold < basis { (@ceiling_part + 1) * basis } else { @buying_power * one }
+  if @threshold < basis { (@rounded_part() + 1) * basis } else { @rounded_power() * one }
 }
 
 spec fn least_total(stakes: [Stake], basis: Int) -> Int { stakes.sum(stake => stake.least(basis)) }
 
 spec fn most_total(stakes: [Stake], basis: Int) -> Int { stakes.sum(stake => stake.most(basis)) }
 
-pub spec fn ExactLadder.is_within(self, bounds: Bounds, post_basis: Int, pre_basis: Int) -> Bool {
+pub spec fn Stakes.are_within(self, bounds: Bounds, post_basis: Int, pre_basis: Int) -> Bool {
   opaque
 
   (post, pre) = (@post_money.stakes, @pre_money.stakes)
@@ -61,7 +59,7 @@ proof fn stake_bounds_the_shares(agreement: Agreement, post_basis: Micros, pre_b
   model.the_cheaper_clause_buys_more(agreement, prices)
   prove model.uses_ceiling(agreement, prices) == (stake.threshold < basis)
   if agreement.ceiling is some(ceiling) {
-    part_bounds_the_shares(agreement.amount, basis, ceiling.valuation, stake.ceiling_part)
+    part_bounds_the_shares(agreement.amount, basis, ceiling.valuation, stake.rounded_part())
   }
 }
 
