@@ -6,7 +6,7 @@
 // scenario's verdict then takes no longer with them than without.
 part proofs/borders
 
-import ./endings { Verdict, plain_verdict, verdict_after }
+import ./endings { Verdict, plain_verdict, plain_verdict_of_issue }
 import ./follower { Follower }
 import ./model { Issue, answer }
 import ./pricing { buys }
@@ -47,7 +47,7 @@ pub fn Border.below(follower: Follower, verdict: Verdict) -> Border {
     invariant is_bracket(company, verdict, low, high)
 
     middle = (low + high) / 2
-    if follower.verdict_after(first_round(follower, middle)).is_worse_than(verdict) {
+    if follower.judge_issue(first_round(follower, middle)).is_worse_than(verdict) {
       high = middle
     } else {
       low = middle

@@ -43,25 +43,27 @@ pub spec fn is_plain(company: Company, offer: Offer, outcome: Outcome) -> Bool {
   }
 }
 
-// The verdict on the first round alone,
+// The plain version's verdicts. A `first_verdict` is on the first round alone, and a
+// `plain_verdict` is on the whole scenario. Each starts from the offer, unless its name says that
+// it starts from the first round's outcome or its issue of shares.
+
 pub spec fn first_verdict(company: Company, offer: Offer) -> Verdict {
   opaque
 
   if not is_possible(company, offer) { return :impossible }
-  verdict_on(company, answer(company, offer))
+  first_verdict_of_issue(company, answer(company, offer))
 }
 
-// and on the whole scenario.
 pub spec fn plain_verdict(company: Company, offer: Offer) -> Verdict {
   opaque
 
   claim if company.later.is_empty() { result == first_verdict(company, offer) }
 
   if not is_possible(company, offer) { return :impossible }
-  verdict_after(company, answer(company, offer))
+  plain_verdict_of_issue(company, answer(company, offer))
 }
 
-pub spec fn verdict_from(company: Company, first: Outcome) -> Verdict {
+pub spec fn plain_verdict_of_outcome(company: Company, first: Outcome) -> Verdict {
   claim every offer: Offer {
     if is_plain(company, offer, first) { result == plain_verdict(company, offer) }
   } by {
@@ -69,31 +71,31 @@ pub spec fn verdict_from(company: Company, first: Outcome) -> Verdict {
   }
 
   match first {
-    :settled(counts) => verdict_after(company, counts.issue())
+    :settled(counts) => plain_verdict_of_issue(company, counts.issue())
     :wiped_out => if all_leave_room(company.later) { :wiped_out } else { :impossible }
     :impossible => :impossible
   }
 }
 
-pub spec fn verdict_after(company: Company, first: Issue) -> Verdict {
+pub spec fn plain_verdict_of_issue(company: Company, first: Issue) -> Verdict {
   if not all_leave_room(company.later) { return :impossible }
 
-  last = verdict_at(company, first, company.later.size)
-  if last is :control_lost and verdict_on(company, first) is :in_control {
+  last = round_verdict(company, first, company.later.size)
+  if last is :control_lost and first_verdict_of_issue(company, first) is :in_control {
     :lost_later
   } else {
     last
   }
 }
 
-// The verdict on a first round that has these counts,
-pub spec fn verdict_on(company: Company, first: Issue) -> Verdict {
+pub spec fn first_verdict_of_issue(company: Company, first: Issue) -> Verdict {
   if first.total(company.today()) > model.limit(company) { return :wiped_out }
   if is_above(company, first, company.control_above) { :in_control } else { :control_lost }
 }
 
-// and on any round from there. Control that's lost stays lost, even if the threshold then falls.
-pub spec fn verdict_at(company: Company, first: Issue, round: Int) -> Verdict {
+// How the team stands after any one round. Control that's lost stays lost, even if the threshold
+// then falls.
+pub spec fn round_verdict(company: Company, first: Issue, round: Int) -> Verdict {
   if after(company, first, round).total(company.today()) > model.limit(company) {
     return :wiped_out
   }
@@ -116,7 +118,7 @@ pub spec fn is_above(company: Company, issue: Issue, part: BasisPoints) -> Bool 
 
 pub proof fn fewer_shares_end_no_worse(company: Company, few: Issue, many: Issue, last: Int) {
   require is_no_more(few, many)
-  claim not verdict_at(company, few, last).is_worse_than(verdict_at(company, many, last))
+  claim not round_verdict(company, few, last).is_worse_than(round_verdict(company, many, last))
 
   later_model.fewer_shares_stay_fewer(company, few, many, last)
   if lasts_through(company, many, last) {
@@ -130,7 +132,8 @@ pub proof fn fewer_shares_end_no_worse(company: Company, few: Issue, many: Issue
 
 pub proof fn a_smaller_first_round_ends_no_worse(company: Company, few: Issue, many: Issue) {
   require is_no_more(few, many)
-  claim not verdict_after(company, few).is_worse_than(verdict_after(company, many))
+  claim not plain_verdict_of_issue(company, few)
+    .is_worse_than(plain_verdict_of_issue(company, many))
 
   // The team stands no worse after the first round or the last, and those two decide the verdict.
   fewer_shares_end_no_worse(company, few, many, 0)
@@ -141,7 +144,8 @@ pub proof fn a_smaller_first_round_ends_no_worse(company: Company, few: Issue, m
 pub proof fn no_round_ends_better(company: Company, first: Issue, earlier: Int, round: Int) {
   require 0 <= earlier <= round <= company.later.size
   decreases round
-  claim not verdict_at(company, first, earlier).is_worse_than(verdict_at(company, first, round))
+  claim not round_verdict(company, first, earlier)
+    .is_worse_than(round_verdict(company, first, round))
 
   if earlier < round {
     no_round_ends_better(company, first, earlier, round - 1)
@@ -160,20 +164,21 @@ pub proof fn every_round_counts(company: Company, first: Issue) {
 
   require all_leave_room(company.later)
 
-  claim (verdict_after(company, first) is :in_control)
-    == every round in 0..rounds { verdict_at(company, first, round) is :in_control }
-  claim (verdict_after(company, first) is not :wiped_out)
-    == every round in 0..rounds { verdict_at(company, first, round) is not :wiped_out }
+  claim (plain_verdict_of_issue(company, first) is :in_control)
+    == every round in 0..rounds { round_verdict(company, first, round) is :in_control }
+  claim (plain_verdict_of_issue(company, first) is not :wiped_out)
+    == every round in 0..rounds { round_verdict(company, first, round) is not :wiped_out }
 
   // It's never kept throughout if some round leaves the team short of that round's threshold.
-  claim if verdict_after(company, first) is :in_control {
+  claim if plain_verdict_of_issue(company, first) is :in_control {
     every round in 0..rounds {
       is_above(company, after(company, first, round), threshold(company, round))
     }
   }
 
   prove every round in 0..rounds {
-    not verdict_at(company, first, round).is_worse_than(verdict_at(company, first, rounds - 1))
+    not round_verdict(company, first, round)
+      .is_worse_than(round_verdict(company, first, rounds - 1))
   } by {
     no_round_ends_better(company, first, round, rounds - 1)
   }

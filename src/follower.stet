@@ -4,7 +4,7 @@
 // need no check afterward. later_model.stet says what a later round's counts stand for.
 part proofs/follower
 
-import ./endings { Outcome, Verdict, is_above, lasts_through, verdict_from }
+import ./endings { Outcome, Verdict, is_above, lasts_through, plain_verdict_of_outcome }
 import ./later_model { after, all_leave_room, leaves_room, threshold }
 import ./model { Issue }
 import ./ownership { is_vote_limit, most_new_votes }
@@ -105,7 +105,7 @@ pub fn Follower.follow(self, first: Outcome) -> Course {
 
 pub fn Follower.judge(self, course: Course) -> Verdict {
   claim every first: Outcome {
-    if is_course(@company, first, course) { result == verdict_from(@company, first) }
+    if is_course(@company, first, course) { result == plain_verdict_of_outcome(@company, first) }
   } by {
     a_wipeout_lasts(@company, first, course)
     if is_course(@company, first, course)
@@ -141,8 +141,8 @@ pub inline fn Follower.find_loss(self, rounds: [Counts]) -> Size? {
 }
 
 // The verdict on a scenario whose first round settles at these counts.
-pub fn Follower.verdict_after(self, first: Issue) -> Verdict {
-  claim result == endings.verdict_after(@company, first)
+pub fn Follower.judge_issue(self, first: Issue) -> Verdict {
+  claim result == endings.plain_verdict_of_issue(@company, first)
 
   if find_impossible(@company.later) is not none { return :impossible }
 

@@ -22,7 +22,7 @@ fn checked(company: Company, offer: Offer) -> Story {
   expect story == plain.follow(company, offer)
   expect follower.judge(course).name == plain.verdict(story)
   if first is :settled(counts) {
-    expect follower.verdict_after(counts.issue()).name == plain.verdict(story)
+    expect follower.judge_issue(counts.issue()).name == plain.verdict(story)
   }
 
   story

@@ -3,7 +3,7 @@ part proofs/later_figures
 
 import ./amounts { shown_prices }
 import ./csv_figures { Figure, first_early }
-import ./endings { Outcome, Verdict, verdict_from }
+import ./endings { Outcome, Verdict, plain_verdict_of_outcome }
 import ./follower { Course, Follower, is_course }
 import ./later_model { after }
 import ./pricing { Counts }
@@ -54,7 +54,7 @@ spec fn follows_from(company: Company, figures: [WholeRow], lane: Int, outcome: 
   rounds = company.later.size
   if not (0 <= lane < width and figures.size == RoundFigure.sold.index(rounds)) { return false }
 
-  verdict = verdict_from(company, outcome)
+  verdict = plain_verdict_of_outcome(company, outcome)
   if figures[Int(LastFigure.verdict)][lane] != Int(verdict) { return false }
   if verdict is :wiped_out | :impossible { return true }
 

@@ -97,8 +97,9 @@ pub fn Votes.new(company: Company, counts: Counts) -> Votes {
 
 pub fn Votes.total(self) -> Int { @team + @others }
 
-// Whether a team that hasn't yet lost control keeps it, in a round that has this threshold.
-pub fn keeps_control(company: Company, counts: Counts, threshold: BasisPoints) -> Bool {
+// Whether the team's votes are above this threshold. That's only control if no earlier round has
+// lost it, which `Follower.find_loss` tells.
+pub fn has_enough_votes(company: Company, counts: Counts, threshold: BasisPoints) -> Bool {
   spec team = company.held_by(:team)
   spec investors = company.held_by(:investor) + counts.converted + counts.sold
   claim result == (team * 10_000 > threshold * (team + investors))
@@ -134,6 +135,6 @@ pub spec fn is_vote_limit(company: Company, threshold: BasisPoints, most: Int) -
 }
 
 claim every company: Company, counts: Counts, threshold: BasisPoints {
-  keeps_control(company, counts, threshold)
+  has_enough_votes(company, counts, threshold)
     == (counts.converted + counts.sold <= most_new_votes(company, threshold))
 }

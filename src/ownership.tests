@@ -68,11 +68,11 @@ test "the pool and nonvoting shares have no votes" {
 }
 
 test "a tie isn't control" {
-  expect keeps_control(tidy, Counts { ..tidy_counts, sold: 2_899_999 }, 5000)
-  expect not keeps_control(tidy, Counts { ..tidy_counts, sold: 2_900_000 }, 5000)
+  expect has_enough_votes(tidy, Counts { ..tidy_counts, sold: 2_899_999 }, 5000)
+  expect not has_enough_votes(tidy, Counts { ..tidy_counts, sold: 2_900_000 }, 5000)
 }
 
 test "a founder can ask for more than half" {
-  expect keeps_control(tidy, tidy_counts, 5208)
-  expect not keeps_control(tidy, tidy_counts, 5209)
+  expect has_enough_votes(tidy, tidy_counts, 5208)
+  expect not has_enough_votes(tidy, tidy_counts, 5209)
 }

@@ -2,7 +2,7 @@
 import unicode
 import ./amounts { basis_points, dollars, per_share, percent }
 import ./follower { Follower }
-import ./ownership { Ownership, Votes, holding_names, keeps_control }
+import ./ownership { Ownership, Votes, holding_names, has_enough_votes }
 import ./pricing { Counts }
 import ./solver { Solver }
 import ./stakes
@@ -50,7 +50,8 @@ fn settled_sections(follower: Follower, offer: Offer, rounds: [Counts]) -> List<
     }
 
     is_lost = loss is some(lost_in) and lost_in <= round
-    body = "{ownership_table(owned, names, prices)}\n{verdict(company, round, counts, is_lost)}"
+    control = control_text(company, round, counts, is_lost)
+    body = "{ownership_table(owned, names, prices)}\n{control}"
     sections.push(section(heading(company, offer, round), body))
   }
 
@@ -67,12 +68,12 @@ fn ownership_table(owned: Ownership, names: [Text], prices: [Text]) -> Text {
   unicode.format_table(rows, [:left, :right, :right])
 }
 
-fn verdict(company: Company, round: Size, counts: Counts, is_lost: Bool) -> Text {
+fn control_text(company: Company, round: Size, counts: Counts, is_lost: Bool) -> Text {
   (votes, threshold) = (Votes(company, counts), company.threshold(round))
   var lines = "The team {if is_lost { "loses" } else { "keeps" }} control, with "
     + "{percent(votes.team, votes.total())} of the votes. "
     + "It needs more than {basis_points(threshold)}."
-  if is_lost and keeps_control(company, counts, threshold) {
+  if is_lost and has_enough_votes(company, counts, threshold) {
     lines.add("\nControl was lost in an earlier round, and a lower threshold doesn't win it back.")
   }
 

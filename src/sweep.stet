@@ -34,10 +34,10 @@ pub spec fn plain_count(company: Company, grid: Grid, verdict: Verdict) -> Int {
 
 pub spec fn count_in_row(company: Company, grid: Grid, verdict: Verdict, row: Int) -> Int {
   range_list(0, grid.valuations.count())
-    .count(column => verdict_at(company, grid, row, column) == verdict)
+    .count(column => grid_verdict(company, grid, row, column) == verdict)
 }
 
-pub spec fn verdict_at(company: Company, grid: Grid, row: Int, column: Int) -> Verdict {
+pub spec fn grid_verdict(company: Company, grid: Grid, row: Int, column: Int) -> Verdict {
   opaque
 
   plain_verdict(company, Offer {

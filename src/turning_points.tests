@@ -1,7 +1,7 @@
 import random
 import sim
 import tasks
-import ./ownership { keeps_control }
+import ./ownership { has_enough_votes }
 import ./plain { Settled }
 import ./samples { Scale, any_company, any_company_with_later_rounds, any_offer, tidy }
 import ./terms { Company, Holder }
@@ -167,7 +167,7 @@ fn expect_plain_points(company: Company, raises: [Dollars]) {
   }
 
   expect of_control(solver, raises) == raises.map(raise => bisect(solver, raise, (_, counts) => {
-    keeps_control(company, counts, company.control_above)
+    has_enough_votes(company, counts, company.control_above)
   }))
 }
 

@@ -12,7 +12,7 @@ spec fn round_with(company: Company, new_votes: Shares) -> Issue {
 }
 
 spec fn ends_worse(company: Company, verdict: Verdict, new_votes: Shares) -> Bool {
-  verdict_after(company, round_with(company, new_votes)).is_worse_than(verdict)
+  plain_verdict_of_issue(company, round_with(company, new_votes)).is_worse_than(verdict)
 }
 
 spec fn is_bracket(company: Company, verdict: Verdict, low: Int, high: Int) -> Bool {
@@ -56,7 +56,8 @@ proof fn a_closed_bracket_decides(company: Company, verdict: Verdict, low: Int, 
 
   require not verdict.is_worse_than(:control_lost), is_bracket(company, verdict, low, low + 1)
 
-  claim verdict_after(company, issue).is_worse_than(verdict) == is_too_many(company, issue, low)
+  claim plain_verdict_of_issue(company, issue).is_worse_than(verdict)
+    == is_too_many(company, issue, low)
 
   if issue.total(company.today()) > model.limit(company) {
     endings.no_round_ends_better(company, issue, 0, company.later.size)

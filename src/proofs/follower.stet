@@ -79,7 +79,7 @@ proof fn a_pass_stays_above(
 
 pub proof fn a_wipeout_lasts(company: Company, first: Outcome, course: Course) {
   claim if is_course(company, first, course) and course is :wiped_out(_) {
-    verdict_from(company, first) is :wiped_out
+    plain_verdict_of_outcome(company, first) is :wiped_out
   }
 
   if is_course(company, first, course)
@@ -92,7 +92,7 @@ pub proof fn a_wipeout_lasts(company: Company, first: Outcome, course: Course) {
 proof fn a_loss_decides(company: Company, first: Issue, rounds: [Counts], loss: Size?) {
   require all_leave_room(company.later), rounds.size == company.later.size + 1
   require are_settled(company, first, rounds), is_loss(company, first, company.later.size, loss)
-  claim endings.verdict_after(company, first) == control_verdict(loss)
+  claim endings.plain_verdict_of_issue(company, first) == control_verdict(loss)
 
   prove rounds[0].issue() == first and rounds[company.later.size].existing == company.today()
 }

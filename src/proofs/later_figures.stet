@@ -26,7 +26,7 @@ spec fn has_last(
   figures: [WholeRow],
 ) -> Bool {
   outcomes.size == width and has_totals(company, courses, figures) and every k in 0..width {
-    figures[Int(LastFigure.verdict)][k] == Int(verdict_from(company, outcomes[k]))
+    figures[Int(LastFigure.verdict)][k] == Int(plain_verdict_of_outcome(company, outcomes[k]))
   }
 }
 

@@ -10,7 +10,7 @@ spec fn worse_in_row(
   to: Int,
 ) -> Int {
   range_list(from, to)
-    .count(column => verdict_at(company, grid, row, column).is_worse_than(verdict))
+    .count(column => grid_verdict(company, grid, row, column).is_worse_than(verdict))
 }
 
 spec fn worse_in(
@@ -82,16 +82,16 @@ spec fn crosses(company: Company, grid: Grid, patch: Patch, row: Int, column: In
   0 <= raises.start <= row < raises.end
     and 0 <= valuations.start <= column <= valuations.end
     and (column == valuations.start
-      or verdict_at(company, grid, row, column - 1).is_worse_than(verdict))
+      or grid_verdict(company, grid, row, column - 1).is_worse_than(verdict))
     and (column == valuations.end
-      or not verdict_at(company, grid, row, column).is_worse_than(verdict))
+      or not grid_verdict(company, grid, row, column).is_worse_than(verdict))
 }
 
 // Each place is a row and a column.
 proof fn verdicts_are_ordered(company: Company, grid: Grid, better: (Int, Int), worse: (Int, Int)) {
   require better.0 <= worse.0, better.1 >= worse.1
-  claim not verdict_at(company, grid, better.0, better.1)
-    .is_worse_than(verdict_at(company, grid, worse.0, worse.1))
+  claim not grid_verdict(company, grid, better.0, better.1)
+    .is_worse_than(grid_verdict(company, grid, worse.0, worse.1))
 
   Grid { valuations, raises } = grid
   endings.better_offer_ends_no_worse(
@@ -112,8 +112,8 @@ proof fn corners_decide(
 ) {
   require rows.0 <= rows.1, columns.0 <= columns.1
 
-  spec is_all = verdict_at(company, grid, rows.0, columns.1 - 1).is_worse_than(verdict)
-  spec is_none = not verdict_at(company, grid, rows.1 - 1, columns.0).is_worse_than(verdict)
+  spec is_all = grid_verdict(company, grid, rows.0, columns.1 - 1).is_worse_than(verdict)
+  spec is_none = not grid_verdict(company, grid, rows.1 - 1, columns.0).is_worse_than(verdict)
   claim if is_all {
     worse_in(company, grid, verdict, rows, columns) == (rows.1 - rows.0) * (columns.1 - columns.0)
   }
@@ -125,7 +125,7 @@ proof fn corners_decide(
     (not is_all or count == columns.1 - columns.0) and (not is_none or count == 0)
   } by {
     prove every column in columns.0..columns.1 {
-      if verdict_at(company, grid, row, column).is_worse_than(verdict) {
+      if grid_verdict(company, grid, row, column).is_worse_than(verdict) {
         not is_none
       } else {
         not is_all
@@ -261,6 +261,6 @@ proof fn nothing_is_lost_later(company: Company, grid: Grid) {
     worse_in_row(company, grid, :lost_later, row, 0, columns)
       == worse_in_row(company, grid, :in_control, row, 0, columns)
   } by {
-    prove every column in 0..columns { verdict_at(company, grid, row, column) is not :lost_later }
+    prove every column in 0..columns { grid_verdict(company, grid, row, column) is not :lost_later }
   }
 }
