@@ -158,25 +158,20 @@ spec fn is_run(offers: [Offer], verdicts: [Verdict], first: Int, last: Int) -> B
 pub fn Auditor.ends_worse_than(self, offer: Offer, verdict: Verdict) -> Bool {
   claim result == plain_verdict(@company, offer).is_worse_than(verdict)
 
-  match verdict {
-    :in_control | :lost_later | :control_lost => @is_outside(offer, @borders[Int(verdict)])
-    :wiped_out => @is_impossible_later or @is_impossible(offer)
-    :impossible => false
-  }
+  if verdict.settles() { return @is_outside(offer, @borders[Int(verdict)]) }
+  verdict is :wiped_out and (@is_impossible_later or @is_impossible(offer))
 }
 
 pub fn Auditor.ends_no_worse_than(self, offer: Offer, verdict: Verdict) -> Bool {
   claim result == not plain_verdict(@company, offer).is_worse_than(verdict)
 
-  match verdict {
-    :in_control | :lost_later | :control_lost => @is_inside(offer, @borders[Int(verdict)])
-    :wiped_out | :impossible => not @ends_worse_than(offer, verdict)
-  }
+  if verdict.settles() { return @is_inside(offer, @borders[Int(verdict)]) }
+  not @ends_worse_than(offer, verdict)
 }
 
 // Whether the first round is impossible or a wipeout, whatever follows it.
 pub fn Auditor.is_unsettled(self, offer: Offer) -> Bool {
-  claim result == first_verdict(@company, offer).is_worse_than(:control_lost)
+  claim result == not first_verdict(@company, offer).settles()
 
   @is_outside(offer, @first_wipeout)
 }

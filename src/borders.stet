@@ -38,7 +38,7 @@ fn total_with_votes(company: Company, new_votes: Int) -> i128 {
 
 // The border between the scenarios that end with this verdict or better, and those that end worse.
 pub fn Border.below(follower: Follower, verdict: Verdict) -> Border {
-  require not verdict.is_worse_than(:control_lost)
+  require verdict.settles()
   spec company = follower.company
   claim is_border(company, verdict, result.most_votes)
 

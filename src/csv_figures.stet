@@ -39,11 +39,12 @@ pub spec fn is_right_row(
 
   valuation = Dollars.of(figures[Int(Figure.valuation)][lane]) else return false
   raise = Dollars.of(figures[Int(Figure.raise)][lane]) else return false
-  (offer, verdict) = (Offer { valuation, raise }, figures[Int(Figure.verdict)][lane])
-  if verdict >= Int(Verdict.wiped_out) { return verdict == Int(plain_verdict(company, offer)) }
+  verdict = Verdict.all.get(figures[Int(Figure.verdict)][lane]) else return false
+  offer = Offer { valuation, raise }
+  if not verdict.settles() { return verdict == plain_verdict(company, offer) }
 
   is_possible(company, offer) and is_right_table(company, offer, Table {
-    verdict,
+    verdict: Int(verdict),
     votes: figures[Int(Figure.votes)][lane],
     total: figures[Int(Figure.total)][lane],
     pool: figures[Int(Figure.pool)][lane],

@@ -131,8 +131,12 @@ fn RowWriter.cut_stencil(edit self, layout: Layout, lane: Int) {
   @stencil.add_text(",")
   verdict = Verdict.all[@demand(layout.latest(:verdict, :verdict), lane)]
   @stencil.add_text(verdict.name)
-  is_settled = verdict is :in_control | :lost_later | :control_lost
-  if is_settled { @add_settled_cells(layout, lane) } else { @stencil.add_text(layout.empty_cells) }
+  if verdict.settles() {
+    @add_settled_cells(layout, lane)
+  } else {
+    @stencil.add_text(layout.empty_cells)
+  }
+
   @stencil.add_text("\n")
 }
 

@@ -19,6 +19,13 @@ pub table Verdict | symbol: Str | cell: Str    | meaning: Str {
 
 pub inline fn Verdict.is_worse_than(self, other: Verdict) -> Bool { Int(self) > Int(other) }
 
+// Whether the rounds end with share counts, whoever is then in control.
+pub inline fn Verdict.settles(self) -> Bool {
+  claim result == (self is :in_control | :lost_later | :control_lost)
+
+  not @is_worse_than(:control_lost)
+}
+
 pub inline fn Verdict.next_better(self) -> Verdict? {
   match self {
     :in_control => none
@@ -36,7 +43,7 @@ pub spec fn is_plain(company: Company, offer: Offer, outcome: Outcome) -> Bool {
     :wiped_out => first_verdict(company, offer) is :wiped_out
     :settled(counts) => {
       issue = Issue { converted: counts.converted, top_up: counts.top_up, sold: counts.sold }
-      first_verdict(company, offer) is :in_control | :control_lost
+      first_verdict(company, offer).settles()
         and counts.existing == company.today()
         and issue == answer(company, offer)
     }

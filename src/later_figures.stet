@@ -39,11 +39,11 @@ pub spec fn is_followed(
 spec fn shows(company: Company, first: [WholeRow], lane: Int, outcome: Outcome) -> Bool {
   if not (0 <= lane < width and first.size >= first_early) { return false }
 
-  verdict = first[Int(Figure.verdict)][lane]
+  verdict = Verdict.all.get(first[Int(Figure.verdict)][lane]) else return false
   match outcome {
-    :impossible => verdict == Int(Verdict.impossible)
-    :wiped_out => verdict == Int(Verdict.wiped_out)
-    :settled(counts) => verdict < Int(Verdict.wiped_out)
+    :impossible => verdict is :impossible
+    :wiped_out => verdict is :wiped_out
+    :settled(counts) => verdict.settles()
       and first[Int(Figure.total)][lane] == counts.issue().total(company.today())
       and first[Int(Figure.pool)][lane] == company.pool + counts.top_up
       and first[Int(Figure.sold)][lane] == counts.sold
@@ -56,7 +56,7 @@ spec fn follows_from(company: Company, figures: [WholeRow], lane: Int, outcome: 
 
   verdict = plain_verdict_of_outcome(company, outcome)
   if figures[Int(LastFigure.verdict)][lane] != Int(verdict) { return false }
-  if verdict is :wiped_out | :impossible { return true }
+  if not verdict.settles() { return true }
 
   :settled(start) = outcome else return false
   last = after(company, start.issue(), rounds)
@@ -108,16 +108,15 @@ fn first_outcome(follower: Follower, first: [WholeRow], lane: Int) -> Outcome {
   require 0 <= lane < width, first.size >= first_early
   claim shows(follower.company, first, lane, result)
 
-  match Verdict.all[first[Int(Figure.verdict)][lane]] {
-    :impossible => :impossible
-    :wiped_out => :wiped_out
-    :in_control | :lost_later | :control_lost => {
-      top_up = first[Int(Figure.pool)][lane] - follower.company.pool
-      sold = first[Int(Figure.sold)][lane]
-      converted = first[Int(Figure.total)][lane] - follower.today - top_up - sold
-      :settled(Counts { existing: follower.today, converted, top_up, sold })
-    }
+  verdict = Verdict.all[first[Int(Figure.verdict)][lane]]
+  if not verdict.settles() {
+    return if verdict is :impossible { :impossible } else { :wiped_out }
   }
+
+  top_up = first[Int(Figure.pool)][lane] - follower.company.pool
+  sold = first[Int(Figure.sold)][lane]
+  converted = first[Int(Figure.total)][lane] - follower.today - top_up - sold
+  :settled(Counts { existing: follower.today, converted, top_up, sold })
 }
 
 simd fn set_round(courses: [Course], at: Size, valuation: Dollars, edit figures: [WholeRow]) {

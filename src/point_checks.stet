@@ -48,7 +48,7 @@ fn checked_control_point(auditor: Auditor, raise: Dollars, bracket: Bracket) -> 
 
 // Whether the plain version prices the agreement by its ceiling, if the round settles.
 pub spec fn ceiling_matters(company: Company, agreement: Agreement, offer: Offer) -> Bool? {
-  if first_verdict(company, offer) is :wiped_out | :impossible { return none }
+  if not first_verdict(company, offer).settles() { return none }
   model.uses_ceiling(agreement, model.answer(company, offer).prices(company, offer))
 }
 
@@ -74,8 +74,7 @@ pub spec fn is_ceiling_point(
 // A dollar lower, the round wouldn't settle.
 pub spec fn is_lowest(company: Company, offer: Offer) -> Bool {
   offer.valuation == 1
-    or first_verdict(company, Offer { ..offer, valuation: offer.valuation - 1 })
-      .is_worse_than(:control_lost)
+    or not first_verdict(company, Offer { ..offer, valuation: offer.valuation - 1 }).settles()
 }
 
 pub spec fn are_ceiling_points(

@@ -123,7 +123,7 @@ pub fn of_control(solver: Solver, raises: [Dollars]) -> List<Point> {
         bracket.high = probes[lane].valuation
       } else {
         bracket.low = probes[lane].valuation
-        bracket.low_settles = verdict is :lost_later | :control_lost
+        bracket.low_settles = verdict.settles()
       }
     }
 

@@ -41,7 +41,7 @@ proof fn votes_decide_the_pool(company: Company, offer: Offer) {
 }
 
 proof fn a_closed_bracket_is_a_border(company: Company, verdict: Verdict, low: Int) {
-  require not verdict.is_worse_than(:control_lost), is_bracket(company, verdict, low, low + 1)
+  require verdict.settles(), is_bracket(company, verdict, low, low + 1)
   claim is_border(company, verdict, low)
 
   prove every offer: Offer {
@@ -54,7 +54,7 @@ proof fn a_closed_bracket_is_a_border(company: Company, verdict: Verdict, low: I
 proof fn a_closed_bracket_decides(company: Company, verdict: Verdict, low: Int, offer: Offer) {
   spec issue = answer(company, offer)
 
-  require not verdict.is_worse_than(:control_lost), is_bracket(company, verdict, low, low + 1)
+  require verdict.settles(), is_bracket(company, verdict, low, low + 1)
 
   claim plain_verdict_of_issue(company, issue).is_worse_than(verdict)
     == is_too_many(company, issue, low)
