@@ -10,12 +10,12 @@ import ./model { Issue, Prices, answer, early_total, is_owed, repriced, times }
 import ./pricing { buys }
 import ./splits { Split, is_possible, keeps_promises }
 import ./stakes { Micros, Stakes, micro_prices, micros_per_dollar, micros_per_point }
-import ./terms { Agreement, Company, Dollars, ExistingShares, Offer, Shares }
+import ./terms { Agreement, Company, Dollars, TodaysShares, Offer, Shares }
 import ./terms { max_dollars, max_shares, whole }
 
 pub type Auditor {
   pub readonly company: Company,
-  today: ExistingShares,
+  today: TodaysShares,
   limit: Shares,         // A larger total wipes out today's holders.
   borders: [Border; 3],  // One lies below each verdict that settles, in their order.
   first_wipeout: Border,
@@ -95,7 +95,7 @@ pub fn Auditor.confirms(self, offer: Offer, outcome: Outcome) -> Bool {
   match outcome {
     :impossible => false
     :wiped_out => @is_unsettled(offer)
-    :settled(counts) => counts.existing == @today
+    :settled(counts) => counts.today == @today
       and counts.total() <= @limit
       and counts.issue() == @solve(offer, near: counts.total())
   }

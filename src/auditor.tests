@@ -3,7 +3,7 @@ import ./ownership { Ownership }
 import ./plain
 import ./pricing { Counts }
 import ./samples { Scale, any_company, any_offer, tidy, tidy_offer }
-import ./terms { Holder, max_existing_shares }
+import ./terms { Holder, max_todays_shares }
 
 // Bounds that always gave up would meet their claims, and only make the checks slow.
 test "a total that's a few shares from the answer bounds it, on the right side only" {
@@ -21,7 +21,7 @@ test "it finds the same terms impossible as the plain version" (seed: u64, scale
 }
 
 test "it confirms only the right outcome" {
-  counts = Counts { existing: 6_500_000, converted: 1_500_000, top_up: 2_000_000, sold: 2_500_000 }
+  counts = Counts { today: 6_500_000, converted: 1_500_000, top_up: 2_000_000, sold: 2_500_000 }
   auditor = Auditor(tidy)
   expect auditor.confirms(tidy_offer, :settled(counts))
 
@@ -29,7 +29,7 @@ test "it confirms only the right outcome" {
   wrong: List<Outcome> = [
     :impossible,
     :wiped_out,
-    :settled(Counts { ..counts, existing: counts.existing + slip }),
+    :settled(Counts { ..counts, today: counts.today + slip }),
     :settled(Counts { ..counts, converted: counts.converted + slip }),
     :settled(Counts { ..counts, top_up: counts.top_up + slip }),
     :settled(Counts { ..counts, sold: counts.sold + slip }),
@@ -45,7 +45,7 @@ test "it refuses counts that agree with their own prices, but aren't the largest
   }
 
   offer = Offer { valuation: 1000, raise: 1 }
-  counts = Counts { existing: 100, converted: each(99, 100), top_up: 0, sold: 0 }
+  counts = Counts { today: 100, converted: each(99, 100), top_up: 0, sold: 0 }
   expect Ownership(company, offer, counts).early == [counts.converted]
   expect Auditor(company).confirms(offer, :settled(counts)) == (counts.converted == 100)
 }
@@ -55,9 +55,7 @@ test "no terms or totals make a bound overflow" (
   offer: Offer,
   total: Shares,
 ) {
-  holders: List<Holder> = [
-    Holder { name: "Ana", role: :team, shares: each(1, max_existing_shares) },
-  ]
+  holders: List<Holder> = [Holder { name: "Ana", role: :team, shares: each(1, max_todays_shares) }]
   auditor = Auditor(Company { holders, agreements, pool_target: each(0, 9999) })
   least = auditor.below_answer(offer, min(total, auditor.limit) + 1)
   if auditor.above_answer(offer, total) is not none {

@@ -23,7 +23,7 @@ pub simd fn Solver.solve_rows(self, offers: OfferRows) -> Batch {
   @settle(offers, edit counts)
 
   settled = lanes_where(k => {
-    @existing + counts.converted[k] + counts.top_up[k] + counts.sold[k] <= limits[k]
+    @today + counts.converted[k] + counts.top_up[k] + counts.sold[k] <= limits[k]
   })
 
   rounds = Rounds {

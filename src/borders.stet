@@ -22,7 +22,7 @@ pub data Border {
 pub fn Border.new(company: Company, most_votes: Int) -> Border {
   claim result.most_votes == most_votes
 
-  limit = company.existing_shares() * max_growth
+  limit = company.count_today() * max_growth
   Border {
     most_votes,
     inside_total: Int(total_with_votes(company, most_votes).clamp(0, limit)),
@@ -32,7 +32,7 @@ pub fn Border.new(company: Company, most_votes: Int) -> Border {
 
 // The total after a first round that gives investors this many shares.
 fn total_with_votes(company: Company, new_votes: Int) -> i128 {
-  before_top_up = i128(company.existing_shares() + new_votes)
+  before_top_up = i128(company.count_today() + new_votes)
   max(before_top_up, (before_top_up - company.pool) * whole / (whole - company.pool_target))
 }
 

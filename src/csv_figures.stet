@@ -10,7 +10,7 @@ import ./ownership { is_vote_limit, most_new_votes }
 import ./rows { Lanes, WholeRow, all_lanes, has_lane, whole_parts, width }
 import ./solver { Batch, Solver }
 import ./splits { is_possible }
-import ./terms { Company, Dollars, ExistingShares, Offer, Shares, max_dollars }
+import ./terms { Company, Dollars, TodaysShares, Offer, Shares, max_dollars }
 
 // The numbers that vary from row to row. The other early investors' shares follow the first's.
 pub type Figure =
@@ -92,9 +92,9 @@ pub type Tabulator {
   registrar: Registrar,
   most_new_votes: Int,
   todays_votes: Shares,
-  todays_shares: ExistingShares,
+  today: TodaysShares,
 }
-  claim @registrar.company == @solver.company and @todays_shares == @solver.company.today()
+  claim @registrar.company == @solver.company and @today == @solver.company.today()
   claim @todays_votes == @solver.company.held_by(:team) + @solver.company.held_by(:investor)
   claim is_vote_limit(@solver.company, @solver.company.control_above, @most_new_votes)
 
@@ -106,7 +106,7 @@ pub fn Tabulator.new(take company: Company) -> Tabulator {
     registrar: Registrar(company),
     most_new_votes: most_new_votes(company, company.control_above),
     todays_votes: company.shares_of(:team) + company.shares_of(:investor),
-    todays_shares: company.existing_shares(),
+    today: company.count_today(),
     solver: Solver(company),
   }
 }
@@ -231,7 +231,7 @@ inline fn Tabulator.set_totals(self, rounds: Rounds, edit figures: [WholeRow]) {
   var prices = [0.0; width], votes = [0; width], totals = [0; width]
   var pool = [0; width], sold = [0; width]
   for k in 0..width {
-    pre_money = @todays_shares + rounds.converted[k] + rounds.top_up[k]
+    pre_money = @today + rounds.converted[k] + rounds.top_up[k]
     prices[k] = F64(rounds.valuation[k]) / F64(pre_money)
     votes[k] = @todays_votes + rounds.converted[k] + rounds.sold[k]
     totals[k] = pre_money + rounds.sold[k]

@@ -53,9 +53,9 @@ simd fn Solver.lower_bound(self, offers: OfferRows, most: CountRows) -> CountRow
     pool_rate[k] = @pool_part * (1.0 + sold_rate[k])
     rate = pool_rate[k] * aimed
     gain = if most.top_up[k] > 0.0 { 1.0 / (1.0 - rate) } else { 0.0 }
-    base = (rate * @existing - (@pool + most_pool_loss)) * gain
+    base = (rate * @today - (@pool + most_pool_loss)) * gain
     slope = rate * gain
-    fixed = aimed * (rates.existing[k] * @existing + rates.top_up[k] * base) - early_loss
+    fixed = aimed * (rates.today[k] * @today + rates.top_up[k] * base) - early_loss
     feedback = aimed * (rates.converted[k] + rates.top_up[k] * slope)
     converted[k] = larger(fixed / (1.0 - feedback), 0.0)
     top_up[k] = larger(base + slope * converted[k], 0.0)
@@ -63,7 +63,7 @@ simd fn Solver.lower_bound(self, offers: OfferRows, most: CountRows) -> CountRow
 
   // No count may pass the limit, so a wipeout is scaled down until it's only just one.
   for k in 0..width {
-    issued = (@existing + converted[k] + top_up[k]) * (1.0 + sold_rate[k]) - @existing
+    issued = (@today + converted[k] + top_up[k]) * (1.0 + sold_rate[k]) - @today
     scale = smaller(@limit / issued, 1.0)
     converted[k] = smaller(scale * converted[k], most.converted[k])
     top_up[k] = smaller(scale * top_up[k], most.top_up[k])
@@ -71,16 +71,14 @@ simd fn Solver.lower_bound(self, offers: OfferRows, most: CountRows) -> CountRow
 
   var sold = [0.0; width]
   for k in 0..width {
-    owed = rates.existing[k] * @existing
-      + rates.converted[k] * converted[k]
-      + rates.top_up[k] * top_up[k]
-    pool_owed = pool_rate[k] * (@existing + converted[k] + top_up[k])
+    owed = rates.today[k] * @today + rates.converted[k] * converted[k] + rates.top_up[k] * top_up[k]
+    pool_owed = pool_rate[k] * (@today + converted[k] + top_up[k])
     is_owed = (converted[k] <= larger(owed * demanded - early_loss, 0.0))
       & (top_up[k] <= larger(pool_owed * demanded - (@pool + most_pool_loss), 0.0))
 
     converted[k] = if is_owed { converted[k].floor() } else { 0.0 }
     top_up[k] = if is_owed { top_up[k].floor() } else { 0.0 }
-    bought = sold_rate[k] * (@existing + converted[k] + top_up[k]) * demanded
+    bought = sold_rate[k] * (@today + converted[k] + top_up[k]) * demanded
     sold[k] = smaller(bought.floor(), most.sold[k])
   }
 

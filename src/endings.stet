@@ -44,7 +44,7 @@ pub spec fn is_plain(company: Company, offer: Offer, outcome: Outcome) -> Bool {
     :settled(counts) => {
       issue = Issue { converted: counts.converted, top_up: counts.top_up, sold: counts.sold }
       first_verdict(company, offer).settles()
-        and counts.existing == company.today()
+        and counts.today == company.today()
         and issue == answer(company, offer)
     }
   }

@@ -9,7 +9,7 @@ import ./later_model { after, all_leave_room, leaves_room, threshold }
 import ./model { Issue }
 import ./ownership { is_vote_limit, most_new_votes }
 import ./pricing { Counts, buys }
-import ./terms { Company, ExistingShares, LaterRound, Offer, Shares, max_growth, whole }
+import ./terms { Company, TodaysShares, LaterRound, Offer, Shares, max_growth, whole }
 
 // How a scenario's rounds go. They're numbered from 0, which is the first.
 pub type Course = settled(List<Counts>) | impossible(round: Size) | wiped_out(round: Size)
@@ -41,7 +41,7 @@ spec fn wipes_out(company: Company, first: Issue, round: Int) -> Bool {
 
 spec fn are_settled(company: Company, first: Issue, rounds: [Counts]) -> Bool {
   every round, counts in rounds {
-    counts.existing == company.today()
+    counts.today == company.today()
       and counts.issue() == after(company, first, round)
       and not wipes_out(company, first, round)
   }
@@ -57,7 +57,7 @@ pub spec fn is_loss(company: Company, first: Issue, last: Int, loss: Size?) -> B
 
 pub type Follower {
   pub readonly company: read Company,
-  pub readonly today: ExistingShares,
+  pub readonly today: TodaysShares,
   pub readonly limit: Shares,  // A larger total wipes out today's holders.
   most_new_votes: List<Int>,   // Each round has its own.
 }
@@ -70,7 +70,7 @@ pub type Follower {
 pub fn Follower.new(company: Company) -> Follower {
   claim result.company == company
 
-  today = company.existing_shares()
+  today = company.count_today()
   Follower {
     company,
     today,
@@ -97,7 +97,7 @@ pub fn Follower.follow(self, first: Outcome) -> Course {
     (round, Issue { converted, top_up, sold }) = (rounds.size, issue)
     if @is_wipeout(issue) { return :wiped_out(round) }
 
-    rounds.push(Counts { existing: @today, converted, top_up, sold })
+    rounds.push(Counts { today: @today, converted, top_up, sold })
     next = @company.later.get(round) else return :settled(rounds)
     issue = @settle(next, issue)
   }

@@ -2,7 +2,7 @@ import random
 import ./plain { Stage, Story }
 import ./samples { Scale, any_company_with_later_rounds, any_offer, series_b, tidy, tidy_offer }
 import ./solver { Solver }
-import ./terms { BasisPoints, Holder, max_dollars, max_existing_shares, max_shares }
+import ./terms { BasisPoints, Holder, max_dollars, max_todays_shares, max_shares }
 
 // Follows a scenario both ways.
 fn checked(company: Company, offer: Offer) -> Story {
@@ -69,10 +69,9 @@ test "the first impossible round is named, even after a wipeout" {
 
 test "a wipeout is measured by the file's own shares, up to the largest total" {
   hundredfold = later_round(99_000, 1000)
-  expect checked_alone(max_existing_shares, [hundredfold, hundredfold]) is :settled([_, _, last])
+  expect checked_alone(max_todays_shares, [hundredfold, hundredfold]) is :settled([_, _, last])
     and last.total == max_shares
-  expect checked_alone(max_existing_shares, [hundredfold, later_round(99_001, 1000)])
-    == :wiped_out(2)
+  expect checked_alone(max_todays_shares, [hundredfold, later_round(99_001, 1000)]) == :wiped_out(2)
 }
 
 test "the most extreme rounds are wipeouts, and don't overflow" {
@@ -81,7 +80,7 @@ test "the most extreme rounds are wipeouts, and don't overflow" {
     later_round(max_dollars - 1, max_dollars, pool_target: 5000),
     later_round(90_009_000, max_dollars, pool_target: 9999),
   )
-  expect checked_alone(each(1, max_existing_shares), [round]) == :wiped_out(1)
+  expect checked_alone(each(1, max_todays_shares), [round]) == :wiped_out(1)
 }
 
 test "a round that leaves a thousandth settles at the largest counts" {

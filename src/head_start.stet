@@ -9,8 +9,8 @@ part of solver
 
 const most_guesses = 8
 
-// The early investors are owed this many shares for each existing, converted and top-up share.
-data RateRows { existing: Row, converted: Row, top_up: Row }
+// The early investors are owed this many shares for each of today's, converted and top-up shares.
+data RateRows { today: Row, converted: Row, top_up: Row }
 
 // No lane starts above its item of `limits`.
 simd fn Solver.head_start(self, offers: OfferRows, limits: Row) -> CountRows {
@@ -32,10 +32,9 @@ simd fn Solver.head_start(self, offers: OfferRows, limits: Row) -> CountRows {
     rates = @rates_at(offers, converted, top_up)
     var pool_owed = [0.0; width], unfinished = [0.0; width]
     for k in 0..width {
-      pre_money = @existing + converted[k] + top_up[k]
-      owed = rates.existing[k] * @existing
-        + rates.converted[k] * converted[k]
-        + rates.top_up[k] * top_up[k]
+      pre_money = @today + converted[k] + top_up[k]
+      owed =
+        rates.today[k] * @today + rates.converted[k] * converted[k] + rates.top_up[k] * top_up[k]
       pool_owed[k] = pool_rate[k] * pre_money * demanded
       covers = (owed * demanded <= converted[k]) & (pool_owed[k] <= @pool + top_up[k])
       unfinished[k] = if covers { 0.0 } else { limits[k] }
@@ -51,9 +50,9 @@ simd fn Solver.head_start(self, offers: OfferRows, limits: Row) -> CountRows {
     for k in 0..width {
       rate = pool_rate[k] * aimed
       gain = if pool_owed[k] > @pool { pool_gain[k] } else { 0.0 }
-      base = (rate * @existing - @pool) * gain
+      base = (rate * @today - @pool) * gain
       slope = rate * gain
-      fixed = aimed * (rates.existing[k] * @existing + rates.top_up[k] * base)
+      fixed = aimed * (rates.today[k] * @today + rates.top_up[k] * base)
       feedback = aimed * (rates.converted[k] + rates.top_up[k] * slope)
       converted[k] = larger(fixed / (1.0 - feedback), 0.0)
       top_up[k] = larger(base + slope * converted[k], 0.0)
@@ -72,19 +71,19 @@ inline fn Solver.rates_at(self, offers: OfferRows, converted: Row, top_up: Row) 
   // A guess may be infinite. `larger` keeps its NaN out of the search that the lanes share.
   var post_worth = [0.0; width], pre_worth = [0.0; width]
   for k in 0..width {
-    price = offers.valuation[k] / (@existing + converted[k] + top_up[k])
-    post_worth[k] = larger(price * (@existing + converted[k]), 0.0)
-    pre_worth[k] = larger(price * (@existing + top_up[k]), 0.0)
+    price = offers.valuation[k] / (@today + converted[k] + top_up[k])
+    post_worth[k] = larger(price * (@today + converted[k]), 0.0)
+    pre_worth[k] = larger(price * (@today + top_up[k]), 0.0)
   }
 
   post = @post_money.ladder.total_at(post_worth)
   pre = @pre_money.ladder.total_at(pre_worth)
-  var rates = RateRows { existing: [0.0; width], converted: [0.0; width], top_up: [0.0; width] }
+  var rates = RateRows { today: [0.0; width], converted: [0.0; width], top_up: [0.0; width] }
   for k in 0..width {
     by_discount = (post.buying_power[k] + pre.buying_power[k]) * offers.reciprocal[k]
     rates.converted[k] = by_discount + post.ceiling_part[k]
     rates.top_up[k] = by_discount + pre.ceiling_part[k]
-    rates.existing[k] = rates.converted[k] + pre.ceiling_part[k]
+    rates.today[k] = rates.converted[k] + pre.ceiling_part[k]
   }
 
   rates

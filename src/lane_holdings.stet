@@ -6,7 +6,7 @@ import ./model { Prices, buys, early_shares, early_total, uses_ceiling }
 import ./pricing { Counts, best_deal }
 import ./rows { Lanes, Row, WholeRow, has_lane, lanes_where, larger, raised_ratio }
 import ./rows { whole_part, width }
-import ./terms { Agreement, Basis, Company, Dollars, ExistingShares, Offer, Shares, whole }
+import ./terms { Agreement, Basis, Company, Dollars, TodaysShares, Offer, Shares, whole }
 
 // The solver's answers, which aren't trusted yet.
 pub data Rounds {
@@ -47,7 +47,7 @@ pub spec fn Rounds.prices(self, today: Int, lane: Int) -> Prices {
 }
 
 // What all of a company's batches have in common.
-pub type Registrar { pub readonly company: Company, today: ExistingShares, rates: List<Rates> }
+pub type Registrar { pub readonly company: Company, today: TodaysShares, rates: List<Rates> }
   claim @today == @company.today() and @rates.size == @company.agreements.size
   claim every at, rates in @rates { rates.are_those_of(@company.agreements[at]) }
 
@@ -55,7 +55,7 @@ pub fn Registrar.new(company: Company) -> Registrar {
   claim result.company == company
 
   rates = company.agreements.map(agreement => Rates(agreement))
-  Registrar { company, today: company.existing_shares(), rates }
+  Registrar { company, today: company.count_today(), rates }
 }
 
 // Finds the shares of each early investor, and the lanes in which each agreement uses its ceiling.
@@ -162,22 +162,18 @@ inline fn added(a: WholeRow, b: WholeRow) -> WholeRow {
   sum
 }
 
-fn slow_holding(
-  agreement: Agreement,
-  rounds: Rounds,
-  existing: ExistingShares,
-) -> (WholeRow, Lanes) {
-  claim is_holding(agreement, rounds, existing, result.0, result.1)
+fn slow_holding(agreement: Agreement, rounds: Rounds, today: TodaysShares) -> (WholeRow, Lanes) {
+  claim is_holding(agreement, rounds, today, result.0, result.1)
 
   var shares = [0; width], is_capped = [false; width]
   for k in 0..width {
     invariant every done in 0..k {
-      shares[done] == early_shares(agreement, rounds.prices(existing, done))
-        and is_capped[done] == uses_ceiling(agreement, rounds.prices(existing, done))
+      shares[done] == early_shares(agreement, rounds.prices(today, done))
+        and is_capped[done] == uses_ceiling(agreement, rounds.prices(today, done))
     }
 
     counts = Counts {
-      existing,
+      today,
       converted: rounds.converted[k],
       top_up: rounds.top_up[k],
       sold: rounds.sold[k],
@@ -234,11 +230,7 @@ data WholePriceRows {
   rough_basis: Row,
 }
 
-inline fn WholePriceRows.new(
-  rounds: Rounds,
-  today: ExistingShares,
-  basis: Basis,
-) -> WholePriceRows {
+inline fn WholePriceRows.new(rounds: Rounds, today: TodaysShares, basis: Basis) -> WholePriceRows {
   claim result.is_bounded() and result.are_those_of(rounds, today, basis)
 
   var valuation = [0; width], pre_money = [0; width], spread_over = [0; width]

@@ -30,7 +30,7 @@ test "a lane whose counts are one share out never becomes a row" {
 }
 
 fn quick_lanes(agreement: Agreement) -> Lanes? {
-  prices = WholePriceRows(rounds_of(tidy, tidy_offer), tidy.existing_shares(), :post_money)
+  prices = WholePriceRows(rounds_of(tidy, tidy_offer), tidy.count_today(), :post_money)
   var shares = [0; width]
   Rates(agreement).quick_holding(prices, edit shares)
 }

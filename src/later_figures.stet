@@ -116,7 +116,7 @@ fn first_outcome(follower: Follower, first: [WholeRow], lane: Int) -> Outcome {
   top_up = first[Int(Figure.pool)][lane] - follower.company.pool
   sold = first[Int(Figure.sold)][lane]
   converted = first[Int(Figure.total)][lane] - follower.today - top_up - sold
-  :settled(Counts { existing: follower.today, converted, top_up, sold })
+  :settled(Counts { today: follower.today, converted, top_up, sold })
 }
 
 simd fn set_round(courses: [Course], at: Size, valuation: Dollars, edit figures: [WholeRow]) {

@@ -40,7 +40,7 @@ pub fn Ownership.new(company: Company, offer: Offer, counts: Counts) -> Ownershi
 
   pool = max(company.pool, Int(i128(counts.total()) * company.pool_target / whole))
   sold = Int(counts.round_price(offer.valuation).shares_for(offer.raise))
-  is_settled = holders.sum() + company.pool == counts.existing
+  is_settled = holders.sum() + company.pool == counts.today
     and early.sum() == counts.converted
     and pool == company.pool + counts.top_up
     and sold == counts.sold
@@ -85,7 +85,7 @@ pub data Votes { team: Int, others: Int }
 pub fn Votes.new(company: Company, counts: Counts) -> Votes {
   // Every share has a vote, apart from the pool's and the nonvoting ones.
   claim result.team == company.held_by(:team)
-  claim if counts.existing == company.today() {
+  claim if counts.today == company.today() {
     result.total() == counts.total() - company.pool - counts.top_up - company.held_by(:nonvoting)
   }
 

@@ -6,7 +6,7 @@ import ./samples { Scale, any_company, any_offer, tidy, tidy_offer }
 import ./solver { Solver }
 
 const tidy_counts = Counts {
-  existing: 6_500_000,
+  today: 6_500_000,
   converted: 1_500_000,
   top_up: 2_000_000,
   sold: 2_500_000,
@@ -30,7 +30,7 @@ test "counts that are one share out never become a table" {
 }
 
 test "nor does a later round that starts from other holdings, or shrinks the pool" {
-  right = Counts { existing: 6_500_000, converted: 4_000_000, top_up: 5_500_000, sold: 4_000_000 }
+  right = Counts { today: 6_500_000, converted: 4_000_000, top_up: 5_500_000, sold: 4_000_000 }
   expect after_later_round(right)[5..] == [6_000_000, 2_500_000, 4_000_000]
 
   wrong = each(

@@ -55,11 +55,11 @@ fn leaves_room(company: Company, offer: Offer) -> Bool {
 pub fn solve(company: Company, offer: Offer) -> Answer {
   if not leaves_room(company, offer) { return :impossible }
 
-  existing = company.holders.sum(holder => holder.shares) + company.pool
-  limit = existing * 10_000
+  today = company.holders.sum(holder => holder.shares) + company.pool
+  limit = today * 10_000
   var converted = limit, top_up = limit, sold = limit
   loop {
-    total = existing + converted + top_up + sold
+    total = today + converted + top_up + sold
     price = ratio(offer.valuation, total - sold)
 
     var owed = List<i128>(), by_ceiling = List<Bool>()
@@ -68,7 +68,7 @@ pub fn solve(company: Company, offer: Offer) -> Answer {
       var capped = discounted
       if agreement.ceiling is some(ceiling) {
         added = if ceiling.basis is :post_money { converted } else { top_up }
-        capped = ratio(ceiling.valuation, existing + added)
+        capped = ratio(ceiling.valuation, today + added)
       }
 
       owed.push(max(buy(agreement.amount, discounted), buy(agreement.amount, capped)))

@@ -25,8 +25,8 @@ pub inline fn Solver.crossing(self, turn: Turn, price: PriceLine, pool_loss: F64
       turn.threshold,
     )
     :pre_money => {
-      held = @existing - pool
-      without_top_up = (turn.threshold - @existing * price.base) / (@existing * price.slope)
+      held = @today - pool
+      without_top_up = (turn.threshold - @today * price.base) / (@today * price.slope)
       with_top_up =
         (turn.threshold - pool_for_raise - held * price.base) / (@pool_part + held * price.slope)
       if held > 0.0 { smaller(with_top_up, without_top_up) } else { without_top_up }
@@ -44,7 +44,7 @@ pub data GuessRows { valuation: Row, slope: Row }
 pub simd fn Solver.guess_turns(self, turns: TurnRows) -> GuessRows {
   // Rounding takes half a share from each early investor on average, and seldom more than this.
   count = F64(@company.agreements.size)
-  existing = @existing - (count / 2.0 + count.sqrt())
+  effective = @today - (count / 2.0 + count.sqrt())
 
   var valuation = [0.0; width], slope = [0.0; width], base = [0.0; width]
   var post_worth = turns.threshold, pre_worth = turns.threshold, top_up = [@pool_part; width]
@@ -54,7 +54,7 @@ pub simd fn Solver.guess_turns(self, turns: TurnRows) -> GuessRows {
     for k in 0..width {
       kept = 1.0 - post.ceiling_part[k]
       top_up_cost = if top_up[k] > 0.0 { kept + pre.ceiling_part[k] } else { 0.0 }
-      per_share = 1.0 / (existing + @existing * pre.ceiling_part[k] - @pool * top_up_cost)
+      per_share = 1.0 / (effective + @today * pre.ceiling_part[k] - @pool * top_up_cost)
       pool_cost = @pool_part * top_up_cost
       slope[k] = (kept - pool_cost) * per_share
       base[k] =
@@ -75,7 +75,7 @@ pub simd fn Solver.guess_turns(self, turns: TurnRows) -> GuessRows {
       price = base[k] + slope[k] * valuation[k]
       top_up[k] = larger(@pool_part * (valuation[k] + turns.raise[k]) - @pool * price, 0.0)
       post_worth[k] = larger(valuation[k] - top_up[k], 0.0)
-      pre_worth[k] = larger(@existing * price + top_up[k], 0.0)
+      pre_worth[k] = larger(@today * price + top_up[k], 0.0)
     }
   }
 

@@ -1,17 +1,17 @@
 // The prices that follow from a round's share counts, and the shares that those prices buy.
 import ./model { Issue }
-import ./terms { Agreement, BasisPoints, Ceiling, Dollars, ExistingShares, Shares }
+import ./terms { Agreement, BasisPoints, Ceiling, Dollars, TodaysShares, Shares }
 import ./terms { max_dollars, max_shares, whole }
 
 // The shares that a company has after a round, by where they came from.
 pub data Counts {
-  existing: ExistingShares,
+  today: TodaysShares,
   converted: Shares,  // These go to the early investors,
   top_up: Shares,     // these to the employee pool,
   sold: Shares,       // and these to the new investors.
-} where existing + converted + top_up + sold <= max_shares
+} where today + converted + top_up + sold <= max_shares
 
-pub fn Counts.total(self) -> Shares { @existing + @converted + @top_up + @sold }
+pub fn Counts.total(self) -> Shares { @today + @converted + @top_up + @sold }
 
 pub inline fn Counts.issue(self) -> Issue {
   Issue { converted: @converted, top_up: @top_up, sold: @sold }
@@ -64,7 +64,7 @@ pub fn Counts.round_price(self, valuation: Dollars, discount: BasisPoints = 0) -
   // At this price, all but the new investors' shares are worth the valuation, less the discount.
   claim result.cost * (@total() - @sold) == valuation * (10_000 - discount) * result.shares
 
-  Price { cost: valuation * (whole - discount), shares: @existing + @converted + @top_up }
+  Price { cost: valuation * (whole - discount), shares: @today + @converted + @top_up }
 }
 
 fn Counts.ceiling_price(self, ceiling: Ceiling) -> Price {
@@ -77,7 +77,7 @@ fn Counts.ceiling_price(self, ceiling: Ceiling) -> Price {
     :pre_money => @top_up
   }
 
-  Price { cost: ceiling.valuation * whole, shares: @existing + added }
+  Price { cost: ceiling.valuation * whole, shares: @today + added }
 }
 
 // The part of an agreement that set its price.
@@ -101,7 +101,7 @@ pub fn best_deal(agreement: Agreement, valuation: Dollars, counts: Counts) -> De
   }
 
   // The clause and the shares are the plain version's.
-  spec plain = model.prices(valuation, counts.existing, counts.converted, counts.top_up)
+  spec plain = model.prices(valuation, counts.today, counts.converted, counts.top_up)
   claim (result.clause is :ceiling) == model.uses_ceiling(agreement, plain)
   claim result.price.shares_for(amount) == model.early_shares(agreement, plain)
 

@@ -1,4 +1,4 @@
-const counts = Counts { existing: 7_000_000, converted: 1_000_000, top_up: 2_000_000, sold: 0 }
+const counts = Counts { today: 7_000_000, converted: 1_000_000, top_up: 2_000_000, sold: 0 }
 
 // What $100,000 buys when there are ten million pre-money shares.
 fn bought(valuation: Dollars, discount: BasisPoints, ceiling: Ceiling?) -> (Clause, Int) {

@@ -76,7 +76,7 @@ fn Auditor.converted_owed(self, offer: Offer, issue: Issue) -> i128 {
 inline fn early_shares(
   agreement: Agreement,
   valuation: Dollars,
-  today: ExistingShares,
+  today: TodaysShares,
   issue: Issue,
 ) -> i128 {
   spec prices = model.prices(valuation, today, issue.converted, issue.top_up)

@@ -60,7 +60,7 @@ inline fn Solver.reprice(
   }
 
   for k in 0..lanes {
-    pre_money = @existing + counts.converted[k] + counts.top_up[k]
+    pre_money = @today + counts.converted[k] + counts.top_up[k]
     counts.sold[k] = smaller(counts.sold[k], offers.shares_sold(pre_money, k))
     total[k] = pre_money + counts.sold[k]
   }
@@ -75,10 +75,10 @@ inline fn Solver.reprice(
 inline fn Solver.prices(self, offers: OfferRows, counts: CountRows, basis: Basis) -> PriceRows {
   var pre_money = [0.0; width], per_dollar = [0.0; width], spread_over = [0.0; width]
   for k in 0..width {
-    pre_money[k] = @existing + counts.converted[k] + counts.top_up[k]
+    pre_money[k] = @today + counts.converted[k] + counts.top_up[k]
     per_dollar[k] = pre_money[k] * offers.reciprocal[k]
     spread_over[k] =
-      @existing + (if basis is :post_money { counts.converted[k] } else { counts.top_up[k] })
+      @today + (if basis is :post_money { counts.converted[k] } else { counts.top_up[k] })
   }
 
   PriceRows { valuation: offers.valuation, pre_money, per_dollar, basis: spread_over }

@@ -31,7 +31,7 @@ fn Group.new(all: [Early], basis: Basis) -> Group {
 pub type Solver {
   pub readonly company: Company,
   pub readonly auditor: Auditor,
-  existing: F64,
+  today: F64,
   limit: F64,  // A larger total wipes out today's holders.
   pool: F64,
   pool_points: F64,
@@ -49,8 +49,8 @@ pub fn Solver.new(take company: Company) -> Solver {
   earlies = company.agreements.map(agreement => Early(agreement))
   Solver {
     auditor: Auditor(company),
-    existing: F64(company.existing_shares()),
-    limit: F64(company.existing_shares() * max_growth),
+    today: F64(company.count_today()),
+    limit: F64(company.count_today() * max_growth),
     pool: F64(company.pool),
     pool_points: F64(company.pool_target),
     pool_part: raised_ratio(F64(company.pool_target), F64(whole)),
@@ -212,10 +212,10 @@ inline fn Solver.outcome(self, limits: Row, counts: CountRows, lane: Int) -> Out
   if limits[lane] == 0.0 { return :impossible }
 
   (converted, top_up, sold) = (counts.converted[lane], counts.top_up[lane], counts.sold[lane])
-  if @existing + converted + top_up + sold > @limit { return :wiped_out }
+  if @today + converted + top_up + sold > @limit { return :wiped_out }
 
   :settled(Counts {
-    existing: to_whole(@existing),
+    today: to_whole(@today),
     converted: to_whole(converted),
     top_up: to_whole(top_up),
     sold: to_whole(sold),

@@ -2,7 +2,7 @@ import random
 import ./plain
 import ./samples { Scale, any_company, any_crowded_company, any_offer, tidy, tidy_offer }
 import ./stakes
-import ./terms { Agreement, Ceiling, Holder, max_dollars, max_existing_shares, max_shares }
+import ./terms { Agreement, Ceiling, Holder, max_dollars, max_todays_shares, max_shares }
 
 fn plain_outcome(company: Company, offer: Offer) -> Outcome {
   match plain.solve(company, offer) {
@@ -10,8 +10,8 @@ fn plain_outcome(company: Company, offer: Offer) -> Outcome {
     :wiped_out => :wiped_out
     :settled(answer) => {
       converted = answer.early.sum()
-      existing = answer.total - converted - answer.top_up - answer.sold
-      :settled(Counts { existing, converted, top_up: answer.top_up, sold: answer.sold })
+      today = answer.total - converted - answer.top_up - answer.sold
+      :settled(Counts { today, converted, top_up: answer.top_up, sold: answer.sold })
     }
   }
 }
@@ -26,7 +26,7 @@ fn checked(shares: Int, agreements: List<Agreement>, valuation: Int, raise: Int)
 }
 
 test "the round that was worked by hand" {
-  counts = Counts { existing: 6_500_000, converted: 1_500_000, top_up: 2_000_000, sold: 2_500_000 }
+  counts = Counts { today: 6_500_000, converted: 1_500_000, top_up: 2_000_000, sold: 2_500_000 }
   expect Solver(tidy).solve([tidy_offer]) == [:settled(counts)]
   expect Solver(tidy).solve([]).is_empty()
 }
@@ -57,14 +57,14 @@ test "120% is impossible even if rounding down would give the investors nothing"
 
 test "one dollar short of the whole company is a wipeout, and is quick to find" {
   agreement = Agreement { name: "Angel", amount: max_dollars - 1 }
-  expect checked(each(1, max_existing_shares), [agreement], max_dollars, 1) == :wiped_out
+  expect checked(each(1, max_todays_shares), [agreement], max_dollars, 1) == :wiped_out
 }
 
 test "the largest total settles, and a dollar more is a wipeout" {
-  expect checked(max_existing_shares, [], 1000, 9_999_000) is :settled(counts)
+  expect checked(max_todays_shares, [], 1000, 9_999_000) is :settled(counts)
     and counts.total() == max_shares
-  expect checked(max_existing_shares, [], 1000, 9_999_001) == :wiped_out
-  expect checked(max_existing_shares, [], 1, max_dollars) == :wiped_out
+  expect checked(max_todays_shares, [], 1000, 9_999_001) == :wiped_out
+  expect checked(max_todays_shares, [], 1, max_dollars) == :wiped_out
 }
 
 test "terms that leave a thousandth settle slowly, but exactly" {

@@ -12,11 +12,11 @@ pub const max_shares = 1_000_000_000_000_000
 
 // A round that multiplies the number of shares by more than this wipes out today's holders.
 pub const max_growth = 10_000
-pub const max_existing_shares = max_shares / max_growth
+pub const max_todays_shares = max_shares / max_growth
 
 pub type Dollars = Int where 1 <= it <= max_dollars
 pub type Shares = Int where 0 <= it <= max_shares
-pub type ExistingShares = Int where 1 <= it <= max_existing_shares
+pub type TodaysShares = Int where 1 <= it <= max_todays_shares
 pub type BasisPoints = Int where 0 <= it < whole
 
 // The lines that an ownership table has besides the holders' and the agreements'.
@@ -38,7 +38,7 @@ pub fn OwnLine.named(name: Str) -> OwnLine? {
 pub type Name = Text where OwnLine.named(it) is none
 
 pub type Role = team | investor | nonvoting
-pub data Holder { name: Name, role: Role, shares: ExistingShares }
+pub data Holder { name: Name, role: Role, shares: TodaysShares }
 
 // Besides today's shares, a post-money ceiling is spread over the early investors' shares, and a
 // pre-money one over the pool's top-up.
@@ -71,7 +71,7 @@ pub data Company {
   pool_target: BasisPoints = 0,       // The pool's part of all the shares after the first round.
   control_above: BasisPoints = half,  // A later round may replace this.
   later: List<LaterRound> = [],
-} where 1 <= holders.sum(holder => holder.shares) + pool <= max_existing_shares
+} where 1 <= holders.sum(holder => holder.shares) + pool <= max_todays_shares
 
 // The valuation is pre-money. Each scenario has its own offer for the first round.
 pub data Offer { valuation: Dollars, raise: Dollars }
@@ -101,7 +101,9 @@ pub fn Company.threshold(self, round: Size) -> BasisPoints {
   threshold
 }
 
-pub fn Company.existing_shares(self) -> ExistingShares {
+// Counts today's shares, which are those in the file. A field or a local that holds them is named
+// `today`, like the spec function that this is checked against.
+pub fn Company.count_today(self) -> TodaysShares {
   claim result == @today()
 
   @holders.sum(holder => holder.shares) + @pool
@@ -119,7 +121,7 @@ pub spec fn Company.today(self) -> Int {
     roles_add_up(@holders)
   }
 
-  claim 1 <= result <= max_existing_shares
+  claim 1 <= result <= max_todays_shares
 
   @holders.sum(holder => holder.shares) + @pool
 }

@@ -2,7 +2,7 @@
 import ./amounts
 import ./grid { Grid, Range }
 import ./terms { Agreement, Basis, BasisPoints, Ceiling, Company, Dollars, Holder, Role }
-import ./terms { LaterRound, Name, Offer, OwnLine, max_existing_shares }
+import ./terms { LaterRound, Name, Offer, OwnLine, max_todays_shares }
 
 pub data Terms { company: Company, grid: Grid }
 
@@ -105,8 +105,8 @@ fn Draft.finish(take self) -> Terms {
   raises = @raises else fail mistake("there's no `raise` line")
   pool = @pool else 0
   today = @holders.sum(holder => i128(holder.shares)) + pool
-  if today > max_existing_shares {
-    fail mistake("today's shares add up to more than {max_existing_shares.with_commas()}")
+  if today > max_todays_shares {
+    fail mistake("today's shares add up to more than {max_todays_shares.with_commas()}")
   }
 
   if pool * 100 > today * max_pool_percent {
@@ -177,11 +177,11 @@ fn range(words: [Str]) -> Range {
 }
 
 fn shares(text: Str, at_least: Int) -> Int {
-  if amounts.read_count(text) is some(count) and at_least <= count <= max_existing_shares {
+  if amounts.read_count(text) is some(count) and at_least <= count <= max_todays_shares {
     return count
   }
 
-  fail expected("whole shares from {at_least} to {max_existing_shares.with_commas()}", text)
+  fail expected("whole shares from {at_least} to {max_todays_shares.with_commas()}", text)
 }
 
 fn dollars(text: Str) -> Dollars {

@@ -94,5 +94,5 @@ proof fn a_loss_decides(company: Company, first: Issue, rounds: [Counts], loss: 
   require are_settled(company, first, rounds), is_loss(company, first, company.later.size, loss)
   claim endings.plain_verdict_of_issue(company, first) == control_verdict(loss)
 
-  prove rounds[0].issue() == first and rounds[company.later.size].existing == company.today()
+  prove rounds[0].issue() == first and rounds[company.later.size].today == company.today()
 }

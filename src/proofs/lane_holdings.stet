@@ -55,7 +55,7 @@ proof fn quick_is_right(
   agreement: Agreement,
   rates: Rates,
   rounds: Rounds,
-  today: ExistingShares,
+  today: TodaysShares,
   prices: WholePriceRows,
   shares: WholeRow,
   lanes: Lanes,
