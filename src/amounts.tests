@@ -1,5 +1,5 @@
 import random
-import ./terms { max_dollars, max_shares }
+import ./printing
 
 test read_dollars {
   "$2.5M"                 => 2_500_000
@@ -33,25 +33,10 @@ test read_percent {
   "0.2"     => none
 }
 
-test dollars {
-  999             => "$999"
-  250_000         => "$250k"
-  10_000_000      => "$10M"
-  1_250_000       => "$1.25M"
-  1_255_000       => "$1,255,000"
-  900_000_000_000 => "$900B"
-}
-
-test percent {
-  2, 3 => "66.67%"
-  0, 5 => "0.00%"
-  5, 5 => "100.00%"
-}
-
 test "what's printed reads back the same" (amount: Dollars, zeros: u8, points: BasisPoints) {
   rounded = max(amount - amount % Int(10).pow(zeros % 10), 1)
-  expect read_dollars(dollars(rounded)) == rounded
-  expect read_percent(basis_points(points)) == points
+  expect read_dollars(printing.dollars(rounded)) == rounded
+  expect read_percent(printing.basis_points(points)) == points
 }
 
 test "however a number's digits are grouped, it's read as itself or refused" (seed: u64) {
@@ -85,38 +70,4 @@ test "a fraction below 1 is read with a point, and refused with a comma" (seed: 
   }
 
   expect read_percent("{fraction.replace(".", ",")}%") is none
-}
-
-test "a tiny price isn't shown as free" {
-  expect per_share(Price { cost: 8000, shares: 1 }) == "$0.8000"
-  expect per_share(Price { cost: 1, shares: 8 }) == "$0.0000125"
-}
-
-fn expect_prices(fractions: [(Int, Int)]) {
-  var prices = [1.0; width]
-  for k, (amount, shares) in fractions { prices[k] = F64(amount) / F64(shares) }
-  shown = shown_prices(prices)
-  for k, (amount, shares) in fractions {
-    places = 4 + (shown.zeros[k].to_int() else panic("a count is whole"))
-    expect "${shown.dollars[k].to_fixed(0)}.{shown.fraction[k].to_fixed(0).pad_start(places, '0')}"
-      == per_share(Price { cost: amount * whole, shares })
-  }
-}
-
-test "lanes round the extreme prices, and those that carry or gain a place" {
-  expect_prices([(1, max_shares), (max_dollars, 1), (max_dollars, 7), (199_999, 200_000)])
-  expect_prices([(1, 100), (9999, 1_000_000), (999_999, 100_000_000), (1, 1000), (1, 32)])
-}
-
-test "lanes round any prices, and those that are halfway between two that can be shown" (
-  seed: u64,
-) {
-  var rng = random.new(seed)
-  expect_prices(List.filled_by(width, _ => {
-    (1 + (rng.below(max_dollars) >> rng.below(40)), 1 + (rng.below(max_shares) >> rng.below(50)))
-  }))
-
-  expect_prices(List.filled_by(width, k => {
-    (1 + 2 * rng.below(1 << k), 20_000 * Int(10).pow(rng.below(4)))
-  }))
 }

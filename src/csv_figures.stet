@@ -2,7 +2,7 @@
 // keep.
 part proofs/csv_figures
 
-import ./amounts { shown_prices }
+import ./csv_prices { shown_prices }
 import ./endings { Verdict, plain_verdict }
 import ./lane_holdings { Registrar, Rounds, are_others_right, is_holding }
 import ./model { buys, early_shares, early_total, uses_ceiling }

@@ -1,8 +1,8 @@
 // The numbers that later rounds add to a batch of the CSV's rows.
 part proofs/later_figures
 
-import ./amounts { shown_prices }
 import ./csv_figures { Figure, first_early }
+import ./csv_prices { shown_prices }
 import ./endings { Outcome, Verdict, plain_verdict_of_outcome }
 import ./follower { Course, Follower, is_course }
 import ./later_model { after }

@@ -12,6 +12,7 @@ import ./sweep_report
 import ./terms { Dollars, Offer }
 import ./terms_file { Terms }
 import ./turning_points
+import ./printing
 
 // The solver's unchecked answers are only used by the functions that go on to check them.
 claim never uses Solver.classify except [sweep.verdicts, sweep.tally, turning_points.of_control]
@@ -47,7 +48,7 @@ Amount is Shown, FromText {
   // The example has no `$`, since a shell would turn $18M into 8M.
   misfit = "must be {amounts.dollars_hint}, such as 2.5M"
 
-  fn text(self) -> Text { amounts.dollars(@dollars) }
+  fn text(self) -> Text { printing.dollars(@dollars) }
   fn read(text: Str) -> Amount? { Amount { dollars: try amounts.read_dollars(text) } }
 }
 

@@ -1,9 +1,9 @@
 // The full ownership table of each round of one scenario.
 import unicode
-import ./amounts { basis_points, dollars, per_share, percent }
 import ./follower { Follower }
 import ./ownership { Ownership, Votes, holding_names, has_enough_votes }
 import ./pricing { Counts }
+import ./printing { basis_points, dollars, per_share, percent }
 import ./solver { Solver }
 import ./stakes
 import ./terms { Company, Offer, OwnLine, max_growth }

@@ -1,9 +1,9 @@
 import random
-import ./amounts { per_share }
 import ./grid { Range }
 import ./follower { Follower }
 import ./ownership { Ownership, Votes }
 import ./pricing { Counts }
+import ./printing { per_share }
 import ./samples { Scale, any_company, any_company_with_later_rounds, any_grid, tidy }
 import ./solver { Solver }
 import ./terms { Offer }

@@ -1,10 +1,10 @@
 // The report on a sweep. Its summary counts every scenario, and the rest shows as many as fit.
 import unicode { Align }
-import ./amounts { basis_points, dollars, per_share, percent }
 import ./endings { Verdict }
 import ./follower { Course, Follower }
 import ./grid { Grid }
 import ./ownership { Ownership, Votes, holding_names }
+import ./printing { basis_points, dollars, per_share, percent }
 import ./solver { Solver }
 import ./sweep
 import ./terms { Company, Dollars, Offer }

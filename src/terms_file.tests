@@ -1,6 +1,7 @@
 import random
 import ./round_report
 import ./samples { Scale, any_company, any_company_with_later_rounds, any_grid, tidy, tidy_text }
+import ./printing
 
 const least = "team Ana: 100\nvaluation: $5M\nraise: $1M\n"
 
@@ -168,28 +169,31 @@ fn written(given: Terms) -> Text {
   }
 
   for early in company.agreements {
-    text.add("agreement {early.name}: {amounts.dollars(early.amount)}")
-    if early.discount > 0 { text.add(" discount {amounts.basis_points(early.discount)}") }
+    text.add("agreement {early.name}: {printing.dollars(early.amount)}")
+    if early.discount > 0 {
+      text.add(" discount {printing.basis_points(early.discount)}")
+    }
+
     if early.ceiling is some(ceiling) {
       keyword = if ceiling.basis is :post_money { "ceiling" } else { "pre-money-ceiling" }
-      text.add(" {keyword} {amounts.dollars(ceiling.valuation)}")
+      text.add(" {keyword} {printing.dollars(ceiling.valuation)}")
     }
 
     text.add("\n")
   }
 
   for round in company.later {
-    text.add("later {round.name}: {amounts.dollars(round.offer.raise)} at {round.offer.valuation}")
+    text.add("later {round.name}: {printing.dollars(round.offer.raise)} at {round.offer.valuation}")
     if round.pool_target > 0 {
-      text.add(" pool-target {amounts.basis_points(round.pool_target)}")
+      text.add(" pool-target {printing.basis_points(round.pool_target)}")
     }
 
-    if round.control_above is some(part) { text.add(" control {amounts.basis_points(part)}") }
+    if round.control_above is some(part) { text.add(" control {printing.basis_points(part)}") }
     text.add("\n")
   }
 
-  text.add("pool: {company.pool}\npool-target: {amounts.basis_points(company.pool_target)}\n")
-  text.add("control: {amounts.basis_points(company.control_above)}\n")
+  text.add("pool: {company.pool}\npool-target: {printing.basis_points(company.pool_target)}\n")
+  text.add("control: {printing.basis_points(company.control_above)}\n")
   text + "valuation: {written_range(grid.valuations)}\nraise: {written_range(grid.raises)}\n"
 }
 
