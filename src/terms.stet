@@ -71,7 +71,10 @@ pub data Company {
   pool_target: BasisPoints = 0,       // The pool's part of all the shares after the first round.
   control_above: BasisPoints = half,  // A later round may replace this.
   later: List<LaterRound> = [],
-} where 1 <= holders.sum(holder => holder.shares) + pool <= max_todays_shares
+} where 1 <= total_held(holders) + pool <= max_todays_shares
+
+// No number of holders can overflow this, so a file's can be added up before they're accepted.
+pub fn total_held(holders: [Holder]) -> i128 { holders.sum(holder => i128(holder.shares)) }
 
 // The valuation is pre-money. Each scenario has its own offer for the first round.
 pub data Offer { valuation: Dollars, raise: Dollars }

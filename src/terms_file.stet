@@ -2,7 +2,7 @@
 import ./amounts
 import ./grid { Grid, Range }
 import ./terms { Agreement, Basis, BasisPoints, Ceiling, Company, Dollars, Holder, Role }
-import ./terms { LaterRound, Name, Offer, OwnLine, max_todays_shares }
+import ./terms { LaterRound, Name, Offer, OwnLine, max_todays_shares, total_held }
 
 pub data Terms { company: Company, grid: Grid }
 
@@ -55,13 +55,13 @@ fn Draft.add(edit self, line: Str) {
   if Role.from_name(keyword) is some(role) {
     @holders.push(Holder { name: @new_name(name), role, shares: shares(value, at_least: 1) })
   } else if keyword == "agreement" {
-    @agreements.push(agreement(@new_deal_name(name), value.words().list()))
+    @agreements.push(agreement(@new_deal_name(:agreement, name), value.words().list()))
   } else if keyword == "later" {
     if @later.size == max_later_rounds {
       fail mistake("there can't be more than {max_later_rounds} `later` lines")
     }
 
-    @later.push(later_round(@new_deal_name(name), value.words().list()))
+    @later.push(later_round(@new_deal_name(:later_round, name), value.words().list()))
   } else {
     @add_setting(label.trim(), value)
   }
@@ -75,11 +75,19 @@ fn Draft.new_name(edit self, given: Str?) -> Name {
   name
 }
 
-// In the name of an agreement or a later round, a sum or a percentage is likely a misplaced term.
-fn Draft.new_deal_name(edit self, given: Str?) -> Name {
+type DealKind = agreement | later_round
+
+// A colon that comes too late makes some of a deal's terms part of its name, and what's left of the
+// line may still make sense. These are the two signs of that.
+fn Draft.new_deal_name(edit self, deal: DealKind, given: Str?) -> Name {
   name = @new_name(given)
   if name.has('$') or name.has('%') {
     fail mistake("terms go after the colon, so this name can't contain `$` or `%`")
+  }
+
+  // Otherwise the ceiling in `agreement Angel 500k ceiling: $6M` would be taken for the amount.
+  if deal is :agreement and name.words().last() is some("ceiling" | "pre-money-ceiling") {
+    fail mistake("expected the colon before the amount, as in `agreement Bo: $500k ceiling $6M`")
   }
 
   name
@@ -104,8 +112,10 @@ fn Draft.finish(take self) -> Terms {
   valuations = @valuations else fail mistake("there's no `valuation` line")
   raises = @raises else fail mistake("there's no `raise` line")
   pool = @pool else 0
-  today = @holders.sum(holder => i128(holder.shares)) + pool
-  if today > max_todays_shares {
+
+  // The team has at least one share. Testing all that `Company` requires saves a second count.
+  today = total_held(@holders) + pool
+  if not (1 <= today <= max_todays_shares) {
     fail mistake("today's shares add up to more than {max_todays_shares.with_commas()}")
   }
 
@@ -126,11 +136,6 @@ fn Draft.finish(take self) -> Terms {
 }
 
 fn agreement(take name: Name, words: [Str]) -> Agreement {
-  // Otherwise the ceiling in `agreement Angel 500k ceiling: $6M` would be taken for the amount.
-  if name.words().last() is some("ceiling" | "pre-money-ceiling") {
-    fail mistake("expected the colon before the amount, as in `agreement Bo: $500k ceiling $6M`")
-  }
-
   amount = dollars(words.first() else fail mistake("expected the amount that was invested"))
   var discount: BasisPoints? = none, ceiling: Ceiling? = none
   for clause in words[1..].chunks(2) {
@@ -155,8 +160,11 @@ fn later_round(take name: Name, words: [Str]) -> LaterRound {
   offer = Offer { raise: dollars(amount), valuation: dollars(worth) }
   var pool_target: BasisPoints? = none, control_above: BasisPoints? = none
   for clause in words[3..].chunks(2) {
+    // Either clause is refused if it's doubled. The messages only differ because the line once had
+    // two fixed forms, and a second `pool-target` fit neither. The owner wants both kept.
     match clause {
-      ["pool-target", value] if pool_target is none => pool_target = percent(value)
+      ["pool-target", _] if pool_target is not none => fail expected(forms, words.join(" "))
+      ["pool-target", value] => pool_target = percent(value)
       ["control", value] => set_once(edit control_above, percent(value), "control")
       else => fail expected(forms, words.join(" "))
     }
