@@ -1,18 +1,16 @@
-// The first round's numbers in a batch of the CSV's rows, and the rules that they're proved to
-// keep.
-part proofs/csv_figures
-
+// The numbers that vary from row to row of the CSV, for one batch of rows.
+//
+// The stencil needs them in one list. That has each early investor's shares, and then a block for
+// each round. first_figures.stet fills in the shares and the first block, and later_figures.stet
+// any others.
 import ./csv_prices { shown_prices }
-import ./endings { Verdict, plain_verdict }
-import ./lane_holdings { Registrar, Rounds, are_others_right, is_holding }
-import ./model { buys, early_shares, early_total, uses_ceiling }
-import ./ownership { is_vote_limit, most_new_votes }
-import ./rows { Lanes, WholeRow, all_lanes, has_lane, whole_parts, width }
-import ./solver { Batch, Solver }
-import ./splits { is_possible }
-import ./terms { Company, Dollars, TodaysShares, Offer, Shares, max_dollars }
+import ./lane_holdings { Rounds }
+import ./model { Issue }
+import ./rows { WholeRow, whole_parts, width }
+import ./terms { Company, Dollars, Shares, TodaysShares }
 
-// The numbers that vary from row to row. The other early investors' shares follow the first's.
+// A round's block. The first round's verdict is on that round alone, and a later round's is on the
+// whole scenario. So the last block always has the scenario's.
 pub type Figure =
   | valuation
   | raise
@@ -24,130 +22,83 @@ pub type Figure =
   | total
   | pool
   | sold
-  | first_early
 
-pub const first_early = Int(Figure.first_early)
+pub const block_size = Figure.all.size
 
-// `by_ceiling` has the lanes in which each agreement uses its ceiling.
-pub spec fn is_right_row(
-  company: Company,
-  figures: [WholeRow],
-  by_ceiling: [Lanes],
-  lane: Int,
-) -> Bool {
-  if not (0 <= lane < width and figures.size == first_early + by_ceiling.size) { return false }
-
-  valuation = Dollars.of(figures[Int(Figure.valuation)][lane]) else return false
-  raise = Dollars.of(figures[Int(Figure.raise)][lane]) else return false
-  verdict = Verdict.all.get(figures[Int(Figure.verdict)][lane]) else return false
-  offer = Offer { valuation, raise }
-  if not verdict.settles() { return verdict == plain_verdict(company, offer) }
-
-  is_possible(company, offer) and is_right_table(company, offer, Table {
-    verdict: Int(verdict),
-    votes: figures[Int(Figure.votes)][lane],
-    total: figures[Int(Figure.total)][lane],
-    pool: figures[Int(Figure.pool)][lane],
-    sold: figures[Int(Figure.sold)][lane],
-    early: figures[first_early..].map(shares => shares[lane]),
-    by_ceiling: by_ceiling.map(lanes => has_lane(lanes, lane)),
-  })
+// The first round is number 0.
+pub inline fn block_start(company: Company, round: Size) -> Int {
+  company.agreements.size + block_size * round
 }
 
-// What a row says of a round that settles.
-pub spec data Table {
-  verdict: Int,
-  votes: Int,
-  total: Int,
-  pool: Int,
-  sold: Int,
-  early: List<Int>,
-  by_ceiling: List<Bool>,
-}
+pub fn count(company: Company) -> Size { block_start(company, company.later.size + 1) }
 
-pub spec fn is_right_table(company: Company, offer: Offer, row: Table) -> Bool {
-  (team, converted) = (company.held_by(:team), row.early.sum())
-  prices = model.prices(offer.valuation, company.today(), converted, row.pool - company.pool)
+// What the company has before its first round.
+pub type Baseline { pub readonly today: TodaysShares, votes: Shares, pool: Shares }
 
-  // The holdings add up exactly to the total.
-  company.holders.sum(holder => holder.shares) + converted + row.pool + row.sold == row.total
-    // Each early investor gets the whole shares that the better clause buys, and it's named.
-    and row.early == company.agreements.map(agreement => early_shares(agreement, prices))
-    and row.by_ceiling == company.agreements.map(agreement => uses_ceiling(agreement, prices))
-    // The new investors get the whole shares that they pay for, and the pool is topped up.
-    and row.sold == buys(offer.raise, row.total - row.sold, offer.valuation)
-    and row.pool == max(buys(company.pool_target, row.total, 10_000), company.pool)
-    // The team is in control exactly when its votes are above the threshold.
-    and row.votes == team + company.held_by(:investor) + converted + row.sold
-    and is_right_verdict(company, row.votes, row.verdict)
-}
+pub fn Baseline.new(company: Company) -> Baseline {
+  claim result.is_of(company)
 
-pub spec fn is_right_verdict(company: Company, votes: Int, verdict: Int) -> Bool {
-  is_kept = company.held_by(:team) * 10_000 > company.control_above * votes
-  verdict == Int(if is_kept { Verdict.in_control } else { Verdict.control_lost })
-}
-
-pub type Tabulator {
-  pub readonly solver: Solver,
-  registrar: Registrar,
-  most_new_votes: Int,
-  todays_votes: Shares,
-  today: TodaysShares,
-}
-  claim @registrar.company == @solver.company and @today == @solver.company.today()
-  claim @todays_votes == @solver.company.held_by(:team) + @solver.company.held_by(:investor)
-  claim is_vote_limit(@solver.company, @solver.company.control_above, @most_new_votes)
-
-pub fn Tabulator.new(take company: Company) -> Tabulator {
-  require company.later.is_empty()
-  claim result.solver.company == company
-
-  Tabulator {
-    registrar: Registrar(company),
-    most_new_votes: most_new_votes(company, company.control_above),
-    todays_votes: company.shares_of(:team) + company.shares_of(:investor),
+  Baseline {
     today: company.count_today(),
-    solver: Solver(company),
+    votes: company.shares_of(:team) + company.shares_of(:investor),
+    pool: company.pool,
   }
 }
 
-// Fills in every lane's figures. It panics if the solver's floats were wrong.
-pub simd fn Tabulator.fill(self, batch: Batch, edit figures: [WholeRow], edit by_ceiling: [Lanes]) {
-  require figures.size == first_early + by_ceiling.size
-  spec company = @solver.company
-  claim every lane in 0..width { is_right_row(company, figures, by_ceiling, lane) }
+pub spec fn Baseline.is_of(self, company: Company) -> Bool {
+  @today == company.today()
+    and @votes == company.held_by(:team) + company.held_by(:investor)
+    and @pool == company.pool
+}
 
-  verdicts = @verdicts(batch)
-  if not @is_all_possible(batch) and not @confirms_verdicts(batch.rounds, verdicts) {
-    panic("a verdict failed its check")
-  }
+// In this lane, the block has the totals of a round that ends with these new shares.
+pub spec fn has_totals(company: Company, issue: Issue, block: [WholeRow], lane: Int) -> Bool {
+  0 <= lane < width
+    and block.size == block_size
+    and block[Int(Figure.votes)][lane]
+      == company.held_by(:team) + company.held_by(:investor) + issue.converted + issue.sold
+    and block[Int(Figure.total)][lane] == issue.total(company.today())
+    and block[Int(Figure.pool)][lane] == company.pool + issue.top_up
+    and block[Int(Figure.sold)][lane] == issue.sold
+}
 
-  rounds = batch.settled_rounds()
-  if batch.settled != 0 {
-    @registrar.find_holdings(rounds, edit figures[first_early..], edit by_ceiling)
-    @set_totals(rounds, edit figures[..first_early])
-  }
-
-  figures[Int(Figure.valuation)] = as_figures(batch.rounds.valuation)
-  figures[Int(Figure.raise)] = as_figures(batch.rounds.raise)
-  figures[Int(Figure.verdict)] = verdicts
-  prove every lane in 0..width { is_right_row(company, figures, by_ceiling, lane) } by {
-    offer = batch.rounds.offer(lane)
-    if has_lane(batch.settled, lane) {
-      prove is_possible(company, offer) and rounds.is_like(batch.rounds, lane)
-      prove has_totals(company, rounds, figures, lane)
-      new_votes = rounds.converted[lane] + rounds.sold[lane]
-      new_votes_decide(company, @most_new_votes, new_votes, verdicts[lane])
-      prove is_right_verdict(company, figures[Int(Figure.votes)][lane], verdicts[lane])
-      prove every at, agreement in company.agreements {
-        is_holding(agreement, rounds, company.today(), figures[first_early + at], by_ceiling[at])
-      }
-
-      a_settled_row_is_right(company, rounds, figures, by_ceiling, lane)
-    } else {
-      prove verdicts[lane] == Int(plain_verdict(company, offer))
+// Sets the figures that only a round that settles has.
+pub inline fn Baseline.set_totals(self, rounds: Rounds, edit block: [WholeRow]) {
+  require block.size == block_size
+  claim every company: Company {
+    if @is_of(company) {
+      every k in 0..width { has_totals(company, rounds.issue(k), block, k) }
     }
   }
+
+  var prices = [0.0; width], votes = [0; width], totals = [0; width]
+  var pool = [0; width], sold = [0; width]
+  for k in 0..width {
+    pre_money = @today + rounds.converted[k] + rounds.top_up[k]
+    prices[k] = F64(rounds.valuation[k]) / F64(pre_money)
+    votes[k] = @votes + rounds.converted[k] + rounds.sold[k]
+    totals[k] = pre_money + rounds.sold[k]
+    pool[k] = @pool + rounds.top_up[k]
+    sold[k] = rounds.sold[k]
+  }
+
+  shown = shown_prices(prices)
+  block[Int(Figure.price_dollars)] = whole_parts(shown.dollars)
+  block[Int(Figure.price_zeros)] = whole_parts(shown.zeros)
+  block[Int(Figure.price_fraction)] = whole_parts(shown.fraction)
+  block[Int(Figure.votes)] = votes
+  block[Int(Figure.total)] = totals
+  block[Int(Figure.pool)] = pool
+  block[Int(Figure.sold)] = sold
+}
+
+// Sets the figures that every round has.
+pub inline fn set_offers_and_verdicts(rounds: Rounds, verdicts: WholeRow, edit block: [WholeRow]) {
+  require block.size == block_size
+
+  block[Int(Figure.valuation)] = as_figures(rounds.valuation)
+  block[Int(Figure.raise)] = as_figures(rounds.raise)
+  block[Int(Figure.verdict)] = verdicts
 }
 
 inline fn as_figures(dollars: [Dollars; width]) -> WholeRow {
@@ -156,95 +107,4 @@ inline fn as_figures(dollars: [Dollars; width]) -> WholeRow {
   var row = [0; width]
   for k in 0..width { row[k] = dollars[k] }
   row
-}
-
-inline fn Tabulator.verdicts(self, batch: Batch) -> WholeRow {
-  claim every k in 0..width { result[k] == @verdict(batch, k) }
-
-  var verdicts = [0; width]
-  for k in 0..width { verdicts[k] = @verdict(batch, k) }
-  verdicts
-}
-
-inline fn Tabulator.verdict(self, batch: Batch, k: Int) -> Int {
-  require 0 <= k < width
-
-  is_kept = batch.rounds.converted[k] + batch.rounds.sold[k] <= @most_new_votes
-  settled = if is_kept { Int(Verdict.in_control) } else { Int(Verdict.control_lost) }
-  unsettled = if has_lane(batch.impossible, k) {
-    Int(Verdict.impossible)
-  } else {
-    Int(Verdict.wiped_out)
-  }
-
-  if has_lane(batch.settled, k) { settled } else { unsettled }
-}
-
-// In most batches every lane settles, and one offer that's no better than any is still possible.
-inline fn Tabulator.is_all_possible(self, batch: Batch) -> Bool {
-  claim if result {
-    every k in 0..width {
-      has_lane(batch.settled, k) and is_possible(@solver.company, batch.rounds.offer(k))
-    }
-  }
-
-  var valuation = max_dollars, raise = 1
-  for k in 0..width {
-    valuation = min(valuation, batch.rounds.valuation[k])
-    raise = max(raise, batch.rounds.raise[k])
-  }
-
-  worst = Offer { valuation, raise }
-  if batch.settled != all_lanes or @solver.auditor.is_impossible(worst) { return false }
-  prove every k in 0..width { is_possible(@solver.company, batch.rounds.offer(k)) } by {
-    splits.better_offer_stays_possible(@solver.company, batch.rounds.offer(k), worst)
-  }
-
-  true
-}
-
-fn Tabulator.confirms_verdicts(self, rounds: Rounds, codes: WholeRow) -> Bool {
-  claim if result {
-    every k in 0..width {
-      codes[k] == Int(plain_verdict(@solver.company, rounds.offer(k)))
-    }
-  }
-
-  // The lanes run from worst to best, and the auditor is quickest the other way.
-  var offers = [rounds.offer(0); width], verdicts = [Verdict.impossible; width]
-  for at in 0..width {
-    offers[at] = rounds.offer(width - 1 - at)
-    verdicts[at] = Verdict.all[codes[width - 1 - at]]
-  }
-
-  prove every k in 0..width {
-    offers[width - 1 - k] == rounds.offer(k) and Int(verdicts[width - 1 - k]) == codes[k]
-  }
-
-  @solver.auditor.confirms_verdicts(offers, verdicts)
-}
-
-inline fn Tabulator.set_totals(self, rounds: Rounds, edit figures: [WholeRow]) {
-  require figures.size == first_early
-  claim every k in 0..width { has_totals(@solver.company, rounds, figures, k) }
-
-  var prices = [0.0; width], votes = [0; width], totals = [0; width]
-  var pool = [0; width], sold = [0; width]
-  for k in 0..width {
-    pre_money = @today + rounds.converted[k] + rounds.top_up[k]
-    prices[k] = F64(rounds.valuation[k]) / F64(pre_money)
-    votes[k] = @todays_votes + rounds.converted[k] + rounds.sold[k]
-    totals[k] = pre_money + rounds.sold[k]
-    pool[k] = @solver.company.pool + rounds.top_up[k]
-    sold[k] = rounds.sold[k]
-  }
-
-  shown = shown_prices(prices)
-  figures[Int(Figure.price_dollars)] = whole_parts(shown.dollars)
-  figures[Int(Figure.price_zeros)] = whole_parts(shown.zeros)
-  figures[Int(Figure.price_fraction)] = whole_parts(shown.fraction)
-  figures[Int(Figure.votes)] = votes
-  figures[Int(Figure.total)] = totals
-  figures[Int(Figure.pool)] = pool
-  figures[Int(Figure.sold)] = sold
 }

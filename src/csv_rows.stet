@@ -1,8 +1,8 @@
 // Turns a batch of scenarios into rows of the CSV.
-import ./csv_figures { Figure, Tabulator, first_early, is_right_row }
+import ./csv_figures { Figure, block_size, block_start }
 import ./endings { Verdict }
-import ./follower { Follower }
-import ./later_figures { LastFigure, RoundFigure, is_followed }
+import ./first_figures { FirstTabulator, is_right_row }
+import ./later_figures { LaterTabulator, is_followed }
 import ./pricing { Clause, uncapped_clause }
 import ./rows { Lanes, WholeRow, has_lane, width }
 import ./solver { OfferRows }
@@ -18,30 +18,29 @@ const unsettled_columns = 3
 
 // What all of a company's rows have in common.
 pub type Layout {
-  tabulator: Tabulator,
-  follower: Follower,
+  first: FirstTabulator,
+  later: LaterTabulator,
   team_cell: Text,
   holder_cells: Text,
   empty_cells: Text,
 }
-  claim @tabulator.solver.company == @follower.company.through(0)
+  claim @first.solver.company == @later.follower.company.through(0)
 
 pub fn Layout.new(company: Company, columns: Size) -> Layout {
   Layout {
-    tabulator: Tabulator(company.through(0)),
-    follower: Follower(company),
+    first: FirstTabulator(company.through(0)),
+    later: LaterTabulator(company),
     team_cell: ",{company.shares_of(:team)}",
     holder_cells: company.holders.map(holder => ",{holder.shares}").join(""),
     empty_cells: ",".repeat(columns - unsettled_columns),
   }
 }
 
-// The later rounds' figures start here, after all of the first round's.
-inline fn Layout.first_later(self) -> Size { first_early + @follower.company.agreements.size }
+inline fn Layout.company(self) -> read Company { @later.follower.company }
 
-// Chooses the figure that's from the scenario's last round.
-fn Layout.latest(self, first: Figure, last: LastFigure) -> Size {
-  if @follower.company.later.is_empty() { Int(first) } else { @first_later() + Int(last) }
+// Where one of a round's figures is in the list.
+inline fn Layout.position(self, figure: Figure, round: Size) -> Size {
+  block_start(@company(), round) + Int(figure)
 }
 
 // Its buffers are kept from one batch to the next.
@@ -53,12 +52,9 @@ pub type RowWriter {
 }
 
 pub fn RowWriter.new(layout: Layout) -> RowWriter {
-  agreements = layout.tabulator.solver.company.agreements.size
+  agreements = layout.company().agreements.size
   RowWriter {
-    figures: List.filled(
-      layout.first_later() + later_figures.count(layout.follower.company),
-      [0; width],
-    ),
+    figures: List.filled(csv_figures.count(layout.company()), [0; width]),
     by_ceiling: List.filled(agreements, Lanes(0)),
     stencil: Stencil(),
     shown_ceilings: List.filled(agreements, false),
@@ -75,13 +71,15 @@ pub simd fn RowWriter.add_rows(
 ) {
   require count <= width
 
-  batch = layout.tabulator.solver.solve_rows(offers)
-  later = layout.first_later()
-  layout.tabulator.fill(batch, edit @figures[..later], edit @by_ceiling)
-  if not layout.follower.company.later.is_empty() {
-    later_figures.fill(layout.follower, @figures[..later], edit @figures[later..])
-  }
-
+  batch = layout.first.solver.solve_rows(offers)
+  start = block_start(layout.company(), 0)
+  layout.first.fill(
+    batch,
+    edit @figures[..start],
+    edit @by_ceiling,
+    edit @figures[start..start + block_size],
+  )
+  layout.later.fill(@figures[start..start + block_size], edit @figures[start + block_size..])
   @print_rows(layout, count, edit out)
 }
 
@@ -89,15 +87,21 @@ inline fn RowWriter.print_rows(edit self, layout: Layout, count: Size, edit out:
   require count <= width
 
   // Only figures that keep the rules are printed.
-  spec company = layout.follower.company
-  spec later = layout.first_later()
+  spec start = block_start(layout.company(), 0)
+  spec later = start + block_size
   proved require later <= @figures.size
   proved require every lane in 0..count {
-    is_right_row(layout.tabulator.solver.company, @figures[..later], @by_ceiling, lane)
+    is_right_row(
+      layout.first.solver.company,
+      @figures[..start],
+      @by_ceiling,
+      @figures[start..later],
+      lane,
+    )
   }
 
   proved require every lane in 0..count {
-    company.later.is_empty() or is_followed(company, @figures[..later], @figures[later..], lane)
+    is_followed(layout.company(), @figures[start..later], @figures[later..], lane)
   }
 
   var lane = 0
@@ -126,10 +130,10 @@ inline fn RowWriter.fitting_lanes(self) -> Lanes {
 fn RowWriter.cut_stencil(edit self, layout: Layout, lane: Int) {
   for at, lanes in @by_ceiling { @shown_ceilings[at] = has_lane(lanes, lane) }
   @stencil.clear()
-  @add_figure("", Int(Figure.valuation), lane)
-  @add_figure(",", Int(Figure.raise), lane)
+  @add_figure("", layout.position(:valuation, 0), lane)
+  @add_figure(",", layout.position(:raise, 0), lane)
   @stencil.add_text(",")
-  verdict = Verdict.all[@demand(layout.latest(:verdict, :verdict), lane)]
+  verdict = Verdict.all[@demand(layout.position(:verdict, layout.company().later.size), lane)]
   @stencil.add_text(verdict.name)
   if verdict.settles() {
     @add_settled_cells(layout, lane)
@@ -141,36 +145,30 @@ fn RowWriter.cut_stencil(edit self, layout: Layout, lane: Int) {
 }
 
 fn RowWriter.add_settled_cells(edit self, layout: Layout, lane: Int) {
-  (later, rounds) = (layout.first_later(), layout.follower.company.later.size)
-  @add_price(Int(Figure.price_dollars), lane)
+  last = layout.company().later.size
+  @add_price(layout, 0, lane)
   @stencil.add_text(layout.team_cell)
-  @add_figure(",", layout.latest(:votes, :votes), lane)
-  @add_figure(",", layout.latest(:total, :total), lane)
+  @add_figure(",", layout.position(:votes, last), lane)
+  @add_figure(",", layout.position(:total, last), lane)
   @stencil.add_text(layout.holder_cells)
-  for figure in first_early..later { @add_figure(",", figure, lane) }
-  @add_figure(",", layout.latest(:pool, :pool), lane)
-  @add_figure(",", Int(Figure.sold), lane)
-  for round in 0..rounds {
-    @add_figure(",", later + RoundFigure.sold.index(round), lane)
-  }
+  for figure in 0..@by_ceiling.size { @add_figure(",", figure, lane) }
+  @add_figure(",", layout.position(:pool, last), lane)
+  for round in 0..=last { @add_figure(",", layout.position(:sold, round), lane) }
 
-  for at, agreement in layout.tabulator.solver.company.agreements {
+  for at, agreement in layout.company().agreements {
     clause: Clause = if @shown_ceilings[at] { :ceiling } else { uncapped_clause(agreement) }
     @stencil.add_text(",")
     @stencil.add_text(clause.label)
   }
 
-  for round in 0..rounds {
-    @add_price(later + RoundFigure.price_dollars.index(round), lane)
-  }
+  for round in 1..=last { @add_price(layout, round, lane) }
 }
 
-// The figures for a price's zeros and its fraction follow the one for its dollars.
-fn RowWriter.add_price(edit self, dollars: Size, lane: Int) {
-  @add_figure(",", dollars, lane)
+fn RowWriter.add_price(edit self, layout: Layout, round: Size, lane: Int) {
+  @add_figure(",", layout.position(:price_dollars, round), lane)
   @stencil.add_text(".")
-  for _ in 0..@demand(dollars + 1, lane) { @stencil.add_text("0") }
-  @add_figure("", dollars + 2, lane, least_digits: 4)
+  for _ in 0..@demand(layout.position(:price_zeros, round), lane) { @stencil.add_text("0") }
+  @add_figure("", layout.position(:price_fraction, round), lane, least_digits: 4)
 }
 
 inline fn RowWriter.add_figure(

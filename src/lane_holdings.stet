@@ -2,13 +2,13 @@
 // single table, and like that it checks the solver's floats.
 part proofs/lane_holdings
 
-import ./model { Prices, buys, early_shares, early_total, uses_ceiling }
+import ./model { Issue, Prices, buys, early_shares, early_total, uses_ceiling }
 import ./pricing { Counts, best_deal }
 import ./rows { Lanes, Row, WholeRow, has_lane, lanes_where, larger, raised_ratio }
 import ./rows { whole_part, width }
 import ./terms { Agreement, Basis, Company, Dollars, TodaysShares, Offer, Shares, whole }
 
-// The solver's answers, which aren't trusted yet.
+// A round in each lane. The solver's aren't trusted until they're checked.
 pub data Rounds {
   valuation: [Dollars; width],
   raise: [Dollars; width],
@@ -29,6 +29,12 @@ pub inline fn Rounds.offer(self, lane: Int) -> Offer {
   require 0 <= lane < width
 
   Offer { valuation: @valuation[lane], raise: @raise[lane] }
+}
+
+pub spec fn Rounds.issue(self, lane: Int) -> Issue {
+  require 0 <= lane < width
+
+  Issue { converted: @converted[lane], top_up: @top_up[lane], sold: @sold[lane] }
 }
 
 pub spec fn Rounds.is_like(self, other: Rounds, lane: Int) -> Bool {

@@ -1,43 +1,34 @@
-// The numbers that later rounds add to a batch of the CSV's rows.
+// The later rounds' numbers in a batch of the CSV's rows, and the rules that they're proved to
+// keep.
 part proofs/later_figures
 
-import ./csv_figures { Figure, first_early }
-import ./csv_prices { shown_prices }
+import ./csv_figures { Baseline, Figure, block_size, has_totals, set_offers_and_verdicts }
 import ./endings { Outcome, Verdict, plain_verdict_of_outcome }
 import ./follower { Course, Follower, is_course }
+import ./lane_holdings { Rounds }
 import ./later_model { after }
 import ./pricing { Counts }
-import ./rows { WholeRow, whole_parts, width }
-import ./terms { Company, Dollars }
+import ./rows { WholeRow, width }
+import ./terms { Company, Offer }
 
-// These stand as they are after the last round,
-pub type LastFigure = verdict | votes | total | pool
-
-// and are followed by these for each later round.
-pub type RoundFigure = sold | price_dollars | price_zeros | price_fraction
-
-pub inline fn RoundFigure.index(self, round: Size) -> Size {
-  LastFigure.all.size + RoundFigure.all.size * round + Int(self)
-}
-
-pub fn count(company: Company) -> Size {
-  if company.later.is_empty() { 0 } else { RoundFigure.sold.index(company.later.size) }
-}
-
-// The figures are what the plain version makes of the first round that `first` shows.
-pub spec fn is_followed(
-  company: Company,
-  first: [WholeRow],
-  figures: [WholeRow],
-  lane: Int,
-) -> Bool {
-  any outcome: Outcome {
-    shows(company, first, lane, outcome) and follows_from(company, figures, lane, outcome)
+// Each later round's block is what the plain version makes of the round that `first` shows.
+pub spec fn is_followed(company: Company, first: [WholeRow], later: [WholeRow], lane: Int) -> Bool {
+  later.size == block_size * company.later.size and every at in 0..company.later.size {
+    any outcome: Outcome {
+      shows(company, first, lane, outcome)
+        and follows_from(company, outcome, at + 1, block_at(later, at), lane)
+    }
   }
 }
 
+spec fn block_at(blocks: [WholeRow], at: Int) -> [WholeRow] {
+  require 0 <= at, block_size * (at + 1) <= blocks.size
+
+  blocks[block_size * at..block_size * (at + 1)]
+}
+
 spec fn shows(company: Company, first: [WholeRow], lane: Int, outcome: Outcome) -> Bool {
-  if not (0 <= lane < width and first.size >= first_early) { return false }
+  if not (0 <= lane < width and first.size == block_size) { return false }
 
   verdict = Verdict.all.get(first[Int(Figure.verdict)][lane]) else return false
   match outcome {
@@ -50,62 +41,64 @@ spec fn shows(company: Company, first: [WholeRow], lane: Int, outcome: Outcome) 
   }
 }
 
-spec fn follows_from(company: Company, figures: [WholeRow], lane: Int, outcome: Outcome) -> Bool {
-  rounds = company.later.size
-  if not (0 <= lane < width and figures.size == RoundFigure.sold.index(rounds)) { return false }
+spec fn follows_from(
+  company: Company,
+  outcome: Outcome,
+  round: Int,
+  block: [WholeRow],
+  lane: Int,
+) -> Bool {
+  if not (0 <= lane < width and block.size == block_size) { return false }
 
   verdict = plain_verdict_of_outcome(company, outcome)
-  if figures[Int(LastFigure.verdict)][lane] != Int(verdict) { return false }
+  if block[Int(Figure.verdict)][lane] != Int(verdict) { return false }
   if not verdict.settles() { return true }
 
   :settled(start) = outcome else return false
-  last = after(company, start.issue(), rounds)
-  figures[Int(LastFigure.total)][lane] == last.total(company.today())
-    and figures[Int(LastFigure.pool)][lane] == company.pool + last.top_up
-    and figures[Int(LastFigure.votes)][lane]
-      == company.held_by(:team) + company.held_by(:investor) + last.converted + last.sold
-    and every round in 0..rounds {
-      figures[RoundFigure.sold.index(round)][lane] == after(company, start.issue(), round + 1).sold
+  has_totals(company, after(company, start.issue(), round), block, lane)
+}
+
+pub type LaterTabulator { pub readonly follower: Follower, baseline: Baseline }
+  claim @baseline.is_of(@follower.company)
+
+pub fn LaterTabulator.new(company: Company) -> LaterTabulator {
+  claim result.follower.company == company
+
+  LaterTabulator { follower: Follower(company), baseline: Baseline(company) }
+}
+
+// Follows each lane from the block of its first round.
+pub fn LaterTabulator.fill(self, first: [WholeRow], edit later: [WholeRow]) {
+  require first.size == block_size, later.size == block_size * @follower.company.later.size
+  spec company = @follower.company
+  claim every lane in 0..width { is_followed(company, first, later, lane) }
+
+  if later.is_empty() { return }  // This only saves time.
+
+  outcomes = List.filled_by(width, lane => first_outcome(@follower, first, lane))
+  courses = outcomes.map(outcome => @follower.follow(outcome))
+  verdicts = judge_all(@follower, courses)
+  prove are_courses(company, outcomes, courses, verdicts)
+  for at, round in @follower.company.later {
+    invariant every done in 0..at {
+      has_round(company, courses, verdicts, done + 1, block_at(later, done))
     }
-}
 
-// Follows each lane from the figures of its first round.
-pub fn fill(follower: Follower, first: [WholeRow], edit figures: [WholeRow]) {
-  require first.size >= first_early
-  require figures.size == RoundFigure.sold.index(follower.company.later.size)
-  claim every lane in 0..width { is_followed(follower.company, first, figures, lane) }
-
-  company = follower.company
-  outcomes = List.filled_by(width, lane => first_outcome(follower, first, lane))
-  courses = outcomes.map(outcome => follower.follow(outcome))
-  set_last(follower, courses, edit figures)
-  for at, round in company.later { set_round(courses, at, round.offer.valuation, edit figures) }
-
-  prove every lane in 0..width { is_followed(company, first, figures, lane) } by {
-    a_course_is_followed(company, outcomes, courses, figures, lane)
-  }
-}
-
-fn set_last(follower: Follower, courses: [Course], edit figures: [WholeRow]) {
-  require courses.size == width, figures.size >= LastFigure.all.size
-  claim every k in 0..width {
-    figures[Int(LastFigure.verdict)][k] == Int(follower.judge(courses[k]))
+    edit block = later[block_size * at..block_size * (at + 1)]
+    @set_round(courses, verdicts, at + 1, round.offer, edit block)
   }
 
-  claim has_totals(follower.company, courses, figures)
-
-  company = follower.company
-  (last, todays_votes) =
-    (company.later.size, company.shares_of(:team) + company.shares_of(:investor))
-  figures[Int(LastFigure.verdict)] = row_of(lane => Int(follower.judge(courses[lane])))
-  figures[Int(LastFigure.votes)] =
-    row_after(courses, last, counts => todays_votes + counts.converted + counts.sold)
-  figures[Int(LastFigure.total)] = row_after(courses, last, counts => counts.total())
-  figures[Int(LastFigure.pool)] = row_after(courses, last, counts => company.pool + counts.top_up)
+  prove every lane in 0..width { is_followed(company, first, later, lane) } by {
+    prove every at in 0..company.later.size {
+      follows_from(company, outcomes[lane], at + 1, block_at(later, at), lane)
+    } by {
+      a_course_is_followed(company, outcomes, courses, verdicts, at + 1, block_at(later, at), lane)
+    }
+  }
 }
 
 fn first_outcome(follower: Follower, first: [WholeRow], lane: Int) -> Outcome {
-  require 0 <= lane < width, first.size >= first_early
+  require 0 <= lane < width, first.size == block_size
   claim shows(follower.company, first, lane, result)
 
   verdict = Verdict.all[first[Int(Figure.verdict)][lane]]
@@ -119,32 +112,55 @@ fn first_outcome(follower: Follower, first: [WholeRow], lane: Int) -> Outcome {
   :settled(Counts { today: follower.today, converted, top_up, sold })
 }
 
-simd fn set_round(courses: [Course], at: Size, valuation: Dollars, edit figures: [WholeRow]) {
+inline fn judge_all(follower: Follower, courses: [Course]) -> WholeRow {
   require courses.size == width
-  spec start = RoundFigure.sold.index(at)
-  claim has_sold(courses, at, figures[start])
-  claim every index in 0..start { figures[index] == (old figures)[index] }
+  claim every k in 0..width { result[k] == Int(follower.judge(courses[k])) }
 
-  pre_money = row_after(courses, at + 1, counts => counts.total() - counts.sold)
-  var prices = [0.0; width]
-  for k in 0..width { prices[k] = F64(valuation) / F64(pre_money[k]) }
-
-  shown = shown_prices(prices)
-  figures[RoundFigure.sold.index(at)] = row_after(courses, at + 1, counts => counts.sold)
-  figures[RoundFigure.price_dollars.index(at)] = whole_parts(shown.dollars)
-  figures[RoundFigure.price_zeros.index(at)] = whole_parts(shown.zeros)
-  figures[RoundFigure.price_fraction.index(at)] = whole_parts(shown.fraction)
+  var verdicts = [0; width]
+  for k in 0..width { verdicts[k] = Int(follower.judge(courses[k])) }
+  verdicts
 }
 
-// A lane that doesn't settle prints no such figure. It gets a 1, which still makes a finite price.
-inline fn row_after(courses: [Course], round: Size, figure: pure fn(Counts) -> Int) -> WholeRow {
-  row_of(lane => if courses[lane] is :settled(rounds) { figure(rounds[round]) } else { 1 })
+simd fn LaterTabulator.set_round(
+  self,
+  courses: [Course],
+  verdicts: WholeRow,
+  round: Size,
+  offer: Offer,
+  edit block: [WholeRow],
+) {
+  require courses.size == width, block.size == block_size
+  claim has_round(@follower.company, courses, verdicts, round, block)
+
+  rounds = in_lanes(courses, round, offer)
+  @baseline.set_totals(rounds, edit block)
+  set_offers_and_verdicts(rounds, verdicts, edit block)
 }
 
-inline fn row_of(figure: pure fn(Int) -> Int) -> WholeRow {
-  claim every lane in 0..width { result[lane] == figure(lane) }
+// A lane that doesn't settle prints none of these counts, and gets zeros.
+inline fn in_lanes(courses: [Course], round: Size, offer: Offer) -> Rounds {
+  require courses.size == width
+  claim every k in 0..width {
+    if courses[k] is :settled(all) { all.get(round)?.issue() == result.issue(k) }
+  }
 
-  var row = [0; width]
-  for lane in 0..width { row[lane] = figure(lane) }
-  row
+  var rounds = Rounds {
+    valuation: [offer.valuation; width],
+    raise: [offer.raise; width],
+    converted: [0; width],
+    top_up: [0; width],
+    sold: [0; width],
+  }
+
+  for k in 0..width {
+    invariant every done in 0..k {
+      if courses[done] is :settled(all) { all.get(round)?.issue() == rounds.issue(done) }
+    }
+
+    :settled(all) = courses[k] else continue
+    Counts { converted, top_up, sold, .. } = all[round]
+    (rounds.converted[k], rounds.top_up[k], rounds.sold[k]) = (converted, top_up, sold)
+  }
+
+  rounds
 }

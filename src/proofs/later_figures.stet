@@ -1,32 +1,34 @@
 // Why each lane's course makes the right figures.
 part of later_figures
 
-spec fn has_sold(courses: [Course], at: Int, sold: WholeRow) -> Bool {
-  courses.size == width and every k in 0..width {
-    if courses[k] is :settled(rounds) { rounds.get(at + 1)?.sold == sold[k] }
-  }
-}
-
-spec fn has_totals(company: Company, courses: [Course], figures: [WholeRow]) -> Bool {
-  courses.size == width and figures.size >= LastFigure.all.size and every k in 0..width {
-    if courses[k] is :settled(rounds) {
-      rounds.get(company.later.size) is some(last)
-        and figures[Int(LastFigure.total)][k] == last.total()
-        and figures[Int(LastFigure.pool)][k] == company.pool + last.top_up
-        and figures[Int(LastFigure.votes)][k]
-          == company.held_by(:team) + company.held_by(:investor) + last.converted + last.sold
-    }
-  }
-}
-
-spec fn has_last(
+spec fn are_courses(
   company: Company,
   outcomes: [Outcome],
   courses: [Course],
-  figures: [WholeRow],
+  verdicts: WholeRow,
 ) -> Bool {
-  outcomes.size == width and has_totals(company, courses, figures) and every k in 0..width {
-    figures[Int(LastFigure.verdict)][k] == Int(plain_verdict_of_outcome(company, outcomes[k]))
+  outcomes.size == width and courses.size == width and every k in 0..width {
+    is_course(company, outcomes[k], courses[k])
+      and verdicts[k] == Int(plain_verdict_of_outcome(company, outcomes[k]))
+  }
+}
+
+spec fn has_round(
+  company: Company,
+  courses: [Course],
+  verdicts: WholeRow,
+  round: Int,
+  block: [WholeRow],
+) -> Bool {
+  opaque
+
+  courses.size == width and block.size == block_size and every k in 0..width {
+    block[Int(Figure.verdict)][k] == verdicts[k]
+      and if courses[k] is :settled(all) {
+        all.get(round) is some(counts) and has_totals(company, counts.issue(), block, k)
+      } else {
+        true
+      }
   }
 }
 
@@ -34,17 +36,14 @@ proof fn a_course_is_followed(
   company: Company,
   outcomes: [Outcome],
   courses: [Course],
-  figures: [WholeRow],
+  verdicts: WholeRow,
+  round: Int,
+  block: [WholeRow],
   lane: Int,
 ) {
-  require 0 <= lane < width, figures.size == RoundFigure.sold.index(company.later.size)
-  require has_last(company, outcomes, courses, figures)
-  require is_course(company, outcomes[lane], courses[lane])
-  require every at in 0..company.later.size {
-    has_sold(courses, at, figures[RoundFigure.sold.index(at)])
-  }
-
-  claim follows_from(company, figures, lane, outcomes[lane])
+  require 0 <= lane < width, are_courses(company, outcomes, courses, verdicts)
+  require has_round(company, courses, verdicts, round, block)
+  claim follows_from(company, outcomes[lane], round, block, lane)
 
   follower.a_wipeout_lasts(company, outcomes[lane], courses[lane])
 }

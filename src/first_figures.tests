@@ -4,9 +4,9 @@ import ./solver { OfferRows }
 import ./terms { Agreement, Ceiling, Holder }
 
 fn first_verdict(company: Company, batch: Batch) -> Verdict {
-  var figures = List.filled(first_early + 2, [0; width]), by_ceiling = [Lanes(0); 2]
-  Tabulator(company).fill(batch, edit figures, edit by_ceiling)
-  Verdict.all[figures[Int(Figure.verdict)][0]]
+  var early = [[0; width]; 2], by_ceiling = [Lanes(0); 2], block = [[0; width]; block_size]
+  FirstTabulator(company).fill(batch, edit early, edit by_ceiling, edit block)
+  Verdict.all[block[Int(Figure.verdict)][0]]
 }
 
 test "a lane that's wrongly called possible, impossible or a wipeout never becomes a row" {
