@@ -1,4 +1,5 @@
-// Turns a batch of scenarios into rows of the CSV.
+// Turns a batch of scenarios into rows of the CSV. csv_columns.stet says what each cell holds.
+import ./csv_columns { Cells, Columns }
 import ./csv_figures { Figure, block_size, block_start }
 import ./endings { Verdict }
 import ./first_figures { FirstTabulator, is_right_row }
@@ -9,30 +10,23 @@ import ./solver { OfferRows }
 import ./stencil { Stencil }
 import ./terms { Company }
 
-pub const leading_columns: List<Text> = [
-  "valuation", "raise", "outcome", "price", "team votes", "all votes", "all shares",
-]
-
-// A round that doesn't settle has only these.
-const unsettled_columns = 3
-
 // What all of a company's rows have in common.
 pub type Layout {
   first: FirstTabulator,
   later: LaterTabulator,
-  team_cell: Text,
-  holder_cells: Text,
-  empty_cells: Text,
+  cells: List<Cells>,
+  empty_cells: Text,  // These follow an outcome that doesn't settle.
 }
   claim @first.solver.company == @later.follower.company.through(0)
 
-pub fn Layout.new(company: Company, columns: Size) -> Layout {
+pub fn Layout.new(company: Company, groups: [Columns]) -> Layout {
+  outcome =
+    groups.find_where(group => group.cells is :outcome(_)) else panic("a row has an outcome")
   Layout {
     first: FirstTabulator(company.through(0)),
     later: LaterTabulator(company),
-    team_cell: ",{company.shares_of(:team)}",
-    holder_cells: company.holders.map(holder => ",{holder.shares}").join(""),
-    empty_cells: ",".repeat(columns - unsettled_columns),
+    cells: groups.map(group => group.cells),
+    empty_cells: ",".repeat(groups[outcome + 1..].sum(group => group.titles.size)),
   }
 }
 
@@ -130,61 +124,53 @@ inline fn RowWriter.fitting_lanes(self) -> Lanes {
 fn RowWriter.cut_stencil(edit self, layout: Layout, lane: Int) {
   for at, lanes in @by_ceiling { @shown_ceilings[at] = has_lane(lanes, lane) }
   @stencil.clear()
-  @add_figure("", layout.position(:valuation, 0), lane)
-  @add_figure(",", layout.position(:raise, 0), lane)
-  @stencil.add_text(",")
-  verdict = Verdict.all[@demand(layout.position(:verdict, layout.company().later.size), lane)]
-  @stencil.add_text(verdict.name)
-  if verdict.settles() {
-    @add_settled_cells(layout, lane)
-  } else {
-    @stencil.add_text(layout.empty_cells)
+  for cells in layout.cells {
+    match cells {
+      :fixed(text) => @add_text_cell(text)
+      :figure(figure, round) => @add_number_cell(layout.position(figure, round), lane)
+      :price(round) => @add_price_cell(layout, round, lane)
+      :early_shares => for position in 0..block_start(layout.company(), 0) {
+        @add_number_cell(position, lane)
+      }
+      :clauses => for at, agreement in layout.company().agreements {
+        clause: Clause = if @shown_ceilings[at] { :ceiling } else { uncapped_clause(agreement) }
+        @add_text_cell(clause.label)
+      }
+      :outcome(round) => {
+        verdict = Verdict.all[@demand(layout.position(:verdict, round), lane)]
+        @add_text_cell(verdict.name)
+        if not verdict.settles() {
+          @stencil.add_text(layout.empty_cells)
+          break
+        }
+      }
+    }
   }
 
   @stencil.add_text("\n")
 }
 
-fn RowWriter.add_settled_cells(edit self, layout: Layout, lane: Int) {
-  last = layout.company().later.size
-  @add_price(layout, 0, lane)
-  @stencil.add_text(layout.team_cell)
-  @add_figure(",", layout.position(:votes, last), lane)
-  @add_figure(",", layout.position(:total, last), lane)
-  @stencil.add_text(layout.holder_cells)
-  for figure in 0..@by_ceiling.size { @add_figure(",", figure, lane) }
-  @add_figure(",", layout.position(:pool, last), lane)
-  for round in 0..=last { @add_figure(",", layout.position(:sold, round), lane) }
-
-  for at, agreement in layout.company().agreements {
-    clause: Clause = if @shown_ceilings[at] { :ceiling } else { uncapped_clause(agreement) }
-    @stencil.add_text(",")
-    @stencil.add_text(clause.label)
-  }
-
-  for round in 1..=last { @add_price(layout, round, lane) }
+inline fn RowWriter.add_text_cell(edit self, text: Str) {
+  @stencil.add_separator(',')
+  @stencil.add_text(text)
 }
 
-fn RowWriter.add_price(edit self, layout: Layout, round: Size, lane: Int) {
-  @add_figure(",", layout.position(:price_dollars, round), lane)
+inline fn RowWriter.add_number_cell(edit self, position: Size, lane: Int) {
+  @stencil.add_separator(',')
+  @stencil.add_number(position, @figures[position][lane])
+}
+
+fn RowWriter.add_price_cell(edit self, layout: Layout, round: Size, lane: Int) {
+  @add_number_cell(layout.position(:price_dollars, round), lane)
   @stencil.add_text(".")
   for _ in 0..@demand(layout.position(:price_zeros, round), lane) { @stencil.add_text("0") }
-  @add_figure("", layout.position(:price_fraction, round), lane, least_digits: 4)
-}
-
-inline fn RowWriter.add_figure(
-  edit self,
-  before: Str,
-  figure: Size,
-  lane: Int,
-  least_digits: Size = 1,
-) {
-  @stencil.add_text(before)
-  @stencil.add_number(figure, @figures[figure][lane], least_digits)
+  fraction = layout.position(:price_fraction, round)
+  @stencil.add_number(fraction, @figures[fraction][lane], least_digits: 4)
 }
 
 // Returns a figure that decides the row's words, and so has to match in any lane that shares them.
-fn RowWriter.demand(edit self, figure: Size, lane: Int) -> Int {
-  value = @figures[figure][lane]
-  @stencil.demand(figure, value)
+fn RowWriter.demand(edit self, position: Size, lane: Int) -> Int {
+  value = @figures[position][lane]
+  @stencil.demand(position, value)
   value
 }

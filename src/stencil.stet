@@ -17,6 +17,11 @@ pub fn Stencil.clear(edit self) {
 
 pub fn Stencil.add_text(edit self, text: Str) { @line.extend(text) }
 
+// A line's first cell needs none.
+pub inline fn Stencil.add_separator(edit self, separator: u8) {
+  if not @line.is_empty() { @line.push(separator) }
+}
+
 const powers_of_ten: List<Int> = List.filled_by(17, zeros => Int(10).pow(zeros))
 
 // Adds a whole number from 0 to `max_shares`, padded with zeros to `least_digits`.

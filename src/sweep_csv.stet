@@ -1,12 +1,11 @@
 // Every scenario's ownership table, as one row of a CSV file.
 import csv
 import parallel
-import ./csv_rows { Layout, RowWriter, leading_columns }
+import ./csv_columns
+import ./csv_rows { Layout, RowWriter }
 import ./grid { Grid, Place }
-import ./ownership { holding_names }
 import ./rows { width }
 import ./solver { OfferRows }
-import ./terms { Company }
 import ./terms_file { Terms }
 
 // One core prints a page while the others fill in the next, a block at a time.
@@ -21,13 +20,14 @@ pub fn write<E>(
   block_bytes: Size = usual_block_bytes,
 ) {
   Terms { company, grid } = terms
-  columns = header(company)
+  groups = csv_columns.of(company)
+  layout = Layout(company, groups)
+  titles = csv_columns.titles(groups)
   var heading = csv.Writer.for_people(',', line_ending: :lf)
-  heading.write_row(columns)
+  heading.write_row(titles)
   add(heading.take_text())
 
-  layout = Layout(company, columns.size)
-  block_rows = max(block_bytes / (usual_cell_bytes * columns.size * width), 1) * width
+  block_rows = max(block_bytes / (usual_cell_bytes * titles.size * width), 1) * width
   var printing = List<Block>(), filling = List<Block>(), place = Place {}
   loop {
     blocks = grid.count_from(place, blocks_per_page * block_rows).ceil_div(block_rows)
@@ -68,11 +68,4 @@ simd fn Block.fill(edit self, layout: Layout, grid: Grid, start: Place, most_row
     (valuation, raise) = grid.rows_from(grid.after(start, done))
     @writer.add_rows(layout, OfferRows.of(valuation, raise), min(count - done, width), edit @text)
   }
-}
-
-fn header(company: Company) -> List<Text> {
-  leading_columns
-    + holding_names(company)
-    + company.agreements.map(agreement => "{agreement.name} priced by")
-    + company.later.map(round => "{round.name} price")
 }

@@ -1,18 +1,18 @@
 import random
 import ./grid { Range }
 import ./follower { Follower }
-import ./ownership { Ownership, Votes }
+import ./ownership { Ownership, Votes, holding_names }
 import ./pricing { Counts }
 import ./printing { per_share }
 import ./samples { Scale, any_company, any_company_with_later_rounds, any_grid, tidy }
 import ./solver { Solver }
-import ./terms { Offer }
+import ./terms { Company, Offer }
 
 // The plain version, which makes each row from an ownership table.
 fn plain_rows(company: Company, grid: Grid) -> List<Text> {
   offers = grid.raises.values()
     .flat_map(raise => grid.valuations.values().map(valuation => Offer { valuation, raise }))
-  (columns, follower) = (header(company).size, Follower(company))
+  (columns, follower) = (csv_columns.titles(csv_columns.of(company)).size, Follower(company))
   var lines = List<Text>()
   for at, outcome in Solver(company).solve(offers) {
     offer = offers[at]
@@ -48,6 +48,7 @@ fn expect_plain_rows(company: Company, grid: Grid, block_bytes: Size = usual_blo
   lines = text.split('\n').list()
   expected = plain_rows(company, grid)
   expect lines.size == expected.size + 2 and lines.last() == ""
+  expect lines[0].contains(",all shares,{holding_names(company).join(",")}")
   for at, line in expected { expect lines[at + 1] == line }
 }
 
