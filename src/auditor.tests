@@ -2,8 +2,8 @@ import random
 import ./ownership { Ownership }
 import ./plain
 import ./pricing { Counts }
-import ./samples { Scale, any_company, any_offer, tidy, tidy_offer }
-import ./terms { Holder, max_todays_shares }
+import ./samples { Scale, any_company, any_offer, only_ana, tidy, tidy_counts, tidy_offer }
+import ./terms { max_todays_shares }
 
 // Bounds that always gave up would meet their claims, and only make the checks slow.
 test "a total that's a few shares from the answer bounds it, on the right side only" {
@@ -21,28 +21,24 @@ test "it finds the same terms impossible as the plain version" (seed: u64, scale
 }
 
 test "it confirms only the right outcome" {
-  counts = Counts { today: 6_500_000, converted: 1_500_000, top_up: 2_000_000, sold: 2_500_000 }
   auditor = Auditor(tidy)
-  expect auditor.confirms(tidy_offer, :settled(counts))
+  expect auditor.confirms(tidy_offer, :settled(tidy_counts))
 
   slip = each(-1, 1)
   wrong: List<Outcome> = [
     :impossible,
     :wiped_out,
-    :settled(Counts { ..counts, today: counts.today + slip }),
-    :settled(Counts { ..counts, converted: counts.converted + slip }),
-    :settled(Counts { ..counts, top_up: counts.top_up + slip }),
-    :settled(Counts { ..counts, sold: counts.sold + slip }),
+    :settled(Counts { ..tidy_counts, today: tidy_counts.today + slip }),
+    :settled(Counts { ..tidy_counts, converted: tidy_counts.converted + slip }),
+    :settled(Counts { ..tidy_counts, top_up: tidy_counts.top_up + slip }),
+    :settled(Counts { ..tidy_counts, sold: tidy_counts.sold + slip }),
   ]
   expect not wrong.any(outcome => auditor.confirms(tidy_offer, outcome))
 }
 
 test "it refuses counts that agree with their own prices, but aren't the largest that do" {
   // Angel is promised half. That's 99 whole shares of 199, and also 100 of 200.
-  company = Company {
-    holders: [Holder { name: "Ana", role: :team, shares: 100 }],
-    agreements: [Agreement { name: "Angel", amount: 500 }],
-  }
+  company = Company { ..only_ana(100), agreements: [Agreement { name: "Angel", amount: 500 }] }
 
   offer = Offer { valuation: 1000, raise: 1 }
   counts = Counts { today: 100, converted: each(99, 100), top_up: 0, sold: 0 }
@@ -55,8 +51,8 @@ test "no terms or totals make a bound overflow" (
   offer: Offer,
   total: Shares,
 ) {
-  holders: List<Holder> = [Holder { name: "Ana", role: :team, shares: each(1, max_todays_shares) }]
-  auditor = Auditor(Company { holders, agreements, pool_target: each(0, 9999) })
+  ana = only_ana(each(1, max_todays_shares))
+  auditor = Auditor(Company { ..ana, agreements, pool_target: each(0, 9999) })
   least = auditor.below_answer(offer, min(total, auditor.limit) + 1)
   if auditor.above_answer(offer, total) is not none {
     expect not auditor.is_impossible(offer) and (least is none or total > auditor.limit)

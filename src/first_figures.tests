@@ -1,7 +1,8 @@
 import sim
 import tasks
+import ./samples { only_ana }
 import ./solver { OfferRows }
-import ./terms { Agreement, Ceiling, Holder }
+import ./terms { Agreement, Ceiling }
 
 fn first_verdict(company: Company, batch: Batch) -> Verdict {
   var early = [[0; width]; 2], by_ceiling = [Lanes(0); 2], block = [[0; width]; block_size]
@@ -13,10 +14,7 @@ test "a lane that's wrongly called possible, impossible or a wipeout never becom
   // With one share, rounding down gives the investors nothing, even if they're promised 120%.
   (amount, verdict) = each((10, Verdict.in_control), (60, Verdict.impossible))
   agreement = Agreement { name: "Angel", amount, ceiling: Ceiling { valuation: 100 } }
-  company = Company {
-    holders: [Holder { name: "Ana", role: :team, shares: 1 }],
-    agreements: [agreement, agreement],
-  }
+  company = Company { ..only_ana(1), agreements: [agreement, agreement] }
 
   var batch = Solver(company).solve_rows(OfferRows.of([1000.0; width], [1.0; width]))
   expect first_verdict(company, batch) == verdict

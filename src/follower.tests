@@ -1,8 +1,10 @@
 import random
 import ./plain { Stage, Story }
-import ./samples { Scale, any_company_with_later_rounds, any_offer, series_b, tidy, tidy_offer }
+import ./samples {
+  Scale, any_company_with_later_rounds, any_offer, only_ana, series_b, tidy, tidy_offer,
+}
 import ./solver { Solver }
-import ./terms { BasisPoints, Holder, max_dollars, max_todays_shares, max_shares }
+import ./terms { BasisPoints, max_dollars, max_todays_shares, max_shares }
 
 // Follows a scenario both ways.
 fn checked(company: Company, offer: Offer) -> Story {
@@ -34,7 +36,7 @@ fn later_round(raise: Int, valuation: Int, pool_target: Int = 0) -> LaterRound {
 
 // The company has one holder, and its first round sells nothing.
 fn checked_alone(shares: Int, later: List<LaterRound>) -> Story {
-  company = Company { holders: [Holder { name: "Ana", role: :team, shares }], later }
+  company = Company { ..only_ana(shares), later }
   checked(company, Offer { valuation: max_dollars, raise: 1 })
 }
 
@@ -91,7 +93,7 @@ test "a round that leaves a thousandth settles at the largest counts" {
 // Takes each round's own threshold. Ana has 80% of the votes, and then 40%, 20% and 10%.
 fn control_after_each_round(first: BasisPoints, later: [BasisPoints?]) -> List<Bool> {
   company = Company {
-    holders: [Holder { name: "Ana", role: :team, shares: 1000 }],
+    ..only_ana(1000),
     control_above: first,
     later: later.map(control_above => LaterRound { ..later_round(100, 100), control_above }),
   }

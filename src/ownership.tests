@@ -2,15 +2,8 @@ import random
 import sim
 import tasks
 import ./plain
-import ./samples { Scale, any_company, any_offer, tidy, tidy_offer }
+import ./samples { Scale, any_company, any_offer, tidy, tidy_counts, tidy_offer }
 import ./solver { Solver }
-
-const tidy_counts = Counts {
-  today: 6_500_000,
-  converted: 1_500_000,
-  top_up: 2_000_000,
-  sold: 2_500_000,
-}
 
 test "the round that was worked by hand" {
   expect Ownership(tidy, tidy_offer, tidy_counts).holdings()

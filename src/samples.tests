@@ -2,7 +2,10 @@
 import random { Rng }
 import ./grid { Grid, Range }
 import ./plain { Settled }
-import ./terms { Agreement, Ceiling, Company, Holder, LaterRound, Offer, Role, max_dollars }
+import ./pricing { Counts }
+import ./terms {
+  Agreement, Ceiling, Company, Holder, LaterRound, Offer, Role, TodaysShares, max_dollars,
+}
 
 // Its round works out by hand, at $1 a share. Angel pays $0.80. Fund's ceiling gives it an eighth
 // of the eight million shares before the top-up, and the pool ends as a fifth of the total.
@@ -26,6 +29,13 @@ pub const tidy = Company {
 }
 
 pub const tidy_offer = Offer { valuation: 10_000_000, raise: 2_500_000 }
+
+pub const tidy_counts = Counts {
+  today: 6_500_000,
+  converted: 1_500_000,
+  top_up: 2_000_000,
+  sold: 2_500_000,
+}
 
 // After the tidy round, this one is at $2 a share. The 10 million shares outside the pool end as
 // half of the total, with 30% for the pool and 20% for its investors.
@@ -55,6 +65,11 @@ test "the plain version solves the round that was worked by hand" {
     total: 12_500_000,
     by_ceiling: [false, true],
   })
+}
+
+// A company whose only holder is Ana, who is the team.
+pub fn only_ana(shares: TodaysShares) -> Company {
+  Company { holders: [Holder { name: "Ana", role: :team, shares }] }
 }
 
 // Tiny numbers make rounding matter, round ones make ties, and huge ones use all of an F64's bits.

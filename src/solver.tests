@@ -1,8 +1,10 @@
 import random
 import ./plain
-import ./samples { Scale, any_company, any_crowded_company, any_offer, tidy, tidy_offer }
+import ./samples {
+  Scale, any_company, any_crowded_company, any_offer, only_ana, tidy, tidy_counts, tidy_offer,
+}
 import ./stakes
-import ./terms { Agreement, Ceiling, Holder, max_dollars, max_todays_shares, max_shares }
+import ./terms { Agreement, Ceiling, max_dollars, max_todays_shares, max_shares }
 
 fn plain_outcome(company: Company, offer: Offer) -> Outcome {
   match plain.solve(company, offer) {
@@ -18,7 +20,7 @@ fn plain_outcome(company: Company, offer: Offer) -> Outcome {
 
 // Solves one round both ways, for a company with one holder.
 fn checked(shares: Int, agreements: List<Agreement>, valuation: Int, raise: Int) -> Outcome {
-  company = Company { holders: [Holder { name: "Ana", role: :team, shares }], agreements }
+  company = Company { ..only_ana(shares), agreements }
   offer = Offer { valuation, raise }
   outcome = Solver(company).solve([offer])[0]
   expect outcome == plain_outcome(company, offer)
@@ -26,8 +28,7 @@ fn checked(shares: Int, agreements: List<Agreement>, valuation: Int, raise: Int)
 }
 
 test "the round that was worked by hand" {
-  counts = Counts { today: 6_500_000, converted: 1_500_000, top_up: 2_000_000, sold: 2_500_000 }
-  expect Solver(tidy).solve([tidy_offer]) == [:settled(counts)]
+  expect Solver(tidy).solve([tidy_offer]) == [:settled(tidy_counts)]
   expect Solver(tidy).solve([]).is_empty()
 }
 

@@ -1,10 +1,10 @@
 import random
-import ./samples { tidy }
+import ./samples { only_ana, tidy }
 import ./solver { Solver }
-import ./terms { Ceiling, Holder }
+import ./terms { Ceiling }
 
 fn company_with(agreements: List<Agreement>, pool_target: BasisPoints = 0) -> Company {
-  Company { holders: [Holder { name: "Ana", role: :team, shares: 1000 }], agreements, pool_target }
+  Company { ..only_ana(1000), agreements, pool_target }
 }
 
 fn capped(amount: Int, ceiling: Ceiling) -> Agreement {

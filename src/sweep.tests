@@ -3,9 +3,9 @@ import ./follower { Follower }
 import ./grid { Range }
 import ./plain
 import ./samples {
-  Scale, any_company, any_company_with_later_rounds, any_grid, any_offer, series_b, tidy,
+  Scale, any_company, any_company_with_later_rounds, any_grid, any_offer, only_ana, series_b, tidy,
 }
-import ./terms { Holder, LaterRound, max_dollars }
+import ./terms { LaterRound, max_dollars }
 
 test "a sweep of more than one batch counts what the plain version does" {
   grid = Grid {
@@ -96,7 +96,7 @@ test "each verdict through the later rounds is the plain version's" (seed: u64, 
 
 test "the largest grids are counted without overflow" {
   // Ana's one share is a majority until the raise reaches the valuation, and buys another.
-  company = Company { holders: [Holder { name: "Ana", role: :team, shares: 1 }] }
+  company = only_ana(1)
   grid = Grid {
     valuations: Range { low: max_dollars / 2, high: max_dollars, step: 1 },
     raises: Range { low: 1, high: max_dollars / 2 + 1, step: 1 },
@@ -107,7 +107,7 @@ test "the largest grids are counted without overflow" {
 
 test "a border that's one scenario out fails its check" {
   // Ana keeps control once the valuation is above the raise, which is from the sixth column.
-  company = Company { holders: [Holder { name: "Ana", role: :team, shares: 1000 }] }
+  company = only_ana(1000)
   grid = Grid {
     valuations: Range { low: 96, high: 105, step: 1 },
     raises: Range { low: 100, high: 100, step: 1 },

@@ -3,8 +3,8 @@ import sim
 import tasks
 import ./ownership { has_enough_votes }
 import ./plain { Settled }
-import ./samples { Scale, any_company, any_company_with_later_rounds, any_offer, tidy }
-import ./terms { Company, Holder }
+import ./samples { Scale, any_company, any_company_with_later_rounds, any_offer, only_ana, tidy }
+import ./terms { Company }
 
 const angel = Agreement {
   name: "Angel",
@@ -13,10 +13,7 @@ const angel = Agreement {
   ceiling: Ceiling { valuation: 4_000_000 },
 }
 
-const simple = Company {
-  holders: [Holder { name: "Ana", role: :team, shares: 9_000_000 }],
-  agreements: [angel],
-}
+const simple = Company { ..only_ana(9_000_000), agreements: [angel] }
 
 test "with no pool, a $4M ceiling beats a 20% discount just above $5M" {
   expect of_ceilings(Solver(simple), [1_000_000, 3_000_000])[0]
@@ -201,9 +198,14 @@ test "and for agreements that differ only in their amounts, or only in their bas
 }
 
 test "and for a company of so few shares that rounding decides everything" {
-  holders: List<Holder> = [Holder { name: "Ana", role: :team, shares: each(1, 2, 3) }]
   note = Agreement { ..angel, ceiling: Ceiling { valuation: 9_000_000, basis: :pre_money } }
-  company = Company { holders, pool: each(0, 4), agreements: [angel, note], pool_target: 3000 }
+  company = Company {
+    ..only_ana(each(1, 2, 3)),
+    pool: each(0, 4),
+    agreements: [angel, note],
+    pool_target: 3000,
+  }
+
   expect_plain_points(company, [1_000_000, 9_000_000])
 }
 
@@ -248,7 +250,7 @@ test "a wrong bracket for control never becomes a point" {
 // Counting down from a bound that was a few shares too high took a billion passes here.
 test "a company that's nearly all pool has its point checked quickly" {
   company = Company {
-    holders: [Holder { name: "Ana", role: :team, shares: 14 }],
+    ..only_ana(14),
     pool: 2_308_947,
     agreements: [Agreement { name: "Lender", amount: 46_674_600 }],
     pool_target: 2500,
