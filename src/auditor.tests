@@ -14,13 +14,13 @@ test "a total that's a few shares from the answer bounds it, on the right side o
   expect auditor.below_answer(tidy_offer, 12_500_001) is none
 }
 
-test "it finds the same terms impossible as the plain version" (seed: u64, scale: Scale) {
+test "the auditor finds the same terms impossible as the plain version" (seed: u64, scale: Scale) {
   var rng = random.new(seed)
   (company, offer) = (any_company(edit rng, scale), any_offer(edit rng, scale))
   expect Auditor(company).is_impossible(offer) == (plain.solve(company, offer) is :impossible)
 }
 
-test "it confirms only the right outcome" {
+test "the auditor confirms only the right outcome" {
   auditor = Auditor(tidy)
   expect auditor.confirms(tidy_offer, :settled(tidy_counts))
 
@@ -36,7 +36,7 @@ test "it confirms only the right outcome" {
   expect not wrong.any(outcome => auditor.confirms(tidy_offer, outcome))
 }
 
-test "it refuses counts that agree with their own prices, but aren't the largest that do" {
+test "the auditor refuses counts that agree with their own prices, but aren't the largest" {
   // Angel is promised half. That's 99 whole shares of 199, and also 100 of 200.
   company = Company { ..only_ana(100), agreements: [Agreement { name: "Angel", amount: 500 }] }
 

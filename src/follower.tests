@@ -40,7 +40,7 @@ fn checked_alone(shares: Int, later: List<LaterRound>) -> Story {
   checked(company, Offer { valuation: max_dollars, raise: 1 })
 }
 
-test "the later round that was worked by hand" {
+test "a later round gets the counts that were worked by hand" {
   expect checked(Company { ..tidy, later: [series_b] }, tidy_offer) == :settled([
     Stage { pool: 2_500_000, sold: 2_500_000, total: 12_500_000, has_control: true },
     Stage { pool: 6_000_000, sold: 4_000_000, total: 20_000_000, has_control: false },

@@ -5,7 +5,7 @@ import ./plain
 import ./samples { Scale, any_company, any_offer, tidy, tidy_counts, tidy_offer }
 import ./solver { Solver }
 
-test "the round that was worked by hand" {
+test "a round has the holdings that were worked by hand" {
   expect Ownership(tidy, tidy_offer, tidy_counts).holdings()
     == [5_000_000, 600_000, 400_000, 500_000, 1_000_000, 2_500_000, 2_500_000]
   expect holding_names(tidy)
@@ -22,7 +22,7 @@ test "counts that are one share out never become a table" {
   expect tasks.isolated(() => Ownership(tidy, tidy_offer, counts).total) fails _
 }
 
-test "nor does a later round that starts from other holdings, or shrinks the pool" {
+test "a later round that starts from other holdings, or shrinks the pool, never becomes a table" {
   right = Counts { today: 6_500_000, converted: 4_000_000, top_up: 5_500_000, sold: 4_000_000 }
   expect after_later_round(right)[5..] == [6_000_000, 2_500_000, 4_000_000]
 

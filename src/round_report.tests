@@ -30,7 +30,7 @@ test "a first round that doesn't settle is reported by itself" {
   expect text(Company { ..tidy, later: [series_b] }, offer) == text(tidy, offer)
 }
 
-test "so is a later one" {
+test "an impossible later round is reported by itself" {
   company = Company { ..tidy, later: [LaterRound { ..series_b, pool_target: 9250 }] }
   expect text(company, tidy_offer)
     == "Series B: raising $8M at $32M pre-money\n\nImpossible: these terms promise 112.50% of the "

@@ -18,7 +18,7 @@ test divide {
   max_shares - 1, max_shares + 1, max_shares => 999_999_999_999_999
 }
 
-test "it agrees with 128-bit division on each side of a whole quotient" (seed: u64) {
+test "a float's quotient agrees with 128-bit division on each side of a whole one" (seed: u64) {
   var rng = random.new(seed)
   for _ in 0..100 {
     divisor = 1 + rng.below(1 << rng.below(54))

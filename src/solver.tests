@@ -27,7 +27,7 @@ fn checked(shares: Int, agreements: List<Agreement>, valuation: Int, raise: Int)
   outcome
 }
 
-test "the round that was worked by hand" {
+test "the solver finds the counts that were worked by hand" {
   expect Solver(tidy).solve([tidy_offer]) == [:settled(tidy_counts)]
   expect Solver(tidy).solve([]).is_empty()
 }
@@ -97,7 +97,7 @@ test "a head start is never below the answer, and is close to it" (seed: u64, sc
   }
 }
 
-test "many agreements match the plain version too" (seed: u64, scale: Scale) {
+test "a company with many agreements gets the plain version's counts" (seed: u64, scale: Scale) {
   set_time_limit(120s)
   var rng = random.new(seed)
   company = any_crowded_company(edit rng, scale)

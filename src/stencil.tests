@@ -49,7 +49,7 @@ test "any run of lanes gets its own digits" (seed: u64) {
   expect out.utf8_lossy() == lines[first..first + count].join("") + lines.join("")
 }
 
-test "every group of four digits" {
+test "every group of four digits is printed correctly" {
   for n in 0..10_000 {
     expect (four_digits(u32(n)) | 0x3030_3030).le_bytes()[..] == n.zero_pad(4).bytes
   }

@@ -51,27 +51,30 @@ test "following the borders counts what settling every scenario does" (seed: u64
   expect_full_count(any_company(edit rng, scale), any_grid(edit rng, scale))
 }
 
-test "that holds dollar by dollar, where rounding decides control" {
+test "the summary is exact dollar by dollar, where rounding decides control" {
   expect_full_count(tidy, Grid {
     valuations: Range { low: 9_002_030, high: 9_002_090, step: 1 },
     raises: Range { low: 2_499_990, high: 2_500_010, step: 1 },
   })
 }
 
-test "and for a grid that the cores share" {
+test "the summary is exact for a grid that the cores share" {
   expect_full_count(tidy, Grid {
     valuations: Range { low: 2_000_000, high: 14_000_000, step: 4_000_000 },
     raises: Range { low: 5000, high: 5000 * (3 * band_rows + 1), step: 5000 },
   })
 }
 
-test "and with later rounds" (seed: u64, scale: Scale) {
+test "the summary counts what following every scenario's later rounds does" (
+  seed: u64,
+  scale: Scale,
+) {
   set_time_limit(120s)
   var rng = random.new(seed)
   expect_full_count(any_company_with_later_rounds(edit rng, scale), any_grid(edit rng, scale))
 }
 
-test "and dollar by dollar, where rounding decides a later wipeout" {
+test "the summary is exact dollar by dollar, where rounding decides a later wipeout" {
   // The 20 million shares after Series B grow to exactly 10,000 times today's.
   rescue = LaterRound { name: "Rescue", offer: Offer { valuation: 1, raise: 3249 } }
   company = Company { ..tidy, later: [series_b, rescue] }

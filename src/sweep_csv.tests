@@ -58,13 +58,13 @@ test "every row matches the plain version's" (seed: u64, scale: Scale) {
   expect_plain_rows(any_company(edit rng, scale), any_grid(edit rng, scale))
 }
 
-test "that holds with later rounds too" (seed: u64, scale: Scale) {
+test "every row with later rounds matches the plain version's" (seed: u64, scale: Scale) {
   set_time_limit(120s)
   var rng = random.new(seed)
   expect_plain_rows(any_company_with_later_rounds(edit rng, scale), any_grid(edit rng, scale))
 }
 
-test "so do those of a grid with every verdict, however it's cut into pages" {
+test "the rows of a grid with every verdict are right, however it's cut into pages" {
   grid = Grid {
     valuations: Range { low: 31_251, high: 20_000_000, step: 500_000 },
     raises: Range { low: 500_000, high: 8_000_000, step: 500_000 },
@@ -73,7 +73,7 @@ test "so do those of a grid with every verdict, however it's cut into pages" {
   expect_plain_rows(tidy, grid, block_bytes: each(1, 10_000, usual_block_bytes))
 }
 
-test "and those around the dollar where a ceiling or control turns" {
+test "the rows are right around the dollar where a ceiling or control turns" {
   point = each(6_502_404, 9_002_056)
   expect_plain_rows(tidy, Grid {
     valuations: Range { low: point - 40, high: point + 40, step: 1 },
@@ -81,7 +81,7 @@ test "and those around the dollar where a ceiling or control turns" {
   })
 }
 
-test "and those where a ceiling ties with its discount" {
+test "the rows are right where a ceiling ties with its discount" {
   expect_plain_rows(
     Company { ..tidy, pool_target: 0 },
     Grid {

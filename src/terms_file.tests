@@ -5,12 +5,63 @@ import ./printing
 
 const least = "team Ana: 100\nvaluation: $5M\nraise: $1M\n"
 
+const line_endings: List<Text> = [
+  "\n",
+  "\r\n",
+  "\r",
+  "\u{b}",
+  "\u{c}",
+  "\u{85}",
+  "\u{2028}",
+  "\u{2029}",
+]
+
 fn complaint(text: Str) -> Text {
   _ = parse(text) catch found { return "{found.line else 0}: {found.message}" }
   "accepted"
 }
 
-test "a whole file" {
+fn written_range(range: Range) -> Text { "{range.low} to {range.high} step {range.step}" }
+
+fn written(given: Terms) -> Text {
+  Terms { company, grid } = given
+  var text = ""
+  for holder in company.holders {
+    text.add("{holder.role.name} {holder.name}: {holder.shares}\n")
+  }
+
+  for early in company.agreements {
+    text.add("agreement {early.name}: {printing.dollars(early.amount)}")
+    if early.discount > 0 {
+      text.add(" discount {printing.basis_points(early.discount)}")
+    }
+
+    if early.ceiling is some(ceiling) {
+      keyword = if ceiling.basis is :post_money { "ceiling" } else { "pre-money-ceiling" }
+      text.add(" {keyword} {printing.dollars(ceiling.valuation)}")
+    }
+
+    text.add("\n")
+  }
+
+  for round in company.later {
+    text.add("later {round.name}: {printing.dollars(round.offer.raise)} at {round.offer.valuation}")
+    if round.pool_target > 0 {
+      text.add(" pool-target {printing.basis_points(round.pool_target)}")
+    }
+
+    if round.control_above is some(part) { text.add(" control {printing.basis_points(part)}") }
+    text.add("\n")
+  }
+
+  text.add("pool: {company.pool}\npool-target: {printing.basis_points(company.pool_target)}\n")
+  text.add("control: {printing.basis_points(company.control_above)}\n")
+  text + "valuation: {written_range(grid.valuations)}\nraise: {written_range(grid.raises)}\n"
+}
+
+// Whole files
+
+test "a whole file is read into its company and its grid" {
   expect parse(tidy_text) == Terms {
     company: tidy,
     grid: Grid {
@@ -18,11 +69,6 @@ test "a whole file" {
       raises: Range { low: 2_500_000, high: 5_000_000, step: 2_500_000 },
     },
   }
-}
-
-test "comments, blank lines, tabs, CR LF and a byte-order mark are ignored" {
-  untidy = "\u{feff}# Us\r\n\r\n team\tAna :100 # all: hers\r\nvaluation:5m\r\nraise:\t1,000,000"
-  expect parse(untidy) == parse(least)
 }
 
 test "clauses come in any order, and control can be set" {
@@ -86,21 +132,6 @@ test "a mistake is reported with its line" {
   expect complaint(least + line).starts_with("4: {message}")
 }
 
-test "terms that come before a stray colon aren't taken for a name" {
-  (line, message) = each(
-    ("agreement Bo: $500k discount 20% ceiling: $6M", "expected `discount 20%`"),
-    ("agreement Bo $500k ceiling: $6M", "terms go after the colon"),
-    ("agreement Bo 500k ceiling: $6M", "expected the colon before the amount"),
-    ("agreement Bo pre-money-ceiling: $6M", "expected the colon before the amount"),
-    ("team Bo: 3M investor Fund: 9M", "expected whole shares"),
-  )
-  expect complaint(least + line).starts_with("4: {message}")
-}
-
-test "a holder's name may have a `$` or a `%`" {
-  expect complaint(least + "{each(Role.all).name} US$ Fund (5%): 5") == "accepted"
-}
-
 test "a file needs a team and both ranges, and not too many shares" {
   expect complaint(least.replace("team", "investor")) == "0: there's no `team` line"
   expect complaint(least.replace("valuation", "#")) == "0: there's no `valuation` line"
@@ -128,6 +159,47 @@ test "a pool may be nine times all the other shares and no more, wherever its li
   expect complaint(lines.join("\n"))
     == if excess > 0 { "0: the pool is more than 90% of today's shares" } else { "accepted" }
 }
+
+// Lines
+
+test "comments, blank lines, tabs, CR LF and a byte-order mark are ignored" {
+  untidy = "\u{feff}# Us\r\n\r\n team\tAna :100 # all: hers\r\nvaluation:5m\r\nraise:\t1,000,000"
+  expect parse(untidy) == parse(least)
+}
+
+fn with_any_endings(edit rng: random.Rng, lines: [Text]) -> Text {
+  var text = ""
+  for line in lines {
+    text.add(line)
+
+    // An LF straight after a CR wouldn't end a line of its own.
+    choices = if text.ends_with("\r") { line_endings[1..] } else { line_endings[..] }
+    text.add(choices[rng.below(choices.size)])
+  }
+
+  text
+}
+
+test "no mix of line endings changes the terms, or a mistake's line" (seed: u64) {
+  var rng = random.new(seed)
+  var lines = List<Text>()
+  for line in tidy_text.lines() {
+    // In UTF-8, `…` and `Å` share bytes with line endings.
+    for _ in 0..rng.below(4) {
+      lines.push(if rng.chance(0.5) { "" } else { "# … Å pool: 1" })
+    }
+
+    lines.push(if rng.chance(0.5) { "{line}" } else { "{line} # note" })
+  }
+
+  expect parse(with_any_endings(edit rng, lines)) == parse(tidy_text)
+
+  at = rng.below(lines.size + 1)
+  lines.insert(at, "oops")
+  expect complaint(with_any_endings(edit rng, lines)).starts_with("{at + 1}: expected a colon")
+}
+
+// Names
 
 // These are read from a real table, so that a line that's added to it is tried too.
 fn own_labels() -> List<Text> {
@@ -159,42 +231,50 @@ test "no name is that of a table's own line, in any capitals, but one may contai
   }
 }
 
-fn written_range(range: Range) -> Text { "{range.low} to {range.high} step {range.step}" }
+test "a holder's name may have a `$` or a `%`" {
+  expect complaint(least + "{each(Role.all).name} US$ Fund (5%): 5") == "accepted"
+}
 
-fn written(given: Terms) -> Text {
-  Terms { company, grid } = given
-  var text = ""
-  for holder in company.holders {
-    text.add("{holder.role.name} {holder.name}: {holder.shares}\n")
+// Misplaced colons
+
+test "terms that come before a stray colon aren't taken for a name" {
+  (line, message) = each(
+    ("agreement Bo: $500k discount 20% ceiling: $6M", "expected `discount 20%`"),
+    ("agreement Bo $500k ceiling: $6M", "terms go after the colon"),
+    ("agreement Bo 500k ceiling: $6M", "expected the colon before the amount"),
+    ("agreement Bo pre-money-ceiling: $6M", "expected the colon before the amount"),
+    ("team Bo: 3M investor Fund: 9M", "expected whole shares"),
+  )
+  expect complaint(least + line).starts_with("4: {message}")
+}
+
+// Every way to put one run of a line's terms before its colon, if the run has a `$` or a `%`.
+fn misplacements(line: Str) -> List<Text> {
+  (label, some(terms)) = line.cut(':') else panic("a written line has a colon")
+  words = terms.words().list()
+  var misplaced = List<Text>()
+  for start in 0..words.size {
+    for end in start + 1..=words.size {
+      run = words[start..end].join(" ")
+      if not (run.has('$') or run.has('%')) { continue }
+      misplaced.push("{label} {run}: {words[..start].join(" ")} {words[end..].join(" ")}")
+      misplaced.push("{label} ({run}) note:{terms}")
+    }
   }
 
-  for early in company.agreements {
-    text.add("agreement {early.name}: {printing.dollars(early.amount)}")
-    if early.discount > 0 {
-      text.add(" discount {printing.basis_points(early.discount)}")
-    }
+  misplaced
+}
 
-    if early.ceiling is some(ceiling) {
-      keyword = if ceiling.basis is :post_money { "ceiling" } else { "pre-money-ceiling" }
-      text.add(" {keyword} {printing.dollars(ceiling.valuation)}")
+test "no sum or percentage of a deal is ever taken for part of its name" (seed: u64, scale: Scale) {
+  var rng = random.new(seed)
+  given = Terms { company: any_company_with_later_rounds(edit rng, scale), grid: parse(least).grid }
+  for line in written(given).lines() {
+    if line.words().first() is not some("agreement" | "later") { continue }
+    expect complaint(least + line) == "accepted"
+    for misplaced in misplacements(line) {
+      expect complaint(least + misplaced).starts_with("4: terms go after the colon")
     }
-
-    text.add("\n")
   }
-
-  for round in company.later {
-    text.add("later {round.name}: {printing.dollars(round.offer.raise)} at {round.offer.valuation}")
-    if round.pool_target > 0 {
-      text.add(" pool-target {printing.basis_points(round.pool_target)}")
-    }
-
-    if round.control_above is some(part) { text.add(" control {printing.basis_points(part)}") }
-    text.add("\n")
-  }
-
-  text.add("pool: {company.pool}\npool-target: {printing.basis_points(company.pool_target)}\n")
-  text.add("control: {printing.basis_points(company.control_above)}\n")
-  text + "valuation: {written_range(grid.valuations)}\nraise: {written_range(grid.raises)}\n"
 }
 
 // Every way to add, drop or move one colon, or to lose one line break.
@@ -227,20 +307,6 @@ fn without_names(given: Terms) -> Terms {
   Terms { ..given, company: Company { ..given.company, holders, agreements, later } }
 }
 
-test "a file means what was written, and a slip of punctuation never changes its numbers" (
-  seed: u64,
-  scale: Scale,
-) {
-  var rng = random.new(seed)
-  expect_read_back(any_company(edit rng, scale), any_grid(edit rng, scale))
-}
-
-test "that holds with up to five later rounds too" (seed: u64, scale: Scale) {
-  set_time_limit(120s)
-  var rng = random.new(seed)
-  expect_read_back(any_company_with_later_rounds(edit rng, scale), any_grid(edit rng, scale))
-}
-
 fn expect_read_back(company: Company, grid: Grid) {
   meant = Terms { company, grid }
   if meant.company.pool > 9 * meant.company.holders.sum(holder => holder.shares) {
@@ -255,74 +321,19 @@ fn expect_read_back(company: Company, grid: Grid) {
   }
 }
 
-// Every way to put one run of a line's terms before its colon, if the run has a `$` or a `%`.
-fn misplacements(line: Str) -> List<Text> {
-  (label, some(terms)) = line.cut(':') else panic("a written line has a colon")
-  words = terms.words().list()
-  var misplaced = List<Text>()
-  for start in 0..words.size {
-    for end in start + 1..=words.size {
-      run = words[start..end].join(" ")
-      if not (run.has('$') or run.has('%')) { continue }
-      misplaced.push("{label} {run}: {words[..start].join(" ")} {words[end..].join(" ")}")
-      misplaced.push("{label} ({run}) note:{terms}")
-    }
-  }
-
-  misplaced
-}
-
-test "no sum or percentage of a deal is ever taken for part of its name" (seed: u64, scale: Scale) {
+test "a file means what was written, and a slip of punctuation never changes its numbers" (
+  seed: u64,
+  scale: Scale,
+) {
   var rng = random.new(seed)
-  given = Terms { company: any_company_with_later_rounds(edit rng, scale), grid: parse(least).grid }
-  for line in written(given).lines() {
-    if line.words().first() is not some("agreement" | "later") { continue }
-    expect complaint(least + line) == "accepted"
-    for misplaced in misplacements(line) {
-      expect complaint(least + misplaced).starts_with("4: terms go after the colon")
-    }
-  }
+  expect_read_back(any_company(edit rng, scale), any_grid(edit rng, scale))
 }
 
-const line_endings: List<Text> = [
-  "\n",
-  "\r\n",
-  "\r",
-  "\u{b}",
-  "\u{c}",
-  "\u{85}",
-  "\u{2028}",
-  "\u{2029}",
-]
-
-fn with_any_endings(edit rng: random.Rng, lines: [Text]) -> Text {
-  var text = ""
-  for line in lines {
-    text.add(line)
-
-    // An LF straight after a CR wouldn't end a line of its own.
-    choices = if text.ends_with("\r") { line_endings[1..] } else { line_endings[..] }
-    text.add(choices[rng.below(choices.size)])
-  }
-
-  text
-}
-
-test "no mix of line endings changes the terms, or a mistake's line" (seed: u64) {
+test "later rounds mean what was written, despite any slip of punctuation" (
+  seed: u64,
+  scale: Scale,
+) {
+  set_time_limit(120s)
   var rng = random.new(seed)
-  var lines = List<Text>()
-  for line in tidy_text.lines() {
-    // In UTF-8, `…` and `Å` share bytes with line endings.
-    for _ in 0..rng.below(4) {
-      lines.push(if rng.chance(0.5) { "" } else { "# … Å pool: 1" })
-    }
-
-    lines.push(if rng.chance(0.5) { "{line}" } else { "{line} # note" })
-  }
-
-  expect parse(with_any_endings(edit rng, lines)) == parse(tidy_text)
-
-  at = rng.below(lines.size + 1)
-  lines.insert(at, "oops")
-  expect complaint(with_any_endings(edit rng, lines)).starts_with("{at + 1}: expected a colon")
+  expect_read_back(any_company_with_later_rounds(edit rng, scale), any_grid(edit rng, scale))
 }

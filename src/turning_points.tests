@@ -89,7 +89,7 @@ test "the plain version turns at each point, and not a dollar sooner" (seed: u64
   expect_turns(company, any_offer(edit rng, scale).raise)
 }
 
-test "it agrees that a ceiling always matters, and that the team always keeps control" {
+test "the plain version agrees when a ceiling always matters and control is always kept" {
   // No round below $2M can pay back the lender, and by then the ceiling is long past.
   lender = Agreement { name: "Lender", amount: 2_000_000 }
   ceiling = Ceiling { valuation: 100_000, basis: each(Basis.all) }
@@ -176,7 +176,7 @@ test "skipping probes finds the points that the plain search does" (seed: u64, s
   expect_plain_points(company, raises)
 }
 
-test "so it does for more searches than there are lanes" {
+test "the points are the plain search's when there are more searches than lanes" {
   agreements = List.filled_by(40, at => Agreement {
     name: "Backer {at}",
     amount: 40_000 + 1237 * at,
@@ -191,13 +191,13 @@ test "so it does for more searches than there are lanes" {
   expect_plain_points(company, [1_000_000, 7_000_000])
 }
 
-test "and for agreements that differ only in their amounts, or only in their basis" {
+test "the points are the plain search's for agreements that differ only in amount or basis" {
   note = Agreement { ..angel, ceiling: Ceiling { valuation: 4_000_000, basis: :pre_money } }
   agreements: List<Agreement> = [angel, note, Agreement { ..angel, amount: 7 }, note]
   expect_plain_points(Company { ..tidy, agreements }, [1_000_000, 3_000_000])
 }
 
-test "and for a company of so few shares that rounding decides everything" {
+test "the points are the plain search's with so few shares that rounding decides everything" {
   note = Agreement { ..angel, ceiling: Ceiling { valuation: 9_000_000, basis: :pre_money } }
   company = Company {
     ..only_ana(each(1, 2, 3)),
@@ -209,7 +209,7 @@ test "and for a company of so few shares that rounding decides everything" {
   expect_plain_points(company, [1_000_000, 9_000_000])
 }
 
-test "and for ceilings that turn just below, at and just above the lowest valuation that settles" {
+test "the points are the plain search's around the lowest valuation that settles" {
   set_time_limit(120s)
   lender = Agreement { name: "Lender", amount: 2_000_000 }
   friends = List.filled_by(5, at => {

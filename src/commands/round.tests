@@ -8,7 +8,7 @@ const lower_threshold: [u8] = embed "../../test/expected/threshold_lower.txt"
 const higher_threshold: [u8] = embed "../../test/expected/threshold_higher.txt"
 const tied_threshold: [u8] = embed "../../test/expected/threshold_tie.txt"
 
-test "one round's table" with scenarios {
+test "a round prints its table, from a file or from standard input" with scenarios {
   expected = """
     Raising $2.5M at $10M pre-money
 
@@ -62,7 +62,8 @@ test "a post-money and a pre-money ceiling of the same size give different price
   })
 }
 
-test "rounds that go badly" with scenarios {
+test "a round says when control is lost, the terms are impossible or today's shares are wiped out"
+    with scenarios {
   with_tool(() => {
     expect run_command("round tidy --valuation 10M --raise 5M").stdout
       .contains("The team loses control")

@@ -6,7 +6,7 @@ const expected_report: [u8] = embed "../../test/expected/sweep.txt"
 const every_point: [u8] = embed "../../test/expected/every_point.txt"
 const same_threshold: [u8] = embed "../../test/expected/threshold_same.txt"
 
-test "a sweep's report" with scenarios {
+test "a sweep prints its summary, map, tables and points" with scenarios {
   with_tool(() => {
     expect run_command("sweep tidy") == CommandResult { stdout: expected_report.utf8_lossy() }
   })

@@ -7,7 +7,7 @@ const later_csv: [u8] = embed "../../test/expected/later.csv"
 const threshold_sweep: [u8] = embed "../../test/expected/threshold_sweep.txt"
 const threshold_csv: [u8] = embed "../../test/expected/threshold.csv"
 
-test "a sweep and a CSV with later rounds" with scenarios {
+test "a sweep and a CSV follow the later rounds" with scenarios {
   input = seed_lines
     + "valuation: $1M to $31M step $6M\nraise: $1M to $5M step $4M\n"
     + series_b_line
