@@ -1,6 +1,7 @@
 #!/bin/sh
 # Tests that the built program, $PROGRAM, doesn't stall on terms that promise exactly 100%.
 set -eu
+. "$(dirname "$0")/helpers.sh"
 valuations='2M to 30M'
 
 # Takes the pool's target, the two steps, a number of agreements and their terms. Those are an awk
@@ -11,16 +12,11 @@ write_terms() {
   awk "BEGIN { for (i = 0; i < $4; i++) print \"agreement B \" i \": \" $5 }" >> terms
 }
 
-# These checksums came from the program when each of the runs took minutes of processor time.
-expect_checksum() {
-  found=$(ulimit -t 60 && "$PROGRAM" "$1" terms | cksum)
-  [ "$found" = "$2" ] || { echo "$1 took a minute, or its checksum has changed: $found"; exit 1; }
-}
-
+# These checksums came from a version in which each of these runs took minutes of processor time.
 write_terms 12% 10k 25k 500 '"$10k ceiling $5M"'
-expect_checksum csv '2481804592 1278359390'
+expect_checksum csv terms '2481804592 1278359390'
 write_terms 20% 1k 1k 20000 '"$200 discount 20%"'
-expect_checksum sweep '1192955162 4507029'
+expect_checksum sweep terms '1192955162 4507029'
 
 # Prints the whole seconds of processor time that a run takes, unless it's stopped at the first
 # argument's.
