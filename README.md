@@ -1,40 +1,116 @@
 # dilution
 
-Shows a founder which funding rounds leave the team in control.
+`dilution` is a command that shows a founder which funding rounds leave the team in control.
 
-Early investors' shares, the employee pool and a new round's price all depend on one another.
-`dilution` solves that circle in whole shares, for every valuation and amount in the ranges that
-you give. NOTES.md lists the conventions that it assumes. Check them against your agreements.
+Early investors often pay now for shares that are priced later, with a discount or a ceiling on the
+price. Their shares, the employee pool and the new round's price then all depend on one another.
+`dilution` solves that circle in whole shares, for every valuation and amount in the ranges that you
+give. This page and NOTES.md give the conventions that it assumes, so check them against your own
+agreements.
+
+## A first sweep
+
+You describe the company and the rounds to try in a text file. This one is examples/small.txt. It
+has two founders and one early investor, and tries raising $2M or $5M at six valuations.
+
+```
+team Ana: 4,000,000
+team Ben: 3,000,000
+pool: 500,000
+agreement Angel: $1M discount 20% ceiling $8M
+pool-target: 10%
+valuation: $1M to $16M step $3M
+raise: $2M to $5M step $3M
+```
+
+Build the program, and give that file to `sweep`:
 
     stet build -o tmp/dilution
-    tmp/dilution sweep examples/seed.txt
-    tmp/dilution round examples/seed.txt --valuation 15M --raise 3M
-    tmp/dilution csv examples/seed.txt
-
-- `sweep` counts the scenarios that keep control, and draws a map of them. For a selection of them
-  it prints ownership tables, and the valuation, to the dollar, from which each ceiling beats the
-  discount and from which the team keeps control.
-- `csv` prints every scenario's holdings, for a spreadsheet.
-- `round` prints one scenario, which needn't be in the ranges:
+    tmp/dilution sweep examples/small.txt
 
 ```
-Raising $3M at $15M pre-money
+Scenarios solved: 12. Control takes more than 50% of the votes.
 
-Holder               Shares     Owns  Price
-Ana               4,500,000   24.68%
-Ben               3,500,000   19.19%
-Accelerator         600,000    3.29%
-Granted options     900,000    4.94%
-Friends             189,966    1.04%  $0.7896 (discount)
-Angel             1,125,740    6.17%  $0.4442 (ceiling)
-Seed fund         1,787,916    9.80%  $0.8390 (discount)
-Bridge              405,261    2.22%  $0.9870 (round price)
-Employee pool     2,188,410   12.00%
-New investors     3,039,458   16.67%  $0.9870
-Total            18,236,751  100.00%
+  #  7  the team keeps control
+  .  3  the team loses control
+  x  2  impossible: the terms promise the whole company or more
 
-The team keeps control, with 52.81% of the votes. It needs more than 50%.
+Control by amount raised (up) and pre-money valuation (across)
+
+  $5M  x..###
+  $2M  x.####
+       ^$1M
+
+Ownership after raising $2M
+
+  Valuation             $1M      $4M      $7M     $10M     $13M     $16M
+  Ana            impossible   20.48%   30.79%   35.95%   37.99%   39.10%
+  Ben                     -   15.36%   23.10%   26.96%   28.50%   29.32%
+  Angel                   -   20.83%   13.89%   10.42%   10.18%   10.47%
+  Employee pool           -   10.00%   10.00%   10.00%   10.00%   10.00%
+  New investors           -   33.33%   22.22%   16.67%   13.33%   11.11%
+  Share price             -  $0.3071  $0.6929  $1.0786  $1.4248  $1.7593
+  Team's votes            -   39.81%   59.88%   69.91%   73.88%   76.02%
+  Control                 -     lost     kept     kept     kept     kept
+
+Ownership after raising $5M
+
+  Valuation             $1M      $4M      $7M     $10M     $13M     $16M
+  Ana            impossible   11.75%   21.67%   27.62%   30.84%   32.80%
+  Ben                     -    8.81%   16.25%   20.71%   23.13%   24.60%
+  Angel                   -   13.89%   10.42%    8.33%    8.26%    8.79%
+  Employee pool           -   10.00%   10.00%   10.00%   10.00%   10.00%
+  New investors           -   55.56%   41.67%   33.33%   27.78%   23.81%
+  Share price             -  $0.2643  $0.6500  $1.0357  $1.3876  $1.7221
+  Team's votes            -   22.84%   42.13%   53.70%   59.96%   63.78%
+  Control                 -     lost     lost     kept     kept     kept
+
+The valuation from which each ceiling matters, and the team keeps control
+
+  Amount raised               $2M          $5M
+  Angel, $8M ceiling  $10,685,185  $11,018,518
+  Team keeps control   $5,222,222   $8,888,889
 ```
+
+The report has four parts.
+1. **The summary** counts the scenarios. A scenario is one valuation with one amount raised. The
+   valuation is pre-money, which means that it leaves out the new money.
+2. **The map** has one of the summary's symbols for each scenario, and the valuation rises from left
+   to right. Raising $5M is impossible at $1M, loses control at $4M and $7M, and keeps it from $10M.
+3. **The ownership tables** give everyone's part of the company after the round. At $7M, raising $2M
+   leaves the team with 59.88% of the votes. That's more than its part of the shares, since the pool
+   doesn't vote.
+4. **The turning points** are valuations, to the dollar. To raise $5M and keep control, this team
+   needs a valuation of at least $8,888,889. From $11,018,518, Angel's ceiling gives a better price
+   than the discount does. A point may also be "always" or "never".
+
+With larger ranges, the summary still counts every scenario, and the other parts show an even
+selection. A map may also have a `0`, for a round that wipes out today's shares by leaving them with
+less than 0.01% of the company.
+
+## The other commands
+
+`round` prints the shares and prices of one scenario, which needn't be in the file's ranges:
+
+    tmp/dilution round examples/small.txt --valuation 10M --raise 2M
+
+```
+Raising $2M at $10M pre-money
+
+Holder             Shares     Owns  Price
+Ana             4,000,000   35.95%
+Ben             3,000,000   26.96%
+Angel           1,158,940   10.42%  $0.8629 (discount)
+Employee pool   1,112,582   10.00%
+New investors   1,854,304   16.67%  $1.0786
+Total          11,125,826  100.00%
+
+The team keeps control, with 69.91% of the votes. It needs more than 50%.
+```
+
+`csv` prints every scenario's holdings, one to a row, for a spreadsheet:
+
+    tmp/dilution csv examples/small.txt
 
 Leave the `$` off the command line. A shell takes `$1` for a variable, so `--valuation $18M` reaches
 the program as `8M`, and gets the answer for $8M. In single quotes, `'$18M'` works.
@@ -43,6 +119,8 @@ The exit code is 1 for a mistake in the terms, 2 for a bad command line or an un
 3 if output was lost. An impossible round is an answer, so it exits with 0.
 
 ## The terms
+
+This file is examples/seed.txt, which has most kinds of line.
 
 ```
 # Who holds shares today.
@@ -110,18 +188,15 @@ That's the amount raised, the pre-money valuation and, optionally, the round's o
 Without one, its pool isn't topped up. Later rounds follow the first in the file's order. Each is
 solved like the first, with no agreements, from the holdings that the round before left.
 
-With that line added to examples/seed.txt, `sweep` shows that only 304 of the 746 scenarios that
-kept control still do, and what first valuation it would take:
+With that line added to examples/small.txt, one of the seven scenarios that kept control becomes a
+`+`, which means that control is lost in a later round. The turning points gain a row, which gives
+the first round's valuation from which control lasts:
 
 ```
-  #    304  the team keeps control
-  +    442  the team loses control in a later round
-  .  1,592  the team loses control
-  x    227  impossible: the terms promise the whole company or more
-  ...
-  Amount raised                      $1M       $3.25M        $5.5M  ...
-  Team keeps control          $9,550,789  $13,957,824  $19,639,717
-  Keeps it through Series B  $12,733,355  $22,175,812  $36,146,947
+  Amount raised                      $2M          $5M
+  Angel, $8M ceiling         $10,685,185  $11,018,518
+  Team keeps control          $5,222,222   $8,888,889
+  Keeps it through Series B   $6,442,191  $11,332,385
 ```
 
 A later round may also set its own threshold for control, before or after any `pool-target`:
@@ -146,7 +221,17 @@ own shares with less than 0.01%.
 - `round` prints a table for each round. If the scenario is impossible or wiped out, it prints only
   the first round that makes it so.
 
+## Limits to know about
+
+- With very few shares, rounding can decide control. A founder with 100 shares and twenty agreements
+  of $80k, raising $8M at $10M, keeps control with 55.56% of the votes, but with a million shares
+  loses it with 46.67%.
+- Write two thirds as `66.67%`, since `66.66%` counts a tie at exactly two thirds as control.
+- A holder named `price` or `Control` is accepted, but repeats a label of the CSV or of `sweep`.
+
 ## The arithmetic
+
+A round has three prices.
 
     round price    = valuation / (today's shares + early investors' shares + pool top-up)
     discount price = round price × (1 − discount)
@@ -162,6 +247,8 @@ equals it when that one is whole.
 answer (src/head_start.stet), and reprices everyone's shares until they stop changing
 (src/settling.stet). It works in floats, but each division gives the exact whole quotient
 (src/rows.stet). Later rounds are simpler, and are solved in integers (src/follower.stet).
+src/stakes.stet explains how thousands of agreements are added up at once, and
+src/csv_columns.stet lists the CSV's columns.
 
 ## Speed
 
@@ -169,44 +256,36 @@ answer (src/head_start.stet), and reprices everyone's shares until they stop cha
 higher valuation or a smaller raise never has a worse one. So its lanes solve the scenarios along
 the borders between verdicts (src/sweep.stet), and stop once the verdict is certain
 (src/early_stop.stet). Its counts and turning points are those that settling everything would give.
+The summary's "Scenarios solved" includes the scenarios whose verdict was certain without settling
+them. Every share count that's printed was settled to the share.
 
-These times are for a seed-stage company with twelve agreements, on four cores of an AMD EPYC with
-AVX-512. They're from before the checks below were added.
+These times are for a seed-stage company with twelve agreements, on four shared cores of a Xeon with
+AVX-512. Each run takes less than 10 MB of memory. `STET_CORES=1` keeps the program to one core.
 
-| Load | Before tuning | Tuned | Peak memory |
-|-|-|-|-|
-| `sweep`, 78 million scenarios | 3.1 s | 1.3 ms | 2 MB |
-| `sweep`, 500 agreements | 0.6 s | 3.6 ms | 4 MB |
-| `csv`, 3 million rows, into /dev/null | 3.0 s | 0.07 s | 6 MB |
-| The same 930 MB into a file or a pipe | 3.2 s | 0.15 to 0.25 s | 6 MB |
+| Load | Time |
+|-|-|
+| `sweep` of 78 million scenarios, with or without five later rounds | 10 ms |
+| `sweep` with 500 agreements | 15 ms |
+| `csv` of 3 million rows, into /dev/null | 0.4 s |
+| The same `csv` with five later rounds | 1 s |
 
-With only AVX2, the second takes 4.3 ms and the third 0.10 s. `STET_CORES=1` keeps the program to
-one core, where they take 5.9 ms and 0.15 s.
+These cases are slow:
+- If some ceiling always matters, `sweep` has to settle rounds that are nearly wipeouts. That takes
+  about 1 s with 500 agreements, and 5 s with 2,000. A row for control that says "always" is slow
+  for the same reason.
+- A `sweep` of very many agreements with different ceilings takes about 8 s with 20,000 of them, and
+  five minutes with 500,000.
+- A `pool-target` of 99.9% or more is slow, and more so with a large pool. With a pool of 90%, a
+  `sweep` can take 4 s with 50 agreements, and 45 s with 500.
+- A later round that promises nearly everything can be slow to settle. With one of 99.97%, the `csv`
+  above can take 6 s.
 
-On a four-core Xeon, the checks add up to 10% to each of those loads, or 15% with only AVX2. On one
-core they add 0.6 ms to the first and 10% to `csv`, or 0.8 ms and 30% with only AVX2. A `csv` of
-billions of dollars and shares, whose products pass 64 bits, takes 25% longer than it did.
-
-Round figures that promise exactly 100% take about as long as they do a dollar away. Exact fractions
-decide those scenarios, from running totals of the agreements (src/promises.stet). A `sweep` of
-308 million scenarios with 20,000 agreements of $200 takes about 2 s either way.
-
-A `sweep` is much slower if some ceiling always matters, since it then has to settle rounds that are
-nearly wipeouts. That takes about 1 s with 500 agreements, and 3 to 7 s with 2,000.
-
-A `pool-target` of 99.9% or more is slow too, and more so with a large pool. With a pool of 90%, a
-`sweep` can then take 2.5 s with a few agreements, 15 s with 50, and over a minute with 500. With no
-pool, the last two take 3 s and 30 s.
-
-Later rounds add little to a `sweep`. The shares that the first round gives to investors decide all
-that follows, so each border is found once, as a number of those shares (src/borders.stet). With
-five later rounds, the 78 million scenarios take 2 ms on four cores. `csv` has to solve them for
-every row, and 3 million rows take 0.35 s, against 0.15 s without. A later round that promises
-nearly everything is slower to settle, and with one of 99.97% those two take 4 ms and 5 s. Each
-row for control that says "always" has to settle near-wipeouts too, which takes about 1 s with 2,000
-agreements.
+Round figures that promise exactly 100% take about as long as they do a dollar away.
 
 ## What's proved, and what isn't
+
+Stet's compiler proves the claims that are written in the code, for every input. Tests only try
+some inputs.
 
 The solver's floats aren't proved. They propose answers, and integer code checks those on every run
 (src/auditor.stet and src/lane_holdings.stet). The table below says what's proved of an answer that
@@ -265,7 +344,7 @@ proved to be what the plain version gives, starting from the row's first round.
 
 Most of these tests use generated companies. They compare the CSV with the checked tables, and the
 solver with a second plain version (src/plain.tests), which shares no code with the first or with
-the program.
+the program. These things are tested, and not proved:
 - That `csv` always agrees with the other two commands. Several sets of share counts can agree with
   their own prices. The right one is the largest, but the check on a row's first round would pass a
   smaller one, which could turn a narrow loss of control into `in_control`. It would also pass a
@@ -277,9 +356,18 @@ the program.
 - How much of the company `round` says that impossible terms promise, beyond that it's all of it.
 - That each table, price, point, threshold and sentence about control is shown for the right round,
   and each later round's price itself.
-- That a file with no `later` line gets the same text as it did before there were any.
 - That the CSV has each scenario once and in order, and which scenarios the map and tables show.
 - Reading the file and the options, including line endings, signs in names and ambiguous numbers.
-- Turning the checked numbers into text: digits, labels, rounded prices and percentages, and the
-  CSV's cells for `team votes` and today's holders.
+- Turning the checked numbers into text: digits, labels, rounded prices and percentages, which
+  number goes in which column of the CSV, and its cells for `team votes` and today's holders.
 - That round figures take about as long as they do a dollar away.
+
+## Running the checks
+
+    stet prove --thorough
+    stet test --thorough --scripts
+
+The first command proves the claims. The second runs the tests in src/, and then the scripts in
+test/, which try the built program on large files. Each takes a few minutes at most. The scripts
+need `--thorough`, since without it they run far more slowly, and may hit their time limits. Between
+edits, `stet test --fix` runs just the tests, in a few seconds.
