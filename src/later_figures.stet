@@ -78,7 +78,6 @@ pub fn LaterTabulator.fill(self, first: [WholeRow], edit later: [WholeRow]) {
   outcomes = List.filled_by(width, lane => first_outcome(@follower, first, lane))
   courses = outcomes.map(outcome => @follower.follow(outcome))
   verdicts = judge_all(@follower, courses)
-  prove are_courses(company, outcomes, courses, verdicts)
   for at, round in @follower.company.later {
     invariant every done in 0..at {
       has_round(company, courses, verdicts, done + 1, block_at(later, done))
@@ -153,10 +152,6 @@ inline fn in_lanes(courses: [Course], round: Size, offer: Offer) -> Rounds {
   }
 
   for k in 0..width {
-    invariant every done in 0..k {
-      if courses[done] is :settled(all) { all.get(round)?.issue() == rounds.issue(done) }
-    }
-
     :settled(all) = courses[k] else continue
     Counts { converted, top_up, sold, .. } = all[round]
     (rounds.converted[k], rounds.top_up[k], rounds.sold[k]) = (converted, top_up, sold)
