@@ -112,6 +112,9 @@ The team keeps control, with 69.91% of the votes. It needs more than 50%.
 
     tmp/dilution csv examples/small.txt
 
+A row's `outcome` is `in_control`, `lost_later`, `control_lost`, `wiped_out` or `impossible`. After
+either of the last two, the rest of the row is empty.
+
 Leave the `$` off the command line. A shell takes `$1` for a variable, so `--valuation $18M` reaches
 the program as `8M`, and gets the answer for $8M. In single quotes, `'$18M'` works.
 
@@ -208,9 +211,9 @@ own. The rounds before it keep the threshold that they had. A lower threshold do
 control that an earlier round lost. `round` gives each round's threshold under its table, and
 `sweep` lists them in its first line.
 
-A scenario is impossible if any of its rounds is. A later round is when its investors' part and its
-pool target come to 100% or more. Otherwise a scenario is wiped out if any round leaves the file's
-own shares with less than 0.01%.
+A scenario is impossible if any of its rounds is. A later round is impossible when its investors'
+part and its pool target come to 100% or more. Otherwise a scenario is wiped out if any round leaves
+the file's own shares with less than 0.01%, so several mild rounds can add up to a wipeout.
 
 - In `sweep`, `#` means that control is kept throughout, and the tables show holdings and votes
   after the last round. `Share price`, the ceilings' points and `Team keeps control` are about the
@@ -309,8 +312,8 @@ the first, wiped out or impossible.
   more shares. Nor would the round's own price.
 - At a given price, money buys every whole share that it pays for, and no more.
 - Every share has a vote but the pool's and the nonvoting ones. In a scenario that settles, the team
-  keeps control after a round exactly when its votes are above that round's threshold, and no earlier
-  round lost control. A round's threshold is its own, or else the one that the round before had.
+  keeps control after a round exactly when its votes are above that round's threshold, and no
+  earlier round lost control. A round's threshold is its own, or else that of the round before.
 - In the plain version, a threshold changes no round's share counts. That the printed prices and
   votes don't change either is only tested.
 - Terms are found to promise the whole company or more exactly when they aren't possible.
